@@ -1,0 +1,96 @@
+// What a garment looks like, and what it's called.
+import json { Json }
+import unicode
+
+pub const max_nickname_size = 40
+
+// The kinds are in the order that they're listed and packed.
+pub table Kind | label: Str {
+  top          | "Tops"
+  layer        | "Layers"
+  dress        | "Dresses"
+  bottom       | "Bottoms"
+  shoes        | "Shoes"
+  extra        | "Extras"
+}
+
+pub table Shape | noun: Str  | kind: Kind {
+  tee           | "tee"      | :top
+  tank          | "tank top" | :top
+  shirt         | "shirt"    | :top
+  blouse        | "blouse"   | :top
+  sweater       | "sweater"  | :top
+  hoodie        | "hoodie"   | :top
+  cardigan      | "cardigan" | :layer
+  blazer        | "blazer"   | :layer
+  coat          | "coat"     | :layer
+  dress         | "dress"    | :dress
+  sundress      | "sundress" | :dress
+  jeans         | "jeans"    | :bottom
+  trousers      | "trousers" | :bottom
+  shorts        | "shorts"   | :bottom
+  skirt         | "skirt"    | :bottom
+  sneakers      | "sneakers" | :shoes
+  boots         | "boots"    | :shoes
+  heels         | "heels"    | :shoes
+  scarf         | "scarf"    | :extra
+  hat           | "hat"      | :extra
+  bag           | "bag"      | :extra
+}
+
+// Seams and patterns are drawn pale on a dark color, and dark on the others.
+pub table Color | paint: Literal | is_dark: Bool {
+  white         | "#fdfcf8"      | false
+  cream         | "#f1e3c3"      | false
+  gray          | "#aeb1b6"      | false
+  black         | "#34323a"      | true
+  navy          | "#2c3f6b"      | true
+  blue          | "#4f7cb5"      | true
+  sky           | "#9cc7ea"      | false
+  teal          | "#268a8a"      | true
+  green         | "#3f7d4e"      | true
+  olive         | "#83874a"      | true
+  mustard       | "#dda82f"      | false
+  yellow        | "#f7dc6b"      | false
+  orange        | "#e8823e"      | true
+  red           | "#d2413a"      | true
+  wine          | "#82293f"      | true
+  pink          | "#f2a9b8"      | false
+  lilac         | "#b79fd8"      | false
+  camel         | "#cb9f6b"      | false
+  brown         | "#7a5037"      | true
+}
+
+pub type Pattern = plain | striped | dotted | checked | floral
+
+pub data Garment { shape: Shape, color: Color, pattern: Pattern = :plain, nickname: Text = "" }
+pub Garment is Json
+
+// The garment's nickname, or else a description such as "Navy striped tee".
+pub fn Garment.title(self) -> Text {
+  if not @nickname.is_empty() { return @nickname }
+  pattern = if @pattern == :plain { "" } else { "{@pattern.name} " }
+  capitalized("{@color.name} {pattern}{@shape.noun}")
+}
+
+// Whether the two would be mistaken for each other in a list.
+pub fn Garment.is_named_like(self, other: Garment) -> Bool {
+  unicode.name_key(@title()) == unicode.name_key(other.title())
+}
+
+pub fn capitalized(words: Str) -> Text {
+  first = words.first_bytes(1)
+  "{first.upper_ascii()}{words[first.size..]}"
+}
+
+test "a garment without a nickname is described" {
+  expect Garment { shape: :tank, color: :red }.title() == "Red tank top"
+  expect Garment { shape: :tee, color: :navy, pattern: :striped }.title() == "Navy striped tee"
+  expect Garment { shape: :tee, color: :navy, nickname: "my Breton" }.title() == "my Breton"
+}
+
+test "names are compared without their case" {
+  tee = Garment { shape: :tee, color: :red }
+  expect tee.is_named_like(Garment { shape: :hat, color: :blue, nickname: "RED TEE" })
+  expect not tee.is_named_like(Garment { ..tee, pattern: :dotted })
+}

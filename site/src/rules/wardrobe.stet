@@ -1,0 +1,122 @@
+// Everything that a person tells the page: her garments, which are pinned, and what she wore.
+import json { Json }
+import time { Date }
+import ./garment { Garment }
+
+pub type Id = Int
+
+// The garments that were worn on one day.
+pub type Outfit = List<Id>
+
+pub type Wardrobe {
+  pub readonly garments: Map<Id, Garment> = Map(),
+  pub readonly pinned: Set<Id> = Set(),
+  pub readonly diary: Map<Date, Outfit> = Map(),
+  next_id: Id = 1,
+}
+  // An empty outfit would count as covered in any wind, and so would flatter the figures.
+  claim every _, outfit in @diary { not outfit.is_empty() }
+  claim every _, outfit in @diary {
+    every id in outfit { @garments.has(id) }
+  }
+  claim every id in @pinned { @garments.has(id) }
+  claim every id, _ in @garments { id < @next_id }
+
+pub Wardrobe is Json
+
+pub fn Wardrobe.new() -> Wardrobe { Wardrobe {} }
+
+pub fn Wardrobe.add(edit self, garment: Garment) -> ignorable Id {
+  claim not (old @garments).has(result) and @garments.get(result) == garment
+  claim every id, other in old @garments { @garments.get(id) == other }
+  claim identical(@diary, old @diary) and identical(@pinned, old @pinned)
+
+  id = @next_id
+  @garments[id] = garment
+  @next_id += 1
+  id
+}
+
+// Like the methods below, this ignores a garment that's unknown, as another tab may have deleted
+// it.
+pub fn Wardrobe.describe(edit self, id: Id, garment: Garment) {
+  claim if (old @garments).has(id) { @garments.get(id) == garment }
+  claim every other: Id {
+    other == id or @garments.get(other) == (old @garments).get(other)
+  }
+
+  claim identical(@diary, old @diary) and identical(@pinned, old @pinned)
+
+  if @garments.has(id) { @garments[id] = garment }
+}
+
+pub fn Wardrobe.set_pinned(edit self, id: Id, is_pinned: Bool) {
+  claim @pinned.has(id) == (is_pinned and @garments.has(id))
+  claim every other: Id {
+    other == id or @pinned.has(other) == (old @pinned).has(other)
+  }
+
+  claim identical(@diary, old @diary) and identical(@garments, old @garments)
+
+  if is_pinned and @garments.has(id) { @pinned.add(id) } else { @pinned.swap_remove(id) }
+}
+
+// Replaces what the diary says of a day. With no garments, the day is left blank.
+pub fn Wardrobe.log(edit self, day: Date, worn: [Id]) {
+  claim every id: Id { @was_worn(id, day) == (worn.has(id) and @garments.has(id)) }
+  claim every other: Date { other == day or @diary.get(other) == (old @diary).get(other) }
+  claim identical(@garments, old @garments) and identical(@pinned, old @pinned)
+
+  outfit = worn.filter(id => @garments.has(id))
+  if outfit.is_empty() { @diary.swap_remove(day) } else { @diary[day] = outfit }
+}
+
+// Takes a garment out of the closet, and out of every day that it was worn.
+pub fn Wardrobe.delete(edit self, id: Id) {
+  claim not @garments.has(id)
+  claim every other: Id {
+    other == id or @garments.get(other) == (old @garments).get(other)
+  }
+
+  claim every other: Id {
+    other == id or @pinned.has(other) == (old @pinned).has(other)
+  }
+
+  claim every day: Date {
+    every other: Id {
+      @was_worn(other, day) == (other != id and (old self).was_worn(other, day))
+    }
+  }
+
+  @diary = diary_without(@diary, id)
+  @pinned.swap_remove(id)
+  @garments.swap_remove(id)
+}
+
+fn diary_without(diary: Map<Date, Outfit>, id: Id) -> Map<Date, Outfit> {
+  claim every day: Date { result.get(day) == outfit_without(diary.get(day), id) }
+
+  var kept = Map<Date, Outfit>()
+  for day, outfit in diary {
+    invariant every any_day: Date {
+      kept.get(any_day)
+        == if _rest.has(any_day) { none } else { outfit_without(diary.get(any_day), id) }
+    }
+
+    if outfit_without(outfit, id) is some(rest) { kept[day] = rest }
+  }
+
+  kept
+}
+
+// This is none if nothing else was worn.
+fn outfit_without(outfit: read Outfit?, id: Id) -> Outfit? {
+  rest = (try outfit).filter(other => other != id)
+  if rest.is_empty() { none } else { rest }
+}
+
+pub fn Wardrobe.was_worn(self, id: Id, day: Date) -> Bool {
+  @diary.get(day) is some(outfit) and outfit.has(id)
+}
+
+pub fn Wardrobe.days_worn(self, id: Id) -> Int { @diary.count((_, outfit) => outfit.has(id)) }

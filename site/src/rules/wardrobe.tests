@@ -1,0 +1,42 @@
+import json
+
+const tee = Garment { shape: :tee, color: :white }
+const jeans = Garment { shape: :jeans, color: :blue }
+const monday = Date { year: 2026, month: 3, day: 2 }
+const tuesday = Date { year: 2026, month: 3, day: 3 }
+
+// The tee is 1, and the jeans are 2.
+fn two_days() -> Wardrobe {
+  var wardrobe = Wardrobe()
+  wardrobe.add(tee)
+  wardrobe.add(jeans)
+  wardrobe.log(monday, [1, 2])
+  wardrobe.log(tuesday, [1])
+  wardrobe.set_pinned(1, true)
+  wardrobe
+}
+
+test "a day that's logged again is replaced, and one with nothing on is left blank" {
+  var wardrobe = two_days()
+  wardrobe.log(monday, [2, 99])
+  wardrobe.log(tuesday, [99])
+  expect wardrobe.diary.keys() == [monday] and wardrobe.diary[monday] == [2]
+}
+
+test "a deleted garment leaves the diary, and its id isn't used again" {
+  var wardrobe = two_days()
+  expect wardrobe.days_worn(1) == 2 and wardrobe.days_worn(2) == 1
+  wardrobe.delete(1)
+  expect wardrobe.diary.keys() == [monday] and wardrobe.diary[monday] == [2]
+  expect wardrobe.pinned.is_empty()
+  wardrobe.delete(2)
+  expect wardrobe.add(tee) == 3
+}
+
+test "a wardrobe reads back from JSON, unless it breaks a rule" {
+  saved = json.encode(two_days())
+  expect json.try_decode<Wardrobe>(saved) == two_days()
+  for (good, bad) in [("[1,2]", "[1,7]"), ("[1,2]", "[]"), (`"next_id":3`, `"next_id":2`)] {
+    expect json.try_decode<Wardrobe>(saved.replace(good, bad)) is none
+  }
+}
