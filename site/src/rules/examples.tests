@@ -1,0 +1,26 @@
+// Small wardrobes for the rules' tests.
+import time { Date }
+import ./garment { Garment }
+import ./wardrobe { Outfit, Wardrobe }
+
+// With so few garments, outfits often overlap and tie.
+pub type SmallId = Int where 1 <= it <= 7
+pub data Plan { days: List<List<SmallId>>, pinned: List<SmallId> }
+
+pub fn day(number: Int) -> Date {
+  Date { year: 2026, month: 1, day: 1 }.plus_days(number) else panic("the day is too far off")
+}
+
+// The garments are numbered from 1, and the days from 0.
+pub fn with_days(garment_count: Int, outfits: List<Outfit>) -> Wardrobe {
+  var wardrobe = Wardrobe()
+  for _ in 0..garment_count { wardrobe.add(Garment { shape: :tee, color: :white }) }
+  for number, outfit in outfits { wardrobe.log(day(number), outfit) }
+  wardrobe
+}
+
+pub fn made_from(plan: Plan) -> Wardrobe {
+  var wardrobe = with_days(7, plan.days.map(ids => ids.map(id => Int(id))))
+  for id in plan.pinned { wardrobe.set_pinned(id, true) }
+  wardrobe
+}

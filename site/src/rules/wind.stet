@@ -1,0 +1,103 @@
+// The order in which the wind takes garments. Each gust takes one.
+import ./wardrobe { Id, Outfit, Wardrobe }
+
+// How many of these days' outfits are still whole once the garments in `gone` have blown away.
+spec fn days_covered(outfits: [Outfit], gone: [Id]) -> Int {
+  outfits.count(outfit => every id in outfit { not gone.has(id) })
+}
+
+// How many of those days would be lost if this garment went next.
+spec fn days_lost(outfits: [Outfit], gone: [Id], id: Id) -> Int {
+  days_covered(outfits, gone) - days_covered(outfits, gone + [id])
+}
+
+spec fn can_blow_away(wardrobe: Wardrobe, id: Id) -> Bool {
+  wardrobe.garments.has(id) and not wardrobe.pinned.has(id)
+}
+
+// Whether this gust loses no more days than it would by taking any other garment that's left.
+spec fn loses_fewest(wardrobe: Wardrobe, gone: [Id], taken: Id) -> Bool {
+  outfits = wardrobe.diary.values()
+  every other: Id {
+    if can_blow_away(wardrobe, other) and not gone.has(other) {
+      days_lost(outfits, gone, taken) <= days_lost(outfits, gone, other)
+    }
+  }
+}
+
+// A garment that the wind can still take, with the outfit of each day that it was worn.
+data Loose { id: Id, outfits: List<Outfit> }
+
+// Of the garments that would lose equally few days, the least worn goes first, and then the one
+// that was added first.
+pub fn blow_order(wardrobe: Wardrobe) -> List<Id> {
+  // Every garment goes in the end, just once, unless it's pinned.
+  claim every id: Id { result.has(id) == can_blow_away(wardrobe, id) }
+  claim every gust in 0..result.size { not result[..gust].has(result[gust]) }
+  claim every gust in 0..result.size { loses_fewest(wardrobe, result[..gust], result[gust]) }
+
+  var loose = loose_garments(wardrobe), order = List<Id>(), gone = Set<Id>()
+  loop {
+    invariant every id: Id { gone.has(id) == order.has(id) }
+    invariant every id in order { can_blow_away(wardrobe, id) }
+    invariant are_loose(wardrobe, order, loose)
+    invariant every gust in 0..order.size { not order[..gust].has(order[gust]) }
+    invariant every gust in 0..order.size { loses_fewest(wardrobe, order[..gust], order[gust]) }
+
+    id = cheapest(loose, gone) else return order
+    prove every garment in loose {
+      count_covered(garment.outfits, gone) == days_lost(wardrobe.diary.values(), order, garment.id)
+    } by {
+      only_its_own_days_are_lost(wardrobe.diary.values(), order, gone, garment.id)
+    }
+
+    prove loses_fewest(wardrobe, order, id)
+
+    order.push(id)
+    gone.add(id)
+    loose.retain(garment => garment.id != id)
+  }
+}
+
+spec fn are_loose(wardrobe: Wardrobe, gone: [Id], loose: [Loose]) -> Bool {
+  (every garment in loose {
+    can_blow_away(wardrobe, garment.id)
+      and not gone.has(garment.id)
+      and identical(
+        garment.outfits,
+        wardrobe.diary.values().filter(outfit => outfit.has(garment.id)),
+      )
+  })
+    and every id, _ in wardrobe.garments {
+      wardrobe.pinned.has(id) or gone.has(id) or any garment in loose { garment.id == id }
+    }
+}
+
+fn loose_garments(wardrobe: Wardrobe) -> List<Loose> {
+  claim are_loose(wardrobe, [], result)
+
+  outfits = wardrobe.diary.values()
+  unpinned = wardrobe.garments.keys().filter(id => not wardrobe.pinned.has(id))
+  unpinned.map(id => Loose { id, outfits: outfits.filter(outfit => outfit.has(id)) })
+}
+
+fn cheapest(loose: [Loose], gone: Set<Id>) -> Id? {
+  loose.min_by(
+    garment => (count_covered(garment.outfits, gone), garment.outfits.size, garment.id)
+  )?.id
+}
+
+fn count_covered(outfits: [Outfit], gone: Set<Id>) -> Int {
+  outfits.count(outfit => outfit.all(id => not gone.has(id)))
+}
+
+// This is why the code needn't count the whole diary again for each garment that might go.
+proof fn only_its_own_days_are_lost(outfits: [Outfit], order: [Id], gone: Set<Id>, id: Id) {
+  require every other: Id { gone.has(other) == order.has(other) }
+  claim days_lost(outfits, order, id)
+    == count_covered(outfits.filter(outfit => outfit.has(id)), gone)
+
+  if outfits.size > 0 {
+    only_its_own_days_are_lost(outfits[..outfits.size - 1], order, gone, id)
+  }
+}
