@@ -1,3 +1,13 @@
+import ./art/drawing { Picture, Prints }
+import ./rules/garment { Garment, Shape }
+
 view Page() {
-  <main class="flow"><h1>"The Clothesline of Outfits"</h1></main>
+  <Prints/>
+  <main class="row">
+    for shape in Shape.all {
+      <div style.width="8rem">
+        <Picture garment={Garment { shape, color: :navy, pattern: :dotted }}/>
+      </div>
+    }
+  </main>
 }
