@@ -1,13 +1,20 @@
-import ./art/drawing { Picture, Prints }
-import ./rules/garment { Garment, Shape }
+import ./art/drawing { Prints }
+import ./views/clothesline { Clothesline }
+import ./views/garden { Garden }
 
 view Page() {
-  <Prints/>
-  <main class="row">
-    for shape in Shape.all {
-      <div style.width="8rem">
-        <Picture garment={Garment { shape, color: :navy, pattern: :dotted }}/>
-      </div>
-    }
+  <main>
+    <Prints/>
+    <Garden>
+      <header class="masthead page-width">
+        <hgroup>
+          <h1>"The Clothesline of Outfits"</h1>
+          <p>
+            "Turn up the wind, and see how few clothes it takes to dress for most of your days."
+          </p>
+        </hgroup>
+      </header>
+      <div class="yard page-width"><Clothesline/></div>
+    </Garden>
   </main>
 }

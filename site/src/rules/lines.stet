@@ -7,7 +7,7 @@ pub const post_inset = 22.0
 const margin = 42.0
 const row_height = 126.0
 const headroom = 34.0
-const footroom = 34.0
+const footroom = 12.0
 const least_rows = 3
 const widest_spacing = 135.0
 
