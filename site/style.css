@@ -21,9 +21,10 @@
   --rope: light-dark(#8a7358, #cdbfa6);
   --thread: light-dark(#d6452f, #ff9b82);
   --pin: #cf3527;
+  --covered: light-dark(#2c7a57, #7fd6a8);
   --outline: light-dark(#3d3440, #14131c);
 }
 
-body { background: var(--paper) }
+html, body { background: var(--paper) }
 
 .page-width { width: min(100% - 2rem, 78rem); margin-inline: auto }

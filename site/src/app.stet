@@ -1,11 +1,13 @@
 import ./art/drawing { Prints }
+import ./state/weather
 import ./views/clothesline { Clothesline }
 import ./views/garden { Garden }
+import ./views/wind_bar { WindBar }
 
 view Page() {
   <main>
     <Prints/>
-    <Garden>
+    <Garden wind={weather.force}>
       <header class="masthead page-width">
         <hgroup>
           <h1>"The Clothesline of Outfits"</h1>
@@ -16,5 +18,6 @@ view Page() {
       </header>
       <div class="yard page-width"><Clothesline/></div>
     </Garden>
+    <WindBar/>
   </main>
 }

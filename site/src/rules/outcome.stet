@@ -6,7 +6,7 @@ import ./wind { blow_order }
 pub data Outcome { blown: List<Id>, remaining: Set<Id>, covered: Set<Date> }
 
 // `order` is the wardrobe's `blow_order`, which is the same at every strength.
-pub fn outcome(wardrobe: Wardrobe, order: [Id], strength: Size) -> Outcome {
+pub fn Outcome.new(wardrobe: Wardrobe, order: [Id], strength: Size) -> Outcome {
   claim result.blown == order[..min(strength, order.size)]
   claim every id: Id {
     result.remaining.has(id) == (wardrobe.garments.has(id) and not result.blown.has(id))
@@ -31,7 +31,7 @@ pub fn outcome(wardrobe: Wardrobe, order: [Id], strength: Size) -> Outcome {
 
 pub proof fn pinned_clothes_never_blow_away(wardrobe: Wardrobe, strength: Size) {
   claim every id in wardrobe.pinned {
-    outcome(wardrobe, blow_order(wardrobe), strength).remaining.has(id)
+    Outcome(wardrobe, blow_order(wardrobe), strength).remaining.has(id)
   }
 }
 
@@ -39,8 +39,8 @@ pub proof fn pinned_clothes_never_blow_away(wardrobe: Wardrobe, strength: Size) 
 pub proof fn garments_return_in_reverse(wardrobe: Wardrobe, weaker: Size, stronger: Size) {
   require stronger == weaker + 1 and stronger <= blow_order(wardrobe).size
 
-  spec before = outcome(wardrobe, blow_order(wardrobe), stronger)
-  spec after = outcome(wardrobe, blow_order(wardrobe), weaker)
+  spec before = Outcome(wardrobe, blow_order(wardrobe), stronger)
+  spec after = Outcome(wardrobe, blow_order(wardrobe), weaker)
   spec last_gone = before.blown[weaker]
   claim before.blown == after.blown + [last_gone]
   claim not before.remaining.has(last_gone)
@@ -58,16 +58,16 @@ pub proof fn less_wind_never_costs_a_day(
 ) {
   require weaker <= stronger
 
-  claim every day in outcome(wardrobe, order, stronger).covered {
-    outcome(wardrobe, order, weaker).covered.has(day)
+  claim every day in Outcome(wardrobe, order, stronger).covered {
+    Outcome(wardrobe, order, weaker).covered.has(day)
   }
 
-  claim every day, _ in wardrobe.diary { outcome(wardrobe, order, 0).covered.has(day) }
+  claim every day, _ in wardrobe.diary { Outcome(wardrobe, order, 0).covered.has(day) }
 }
 
 // The number of covered days at each strength, from calm to the strongest.
 pub fn coverage(wardrobe: Wardrobe, order: [Id]) -> List<Int> {
-  List.filled_by(order.size + 1, strength => outcome(wardrobe, order, strength).covered.size)
+  List.filled_by(order.size + 1, strength => Outcome(wardrobe, order, strength).covered.size)
 }
 
 // The strongest wind that still covers this share of the days. `coverage` begins with all of them.

@@ -4,13 +4,13 @@ import ./examples { day, with_days }
 fn five_days() -> Wardrobe { with_days(3, [[1, 3], [2, 3], [2], [3], [3]]) }
 
 test "a day needs every one of its garments" {
-  left = outcome(five_days(), [1, 2, 3], 2)
+  left = Outcome(five_days(), [1, 2, 3], 2)
   expect left.blown == [1, 2] and left.remaining.keys() == [3]
   expect left.covered.keys() == [day(3), day(4)]
 }
 
 test "a wind can be stronger than there are garments to take" {
-  expect outcome(five_days(), [1, 2], 9).blown == [1, 2]
+  expect Outcome(five_days(), [1, 2], 9).blown == [1, 2]
 }
 
 test "the coverage is counted at every strength" {

@@ -20,3 +20,33 @@
 .pinned .peg, .pin circle { fill: var(--pin) }
 .pin circle { stroke: white; stroke-width: 2 }
 .pin path { fill: none; stroke: white; stroke-width: 1.8; stroke-linecap: round; stroke-linejoin: round }
+
+.thread.snapped { opacity: 0 }
+
+/* Each garment's --quirk, from 0 to 9, keeps it from moving in step with its neighbors. */
+.garment { transition: translate 0.7s ease-out, rotate 0.7s ease-out, opacity 0.3s }
+.garment :global(.picture) { transform-origin: 50% 3%; --lean: calc(var(--wind) * 13deg); --swing: calc(1.2deg + var(--wind) * 7deg) }
+.garment.next :global(.picture) { --swing: calc(1.2deg + min(var(--wind) * 200deg, 13deg)) }
+
+.garment.blown {
+  translate: 60vw calc(-8rem - var(--quirk) * 2rem);
+  rotate: calc(var(--quirk) * 70deg - 400deg);
+  opacity: 0;
+  transition: translate 1.2s cubic-bezier(0.5, 0, 0.9, 0.6), rotate 1.2s ease-in, opacity 0.4s 0.8s;
+}
+
+@media (prefers-reduced-motion: no-preference) {
+  .garment:not(.blown) :global(.picture) {
+    animation: sway calc(1.1s + var(--quirk) * 0.07s) calc(var(--quirk) * -0.4s) ease-in-out infinite alternate;
+  }
+}
+
+@media (prefers-reduced-motion: reduce) {
+  .garment.blown { translate: none; rotate: none; transition: opacity 0.3s }
+  .place, .thread { transition: none }
+}
+
+@keyframes sway {
+  from { transform: skewX(calc(var(--lean) - var(--swing))) }
+  to { transform: skewX(calc(var(--lean) + var(--swing))) scaleY(calc(1 - var(--wind) * 0.06)) }
+}

@@ -7,6 +7,7 @@ import ../rules/garment { Garment }
 import ../rules/lines { Columns, Lines, Point, garment_size, post_inset }
 import ../rules/wardrobe { Id }
 import ../state/closet
+import ../state/weather
 
 var window_width = Window.size().0
 
@@ -80,6 +81,9 @@ view ThreadLine(thread: Thread, from: Point, to: Point) {
 
   <path
     class="thread"
+    class.snapped={
+      not weather.now.remaining.has(thread.from) or not weather.now.remaining.has(thread.to)
+    }
     data-between="{thread.from} {thread.to}"
     stroke-width={min(0.6 + F64(thread.days).sqrt() * 0.4, 3.5)}
     d="M{from.x} {from.y + 36.0}C{from.x + @drift} {from.y + 36.0 + @slack} {to.x - @drift} {to.y + 36.0 + @slack} {to.x} {to.y + 36.0}"
@@ -87,7 +91,17 @@ view ThreadLine(thread: Thread, from: Point, to: Point) {
 }
 
 view Hanging(id: Id, garment: Garment) {
-  <div class="garment" role="img" aria-label={garment.title()}>
+  live is_blown = not weather.now.remaining.has(id)
+
+  <div
+    class="garment"
+    class.blown={@is_blown}
+    class.next={weather.next_to_go == id}
+    style.--quirk={id * 7 % 10}
+    inert={@is_blown}
+    role="img"
+    aria-label={garment.title()}
+  >
     <Picture garment={garment}/>
   </div>
   <Pegs reach={cut_of(garment.shape).peg_reach} is_pinned={closet.wardrobe.pinned.has(id)}/>

@@ -13,3 +13,19 @@
 .cloud { fill: var(--cloud) }
 .far { fill: var(--hill) }
 .near { fill: var(--grass) }
+
+.streak {
+  fill: none;
+  stroke: light-dark(white, #ffffff70);
+  stroke-width: 3;
+  stroke-linecap: round;
+  stroke-dasharray: 35 165;
+  stroke-dashoffset: 36;
+  opacity: calc(var(--wind) * 4);
+}
+
+@media (prefers-reduced-motion: no-preference) {
+  .windy .streak { animation: streak 2.2s linear infinite }
+}
+
+@keyframes streak { to { stroke-dashoffset: -164 } }

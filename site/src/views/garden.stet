@@ -1,13 +1,22 @@
 // The sky and the lawn, behind whatever stands in them.
 
-pub view Garden(children: view()) {
-  <div class="garden">
+// `wind` is from 0 to 1, and the styles of everything inside can read it.
+pub view Garden(wind: F64, children: view()) {
+  <div class="garden" class.windy={wind > 0.0} style.--wind={wind}>
     <svg class="sky" viewBox="0 0 1200 400" preserveAspectRatio="xMidYMin slice" aria-hidden="true">
       <circle class="sun" cx="740" cy="70" r="42"/>
       for (x, y) in [(90, 210), (560, 120), (900, 300), (1090, 130)] key x {
         <path
           class="cloud"
           d="M{x} {y}a20 20 0 0 1 12-38 34 34 0 0 1 64-10 26 26 0 0 1 42 16 16 16 0 0 1 2 32Z"
+        />
+      }
+      for i, (x, y) in [(40, 130), (420, 240), (180, 350), (700, 170), (760, 340)] key i {
+        <path
+          class="streak"
+          pathLength="100"
+          style.animation-delay="{i * -470}ms"
+          d="M{x} {y}q90-26 180-4t130-22c14-22-22-36-28-12s60 46 160 22"
         />
       }
     </svg>

@@ -1,0 +1,56 @@
+// What the page's tests share.
+import json
+import test_tabs { BrowserTab, css, open_blank_tab, wait }
+import time { Date }
+import ./rules/garment { Garment }
+import ./rules/wardrobe { Outfit, Wardrobe }
+
+pub fn days_ago(count: Int) -> Date {
+  time.date(Clock.now()).plus_days(-count) else panic("the day is too far off")
+}
+
+// Eight days, the last of which was yesterday. The wind takes these garments as follows.
+//
+//     Gust  Garment          Days lost  Days left
+//     1     Yellow hat (6)   0          8
+//     2     Red dress (4)    1          7
+//     3     Black heels (5)  1          6
+//     4     Green skirt (3)  2          4
+//     5     Blue jeans (2)   4          0
+//     6     White tee (1)    0          0
+//
+// The heels were worn on as many days as the skirt, but one of those went with the dress.
+pub fn small_wardrobe() -> Wardrobe {
+  var wardrobe = Wardrobe()
+  wardrobe.add(Garment { shape: :tee, color: :white })
+  wardrobe.add(Garment { shape: :jeans, color: :blue })
+  wardrobe.add(Garment { shape: :skirt, color: :green })
+  wardrobe.add(Garment { shape: :dress, color: :red })
+  wardrobe.add(Garment { shape: :heels, color: :black })
+  wardrobe.add(Garment { shape: :hat, color: :yellow })
+  outfits: List<Outfit> = [[1, 2], [4, 5], [1, 3], [1, 2], [1, 2, 5], [1, 3], [1, 2], [1, 2]]
+  for i, outfit in outfits { wardrobe.log(days_ago(i + 1), outfit) }
+  wardrobe
+}
+
+pub fn open_with(wardrobe: Wardrobe) -> BrowserTab {
+  tab = open_blank_tab()
+  tab.store(:local, "wardrobe", "\{\"wardrobe\":{json.encode(wardrobe)}}")
+  tab.visit("/")
+  tab
+}
+
+pub fn set_wind(tab: BrowserTab, strength: Int) {
+  tab.type("Wind", "{strength}")
+  wait(3s)
+}
+
+// The names of the garments on the line, in the order that they were added.
+pub fn hanging(tab: BrowserTab) -> List<Text> {
+  List
+    .filled_by(tab.count(css(".place")), i => ".place:nth-of-type({i + 1}) .garment:not(.blown)")
+    .filter(selector => tab.count(css(selector)) == 1)
+    .map(selector => tab.name_of(css(selector)))
+}
+
+pub fn figures(tab: BrowserTab) -> List<Text> { tab.texts(css(".figures p")) }

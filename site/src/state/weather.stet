@@ -1,0 +1,38 @@
+// How hard the wind is blowing, and what that leaves. Only the strength is stored. The rest is
+// worked out from it and the wardrobe, so it's always what that many gusts would do from a calm
+// start.
+import ../rules/outcome { Outcome }
+import ../rules/wind { blow_order }
+import ./closet
+
+var wanted: Size = 0
+var gusts: Size = 0
+
+pub live order = blow_order(closet.wardrobe)
+pub live coverage = outcome.coverage(closet.wardrobe, @order)
+
+// Pins can leave fewer garments to take than there were when the wind was set.
+pub live dial: Size = min(@wanted, @order.size)
+pub live strength: Size = min(@gusts, @order.size)
+
+pub live now = Outcome(closet.wardrobe, @order, @strength)
+pub live next_to_go = @order.get(@strength)
+
+// From 0 when it's calm to 1 at its strongest.
+pub live force = F64(@strength) / F64(max(@order.size, 1))
+
+// The wind gets there a gust at a time, so that garments are seen to leave and return in order.
+pub action turn_to(setting: Int) {
+  restart if running
+
+  @wanted = setting.clamp(0, @order.size)
+  @gusts = @strength
+  pause = min(90ms, 2s / max(1, (@wanted - @gusts).abs()))
+  while @gusts != @wanted {
+    @gusts = if @gusts < @wanted { @gusts + 1 } else { @gusts - 1 }
+    await sleep(pause)
+  }
+}
+
+// The days that were covered before this gust and aren't after it. The first gust is number 0.
+pub fn days_lost_to(gust: Size) -> Int { @coverage[gust] - @coverage[gust + 1] }

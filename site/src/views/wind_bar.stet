@@ -1,0 +1,119 @@
+// The wind's controls, and the figures that follow them. It stays in sight as the page scrolls.
+import icons { Icon }
+import ../rules/outcome { percent_of, strongest_covering }
+import ../state/closet
+import ../state/weather
+
+const goals = [90, 75, 50]
+
+live day_count = closet.wardrobe.diary.size
+
+pub view WindBar() {
+  <section class="wind-bar page-width" aria-label="The wind">
+    <Figures/>
+    <Dial/>
+    <Goals/>
+  </section>
+}
+
+view Figures() {
+  live (left, covered) = (weather.now.remaining.size, weather.now.covered.size)
+
+  <div class="figures" role="status" aria-busy={weather.turn_to.running}>
+    <p>
+      <strong>{@left}</strong>
+      " of {closet.wardrobe.garments.size.with_noun("garment", "garments")} left"
+    </p>
+    <p class="covered">
+      <strong>"{percent_of(@covered, @day_count)}%"</strong>
+      " {@covered} of {@day_count.with_noun("day", "days")} covered"
+    </p>
+  </div>
+}
+
+view Dial() {
+  live most = weather.order.size
+
+  <div class="dial">
+    <p class="wind-name"><Icon name={icons.wind}/>{wind_name(weather.strength, @most)}</p>
+    <p class="forecast">{forecast()}</p>
+    <button
+      class="icon"
+      aria-label="Less wind"
+      disabled={weather.dial == 0}
+      on.click={weather.turn_to(weather.dial - 1)}
+    >
+      <Icon name={icons.minus}/>
+    </button>
+    <div class="track">
+      <CoverageBars/>
+      <input
+        type="range"
+        aria-label="Wind"
+        aria-valuetext="{weather.dial.with_noun("garment", "garments")} blown away"
+        min="0"
+        max={@most}
+        disabled={@most == 0}
+        value={weather.dial}
+        on.input={weather.turn_to(value)}
+      />
+    </div>
+    <button
+      class="icon"
+      aria-label="More wind"
+      disabled={weather.dial == @most}
+      on.click={weather.turn_to(weather.dial + 1)}
+    >
+      <Icon name={icons.plus}/>
+    </button>
+  </div>
+}
+
+// Over each notch of the slider is a bar, as tall as the share of days that it would leave covered.
+view CoverageBars() {
+  live notches = max(weather.order.size, 1)
+
+  <div class="bars" style.--notches={@notches} aria-hidden="true">
+    for strength, days in weather.coverage key strength {
+      <span
+        class.passed={strength < weather.strength}
+        class.current={strength == weather.strength}
+        style.left="{F64(strength * 100) / F64(@notches)}%"
+        style.height="{percent_of(days, @day_count)}%"
+      ></span>
+    }
+  </div>
+}
+
+view Goals() {
+  <div class="goals" role="group" aria-labelledby="goals-label">
+    <p id="goals-label">"Find the capsule that covers…"</p>
+    for goal in goals {
+      strength = strongest_covering(weather.coverage, goal)
+      <button
+        aria-pressed={weather.dial > 0 and weather.dial == strength}
+        aria-label="Cover {goal}% of my days"
+        disabled={@day_count == 0}
+        on.click={weather.turn_to(strength)}
+      >
+        "{goal}%"
+      </button>
+    }
+  </div>
+}
+
+fn wind_name(strength: Int, most: Int) -> Str {
+  names = ["Light air", "Gentle breeze", "Stiff breeze", "Gale", "Storm"]
+  if strength == 0 { return "Calm" }
+  if strength == most { return "Hurricane" }
+  names[strength * names.size / most]
+}
+
+fn forecast() -> Text {
+  if closet.wardrobe.garments.is_empty() { return "There's nothing on the line yet." }
+  if weather.now.remaining.is_empty() { return "Everything has blown away." }
+  id = weather.next_to_go else return "Only pinned clothes are left."
+  days = weather.days_lost_to(weather.strength)
+  cost = if days == 0 { "no days" } else { days.with_noun("day", "days") }
+  "Next to go: {closet.wardrobe.garments[id].title()}, losing {cost}"
+}
