@@ -28,3 +28,5 @@
 html, body { background: var(--paper) }
 
 .page-width { width: min(100% - 2rem, 78rem); margin-inline: auto }
+
+h2 { font-size: 1.35rem; font-style: italic }

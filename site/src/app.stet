@@ -1,7 +1,9 @@
 import ./art/drawing { Prints }
 import ./state/weather
+import ./views/calendar { Calendar }
 import ./views/clothesline { Clothesline }
 import ./views/garden { Garden }
+import ./views/suitcase { Suitcase }
 import ./views/wind_bar { WindBar }
 
 view Page() {
@@ -16,8 +18,9 @@ view Page() {
           </p>
         </hgroup>
       </header>
-      <div class="yard page-width"><Clothesline/></div>
+      <div class="yard page-width"><Clothesline/><div class="luggage"><Suitcase/></div></div>
     </Garden>
     <WindBar/>
+    <Calendar/>
   </main>
 }

@@ -54,3 +54,12 @@ pub fn hanging(tab: BrowserTab) -> List<Text> {
 }
 
 pub fn figures(tab: BrowserTab) -> List<Text> { tab.texts(css(".figures p")) }
+
+pub fn day_cell(count: Int) -> Text { css("#day-{days_ago(count)}") }
+
+// How many days ago each covered day was, looking back a fortnight.
+pub fn covered_days(tab: BrowserTab) -> List<Int> {
+  List
+    .filled_by(14, count => count)
+    .filter(count => tab.count(css("#day-{days_ago(count)}.covered")) == 1)
+}

@@ -2,6 +2,7 @@
 // worked out from it and the wardrobe, so it's always what that many gusts would do from a calm
 // start.
 import ../rules/outcome { Outcome }
+import ../rules/packing { packing_list }
 import ../rules/wind { blow_order }
 import ./closet
 
@@ -16,6 +17,7 @@ pub live dial: Size = min(@wanted, @order.size)
 pub live strength: Size = min(@gusts, @order.size)
 
 pub live now = Outcome(closet.wardrobe, @order, @strength)
+pub live survivors = packing_list(closet.wardrobe, @now.remaining)
 pub live next_to_go = @order.get(@strength)
 
 // From 0 when it's calm to 1 at its strongest.

@@ -1,0 +1,58 @@
+import test_tabs { css, open_tab, wait }
+import ./fixtures { covered_days, day_cell, days_ago, open_with, set_wind, small_wardrobe }
+
+with test_tabs
+
+test "a day is covered only while all of its garments remain" {
+  tab = open_with(small_wardrobe())
+  expect covered_days(tab) == [1, 2, 3, 4, 5, 6, 7, 8]
+  set_wind(tab, 3)
+  expect covered_days(tab) == [1, 3, 4, 6, 7, 8]
+  expect tab.count(css(".days .lost")) == 2
+  expect tab.name_of(day_cell(5)).ends_with(": lost, without Black heels")
+  expect tab.name_of(day_cell(3)).ends_with(": covered, in White tee and Green skirt")
+  expect tab.name_of(day_cell(9)).ends_with(": not logged")
+}
+
+test "a day draws its outfit, and fades what's missing" {
+  tab = open_with(small_wardrobe())
+  set_wind(tab, 3)
+  expect tab.count(css("#day-{days_ago(5)} .drawing")) == 3
+  expect tab.attribute(css("#day-{days_ago(5)} .missing .drawing"), "data-shape") == "heels"
+}
+
+// A test's clock starts on Monday, March 1, 2027.
+test "each month counts its own days, and earlier months can be reached" {
+  var wardrobe = small_wardrobe()
+  wardrobe.log(days_ago(29), [1])
+  wardrobe.log(days_ago(100), [1, 2])
+  tab = open_with(wardrobe)
+  set_wind(tab, 3)
+  recent: List<Text> = [
+    "December 2026",
+    "January 2027 1 of 1",
+    "February 2027 6 of 8",
+    "March 2027",
+  ]
+  expect tab.texts(css(".month h3")) == recent and tab.is_disabled("Later months")
+  tab.click("Earlier months")
+  expect tab.texts(css(".month h3"))
+    == ["August 2026", "September 2026", "October 2026", "November 2026 1 of 1"]
+  tab.click("Later months")
+  expect tab.texts(css(".month h3")) == recent
+}
+
+test "a day stands under its weekday" {
+  tab = open_with(small_wardrobe())
+  expect tab.texts(css(".month:last-child .weekday"))[..2] == ["Sun", "Mon"]
+
+  // The seven headings come first, and then a gap for Sunday.
+  expect tab.attribute(css(".month:last-child .days > :nth-child(9)"), "id") == "day-2027-03-01"
+}
+
+test "today moves on while the page is open" {
+  tab = open_with(small_wardrobe())
+  expect tab.texts(css("[aria-current=date]")) == ["1"]
+  wait(24h)
+  expect tab.texts(css("[aria-current=date]")) == ["2"]
+}

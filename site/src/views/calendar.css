@@ -1,0 +1,33 @@
+.calendar { padding-top: 1.1rem }
+header { display: flex; flex-wrap: wrap; align-items: center; gap: 0.25rem; margin-bottom: 0.4rem }
+h2 { margin: 0 auto 0 0 }
+
+.legend { display: flex; gap: 1rem; margin: 0 1rem 0 0; padding: 0; list-style: none; font-size: 0.85rem; color: var(--muted-foreground) }
+.legend li { display: flex; align-items: center; gap: 0.35rem }
+.legend .day { width: 1rem; aspect-ratio: 1; border-radius: 4px }
+
+.months { display: grid; grid-template-columns: repeat(4, minmax(0, 1fr)); gap: 1rem 1.4rem }
+h3 { display: flex; align-items: baseline; gap: 0.6rem; margin: 0 0 0.3rem; font-size: 1.05rem }
+h3 small { font: 700 0.8rem var(--font-sans); color: var(--covered) }
+
+.days { display: grid; grid-template-columns: repeat(7, minmax(0, 1fr)); gap: 3px }
+.weekday { overflow: hidden; font-size: 0.7rem; text-align: center; color: var(--muted-foreground) }
+
+.day { position: relative; display: grid; align-items: end; aspect-ratio: 5 / 6.6; padding: 0 1px 2px; border: 1px solid transparent; border-radius: 7px; transition: background-color 0.3s, border-color 0.3s }
+.date { position: absolute; top: 2px; left: 3px; font-size: 0.65rem; line-height: 1; color: var(--muted-foreground) }
+
+.covered { border-color: light-dark(#9ccaa0, #5c9c7e); background-color: light-dark(#d8edcf, #47796a) }
+.covered .date { color: var(--foreground) }
+.blank { border: 1px dashed color-mix(in srgb, var(--muted-foreground) 35%, transparent) }
+.lost { background: repeating-linear-gradient(135deg, transparent 0 4px, color-mix(in srgb, var(--muted-foreground) 22%, transparent) 4px 5px) }
+.lost :global(.figure) { filter: grayscale(1); opacity: 0.65 }
+.day[aria-current] { border: 2px solid var(--pin) }
+
+@media (width < 68rem) {
+  .months { grid-template-columns: repeat(2, minmax(0, 1fr)) }
+}
+
+@media (width < 36rem) {
+  .months { grid-template-columns: minmax(0, 1fr) }
+  .legend { order: 1; width: 100%; margin: 0 }
+}

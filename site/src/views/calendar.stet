@@ -1,0 +1,109 @@
+// The diary, four months at a time, with the days that she could still dress for in green.
+import icons { Icon }
+import locale
+import time { Date, YearMonth }
+import ../art/figure { Figure, Worn }
+import ../rules/wardrobe { Id }
+import ../state/closet
+import ../state/today
+import ../state/weather
+
+const months_shown = 4
+
+type Standing = covered | lost | blank
+
+// How many months the calendar has been turned back.
+var months_back = 0
+
+// A diary from another time zone, or from a device whose clock was wrong, may run past today.
+live last_day = max(today.date, closet.wardrobe.diary.keys().max() else today.date)
+
+live months = List
+  .filled_by(months_shown, i => i + 1 - months_shown - @months_back)
+  .filter_map(offset => @last_day.year_month().plus_months(offset))
+
+pub view Calendar() {
+  <section class="calendar page-width" aria-labelledby="calendar-title">
+    <header>
+      <h2 id="calendar-title">"Days you could still dress for"</h2>
+      <ul class="legend">
+        <li><span class="day covered"></span>"Covered"</li>
+        <li><span class="day lost"></span>"Something blew away"</li>
+        <li><span class="day blank"></span>"Not logged"</li>
+      </ul>
+      <button
+        class="icon ghost"
+        aria-label="Earlier months"
+        on.click={@months_back += months_shown}
+      >
+        <Icon name={icons.chevron_left}/>
+      </button>
+      <button
+        class="icon ghost"
+        aria-label="Later months"
+        disabled={@months_back == 0}
+        on.click={@months_back = max(0, @months_back - months_shown)}
+      >
+        <Icon name={icons.chevron_right}/>
+      </button>
+    </header>
+    <div class="months">
+      for month in @months key month { <Month month={month}/> }
+    </div>
+  </section>
+}
+
+view Month(month: YearMonth) {
+  live days = month.first_day().through(month.last_day())
+  live logged = @days.count(day => closet.wardrobe.diary.has(day))
+  live covered = @days.count(day => weather.now.covered.has(day))
+
+  <div class="month">
+    <h3>
+      {locale.date(month.first_day(), :month_and_year)}
+      if @logged > 0 { " " <small>"{@covered} of {@logged}"</small> }
+    </h3>
+    <div class="days">
+      for column in 0..7 {
+        <span class="weekday" aria-hidden="true">
+          {locale.weekday_name((locale.first_weekday() - 1 + column) % 7 + 1, short: true)}
+        </span>
+      }
+      for _ in 0..(month.first_day().weekday() - locale.first_weekday()).floor_mod(7) {
+        <span></span>
+      }
+      for day in @days key day { <Day day={day}/> }
+    </div>
+  </div>
+}
+
+view Day(day: Date) {
+  live outfit: List<Id> = closet.wardrobe.diary.get(day) else []
+  live missing = @outfit.filter(id => not weather.now.remaining.has(id))
+  live worn =
+    @outfit.map(id => Worn { garment: closet.wardrobe.garments[id], is_missing: @missing.has(id) })
+  live standing: Standing = if weather.now.covered.has(day) {
+    :covered
+  } else if @outfit.is_empty() {
+    :blank
+  } else {
+    :lost
+  }
+
+  live summary = match @standing {
+    :covered => "covered, in {closet.titles(@outfit)}"
+    :lost => "lost, without {closet.titles(@missing)}"
+    :blank => "not logged"
+  }
+
+  <div
+    id="day-{day}"
+    class="day {@standing.name}"
+    role="img"
+    aria-label="{locale.date(day, :long)}: {@summary}"
+    aria-current={if day == today.date { "date" } else { none }}
+  >
+    <span class="date">{day.day}</span>
+    if @standing != :blank { <Figure outfit={@worn}/> }
+  </div>
+}
