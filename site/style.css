@@ -29,4 +29,4 @@ html, body { background: var(--paper) }
 
 .page-width { width: min(100% - 2rem, 78rem); margin-inline: auto }
 
-h2 { font-size: 1.35rem; font-style: italic }
+h2 { font: italic 600 1.5rem/1.2 var(--font-heading) }

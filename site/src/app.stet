@@ -1,8 +1,11 @@
+import widgets/toasts { ToastList }
+import widgets/tooltips { Tooltips }
 import ./art/drawing { Prints }
 import ./state/weather
 import ./views/calendar { Calendar }
 import ./views/clothesline { Clothesline }
 import ./views/garden { Garden }
+import ./views/lists { Lists }
 import ./views/suitcase { Suitcase }
 import ./views/wind_bar { WindBar }
 
@@ -22,5 +25,8 @@ view Page() {
     </Garden>
     <WindBar/>
     <Calendar/>
+    <Lists/>
+    <Tooltips/>
+    <ToastList/>
   </main>
 }

@@ -63,3 +63,7 @@ pub fn covered_days(tab: BrowserTab) -> List<Int> {
     .filled_by(14, count => count)
     .filter(count => tab.count(css("#day-{days_ago(count)}.covered")) == 1)
 }
+
+pub fn on_line(name: Str) -> Text { css(".garment[aria-label=\"{name}\"]") }
+pub fn packed(tab: BrowserTab) -> List<Text> { tab.texts(css(".packing-list .entry")) }
+pub fn blown(tab: BrowserTab) -> List<Text> { tab.texts(css(".blown-list .entry")) }

@@ -14,5 +14,11 @@ live store =
 
 pub live wardrobe = @store.value.wardrobe
 
+pub fn title(id: Id) -> Text { @wardrobe.garments[id].title() }
+
 // The garments' names as a phrase, such as "Red hat, Blue jeans, and White tee".
-pub fn titles(ids: [Id]) -> Text { locale.list(ids.map(id => @wardrobe.garments[id].title())) }
+pub fn titles(ids: [Id]) -> Text { locale.list(ids.map(id => title(id))) }
+
+pub fn set_pinned(id: Id, is_pinned: Bool) {
+  @store.change(saved => saved.wardrobe.set_pinned(id, is_pinned))
+}

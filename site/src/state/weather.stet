@@ -36,5 +36,8 @@ pub action turn_to(setting: Int) {
   }
 }
 
-// The days that were covered before this gust and aren't after it. The first gust is number 0.
-pub fn days_lost_to(gust: Size) -> Int { @coverage[gust] - @coverage[gust + 1] }
+// How many days were covered before this gust and aren't after it. The first gust is number 0.
+pub fn cost_of(gust: Size) -> Text {
+  days = @coverage[gust] - @coverage[gust + 1]
+  if days == 0 { "no days" } else { days.with_noun("day", "days") }
+}

@@ -21,7 +21,8 @@ h3 small { font: 700 0.8rem var(--font-sans); color: var(--covered) }
 .blank { border: 1px dashed color-mix(in srgb, var(--muted-foreground) 35%, transparent) }
 .lost { background: repeating-linear-gradient(135deg, transparent 0 4px, color-mix(in srgb, var(--muted-foreground) 22%, transparent) 4px 5px) }
 .lost :global(.figure) { filter: grayscale(1); opacity: 0.65 }
-.day[aria-current] { border: 2px solid var(--pin) }
+.lit { border-color: var(--thread); box-shadow: 0 0 0 1px var(--thread) }
+.day[aria-current] { border: 2px solid var(--foreground) }
 
 @media (width < 68rem) {
   .months { grid-template-columns: repeat(2, minmax(0, 1fr)) }

@@ -5,6 +5,7 @@ import time { Date, YearMonth }
 import ../art/figure { Figure, Worn }
 import ../rules/wardrobe { Id }
 import ../state/closet
+import ../state/spotlight
 import ../state/today
 import ../state/weather
 
@@ -99,6 +100,7 @@ view Day(day: Date) {
   <div
     id="day-{day}"
     class="day {@standing.name}"
+    class.lit={spotlight.garment is some(id) and @outfit.has(id)}
     role="img"
     aria-label="{locale.date(day, :long)}: {@summary}"
     aria-current={if day == today.date { "date" } else { none }}

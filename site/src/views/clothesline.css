@@ -21,11 +21,13 @@
 .pin circle { stroke: white; stroke-width: 2 }
 .pin path { fill: none; stroke: white; stroke-width: 1.8; stroke-linecap: round; stroke-linejoin: round }
 
+.thread.lit { opacity: 1; stroke-width: 3.5 }
 .thread.snapped { opacity: 0 }
 
 /* Each garment's --quirk, from 0 to 9, keeps it from moving in step with its neighbors. */
-.garment { transition: translate 0.7s ease-out, rotate 0.7s ease-out, opacity 0.3s }
+.garment { display: block; width: 100%; padding: 0; background: none; cursor: pointer; transition: translate 0.7s ease-out, rotate 0.7s ease-out, opacity 0.3s }
 .garment :global(.picture) { transform-origin: 50% 3%; --lean: calc(var(--wind) * 13deg); --swing: calc(1.2deg + var(--wind) * 7deg) }
+.garment:is(:hover, [aria-expanded="true"]) :global(.picture) { filter: drop-shadow(0 0 4px white) }
 .garment.next :global(.picture) { --swing: calc(1.2deg + min(var(--wind) * 200deg, 13deg)) }
 
 .garment.blown {

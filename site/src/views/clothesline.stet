@@ -7,7 +7,9 @@ import ../rules/garment { Garment }
 import ../rules/lines { Columns, Lines, Point, garment_size, post_inset }
 import ../rules/wardrobe { Id }
 import ../state/closet
+import ../state/spotlight
 import ../state/weather
+import ./garment_card { GarmentButton }
 
 var window_width = Window.size().0
 
@@ -81,6 +83,7 @@ view ThreadLine(thread: Thread, from: Point, to: Point) {
 
   <path
     class="thread"
+    class.lit={spotlight.garment == thread.from or spotlight.garment == thread.to}
     class.snapped={
       not weather.now.remaining.has(thread.from) or not weather.now.remaining.has(thread.to)
     }
@@ -91,20 +94,22 @@ view ThreadLine(thread: Thread, from: Point, to: Point) {
 }
 
 view Hanging(id: Id, garment: Garment) {
+  live is_pinned = closet.wardrobe.pinned.has(id)
   live is_blown = not weather.now.remaining.has(id)
 
-  <div
-    class="garment"
+  <GarmentButton
+    id={id}
+    class="garment plain"
     class.blown={@is_blown}
     class.next={weather.next_to_go == id}
     style.--quirk={id * 7 % 10}
     inert={@is_blown}
-    role="img"
-    aria-label={garment.title()}
+    aria-label={if @is_pinned { "{garment.title()}, pinned" } else { garment.title() }}
+    data-tip={garment.title()}
   >
     <Picture garment={garment}/>
-  </div>
-  <Pegs reach={cut_of(garment.shape).peg_reach} is_pinned={closet.wardrobe.pinned.has(id)}/>
+  </GarmentButton>
+  <Pegs reach={cut_of(garment.shape).peg_reach} is_pinned={@is_pinned}/>
 }
 
 view Pegs(reach: Int, is_pinned: Bool) {

@@ -113,7 +113,5 @@ fn forecast() -> Text {
   if closet.wardrobe.garments.is_empty() { return "There's nothing on the line yet." }
   if weather.now.remaining.is_empty() { return "Everything has blown away." }
   id = weather.next_to_go else return "Only pinned clothes are left."
-  days = weather.days_lost_to(weather.strength)
-  cost = if days == 0 { "no days" } else { days.with_noun("day", "days") }
-  "Next to go: {closet.wardrobe.garments[id].title()}, losing {cost}"
+  "Next to go: {closet.title(id)}, losing {weather.cost_of(weather.strength)}"
 }
