@@ -1,11 +1,15 @@
+import widgets/dialog { ConfirmDialog }
 import widgets/toasts { ToastList }
 import widgets/tooltips { Tooltips }
 import ./art/drawing { Prints }
+import ./state/editing
 import ./state/weather
 import ./views/calendar { Calendar }
 import ./views/clothesline { Clothesline }
 import ./views/garden { Garden }
+import ./views/garment_editor { GarmentEditor }
 import ./views/lists { Lists }
+import ./views/masthead { Masthead }
 import ./views/suitcase { Suitcase }
 import ./views/wind_bar { WindBar }
 
@@ -13,20 +17,27 @@ view Page() {
   <main>
     <Prints/>
     <Garden wind={weather.force}>
-      <header class="masthead page-width">
-        <hgroup>
-          <h1>"The Clothesline of Outfits"</h1>
-          <p>
-            "Turn up the wind, and see how few clothes it takes to dress for most of your days."
-          </p>
-        </hgroup>
-      </header>
-      <div class="yard page-width"><Clothesline/><div class="luggage"><Suitcase/></div></div>
+      <Masthead/>
+      <div class="yard page-width">
+        <Clothesline/>
+        <div class="luggage"><Suitcase/></div>
+      </div>
     </Garden>
     <WindBar/>
     <Calendar/>
     <Lists/>
+    <Editor/>
+    <ConfirmDialog/>
     <Tooltips/>
     <ToastList/>
   </main>
+}
+
+view Editor() {
+  subject = editing.subject else return
+
+  match subject {
+    :new_garment => <GarmentEditor id={none} on.close={editing.close()}/>
+    :garment(id) => <GarmentEditor key={id} id={id} on.close={editing.close()}/>
+  }
 }

@@ -2,6 +2,7 @@
 import json { Json }
 import locale
 import storage
+import ../rules/garment { Garment }
 import ../rules/sample { sample_wardrobe }
 import ../rules/wardrobe { Id, Wardrobe }
 import ./today
@@ -22,3 +23,11 @@ pub fn titles(ids: [Id]) -> Text { locale.list(ids.map(id => title(id))) }
 pub fn set_pinned(id: Id, is_pinned: Bool) {
   @store.change(saved => saved.wardrobe.set_pinned(id, is_pinned))
 }
+
+pub fn add(garment: Garment) -> Id { @store.change(saved => saved.wardrobe.add(garment)) }
+
+pub fn describe(id: Id, garment: Garment) {
+  @store.change(saved => saved.wardrobe.describe(id, garment))
+}
+
+pub fn delete(id: Id) { @store.change(saved => saved.wardrobe.delete(id)) }

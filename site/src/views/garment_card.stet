@@ -6,6 +6,7 @@ import ../art/drawing { Picture }
 import ../rules/companions { usual_companions }
 import ../rules/wardrobe { Id }
 import ../state/closet
+import ../state/editing
 import ../state/spotlight
 import ../state/weather
 
@@ -46,6 +47,11 @@ view Card(id: Id) {
     closet.set_pinned(id, not @is_pinned)
   }
 
+  fn open_editor() {
+    menus.close_popover()
+    editing.open(:garment(id))
+  }
+
   <div class="about">
     <h3>{closet.title(id)}</h3>
     <p class="facts">
@@ -73,6 +79,7 @@ view Card(id: Id) {
         <Icon name={if @is_pinned { icons.pin_off } else { icons.pin }}/>
         if @is_pinned { "Unpin" } else { "Pin to the line" }
       </button>
+      <button on.click={open_editor()}><Icon name={icons.pencil}/>"Edit"</button>
     </footer>
   </div>
 }

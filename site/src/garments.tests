@@ -1,0 +1,99 @@
+import test_tabs { BrowserTab, css, open_tab, role, wait }
+import ./fixtures {
+  covered_days, figures, hanging, on_line, open_with, packed, set_wind, small_wardrobe,
+}
+import ./rules/wardrobe { Wardrobe }
+
+with test_tabs
+
+fn open_editor(tab: BrowserTab, name: Str) {
+  tab.click(on_line(name))
+  tab.click("Edit")
+}
+
+test "a garment is drawn as it was described, and is still there after a reload" {
+  tab = open_with(Wardrobe())
+  tab.click("Add a garment")
+  for choice in ["Coat", "Wine", "Checked"] { tab.click(choice) }
+  expect tab.texts(css("figcaption")) == ["Wine checked coat"]
+  tab.click("Hang it up")
+  expect not tab.is_visible(role(:dialog))
+  tab.reload()
+  expect hanging(tab) == ["Wine checked coat"]
+  expect tab.attribute(css(".garment [data-shape=coat] .cloth"), "fill") == "#82293f"
+}
+
+test "several can be added in a row, but not two of one name" {
+  tab = open_with(Wardrobe())
+  tab.click("Add a garment")
+  tab.double_click("Hang it and add another")
+  expect tab.is_visible("You already have “Sky tee”. Give this one a nickname of its own.")
+  tab.type("Nickname (optional)", "  Sleep shirt ")
+  expect not tab.is_visible(css(".editor .alert"))
+  tab.click("Hang it and add another")
+  tab.click("Boots")
+  tab.click("Hang it up")
+  expect hanging(tab) == ["Sky tee", "Sleep shirt", "Sky boots"]
+}
+
+test "the wind drops for a new garment" {
+  tab = open_with(small_wardrobe())
+  set_wind(tab, 4)
+  tab.click("Add a garment")
+  tab.click("Hang it up")
+  wait(3s)
+  expect tab.value("Wind") == "0" and hanging(tab).size == 7
+}
+
+test "an edited garment keeps its days" {
+  tab = open_with(small_wardrobe())
+  open_editor(tab, "Green skirt")
+  expect tab.is_checked("Skirt") and tab.is_checked("Green")
+  tab.click("Save")
+  open_editor(tab, "Green skirt")
+  tab.click("Pink")
+  tab.click("Save")
+  expect packed(tab).has("Pink skirt Worn on 2 days") and packed(tab).size == 6
+}
+
+test "Escape asks before it loses a change, and Cancel changes nothing" {
+  tab = open_with(small_wardrobe())
+  open_editor(tab, "Green skirt")
+  tab.click("Pink")
+  tab.press("escape")
+  tab.click("Keep editing")
+  expect tab.is_checked("Pink")
+  tab.click("Cancel")
+  open_editor(tab, "Green skirt")
+  expect tab.is_checked("Green")
+  tab.press("escape")
+  expect not tab.is_visible(role(:dialog))
+}
+
+test "deleting a garment asks first, and takes it out of the diary" {
+  tab = open_with(small_wardrobe())
+  for name in ["Red dress", "Black heels"] {
+    open_editor(tab, name)
+    tab.click("Delete")
+    expect tab.is_visible("Delete “{name}”?")
+    tab.click("Delete it")
+  }
+
+  expect figures(tab) == ["4 of 4 garments left", "100% 7 of 7 days covered"]
+  expect covered_days(tab) == [1, 3, 4, 5, 6, 7, 8]
+}
+
+test "a garment's editor and card go if another tab deletes it" {
+  editor = open_with(small_wardrobe())
+  open_editor(editor, "Red dress")
+  viewer = open_tab("/")
+  viewer.click(on_line("Red dress"))
+  other = open_tab("/")
+  open_editor(other, "Red dress")
+  other.click("Delete")
+  other.click("Delete it")
+  wait(1s)
+  for tab in [editor, viewer] {
+    expect not tab.is_visible(role(:dialog)) and hanging(tab).size == 5
+  }
+}

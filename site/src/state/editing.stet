@@ -1,0 +1,17 @@
+// Which editor is open.
+import ../rules/wardrobe { Id }
+import ./closet
+
+pub type Subject = new_garment | garment(Id)
+
+pub var subject: Subject? = none
+
+pub fn open(chosen: Subject) { @subject = chosen }
+pub fn close() { @subject = none }
+
+// Another tab may delete a garment while it's being edited.
+task close_when_deleted {
+  run while @subject is some(:garment(id)) and not closet.wardrobe.garments.has(id)
+
+  close()
+}

@@ -1,0 +1,164 @@
+// The form that describes a garment.
+import unicode
+import widgets/dialog
+import widgets/toasts
+import ../art/drawing { Picture }
+import ../rules/garment { Color, Garment, Pattern, Shape, capitalized, max_nickname_size }
+import ../rules/wardrobe { Id }
+import ../state/closet
+import ../state/weather
+import ./form_dialog { FormDialog }
+
+const first_suggestion = Garment { shape: :tee, color: :sky }
+
+// With no `id`, this adds a garment.
+pub view GarmentEditor(id: Id?, on.add: Id, on.close) {
+  var last_saved: Garment = if id is some(known) {
+    closet.wardrobe.garments[known]
+  } else {
+    first_suggestion
+  }
+
+  var draft = @last_saved
+  var refused: Garment? = none
+  live garment = Garment { ..@draft, nickname: unicode.trim(@draft.nickname) }
+
+  // Returns false if the garment's name is taken.
+  fn save() -> Bool {
+    if closet.wardrobe.garments.any(
+      (other_id, other) => id != other_id and other.is_named_like(@garment)
+    ) {
+      @refused = @garment
+      return false
+    }
+
+    if id is some(known) { closet.describe(known, @garment) } else { on.add(hang_up(@garment)) }
+    true
+  }
+
+  fn save_and_go_on() {
+    if not save() { return }
+    @draft.nickname = ""
+    @last_saved = @draft
+  }
+
+  action delete(known: Id) {
+    skip if running
+
+    if await confirm_deletion(known) {
+      await on.close()
+      closet.delete(known)
+    }
+  }
+
+  <FormDialog
+    title={if id is none { "Add a garment" } else { "Edit a garment" }}
+    has_changes={@garment != @last_saved}
+    on.close={on.close()}
+  >
+    <form on.submit={if save() { on.close() }}>
+      <div class="editor-body">
+        <figure class="preview">
+          <Picture garment={@garment}/>
+          <figcaption>{@garment.title()}</figcaption>
+        </figure>
+        <Choices garment={edit @draft}/>
+      </div>
+      <footer>
+        if @refused == @garment {
+          <p class="alert danger" role="alert">
+            "You already have “{@garment.title()}”. Give this one a nickname of its own."
+          </p>
+        }
+        if id is some(known) {
+          <button type="button" class="ghost danger aside" on.click={delete(known)}>
+            "Delete"
+          </button>
+        }
+        <button type="button" class="ghost" on.click={on.close()}>"Cancel"</button>
+        if id is none {
+          <button type="button" on.click={save_and_go_on()}>"Hang it and add another"</button>
+        }
+        <button class="primary">
+          if id is none { "Hang it up" } else { "Save" }
+        </button>
+      </footer>
+    </form>
+  </FormDialog>
+}
+
+view Choices(edit garment: Garment) {
+  <div class="choices">
+    <fieldset class="tiles">
+      <legend>"Shape"</legend>
+      for shape in Shape.all {
+        <label class="tile">
+          <input
+            type="radio"
+            name="shape"
+            checked={@garment.shape == shape}
+            on.change={@garment.shape = shape}
+          />
+          <Picture garment={Garment { ..@garment, shape }}/>
+          {capitalized(shape.noun)}
+        </label>
+      }
+    </fieldset>
+    <fieldset class="swatches">
+      <legend>"Color"</legend>
+      for color in Color.all {
+        <input
+          type="radio"
+          name="color"
+          aria-label={capitalized(color.name)}
+          style.background-color={color.paint}
+          checked={@garment.color == color}
+          on.change={@garment.color = color}
+        />
+      }
+    </fieldset>
+    <fieldset class="tiles">
+      <legend>"Pattern"</legend>
+      for pattern in Pattern.all {
+        <label class="tile">
+          <input
+            type="radio"
+            name="pattern"
+            checked={@garment.pattern == pattern}
+            on.change={@garment.pattern = pattern}
+          />
+          <Picture garment={Garment { ..@garment, pattern }}/>
+          {capitalized(pattern.name)}
+        </label>
+      }
+    </fieldset>
+    <label>
+      "Nickname (optional)"
+      <input maxlength={max_nickname_size} autocomplete="off" value={edit @garment.nickname}/>
+    </label>
+  </div>
+}
+
+// A new garment has never been worn, so any wind at all would take it before it was seen.
+fn hang_up(garment: Garment) -> Id {
+  id = closet.add(garment)
+  weather.turn_to(0)
+  toasts.show("“{garment.title()}” is on the line.", kind: :success)
+  id
+}
+
+fn confirm_deletion(id: Id) -> Bool {
+  days = closet.wardrobe.days_worn(id)
+  detail = if days == 0 {
+    "It was never worn, so the diary won't change."
+  } else {
+    "It will also be taken out of {days.with_noun("day", "days")} in the diary, as if it had never been worn."
+  }
+
+  await dialog.confirm(
+    "Delete “{closet.title(id)}”?",
+    detail: detail,
+    accept: "Delete it",
+    is_destructive: true,
+  )
+}
