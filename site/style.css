@@ -76,3 +76,6 @@ label.tile:has(:focus-visible) { outline: 2px solid var(--ring); outline-offset:
   .editor-body { grid-template-columns: minmax(0, 1fr); gap: 0.75rem }
   .preview { position: static; display: grid; grid-template-columns: 4.5rem 1fr; align-items: center; padding: 0.6rem 1rem }
 }
+
+/* At the bottom, a toast would cover an editor's buttons or the wind's. */
+.toasts { --toasts-inset: 1rem 1rem auto auto }

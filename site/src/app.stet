@@ -6,6 +6,7 @@ import ./state/editing
 import ./state/weather
 import ./views/calendar { Calendar }
 import ./views/clothesline { Clothesline }
+import ./views/day_editor { DayEditor }
 import ./views/garden { Garden }
 import ./views/garment_editor { GarmentEditor }
 import ./views/lists { Lists }
@@ -39,5 +40,11 @@ view Editor() {
   match subject {
     :new_garment => <GarmentEditor id={none} on.close={editing.close()}/>
     :garment(id) => <GarmentEditor key={id} id={id} on.close={editing.close()}/>
+    :day(day) => <DayEditor
+      key={day}
+      day={day}
+      on.go_to={editing.open(:day(value))}
+      on.close={editing.close()}
+    />
   }
 }

@@ -1,4 +1,4 @@
-import test_tabs { css, open_tab, wait }
+import test_tabs { css, open_blank_tab, open_tab, wait }
 import ./fixtures { covered_days, day_cell, days_ago, open_with, set_wind, small_wardrobe }
 
 with test_tabs
@@ -50,9 +50,22 @@ test "a day stands under its weekday" {
   expect tab.attribute(css(".month:last-child .days > :nth-child(9)"), "id") == "day-2027-03-01"
 }
 
-test "today moves on while the page is open" {
-  tab = open_with(small_wardrobe())
-  expect tab.texts(css("[aria-current=date]")) == ["1"]
-  wait(24h)
-  expect tab.texts(css("[aria-current=date]")) == ["2"]
+test "today is the person's own, and moves on while the page is open" {
+  // It's an hour before midnight there.
+  tab = open_blank_tab()
+  tab.set_time_zone("Pacific/Honolulu")
+  tab.visit("/")
+  expect tab.attribute(css("[aria-current=date]"), "id") == "day-2027-02-28"
+  wait(62m)
+  expect tab.attribute(css("[aria-current=date]"), "id") == "day-2027-03-01"
+}
+
+test "a day that's logged in the future can still be reached" {
+  var wardrobe = small_wardrobe()
+  wardrobe.log(days_ago(-40), [6])
+  tab = open_with(wardrobe)
+  expect tab.is_visible(day_cell(0))
+  tab.click("Later months")
+  expect tab.is_enabled(day_cell(-40)) and tab.is_disabled(day_cell(-39))
+  expect tab.is_disabled("Later months")
 }

@@ -1,5 +1,5 @@
 // Which garments are worn together.
-import ./wardrobe { Id, Wardrobe }
+import ./wardrobe { Id, Outfit, Wardrobe }
 
 pub const usual_count = 3
 
@@ -38,4 +38,16 @@ pub fn threads(wardrobe: Wardrobe) -> List<Thread> {
   }
 
   found.keys().sorted_by(thread => (thread.from, thread.to))
+}
+
+// The outfits that were worn on the most days, with the most recent first among equals.
+pub fn favorite_outfits(wardrobe: Wardrobe, count: Size) -> List<Outfit> {
+  var days = Map<Outfit, Int>()
+  for day in wardrobe.diary.keys().sorted().reversed() {
+    days.get_or_insert(wardrobe.diary[day].sorted(), 0) += 1
+  }
+
+  var favorites = days.keys().sorted_by(outfit => -days[outfit])
+  favorites.truncate(count)
+  favorites
 }

@@ -4,16 +4,9 @@ import unicode
 
 pub const max_nickname_size = 40
 
-// The kinds are in the order that they're listed and packed.
-pub table Kind | label: Str {
-  top          | "Tops"
-  layer        | "Layers"
-  dress        | "Dresses"
-  bottom       | "Bottoms"
-  shoes        | "Shoes"
-  extra        | "Extras"
-}
+pub type Kind = top | layer | dress | bottom | shoes | extra
 
+// The shapes are in the order that they're listed and packed.
 pub table Shape | noun: Str  | kind: Kind {
   tee           | "tee"      | :top
   tank          | "tank top" | :top

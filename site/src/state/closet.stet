@@ -2,6 +2,7 @@
 import json { Json }
 import locale
 import storage
+import time { Date }
 import ../rules/garment { Garment }
 import ../rules/sample { sample_wardrobe }
 import ../rules/wardrobe { Id, Wardrobe }
@@ -31,3 +32,5 @@ pub fn describe(id: Id, garment: Garment) {
 }
 
 pub fn delete(id: Id) { @store.change(saved => saved.wardrobe.delete(id)) }
+
+pub fn log(day: Date, worn: [Id]) { @store.change(saved => saved.wardrobe.log(day, worn)) }

@@ -1,8 +1,9 @@
 // Which editor is open.
+import time { Date }
 import ../rules/wardrobe { Id }
 import ./closet
 
-pub type Subject = new_garment | garment(Id)
+pub type Subject = new_garment | garment(Id) | day(Date)
 
 pub var subject: Subject? = none
 

@@ -1,6 +1,7 @@
 .calendar { padding-top: 1.1rem }
 header { display: flex; flex-wrap: wrap; align-items: center; gap: 0.25rem; margin-bottom: 0.4rem }
-h2 { margin: 0 auto 0 0 }
+h2 { margin: 0 0.75rem 0 0 }
+header p { margin: 0.3rem auto 0 0; color: var(--muted-foreground) }
 
 .legend { display: flex; gap: 1rem; margin: 0 1rem 0 0; padding: 0; list-style: none; font-size: 0.85rem; color: var(--muted-foreground) }
 .legend li { display: flex; align-items: center; gap: 0.35rem }
@@ -22,6 +23,9 @@ h3 small { font: 700 0.8rem var(--font-sans); color: var(--covered) }
 .lost { background: repeating-linear-gradient(135deg, transparent 0 4px, color-mix(in srgb, var(--muted-foreground) 22%, transparent) 4px 5px) }
 .lost :global(.figure) { filter: grayscale(1); opacity: 0.65 }
 .lit { border-color: var(--thread); box-shadow: 0 0 0 1px var(--thread) }
+button.day { width: 100%; min-width: 0; min-height: 0 }
+button.day:enabled:hover { box-shadow: 0 0 0 2px var(--foreground) }
+button.day:disabled { border-color: transparent; opacity: 0.55 }
 .day[aria-current] { border: 2px solid var(--foreground) }
 
 @media (width < 68rem) {

@@ -5,6 +5,7 @@ import time { Date, YearMonth }
 import ../art/figure { Figure, Worn }
 import ../rules/wardrobe { Id }
 import ../state/closet
+import ../state/editing
 import ../state/spotlight
 import ../state/today
 import ../state/weather
@@ -13,37 +14,64 @@ const months_shown = 4
 
 type Standing = covered | lost | blank
 
-// How many months the calendar has been turned back.
-var months_back = 0
+// How many times the calendar has been turned forward, which is negative for the past.
+var turns = 0
+
+live months = List
+  .filled_by(months_shown, i => (@turns - 1) * months_shown + i + 1)
+  .filter_map(offset => today.date.year_month().plus_months(offset))
 
 // A diary from another time zone, or from a device whose clock was wrong, may run past today.
 live last_day = max(today.date, closet.wardrobe.diary.keys().max() else today.date)
 
-live months = List
-  .filled_by(months_shown, i => i + 1 - months_shown - @months_back)
-  .filter_map(offset => @last_day.year_month().plus_months(offset))
+fn can_open(day: Date) -> Bool { day <= today.date or closet.wardrobe.diary.has(day) }
+
+// Tab stops at just one of the days, and the arrow keys move among them.
+var last_focused = today.date
+
+live tab_stop = if @months.has(@last_focused.year_month()) and can_open(@last_focused) {
+  some(@last_focused)
+} else {
+  @months.flat_map(days_of).first_where(day => can_open(day))
+}
+
+fn days_of(month: YearMonth) -> List<Date> { month.first_day().through(month.last_day()) }
+
+table days_to_step(key: Str) -> Int? {
+  "ArrowLeft"  => -1
+  "ArrowRight" => 1
+  "ArrowUp"    => -7
+  "ArrowDown"  => 7
+  else         => none
+}
+
+fn step_from(day: Date, press: KeyEvent) {
+  step = days_to_step(press.key) else return
+  press.prevent_default()
+  next = day.plus_days(step) else return
+  if not can_open(next) { return }
+  if not @months.has(next.year_month()) { @turns += step.sign() }
+  Window.focus("day-{next}")
+}
 
 pub view Calendar() {
   <section class="calendar page-width" aria-labelledby="calendar-title">
     <header>
       <h2 id="calendar-title">"Days you could still dress for"</h2>
+      <p>"Choose a day to log it."</p>
       <ul class="legend">
         <li><span class="day covered"></span>"Covered"</li>
         <li><span class="day lost"></span>"Something blew away"</li>
         <li><span class="day blank"></span>"Not logged"</li>
       </ul>
-      <button
-        class="icon ghost"
-        aria-label="Earlier months"
-        on.click={@months_back += months_shown}
-      >
+      <button class="icon ghost" aria-label="Earlier months" on.click={@turns -= 1}>
         <Icon name={icons.chevron_left}/>
       </button>
       <button
         class="icon ghost"
         aria-label="Later months"
-        disabled={@months_back == 0}
-        on.click={@months_back = max(0, @months_back - months_shown)}
+        disabled={@months.any(month => month >= @last_day.year_month())}
+        on.click={@turns += 1}
       >
         <Icon name={icons.chevron_right}/>
       </button>
@@ -55,7 +83,7 @@ pub view Calendar() {
 }
 
 view Month(month: YearMonth) {
-  live days = month.first_day().through(month.last_day())
+  live days = days_of(month)
   live logged = @days.count(day => closet.wardrobe.diary.has(day))
   live covered = @days.count(day => weather.now.covered.has(day))
 
@@ -97,15 +125,19 @@ view Day(day: Date) {
     :blank => "not logged"
   }
 
-  <div
+  <button
     id="day-{day}"
-    class="day {@standing.name}"
+    class="plain day {@standing.name}"
     class.lit={spotlight.garment is some(id) and @outfit.has(id)}
-    role="img"
     aria-label="{locale.date(day, :long)}: {@summary}"
     aria-current={if day == today.date { "date" } else { none }}
+    disabled={not can_open(day)}
+    tabindex={if @tab_stop == day { 0 } else { -1 }}
+    on.focus={@last_focused = day}
+    on.keydown={step_from(day, event)}
+    on.click={editing.open(:day(day))}
   >
     <span class="date">{day.day}</span>
     if @standing != :blank { <Figure outfit={@worn}/> }
-  </div>
+  </button>
 }

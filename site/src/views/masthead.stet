@@ -1,6 +1,8 @@
 // The page's title, and the buttons that change the wardrobe.
 import icons { Icon }
+import ../state/closet
 import ../state/editing
+import ../state/today
 
 pub view Masthead() {
   <header class="page-width">
@@ -11,6 +13,10 @@ pub view Masthead() {
     <div class="tools">
       <button on.click={editing.open(:new_garment)}>
         <Icon name={icons.shirt}/>"Add a garment"
+      </button>
+      <button class="primary" on.click={editing.open(:day(today.date))}>
+        <Icon name={icons.calendar_plus}/>
+        if closet.wardrobe.diary.has(today.date) { "Change today" } else { "Log today" }
       </button>
     </div>
   </header>

@@ -1,0 +1,132 @@
+// The form that says what was worn on a day.
+import icons { Icon }
+import locale
+import time { Date }
+import widgets/toasts
+import ../art/drawing { Picture }
+import ../art/figure { Figure, Worn }
+import ../rules/companions { favorite_outfits }
+import ../rules/packing { packing_list }
+import ../rules/wardrobe { Id, Outfit }
+import ../state/closet
+import ../state/weather
+import ./form_dialog { FormDialog }
+import ./garment_editor { GarmentEditor }
+
+pub view DayEditor(day: Date, on.go_to: Date, on.close) {
+  live logged: Outfit = closet.wardrobe.diary.get(day) else []
+  var ticked = Set.of(@logged)
+  var is_adding_garment = false
+
+  // This leaves out any garment that another tab has deleted since it was ticked.
+  live outfit = packing_list(closet.wardrobe, @ticked)
+
+  fn save(worn: [Id]) {
+    closet.log(day, worn)
+    toasts.show(
+      "{locale.date(day, :long)} is {if worn.is_empty() { "cleared" } else { "logged" }}."
+    )
+  }
+
+  fn save_and_close(worn: [Id]) {
+    save(worn)
+    on.close()
+  }
+
+  fn save_and_go_back() {
+    save(@outfit)
+    on.go_to(day.plus_days(-1) else return)
+  }
+
+  <FormDialog
+    title={locale.date(day, :full)}
+    has_changes={Set.of(@outfit) != Set.of(@logged)}
+    on.close={on.close()}
+  >
+    <form on.submit={save_and_close(@outfit)}>
+      <div class="editor-body">
+        <Preview outfit={@outfit}/>
+        <div class="choices">
+          <Favorites on.pick={@ticked = Set.of(value)}/>
+          <Picker ticked={edit @ticked} on.new_garment={@is_adding_garment = true}/>
+        </div>
+      </div>
+      <footer>
+        if not @logged.is_empty() {
+          <button type="button" class="ghost danger aside" on.click={save_and_close([])}>
+            "Clear this day"
+          </button>
+        }
+        <button type="button" class="ghost" on.click={on.close()}>"Cancel"</button>
+        <button type="button" disabled={@outfit.is_empty()} on.click={save_and_go_back()}>
+          "Save and go back a day"
+        </button>
+        <button class="primary" disabled={@outfit.is_empty()}>"Save"</button>
+      </footer>
+    </form>
+  </FormDialog>
+  if @is_adding_garment {
+    <GarmentEditor id={none} on.add={@ticked.add(value)} on.close={@is_adding_garment = false}/>
+  }
+}
+
+view Preview(outfit: [Id]) {
+  live missing = outfit.filter(id => not weather.now.remaining.has(id))
+
+  <figure class="preview">
+    <Figure
+      outfit={outfit.map(id => Worn {
+        garment: closet.wardrobe.garments[id],
+        is_missing: @missing.has(id),
+      })}
+    />
+    <figcaption>
+      if outfit.is_empty() { "Pick what you wore." } else { {closet.titles(outfit)} }
+      if not @missing.is_empty() {
+        " " <small>"The wind has taken {closet.titles(@missing)}."</small>
+      }
+    </figcaption>
+  </figure>
+}
+
+view Favorites(on.pick: Outfit) {
+  live favorites = favorite_outfits(closet.wardrobe, 7)
+
+  if not @favorites.is_empty() {
+    <fieldset class="tiles favorites">
+      <legend>"An old favorite"</legend>
+      for outfit in @favorites key outfit {
+        <button
+          type="button"
+          class="plain"
+          aria-label="Wear {closet.titles(outfit)}"
+          on.click={on.pick(outfit)}
+        >
+          <Figure outfit={outfit.map(id => Worn { garment: closet.wardrobe.garments[id] })}/>
+        </button>
+      }
+    </fieldset>
+  }
+}
+
+view Picker(edit ticked: Set<Id>, on.new_garment) {
+  live everything = packing_list(closet.wardrobe, Set.of(closet.wardrobe.garments.keys()))
+
+  <fieldset class="tiles picker">
+    <legend>"What you wore"</legend>
+    for id in @everything {
+      <label class="tile">
+        <input
+          type="checkbox"
+          checked={@ticked.has(id)}
+          on.change={if checked { @ticked.add(id) } else { @ticked.swap_remove(id) }}
+        />
+        <Picture garment={closet.wardrobe.garments[id]}/>
+        {closet.title(id)}
+      </label>
+    }
+    <button type="button" class="plain new" on.click={on.new_garment()}>
+      <Icon name={icons.plus}/>"Something new"
+    </button>
+  </fieldset>
+}
