@@ -9,6 +9,7 @@ import ./views/clothesline { Clothesline }
 import ./views/day_editor { DayEditor }
 import ./views/garden { Garden }
 import ./views/garment_editor { GarmentEditor }
+import ./views/keeping { Keeping, SampleNote }
 import ./views/lists { Lists }
 import ./views/masthead { Masthead }
 import ./views/suitcase { Suitcase }
@@ -21,17 +22,33 @@ view Page() {
       <Masthead/>
       <div class="yard page-width">
         <Clothesline/>
-        <div class="luggage"><Suitcase/></div>
+        <div class="luggage"><SampleNote/><Suitcase/></div>
       </div>
     </Garden>
     <WindBar/>
     <Calendar/>
     <Lists/>
+    <footer class="afterword page-width"><Rules/><Keeping/></footer>
     <Editor/>
     <ConfirmDialog/>
     <Tooltips/>
     <ToastList/>
   </main>
+}
+
+view Rules() {
+  <section aria-labelledby="rules-title">
+    <h2 id="rules-title">"How the wind chooses"</h2>
+    <ul>
+      <li>"A day is covered only while everything you wore that day remains."</li>
+      <li>
+        "Each gust takes the garment that loses the fewest covered days. In a tie, the least worn goes."
+      </li>
+      <li>"Pinned clothes never blow away. Choose any garment to pin it."</li>
+      <li>"Turn the wind down, and they come back in exactly the reverse order."</li>
+      <li>"Change a pin or the diary, and the same number of gusts blows again from calm."</li>
+    </ul>
+  </section>
 }
 
 view Editor() {

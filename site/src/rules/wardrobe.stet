@@ -9,10 +9,10 @@ pub type Id = Int
 pub type Outfit = List<Id>
 
 pub type Wardrobe {
-  pub readonly garments: Map<Id, Garment> = Map(),
-  pub readonly pinned: Set<Id> = Set(),
-  pub readonly diary: Map<Date, Outfit> = Map(),
-  next_id: Id = 1,
+  pub readonly garments: Map<Id, Garment>,
+  pub readonly pinned: Set<Id>,
+  pub readonly diary: Map<Date, Outfit>,
+  next_id: Id,
 }
   // An empty outfit would count as covered in any wind, and so would flatter the figures.
   claim every _, outfit in @diary { not outfit.is_empty() }
@@ -24,7 +24,9 @@ pub type Wardrobe {
 
 pub Wardrobe is Json
 
-pub fn Wardrobe.new() -> Wardrobe { Wardrobe {} }
+pub fn Wardrobe.new() -> Wardrobe {
+  Wardrobe { garments: Map(), pinned: Set(), diary: Map(), next_id: 1 }
+}
 
 pub fn Wardrobe.add(edit self, garment: Garment) -> ignorable Id {
   claim not (old @garments).has(result) and @garments.get(result) == garment

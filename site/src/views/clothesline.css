@@ -52,3 +52,6 @@
   from { transform: skewX(calc(var(--lean) - var(--swing))) }
   to { transform: skewX(calc(var(--lean) + var(--swing))) scaleY(calc(1 - var(--wind) * 0.06)) }
 }
+
+.first-steps { position: absolute; top: 45%; left: 50%; width: min(22rem, 76%); padding: 1.25rem; translate: -50% -50%; border-radius: 1.1rem; background: var(--sheet); box-shadow: 0 6px 24px rgb(40 40 20 / 0.16); text-align: center }
+.first-steps p { margin: 0.4rem 0 0.9rem }

@@ -7,6 +7,7 @@ import ../rules/garment { Garment }
 import ../rules/lines { Columns, Lines, Point, garment_size, post_inset }
 import ../rules/wardrobe { Id }
 import ../state/closet
+import ../state/editing
 import ../state/spotlight
 import ../state/weather
 import ./garment_card { GarmentButton }
@@ -51,7 +52,18 @@ pub view Clothesline() {
         <Hanging id={id} garment={garment}/>
       </div>
     }
+    <FirstSteps/>
   </section>
+}
+
+view FirstSteps() {
+  if closet.wardrobe.garments.is_empty() {
+    <div class="first-steps">
+      <h2>"The lines are bare"</h2>
+      <p>"Describe a few things that you wear, and then log some days."</p>
+      <button class="primary" on.click={editing.open(:new_garment)}>"Hang my first garment"</button>
+    </div>
+  }
 }
 
 view Rigging(lines: Lines) {

@@ -5,12 +5,30 @@ import ../state/editing
 import ../state/today
 
 pub view Masthead() {
-  <header class="page-width">
+  <header id="masthead" class="page-width">
     <hgroup>
       <h1>"The Clothesline of Outfits"</h1>
       <p>"Turn up the wind, and see how few clothes it takes to dress for most of your days."</p>
     </hgroup>
     <div class="tools">
+      <button
+        class="icon ghost"
+        aria-label="Undo"
+        data-tip="Undo"
+        disabled={not closet.can_undo}
+        on.click={closet.undo()}
+      >
+        <Icon name={icons.undo_2}/>
+      </button>
+      <button
+        class="icon ghost"
+        aria-label="Redo"
+        data-tip="Redo"
+        disabled={not closet.can_redo}
+        on.click={closet.redo()}
+      >
+        <Icon name={icons.redo_2}/>
+      </button>
       <button on.click={editing.open(:new_garment)}>
         <Icon name={icons.shirt}/>"Add a garment"
       </button>

@@ -112,6 +112,7 @@ fn wind_name(strength: Int, most: Int) -> Str {
 fn forecast() -> Text {
   if closet.wardrobe.garments.is_empty() { return "There's nothing on the line yet." }
   if weather.now.remaining.is_empty() { return "Everything has blown away." }
+  if @day_count == 0 { return "Log a day, so the wind knows what you wear." }
   id = weather.next_to_go else return "Only pinned clothes are left."
   "Next to go: {closet.title(id)}, losing {weather.cost_of(weather.strength)}"
 }

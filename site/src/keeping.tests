@@ -1,0 +1,107 @@
+import test_tabs { css, open_blank_tab, open_tab, role, wait }
+import ./fixtures {
+  covered_days, day_cell, figures, hanging, on_line, open_with, packed, set_wind, small_wardrobe,
+}
+
+with test_tabs
+
+test "a visitor goes from the sample to a closet of her own" {
+  tab = open_tab("/")
+  set_wind(tab, 10)
+  tab.click("Start my own")
+  expect tab.is_visible("The lines are bare") and not tab.is_visible("Start my own")
+  tab.click("Hang my first garment")
+  tab.click("Hang it up")
+  tab.reload()
+  expect hanging(tab) == ["Sky tee"]
+  expect tab.is_visible("Log a day, so the wind knows what you wear.")
+}
+
+test "work isn't replaced without asking, even if it was added to the sample" {
+  tab = open_tab("/")
+  tab.click("Add a garment")
+  tab.click("Hang it up")
+  tab.click("Start my own")
+  expect tab.has_text(css("dialog"), "the 34 garments and 84 days")
+  tab.click("Cancel")
+  expect tab.count(css(".garment")) == 34
+}
+
+test "changes are undone and redone in order, and a save that changes nothing isn't a step" {
+  tab = open_with(small_wardrobe())
+  tab.click(on_line("Red dress"))
+  tab.click("Edit")
+  tab.click("Save")
+  expect tab.is_disabled("Undo")
+  tab.click(day_cell(1))
+  tab.click("Clear this day")
+  tab.click("Empty the closet")
+  tab.click("Replace")
+  expect hanging(tab).is_empty()
+  tab.click("Undo")
+  expect covered_days(tab) == [2, 3, 4, 5, 6, 7, 8]
+  tab.click("Undo")
+  expect covered_days(tab).size == 8 and tab.is_disabled("Undo")
+  tab.click("Redo")
+  tab.reload()
+  expect covered_days(tab) == [2, 3, 4, 5, 6, 7, 8]
+}
+
+test "two tabs that edit at once keep each other's work" {
+  first = open_with(small_wardrobe())
+  second = open_tab("/")
+  first.click("Log today")
+  first.click(role(:checkbox, "Yellow hat"))
+  second.click(day_cell(1))
+  second.click("Clear this day")
+  first.click("Save")
+  wait(1s)
+  for tab in [first, second] { expect covered_days(tab) == [0, 2, 3, 4, 5, 6, 7, 8] }
+  expect first.is_enabled("Undo") and second.is_disabled("Undo")
+}
+
+test "a backup carries the closet, its pins and its diary to another browser" {
+  var wardrobe = small_wardrobe()
+  wardrobe.set_pinned(6, true)
+  home = open_with(wardrobe)
+  home.click("Download a backup")
+  backup = copy home.downloads()[0]
+  expect backup.name == "clothesline-2027-03-01.json"
+
+  away = open_tab("/", browser: "phone")
+  away.add_file(backup.name, "application/json", backup.body)
+  away.type(css("input[type=file]"), backup.name)
+  wait(1s)
+  expect packed(away) == packed(home) and covered_days(away) == covered_days(home)
+}
+
+test "a file that isn't a backup changes nothing" {
+  tab = open_with(small_wardrobe())
+  for i, text in ["", "hello", "\{}", `{"wardrobe":{}}`] {
+    tab.add_file("{i}.json", "application/json", text.bytes)
+    tab.type(css("input[type=file]"), "{i}.json")
+    wait(1s)
+    expect tab.has_text(css(".toasts"), "That file isn't a backup") and hanging(tab).size == 6
+    wait(10s)
+  }
+}
+
+test "the page says so if the saved closet is damaged, and leaves it there" {
+  tab = open_blank_tab()
+  tab.store(:local, "wardrobe", "damaged")
+  tab.visit("/")
+  expect tab.is_visible("Your saved closet couldn't be read, so this is the sample.")
+  expect tab.stored(:local, "wardrobe") == "damaged"
+}
+
+test "the page says so if it can't save, and holds the changes meanwhile" {
+  tab = open_with(small_wardrobe())
+  tab.set_storage_full(true)
+  for count in [1, 2] {
+    tab.click(day_cell(count))
+    tab.click("Clear this day")
+  }
+
+  expect tab.screen().contains("Your changes couldn't be saved on this device.")
+  expect covered_days(tab) == [3, 4, 5, 6, 7, 8]
+}

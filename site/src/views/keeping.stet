@@ -1,0 +1,85 @@
+// Backups, and the ways to start again.
+import browser
+import json
+import uploads { FileButton }
+import widgets/dialog
+import widgets/toasts
+import ../rules/wardrobe { Wardrobe }
+import ../state/closet { Saved }
+import ../state/today
+import ../state/weather
+
+pub view Keeping() {
+  <section aria-labelledby="keeping-title">
+    <h2 id="keeping-title">"Your closet"</h2>
+    <p>
+      "It's saved in this browser, and isn't sent anywhere. Keep a backup, or use one to move it."
+    </p>
+    <div class="row">
+      <button on.click={download_backup()}>"Download a backup"</button>
+      <FileButton
+        accept=".json,application/json"
+        multiple={false}
+        on.files={for file in value { open_backup(file) }}
+      >
+        "Open a backup"
+      </FileButton>
+      <button disabled={closet.wardrobe.garments.is_empty()} on.click={start_empty()}>
+        "Empty the closet"
+      </button>
+      <button on.click={swap_for(closet.sample(), "Load the sample?")}>"Load the sample"</button>
+    </div>
+  </section>
+}
+
+// This says whose clothes are on the line, if they aren't the person's own.
+pub view SampleNote() {
+  if closet.is_unreadable {
+    <p class="alert danger" role="alert">
+      "Your saved closet couldn't be read, so this is the sample."
+    </p>
+  } else if closet.saved.is_sample {
+    <p class="sample-note">
+      "This closet is a sample."
+      <button class="small" on.click={start_empty()}>"Start my own"</button>
+    </p>
+  }
+}
+
+fn start_empty() {
+  swap_for(Saved { wardrobe: Wardrobe() }, "Start with an empty closet?")
+}
+
+fn download_backup() {
+  Files.download(File([json.encode(closet.saved)], "clothesline-{today.date}.json"))
+}
+
+action open_backup(file: File) {
+  skip if running
+
+  if json.try_decode<Saved>(await Files.read_text(file) else "") is some(backup) {
+    swap_for(backup, "Open this backup?")
+  } else {
+    toasts.show("That file isn't a backup from this page, so nothing has changed.", kind: :error)
+  }
+}
+
+action swap_for(other: Saved, question: Text) {
+  skip if running
+
+  if has_work_to_lose() and not await confirm_loss(question) { return }
+  closet.replace_with(other)
+  weather.turn_to(0)
+  Window.scroll_into_view("masthead")
+}
+
+fn has_work_to_lose() -> Bool {
+  not closet.wardrobe.garments.is_empty() and closet.saved != closet.sample()
+}
+
+fn confirm_loss(question: Str) -> Bool {
+  garments = closet.wardrobe.garments.size.with_noun("garment", "garments")
+  days = closet.wardrobe.diary.size.with_noun("day", "days")
+  detail = "This replaces the {garments} and {days} that are here now. You can undo it until you leave or reload the page."
+  await dialog.confirm(question, detail: detail, accept: "Replace", is_destructive: true)
+}
