@@ -1,6 +1,6 @@
 @import "stet/look";
 
-@palette { color: #b8402f; gray: warm }
+@palette { color: #b8402f; gray: neutral }
 
 /* The garden is at noon in light mode, and under the moon in dark mode. */
 :root {
@@ -79,3 +79,6 @@ label.tile:has(:focus-visible) { outline: 2px solid var(--ring); outline-offset:
 
 /* At the bottom, a toast would cover an editor's buttons or the wind's. */
 .toasts { --toasts-inset: 1rem 1rem auto auto }
+
+/* Whatever takes the focus scrolls clear of the wind's bar. */
+.garment, .day, .entry { scroll-margin-block: 10rem }

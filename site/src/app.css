@@ -1,5 +1,15 @@
-.yard { display: grid; grid-template-columns: minmax(0, 1fr) 18.5rem; align-items: end; gap: 1.25rem; padding-bottom: 2rem }
-.luggage { display: grid; gap: 0.4rem }
+.yard { display: grid; grid-template-areas: "note" "lines" "luggage"; gap: 0.4rem 1.25rem; padding-bottom: 2rem }
+.note { grid-area: note }
+.lines { grid-area: lines; align-self: end }
+.luggage { grid-area: luggage; align-self: end; width: min(100%, 19rem); margin-inline: auto }
+
+/* In a short window the yard narrows, so that it fits above the wind's bar. */
+@media (width >= 48rem) {
+  .yard {
+    grid-template: "lines note" auto "lines luggage" 1fr / minmax(0, 3.15fr) minmax(0, 1fr);
+    max-width: max(58rem, (100vh - 13rem) * 2.35);
+  }
+}
 
 .afterword { display: grid; grid-template-columns: repeat(auto-fit, minmax(min(100%, 22rem), 1fr)); gap: 1.4rem; padding-bottom: 2.5rem }
 .afterword > :global(section) { padding-inline: 1.1rem }

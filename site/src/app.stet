@@ -21,8 +21,9 @@ view Page() {
     <Garden wind={weather.force}>
       <Masthead/>
       <div class="yard page-width">
-        <Clothesline/>
-        <div class="luggage"><SampleNote/><Suitcase/></div>
+        <div class="note"><SampleNote/></div>
+        <div class="lines"><Clothesline/></div>
+        <div class="luggage"><Suitcase/></div>
       </div>
     </Garden>
     <WindBar/>
@@ -38,8 +39,9 @@ view Page() {
 
 view Rules() {
   <section aria-labelledby="rules-title">
-    <h2 id="rules-title">"How the wind chooses"</h2>
+    <h2 id="rules-title">"How it works"</h2>
     <ul>
+      <li>"Red threads join each garment to those it's most often worn with."</li>
       <li>"A day is covered only while everything you wore that day remains."</li>
       <li>
         "Each gust takes the garment that loses the fewest covered days. In a tie, the least worn goes."

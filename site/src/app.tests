@@ -13,3 +13,25 @@ test "a dark garment is drawn in its color, with a pale pattern" {
   expect tab.attribute(css("{tee} .cloth"), "fill") == "#2c3f6b"
   expect tab.attribute(css("{tee} .print"), "fill") == "url(#striped-pale)"
 }
+
+test "the page and its editors fit a small phone" {
+  tab = open_tab("/")
+  tab.resize(340, 640)
+  expect not tab.overflows_horizontally(css("html"))
+  expect not tab.overflows_horizontally(css(".wind-bar"))
+  for opener in ["Add a garment", "Log today"] {
+    tab.click(opener)
+    expect not tab.overflows_horizontally(css(".editor"))
+    tab.click("Cancel")
+  }
+}
+
+test "the wind's controls are on the first screen, and stay in sight over the calendar" {
+  tab = open_tab("/")
+  tab.resize(1280, 640)
+  for distance in [0.0, 800.0] {
+    tab.scroll_by(css("html"), 0.0, distance)
+    bar = tab.bounding_box(css(".wind-bar"))
+    expect bar.y >= 0.0 and bar.y + bar.height <= 640.0
+  }
+}

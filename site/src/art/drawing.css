@@ -2,7 +2,9 @@
 .prints { position: absolute; width: 0; height: 0 }
 
 .drawing { --stitch: rgb(50 40 45 / 0.45); stroke-linecap: round; stroke-linejoin: round }
-.drawing.on-dark { --stitch: rgb(255 255 255 / 0.42) }
+
+/* At night a dark garment needs a pale edge to be seen at all. */
+.drawing.on-dark { --stitch: rgb(255 255 255 / 0.42); --outline: light-dark(#3d3440, #8488a6) }
 
 .cloth, .print, .trim { stroke: var(--outline); stroke-width: 1.5; fill-rule: evenodd }
 .shade { fill: rgb(20 10 25 / 0.24) }

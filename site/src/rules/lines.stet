@@ -67,6 +67,18 @@ pub fn Lines.path_of(self, rope: Rope) -> Text {
   "M{post_inset} {rope.left} Q{@width / 2.0} {pull} {@width - post_inset} {rope.right}"
 }
 
+// Between each row and the next, a spare rope wanders from post to post with a loop in it.
+pub fn Lines.tangles(self) -> List<Text> {
+  List.filled_by(@ropes.size / 2 - 1, row => {
+    (above, below) = (@ropes[2 * row], @ropes[2 * row + 3])
+    (left, right) = if row % 2 == 0 { (above.left, below.right) } else { (below.left, above.right) }
+    x = @width * [0.62, 0.3, 0.74][row % 3]
+    y = (left + right) / 2.0 + 40.0
+    "M{post_inset} {left}Q{x / 2.0} {y + 30.0} {x} {y}c40-10 22-42 2-28s8 40 52 32"
+      + "Q{(x + @width) / 2.0 + 30.0} {y - 10.0} {@width - post_inset} {right}"
+  })
+}
+
 test "every garment has a peg between the posts, with room to itself" (
   count: u8,
   columns: Columns,

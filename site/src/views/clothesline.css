@@ -4,6 +4,7 @@
 .post { fill: var(--wood); stroke: var(--outline); stroke-width: 1.3 }
 .tuft { fill: var(--grass-deep) }
 .rope { fill: none; stroke: var(--rope); stroke-width: 2; stroke-linecap: round; stroke-linejoin: round }
+.rope.slack { stroke-width: 1.5; opacity: 0.6 }
 
 .thread {
   fill: none;

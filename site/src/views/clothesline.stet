@@ -23,8 +23,8 @@ task follow_window {
 
 // A large closet is drawn smaller, where the window has room for that.
 fn columns_for(width: Int, garment_count: Int) -> Columns {
-  if width < 520 { return 5 }
-  if width < 820 { return 7 }
+  if width < 520 { return 6 }
+  if width < 820 { return 8 }
   if garment_count <= 36 { 9 } else if garment_count <= 55 { 11 } else { 13 }
 }
 
@@ -77,6 +77,7 @@ view Rigging(lines: Lines) {
       />
     </g>
   }
+  for i, path in lines.tangles() key i { <path class="rope slack" d={path}/> }
   for i, rope in lines.ropes key i {
     <path class="rope" d={lines.path_of(rope)}/>
     <path
@@ -100,7 +101,7 @@ view ThreadLine(thread: Thread, from: Point, to: Point) {
       not weather.now.remaining.has(thread.from) or not weather.now.remaining.has(thread.to)
     }
     data-between="{thread.from} {thread.to}"
-    stroke-width={min(0.6 + F64(thread.days).sqrt() * 0.4, 3.5)}
+    stroke-width={min(0.8 + F64(thread.days).sqrt() * 0.4, 3.5)}
     d="M{from.x} {from.y + 36.0}C{from.x + @drift} {from.y + 36.0 + @slack} {to.x - @drift} {to.y + 36.0 + @slack} {to.x} {to.y + 36.0}"
   />
 }

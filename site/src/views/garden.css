@@ -7,7 +7,12 @@
 
 .sky, .hills { position: absolute; z-index: -1; left: 0; width: 100% }
 .sky { top: 0; height: 27rem }
-.hills { bottom: 0; height: 15rem }
+.hills { bottom: 0; height: 15rem; background: linear-gradient(transparent 14rem, var(--grass) 0) }
+
+/* Here the suitcase lies below the lines, so the lawn has to reach up past it to the posts. */
+@media (width < 48rem) {
+  .hills { box-sizing: content-box; padding-bottom: 31rem }
+}
 
 .sun { fill: var(--sun); stroke: var(--sun); stroke-width: 36; stroke-opacity: 0.25 }
 .cloud { fill: var(--cloud) }

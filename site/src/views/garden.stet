@@ -4,7 +4,7 @@
 pub view Garden(wind: F64, children: view()) {
   <div class="garden" class.windy={wind > 0.0} style.--wind={wind}>
     <svg class="sky" viewBox="0 0 1200 400" preserveAspectRatio="xMidYMin slice" aria-hidden="true">
-      <circle class="sun" cx="740" cy="70" r="42"/>
+      <circle class="sun" cx="760" cy="160" r="42"/>
       for (x, y) in [(90, 210), (560, 120), (900, 300), (1090, 130)] key x {
         <path
           class="cloud"

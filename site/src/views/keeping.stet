@@ -40,7 +40,7 @@ pub view SampleNote() {
     </p>
   } else if closet.saved.is_sample {
     <p class="sample-note">
-      "This closet is a sample."
+      "A sample closet."
       <button class="small" on.click={start_empty()}>"Start my own"</button>
     </p>
   }

@@ -8,7 +8,7 @@ pub view Masthead() {
   <header id="masthead" class="page-width">
     <hgroup>
       <h1>"The Clothesline of Outfits"</h1>
-      <p>"Turn up the wind, and see how few clothes it takes to dress for most of your days."</p>
+      <p>"Pin what you love, turn up the wind, and see how few clothes cover most of your days."</p>
     </hgroup>
     <div class="tools">
       <button

@@ -75,3 +75,29 @@ input::-moz-range-thumb {
 .goals p { grid-column: 1 / -1; font-size: 0.85rem; color: var(--muted-foreground) }
 .goals button { border: 1px solid var(--covered); background: none; color: var(--covered); font-weight: 700 }
 .goals button:enabled:is(:hover, [aria-pressed="true"]) { background: var(--covered); color: var(--sheet) }
+
+@media (width < 66rem) {
+  .wind-bar { grid-template-columns: minmax(0, 1fr) auto; gap: 0.3rem 0.5rem; padding: 0.5rem 0.75rem }
+  .dial { grid-column: 1 / -1; grid-row: 2 }
+  .figures strong { font-size: 1.7rem }
+}
+
+/* On a phone the bar has to leave room for what it changes. */
+@media (width < 40rem) {
+  .wind-bar { width: calc(100% - 1rem) }
+  .figures { display: grid; gap: 0; font-size: 0.75rem }
+  .figures p { min-width: 0; white-space: nowrap }
+  .figures strong { display: inline; margin-inline-end: 0.2rem; font-size: 1.25rem }
+  .goals { gap: 0.1rem 0.25rem }
+  .goals p { font-size: 0.68rem }
+  .goals button { min-height: 2rem; padding: 0 0.4rem; font-size: 0.8rem }
+  .dial { gap: 0.1rem 0.4rem; font-size: 0.8rem }
+  .wind-name { display: none }
+  .forecast { grid-column: 1 / -1; text-align: center }
+  .track { height: 3.1rem }
+  input { padding-top: 1.5rem }
+}
+
+@media (height < 30rem), print {
+  .wind-bar { position: relative; inset: auto }
+}
