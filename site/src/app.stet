@@ -18,7 +18,7 @@ import ./views/wind_bar { WindBar }
 view Page() {
   <main>
     <Prints/>
-    <Garden wind={weather.force}>
+    <Garden wind={weather.force.share}>
       <Masthead/>
       <div class="yard page-width">
         <div class="note"><SampleNote/></div>

@@ -1,6 +1,7 @@
 // How hard the wind is blowing, and what that leaves. Only the strength is stored. The rest is
 // worked out from it and the wardrobe, so it's always what that many gusts would do from a calm
 // start.
+import ../rules/force { Force }
 import ../rules/outcome { Outcome }
 import ../rules/packing { packing_list }
 import ../rules/wind { blow_order }
@@ -20,8 +21,7 @@ pub live now = Outcome(closet.wardrobe, @order, @strength)
 pub live survivors = packing_list(closet.wardrobe, @now.remaining)
 pub live next_to_go = @order.get(@strength)
 
-// From 0 when it's calm to 1 at its strongest.
-pub live force = F64(@strength) / F64(max(@order.size, 1))
+pub live force = Force.at(@strength, @order.size)
 
 // The wind gets there a gust at a time, so that garments are seen to leave and return in order.
 pub action turn_to(setting: Int) {

@@ -1,4 +1,5 @@
-.calendar { padding-top: 1.1rem }
+/* In a layer of its own, its hundreds of drawings aren't painted again as the clothes above move. */
+.calendar { padding-top: 1.1rem; will-change: transform }
 header { display: flex; flex-wrap: wrap; align-items: center; gap: 0.25rem; margin-bottom: 0.4rem }
 h2 { margin: 0 0.75rem 0 0 }
 header p { margin: 0.3rem auto 0 0; color: var(--muted-foreground) }

@@ -4,7 +4,7 @@ header { display: flex; align-items: center; justify-content: space-between; min
 h2, p { margin: 0 }
 p { color: var(--muted-foreground) }
 
-ul, ol { display: grid; grid-template-columns: repeat(auto-fill, minmax(9.5rem, 1fr)); gap: 0.15rem; margin: 0; padding: 0; list-style: none }
+ul, ol { display: grid; grid-template-columns: repeat(auto-fill, minmax(9.5rem, 1fr)); gap: 0.15rem; max-height: 28rem; margin: 0; padding: 3px; overflow-y: auto; list-style: none }
 
 .entry { display: grid; grid-template-columns: 2.5rem minmax(0, 1fr); align-items: center; gap: 0.45rem; width: 100%; padding: 0.3rem; border-radius: 0.6rem; line-height: 1.2; text-align: start; overflow-wrap: anywhere }
 .entry:is(:hover, [aria-expanded="true"]) { background: var(--muted) }

@@ -35,7 +35,7 @@ view Dial() {
   live most = weather.order.size
 
   <div class="dial">
-    <p class="wind-name"><Icon name={icons.wind}/>{wind_name(weather.strength, @most)}</p>
+    <p class="wind-name"><Icon name={icons.wind}/>{weather.force.label}</p>
     <p class="forecast">{forecast()}</p>
     <button
       class="icon"
@@ -100,13 +100,6 @@ view Goals() {
       </button>
     }
   </div>
-}
-
-fn wind_name(strength: Int, most: Int) -> Str {
-  names = ["Light air", "Gentle breeze", "Stiff breeze", "Gale", "Storm"]
-  if strength == 0 { return "Calm" }
-  if strength == most { return "Hurricane" }
-  names[strength * names.size / most]
 }
 
 fn forecast() -> Text {
