@@ -1,4 +1,5 @@
-import test_tabs { css, open_tab }
+import test_tabs { css, open_tab, wait }
+import ./fixtures { blown, open_with, packed, small_wardrobe }
 
 with test_tabs
 
@@ -33,5 +34,17 @@ test "the wind's controls are on the first screen, and stay in sight over the ca
     tab.scroll_by(css("html"), 0.0, distance)
     bar = tab.bounding_box(css(".wind-bar"))
     expect bar.y >= 0.0 and bar.y + bar.height <= 640.0
+  }
+}
+
+test "clicking about at random breaks nothing, and the lists still add up" {
+  set_time_limit(120s)
+  tab = open_with(small_wardrobe())
+  for _ in 0..6 {
+    tab.run_random_steps(20)
+    wait(3s)
+    on_the_line = tab.count(css(".garment:not(.blown)"))
+    expect tab.count(css(".packed")) == on_the_line and packed(tab).size == on_the_line
+    expect blown(tab).size == tab.count(css(".garment.blown"))
   }
 }

@@ -105,3 +105,17 @@ test "the page says so if it can't save, and holds the changes meanwhile" {
   expect tab.screen().contains("Your changes couldn't be saved on this device.")
   expect covered_days(tab) == [3, 4, 5, 6, 7, 8]
 }
+
+test "a backup with huge ids is still drawn" {
+  id = 9_000_000_000_000_000_000
+  garments =
+    "[[1,\{\"shape\":\"hat\",\"color\":\"red\"}],[{id},\{\"shape\":\"tee\",\"color\":\"red\"}]]"
+  tab = open_blank_tab()
+  tab.store(
+    :local,
+    "wardrobe",
+    "\{\"wardrobe\":\{\"garments\":{garments},\"pinned\":[],\"diary\":\{\"2027-02-01\":[1,{id}]},\"next_id\":{id + 1}}}",
+  )
+  tab.visit("/")
+  expect hanging(tab) == ["Red hat", "Red tee"] and tab.count(css(".thread, .packed")) == 3
+}

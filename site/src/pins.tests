@@ -81,3 +81,27 @@ test "a garment's card closes if the wind takes it meanwhile" {
   wait(2s)
   expect not tab.is_visible("Pin to the line")
 }
+
+test "a wind that pins have calmed doesn't come back by itself" {
+  tab = open_with(small_wardrobe())
+  set_wind(tab, 6)
+  for name in ["Yellow hat", "Red dress"] {
+    tab.click(css(".entry", showing: name))
+    tab.click("Pin to the line")
+  }
+
+  expect tab.value("Wind") == "4"
+  tab.click(on_line("Red dress, pinned"))
+  tab.click("Unpin")
+  expect tab.value("Wind") == "4" and blown(tab).size == 4
+}
+
+test "a garment's days don't stay lit after its entry has moved to the other list" {
+  tab = open_with(small_wardrobe())
+  set_wind(tab, 2)
+  tab.click(css(".entry", showing: "Red dress"))
+  expect tab.count(css(".day.lit")) == 1
+  tab.click("Pin to the line")
+  tab.click(css("h1"))
+  expect tab.count(css(".day.lit")) == 0
+}

@@ -72,6 +72,11 @@ pub fn coverage(wardrobe: Wardrobe, order: [Id]) -> List<Int> {
 
 // The strongest wind that still covers this share of the days. `coverage` begins with all of them.
 pub fn strongest_covering(coverage: [Int], percent: Int) -> Size {
+  claim result == 0 or coverage[result] * 100 >= percent * coverage[0]
+  claim every stronger in result + 1..coverage.size {
+    coverage[stronger] * 100 < percent * coverage[0]
+  }
+
   coverage.find_last_where(days => days * 100 >= percent * coverage[0]) else 0
 }
 

@@ -23,6 +23,13 @@ pub live next_to_go = @order.get(@strength)
 
 pub live force = Force.at(@strength, @order.size)
 
+// The wind stays that low, or it would rise again by itself when a pin came out.
+task keep_within_reach {
+  restart on @order.size
+
+  (@wanted, @gusts) = (@dial, @strength)
+}
+
 // The wind gets there a gust at a time, so that garments are seen to leave and return in order.
 pub action turn_to(setting: Int) {
   restart if running

@@ -1,6 +1,7 @@
 // The posts, the ropes, the threads and the clothes that hang among them.
 import ../art/cuts { cut_of }
 import ../art/drawing { Picture }
+import ../art/quirk { quirk }
 import ../rules/arrangement { arrange }
 import ../rules/companions { Thread }
 import ../rules/garment { Garment }
@@ -91,8 +92,8 @@ fn knot_at(x: F64, y: F64) -> Text { "M{x - 8.0} {y - 3.0}l16 2-16 2 16 2q5 7 0 
 
 // A thread hangs slack between the middles of two garments, and thickens with the days they share.
 view ThreadLine(thread: Thread, from: Point, to: Point) {
-  live slack = 45.0 + from.distance_to(to) * 0.12 + F64((thread.from * 7 + thread.to * 13) % 30)
-  live drift = F64((thread.from * 11 + thread.to * 5) % 70 - 35)
+  live slack = 45.0 + from.distance_to(to) * 0.12 + F64(quirk(thread.from ^ thread.to, 30))
+  live drift = F64(quirk(thread.from, 36) - quirk(thread.to, 36))
 
   <path
     class="thread"
@@ -115,7 +116,7 @@ view Hanging(id: Id, garment: Garment) {
     class="garment plain"
     class.blown={@is_blown}
     class.next={weather.next_to_go == id}
-    style.--quirk={id * 7 % 10}
+    style.--quirk={quirk(id, 10)}
     inert={@is_blown}
     aria-label={if @is_pinned { "{garment.title()}, pinned" } else { garment.title() }}
     data-tip={garment.title()}

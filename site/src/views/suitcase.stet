@@ -1,6 +1,7 @@
 // The open suitcase. The survivors lie loose in it while the wind changes, and then fold
 // themselves.
 import ../art/drawing { Cloth, Drawing }
+import ../art/quirk { quirk }
 import ../rules/garment { Garment }
 import ../rules/packing { Compartment, pack }
 import ../rules/wardrobe { Id }
@@ -91,7 +92,7 @@ view Contents(ids: [Id], space: Compartment) {
       style.--x="{@packing.centers[i].x}px"
       style.--y="{@packing.centers[i].y}px"
       style.--size={@packing.cell / 100.0}
-      style.--tilt="{id * 37 % 50 - 25}deg"
+      style.--tilt="{quirk(id, 50) - 25}deg"
       style.--turn="{i * min(110, 1600 / ids.size)}ms"
     >
       <title>{garment.title()}</title>
