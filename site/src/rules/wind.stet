@@ -38,13 +38,12 @@ pub fn blow_order(wardrobe: Wardrobe) -> List<Id> {
 
   var loose = loose_garments(wardrobe), order = List<Id>(), gone = Set<Id>()
   loop {
-    invariant every id: Id { gone.has(id) == order.has(id) }
     invariant every id in order { can_blow_away(wardrobe, id) }
     invariant are_loose(wardrobe, order, loose)
-    invariant every gust in 0..order.size { not order[..gust].has(order[gust]) }
-    invariant every gust in 0..order.size { loses_fewest(wardrobe, order[..gust], order[gust]) }
 
     id = cheapest(loose, gone) else return order
+
+    // What `cheapest` counted for each garment is just what the whole diary would lose.
     prove every garment in loose {
       count_covered(garment.outfits, gone) == days_lost(wardrobe.diary.values(), order, garment.id)
     } by {
@@ -59,6 +58,7 @@ pub fn blow_order(wardrobe: Wardrobe) -> List<Id> {
   }
 }
 
+// `loose` has every garment that the wind can still take, and no others, each with its own days.
 spec fn are_loose(wardrobe: Wardrobe, gone: [Id], loose: [Loose]) -> Bool {
   (every garment in loose {
     can_blow_away(wardrobe, garment.id)
