@@ -72,10 +72,11 @@ test "Escape asks before it loses a change, and Cancel changes nothing" {
 
 test "deleting a garment asks first, and takes it out of the diary" {
   tab = open_with(small_wardrobe())
-  for name in ["Red dress", "Black heels"] {
+  for (name, days) in [("Red dress", "1 day"), ("Black heels", "2 days")] {
     open_editor(tab, name)
     tab.click("Delete")
     expect tab.is_visible("Delete “{name}”?")
+    expect tab.screen().contains("taken out of {days} in the diary")
     tab.click("Delete it")
   }
 

@@ -7,7 +7,7 @@ with test_tabs
 test "each gust does what was forecast, and the figures follow" {
   tab = open_with(small_wardrobe())
   expect figures(tab) == ["6 of 6 garments left", "100% 8 of 8 days covered"]
-  expect tab.is_disabled("Less wind")
+  expect tab.is_disabled("Less wind") and tab.is_visible("Calm")
   for (garment, cost, left, covered) in [
     ("Yellow hat", "no days", 5, "100% 8"),
     ("Red dress", "1 day", 4, "87% 7"),
@@ -24,6 +24,7 @@ test "each gust does what was forecast, and the figures follow" {
   }
 
   expect tab.is_disabled("More wind") and tab.is_visible("Everything has blown away.")
+  expect tab.is_visible("Hurricane")
 }
 
 test "after a jump of the slider, garments come back one at a time, in reverse" {
@@ -55,6 +56,7 @@ test "a goal sets the strongest wind that meets it" {
   for (goal, strength) in [(75, "3"), (50, "4"), (90, "1")] {
     tab.click("Cover {goal}% of my days")
     expect tab.value("Wind") == strength
+    expect tab.texts(css(".goals [aria-pressed=true]")) == ["{goal}%"]
   }
 }
 
