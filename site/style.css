@@ -77,8 +77,8 @@ label.tile:has(:focus-visible) { outline: 2px solid var(--ring); outline-offset:
   .preview { position: static; display: grid; grid-template-columns: 4.5rem 1fr; align-items: center; padding: 0.6rem 1rem }
 }
 
-/* At the bottom, a toast would cover an editor's buttons or the wind's. */
-.toasts { --toasts-inset: 1rem 1rem auto auto }
+/* In any other corner, a toast would cover Undo, an editor's buttons or the wind's. */
+.toasts { --toasts-inset: 1rem auto auto 1rem }
 
 /* Whatever takes the focus scrolls clear of the wind's bar. */
 .garment, .day, .entry { scroll-margin-block: 10rem }

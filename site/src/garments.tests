@@ -31,6 +31,7 @@ test "several can be added in a row, but not two of one name" {
   tab.type("Nickname (optional)", "  Sleep shirt ")
   expect not tab.is_visible(css(".editor .alert"))
   tab.click("Hang it and add another")
+  expect tab.is_visible("Close")
   tab.click("Boots")
   tab.click("Hang it up")
   expect hanging(tab) == ["Sky tee", "Sleep shirt", "Sky boots"]

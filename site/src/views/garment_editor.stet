@@ -21,6 +21,7 @@ pub view GarmentEditor(id: Id?, on.add: Id, on.close) {
 
   var draft = @last_saved
   var refused: Garment? = none
+  var has_added = false
   live garment = Garment { ..@draft, nickname: unicode.trim(@draft.nickname) }
 
   // Returns false if the garment's name is taken.
@@ -40,6 +41,7 @@ pub view GarmentEditor(id: Id?, on.add: Id, on.close) {
     if not save() { return }
     @draft.nickname = ""
     @last_saved = @draft
+    @has_added = true
   }
 
   action delete(known: Id) {
@@ -75,7 +77,9 @@ pub view GarmentEditor(id: Id?, on.add: Id, on.close) {
             "Delete"
           </button>
         }
-        <button type="button" class="ghost" on.click={on.close()}>"Cancel"</button>
+        <button type="button" class="ghost" on.click={on.close()}>
+          if @has_added { "Close" } else { "Cancel" }
+        </button>
         if id is none {
           <button type="button" on.click={save_and_go_on()}>"Hang it and add another"</button>
         }
