@@ -33,21 +33,64 @@ html, body { background: var(--paper) }
 h2 { font: italic 600 1.5rem/1.2 var(--font-heading) }
 
 /* Both editors have a preview beside tiles to pick from, and buttons that stay in sight. */
-dialog.editor { width: min(100% - 1rem, 54rem); max-width: none; max-height: calc(100dvh - 1rem); padding: 1.1rem 1.25rem 0; background: var(--sheet) }
+dialog.editor {
+  width: min(100% - 1rem, 54rem);
+  max-width: none;
+  max-height: calc(100dvh - 1rem);
+  padding: 1.1rem 1.25rem 0;
+  background: var(--sheet);
+}
+
 .editor h2 { margin: 0 0 0.6rem }
 .editor form { display: block; max-width: none }
-.editor-body { display: grid; grid-template-columns: 11rem minmax(0, 1fr); align-items: start; gap: 1.25rem; padding-bottom: 1rem }
+
+.editor-body {
+  display: grid;
+  grid-template-columns: 11rem minmax(0, 1fr);
+  align-items: start;
+  gap: 1.25rem;
+  padding-bottom: 1rem;
+}
+
 .editor fieldset { min-width: 0; margin: 0; padding: 0; border: 0 }
 .editor legend { margin-bottom: 0.25rem; padding: 0; font-size: 0.9rem; font-weight: 600 }
 
-.editor footer { position: sticky; bottom: 0; display: flex; flex-wrap: wrap; justify-content: end; gap: 0.5rem; padding-block: 0.8rem; background: var(--sheet) }
+.editor footer {
+  position: sticky;
+  bottom: 0;
+  display: flex;
+  flex-wrap: wrap;
+  justify-content: end;
+  gap: 0.5rem;
+  padding-block: 0.8rem;
+  background: var(--sheet);
+}
+
 .editor footer .alert { width: 100%; margin: 0 }
 .editor footer .aside { margin-inline-end: auto }
 
-.preview { position: sticky; top: 0; margin: 0; padding: 1.1rem; border-radius: 1rem; background: linear-gradient(var(--sky-high), var(--sky-low)) }
-.preview figcaption { margin-top: 0.6rem; font: italic 600 1.05rem/1.25 var(--font-heading); color: var(--foreground); text-align: center; overflow-wrap: anywhere }
+.preview {
+  position: sticky;
+  top: 0;
+  margin: 0;
+  padding: 1.1rem;
+  border-radius: 1rem;
+  background: linear-gradient(var(--sky-high), var(--sky-low));
+}
 
-.tiles { display: grid; grid-template-columns: repeat(auto-fill, minmax(var(--tile, 4.1rem), 1fr)); gap: 0.25rem }
+.preview figcaption {
+  margin-top: 0.6rem;
+  font: italic 600 1.05rem/1.25 var(--font-heading);
+  color: var(--foreground);
+  text-align: center;
+  overflow-wrap: anywhere;
+}
+
+.tiles {
+  display: grid;
+  grid-template-columns: repeat(auto-fill, minmax(var(--tile, 4.1rem), 1fr));
+  gap: 0.25rem;
+}
 
 label.tile {
   position: relative;
@@ -67,14 +110,36 @@ label.tile {
 }
 
 .tile svg.picture { width: 2.7rem; height: 2.7rem; pointer-events: none }
-.tile input { position: absolute; inset: 0; width: 100%; height: 100%; margin: 0; opacity: 0; cursor: pointer }
+
+.tile input {
+  position: absolute;
+  inset: 0;
+  width: 100%;
+  height: 100%;
+  margin: 0;
+  opacity: 0;
+  cursor: pointer;
+}
+
 label.tile:hover { border-color: var(--border) }
-label.tile:has(:checked) { border-color: var(--primary); background: color-mix(in srgb, var(--primary) 14%, var(--tile-paper)) }
+
+label.tile:has(:checked) {
+  border-color: var(--primary);
+  background: color-mix(in srgb, var(--primary) 14%, var(--tile-paper));
+}
+
 label.tile:has(:focus-visible) { outline: 2px solid var(--ring); outline-offset: 1px }
 
 @media (width < 40rem) {
   .editor-body { grid-template-columns: minmax(0, 1fr); gap: 0.75rem }
-  .preview { position: static; display: grid; grid-template-columns: 4.5rem 1fr; align-items: center; padding: 0.6rem 1rem }
+
+  .preview {
+    position: static;
+    display: grid;
+    grid-template-columns: 4.5rem 1fr;
+    align-items: center;
+    padding: 0.6rem 1rem;
+  }
 }
 
 /* In any other corner, a toast would cover Undo, an editor's buttons or the wind's. */

@@ -1,4 +1,10 @@
-.yard { display: grid; grid-template-areas: "note" "lines" "luggage"; gap: 0.4rem 1.25rem; padding-bottom: 2rem }
+.yard {
+  display: grid;
+  grid-template-areas: "note" "lines" "luggage";
+  gap: 0.4rem 1.25rem;
+  padding-bottom: 2rem;
+}
+
 .note { grid-area: note }
 .lines { grid-area: lines; align-self: end }
 .luggage { grid-area: luggage; align-self: end; width: min(100%, 19rem); margin-inline: auto }
@@ -11,7 +17,13 @@
   }
 }
 
-.afterword { display: grid; grid-template-columns: repeat(auto-fit, minmax(min(100%, 22rem), 1fr)); gap: 1.4rem; padding-bottom: 2.5rem }
+.afterword {
+  display: grid;
+  grid-template-columns: repeat(auto-fit, minmax(min(100%, 22rem), 1fr));
+  gap: 1.4rem;
+  padding-bottom: 2.5rem;
+}
+
 .afterword > :global(section) { padding-inline: 1.1rem }
 .afterword h2 { margin: 0 }
 .afterword ul { margin: 0.4rem 0 0; padding-inline-start: 1.1rem; color: var(--muted-foreground) }

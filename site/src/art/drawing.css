@@ -13,7 +13,9 @@
 .buttons { stroke: #d9b45f; stroke-width: 3.6 }
 
 /* Laces and fringes reach past the cloth, where a pale stitch would vanish against the sky. */
-.drawing:is([data-shape="sneakers"], [data-shape="heels"], [data-shape="scarf"]) { --stitch: var(--outline) }
+.drawing:is([data-shape="sneakers"], [data-shape="heels"], [data-shape="scarf"]) {
+  --stitch: var(--outline);
+}
 
 .ink-pale { color: rgb(255 252 244 / 0.88); fill: currentColor }
 .ink-deep { color: rgb(38 52 96 / 0.72); fill: currentColor }

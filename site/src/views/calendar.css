@@ -4,7 +4,16 @@ header { display: flex; flex-wrap: wrap; align-items: center; gap: 0.25rem; marg
 h2 { margin: 0 0.75rem 0 0 }
 header p { margin: 0.3rem auto 0 0; color: var(--muted-foreground) }
 
-.legend { display: flex; gap: 1rem; margin: 0 1rem 0 0; padding: 0; list-style: none; font-size: 0.85rem; color: var(--muted-foreground) }
+.legend {
+  display: flex;
+  gap: 1rem;
+  margin: 0 1rem 0 0;
+  padding: 0;
+  list-style: none;
+  font-size: 0.85rem;
+  color: var(--muted-foreground);
+}
+
 .legend li { display: flex; align-items: center; gap: 0.35rem }
 .legend .day { width: 1rem; aspect-ratio: 1; border-radius: 4px }
 
@@ -15,13 +24,38 @@ h3 small { font: 700 0.8rem var(--font-sans); color: var(--covered) }
 .days { display: grid; grid-template-columns: repeat(7, minmax(0, 1fr)); gap: 3px }
 .weekday { overflow: hidden; font-size: 0.7rem; text-align: center; color: var(--muted-foreground) }
 
-.day { position: relative; display: grid; align-items: end; aspect-ratio: 5 / 6.6; padding: 0 1px 2px; border: 1px solid transparent; border-radius: 7px; transition: background-color 0.3s, border-color 0.3s }
-.date { position: absolute; top: 2px; left: 3px; font-size: 0.65rem; line-height: 1; color: var(--muted-foreground) }
+.day {
+  position: relative;
+  display: grid;
+  align-items: end;
+  aspect-ratio: 5 / 6.6;
+  padding: 0 1px 2px;
+  border: 1px solid transparent;
+  border-radius: 7px;
+  transition: background-color 0.3s, border-color 0.3s;
+}
 
-.covered { border-color: light-dark(#9ccaa0, #5c9c7e); background-color: light-dark(#d8edcf, #47796a) }
+.date {
+  position: absolute;
+  top: 2px;
+  left: 3px;
+  font-size: 0.65rem;
+  line-height: 1;
+  color: var(--muted-foreground);
+}
+
+.covered {
+  border-color: light-dark(#9ccaa0, #5c9c7e);
+  background-color: light-dark(#d8edcf, #47796a);
+}
+
 .covered .date { color: var(--foreground) }
 .blank { border: 1px dashed color-mix(in srgb, var(--muted-foreground) 35%, transparent) }
-.lost { background: repeating-linear-gradient(135deg, transparent 0 4px, color-mix(in srgb, var(--muted-foreground) 22%, transparent) 4px 5px) }
+
+.lost {
+  background: repeating-linear-gradient(135deg, transparent 0 4px, color-mix(in srgb, var(--muted-foreground) 22%, transparent) 4px 5px);
+}
+
 .lost :global(.figure) { filter: grayscale(1); opacity: 0.65 }
 .lit { border-color: var(--thread); box-shadow: 0 0 0 1px var(--thread) }
 button.day { width: 100%; min-width: 0; min-height: 0 }

@@ -13,7 +13,11 @@
 
 .packed { transform: translate(var(--x), var(--y)) scale(var(--size)); transition: transform 0.4s }
 
-.stowed, .folding { transform: rotate(var(--tilt)) scale(1.1) translate(-50px, -46px); transition: transform 0.25s }
+.stowed, .folding {
+  transform: rotate(var(--tilt)) scale(1.1) translate(-50px, -46px);
+  transition: transform 0.25s;
+}
+
 .bundle { opacity: 0; transition: opacity 0.15s }
 .panel-left, .panel-right, .panel-hem { transition: transform 0.2s }
 .panel-left { transform-origin: 29px 0 }
@@ -25,9 +29,21 @@
 .settled .panel-right { transform: scaleX(0); transition: transform 0.25s calc(var(--turn) + 0.2s) }
 .settled .panel-hem { transform: scaleY(0); transition: transform 0.3s calc(var(--turn) + 0.4s) }
 .settled .bundle { opacity: 1; transition: opacity 0.3s calc(var(--turn) + 0.4s) }
-.settled .panel-front :global(:is(.cloth, .print)) { opacity: 0; transition: opacity 0.2s calc(var(--turn) + 0.7s) }
-.settled .folding { transform: rotate(0deg) scale(1.68) translate(-51px, -27px); transition: transform 0.35s calc(var(--turn) + 0.65s) }
-.settled .stowed { transform: rotate(0deg) scale(1) translate(-50px, -42px); transition: transform 0.35s var(--turn) }
+
+.settled .panel-front :global(:is(.cloth, .print)) {
+  opacity: 0;
+  transition: opacity 0.2s calc(var(--turn) + 0.7s);
+}
+
+.settled .folding {
+  transform: rotate(0deg) scale(1.68) translate(-51px, -27px);
+  transition: transform 0.35s calc(var(--turn) + 0.65s);
+}
+
+.settled .stowed {
+  transform: rotate(0deg) scale(1) translate(-50px, -42px);
+  transition: transform 0.35s var(--turn);
+}
 
 @media (prefers-reduced-motion: reduce) {
   .suitcase g { transition: none !important }

@@ -17,15 +17,50 @@
 
 p { margin: 0 }
 
-.figures { display: flex; gap: 1rem; font-size: 0.85rem; font-variant-numeric: tabular-nums lining-nums }
+.figures {
+  display: flex;
+  gap: 1rem;
+  font-size: 0.85rem;
+  font-variant-numeric: tabular-nums lining-nums;
+}
+
 .figures p { min-width: 8.6rem; color: var(--muted-foreground) }
-.figures strong { display: block; font: 600 2.6rem/1.1 var(--font-heading); font-variant-numeric: lining-nums; color: var(--foreground) }
+
+.figures strong {
+  display: block;
+  font: 600 2.6rem/1.1 var(--font-heading);
+  font-variant-numeric: lining-nums;
+  color: var(--foreground);
+}
+
 .figures .covered strong { color: var(--covered) }
 
-.dial { display: grid; grid-template-columns: auto auto minmax(0, 1fr) auto; align-items: end; gap: 0.25rem 0.6rem }
+.dial {
+  display: grid;
+  grid-template-columns: auto auto minmax(0, 1fr) auto;
+  align-items: end;
+  gap: 0.25rem 0.6rem;
+}
+
 .dial button { border-radius: 50% }
-.wind-name { grid-column: 1 / 3; display: flex; align-items: center; gap: 0.4rem; font-weight: 700; white-space: nowrap }
-.forecast { grid-column: 3 / 5; overflow: hidden; text-align: end; text-overflow: ellipsis; white-space: nowrap; color: var(--muted-foreground) }
+
+.wind-name {
+  grid-column: 1 / 3;
+  display: flex;
+  align-items: center;
+  gap: 0.4rem;
+  font-weight: 700;
+  white-space: nowrap;
+}
+
+.forecast {
+  grid-column: 3 / 5;
+  overflow: hidden;
+  text-align: end;
+  text-overflow: ellipsis;
+  white-space: nowrap;
+  color: var(--muted-foreground);
+}
 
 /* The bars are inset by half of the thumb, so that each one stands over its own notch. */
 .track { --thumb: 1.6rem; grid-column: 2 / 4; position: relative; height: 3.9rem }
@@ -45,7 +80,19 @@ p { margin: 0 }
 .bars .current { background: var(--covered) }
 
 /* The slider lies over the bars too, so that a press on one of them sets the wind. */
-input { position: absolute; inset: 0; width: 100%; height: 100%; margin: 0; padding: 2.3rem 0 0; appearance: none; overflow: visible; background: none; cursor: ew-resize }
+input {
+  position: absolute;
+  inset: 0;
+  width: 100%;
+  height: 100%;
+  margin: 0;
+  padding: 2.3rem 0 0;
+  appearance: none;
+  overflow: visible;
+  background: none;
+  cursor: ew-resize;
+}
+
 input:disabled { cursor: default; opacity: 0.4 }
 input::-webkit-slider-runnable-track { height: 6px; border-radius: 3px; background: var(--rope) }
 input::-moz-range-track { height: 6px; border-radius: 3px; background: var(--rope) }
@@ -73,11 +120,26 @@ input::-moz-range-thumb {
 
 .goals { display: grid; grid-template-columns: repeat(3, 1fr); gap: 0.4rem }
 .goals p { grid-column: 1 / -1; font-size: 0.85rem; color: var(--muted-foreground) }
-.goals button { border: 1px solid var(--covered); background: none; color: var(--covered); font-weight: 700 }
-.goals button:enabled:is(:hover, [aria-pressed="true"]) { background: var(--covered); color: var(--sheet) }
+
+.goals button {
+  border: 1px solid var(--covered);
+  background: none;
+  color: var(--covered);
+  font-weight: 700;
+}
+
+.goals button:enabled:is(:hover, [aria-pressed="true"]) {
+  background: var(--covered);
+  color: var(--sheet);
+}
 
 @media (width < 66rem) {
-  .wind-bar { grid-template-columns: minmax(0, 1fr) auto; gap: 0.3rem 0.5rem; padding: 0.5rem 0.75rem }
+  .wind-bar {
+    grid-template-columns: minmax(0, 1fr) auto;
+    gap: 0.3rem 0.5rem;
+    padding: 0.5rem 0.75rem;
+  }
+
   .dial { grid-column: 1 / -1; grid-row: 2 }
   .figures strong { font-size: 1.7rem }
 }
