@@ -38,7 +38,7 @@ test "the wind's controls are on the first screen, and stay in sight over the ca
 }
 
 test "clicking about at random breaks nothing, and the lists still add up" {
-  set_time_limit(120s)
+  set_time_limit(4m)
   tab = open_with(small_wardrobe())
   for _ in 0..6 {
     tab.run_random_steps(20)

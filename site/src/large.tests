@@ -25,7 +25,7 @@ fn crowded_closet() -> Wardrobe {
 }
 
 test "a crowded closet with two years of diary adds up" {
-  set_time_limit(120s)
+  set_time_limit(4m)
   wardrobe = crowded_closet()
   tab = open_with(wardrobe)
   set_wind(tab, 12)

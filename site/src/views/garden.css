@@ -20,17 +20,23 @@
 .near { fill: var(--grass) }
 
 .streak {
+  position: absolute;
+  z-index: -1;
+  width: min(22rem, 50%);
   fill: none;
   stroke: light-dark(white, #ffffff70);
   stroke-width: 3;
   stroke-linecap: round;
-  stroke-dasharray: 35 165;
-  stroke-dashoffset: 36;
-  opacity: calc(var(--wind) * 4);
+  stroke-opacity: calc(0.4 + var(--wind));
+  opacity: 0;
 }
 
 @media (prefers-reduced-motion: no-preference) {
-  .windy .streak { animation: streak 2.2s linear infinite }
+  .windy .streak { animation: streak 2.6s linear infinite }
 }
 
-@keyframes streak { to { stroke-dashoffset: -164 } }
+@keyframes streak {
+  from { transform: translateX(-50%) }
+  50% { opacity: 1 }
+  to { transform: translateX(110%) }
+}
