@@ -37,11 +37,11 @@ These are proved for every closet and diary, in site/src/rules.
 | Each gust takes one garment, and no other unpinned one would lose fewer of the days that are still covered. | wind.stet |
 | Each step down brings back the garment that went last, and no other. | outcome.stet |
 | Turning the wind down never costs a day, and with no wind every logged day is covered. | outcome.stet |
-| No logged day is empty, or names a garment that isn't in the closet. Logging a day changes no other day, and deleting a garment changes nothing about any other. | wardrobe.stet |
+| No logged day is empty, or names a garment that isn't in the closet. Logging a day changes no other day, and deleting a garment leaves the others' descriptions, pins and days alone. | wardrobe.stet |
 
 The rest is only tested: that the page passes the right values to those rules and draws their
 answers, the counts and percentages, the goal buttons, ties, where garments hang, the threads, the
-suitcase, saving, backups and undo. The animations and colors have no tests.
+suitcase, saving, backups and undo. The animations have no tests.
 
 ## Where the brief was silent
 
