@@ -30,6 +30,9 @@ pub fn Wardrobe.new() -> Wardrobe {
 
 pub fn Wardrobe.add(edit self, garment: Garment) -> ignorable Id {
   claim not (old @garments).has(result) and @garments.get(result) == garment
+
+  // The wind tells which garment was added first by its id.
+  claim every id, _ in old @garments { id < result }
   claim every id, other in old @garments { @garments.get(id) == other }
   claim identical(@diary, old @diary) and identical(@pinned, old @pinned)
 

@@ -25,16 +25,34 @@ spec fn loses_fewest(wardrobe: Wardrobe, gone: [Id], taken: Id) -> Bool {
   }
 }
 
+spec fn times_worn(wardrobe: Wardrobe, id: Id) -> Int {
+  wardrobe.diary.values().count(outfit => outfit.has(id))
+}
+
+// Whether every other garment that would lose just as few days was worn more, or else was worn as
+// often and added later. Ids rise in the order that garments are added.
+spec fn settles_ties(wardrobe: Wardrobe, gone: [Id], taken: Id) -> Bool {
+  outfits = wardrobe.diary.values()
+  every other: Id {
+    if can_blow_away(wardrobe, other)
+        and not gone.has(other)
+        and days_lost(outfits, gone, other) == days_lost(outfits, gone, taken) {
+      times_worn(wardrobe, taken) < times_worn(wardrobe, other)
+        or (times_worn(wardrobe, taken) == times_worn(wardrobe, other) and taken <= other)
+    }
+  }
+}
+
 // A garment that the wind can still take, with the outfit of each day that it was worn.
 data Loose { id: Id, outfits: List<Outfit> }
 
-// Of the garments that would lose equally few days, the least worn goes first, and then the one
-// that was added first.
+// The claims leave just one possible order.
 pub fn blow_order(wardrobe: Wardrobe) -> List<Id> {
   // Every garment goes in the end, just once, unless it's pinned.
   claim every id: Id { result.has(id) == can_blow_away(wardrobe, id) }
   claim every gust in 0..result.size { not result[..gust].has(result[gust]) }
   claim every gust in 0..result.size { loses_fewest(wardrobe, result[..gust], result[gust]) }
+  claim every gust in 0..result.size { settles_ties(wardrobe, result[..gust], result[gust]) }
 
   var loose = loose_garments(wardrobe), order = List<Id>(), gone = Set<Id>()
   loop {
@@ -51,6 +69,7 @@ pub fn blow_order(wardrobe: Wardrobe) -> List<Id> {
     }
 
     prove loses_fewest(wardrobe, order, id)
+    prove settles_ties(wardrobe, order, id)
 
     order.push(id)
     gone.add(id)
