@@ -1,7 +1,7 @@
 // What's left in a wind of a given strength, which is the number of gusts that have blown.
 import time { Date }
-import ./wardrobe { Id, Wardrobe }
-import ./wind { blow_order }
+import ./wardrobe { Id, Outfit, Wardrobe }
+import ./wind { blow_order, days_covered }
 
 pub data Outcome { blown: List<Id>, remaining: Set<Id>, covered: Set<Date> }
 
@@ -19,14 +19,37 @@ pub fn Outcome.new(wardrobe: Wardrobe, order: [Id], strength: Size) -> Outcome {
         and every id in outfit { result.remaining.has(id) })
   }
 
+  // The page's figure is the same count that the wind goes by.
+  claim result.covered.size == days_covered(wardrobe.diary.values(), result.blown)
+
   blown = order[..min(strength, order.size)]
   remaining = Set.of(wardrobe.garments.keys().filter(id => not blown.has(id)))
-  var covered = Set<Date>()
-  for day, outfit in wardrobe.diary {
-    if outfit.all(id => remaining.has(id)) { covered.add(day) }
+  Outcome { blown, remaining, covered: days_within(wardrobe.diary, remaining) }
+}
+
+spec fn is_within(logged: read Outfit?, remaining: Set<Id>) -> Bool {
+  logged is some(outfit) and outfit.all(id => remaining.has(id))
+}
+
+fn days_within(diary: Map<Date, Outfit>, remaining: Set<Id>) -> Set<Date> {
+  claim every day: Date { result.has(day) == is_within(diary.get(day), remaining) }
+
+  claim result.size == diary.values().count(outfit => outfit.all(id => remaining.has(id)))
+
+  var days = Set<Date>()
+  for day, outfit in diary {
+    invariant every any_day: Date {
+      days.has(any_day) == (not _rest.has(any_day) and is_within(diary.get(any_day), remaining))
+    }
+
+    invariant days.size
+        + _rest.entry_list().count(entry => entry.value.all(id => remaining.has(id)))
+      == diary.entry_list().count(entry => entry.value.all(id => remaining.has(id)))
+
+    if outfit.all(id => remaining.has(id)) { days.add(day) }
   }
 
-  Outcome { blown, remaining, covered }
+  days
 }
 
 pub proof fn pinned_clothes_never_blow_away(wardrobe: Wardrobe, strength: Size) {
@@ -63,24 +86,4 @@ pub proof fn less_wind_never_costs_a_day(
   }
 
   claim every day, _ in wardrobe.diary { Outcome(wardrobe, order, 0).covered.has(day) }
-}
-
-// The number of covered days at each strength, from calm to the strongest.
-pub fn coverage(wardrobe: Wardrobe, order: [Id]) -> List<Int> {
-  List.filled_by(order.size + 1, strength => Outcome(wardrobe, order, strength).covered.size)
-}
-
-// The strongest wind that still covers this share of the days. `coverage` begins with all of them.
-pub fn strongest_covering(coverage: [Int], percent: Int) -> Size {
-  claim result == 0 or coverage[result] * 100 >= percent * coverage[0]
-  claim every stronger in result + 1..coverage.size {
-    coverage[stronger] * 100 < percent * coverage[0]
-  }
-
-  coverage.find_last_where(days => days * 100 >= percent * coverage[0]) else 0
-}
-
-// This rounds down, so that 100% means every day, though a single day is never called 0%.
-pub fn percent_of(part: Int, whole: Int) -> Int {
-  if part == 0 { 0 } else { max(1, part * 100 / whole) }
 }

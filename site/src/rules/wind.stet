@@ -2,16 +2,16 @@
 import ./wardrobe { Id, Outfit, Wardrobe }
 
 // How many of these days' outfits are still whole once the garments in `gone` have blown away.
-spec fn days_covered(outfits: [Outfit], gone: [Id]) -> Int {
+pub spec fn days_covered(outfits: [Outfit], gone: [Id]) -> Int {
   outfits.count(outfit => every id in outfit { not gone.has(id) })
 }
 
 // How many of those days would be lost if this garment went next.
-spec fn days_lost(outfits: [Outfit], gone: [Id], id: Id) -> Int {
+pub spec fn days_lost(outfits: [Outfit], gone: [Id], id: Id) -> Int {
   days_covered(outfits, gone) - days_covered(outfits, gone + [id])
 }
 
-spec fn can_blow_away(wardrobe: Wardrobe, id: Id) -> Bool {
+pub spec fn can_blow_away(wardrobe: Wardrobe, id: Id) -> Bool {
   wardrobe.garments.has(id) and not wardrobe.pinned.has(id)
 }
 

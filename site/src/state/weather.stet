@@ -1,6 +1,7 @@
 // How hard the wind is blowing, and what that leaves. Only the strength is stored. The rest is
 // worked out from it and the wardrobe, so it's always what that many gusts would do from a calm
 // start.
+import ../rules/coverage { coverage_of, days_lost_to }
 import ../rules/force { Force }
 import ../rules/outcome { Outcome }
 import ../rules/packing { packing_list }
@@ -11,7 +12,7 @@ var wanted: Size = 0
 var gusts: Size = 0
 
 pub live order = blow_order(closet.wardrobe)
-pub live coverage = outcome.coverage(closet.wardrobe, @order)
+pub live coverage = coverage_of(closet.wardrobe, @order)
 
 // Pins can leave fewer garments to take than there were when the wind was set.
 pub live dial: Size = min(@wanted, @order.size)
@@ -45,6 +46,6 @@ pub action turn_to(setting: Int) {
 
 // How many days were covered before this gust and aren't after it. The first gust is number 0.
 pub fn cost_of(gust: Size) -> Text {
-  days = @coverage[gust] - @coverage[gust + 1]
+  days = days_lost_to(gust, @coverage)
   if days == 0 { "no days" } else { days.with_noun("day", "days") }
 }

@@ -1,6 +1,6 @@
 // The wind's controls, and the figures that follow them. It stays in sight as the page scrolls.
 import icons { Icon }
-import ../rules/outcome { percent_of, strongest_covering }
+import ../rules/coverage { percent_of, strongest_covering }
 import ../state/closet
 import ../state/weather
 
