@@ -34,8 +34,13 @@ pub fn small_wardrobe() -> Wardrobe {
 }
 
 pub fn open_with(wardrobe: Wardrobe) -> BrowserTab {
+  open_with_text("\{\"wardrobe\":{json.encode(wardrobe)}}")
+}
+
+// Opens the page with this text saved in place of a closet.
+pub fn open_with_text(saved: Str) -> BrowserTab {
   tab = open_blank_tab()
-  tab.store(:local, "wardrobe", "\{\"wardrobe\":{json.encode(wardrobe)}}")
+  tab.store(:local, "wardrobe", saved)
   tab.visit("/")
   tab
 }

@@ -12,7 +12,7 @@ pub fn usual_companions(wardrobe: Wardrobe, id: Id) -> List<Companion> {
   var together = Map<Id, Int>()
   for _, outfit in wardrobe.diary {
     if not outfit.has(id) { continue }
-    for other in Set.of(outfit) {
+    for other in outfit {
       if other != id { together.get_or_insert(other, 0) += 1 }
     }
   }

@@ -2,6 +2,7 @@
 import json { Json }
 import time { Date }
 import ./garment { Garment }
+import ./stored { Stored, once_each, without_repeats }
 
 pub type Id = Int
 
@@ -19,10 +20,38 @@ pub type Wardrobe {
   claim every _, outfit in @diary {
     every id in outfit { @garments.has(id) }
   }
+  claim every _, outfit in @diary { outfit.all_distinct(id => id) }
   claim every id in @pinned { @garments.has(id) }
   claim every id, _ in @garments { id < @next_id }
 
 pub Wardrobe is Json
+
+pub Wardrobe is StandIn {
+  fn stand_in(self) -> Stored {
+    Stored { garments: @garments, pinned: @pinned, diary: @diary, next_id: @next_id }
+  }
+
+  fn from_stand_in(take stored: Stored) -> Wardrobe? { mended(stored) }
+}
+
+fn mended(stored: Stored) -> Wardrobe? {
+  claim (result is not none) == stored.is_sound()
+  claim if result is some(wardrobe) {
+    wardrobe.garments == stored.garments and wardrobe.pinned == stored.pinned and every day: Date {
+      every id: Id {
+        wardrobe.was_worn(id, day) == (stored.diary.get(day) is some(outfit) and outfit.has(id))
+      }
+    }
+  }
+
+  if not stored.is_sound() { return none }
+  Wardrobe {
+    garments: stored.garments,
+    pinned: stored.pinned,
+    diary: without_repeats(stored.diary),
+    next_id: stored.next_id,
+  }
+}
 
 pub fn Wardrobe.new() -> Wardrobe {
   Wardrobe { garments: Map(), pinned: Set(), diary: Map(), next_id: 1 }
@@ -72,7 +101,7 @@ pub fn Wardrobe.log(edit self, day: Date, worn: [Id]) {
   claim every other: Date { other == day or @diary.get(other) == (old @diary).get(other) }
   claim identical(@garments, old @garments) and identical(@pinned, old @pinned)
 
-  outfit = worn.filter(id => @garments.has(id))
+  outfit = once_each(worn.filter(id => @garments.has(id)))
   if outfit.is_empty() { @diary.swap_remove(day) } else { @diary[day] = outfit }
 }
 

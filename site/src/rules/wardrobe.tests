@@ -36,7 +36,27 @@ test "a deleted garment leaves the diary, and its id isn't used again" {
 test "a wardrobe reads back from JSON, unless it breaks a rule" {
   saved = json.encode(two_days())
   expect json.try_decode<Wardrobe>(saved) == two_days()
-  for (good, bad) in [("[1,2]", "[1,7]"), ("[1,2]", "[]"), (`"next_id":3`, `"next_id":2`)] {
+  for (good, bad) in [
+    ("[1,2]", "[1,7]"),
+    ("[1,2]", "[]"),
+    (`"pinned":[1]`, `"pinned":[7]`),
+    (`"next_id":3`, `"next_id":2`),
+    ("[[1,", `[[2,{"shape":"hat","color":"red"}],[1,`),
+  ] {
     expect json.try_decode<Wardrobe>(saved.replace(good, bad)) is none
   }
+}
+
+test "a garment is in a day just once, however often it's logged or saved there" {
+  var wardrobe = two_days()
+  wardrobe.log(monday, [2, 1, 2, 1])
+  expect wardrobe.diary[monday] == [2, 1]
+  expect json.try_decode<Wardrobe>(json.encode(wardrobe).replace("[2,1]", "[2,2,1,2]")) == wardrobe
+}
+
+test "a wardrobe is still saved just as the first version saved it" {
+  saved = `{"garments":[[1,{"shape":"tee","color":"white","pattern":"plain","nickname":""}],`
+    + `[2,{"shape":"jeans","color":"blue","pattern":"plain","nickname":""}]],"pinned":[1],`
+    + `"diary":{"2026-03-02":[1,2],"2026-03-03":[1]},"next_id":3}`
+  expect json.encode(two_days()) == saved and json.try_decode<Wardrobe>(saved) == two_days()
 }
