@@ -1,6 +1,6 @@
 // Saved closets that hold what the editors never make.
 import test_tabs { css }
-import ./fixtures { day_cell, open_with_text }
+import ./fixtures { day_cell, hanging, on_line, open_with_text }
 
 with test_tabs
 
@@ -17,4 +17,27 @@ test "a garment that's saved twice in a day is named and drawn once" {
   tab = open_with_text(saved("[[1,{tee}],[2,{hat}]]", "[1,1,2]", 3))
   expect tab.name_of(day_cell(1)) == "February 28, 2027: covered, in Red tee and Red hat"
   expect tab.count(css(".day .drawing")) == 2
+}
+
+test "two garments that are saved with one name are told apart, and either can be edited" {
+  tab = open_with_text(saved("[[1,{tee}],[2,{tee}]]", "[2]", 3))
+  expect hanging(tab) == ["Red tee", "Red tee 2"]
+  expect tab.name_of(day_cell(1)) == "February 28, 2027: covered, in Red tee 2"
+  tab.click(on_line("Red tee"))
+  tab.click("Edit")
+  tab.click("Pink")
+  tab.click("Save")
+  tab.reload()
+  expect hanging(tab) == ["Pink tee", "Red tee 2"]
+}
+
+test "a tab that hasn't heard of a garment can't add another of its name" {
+  tab = open_with_text(saved("[[1,{hat}]]", "[1]", 2))
+  tab.click("Add a garment")
+  tab.click("Red")
+  tab.store(:local, "wardrobe", saved("[[1,{hat}],[2,{tee}]]", "[1]", 3), is_heard: false)
+  tab.click("Hang it up")
+  expect tab.is_visible("You already have “Red tee”. Give this one a nickname of its own.")
+  tab.click("Cancel")
+  expect hanging(tab) == ["Red hat", "Red tee"]
 }

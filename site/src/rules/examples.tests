@@ -1,6 +1,6 @@
 // Small wardrobes for the rules' tests.
 import time { Date }
-import ./garment { Garment }
+import ./garment { Color, Garment }
 import ./wardrobe { Outfit, Wardrobe }
 
 // With so few garments, outfits often overlap and tie.
@@ -14,7 +14,7 @@ pub fn day(number: Int) -> Date {
 // The garments are numbered from 1, and the days from 0.
 pub fn with_days(garment_count: Int, outfits: List<Outfit>) -> Wardrobe {
   var wardrobe = Wardrobe()
-  for _ in 0..garment_count { wardrobe.add(Garment { shape: :tee, color: :white }) }
+  for color in Color.all[..garment_count] { wardrobe.add(Garment { shape: :tee, color }) }
   for number, outfit in outfits { wardrobe.log(day(number), outfit) }
   wardrobe
 }

@@ -61,15 +61,16 @@ pub Garment is Json
 
 // The garment's nickname, or else a description such as "Navy striped tee".
 pub fn Garment.title(self) -> Text {
-  if not @nickname.is_empty() { return @nickname }
+  nickname = unicode.trim(@nickname)
+  if not nickname.is_empty() { return nickname }
   pattern = if @pattern == :plain { "" } else { "{@pattern.name} " }
   capitalized("{@color.name} {pattern}{@shape.noun}")
 }
 
-// Whether the two would be mistaken for each other in a list.
-pub fn Garment.is_named_like(self, other: Garment) -> Bool {
-  unicode.name_key(@title()) == unicode.name_key(other.title())
-}
+// Two garments with the same key would be mistaken for each other in a list.
+pub fn Garment.name_key(self) -> Text { unicode.name_key(@title()) }
+
+pub fn Garment.is_named_like(self, other: Garment) -> Bool { @name_key() == other.name_key() }
 
 pub fn capitalized(words: Str) -> Text {
   first = words.first_bytes(1)
@@ -80,6 +81,7 @@ test "a garment without a nickname is described" {
   expect Garment { shape: :tank, color: :red }.title() == "Red tank top"
   expect Garment { shape: :tee, color: :navy, pattern: :striped }.title() == "Navy striped tee"
   expect Garment { shape: :tee, color: :navy, nickname: "my Breton" }.title() == "my Breton"
+  expect Garment { shape: :tee, color: :navy, nickname: " " }.title() == "Navy tee"
 }
 
 test "names are compared without their case" {

@@ -81,12 +81,14 @@ const weekend_habits: List<Habit> = [
 pub fn sample_wardrobe(today: Date) -> Wardrobe {
   var wardrobe = Wardrobe(), ids = List<Id>()
   for piece in Piece.all {
-    ids.push(wardrobe.add(Garment {
+    garment = Garment {
       shape: piece.shape,
       color: piece.color,
       pattern: piece.pattern,
       nickname: piece.nickname,
-    }))
+    }
+
+    ids.push(wardrobe.add(garment) catch _ { panic("two pieces have one name") })
   }
 
   var weekdays = shuffled(weekday_habits), weekends = shuffled(weekend_habits)

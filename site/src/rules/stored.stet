@@ -3,7 +3,7 @@
 import json { Json }
 import time { Date }
 import ./garment { Garment }
-import ./wardrobe { Id, Outfit }
+import ./wardrobe { Id, Outfit, have_own_names }
 
 pub data Stored {
   garments: Map<Id, Garment>,
@@ -24,6 +24,7 @@ pub fn Stored.is_sound(self) -> Bool {
 // The same days with the same garments, but with each garment just once in a day.
 pub fn without_repeats(diary: Map<Date, Outfit>) -> Map<Date, Outfit> {
   claim every day: Date { result.has(day) == diary.has(day) }
+  claim every day, outfit in result { outfit.is_empty() == diary[day].is_empty() }
   claim every day, outfit in result {
     outfit.all_distinct(id => id) and every id: Id { outfit.has(id) == diary[day].has(id) }
   }
@@ -34,8 +35,73 @@ pub fn without_repeats(diary: Map<Date, Outfit>) -> Map<Date, Outfit> {
 }
 
 pub fn once_each(ids: [Id]) -> Outfit {
-  claim result.all_distinct(id => id)
+  claim result.all_distinct(id => id) and result.is_empty() == ids.is_empty()
   claim every id: Id { result.has(id) == ids.has(id) }
 
   Set.of(ids).keys()
+}
+
+// The first garment of each name keeps it, and the others are numbered, as in "Red tee 2".
+pub fn with_own_names(garments: Map<Id, Garment>) -> Map<Id, Garment> {
+  claim have_own_names(result)
+  claim every id: Id { result.has(id) == garments.has(id) }
+  claim every id, garment in result { is_renamed_at_most(garments, id, garment) }
+
+  saved_names = Set.of(garments.map((_, garment) => garment.name_key()))
+  var owners = Map<Text, Id>(), mended = Map<Id, Garment>()
+  for id, garment in garments {
+    invariant every any_id: Id {
+      mended.has(any_id) == (garments.has(any_id) and not _rest.has(any_id))
+    }
+
+    invariant every done, named in mended { owners.get(named.name_key()) == done }
+    invariant every done, named in mended { is_renamed_at_most(garments, done, named) }
+    invariant every name, owner in owners {
+      mended.has(owner) and (not saved_names.has(name) or garments[owner].name_key() == name)
+    }
+
+    prove saved_names.has(garment.name_key())
+    prove if owners.get(garment.name_key()) is some(owner) {
+      owner != id and garments.get(owner) is some(first) and first.is_named_like(garment)
+    }
+
+    named = if owners.has(garment.name_key()) {
+      numbered(garment, owners, saved_names)
+    } else {
+      garment
+    }
+
+    prove is_renamed_at_most(garments, id, named)
+    owners[named.name_key()] = id
+    mended[id] = named
+  }
+
+  mended
+}
+
+// The garment looks as it did, and has its old name too unless another shared that.
+pub spec fn is_renamed_at_most(saved: Map<Id, Garment>, id: Id, garment: Garment) -> Bool {
+  saved.get(id) is some(was)
+    and looks_like(garment, was)
+    and (garment == was
+      or any other_id, other in saved { other_id != id and other.is_named_like(was) })
+}
+
+spec fn looks_like(a: Garment, b: Garment) -> Bool {
+  a.shape == b.shape and a.color == b.color and a.pattern == b.pattern
+}
+
+fn numbered(garment: Garment, owners: Map<Text, Id>, saved_names: Set<Text>) -> Garment {
+  claim looks_like(result, garment)
+  claim not owners.has(result.name_key()) and not saved_names.has(result.name_key())
+
+  var number = 2
+  loop {
+    renamed = Garment { ..garment, nickname: "{garment.title()} {number}" }
+    if not owners.has(renamed.name_key()) and not saved_names.has(renamed.name_key()) {
+      return renamed
+    }
+
+    number += 1
+  }
 }

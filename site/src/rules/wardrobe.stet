@@ -2,12 +2,14 @@
 import json { Json }
 import time { Date }
 import ./garment { Garment }
-import ./stored { Stored, once_each, without_repeats }
+import ./stored { Stored, is_renamed_at_most, once_each, with_own_names, without_repeats }
 
 pub type Id = Int
 
 // The garments that were worn on one day.
 pub type Outfit = List<Id>
+
+pub data NameTaken {}
 
 pub type Wardrobe {
   pub readonly garments: Map<Id, Garment>,
@@ -23,6 +25,13 @@ pub type Wardrobe {
   claim every _, outfit in @diary { outfit.all_distinct(id => id) }
   claim every id in @pinned { @garments.has(id) }
   claim every id, _ in @garments { id < @next_id }
+  claim have_own_names(@garments)
+
+pub spec fn have_own_names(garments: Map<Id, Garment>) -> Bool {
+  every id, garment in garments {
+    every other_id, other in garments { id == other_id or not garment.is_named_like(other) }
+  }
+}
 
 pub Wardrobe is Json
 
@@ -36,8 +45,19 @@ pub Wardrobe is StandIn {
 
 fn mended(stored: Stored) -> Wardrobe? {
   claim (result is not none) == stored.is_sound()
+
+  // It has the stored garments, pins and days, and no others.
   claim if result is some(wardrobe) {
-    wardrobe.garments == stored.garments and wardrobe.pinned == stored.pinned and every day: Date {
+    every id: Id { wardrobe.garments.has(id) == stored.garments.has(id) }
+  }
+
+  claim if result is some(wardrobe) {
+    every id, garment in wardrobe.garments { is_renamed_at_most(stored.garments, id, garment) }
+  }
+
+  claim if result is some(wardrobe) { wardrobe.pinned == stored.pinned }
+  claim if result is some(wardrobe) {
+    every day: Date {
       every id: Id {
         wardrobe.was_worn(id, day) == (stored.diary.get(day) is some(outfit) and outfit.has(id))
       }
@@ -46,7 +66,7 @@ fn mended(stored: Stored) -> Wardrobe? {
 
   if not stored.is_sound() { return none }
   Wardrobe {
-    garments: stored.garments,
+    garments: with_own_names(stored.garments),
     pinned: stored.pinned,
     diary: without_repeats(stored.diary),
     next_id: stored.next_id,
@@ -58,13 +78,18 @@ pub fn Wardrobe.new() -> Wardrobe {
 }
 
 pub fn Wardrobe.add(edit self, garment: Garment) -> ignorable Id {
-  claim not (old @garments).has(result) and @garments.get(result) == garment
+  claim fails == any _, other in old @garments { other.is_named_like(garment) }
+  claim if fails { identical(self, old self) } else { @garments.get(result) == garment }
 
-  // The wind tells which garment was added first by its id.
-  claim every id, _ in old @garments { id < result }
+  // The id is new, and the wind tells by it which garment was added first.
+  claim if succeeds {
+    every id, _ in old @garments { id < result }
+  }
+
   claim every id, other in old @garments { @garments.get(id) == other }
   claim identical(@diary, old @diary) and identical(@pinned, old @pinned)
 
+  if @garments.any((_, other) => other.is_named_like(garment)) { fail NameTaken {} }
   id = @next_id
   @garments[id] = garment
   @next_id += 1
@@ -74,14 +99,29 @@ pub fn Wardrobe.add(edit self, garment: Garment) -> ignorable Id {
 // Like the methods below, this ignores a garment that's unknown, as another tab may have deleted
 // it.
 pub fn Wardrobe.describe(edit self, id: Id, garment: Garment) {
-  claim if (old @garments).has(id) { @garments.get(id) == garment }
+  spec is_taken = any other_id, other in old @garments {
+    other_id != id and other.is_named_like(garment)
+  }
+
+  claim fails == (is_taken and (old @garments).has(id))
+  claim if succeeds and (old @garments).has(id) {
+    @garments.get(id) == garment
+  } else {
+    identical(self, old self)
+  }
+
   claim every other: Id {
     other == id or @garments.get(other) == (old @garments).get(other)
   }
 
   claim identical(@diary, old @diary) and identical(@pinned, old @pinned)
 
-  if @garments.has(id) { @garments[id] = garment }
+  if not @garments.has(id) { return }
+  if @garments.any((other_id, other) => other_id != id and other.is_named_like(garment)) {
+    fail NameTaken {}
+  }
+
+  @garments[id] = garment
 }
 
 pub fn Wardrobe.set_pinned(edit self, id: Id, is_pinned: Bool) {

@@ -60,3 +60,12 @@ test "a wardrobe is still saved just as the first version saved it" {
     + `"diary":{"2026-03-02":[1,2],"2026-03-03":[1]},"next_id":3}`
   expect json.encode(two_days()) == saved and json.try_decode<Wardrobe>(saved) == two_days()
 }
+
+test "a name that's taken is refused, except to the garment that has it" {
+  var wardrobe = two_days()
+  expect wardrobe.add(Garment { ..jeans, nickname: "WHITE TEE" }) fails NameTaken {}
+  expect wardrobe.describe(2, tee) fails NameTaken {}
+  expect wardrobe == two_days()
+  wardrobe.describe(1, Garment { ..tee, nickname: "white tee" })
+  expect wardrobe.garments[1].title() == "white tee"
+}

@@ -69,6 +69,7 @@ pub fn blow_order(wardrobe: Wardrobe) -> List<Id> {
     }
 
     prove loses_fewest(wardrobe, order, id)
+    prove every garment in loose { garment.outfits.size == times_worn(wardrobe, garment.id) }
     prove settles_ties(wardrobe, order, id)
 
     order.push(id)

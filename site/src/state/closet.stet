@@ -40,7 +40,7 @@ pub fn set_pinned(id: Id, is_pinned: Bool) { change(it => it.wardrobe.set_pinned
 pub fn log(day: Date, worn: [Id]) { change(it => it.wardrobe.log(day, worn)) }
 pub fn replace_with(other: Saved) { change((edit it) => it = other) }
 
-fn change<R: Owned>(make_change: pure fn(edit Saved) -> R) -> R {
+fn change<R: Owned, E>(make_change: pure fn(edit Saved) -> R fails E) -> R fails E {
   @store.read_again()
   before = copy @saved
   answer = @store.change(it => make_change(edit it))

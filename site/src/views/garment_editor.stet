@@ -4,7 +4,7 @@ import widgets/dialog
 import widgets/toasts
 import ../art/drawing { Picture }
 import ../rules/garment { Color, Garment, Pattern, Shape, capitalized, max_nickname_size }
-import ../rules/wardrobe { Id }
+import ../rules/wardrobe { Id, NameTaken }
 import ../state/closet
 import ../state/weather
 import ./form_dialog { FormDialog }
@@ -26,14 +26,13 @@ pub view GarmentEditor(id: Id?, on.add: Id, on.close) {
 
   // Returns false if the garment's name is taken.
   fn save() -> Bool {
-    if closet.wardrobe.garments.any(
-      (other_id, other) => id != other_id and other.is_named_like(@garment)
-    ) {
+    {
+      if id is some(known) { closet.describe(known, @garment) } else { on.add(hang_up(@garment)) }
+    } catch NameTaken(_) {
       @refused = @garment
       return false
     }
 
-    if id is some(known) { closet.describe(known, @garment) } else { on.add(hang_up(@garment)) }
     true
   }
 
