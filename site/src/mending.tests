@@ -1,6 +1,7 @@
 // Saved closets that hold what the editors never make.
 import test_tabs { css }
 import ./fixtures { day_cell, hanging, on_line, open_with_text }
+import ./rules/stored { highest_next_id }
 
 with test_tabs
 
@@ -40,4 +41,20 @@ test "a tab that hasn't heard of a garment can't add another of its name" {
   expect tab.is_visible("You already have “Red tee”. Give this one a nickname of its own.")
   tab.click("Cancel")
   expect hanging(tab) == ["Red hat", "Red tee"]
+}
+
+test "garments can be added to a closet that's saved with few ids left, or none" {
+  next_id = each(highest_next_id, Int.max_value())
+  tab = open_with_text(saved("[[-7,{tee}],[{next_id - 1},{hat}]]", "[{next_id - 1}]", next_id))
+  for shape in ["Coat", "Bag"] {
+    tab.click("Add a garment")
+    tab.click(shape)
+    tab.click("Hang it up")
+    tab.click(on_line("Sky {shape.lower_ascii()}"))
+    tab.click("Pin to the line")
+  }
+
+  tab.reload()
+  expect hanging(tab) == ["Red tee", "Red hat", "Sky coat, pinned", "Sky bag, pinned"]
+  expect tab.name_of(day_cell(1)) == "February 28, 2027: covered, in Red hat"
 }

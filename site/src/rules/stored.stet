@@ -5,6 +5,9 @@ import time { Date }
 import ./garment { Garment }
 import ./wardrobe { Id, Outfit, have_own_names }
 
+// No visit adds a billion garments, so a wardrobe that's read with this `next_id` won't run out.
+pub const highest_next_id = Int.max_value() - 1_000_000_000
+
 pub data Stored {
   garments: Map<Id, Garment>,
   pinned: Set<Id>,
@@ -19,6 +22,66 @@ pub fn Stored.is_sound(self) -> Bool {
   @diary.all((_, outfit) => not outfit.is_empty() and outfit.all(id => @garments.has(id)))
     and @pinned.all(id => @garments.has(id))
     and @garments.all((id, _) => id < @next_id)
+}
+
+// The same wardrobe, with its garments numbered from 1 in the order that they were added.
+pub fn Stored.renumbered(self) -> Stored {
+  proved require @is_sound()
+
+  claim result.is_sound() and result.next_id <= highest_next_id
+  claim result.garments.size == @garments.size
+  claim every id, garment in @garments { result.garments.get(@rank(id)) == garment }
+  claim every id, _ in @garments { result.pinned.has(@rank(id)) == @pinned.has(id) }
+  claim every day: Date { result.diary.has(day) == @diary.has(day) }
+  claim every day, outfit in @diary { result.diary[day] == outfit.map(id => @rank(id)) }
+
+  prove every first, _ in @garments {
+    every second, _ in @garments { first == second or @rank(first) != @rank(second) }
+  } by {
+    ranks_keep_their_order(self, first, second)
+    ranks_keep_their_order(self, second, first)
+  }
+
+  garments = Map.of_pairs(@garments.map((id, garment) => (@rank(id), garment)))
+  pinned = Set.of(@pinned.map(id => @rank(id)))
+  diary = @renumbered_diary()
+
+  prove every id, _ in @garments { garments.has(@rank(id)) }
+  prove every id, _ in garments { id <= @garments.size }
+  prove every id in pinned { garments.has(id) }
+  prove every _, outfit in diary { not outfit.is_empty() }
+  prove every _, outfit in diary {
+    every id in outfit { garments.has(id) }
+  }
+
+  Stored { garments, pinned, diary, next_id: @garments.size + 1 }
+}
+
+fn Stored.renumbered_diary(self) -> Map<Date, Outfit> {
+  claim every day: Date { result.has(day) == @diary.has(day) }
+  claim every day, outfit in result { outfit == @diary[day].map(id => @rank(id)) }
+
+  var diary = Map<Date, Outfit>()
+  for day, outfit in @diary {
+    invariant every any_day: Date {
+      diary.has(any_day) == (@diary.has(any_day) and not _rest.has(any_day))
+    }
+
+    invariant every done, ranks in diary { ranks == @diary[done].map(id => @rank(id)) }
+
+    diary[day] = outfit.map(id => @rank(id))
+  }
+
+  diary
+}
+
+fn Stored.rank(self, id: Id) -> Id { @garments.keys().count(other => other <= id) }
+
+// So the wind settles ties as it did.
+pub proof fn ranks_keep_their_order(stored: Stored, first: Id, second: Id) {
+  claim if first < second and stored.garments.has(second) {
+    stored.rank(first) < stored.rank(second)
+  }
 }
 
 // The same days with the same garments, but with each garment just once in a day.

@@ -2,7 +2,9 @@
 import json { Json }
 import time { Date }
 import ./garment { Garment }
-import ./stored { Stored, is_renamed_at_most, once_each, with_own_names, without_repeats }
+import ./stored {
+  Stored, highest_next_id, is_renamed_at_most, once_each, with_own_names, without_repeats,
+}
 
 pub type Id = Int
 
@@ -40,31 +42,30 @@ pub Wardrobe is StandIn {
     Stored { garments: @garments, pinned: @pinned, diary: @diary, next_id: @next_id }
   }
 
-  fn from_stand_in(take stored: Stored) -> Wardrobe? { mended(stored) }
+  fn from_stand_in(take stored: Stored) -> Wardrobe? {
+    claim (result is not none) == stored.is_sound()
+    claim if result is some(wardrobe) { wardrobe.next_id <= highest_next_id }
+
+    if not stored.is_sound() { return none }
+
+    // Ids are kept if they can be, since another tab may have an editor open on one.
+    mended(if stored.next_id <= highest_next_id { stored } else { stored.renumbered() })
+  }
 }
 
-fn mended(stored: Stored) -> Wardrobe? {
-  claim (result is not none) == stored.is_sound()
+// This has the stored garments, pins and days, and no others.
+fn mended(stored: Stored) -> Wardrobe {
+  proved require stored.is_sound()
 
-  // It has the stored garments, pins and days, and no others.
-  claim if result is some(wardrobe) {
-    every id: Id { wardrobe.garments.has(id) == stored.garments.has(id) }
-  }
-
-  claim if result is some(wardrobe) {
-    every id, garment in wardrobe.garments { is_renamed_at_most(stored.garments, id, garment) }
-  }
-
-  claim if result is some(wardrobe) { wardrobe.pinned == stored.pinned }
-  claim if result is some(wardrobe) {
-    every day: Date {
-      every id: Id {
-        wardrobe.was_worn(id, day) == (stored.diary.get(day) is some(outfit) and outfit.has(id))
-      }
+  claim every id: Id { result.garments.has(id) == stored.garments.has(id) }
+  claim every id, garment in result.garments { is_renamed_at_most(stored.garments, id, garment) }
+  claim result.pinned == stored.pinned and result.next_id == stored.next_id
+  claim every day: Date {
+    every id: Id {
+      result.was_worn(id, day) == (stored.diary.get(day) is some(outfit) and outfit.has(id))
     }
   }
 
-  if not stored.is_sound() { return none }
   Wardrobe {
     garments: with_own_names(stored.garments),
     pinned: stored.pinned,

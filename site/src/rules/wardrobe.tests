@@ -1,4 +1,5 @@
 import json
+import ./examples { Plan, SmallId, made_from }
 
 const tee = Garment { shape: :tee, color: :white }
 const jeans = Garment { shape: :jeans, color: :blue }
@@ -68,4 +69,34 @@ test "a name that's taken is refused, except to the garment that has it" {
   expect wardrobe == two_days()
   wardrobe.describe(1, Garment { ..tee, nickname: "white tee" })
   expect wardrobe.garments[1].title() == "white tee"
+}
+
+test "a saved wardrobe is renumbered only if its ids are about to run out" {
+  var wardrobe = two_days()
+  wardrobe.delete(wardrobe.add(Garment { shape: :hat, color: :red }))
+  wardrobe.set_pinned(wardrobe.add(Garment { shape: :bag, color: :red }), true)
+  wardrobe.log(tuesday, [4, 1])
+  for (next_id, bag, added) in [
+    (highest_next_id, 4, highest_next_id),
+    (highest_next_id + 1, 3, 4),
+    (Int.max_value(), 3, 4),
+  ] {
+    var found =
+      json.decode<Wardrobe>(json.encode(wardrobe).replace(`"next_id":5`, "\"next_id\":{next_id}"))
+    expect found.garments.keys() == [1, 2, bag] and found.pinned.keys() == [1, bag]
+    expect found.diary.values() == [[1, 2], [bag, 1]]
+    expect found.add(Garment { shape: :hat, color: :red }) == added
+  }
+}
+
+test "whatever the editors make reads back unchanged" (
+  plan: Plan,
+  deleted: SmallId,
+  garment: Garment,
+) {
+  var wardrobe = made_from(plan)
+  wardrobe.delete(deleted)
+  _ = wardrobe.add(garment) catch NameTaken(_) { 0 }
+  saved = json.encode(wardrobe)
+  expect json.encode(json.decode<Wardrobe>(saved)) == saved
 }
