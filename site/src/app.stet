@@ -2,6 +2,7 @@ import widgets/dialog { ConfirmDialog }
 import widgets/toasts { ToastList }
 import widgets/tooltips { Tooltips }
 import ./art/drawing { Prints }
+import ./state/closet
 import ./state/editing
 import ./state/weather
 import ./views/calendar { Calendar }
@@ -14,6 +15,14 @@ import ./views/lists { Lists }
 import ./views/masthead { Masthead }
 import ./views/suitcase { Suitcase }
 import ./views/wind_bar { WindBar }
+
+// Nothing is saved unless the saved closet was found readable, or she has agreed to replace it.
+claim before Storage.set(_, _, _) {
+  closet.is_damaged returned false or closet.confirm_replacement returned true
+}
+
+// No handler goes round the closet, and its history, to save.
+claim never uses Storage.set except [closet.change, closet.undo, closet.redo]
 
 view Page() {
   <main>

@@ -8,7 +8,7 @@ import ../art/figure { Figure, Worn }
 import ../rules/companions { favorite_outfits }
 import ../rules/packing { packing_list }
 import ../rules/wardrobe { Id, Outfit }
-import ../state/closet
+import ../state/closet { Declined }
 import ../state/weather
 import ./form_dialog { FormDialog }
 import ./garment_editor { GarmentEditor }
@@ -21,21 +21,22 @@ pub view DayEditor(day: Date, on.go_to: Date, on.close) {
   // This leaves out any garment that another tab has deleted since it was ticked.
   live outfit = packing_list(closet.wardrobe, @ticked)
 
-  fn save(worn: [Id]) {
-    closet.log(day, worn)
+  // Returns false if nothing was saved.
+  fn save(worn: [Id]) -> Bool {
+    await closet.log(day, worn) catch Declined(_) { return false }
     toasts.show(
       "{locale.date(day, :long)} is {if worn.is_empty() { "cleared" } else { "logged" }}."
     )
+
+    true
   }
 
   fn save_and_close(worn: [Id]) {
-    save(worn)
-    on.close()
+    if await save(worn) { await on.close() }
   }
 
   fn save_and_go_back() {
-    save(@outfit)
-    on.go_to(day.plus_days(-1) else return)
+    if await save(@outfit) { await on.go_to(day.plus_days(-1) else return) }
   }
 
   <FormDialog
@@ -43,7 +44,7 @@ pub view DayEditor(day: Date, on.go_to: Date, on.close) {
     has_changes={Set.of(@outfit) != Set.of(@logged)}
     on.close={on.close()}
   >
-    <form on.submit={save_and_close(@outfit)}>
+    <form on.submit={await save_and_close(@outfit)}>
       <div class="editor-body">
         <Preview outfit={@outfit}/>
         <div class="choices">
@@ -53,12 +54,12 @@ pub view DayEditor(day: Date, on.go_to: Date, on.close) {
       </div>
       <footer>
         if not @logged.is_empty() {
-          <button type="button" class="ghost danger aside" on.click={save_and_close([])}>
+          <button type="button" class="ghost danger aside" on.click={await save_and_close([])}>
             "Clear this day"
           </button>
         }
         <button type="button" class="ghost" on.click={on.close()}>"Cancel"</button>
-        <button type="button" disabled={@outfit.is_empty()} on.click={save_and_go_back()}>
+        <button type="button" disabled={@outfit.is_empty()} on.click={await save_and_go_back()}>
           "Save and go back a day"
         </button>
         <button class="primary" disabled={@outfit.is_empty()}>"Save"</button>

@@ -5,7 +5,7 @@ import widgets/toasts
 import ../art/drawing { Picture }
 import ../rules/garment { Color, Garment, Pattern, Shape, capitalized, max_nickname_size }
 import ../rules/wardrobe { Id, NameTaken }
-import ../state/closet
+import ../state/closet { Declined }
 import ../state/weather
 import ./form_dialog { FormDialog }
 
@@ -24,12 +24,16 @@ pub view GarmentEditor(id: Id?, on.add: Id, on.close) {
   var has_added = false
   live garment = Garment { ..@draft, nickname: unicode.trim(@draft.nickname) }
 
-  // Returns false if the garment's name is taken.
+  // Returns false if nothing was saved.
   fn save() -> Bool {
     {
-      if id is some(known) { closet.describe(known, @garment) } else { on.add(hang_up(@garment)) }
-    } catch NameTaken(_) {
-      @refused = @garment
+      if id is some(known) {
+        await closet.describe(known, @garment)
+      } else {
+        await on.add(await hang_up(@garment))
+      }
+    } catch problem {
+      if problem is NameTaken(_) { @refused = @garment }
       return false
     }
 
@@ -37,7 +41,7 @@ pub view GarmentEditor(id: Id?, on.add: Id, on.close) {
   }
 
   fn save_and_go_on() {
-    if not save() { return }
+    if not await save() { return }
     @draft.nickname = ""
     @last_saved = @draft
     @has_added = true
@@ -57,7 +61,7 @@ pub view GarmentEditor(id: Id?, on.add: Id, on.close) {
     has_changes={@garment != @last_saved}
     on.close={on.close()}
   >
-    <form on.submit={if save() { on.close() }}>
+    <form on.submit={if await save() { await on.close() }}>
       <div class="editor-body">
         <figure class="preview">
           <Picture garment={@garment}/>
@@ -80,7 +84,7 @@ pub view GarmentEditor(id: Id?, on.add: Id, on.close) {
           if @has_added { "Close" } else { "Cancel" }
         </button>
         if id is none {
-          <button type="button" on.click={save_and_go_on()}>"Hang it and add another"</button>
+          <button type="button" on.click={await save_and_go_on()}>"Hang it and add another"</button>
         }
         <button class="primary">
           if id is none { "Hang it up" } else { "Save" }
@@ -144,7 +148,7 @@ view Choices(edit garment: Garment) {
 
 // A new garment has never been worn, so any wind at all would take it before it was seen.
 fn hang_up(garment: Garment) -> Id {
-  id = closet.add(garment)
+  id = await closet.add(garment)
   weather.turn_to(0)
   toasts.show("“{garment.title()}” is on the line.", kind: :success)
   id

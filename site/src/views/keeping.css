@@ -13,3 +13,5 @@ h2 { margin: 0 }
   border-radius: 0.8rem;
   background: color-mix(in srgb, var(--sheet) 80%, transparent);
 }
+
+.damaged { display: flex; flex-wrap: wrap; gap: 0.5rem; margin: 0 }

@@ -5,7 +5,7 @@ import uploads { FileButton }
 import widgets/dialog
 import widgets/toasts
 import ../rules/wardrobe { Wardrobe }
-import ../state/closet { Saved }
+import ../state/closet { Declined, Saved }
 import ../state/today
 import ../state/weather
 
@@ -35,8 +35,9 @@ pub view Keeping() {
 // This says whose clothes are on the line, if they aren't the person's own.
 pub view SampleNote() {
   if closet.is_unreadable {
-    <p class="alert danger" role="alert">
-      "Your saved closet couldn't be read, so this is the sample."
+    <p class="alert danger damaged" role="alert">
+      <span>"Your saved closet couldn't be read, so this is the sample."</span>
+      <button class="small" on.click={download_damaged()}>"Download what was saved"</button>
     </p>
   } else if closet.saved.is_sample {
     <p class="sample-note">
@@ -54,6 +55,11 @@ fn download_backup() {
   Files.download(File([json.encode(closet.saved)], "clothesline-{today.date}.json"))
 }
 
+fn download_damaged() {
+  text = closet.saved_text() else return
+  Files.download(File([text], "clothesline-damaged-{today.date}.json"))
+}
+
 action open_backup(file: File) {
   skip if running
 
@@ -68,7 +74,7 @@ action swap_for(other: Saved, question: Text) {
   skip if running
 
   if has_work_to_lose() and not await confirm_loss(question) { return }
-  closet.replace_with(other)
+  await closet.replace_with(other) catch Declined(_) { return }
   weather.turn_to(0)
   Window.scroll_into_view("masthead")
 }

@@ -1,0 +1,91 @@
+// A saved closet that can't be read, in whose place the sample is shown.
+import json
+import test_tabs { BrowserTab, css, role, wait }
+import ./fixtures { day_cell, hanging, on_line, open_with, open_with_text, small_wardrobe }
+import ./state/closet { Saved }
+
+with test_tabs
+
+const damaged = `{"wardrobe":{"garments":[[1,{"shape":"tee","col`
+const warning = "Your saved closet couldn't be read, so this is the sample."
+const question = "Replace your saved closet?"
+
+type Change = pin | add | edit_garment | delete | log | clear_day | empty | sample | backup
+
+fn attempt(tab: BrowserTab, change: Change) {
+  presses: List<Text> = match change {
+    :pin => [on_line("White tee"), "Pin to the line"]
+    :add => ["Add a garment", "Hang it up"]
+    :edit_garment => [on_line("White tee"), "Edit", "Pink", "Save"]
+    :delete => [on_line("White tee"), "Edit", "Delete", "Delete it"]
+    :log => ["Log today", role(:checkbox, "White tee"), "Save and go back a day"]
+    :clear_day => [day_cell(1), "Clear this day"]
+    :empty => ["Empty the closet"]
+    :sample => ["Load the sample"]
+    :backup => []
+  }
+
+  for target in presses { tab.click(target) }
+  if change == :backup {
+    tab.add_file("backup.json", "application/json", good_closet().bytes)
+    tab.type(css("input[type=file]"), "backup.json")
+    wait(1s)
+  }
+}
+
+fn good_closet() -> Text { json.encode(Saved { wardrobe: small_wardrobe() }) }
+
+test "every kind of change asks first, and the damaged closet stays if she says no" {
+  set_time_limit(4m)
+  tab = open_with_text(damaged)
+  for change in Change.all {
+    attempt(tab, change)
+    expect tab.is_visible(question) and tab.stored(:local, "wardrobe") == damaged
+    tab.click("Keep it")
+
+    // An editor stays open with her work in it, and nothing says that it was saved.
+    expect tab.is_visible(css(".editor")) == (change is :add | :edit_garment | :log | :clear_day)
+    expect tab.texts(css(".toasts")).all(text => text.is_empty())
+    if tab.is_visible(css(".editor")) { tab.click("Cancel") }
+    expect tab.stored(:local, "wardrobe") == damaged
+    expect tab.is_visible(warning) and tab.is_disabled("Undo")
+  }
+}
+
+test "if she agrees, the change is saved, and she isn't asked again" {
+  set_time_limit(2m)
+  tab = open_with_text(damaged)
+  attempt(tab, :pin)
+  tab.click("Replace it")
+  expect not tab.is_visible(warning)
+  attempt(tab, :add)
+  tab.reload()
+  expect tab.is_visible(on_line("White tee, pinned")) and tab.is_visible(on_line("Sky tee"))
+}
+
+test "the damaged closet can be downloaded as it is, and a backup opened in its place" {
+  tab = open_with_text(damaged)
+  tab.click("Download what was saved")
+  expect tab.downloads().map(file => file.text()) == [damaged]
+  attempt(tab, :backup)
+  tab.click("Replace it")
+  expect tab.stored(:local, "wardrobe") == good_closet() and hanging(tab).size == 6
+}
+
+test "damage that the tab hasn't heard of isn't saved over, by a change or by Undo" {
+  is_undo = each(false, true)
+  tab = open_with(small_wardrobe())
+  attempt(tab, :clear_day)
+  tab.store(:local, "wardrobe", damaged, is_heard: false)
+  if is_undo { tab.click("Undo") } else { attempt(tab, :pin) }
+  expect tab.is_visible(question) == not is_undo
+  expect tab.stored(:local, "wardrobe") == damaged
+}
+
+test "a yes doesn't replace a good closet that another tab saved meanwhile" {
+  tab = open_with_text(damaged)
+  attempt(tab, :empty)
+  tab.store(:local, "wardrobe", good_closet(), is_heard: false)
+  tab.click("Replace it")
+  expect tab.stored(:local, "wardrobe") == good_closet() and hanging(tab).size == 6
+}
