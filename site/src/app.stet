@@ -9,8 +9,8 @@ import ./views/calendar { Calendar }
 import ./views/clothesline { Clothesline }
 import ./views/day_editor { DayEditor }
 import ./views/garden { Garden }
-import ./views/garment_editor { GarmentEditor }
-import ./views/keeping { Keeping, SampleNote }
+import ./views/garment_editor { GarmentEditor, confirm_deletion }
+import ./views/keeping { Keeping, SampleNote, confirm_loss }
 import ./views/lists { Lists }
 import ./views/masthead { Masthead }
 import ./views/suitcase { Suitcase }
@@ -23,6 +23,14 @@ claim before Storage.set(_, _, _) {
 
 // No handler goes round the closet, and its history, to save.
 claim never uses Storage.set except [closet.change, closet.undo, closet.redo]
+
+// A garment is deleted only after a yes about that garment, and her work is replaced only after
+// one.
+claim before closet.delete(deleted) { confirm_deletion(id: deleted) returned true }
+
+claim before closet.replace_with(_) {
+  closet.has_work_to_lose returned false or confirm_loss returned true
+}
 
 view Page() {
   <main>

@@ -99,3 +99,12 @@ test "a garment's editor and card go if another tab deletes it" {
     expect not tab.is_visible(role(:dialog)) and hanging(tab).size == 5
   }
 }
+
+test "a garment stays if she doesn't agree to delete it" {
+  tab = open_with(small_wardrobe())
+  open_editor(tab, "Red dress")
+  tab.click("Delete")
+  tab.press("escape")
+  tab.click("Cancel")
+  expect figures(tab) == ["6 of 6 garments left", "100% 8 of 8 days covered"]
+}

@@ -1,7 +1,9 @@
+import json
 import test_tabs { css, open_blank_tab, open_tab, role, wait }
 import ./fixtures {
   covered_days, day_cell, figures, hanging, on_line, open_with, packed, set_wind, small_wardrobe,
 }
+import ./state/closet { Saved }
 
 with test_tabs
 
@@ -25,6 +27,15 @@ test "work isn't replaced without asking, even if it was added to the sample" {
   expect tab.has_text(css("dialog"), "the 34 garments and 84 days")
   tab.click("Cancel")
   expect tab.count(css(".garment")) == 34
+}
+
+test "nor is work that another tab saved while this one was asleep" {
+  tab = open_tab("/")
+  tab.store(:local, "wardrobe", json.encode(Saved { wardrobe: small_wardrobe() }), is_heard: false)
+  tab.click("Start my own")
+  expect tab.has_text(css("dialog"), "the 6 garments and 8 days")
+  tab.click("Cancel")
+  expect hanging(tab).size == 6
 }
 
 test "changes are undone and redone in order, and a save that changes nothing isn't a step" {
@@ -86,7 +97,7 @@ test "a file that isn't a backup changes nothing" {
   }
 }
 
-test "the page says so if the saved closet is damaged, and leaves it there" {
+test "the page says so if the saved closet is damaged, and loading leaves it there" {
   tab = open_blank_tab()
   tab.store(:local, "wardrobe", "damaged")
   tab.visit("/")

@@ -34,6 +34,12 @@ pub fn sample() -> Saved {
 // What's in the browser's storage, whether or not it can be read.
 pub fn saved_text() -> Text? { Storage.get(:local, storage_key) }
 
+// This looks at what's saved now, since a tab that was asleep may have missed another's work.
+pub fn has_work_to_lose() -> Bool {
+  @store.read_again()
+  not @wardrobe.garments.is_empty() and @saved != sample()
+}
+
 pub fn title(id: Id) -> Text { @wardrobe.garments[id].title() }
 
 // The garments' names as a phrase, such as "Red hat, Blue jeans, and White tee".

@@ -154,7 +154,9 @@ fn hang_up(garment: Garment) -> Id {
   id
 }
 
-fn confirm_deletion(id: Id) -> Bool {
+pub fn confirm_deletion(id: Id) -> Bool {
+  claim if result { dialog.confirm returned true }
+
   days = closet.wardrobe.days_worn(id)
   detail = if days == 0 {
     "It was never worn, so the diary won't change."

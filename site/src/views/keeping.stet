@@ -73,17 +73,15 @@ action open_backup(file: File) {
 action swap_for(other: Saved, question: Text) {
   skip if running
 
-  if has_work_to_lose() and not await confirm_loss(question) { return }
+  if closet.has_work_to_lose() and not await confirm_loss(question) { return }
   await closet.replace_with(other) catch Declined(_) { return }
   weather.turn_to(0)
   Window.scroll_into_view("masthead")
 }
 
-fn has_work_to_lose() -> Bool {
-  not closet.wardrobe.garments.is_empty() and closet.saved != closet.sample()
-}
+pub fn confirm_loss(question: Str) -> Bool {
+  claim if result { dialog.confirm returned true }
 
-fn confirm_loss(question: Str) -> Bool {
   garments = closet.wardrobe.garments.size.with_noun("garment", "garments")
   days = closet.wardrobe.diary.size.with_noun("day", "days")
   detail = "This replaces the {garments} and {days} that are here now. You can undo it until you leave or reload the page."
