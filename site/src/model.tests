@@ -1,0 +1,89 @@
+// A slow, plain account of what the page should show, written from the README. It calls nothing in
+// rules/, so that a slip there can't be in both.
+import ./rules/garment { Color, Shape }
+
+pub data Piece { id: Int, shape: Shape, color: Color, is_pinned: Bool = false }
+
+pub fn Piece.name(self) -> Text {
+  "{@color.name[..1].upper_ascii()}{@color.name[1..]} {@shape.noun}"
+}
+
+// The pieces are in the order that they were added, and a day goes by how many days ago it was.
+pub data Closet { pieces: List<Piece> = [], days: Map<Int, List<Int>> = Map(), next_id: Int = 1 }
+
+pub fn Closet.piece(self, id: Int) -> Piece {
+  @pieces.first_where(piece => piece.id == id) else panic("the model has no such piece")
+}
+
+pub fn Closet.days_worn(self, id: Int) -> Int { @days.count((_, outfit) => outfit.has(id)) }
+
+pub fn Closet.days_covered(self, gone: [Int]) -> Int {
+  @days.count((_, outfit) => not outfit.any(id => gone.has(id)))
+}
+
+pub fn Closet.strongest_wind(self) -> Int { @pieces.count(piece => not piece.is_pinned) }
+
+// What this many gusts take, in order. Each tries every piece against the whole diary.
+pub fn Closet.taken_by(self, gusts: Int) -> List<Int> {
+  var gone = List<Int>()
+  for _ in 0..gusts {
+    loose = @pieces.filter(piece => not piece.is_pinned and not gone.has(piece.id))
+    best = loose.min_by(piece => (-@days_covered(gone + [piece.id]), @days_worn(piece.id)))
+    gone.push(best?.id else panic("the model's wind is too strong"))
+  }
+
+  gone
+}
+
+pub fn Closet.covered_at(self, gusts: Int) -> Int { @days_covered(@taken_by(gusts)) }
+
+pub fn Closet.wind_for(self, goal: Int) -> Int {
+  var gusts = @strongest_wind()
+  while @covered_at(gusts) * 100 < goal * @days.size { gusts -= 1 }
+  gusts
+}
+
+// The three pieces that were most often worn with this one.
+pub fn Closet.companions(self, id: Int) -> List<Int> {
+  var shared = @pieces
+    .map(other => (other.id, @days.count((_, outfit) => outfit.has(id) and outfit.has(other.id))))
+    .filter(((other, days)) => other != id and days > 0)
+  shared.sort_by(((_, days)) => -days)
+  shared.truncate(3)
+  shared.map(((other, _)) => other)
+}
+
+pub fn Closet.log(edit self, days_ago: Int, outfit: [Int]) {
+  if outfit.is_empty() { @days.swap_remove(days_ago) } else { @days[days_ago] = outfit }
+}
+
+pub fn Closet.delete(edit self, id: Int) {
+  @pieces.retain(piece => piece.id != id)
+  for days_ago, outfit in copy @days { @log(days_ago, outfit.filter(other => other != id)) }
+}
+
+// `past` and `future` are what Undo and Redo would bring back, with the nearest last.
+pub data Model { closet: Closet, wind: Int = 0, past: List<Closet> = [], future: List<Closet> = [] }
+
+pub fn Model.change(edit self, make_change: fn(edit Closet)) {
+  before = copy @closet
+  make_change(edit @closet)
+  if @closet != before {
+    @past.push(before)
+    @future.clear()
+  }
+
+  @turn_to(@wind)
+}
+
+pub fn Model.undo(edit self) {
+  @future.push(replace(edit @closet, @past.pop() else return))
+  @turn_to(@wind)
+}
+
+pub fn Model.redo(edit self) {
+  @past.push(replace(edit @closet, @future.pop() else return))
+  @turn_to(@wind)
+}
+
+pub fn Model.turn_to(edit self, gusts: Int) { @wind = gusts.clamp(0, @closet.strongest_wind()) }
