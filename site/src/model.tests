@@ -15,6 +15,10 @@ pub fn Closet.piece(self, id: Int) -> Piece {
   @pieces.first_where(piece => piece.id == id) else panic("the model has no such piece")
 }
 
+pub fn Closet.put(edit self, changed: Piece) {
+  for edit piece in @pieces { if piece.id == changed.id { piece = changed } }
+}
+
 pub fn Closet.days_worn(self, id: Int) -> Int { @days.count((_, outfit) => outfit.has(id)) }
 
 pub fn Closet.days_covered(self, gone: [Int]) -> Int {

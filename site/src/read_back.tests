@@ -1,6 +1,6 @@
 // Compares each part of the page with the model.
 import json
-import test_tabs { BrowserTab, css }
+import test_tabs { BrowserTab, css, role }
 import ./fixtures { blown, days_ago, figures, open_with_text, packed }
 import ./model { Closet, Model, Piece }
 
@@ -31,7 +31,7 @@ pub fn expect_page_shows(tab: BrowserTab, model: Model) {
   expect_calendar(tab, closet, gone)
   expect_figures(tab, closet, model.wind)
   expect_forecast(tab, closet, model.wind)
-  expect (tab.is_enabled("Undo"), tab.is_enabled("Redo"))
+  expect (tab.is_enabled(role(:button, "Undo")), tab.is_enabled(role(:button, "Redo")))
     == (not model.past.is_empty(), not model.future.is_empty())
 }
 
@@ -155,6 +155,19 @@ fn expect_forecast(tab: BrowserTab, closet: Closet, wind: Int) {
   expect tab.texts(css(".forecast")) == [forecast]
   marked: List<Text> = if next is some(piece) { [".garment.next[aria-label='{piece.name()}']"] } else { [] }
   expect_exactly(tab, ".garment.next", marked)
+}
+
+// The card's gust is the same whether or not the wind has got there.
+pub fn expect_card(tab: BrowserTab, closet: Closet, piece: Piece) {
+  days = closet.days_worn(piece.id)
+  facts = tab.texts(css(".facts")).join("")
+  expect facts.starts_with(if days == 0 { "Never worn." } else { "Worn on {days_text(days)}." })
+  gust = closet.taken_by(closet.strongest_wind()).find(piece.id)
+  expect facts.ends_with(if gust is some(at) { " gust {at + 1}." } else { "never blows away." })
+  expect tab.texts(css(".companions li")) == closet.companions(piece.id).map(id => {
+    shared = closet.days.count((_, outfit) => outfit.has(id) and outfit.has(piece.id))
+    "{closet.piece(id).name()} {days_text(shared)}"
+  })
 }
 
 fn percent(closet: Closet, gusts: Int) -> Int {

@@ -1,10 +1,10 @@
-// Closets that are drawn at random, with the whole page compared with the model.
+// Closets and visits that are drawn at random, with the whole page compared with the model.
 import random
-import test_tabs
-import ./fixtures { set_wind }
+import test_tabs { BrowserTab, css, open_tab, role, wait }
+import ./fixtures { day_cell, set_wind }
 import ./model { Closet, Model, Piece }
-import ./read_back { diary_span, expect_page_shows, open_closet }
-import ./rules/garment { Color, Shape }
+import ./read_back { diary_span, expect_card, expect_page_shows, open_closet }
+import ./rules/garment { Color, Shape, capitalized }
 
 with test_tabs
 
@@ -46,4 +46,184 @@ test "a drawn closet is shown rightly at every strength, up and down" {
     set_wind(tab, model.wind)
     expect_page_shows(tab, model)
   }
+}
+
+// Every visit takes each kind of step this many times, in an order of its own.
+table Step         | times: Int {
+  slide            | 3
+  slide_and_hurry  | 2
+  nudge            | 2
+  goal             | 2
+  pin              | 3
+  pin_in_other_tab | 1
+  add              | 1
+  restyle          | 2
+  delete           | 1
+  log              | 3
+  undo             | 4
+  undo_and_redo    | 1
+  redo             | 1
+  empty_and_undo   | 1
+  reload           | 1
+}
+
+test "the page agrees with the model after every step of a visit" {
+  set_time_limit(6m)
+  var rng = random.new(u64(100 + each(0..seed_count)))
+  var model = Model { closet: drawn_closet(edit rng) }
+  var steps = Step.all.flat_map(step => List.filled(step.times, step))
+  rng.shuffle(edit steps)
+  tab = open_closet(model.closet)
+  for step in steps {
+    take_step(tab, edit model, step, edit rng)
+
+    // After this one, the next step comes while the wind is still on its way.
+    if step != :slide_and_hurry { settle_and_compare(tab, model) }
+  }
+
+  settle_and_compare(tab, model)
+}
+
+fn settle_and_compare(tab: BrowserTab, model: Model) {
+  wait(3s)
+  expect_page_shows(tab, model)
+}
+
+fn one_of<T: Copy>(choices: [T], edit rng: random.Rng) -> T { choices[rng.below(choices.size)] }
+
+fn take_step(tab: BrowserTab, edit model: Model, step: Step, edit rng: random.Rng) {
+  (shape, color) = (one_of(shapes, edit rng), one_of(colors, edit rng))
+
+  // Redo can leave the closet empty, and most steps need a garment.
+  if model.closet.pieces.is_empty() {
+    add(tab, edit model, Piece { id: model.closet.next_id, shape, color })
+  }
+
+  piece = one_of(model.closet.pieces, edit rng)
+  match step {
+    :slide | :slide_and_hurry => {
+      model.turn_to(rng.below(model.closet.strongest_wind() + 1))
+      if model.closet.strongest_wind() > 0 { tab.type("Wind", "{model.wind}") }
+      wait(100ms)
+    }
+    :nudge => if rng.below(2) == 0 {
+      click_if(tab, "Less wind", model.wind > 0)
+      model.turn_to(model.wind - 1)
+    } else {
+      click_if(tab, "More wind", model.wind < model.closet.strongest_wind())
+      model.turn_to(model.wind + 1)
+    }
+    :goal => {
+      goal = one_of([90, 75, 50], edit rng)
+      click_if(tab, "Cover {goal}% of my days", not model.closet.days.is_empty())
+      if not model.closet.days.is_empty() { model.turn_to(model.closet.wind_for(goal)) }
+    }
+    :pin => toggle_pin(tab, edit model, piece)
+    :pin_in_other_tab => {
+      other = open_tab("/")
+      toggle_pin(other, edit model, piece)
+      other.close()
+      (model.past, model.future) = ([], [])
+    }
+    :add => add(tab, edit model, Piece { id: model.closet.next_id, shape, color })
+    :restyle => restyle(tab, edit model, piece, Piece { ..piece, shape, color })
+    :delete => {
+      open_card(tab, model, piece)
+      for label in ["Edit", "Delete", "Delete it"] { tab.click(label) }
+      model.change(closet => closet.delete(piece.id))
+    }
+    :log => {
+      worn = model.closet.pieces.filter(_ => rng.below(3) == 0)
+      log(tab, edit model, rng.below(diary_span), worn)
+    }
+    :undo => undo(tab, edit model)
+    :redo => redo(tab, edit model)
+    :undo_and_redo => {
+      undo(tab, edit model)
+      redo(tab, edit model)
+    }
+    :empty_and_undo => {
+      for label in ["Empty the closet", "Replace"] { tab.click(label) }
+      model.change((edit closet) => closet = Closet {})
+      settle_and_compare(tab, model)
+      undo(tab, edit model)
+    }
+    :reload => {
+      tab.reload()
+      model = Model { closet: model.closet }
+    }
+  }
+}
+
+fn click_if(tab: BrowserTab, label: Str, is_allowed: Bool) {
+  expect (label, tab.is_enabled(role(:button, label))) == (label, is_allowed)
+  if is_allowed { tab.click(role(:button, label)) }
+}
+
+fn undo(tab: BrowserTab, edit model: Model) {
+  click_if(tab, "Undo", not model.past.is_empty())
+  model.undo()
+}
+
+fn redo(tab: BrowserTab, edit model: Model) {
+  click_if(tab, "Redo", not model.future.is_empty())
+  model.redo()
+}
+
+fn open_card(tab: BrowserTab, model: Model, piece: Piece) {
+  tab.click(css(".entry", showing: piece.name()))
+  expect_card(tab, model.closet, piece)
+}
+
+fn toggle_pin(tab: BrowserTab, edit model: Model, piece: Piece) {
+  open_card(tab, model, piece)
+  tab.click(if piece.is_pinned { "Unpin" } else { "Pin to the line" })
+  model.change(closet => closet.put(Piece { ..piece, is_pinned: not piece.is_pinned }))
+}
+
+fn add(tab: BrowserTab, edit model: Model, piece: Piece) {
+  tab.click("Add a garment")
+  if not describe(tab, model.closet, piece, "Hang it up") { return }
+  model.change(closet => {
+    closet.pieces.push(piece)
+    closet.next_id += 1
+  })
+
+  model.turn_to(0)
+}
+
+fn restyle(tab: BrowserTab, edit model: Model, before: Piece, after: Piece) {
+  open_card(tab, model, before)
+  tab.click("Edit")
+  if describe(tab, model.closet, after, "Save") { model.change(closet => closet.put(after)) }
+}
+
+// Fills in the garment's editor, and returns false if its name was refused.
+fn describe(tab: BrowserTab, closet: Closet, piece: Piece, button: Str) -> Bool {
+  for label in [capitalized(piece.shape.noun), capitalized(piece.color.name)] { tab.click(label) }
+  tab.click(button)
+  is_taken = closet.pieces.any(other => other.id != piece.id and other.name() == piece.name())
+  expect tab.is_visible(css(".editor .alert")) == is_taken
+  if is_taken { tab.click("Cancel") }
+  not is_taken
+}
+
+fn log(tab: BrowserTab, edit model: Model, days_ago: Int, worn: [Piece]) {
+  logged: List<Int> = model.closet.days.get(days_ago) else []
+  tab.click(day_cell(days_ago))
+  for piece in model.closet.pieces {
+    if worn.has(piece) != logged.has(piece.id) { tab.click(role(:checkbox, piece.name())) }
+  }
+
+  tab.click(
+    if not worn.is_empty() {
+      "Save"
+    } else if logged.is_empty() {
+      "Cancel"
+    } else {
+      "Clear this day"
+    }
+  )
+  outfit = worn.sorted_by(piece => Int(piece.shape)).map(piece => piece.id)
+  model.change(closet => closet.log(days_ago, outfit))
 }
