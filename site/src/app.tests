@@ -1,5 +1,9 @@
-import test_tabs { css, open_tab, wait }
-import ./fixtures { blown, open_with, packed, small_wardrobe }
+import json
+import test_tabs { BrowserTab, css, open_tab, wait }
+import ./fixtures { blown, figures, open_with, packed, small_wardrobe }
+import ./model { Closet, Piece }
+import ./rules/garment { Garment }
+import ./state/closet { Saved }
 
 with test_tabs
 
@@ -37,7 +41,7 @@ test "the wind's controls are on the first screen, and stay in sight over the ca
   }
 }
 
-test "clicking about at random breaks nothing, and the lists still add up" {
+test "clicking about at random breaks nothing, and the page still shows what's saved" {
   set_time_limit(4m)
   tab = open_with(small_wardrobe())
   for _ in 0..6 {
@@ -46,5 +50,32 @@ test "clicking about at random breaks nothing, and the lists still add up" {
     on_the_line = tab.count(css(".garment:not(.blown)"))
     expect tab.count(css(".packed")) == on_the_line and packed(tab).size == on_the_line
     expect blown(tab).size == tab.count(css(".garment.blown"))
+    expect_page_follows_saved(tab)
   }
+}
+
+// Whatever the clicks have saved, the page shows what the model's wind would leave of it.
+fn expect_page_follows_saved(tab: BrowserTab) {
+  wardrobe = json.decode<Saved>(tab.stored(:local, "wardrobe") else "").wardrobe
+  var saved = Closet {}
+  for id in wardrobe.garments.keys().sorted() {
+    Garment { shape, color, .. } = wardrobe.garments[id]
+    saved.pieces.push(Piece { id, shape, color, is_pinned: wardrobe.pinned.has(id) })
+  }
+
+  for number, outfit in wardrobe.diary.values() { saved.log(number, outfit) }
+  wind = tab.value(css(".dial input")).to_int() else panic("the slider has no number")
+  gone = saved.taken_by(wind)
+  for i, id in wardrobe.garments.keys() {
+    state = if gone.has(id) { ".blown" } else { ":not(.blown)" }
+    garment = css(".place:nth-of-type({i + 1}) .garment{state}")
+    expect tab.attribute(garment, "data-tip") == wardrobe.garments[id].title()
+  }
+
+  for day, outfit in wardrobe.diary {
+    wrong = if outfit.any(id => gone.has(id)) { ":not(.lost)" } else { ":not(.covered)" }
+    expect tab.count(css("#day-{day}{wrong}")) == 0
+  }
+
+  expect figures(tab)[1].contains("% {saved.days_covered(gone)} of {saved.days.size} day")
 }
