@@ -1,5 +1,7 @@
 import test_tabs { css, role, wait }
-import ./fixtures { covered_days, day_cell, figures, open_with, packed, set_wind, small_wardrobe }
+import ./fixtures {
+  covered_days, day_cell, days_ago, figures, open_with, packed, set_wind, small_wardrobe,
+}
 import ./rules/wardrobe { Wardrobe }
 
 with test_tabs
@@ -85,4 +87,14 @@ test "the arrow keys walk through the days, and turn the calendar" {
   expect tab.is_focused(css("#day-2026-11-30"))
   tab.press("right")
   expect tab.is_focused(css("#day-2026-12-01")) and tab.count(css(".day[tabindex='0']")) == 1
+}
+
+test "going back from a day that was saved in the future doesn't log a new one there" {
+  var wardrobe = small_wardrobe()
+  for count in [-3, -4] { wardrobe.log(days_ago(count), [6]) }
+  tab = open_with(wardrobe)
+  tab.click(day_cell(-4))
+  tab.click("Save and go back a day")
+  expect tab.is_visible("Thursday, March 4, 2027") and tab.is_enabled("Save")
+  expect tab.is_disabled("Save and go back a day")
 }

@@ -5,7 +5,7 @@ import time { Date, YearMonth }
 import ../art/figure { Figure, Worn }
 import ../rules/wardrobe { Id }
 import ../state/closet
-import ../state/editing
+import ../state/editing { can_open }
 import ../state/spotlight
 import ../state/today
 import ../state/weather
@@ -23,8 +23,6 @@ live months = List
 
 // A diary from another time zone, or from a device whose clock was wrong, may run past today.
 live last_day = max(today.date, closet.wardrobe.diary.keys().max() else today.date)
-
-fn can_open(day: Date) -> Bool { day <= today.date or closet.wardrobe.diary.has(day) }
 
 // Tab stops at just one of the days, and the arrow keys move among them.
 var last_focused = today.date

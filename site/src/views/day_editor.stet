@@ -9,6 +9,7 @@ import ../rules/companions { favorite_outfits }
 import ../rules/packing { packing_list }
 import ../rules/wardrobe { Id, Outfit }
 import ../state/closet { Declined }
+import ../state/editing { can_open }
 import ../state/weather
 import ./form_dialog { FormDialog }
 import ./garment_editor { GarmentEditor }
@@ -17,6 +18,7 @@ pub view DayEditor(day: Date, on.go_to: Date, on.close) {
   live logged: Outfit = closet.wardrobe.diary.get(day) else []
   var ticked = Set.of(@logged)
   var is_adding_garment = false
+  live can_go_back = day.plus_days(-1) is some(before) and can_open(before)
 
   // This leaves out any garment that another tab has deleted since it was ticked.
   live outfit = packing_list(closet.wardrobe, @ticked)
@@ -59,7 +61,7 @@ pub view DayEditor(day: Date, on.go_to: Date, on.close) {
           </button>
         }
         <button type="button" class="ghost" on.click={on.close()}>"Cancel"</button>
-        <button type="button" disabled={@outfit.is_empty()} on.click={await save_and_go_back()}>
+        <button type="button" disabled={@outfit.is_empty() or not @can_go_back} on.click={await save_and_go_back()}>
           "Save and go back a day"
         </button>
         <button class="primary" disabled={@outfit.is_empty()}>"Save"</button>
