@@ -108,3 +108,17 @@ test "a garment stays if she doesn't agree to delete it" {
   tab.click("Cancel")
   expect figures(tab) == ["6 of 6 garments left", "100% 8 of 8 days covered"]
 }
+
+test "an editor doesn't touch another garment that another tab's closet gives its id to" {
+  editor = open_with(small_wardrobe())
+  open_editor(editor, "Red dress")
+  editor.click("Delete")
+  expect editor.is_visible("Delete “Red dress”?")
+  other = open_tab("/")
+  other.click("Load the sample")
+  other.click("Replace")
+  wait(1s)
+  expect editor.count(css(".editor")) == 0
+  editor.click("Delete it")
+  expect not editor.is_visible(css("dialog")) and editor.count(css(".garment")) == 33
+}
