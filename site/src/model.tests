@@ -16,7 +16,9 @@ pub fn Closet.piece(self, id: Int) -> Piece {
 }
 
 pub fn Closet.put(edit self, changed: Piece) {
-  for edit piece in @pieces { if piece.id == changed.id { piece = changed } }
+  for edit piece in @pieces {
+    if piece.id == changed.id { piece = changed }
+  }
 }
 
 pub fn Closet.days_worn(self, id: Int) -> Int { @days.count((_, outfit) => outfit.has(id)) }

@@ -9,7 +9,12 @@ pub const diary_span = 9
 
 pub fn open_closet(closet: Closet) -> BrowserTab {
   garments = closet.pieces.map(
-    piece => json.fill(`[?, {"shape": ?, "color": ?}]`, piece.id, piece.shape.name, piece.color.name)
+    piece => json.fill(
+      `[?, {"shape": ?, "color": ?}]`,
+      piece.id,
+      piece.shape.name,
+      piece.color.name,
+    )
   )
   pinned = closet.pieces.filter(piece => piece.is_pinned).map(piece => piece.id)
   var diary = Map<Text, List<Int>>()
@@ -52,6 +57,7 @@ fn expect_line(tab: BrowserTab, closet: Closet, gone: [Int]) {
     state = if gone.has(piece.id) { ".blown[inert]" } else { ":not(.blown):not([inert])" }
     ".garment[aria-label='{label}']{state} {drawing_of(piece)}"
   }))
+
   expect tab.count(css(".pin")) == closet.pieces.count(piece => piece.is_pinned)
 }
 
@@ -72,7 +78,9 @@ fn expect_suitcase(tab: BrowserTab, left: [Piece]) {
     place = if piece.shape.kind is :shoes | :extra { ".stowed" } else { ".panel-front" }
     ".packed {place} {drawing_of(piece)}"
   }))
-  expect tab.texts(css(".suitcase .tag")) == [if left.is_empty() { "empty" } else { "{left.size} packed" }]
+
+  expect tab.texts(css(".suitcase .tag"))
+    == [if left.is_empty() { "empty" } else { "{left.size} packed" }]
 }
 
 fn expect_lists(tab: BrowserTab, closet: Closet, gone: [Int], left: [Piece]) {
@@ -87,8 +95,11 @@ fn expect_lists(tab: BrowserTab, closet: Closet, gone: [Int], left: [Piece]) {
 
     "{piece.name()} {note}"
   })
-  expect blown(tab) == List.filled_by(gone.size, i =>
-    "{closet.piece(gone[i]).name()} Gust {i + 1}, lost {cost_of(closet, i + 1)}")
+
+  expect blown(tab) == List.filled_by(
+    gone.size,
+    i => "{closet.piece(gone[i]).name()} Gust {i + 1}, lost {cost_of(closet, i + 1)}",
+  )
 }
 
 fn expect_calendar(tab: BrowserTab, closet: Closet, gone: [Int]) {
@@ -120,7 +131,11 @@ fn expect_calendar(tab: BrowserTab, closet: Closet, gone: [Int]) {
 }
 
 fn heading(month: Str, days: Map<Int, List<Int>>, gone: [Int]) -> Text {
-  if days.is_empty() { month } else { "{month} {Closet { days }.days_covered(gone)} of {days.size}" }
+  if days.is_empty() {
+    month
+  } else {
+    "{month} {Closet { days }.days_covered(gone)} of {days.size}"
+  }
 }
 
 fn expect_figures(tab: BrowserTab, closet: Closet, wind: Int) {
@@ -129,17 +144,26 @@ fn expect_figures(tab: BrowserTab, closet: Closet, wind: Int) {
     "{count - wind} of {count.with_noun("garment", "garments")} left",
     "{percent(closet, wind)}% {covered} of {days_text(closet.days.size)} covered",
   ]
-  expect tab.value("Wind") == "{wind}" and tab.attribute("Wind", "max") == "{closet.strongest_wind()}"
+  expect tab.value("Wind") == "{wind}"
+    and tab.attribute("Wind", "max") == "{closet.strongest_wind()}"
   expect_exactly(tab, ".bars span", List.filled_by(closet.strongest_wind() + 1, gusts => {
     state = if gusts == wind { ".current" } else { ":not(.current)" }
     ".bars span:nth-child({gusts + 1}){state}[style*='height: {percent(closet, gusts)}%']"
   }))
+
   expect tab.texts(css(".goals [aria-pressed=true]"))
-    == [90, 75, 50].filter(goal => wind > 0 and closet.wind_for(goal) == wind).map(goal => "{goal}%")
+    == [90, 75, 50]
+      .filter(goal => wind > 0 and closet.wind_for(goal) == wind)
+      .map(goal => "{goal}%")
 }
 
 fn expect_forecast(tab: BrowserTab, closet: Closet, wind: Int) {
-  next = if wind < closet.strongest_wind() { some(closet.piece(closet.taken_by(wind + 1)[wind])) } else { none }
+  next = if wind < closet.strongest_wind() {
+    some(closet.piece(closet.taken_by(wind + 1)[wind]))
+  } else {
+    none
+  }
+
   forecast: Text = if closet.pieces.is_empty() {
     "There's nothing on the line yet."
   } else if wind == closet.pieces.size {
@@ -153,7 +177,12 @@ fn expect_forecast(tab: BrowserTab, closet: Closet, wind: Int) {
   }
 
   expect tab.texts(css(".forecast")) == [forecast]
-  marked: List<Text> = if next is some(piece) { [".garment.next[aria-label='{piece.name()}']"] } else { [] }
+  marked: List<Text> = if next is some(piece) {
+    [".garment.next[aria-label='{piece.name()}']"]
+  } else {
+    []
+  }
+
   expect_exactly(tab, ".garment.next", marked)
 }
 

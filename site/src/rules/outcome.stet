@@ -33,7 +33,6 @@ spec fn is_within(logged: read Outfit?, remaining: Set<Id>) -> Bool {
 
 fn days_within(diary: Map<Date, Outfit>, remaining: Set<Id>) -> Set<Date> {
   claim every day: Date { result.has(day) == is_within(diary.get(day), remaining) }
-
   claim result.size == diary.values().count(outfit => outfit.all(id => remaining.has(id)))
 
   var days = Set<Date>()

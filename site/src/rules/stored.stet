@@ -35,6 +35,7 @@ pub fn Stored.renumbered(self) -> Stored {
   claim every day: Date { result.diary.has(day) == @diary.has(day) }
   claim every day, outfit in @diary { result.diary[day] == outfit.map(id => @rank(id)) }
 
+  // No two garments get one id, so none is lost.
   prove every first, _ in @garments {
     every second, _ in @garments { first == second or @rank(first) != @rank(second) }
   } by {
@@ -46,6 +47,7 @@ pub fn Stored.renumbered(self) -> Stored {
   pinned = Set.of(@pinned.map(id => @rank(id)))
   diary = @renumbered_diary()
 
+  // These are the parts of `is_sound`.
   prove every id, _ in @garments { garments.has(@rank(id)) }
   prove every id, _ in garments { id <= @garments.size }
   prove every id in pinned { garments.has(id) }
@@ -123,6 +125,7 @@ pub fn with_own_names(garments: Map<Id, Garment>) -> Map<Id, Garment> {
       mended.has(owner) and (not saved_names.has(name) or garments[owner].name_key() == name)
     }
 
+    // If the name has an owner, that's another garment that was saved with it.
     prove saved_names.has(garment.name_key())
     prove if owners.get(garment.name_key()) is some(owner) {
       owner != id and garments.get(owner) is some(first) and first.is_named_like(garment)

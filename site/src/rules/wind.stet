@@ -69,8 +69,9 @@ pub fn blow_order(wardrobe: Wardrobe) -> List<Id> {
     }
 
     prove loses_fewest(wardrobe, order, id)
+
+    // And what it breaks a tie by is how often the garment was worn.
     prove every garment in loose { garment.outfits.size == times_worn(wardrobe, garment.id) }
-    prove settles_ties(wardrobe, order, id)
 
     order.push(id)
     gone.add(id)

@@ -61,7 +61,11 @@ pub view DayEditor(day: Date, on.go_to: Date, on.close) {
           </button>
         }
         <button type="button" class="ghost" on.click={on.close()}>"Cancel"</button>
-        <button type="button" disabled={@outfit.is_empty() or not @can_go_back} on.click={await save_and_go_back()}>
+        <button
+          type="button"
+          disabled={@outfit.is_empty() or not @can_go_back}
+          on.click={await save_and_go_back()}
+        >
           "Save and go back a day"
         </button>
         <button class="primary" disabled={@outfit.is_empty()}>"Save"</button>

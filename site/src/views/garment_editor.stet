@@ -52,7 +52,8 @@ pub view GarmentEditor(id: Id?, on.add: Id, on.close) {
 
     // The question stays open even if another tab gives this id to another garment meanwhile.
     asked_about = closet.title(known)
-    if await confirm_deletion(known) and closet.wardrobe.garments.get(known)?.title() == asked_about {
+    if await confirm_deletion(known)
+        and closet.wardrobe.garments.get(known)?.title() == asked_about {
       await on.close()
       closet.delete(known)
     }
