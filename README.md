@@ -23,25 +23,65 @@ The first visit shows a sample closet. **Start my own** empties it.
 - **Choose a garment** to pin, edit or delete it. Pinning one that has blown away brings it back.
 
 The calendar shows the days that you could still dress for, and the survivors fold themselves into
-the suitcase. The closet is saved in the browser alone, and you can download a backup of it. Changes
-can be undone until the page is reloaded, or another tab changes the closet.
+the suitcase. The closet is saved in the browser alone, and you can download a backup of it. The
+last 100 changes can be undone until the page is reloaded, or another tab changes the closet.
 
 ## The rules
 
-These are proved for every closet and diary, in site/src/rules.
+### Proved of the plain functions
+
+These hold for every closet and diary. The files are in site/src/rules.
 
 | Rule | Where |
 |-|-|
 | A day is covered exactly when it was logged and every garment worn that day remains. | outcome.stet |
 | Pinned clothes never blow away. In a strong enough wind, everything else does. | outcome.stet, wind.stet |
 | Each gust takes one garment, and no other unpinned one would lose fewer of the days that are still covered. | wind.stet |
+| In a tie the least worn garment goes, and then the one that was added first. | wind.stet, wardrobe.stet |
 | Each step down brings back the garment that went last, and no other. | outcome.stet |
 | Turning the wind down never costs a day, and with no wind every logged day is covered. | outcome.stet |
-| No logged day is empty, or names a garment that isn't in the closet. Logging a day changes no other day, and deleting a garment leaves the others' descriptions, pins and days alone. | wardrobe.stet |
+| The number behind each bar is the days that its wind leaves covered. A gust's cost is the days that it loses, and is never negative. | coverage.stet |
+| A goal's wind covers at least that share of the logged days, and no stronger wind does. | coverage.stet |
+| A percentage rounds down, but not below 1%. It's 0% only for no days, and 100% only for every day. | coverage.stet |
+| The packing list has each garment that remains, once. | packing.stet |
+| No logged day is empty, names a garment twice, or names one that isn't in the closet. Logging a day changes no other day, and deleting a garment leaves the others' descriptions, pins and days alone. | wardrobe.stet |
+| No two garments have one name. Adding or editing a garment is refused just when another has its name, and then changes nothing. | wardrobe.stet |
+| Mending a saved closet keeps its garments, their looks, its pins and its days, renames only a garment that shared its name, and leaves ids for a billion more. Renumbering keeps the order that garments were added in. | stored.stet, wardrobe.stet |
 
-The rest is only tested: that the page passes the right values to those rules and draws their
-answers, the counts and percentages, the goal buttons, ties, where garments hang, the threads, the
-suitcase, saving, backups and undo. The animations have no tests.
+These proofs say nothing of a call that panics or never ends, and they stop at the functions'
+answers. That the page passes them the right values, and draws what they return, is only tested. So
+are how a garment's name is worded, which names count as the same, and reading and writing JSON.
+
+### Proved of every handler
+
+These are in site/src/app.stet, and rest on Stet's experimental model of a page.
+
+- Nothing is saved unless the same press found the saved closet readable, or she agreed to replace
+  it. Only the closet's `change`, `undo` and `redo` save at all.
+- `closet.delete` is called only after a yes about that garment.
+- `closet.replace_with`, which empties the closet or loads a backup or the sample, is called only
+  after a yes, unless no work was found to lose.
+
+Telling that a closet is damaged or has work in it is only tested, as are the questions' words.
+
+### Checked as the page runs
+
+Each saved closet and backup is checked as it's read. It counts as damaged if it isn't a closet's
+JSON, has an empty day, pins or logs an unknown garment, or has an id that isn't below `next_id`.
+Indexes and sums keep Stet's usual guards.
+
+### Only tested
+
+- **What the page shows** is compared with a plain model that shares no logic with the rules
+  (model.tests, read_back.tests and sessions.tests). That covers the line, the threads, the
+  suitcase, both lists, the cards, the calendar, the figures, the bars and the goals. It's done on
+  12 drawn closets at every strength, and through 12 drawn visits of 28 steps, which mix pins,
+  edits, deletions, logging, undo, reloads, a second tab and turns of the wind. Those closets are
+  small, and have no patterns or nicknames. Raise `seed_count` for a longer search.
+- **Examples** cover where garments hang, saving, backups, two tabs, a damaged closet, days after
+  today, and a closet of 150 garments.
+
+The animations have no tests.
 
 ## Where the brief was silent
 
@@ -55,6 +95,12 @@ suitcase, saving, backups and undo. The animations have no tests.
 - A day that isn't logged counts for nothing, and days after today can't be logged.
 - Deleting a garment takes it out of the diary too. A day with nothing left becomes unlogged.
 - The editor won't give two garments one name, so the second needs a nickname.
+- A saved closet or a backup is mended if it holds what the editors never make. A garment that's in
+  a day twice counts once, a second "Red tee" becomes "Red tee 2", and ids that are about to run
+  out start again from 1. The mended closet is saved at the next change.
+- If the saved closet is damaged, the sample is shown in its place, and what was saved can be
+  downloaded. Any change asks before it replaces that, and a no leaves both as they were.
+- A garment's editor closes if another tab deletes that garment or changes its description.
 - Percentages round down, so 100% means every day. A covered day is never shown as 0%, though.
 
 ## The code
