@@ -1,6 +1,11 @@
 // What one tab saves while another is changing the closet.
-import test_tabs { css, open_tab, role, wait }
-import ./fixtures { day_cell, open_with, small_wardrobe }
+import json
+import random
+import test_tabs { BrowserTab, css, open_tab, role, wait }
+import ./fixtures { day_cell, days_ago, open_with, small_wardrobe }
+import ./rules/garment { Garment }
+import ./rules/wardrobe { Wardrobe }
+import ./state/closet { Saved }
 
 with test_tabs
 
@@ -25,4 +30,60 @@ test "a tick doesn't pass to the garment that another tab's closet gives its id 
   for label in ["Load the sample", "Replace"] { other.click(label) }
   wait(1s)
   expect tab.texts(css("figcaption")) == ["Pick what you wore."]
+}
+
+// What the other tab does to the small wardrobe, in which yesterday's outfit is the tee and jeans.
+type Rival = relog | clear_day | log_another_day | delete | restyle | other_closet | other_ids
+
+fn saved_by(rival: Rival) -> Wardrobe {
+  var wardrobe = small_wardrobe()
+  garments = wardrobe.garments.values()
+  match rival {
+    :relog => wardrobe.log(days_ago(1), [1, 3, 6])
+    :clear_day => wardrobe.log(days_ago(1), [])
+    :log_another_day => wardrobe.log(days_ago(0), [4])
+    :delete => wardrobe.delete(2)
+    :restyle => wardrobe.describe(4, Garment { shape: :coat, color: :camel })
+    :other_closet =>
+      wardrobe = closet_of(garments.map(garment => Garment { ..garment, color: :teal }))
+    :other_ids => wardrobe = closet_of(garments.reversed())
+  }
+
+  wardrobe
+}
+
+fn closet_of(garments: [Garment]) -> Wardrobe {
+  var wardrobe = Wardrobe()
+  for garment in garments { wardrobe.add(garment) }
+  wardrobe.log(days_ago(1), [1, 3])
+  wardrobe
+}
+
+fn stored_wardrobe(tab: BrowserTab) -> Wardrobe {
+  json.decode<Saved>(tab.stored(:local, "wardrobe") else "").wardrobe
+}
+
+test "saving a day changes the garments that she ticked or unticked, and nothing else" {
+  set_time_limit(4m)
+  rival = each(Rival.all)
+  var rng = random.new(u64(Int(rival))), her_choices = Map<Text, Bool>()
+  tab = open_with(small_wardrobe())
+  tab.click(day_cell(1))
+  for _, garment in small_wardrobe().garments {
+    if rng.below(2) == 0 { continue }
+    tile = role(:checkbox, garment.title())
+    tab.click(tile)
+    her_choices[garment.title()] = tab.is_checked(tile)
+  }
+
+  var expected = saved_by(rival)
+  tab.store(:local, "wardrobe", json.encode(Saved { wardrobe: expected }))
+  wait(1s)
+  worn = expected.garments.keys().filter(
+    id => her_choices.get(expected.garments[id].title()) else expected.was_worn(id, days_ago(1))
+  )
+
+  expected.log(days_ago(1), worn.sorted_by(id => Int(expected.garments[id].shape)))
+  tab.click("Save")
+  expect stored_wardrobe(tab) == expected
 }
