@@ -7,6 +7,7 @@ import ../art/drawing { Picture }
 import ../art/figure { Figure, Worn }
 import ../rules/companions { favorite_outfits }
 import ../rules/packing { packing_list }
+import ../rules/revision { Revision }
 import ../rules/wardrobe { Id, Outfit }
 import ../state/closet { Declined }
 import ../state/editing { can_open }
@@ -16,12 +17,18 @@ import ./garment_editor { GarmentEditor }
 
 pub view DayEditor(day: Date, on.go_to: Date, on.close) {
   live logged: Outfit = closet.wardrobe.diary.get(day) else []
-  var ticked = Set.of(@logged)
+  var revision = Revision {}
   var is_adding_garment = false
   live can_go_back = day.plus_days(-1) is some(before) and can_open(before)
-
-  // This leaves out any garment that another tab has deleted since it was ticked.
+  live ticked = @revision.outfit(closet.wardrobe, day)
   live outfit = packing_list(closet.wardrobe, @ticked)
+
+  fn wear(worn: [Id]) {
+    @revision = Revision.to_wear(Set.of(worn), closet.wardrobe, day)
+  }
+
+  fn put_on(id: Id) { wear(@outfit + [id]) }
+  fn take_off(id: Id) { wear(@outfit.filter(other => other != id)) }
 
   // Returns false if nothing was saved.
   fn save(worn: [Id]) -> Bool {
@@ -43,15 +50,20 @@ pub view DayEditor(day: Date, on.go_to: Date, on.close) {
 
   <FormDialog
     title={locale.date(day, :full)}
-    has_changes={Set.of(@outfit) != Set.of(@logged)}
+    has_changes={@ticked != Set.of(@logged)}
     on.close={on.close()}
   >
     <form on.submit={await save_and_close(@outfit)}>
       <div class="editor-body">
         <Preview outfit={@outfit}/>
         <div class="choices">
-          <Favorites on.pick={@ticked = Set.of(value)}/>
-          <Picker ticked={edit @ticked} on.new_garment={@is_adding_garment = true}/>
+          <Favorites on.pick={wear(value)}/>
+          <Picker
+            ticked={@ticked}
+            on.tick={put_on(value)}
+            on.untick={take_off(value)}
+            on.new_garment={@is_adding_garment = true}
+          />
         </div>
       </div>
       <footer>
@@ -73,7 +85,7 @@ pub view DayEditor(day: Date, on.go_to: Date, on.close) {
     </form>
   </FormDialog>
   if @is_adding_garment {
-    <GarmentEditor id={none} on.add={@ticked.add(value)} on.close={@is_adding_garment = false}/>
+    <GarmentEditor id={none} on.add={put_on(value)} on.close={@is_adding_garment = false}/>
   }
 }
 
@@ -116,7 +128,7 @@ view Favorites(on.pick: Outfit) {
   }
 }
 
-view Picker(edit ticked: Set<Id>, on.new_garment) {
+view Picker(ticked: Set<Id>, on.tick: Id, on.untick: Id, on.new_garment) {
   live everything = packing_list(closet.wardrobe, Set.of(closet.wardrobe.garments.keys()))
 
   <fieldset class="tiles picker">
@@ -125,8 +137,8 @@ view Picker(edit ticked: Set<Id>, on.new_garment) {
       <label class="tile">
         <input
           type="checkbox"
-          checked={@ticked.has(id)}
-          on.change={if checked { @ticked.add(id) } else { @ticked.swap_remove(id) }}
+          checked={ticked.has(id)}
+          on.change={if checked { on.tick(id) } else { on.untick(id) }}
         />
         <Picture garment={closet.wardrobe.garments[id]}/>
         {closet.title(id)}
