@@ -2,7 +2,7 @@
 import json
 import random
 import test_tabs { BrowserTab, css, open_tab, role, wait }
-import ./fixtures { day_cell, days_ago, open_with, small_wardrobe }
+import ./fixtures { day_cell, days_ago, on_line, open_with, small_wardrobe }
 import ./rules/garment { Garment }
 import ./rules/wardrobe { Wardrobe }
 import ./state/closet { Saved }
@@ -86,4 +86,23 @@ test "saving a day changes the garments that she ticked or unticked, and nothing
   expected.log(days_ago(1), worn.sorted_by(id => Int(expected.garments[id].shape)))
   tab.click("Save")
   expect stored_wardrobe(tab) == expected
+}
+
+test "a yes to deleting a garment that was never worn doesn't take a day that's logged meanwhile" {
+  tab = open_with(small_wardrobe())
+  for target in [on_line("Yellow hat"), "Edit", "Delete"] { tab.click(target) }
+  expect tab.is_visible("It was never worn, so the diary won't change.")
+  other = open_tab("/")
+  for target in ["Log today", role(:checkbox, "Yellow hat"), "Save"] { other.click(target) }
+  wait(1s)
+  tab.click("Delete it")
+  expect stored_wardrobe(tab).was_worn(6, days_ago(0))
+}
+
+test "a tab that missed a change of closet doesn't delete whichever garment now has the id" {
+  tab = open_with(small_wardrobe())
+  theirs = saved_by(:other_ids)
+  tab.store(:local, "wardrobe", json.encode(Saved { wardrobe: theirs }), is_heard: false)
+  for target in [on_line("Red dress"), "Edit", "Delete", "Delete it"] { tab.click(target) }
+  expect stored_wardrobe(tab).garments.values().map(garment => garment.title()).has("Green skirt")
 }
