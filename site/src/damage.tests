@@ -1,39 +1,13 @@
 // A saved closet that can't be read, in whose place the sample is shown.
-import json
-import test_tabs { BrowserTab, css, role, wait }
-import ./fixtures { day_cell, hanging, on_line, open_with, open_with_text, small_wardrobe }
-import ./state/closet { Saved }
+import test_tabs { css }
+import ./changes { Change, attempt, good_closet }
+import ./fixtures { hanging, on_line, open_with, open_with_text, small_wardrobe }
 
 with test_tabs
 
 const damaged = `{"wardrobe":{"garments":[[1,{"shape":"tee","col`
 const warning = "Your saved closet couldn't be read, so this is the sample."
 const question = "Replace your saved closet?"
-
-type Change = pin | add | edit_garment | delete | log | clear_day | empty | sample | backup
-
-fn attempt(tab: BrowserTab, change: Change) {
-  presses: List<Text> = match change {
-    :pin => [on_line("White tee"), "Pin to the line"]
-    :add => ["Add a garment", "Hang it up"]
-    :edit_garment => [on_line("White tee"), "Edit", "Pink", "Save"]
-    :delete => [on_line("White tee"), "Edit", "Delete", "Delete it"]
-    :log => ["Log today", role(:checkbox, "White tee"), "Save and go back a day"]
-    :clear_day => [day_cell(1), "Clear this day"]
-    :empty => ["Empty the closet"]
-    :sample => ["Load the sample"]
-    :backup => []
-  }
-
-  for target in presses { tab.click(target) }
-  if change == :backup {
-    tab.add_file("backup.json", "application/json", good_closet().bytes)
-    tab.type(css("input[type=file]"), "backup.json")
-    wait(1s)
-  }
-}
-
-fn good_closet() -> Text { json.encode(Saved { wardrobe: small_wardrobe() }) }
 
 test "every kind of change asks first, and the damaged closet stays if she says no" {
   set_time_limit(4m)

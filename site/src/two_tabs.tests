@@ -2,6 +2,7 @@
 import json
 import random
 import test_tabs { BrowserTab, css, open_tab, role, wait }
+import ./changes { Change, attempt }
 import ./fixtures { day_cell, days_ago, on_line, open_with, small_wardrobe }
 import ./rules/garment { Garment }
 import ./rules/wardrobe { Wardrobe }
@@ -105,4 +106,24 @@ test "a tab that missed a change of closet doesn't delete whichever garment now 
   tab.store(:local, "wardrobe", json.encode(Saved { wardrobe: theirs }), is_heard: false)
   for target in [on_line("Red dress"), "Edit", "Delete", "Delete it"] { tab.click(target) }
   expect stored_wardrobe(tab).garments.values().map(garment => garment.title()).has("Green skirt")
+}
+
+test "no kind of change is made to a closet that she hasn't seen, though a garment can be added" {
+  set_time_limit(4m)
+  change = each(Change.all)
+  tab = open_with(small_wardrobe())
+  var expected = saved_by(:other_ids)
+
+  // These look at what's saved before they ask, so the other tab saves during the question.
+  is_replacement = change is :empty | :sample | :backup
+  if is_replacement { attempt(tab, change) }
+  tab.store(:local, "wardrobe", json.encode(Saved { wardrobe: expected }), is_heard: false)
+  if is_replacement { tab.click("Replace") } else { attempt(tab, change) }
+
+  if change == :add { expected.add(Garment { shape: :tee, color: :sky }) }
+  expect stored_wardrobe(tab) == expected
+  expect tab.has_text(css(".toasts"), "nothing was saved") == (change != :add)
+
+  // She's then shown the closet as it is.
+  expect tab.name_of(day_cell(1)) == "February 28, 2027: covered, in Yellow hat and Red dress"
 }

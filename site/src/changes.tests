@@ -1,0 +1,31 @@
+// Each way to change the closet, for the tests that try them all. They suit the sample, and the
+// small wardrobe too.
+import json
+import test_tabs { BrowserTab, css, role, wait }
+import ./fixtures { day_cell, on_line, small_wardrobe }
+import ./state/closet { Saved }
+
+pub type Change = pin | add | edit_garment | delete | log | clear_day | empty | sample | backup
+
+pub fn attempt(tab: BrowserTab, change: Change) {
+  presses: List<Text> = match change {
+    :pin => [on_line("White tee"), "Pin to the line"]
+    :add => ["Add a garment", "Hang it up"]
+    :edit_garment => [on_line("White tee"), "Edit", "Pink", "Save"]
+    :delete => [on_line("White tee"), "Edit", "Delete", "Delete it"]
+    :log => ["Log today", role(:checkbox, "White tee"), "Save and go back a day"]
+    :clear_day => [day_cell(1), "Clear this day"]
+    :empty => ["Empty the closet"]
+    :sample => ["Load the sample"]
+    :backup => []
+  }
+
+  for target in presses { tab.click(target) }
+  if change == :backup {
+    tab.add_file("backup.json", "application/json", good_closet().bytes)
+    tab.type(css("input[type=file]"), "backup.json")
+    wait(1s)
+  }
+}
+
+pub fn good_closet() -> Text { json.encode(Saved { wardrobe: small_wardrobe() }) }
