@@ -24,12 +24,12 @@ claim before Storage.set(_, _, _) {
 // No handler goes round the closet, and its history, to save.
 claim never uses Storage.set except [closet.change, closet.undo, closet.redo]
 
-// A garment is deleted only after a yes about that garment, and her work is replaced only after
-// one.
-claim before closet.delete(deleted) { confirm_deletion(id: deleted) returned true }
+// A garment is deleted only after a yes about that garment in that closet, and her work is replaced
+// only after a yes about that work.
+claim before closet.delete(deleted, shown) { confirm_deletion(deleted, shown) returned true }
 
-claim before closet.replace_with(_) {
-  closet.has_work_to_lose returned false or confirm_loss returned true
+claim before closet.replace_with(_, shown) {
+  closet.has_work_to_lose(shown) returned false or confirm_loss(seen: shown) returned true
 }
 
 view Page() {

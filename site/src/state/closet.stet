@@ -5,6 +5,7 @@ import storage
 import time { Date }
 import extra/undo { History }
 import widgets/dialog
+import widgets/toasts
 import ../rules/garment { Garment }
 import ../rules/sample { sample_wardrobe }
 import ../rules/wardrobe { Id, Wardrobe }
@@ -34,10 +35,14 @@ pub fn sample() -> Saved {
 // What's in the browser's storage, whether or not it can be read.
 pub fn saved_text() -> Text? { Storage.get(:local, storage_key) }
 
-// This looks at what's saved now, since a tab that was asleep may have missed another's work.
-pub fn has_work_to_lose() -> Bool {
+// What's saved now. A tab that was asleep may have missed another's work.
+pub fn look_again() -> Saved {
   @store.read_again()
-  not @wardrobe.garments.is_empty() and @saved != sample()
+  @saved
+}
+
+pub fn has_work_to_lose(seen: Saved) -> Bool {
+  not seen.wardrobe.garments.is_empty() and seen != sample()
 }
 
 pub fn title(id: Id) -> Text { @wardrobe.garments[id].title() }
@@ -45,29 +50,63 @@ pub fn title(id: Id) -> Text { @wardrobe.garments[id].title() }
 // The garments' names as a phrase, such as "Red hat, Blue jeans, and White tee".
 pub fn titles(ids: [Id]) -> Text { locale.list(ids.map(id => title(id))) }
 
-// A change fails with this if she'd rather keep a saved closet that couldn't be read.
-pub data Declined {}
+// A change fails with this if it wasn't made, and she knows why. Either she'd rather keep a saved
+// closet that couldn't be read, or the closet is no longer the one that she saw.
+pub data NotSaved {}
 
+// A new garment suits any closet, so this needn't be the one that she saw.
 pub fn add(garment: Garment) -> Id { await change(it => it.wardrobe.add(garment)) }
-pub fn describe(id: Id, garment: Garment) { await change(it => it.wardrobe.describe(id, garment)) }
-pub fn log(day: Date, worn: [Id]) { await change(it => it.wardrobe.log(day, worn)) }
-pub fn replace_with(other: Saved) { await change((edit it) => it = other) }
+
+pub fn describe(id: Id, garment: Garment) {
+  await change_as_seen(copy @saved, it => it.wardrobe.describe(id, garment))
+}
+
+pub fn log(day: Date, worn: [Id]) {
+  await change_as_seen(copy @saved, it => it.wardrobe.log(day, worn))
+}
+
+// Here and in `delete`, `seen` is the closet that she was asked about.
+pub fn replace_with(other: Saved, seen: Saved) {
+  await change_as_seen(seen, (edit it) => it = other)
+}
 
 // These two are actions, since the card or the editor that calls them has closed.
-pub action delete(id: Id) {
+pub action delete(id: Id, seen: Saved) {
   queue if running
 
-  await change(it => it.wardrobe.delete(id)) catch Declined(_) {}
+  await change_as_seen(seen, it => it.wardrobe.delete(id)) catch NotSaved(_) {}
 }
 
 pub action set_pinned(id: Id, is_pinned: Bool) {
   queue if running
 
-  await change(it => it.wardrobe.set_pinned(id, is_pinned)) catch Declined(_) {}
+  await change_as_seen(
+    copy @saved,
+    it => it.wardrobe.set_pinned(id, is_pinned),
+  ) catch NotSaved(_) {}
 }
 
-fn change<R: Owned, E>(make_change: pure fn(edit Saved) -> R fails E) -> R fails E | Declined {
-  if not await may_save() { fail Declined {} }
+data Outdated {}
+
+// Another tab may have saved during a question, or without this one hearing. An id may then be
+// another garment's, and a day or the whole closet may hold work that she didn't mean to replace.
+fn change_as_seen<E>(seen: Saved, make_change: pure fn(edit Saved) fails E) fails E | NotSaved {
+  await change(it => {
+    if it != seen { fail Outdated {} }
+    make_change(edit it)
+  }) catch Outdated(_) {
+    toasts.show(
+      "The closet has just changed, perhaps in another tab, so nothing was saved. Have a look, and try again.",
+      kind: :warning,
+      duration: 10s,
+    )
+
+    fail NotSaved {}
+  }
+}
+
+fn change<R: Owned, E>(make_change: pure fn(edit Saved) -> R fails E) -> R fails E | NotSaved {
+  if not await may_save() { fail NotSaved {} }
   before = copy @saved
   answer = @store.change(it => make_change(edit it))
   if @saved != before { @history.record(before) }

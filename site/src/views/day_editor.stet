@@ -9,7 +9,7 @@ import ../rules/companions { favorite_outfits }
 import ../rules/packing { packing_list }
 import ../rules/revision { Revision }
 import ../rules/wardrobe { Id, Outfit }
-import ../state/closet { Declined }
+import ../state/closet { NotSaved }
 import ../state/editing { can_open }
 import ../state/weather
 import ./form_dialog { FormDialog }
@@ -32,7 +32,7 @@ pub view DayEditor(day: Date, on.go_to: Date, on.close) {
 
   // Returns false if nothing was saved.
   fn save(worn: [Id]) -> Bool {
-    await closet.log(day, worn) catch Declined(_) { return false }
+    await closet.log(day, worn) catch NotSaved(_) { return false }
     toasts.show(
       "{locale.date(day, :long)} is {if worn.is_empty() { "cleared" } else { "logged" }}."
     )

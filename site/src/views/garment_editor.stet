@@ -5,7 +5,7 @@ import widgets/toasts
 import ../art/drawing { Picture }
 import ../rules/garment { Color, Garment, Pattern, Shape, capitalized, max_nickname_size }
 import ../rules/wardrobe { Id, NameTaken }
-import ../state/closet { Declined }
+import ../state/closet { Saved }
 import ../state/weather
 import ./form_dialog { FormDialog }
 
@@ -50,12 +50,10 @@ pub view GarmentEditor(id: Id?, on.add: Id, on.close) {
   action delete(known: Id) {
     skip if running
 
-    // The question stays open even if another tab gives this id to another garment meanwhile.
-    asked_about = closet.title(known)
-    if await confirm_deletion(known)
-        and closet.wardrobe.garments.get(known)?.title() == asked_about {
+    seen = copy closet.saved
+    if await confirm_deletion(known, seen) {
       await on.close()
-      closet.delete(known)
+      closet.delete(known, seen)
     }
   }
 
@@ -157,10 +155,10 @@ fn hang_up(garment: Garment) -> Id {
   id
 }
 
-pub fn confirm_deletion(id: Id) -> Bool {
+pub fn confirm_deletion(id: Id, seen: Saved) -> Bool {
   claim if result { dialog.confirm returned true }
 
-  days = closet.wardrobe.days_worn(id)
+  days = seen.wardrobe.days_worn(id)
   detail = if days == 0 {
     "It was never worn, so the diary won't change."
   } else {
@@ -168,7 +166,7 @@ pub fn confirm_deletion(id: Id) -> Bool {
   }
 
   await dialog.confirm(
-    "Delete “{closet.title(id)}”?",
+    "Delete “{seen.wardrobe.garments[id].title()}”?",
     detail: detail,
     accept: "Delete it",
     is_destructive: true,

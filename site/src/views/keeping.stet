@@ -5,7 +5,7 @@ import uploads { FileButton }
 import widgets/dialog
 import widgets/toasts
 import ../rules/wardrobe { Wardrobe }
-import ../state/closet { Declined, Saved }
+import ../state/closet { NotSaved, Saved }
 import ../state/today
 import ../state/weather
 
@@ -73,17 +73,18 @@ action open_backup(file: File) {
 action swap_for(other: Saved, question: Text) {
   skip if running
 
-  if closet.has_work_to_lose() and not await confirm_loss(question) { return }
-  await closet.replace_with(other) catch Declined(_) { return }
+  seen = closet.look_again()
+  if closet.has_work_to_lose(seen) and not await confirm_loss(question, seen) { return }
+  await closet.replace_with(other, seen) catch NotSaved(_) { return }
   weather.turn_to(0)
   Window.scroll_into_view("masthead")
 }
 
-pub fn confirm_loss(question: Str) -> Bool {
+pub fn confirm_loss(question: Str, seen: Saved) -> Bool {
   claim if result { dialog.confirm returned true }
 
-  garments = closet.wardrobe.garments.size.with_noun("garment", "garments")
-  days = closet.wardrobe.diary.size.with_noun("day", "days")
+  garments = seen.wardrobe.garments.size.with_noun("garment", "garments")
+  days = seen.wardrobe.diary.size.with_noun("day", "days")
   detail = "This replaces the {garments} and {days} that are here now. You can undo it until you leave or reload the page."
   await dialog.confirm(question, detail: detail, accept: "Replace", is_destructive: true)
 }
