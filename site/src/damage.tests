@@ -63,3 +63,9 @@ test "a yes doesn't replace a good closet that another tab saved meanwhile" {
   tab.click("Replace it")
   expect tab.stored(:local, "wardrobe") == good_closet() and hanging(tab).size == 6
 }
+
+test "a backup that's asked for while the closet is damaged isn't the sample" {
+  tab = open_with_text(damaged)
+  tab.click("Download a backup")
+  expect tab.downloads().map(file => file.text()) == [damaged]
+}
