@@ -86,6 +86,29 @@ test "a backup carries the closet, its pins and its diary to another browser" {
   expect packed(away) == packed(home) and covered_days(away) == covered_days(home)
 }
 
+type Keeping = saved | unsaved | unheard_change | damaged | unheard_damage
+
+test "a backup holds her latest closet, and is named as damaged if that can't be read" {
+  set_time_limit(2m)
+  keeping = each(Keeping.all)
+  is_damaged = keeping is :damaged | :unheard_damage
+  var wardrobe = small_wardrobe()
+  tab = open_with(wardrobe)
+  wardrobe.set_pinned(6, true)
+  latest: Text = if is_damaged { "damaged" } else { json.encode(Saved { wardrobe }) }
+  if keeping is :saved | :unsaved {
+    tab.set_storage_full(keeping == :unsaved)
+    for target in [on_line("Yellow hat"), "Pin to the line"] { tab.click(target) }
+  } else {
+    tab.store(:local, "wardrobe", latest, is_heard: keeping == :damaged)
+  }
+
+  tab.click("Download a backup")
+  expect tab.downloads().map(file => (file.text(), file.name.contains("damaged")))
+    == [(latest, is_damaged)]
+  expect tab.has_text(css(".toasts"), "couldn't be read") == is_damaged
+}
+
 test "a file that isn't a backup changes nothing" {
   tab = open_with(small_wardrobe())
   for i, text in ["", "hello", "\{}", `{"wardrobe":{}}`] {
