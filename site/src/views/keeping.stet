@@ -52,7 +52,15 @@ fn start_empty() {
 }
 
 fn download_backup() {
-  Files.download(File([json.encode(closet.saved)], "clothesline-{today.date}.json"))
+  if closet.is_damaged() {
+    download_damaged()
+    toasts.show(
+      "Your saved closet couldn't be read, so this download is what was saved, damage and all.",
+      kind: :warning,
+    )
+  } else {
+    Files.download(File([json.encode(closet.look_again())], "clothesline-{today.date}.json"))
+  }
 }
 
 fn download_damaged() {
