@@ -60,6 +60,16 @@ test "today is the person's own, and moves on while the page is open" {
   expect tab.attribute(css("[aria-current=date]"), "id") == "day-2027-03-01"
 }
 
+test "just after midnight, the button for today doesn't open yesterday" {
+  tab = open_blank_tab()
+  tab.set_time_zone("Pacific/Honolulu")
+  wait(59m + 40s)
+  tab.visit("/")
+  wait(30s)
+  tab.click("Log today")
+  expect tab.texts(css(".editor h2")) == ["Monday, March 1, 2027"]
+}
+
 test "a day that's logged in the future can still be reached" {
   var wardrobe = small_wardrobe()
   wardrobe.log(days_ago(-40), [6])
