@@ -1,4 +1,4 @@
-import test_tabs { css, open_blank_tab, open_tab, wait }
+import test_tabs { css, open_blank_tab, open_tab, role, wait }
 import ./fixtures { covered_days, day_cell, days_ago, open_with, set_wind, small_wardrobe }
 
 with test_tabs
@@ -68,6 +68,25 @@ test "just after midnight, the button for today doesn't open yesterday" {
   wait(30s)
   tab.click("Log today")
   expect tab.texts(css(".editor h2")) == ["Monday, March 1, 2027"]
+}
+
+test "whenever the page was opened, today is the clock's once she comes back to it or logs it" {
+  set_time_limit(2m)
+  (opened, pressed, was_away) = (each(-50s, -15s), each(-5s, 5s), each(false, true))
+  tab = open_blank_tab()
+  tab.set_time_zone("Pacific/Honolulu")
+  wait(1h + opened)
+  tab.visit("/")
+  if was_away { tab.hide() }
+  wait(pressed - opened)
+  today = if pressed < 0s { "day-2027-02-28" } else { "day-2027-03-01" }
+  if was_away {
+    tab.show()
+    expect tab.attribute(css("[aria-current=date]"), "id") == today
+  }
+
+  for target in ["Log today", role(:checkbox, "Yellow hat"), "Save"] { tab.click(target) }
+  expect tab.name_of(css("#{today}")).ends_with(": covered, in Yellow hat")
 }
 
 test "a day that's logged in the future can still be reached" {
