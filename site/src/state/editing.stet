@@ -15,6 +15,11 @@ pub fn open(chosen: Subject) {
   if chosen is :garment(id) { @as_opened = closet.wardrobe.garments.get(id) }
 }
 
+pub fn open_today() {
+  today.catch_up()
+  open(:day(today.date))
+}
+
 pub fn close() { @subject = none }
 
 // A day after today can't be logged, though one that's there already can be changed.

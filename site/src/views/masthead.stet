@@ -32,7 +32,7 @@ pub view Masthead() {
       <button on.click={editing.open(:new_garment)}>
         <Icon name={icons.shirt}/>"Add a garment"
       </button>
-      <button class="primary" on.click={editing.open(:day(today.date))}>
+      <button class="primary" on.click={editing.open_today()}>
         <Icon name={icons.calendar_plus}/>
         if closet.wardrobe.diary.has(today.date) { "Change today" } else { "Log today" }
       </button>
