@@ -127,3 +127,14 @@ test "no kind of change is made to a closet that she hasn't seen, though a garme
   // She's then shown the closet as it is.
   expect tab.name_of(day_cell(1)) == "February 28, 2027: covered, in Yellow hat and Red dress"
 }
+
+test "she's warned that a change in another tab would make a replacement final" {
+  tab = open_with(small_wardrobe())
+  other = open_tab("/")
+  tab.click("Load the sample")
+  question = tab.texts(css("dialog")).join("")
+  tab.click("Replace")
+  attempt(other, :pin)
+  wait(1s)
+  expect tab.is_disabled("Undo") and question.contains("another tab")
+}
