@@ -58,6 +58,41 @@ test "changes are undone and redone in order, and a save that changes nothing is
   expect covered_days(tab) == [2, 3, 4, 5, 6, 7, 8]
 }
 
+table Sequel    | warning: Str {
+  reload        | "reload"
+  other_tab     | "another tab"
+  many_changes  | "100 more changes"
+  fewer_changes | ""
+}
+
+test "a replaced closet can be brought back, unless the question warned of what she did next" {
+  set_time_limit(6m)
+  sequel = each(Sequel.all)
+  tab = open_with(small_wardrobe())
+  tab.click("Empty the closet")
+  expect tab.has_text(css("dialog"), sequel.warning)
+  tab.click("Replace")
+  match sequel {
+    :reload => tab.reload()
+    :other_tab => open_tab("/").click("Load the sample")
+    :many_changes | :fewer_changes => {
+      for target in ["Log today", "Something new", "Hang it up"] { tab.click(target) }
+
+      // Each of these logs a day, and the garment was a change too.
+      for _ in 1..(if sequel == :many_changes { 100 } else { 99 }) {
+        if not tab.is_checked("Sky tee") { tab.press_in(role(:checkbox, "Sky tee"), "space") }
+        tab.press_in("Save and go back a day", "enter")
+      }
+
+      tab.click("Cancel")
+    }
+  }
+
+  wait(1s)
+  while tab.is_enabled(role(:button, "Undo")) { tab.press_in(role(:button, "Undo"), "enter") }
+  expect (hanging(tab).size == 6) == sequel.warning.is_empty()
+}
+
 test "two tabs that edit at once keep each other's work" {
   first = open_with(small_wardrobe())
   second = open_tab("/")
