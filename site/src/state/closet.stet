@@ -16,8 +16,9 @@ pub data Saved { wardrobe: Wardrobe, is_sample: Bool = false }
 pub Saved is Json
 
 const storage_key = "wardrobe"
+pub const max_undo_steps = 100
 
-var history = History<Saved>.new(max_steps: 100)
+var history = History<Saved>.new(max_steps: max_undo_steps)
 
 // The history is dropped when another tab saves, since Undo would erase that tab's work.
 live store = storage.slot(storage_key, sample(), on.outside_change: @history.clear())

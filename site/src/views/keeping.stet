@@ -93,6 +93,7 @@ pub fn confirm_loss(question: Str, seen: Saved) -> Bool {
 
   garments = seen.wardrobe.garments.size.with_noun("garment", "garments")
   days = seen.wardrobe.diary.size.with_noun("day", "days")
-  detail = "This replaces the {garments} and {days} that are here now. You can undo it until you leave or reload the page."
+  detail = "This replaces the {garments} and {days} that are here now. "
+    + "You can undo it until you leave or reload the page, change the closet in another tab, or make {closet.max_undo_steps} more changes."
   await dialog.confirm(question, detail: detail, accept: "Replace", is_destructive: true)
 }
