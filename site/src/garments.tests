@@ -37,6 +37,14 @@ test "several can be added in a row, but not two of one name" {
   expect hanging(tab) == ["Sky tee", "Sleep shirt", "Sky boots"]
 }
 
+test "a second space doesn't make a name new" {
+  tab = open_with(small_wardrobe())
+  tab.click("Add a garment")
+  tab.type("Nickname (optional)", "Red  dress")
+  tab.click("Hang it up")
+  expect tab.is_visible(css(".editor .alert")) and hanging(tab).size == 6
+}
+
 test "the wind drops for a new garment" {
   tab = open_with(small_wardrobe())
   set_wind(tab, 4)
