@@ -89,3 +89,15 @@ test "names are compared without their case" {
   expect tee.is_named_like(Garment { shape: :hat, color: :blue, nickname: "RED TEE" })
   expect not tee.is_named_like(Garment { ..tee, pattern: :dotted })
 }
+
+test "spacing and characters that don't show make no difference to a name" {
+  gap = each(" ", "  ", "\t", "\u{a0}", "\u{2009}", "\u{3000}", " \u{200b} ")
+  unseen = each("", "\u{ad}", "\u{200b}", "\u{200e}", "\u{2060}", "\u{fe0f}", "\u{feff}")
+  tee = Garment { shape: :tee, color: :red }
+  for nickname in ["{unseen}{gap}Red{gap}tee{gap}{unseen}", "Re{unseen}d{gap}tee"] {
+    expect tee.is_named_like(Garment { shape: :hat, color: :blue, nickname })
+  }
+
+  expect not tee.is_named_like(Garment { ..tee, nickname: "Red{unseen}tee" })
+  expect Garment { ..tee, nickname: "{unseen}{gap}" }.title() == "Red tee"
+}
