@@ -32,6 +32,12 @@ test "two garments that are saved with one name are told apart, and either can b
   expect hanging(tab) == ["Pink tee", "Red tee 2"]
 }
 
+test "a closet that was saved with two names that only look alike still opens" {
+  twin = `{"shape":"hat","color":"red","nickname":"Red  tee"}`
+  tab = open_with_text(saved("[[1,{tee}],[2,{twin}]]", "[2]", 3))
+  expect hanging(tab) == ["Red tee", "Red tee 2"]
+}
+
 test "a tab that hasn't heard of a garment can't add another of its name" {
   tab = open_with_text(saved("[[1,{hat}]]", "[1]", 2))
   tab.click("Add a garment")

@@ -61,14 +61,19 @@ pub Garment is Json
 
 // The garment's nickname, or else a description such as "Navy striped tee".
 pub fn Garment.title(self) -> Text {
-  nickname = unicode.trim(@nickname)
-  if not nickname.is_empty() { return nickname }
+  if not as_shown(@nickname).is_empty() { return unicode.trim(@nickname) }
   pattern = if @pattern == :plain { "" } else { "{@pattern.name} " }
   capitalized("{@color.name} {pattern}{@shape.noun}")
 }
 
 // Two garments with the same key would be mistaken for each other in a list.
-pub fn Garment.name_key(self) -> Text { unicode.name_key(@title()) }
+pub fn Garment.name_key(self) -> Text { unicode.name_key(as_shown(@title())) }
+
+// A page shows any run of spaces as one, and some characters not at all.
+fn as_shown(name: Str) -> Text {
+  visible = unicode.split_where(name, unicode.is_default_ignorable).join("")
+  unicode.words(visible).join(" ")
+}
 
 pub fn Garment.is_named_like(self, other: Garment) -> Bool { @name_key() == other.name_key() }
 
