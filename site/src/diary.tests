@@ -98,3 +98,11 @@ test "going back from a day that was saved in the future doesn't log a new one t
   expect tab.is_visible("Thursday, March 4, 2027") and tab.is_enabled("Save")
   expect tab.is_disabled("Save and go back a day")
 }
+
+test "the keyboard reaches a day that's logged a little after today" {
+  var wardrobe = small_wardrobe()
+  wardrobe.log(days_ago(-3), [6])
+  tab = open_with(wardrobe)
+  tab.press_in(day_cell(0), "right")
+  expect tab.is_focused(day_cell(-3))
+}
