@@ -1,3 +1,4 @@
+import random
 import test_tabs { css, role, wait }
 import ./fixtures {
   covered_days, day_cell, days_ago, figures, open_with, packed, set_wind, small_wardrobe,
@@ -105,4 +106,23 @@ test "the keyboard reaches a day that's logged a little after today" {
   tab = open_with(wardrobe)
   tab.press_in(day_cell(0), "right")
   expect tab.is_focused(day_cell(-3))
+}
+
+test "the arrow keys pass through every day that can be opened, however far apart they are" {
+  set_time_limit(2m)
+  var rng = random.new(u64(each(0..3))), wardrobe = small_wardrobe(), counts: List<Int> = [1, 0]
+  for widest_gap in [2, 6, 30, 200, 900] {
+    count = counts[counts.size - 1] - 1 - rng.below(widest_gap)
+    wardrobe.log(days_ago(count), [6])
+    counts.push(count)
+  }
+
+  tab = open_with(wardrobe)
+  tab.focus(day_cell(1))
+  for (key, path) in [("right", counts), ("left", counts.reversed())] {
+    for count in path[1..] {
+      tab.press(key)
+      expect tab.is_focused(day_cell(count))
+    }
+  }
 }
