@@ -46,10 +46,20 @@ table days_to_step(key: Str) -> Int? {
 fn step_from(day: Date, press: KeyEvent) {
   step = days_to_step(press.key) else return
   press.prevent_default()
-  next = day.plus_days(step) else return
-  if not can_open(next) { return }
-  if not @months.has(next.year_month()) { @turns += step.sign() }
+  next = nearest_open(day.plus_days(step) else return, is_forward: step > 0) else return
+  @turns = today.date.year_month().months_until(next.year_month()).ceil_div(months_shown)
   Window.focus("day-{next}")
+}
+
+// After today only the logged days can be opened, so the arrows skip those between them.
+fn nearest_open(day: Date, is_forward: Bool) -> Date? {
+  if can_open(day) { return day }
+  logged = closet.wardrobe.diary.keys()
+  if is_forward {
+    logged.filter(other => other > day).min()
+  } else {
+    (logged.filter(other => other < day) + [today.date]).max()
+  }
 }
 
 pub view Calendar() {
