@@ -45,6 +45,13 @@ pub Wardrobe is StandIn {
   fn from_stand_in(take stored: Stored) -> Wardrobe? {
     claim (result is not none) == stored.is_sound()
     claim if result is some(wardrobe) { wardrobe.next_id <= highest_next_id }
+    claim if result is some(wardrobe) {
+      if stored.next_id <= highest_next_id {
+        is_mended_from(wardrobe, stored)
+      } else {
+        is_mended_from(wardrobe, stored.renumbered())
+      }
+    }
 
     if not stored.is_sound() { return none }
 
@@ -53,18 +60,25 @@ pub Wardrobe is StandIn {
   }
 }
 
-// This has the stored garments, pins and days, and no others.
+// The wardrobe has the stored garments, pins and days, and no others.
+spec fn is_mended_from(wardrobe: Wardrobe, stored: Stored) -> Bool {
+  (every id: Id { wardrobe.garments.has(id) == stored.garments.has(id) })
+    and (every id, garment in wardrobe.garments {
+      is_renamed_at_most(stored.garments, id, garment)
+    })
+    and wardrobe.pinned == stored.pinned
+    and wardrobe.next_id == stored.next_id
+    and every day: Date {
+      every id: Id {
+        wardrobe.was_worn(id, day) == (stored.diary.get(day) is some(outfit) and outfit.has(id))
+      }
+    }
+}
+
 fn mended(stored: Stored) -> Wardrobe {
   proved require stored.is_sound()
 
-  claim every id: Id { result.garments.has(id) == stored.garments.has(id) }
-  claim every id, garment in result.garments { is_renamed_at_most(stored.garments, id, garment) }
-  claim result.pinned == stored.pinned and result.next_id == stored.next_id
-  claim every day: Date {
-    every id: Id {
-      result.was_worn(id, day) == (stored.diary.get(day) is some(outfit) and outfit.has(id))
-    }
-  }
+  claim is_mended_from(result, stored)
 
   Wardrobe {
     garments: with_own_names(stored.garments),
