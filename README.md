@@ -11,6 +11,19 @@ Chromium. Running it needs Node 22.15 or later.
     stet prove
     stet release        # writes the site to site/dist
 
+## Questions for the owner
+
+1. **Should a deleted garment's days still count as covered?** Deleting takes it out of the diary,
+   so without the sample's party dress, that evening is "covered, in Black heels and Black bag".
+   That suits a garment that was added by mistake, but flatters the figures if she gave it away.
+   The alternative is to keep those days, as lost in any wind.
+2. **Should a crowded closet's wind take several garments at once?** Each gust is drawn before the
+   next, so that the order can be seen. With no GPU, the 50% button took 2 seconds for 33 garments,
+   8 for 150 and 30 for 400. Batches could keep that to a few seconds.
+3. **Should the wind remember its order across a change?** After a change to a pin or the diary,
+   the same number of gusts blows again from calm. So pinning a lost garment blows another away,
+   and turning the wind down reverses the new order, and not the one that she watched.
+
 ## Using it
 
 The first visit shows a sample closet. **Start my own** empties it.
@@ -45,8 +58,9 @@ These hold for every closet and diary. The files are in site/src/rules.
 | A percentage rounds down, but not below 1%. It's 0% only for no days, and 100% only for every day. | coverage.stet |
 | The packing list has each garment that remains, once. | packing.stet |
 | No logged day is empty, names a garment twice, or names one that isn't in the closet. Logging a day changes no other day, and deleting a garment leaves the others' descriptions, pins and days alone. | wardrobe.stet |
+| A day's editor holds just the garments that she ticked or unticked. The rest of the day is as it's saved now, whatever another tab has done. | revision.stet |
 | No two garments have one name. Adding or editing a garment is refused just when another has its name, and then changes nothing. | wardrobe.stet |
-| Mending a saved closet keeps its garments, their looks, its pins and its days, renames only a garment that shared its name, and leaves ids for a billion more. Renumbering keeps the order that garments were added in. | stored.stet, wardrobe.stet |
+| Reading a saved closet, and mending it, keeps its garments, their looks, its pins and its days, renames only a garment that shared its name, and leaves ids for a billion more. Renumbering keeps the order that garments were added in. | stored.stet, wardrobe.stet |
 
 These proofs say nothing of a call that panics or never ends, and they stop at the functions'
 answers. That the page passes them the right values, and draws what they return, is only tested. So
@@ -58,11 +72,12 @@ These are in site/src/app.stet, and rest on Stet's experimental model of a page.
 
 - Nothing is saved unless the same press found the saved closet readable, or she agreed to replace
   it. Only the closet's `change`, `undo` and `redo` save at all.
-- `closet.delete` is called only after a yes about that garment.
+- `closet.delete` is called only after a yes about that garment, in the closet that it's given.
 - `closet.replace_with`, which empties the closet or loads a backup or the sample, is called only
-  after a yes, unless no work was found to lose.
+  after a yes about the closet that it's given, unless no work was found in that one.
 
-Telling that a closet is damaged or has work in it is only tested, as are the questions' words.
+Telling that a closet is damaged, has work in it or has changed since she saw it is only tested, as
+are the questions' words.
 
 ### Checked as the page runs
 
@@ -78,8 +93,8 @@ Indexes and sums keep Stet's usual guards.
   12 drawn closets at every strength, and through 12 drawn visits of 28 steps, which mix pins,
   edits, deletions, logging, undo, reloads, a second tab and turns of the wind. Those closets are
   small, and have no patterns or nicknames. Raise `seed_count` for a longer search.
-- **Examples** cover where garments hang, saving, backups, two tabs, a damaged closet, days after
-  today, and a closet of 150 garments.
+- **Examples** cover where garments hang, saving, backups, two tabs, a damaged closet, midnight,
+  days after today, the limit on Undo, and a closet of 150 garments.
 
 The animations have no tests.
 
@@ -88,19 +103,24 @@ The animations have no tests.
 - The wind takes the cheapest garment each time, as the brief asks. That doesn't always find the
   smallest possible wardrobe for a share of days.
 - In a tie the least worn garment goes, and then the one that was added first.
-- The wind's strength is a number of gusts. After a change to a pin or the diary, that many blow
-  again from calm, so the order always fits the closet as it is now.
+- The wind's strength is a number of gusts, and its order always fits the closet as it is now.
 - The wind isn't saved, and it drops to calm when a garment is added, or it would take the new one
   at once.
 - A day that isn't logged counts for nothing, and days after today can't be logged.
 - Deleting a garment takes it out of the diary too. A day with nothing left becomes unlogged.
-- The editor won't give two garments one name, so the second needs a nickname.
+- The editor won't give two garments one name, so the second needs a nickname. Case, extra spaces
+  and characters that don't show make no difference to a name.
 - A saved closet or a backup is mended if it holds what the editors never make. A garment that's in
   a day twice counts once, a second "Red tee" becomes "Red tee 2", and ids that are about to run
   out start again from 1. The mended closet is saved at the next change.
-- If the saved closet is damaged, the sample is shown in its place, and what was saved can be
-  downloaded. Any change asks before it replaces that, and a no leaves both as they were.
-- A garment's editor closes if another tab deletes that garment or changes its description.
+- If the saved closet is damaged, the sample is shown in its place, and either download button
+  gives what was saved. Any change asks before it replaces that, and a no leaves both as they were.
+- If another tab changes the closet while a question is open, or without this tab hearing, the
+  change isn't made, and she's asked to look and try again. Adding a garment still goes ahead.
+- If another tab deletes a garment or changes its description, that garment's editor closes, and an
+  unsaved tick on it in a day's editor is dropped.
+- A browser has no lock on its storage, so if two tabs save within a few milliseconds, one change
+  may be lost. One that's killed can lose its last minute of saves.
 - Percentages round down, so 100% means every day. A covered day is never shown as 0%, though.
 
 ## The code
