@@ -1,7 +1,7 @@
 # The Clothesline of Outfits
 
-A diary of outfits, hung on tangled clotheslines. Turn up the wind, and garments blow away one at a
-time, until you can see the small wardrobe that covers most of your days.
+A diary of outfits, hung on tangled clotheslines. Turn up the wind, and garments blow away in turn,
+until you can see the small wardrobe that covers most of your days.
 
 It's a web page written in Stet. Stet's pages are experimental, and this one has been tried only in
 Chromium. Running it needs Node 22.15 or later.
@@ -11,35 +11,40 @@ Chromium. Running it needs Node 22.15 or later.
     stet prove
     stet release        # writes the site to site/dist
 
-## Questions for the owner
-
-1. **Should a deleted garment's days still count as covered?** Deleting takes it out of the diary,
-   so without the sample's party dress, that evening is "covered, in Black heels and Black bag".
-   That suits a garment that was added by mistake, but flatters the figures if she gave it away.
-   The alternative is to keep those days, as lost in any wind.
-2. **Should a crowded closet's wind take several garments at once?** Each gust is drawn before the
-   next, so that the order can be seen. With no GPU, the 50% button took 2 seconds for 33 garments,
-   8 for 150 and 30 for 400. Batches could keep that to a few seconds.
-3. **Should the wind remember its order across a change?** After a change to a pin or the diary,
-   the same number of gusts blows again from calm. So pinning a lost garment blows another away,
-   and turning the wind down reverses the new order, and not the one that she watched.
-
 ## Using it
 
 The first visit shows a sample closet. **Start my own** empties it.
 
 - **Add a garment** by its shape, color and pattern. It hangs near the clothes that it's usually
   worn with, and red threads join it to the three most usual.
-- **Log today**, or choose any earlier day in the calendar, and tick what you wore.
+- **Log today**, or choose any earlier day in the calendar, and tick what you wore. The tiles are
+  under headings by kind, and a search box keeps those whose names contain what you type. A hidden
+  tile keeps its tick.
 - **Turn up the wind** with the slider. The bars over it show how many days each strength would
   leave covered, and the buttons beside it find the strongest wind that keeps 90%, 75% or 50%.
 - **Choose a garment** to pin, edit or delete it. Pinning one that has blown away brings it back.
 
 The calendar shows the days that you could still dress for, and the survivors fold themselves into
-the suitcase. The closet is saved in the browser alone, and you can download a backup of it. The
-last 100 changes can be undone until the page is reloaded, or another tab changes the closet.
+the suitcase, which is on the first screen of a 1280 by 800 window however large the closet. Two
+lists name what's packed and what's gone. Each is shown whole, and can be copied.
+
+The closet is saved in the browser alone, and you can download a backup of it. The last 100 changes
+can be undone until the page is reloaded, or another tab changes the closet.
 
 ## The rules
+
+### Settled by the owner
+
+- **Delete is for a garment that was added by mistake.** It takes the garment out of the diary too,
+  and a day with nothing left becomes unlogged.
+- **The wind may take several garments at once,** in a closet of more than 40. Each gust keeps its
+  own number and cost. In every picture, moving or still, the garments that are gone are exactly
+  the first so many of the wind's order, and the figures agree with them.
+- **After a change, the same number of gusts blows again from calm, and the page says what that
+  did.** No pin, unpin, saved day or deletion blows a garment away without telling her. The message
+  names those that the wind newly took, and separately those that came back, with up to five names
+  each and then "and N more". A deleted garment is in neither. There's no message if the same
+  garments are gone as before, or for turning the wind.
 
 ### Proved of the plain functions
 
@@ -107,7 +112,6 @@ The animations have no tests.
 - The wind isn't saved, and it drops to calm when a garment is added, or it would take the new one
   at once.
 - A day that isn't logged counts for nothing, and days after today can't be logged.
-- Deleting a garment takes it out of the diary too. A day with nothing left becomes unlogged.
 - The editor won't give two garments one name, so the second needs a nickname. Case, extra spaces
   and characters that don't show make no difference to a name.
 - A saved closet or a backup is mended if it holds what the editors never make. A garment that's in
