@@ -1,5 +1,5 @@
 import random
-import test_tabs { css, role, wait }
+import test_tabs { css, open_tab, role, wait }
 import ./fixtures {
   covered_days, day_cell, days_ago, figures, open_with, packed, set_wind, small_wardrobe,
 }
@@ -31,6 +31,14 @@ test "a logged day opens with its outfit, and can be changed or cleared" {
   tab.click(day_cell(3))
   tab.click("Clear this day")
   expect covered_days(tab) == [1, 2, 4, 5, 6, 7, 8]
+}
+
+test "saving one of the sample's days as it is leaves nothing to undo" {
+  tab = open_tab("/")
+  tab.click(css("#day-2027-02-11"))
+  expect tab.texts(css("figcaption")) == ["Mustard cardigan, Green floral dress, and Brown boots"]
+  tab.click("Save")
+  expect tab.is_disabled(role(:button, "Undo"))
 }
 
 test "past days are filled in one after another, from the favorites" {
