@@ -1,8 +1,9 @@
 import random
 import test_tabs { css, open_tab, role, wait }
 import ./fixtures {
-  covered_days, day_cell, days_ago, figures, open_with, packed, set_wind, small_wardrobe,
+  covered_days, day_cell, days_ago, figures, on_line, open_with, packed, set_wind, small_wardrobe,
 }
+import ./rules/garment { Garment }
 import ./rules/wardrobe { Wardrobe }
 
 with test_tabs
@@ -39,6 +40,22 @@ test "saving one of the sample's days as it is leaves nothing to undo" {
   expect tab.texts(css("figcaption")) == ["Mustard cardigan, Green floral dress, and Brown boots"]
   tab.click("Save")
   expect tab.is_disabled(role(:button, "Undo"))
+}
+
+test "an editor that's saved as it opened leaves Undo and Redo as they were" {
+  // A backup may word a day or a name otherwise than the editors would.
+  var wardrobe = small_wardrobe()
+  wardrobe.log(days_ago(1), [6, 2, 1])
+  wardrobe.add(Garment { shape: :bag, color: :red, nickname: " Satchel " })
+  tab = open_with(wardrobe)
+  for target in [on_line("White tee"), "Pin to the line", role(:button, "Undo")] {
+    tab.click(target)
+  }
+
+  tab.click(each(day_cell(1), day_cell(2), on_line("Red dress"), on_line("Satchel")))
+  if tab.is_visible(css(".garment-card")) { tab.click("Edit") }
+  tab.click("Save")
+  expect tab.is_disabled(role(:button, "Undo")) and tab.is_enabled(role(:button, "Redo"))
 }
 
 test "past days are filled in one after another, from the favorites" {

@@ -60,6 +60,7 @@ pub fn Closet.companions(self, id: Int) -> List<Int> {
 }
 
 pub fn Closet.log(edit self, days_ago: Int, outfit: [Int]) {
+  if @days.get(days_ago) is some(logged) and logged.sorted() == outfit.sorted() { return }
   if outfit.is_empty() { @days.swap_remove(days_ago) } else { @days[days_ago] = outfit }
 }
 

@@ -156,6 +156,11 @@ pub fn Wardrobe.log(edit self, day: Date, worn: [Id]) {
   claim every other: Date { other == day or @diary.get(other) == (old @diary).get(other) }
   claim identical(@garments, old @garments) and identical(@pinned, old @pinned)
 
+  // Undo takes any difference for a change, so there's none unless she could see it.
+  claim if every id: Id { @was_worn(id, day) == (old self).was_worn(id, day) } {
+    identical(self, old self)
+  }
+
   outfit = once_each(worn.filter(id => @garments.has(id)))
   if outfit.is_empty() { @diary.swap_remove(day) } else { @diary[day] = outfit }
 }

@@ -1,4 +1,5 @@
 import json
+import random
 import ./examples { Plan, SmallId, made_from }
 
 const tee = Garment { shape: :tee, color: :white }
@@ -22,6 +23,23 @@ test "a day that's logged again is replaced, and one with nothing on is left bla
   wardrobe.log(monday, [2, 99])
   wardrobe.log(tuesday, [99])
   expect wardrobe.diary.keys() == [monday] and wardrobe.diary[monday] == [2]
+}
+
+test "saying again what a wardrobe already says leaves it just as it was" (plan: Plan, seed: u64) {
+  before = made_from(plan)
+  var wardrobe = copy before, rng = random.new(seed)
+  for day, outfit in before.diary {
+    var worn = outfit + outfit
+    rng.shuffle(edit worn)
+    wardrobe.log(day, worn)
+  }
+
+  for id, garment in before.garments {
+    wardrobe.describe(id, garment)
+    wardrobe.set_pinned(id, before.pinned.has(id))
+  }
+
+  expect wardrobe == before
 }
 
 test "a deleted garment leaves the diary, and its id isn't used again" {
