@@ -29,7 +29,8 @@ the suitcase, which is on the first screen of a 1280 by 800 window however large
 lists name what's packed and what's gone. Each is shown whole, and can be copied.
 
 The closet is saved in the browser alone, and you can download a backup of it. The last 100 changes
-can be undone until the page is reloaded, or another tab changes the closet.
+can be undone until the page is reloaded, or another tab changes the closet. Saving a day with the
+garments that it already has isn't a change, and leaves Undo and Redo as they were.
 
 ## The rules
 
@@ -63,6 +64,7 @@ These hold for every closet and diary. The files are in site/src/rules.
 | A percentage rounds down, but not below 1%. It's 0% only for no days, and 100% only for every day. | coverage.stet |
 | The packing list has each garment that remains, once. | packing.stet |
 | No logged day is empty, names a garment twice, or names one that isn't in the closet. Logging a day changes no other day, and deleting a garment leaves the others' descriptions, pins and days alone. | wardrobe.stet |
+| Logging a day with the garments that it already has, in any order, leaves the closet just as it was. | wardrobe.stet |
 | A day's editor holds just the garments that she ticked or unticked. The rest of the day is as it's saved now, whatever another tab has done. | revision.stet |
 | No two garments have one name. Adding or editing a garment is refused just when another has its name, and then changes nothing. | wardrobe.stet |
 | Reading a saved closet, and mending it, keeps its garments, their looks, its pins and its days, renames only a garment that shared its name, and leaves ids for a billion more. Renumbering keeps the order that garments were added in. | stored.stet, wardrobe.stet |

@@ -162,6 +162,7 @@ pub fn Wardrobe.log(edit self, day: Date, worn: [Id]) {
   }
 
   outfit = once_each(worn.filter(id => @garments.has(id)))
+  if @diary.get(day) is some(logged) and Set.of(logged) == Set.of(outfit) { return }
   if outfit.is_empty() { @diary.swap_remove(day) } else { @diary[day] = outfit }
 }
 

@@ -68,8 +68,8 @@ test "a wardrobe reads back from JSON, unless it breaks a rule" {
 
 test "a garment is in a day just once, however often it's logged or saved there" {
   var wardrobe = two_days()
-  wardrobe.log(monday, [2, 1, 2, 1])
-  expect wardrobe.diary[monday] == [2, 1]
+  wardrobe.log(tuesday, [2, 1, 2, 1])
+  expect wardrobe.diary[tuesday] == [2, 1]
   expect json.try_decode<Wardrobe>(json.encode(wardrobe).replace("[2,1]", "[2,2,1,2]")) == wardrobe
 }
 

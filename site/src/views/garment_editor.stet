@@ -22,7 +22,13 @@ pub view GarmentEditor(id: Id?, on.add: Id, on.close) {
   var draft = @last_saved
   var refused: Garment? = none
   var has_added = false
-  live garment = Garment { ..@draft, nickname: unicode.trim(@draft.nickname) }
+
+  // Trimming a nickname from a backup would be a change that she neither made nor could see.
+  live garment = if @draft == @last_saved {
+    @draft
+  } else {
+    Garment { ..@draft, nickname: unicode.trim(@draft.nickname) }
+  }
 
   // Returns false if nothing was saved.
   fn save() -> Bool {
