@@ -1,8 +1,9 @@
 // What the page's tests share.
 import json
+import random
 import test_tabs { BrowserTab, css, open_blank_tab, wait }
 import time { Date }
-import ./rules/garment { Garment }
+import ./rules/garment { Color, Garment, Pattern, Shape }
 import ./rules/wardrobe { Outfit, Wardrobe }
 
 pub fn days_ago(count: Int) -> Date {
@@ -30,6 +31,24 @@ pub fn small_wardrobe() -> Wardrobe {
   wardrobe.add(Garment { shape: :hat, color: :yellow })
   outfits: List<Outfit> = [[1, 2], [4, 5], [1, 3], [1, 2], [1, 2, 5], [1, 3], [1, 2], [1, 2]]
   for i, outfit in outfits { wardrobe.log(days_ago(i + 1), outfit) }
+  wardrobe
+}
+
+// Low numbers are worn most, as favorites are.
+pub fn crowded_closet(size: Int, days: Int = 365) -> Wardrobe {
+  var wardrobe = Wardrobe(), rng = random.new(1)
+  for i in 0..size {
+    wardrobe.add(Garment {
+      shape: Shape.all[i % 21],
+      color: Color.all[i % 19],
+      pattern: Pattern.all[i % 5],
+    })
+  }
+
+  for count in 1..=days {
+    wardrobe.log(days_ago(count), List.filled_by(4, _ => 1 + rng.below(1 + rng.below(size))))
+  }
+
   wardrobe
 }
 
