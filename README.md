@@ -59,6 +59,7 @@ These hold for every closet and diary. The files are in site/src/rules.
 | In a tie the least worn garment goes, and then the one that was added first. | wind.stet, wardrobe.stet |
 | Each step down brings back the garment that went last, and no other. | outcome.stet |
 | Turning the wind down never costs a day, and with no wind every logged day is covered. | outcome.stet |
+| Each picture of a move is nearer to the wind's setting, and never past it. With up to 40 garments it's one gust nearer. With more, any picture that's begun after two seconds is the last. | pace.stet |
 | The number behind each bar is the days that its wind leaves covered. A gust's cost is the days that it loses, and is never negative. | coverage.stet |
 | A goal's wind covers at least that share of the logged days, and no stronger wind does. | coverage.stet |
 | A percentage rounds down, but not below 1%. It's 0% only for no days, and 100% only for every day. | coverage.stet |

@@ -1,6 +1,7 @@
 import random
 import test_tabs { BrowserTab, css, open_tab, wait }
-import ./fixtures { blown, crowded_closet, figures, hanging, open_with, set_wind }
+import ./fixtures { blown, crowded_closet, days_ago, figures, hanging, open_with, set_wind }
+import ./rules/sample { sample_wardrobe }
 import ./rules/wardrobe { Wardrobe }
 import ./rules/wind { blow_order }
 
@@ -63,4 +64,50 @@ test "any move has at most 40 pictures, all true, and a closet of 40 goes one at
 
     expect at == setting
   }
+}
+
+test "the sample's 50% takes its 23 garments one at a time" {
+  tab = open_tab("/")
+  tab.click("Cover 50% of my days")
+  expect watch_move(tab, sample_wardrobe(days_ago(0))) == List.filled_by(23, i => i + 1)
+  expect figures(tab) == ["10 of 33 garments left", "53% 45 of 84 days covered"]
+}
+
+test "gusts that are drawn together end just as they would one by one" {
+  set_time_limit(4m)
+  tab = open_with(crowded_closet(70, days: 30))
+  tab.click("Cover 50% of my days")
+  wait(3s)
+  (together, strength) = (tab.screen(), blown(tab).size)
+  tab.reload()
+  for _ in 0..strength { tab.click("More wind") }
+  expect strength > 40 and tab.screen() == together
+}
+
+test "with 400 garments each gust keeps its number and cost, and a new goal takes over midway" {
+  set_time_limit(10m)
+  wardrobe = crowded_closet(400)
+  var outfits = wardrobe.diary.values(), entries = List<Text>(), entries_at_90 = List<Text>()
+  for gust, id in blow_order(wardrobe) {
+    lost = outfits.count(outfit => outfit.has(id))
+    outfits.retain(outfit => not outfit.has(id))
+    cost = if lost == 0 { "no days" } else { lost.with_noun("day", "days") }
+    entry = "{wardrobe.garments[id].title()} Gust {gust + 1}, lost {cost}"
+    if outfits.size * 100 >= 365 * 90 { entries_at_90.push(entry) }
+    if outfits.size * 100 >= 365 * 50 { entries.push(entry) }
+  }
+
+  tab = open_with(wardrobe)
+  tab.click("Cover 50% of my days")
+  wait(2s)
+  expect blown(tab) == entries
+
+  tab.reload()
+  tab.click("Cover 50% of my days")
+  wait(1500ms)
+  midway = tab.count(css(".blown"))
+  tab.click("Cover 90% of my days")
+  expect entries_at_90.size < tab.count(css(".blown")) < midway < entries.size
+  wait(2s)
+  expect blown(tab) == entries_at_90
 }

@@ -4,6 +4,7 @@
 import ../rules/coverage { coverage_of, days_lost_to }
 import ../rules/force { Force }
 import ../rules/outcome { Outcome }
+import ../rules/pace { Pace }
 import ../rules/packing { packing_list }
 import ../rules/wind { blow_order }
 import ./closet
@@ -31,16 +32,17 @@ task keep_within_reach {
   (@wanted, @gusts) = (@dial, @strength)
 }
 
-// The wind gets there a gust at a time, so that garments are seen to leave and return in order.
+// The wind gets there by steps, so that garments are seen to leave and return in order.
 pub action turn_to(setting: Int) {
   restart if running
 
   @wanted = setting.clamp(0, @order.size)
   @gusts = @strength
-  pause = min(90ms, 2s / max(1, (@wanted - @gusts).abs()))
+  pace = Pace { distance: (@wanted - @gusts).abs(), garment_count: closet.wardrobe.garments.size }
+  start = Clock.monotonic()
   while @gusts != @wanted {
-    @gusts = if @gusts < @wanted { @gusts + 1 } else { @gusts - 1 }
-    await sleep(pause)
+    @gusts = pace.next_strength(@gusts, @wanted, Clock.monotonic() - start)
+    await sleep(pace.pause())
   }
 }
 
