@@ -60,6 +60,7 @@ These hold for every closet and diary. The files are in site/src/rules.
 | Each step down brings back the garment that went last, and no other. | outcome.stet |
 | Turning the wind down never costs a day, and with no wind every logged day is covered. | outcome.stet |
 | Each picture of a move is nearer to the wind's setting, and never past it. With up to 40 garments it's one gust nearer. With more, any picture that's begun after two seconds is the last. | pace.stet |
+| Across a change, a garment that's in both closets is listed as taken just when it left the suitcase, and as come back just when it returned. A deleted one isn't listed. There's a message just when something is listed. | turnover.stet |
 | The number behind each bar is the days that its wind leaves covered. A gust's cost is the days that it loses, and is never negative. | coverage.stet |
 | A goal's wind covers at least that share of the logged days, and no stronger wind does. | coverage.stet |
 | A percentage rounds down, but not below 1%. It's 0% only for no days, and 100% only for every day. | coverage.stet |
@@ -112,6 +113,11 @@ The animations have no tests.
   smallest possible wardrobe for a share of days.
 - In a tie the least worn garment goes, and then the one that was added first.
 - The wind's strength is a number of gusts, and its order always fits the closet as it is now.
+- The message about a change stays for ten seconds and 60 ms a character, or until it's dismissed.
+  Later changes don't remove it, so two can show at once. In mid-move, it speaks of the gusts that
+  have blown so far.
+- Another tab's change gives that message too, once this tab is in view, about the garments that
+  were in the closet both before and after. This tab's Undo, Redo and replacing of the closet don't.
 - The wind isn't saved, and it drops to calm when a garment is added, or it would take the new one
   at once.
 - A day that isn't logged counts for nothing, and days after today can't be logged.

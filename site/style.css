@@ -144,6 +144,10 @@ label.tile:has(:focus-visible) { outline: 2px solid var(--ring); outline-offset:
 
 /* In any other corner, a toast would cover Undo, an editor's buttons or the wind's. */
 .toasts { --toasts-inset: 1rem auto auto 1rem }
+.toast { white-space: pre-line }
+
+/* News of what the wind took stays a while, so it mustn't hide the figures that have just changed. */
+.toasts:has([data-kind="warning"]):not(dialog *) { --toasts-inset: 11rem auto auto 1rem }
 
 /* Whatever takes the focus scrolls clear of the wind's bar. */
 .garment, .day, .entry { scroll-margin-block: 10rem }

@@ -34,6 +34,18 @@ pub fn small_wardrobe() -> Wardrobe {
   wardrobe
 }
 
+// Seven days, the last of which was yesterday. The wind takes the hat, and then the dress.
+pub fn four_garments() -> Wardrobe {
+  var wardrobe = Wardrobe()
+  wardrobe.add(Garment { shape: :tee, color: :red })
+  wardrobe.add(Garment { shape: :jeans, color: :blue })
+  wardrobe.add(Garment { shape: :dress, color: :green })
+  wardrobe.add(Garment { shape: :hat, color: :yellow })
+  outfits: List<Outfit> = [[1, 2], [1, 2], [1, 2], [1, 2], [3], [3], [3, 4]]
+  for i, outfit in outfits { wardrobe.log(days_ago(i + 1), outfit) }
+  wardrobe
+}
+
 // Low numbers are worn most, as favorites are.
 pub fn crowded_closet(size: Int, days: Int = 365) -> Wardrobe {
   var wardrobe = Wardrobe(), rng = random.new(1)
@@ -91,3 +103,9 @@ pub fn covered_days(tab: BrowserTab) -> List<Int> {
 pub fn on_line(name: Str) -> Text { css(".garment[aria-label=\"{name}\"]") }
 pub fn packed(tab: BrowserTab) -> List<Text> { tab.texts(css(".packing-list .entry")) }
 pub fn blown(tab: BrowserTab) -> List<Text> { tab.texts(css(".blown-list .entry")) }
+
+// The messages about what the wind took and what came back, oldest first.
+pub fn news(tab: BrowserTab) -> List<Text> {
+  tab.texts(css(".toast > :not(button)"))
+    .filter(text => text.contains("wind took") or text.contains("came back"))
+}

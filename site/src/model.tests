@@ -69,6 +69,29 @@ pub fn Closet.delete(edit self, id: Int) {
   for days_ago, outfit in copy @days { @log(days_ago, outfit.filter(other => other != id)) }
 }
 
+// What she's told of a change from `before`, in this wind. A drawn closet is too small for "and N
+// more".
+pub fn Closet.news_since(self, before: Closet, gusts: Int) -> List<Text> {
+  (was_gone, gone) = (before.taken_by(gusts), @taken_by(min(gusts, @strongest_wind())))
+  taken = gone.filter(id => not was_gone.has(id))
+  back = was_gone.filter(id => not gone.has(id) and @pieces.any(piece => piece.id == id))
+  match (taken.is_empty(), back.is_empty()) {
+    (true, true) => []
+    (false, true) => ["The wind took {@phrase(taken)}."]
+    (true, false) => ["{@phrase(back)} came back."]
+    (false, false) => ["The wind took {@phrase(taken)}. {@phrase(back)} came back."]
+  }
+}
+
+fn Closet.phrase(self, ids: [Int]) -> Text {
+  first = @piece(ids[0]).name()
+  match ids.size {
+    1 => first
+    2 => "{first} and {@phrase(ids[1..])}"
+    else => "{first}, {@phrase(ids[1..])}"
+  }
+}
+
 // `past` and `future` are what Undo and Redo would bring back, with the nearest last.
 pub data Model { closet: Closet, wind: Int = 0, past: List<Closet> = [], future: List<Closet> = [] }
 

@@ -1,7 +1,7 @@
 // Closets and visits that are drawn at random, with the whole page compared with the model.
 import random
 import test_tabs { BrowserTab, css, open_tab, role, wait }
-import ./fixtures { day_cell, set_wind }
+import ./fixtures { day_cell, news, set_wind }
 import ./model { Closet, Model, Piece }
 import ./read_back { diary_span, expect_card, expect_page_shows, open_closet }
 import ./rules/garment { Color, Shape, capitalized }
@@ -75,13 +75,21 @@ test "the page agrees with the model after every step of a visit" {
   rng.shuffle(edit steps)
   tab = open_closet(model.closet)
   for step in steps {
+    (before, gusts) = (copy model.closet, tab.count(css(".garment.blown")))
     take_step(tab, edit model, step, edit rng)
+    is_told = step is :pin | :pin_in_other_tab | :delete | :log
+    expect_news(tab, if is_told { model.closet.news_since(before, gusts) } else { [] })
 
     // After this one, the next step comes while the wind is still on its way.
     if step != :slide_and_hurry { settle_and_compare(tab, model) }
   }
 
   settle_and_compare(tab, model)
+}
+
+fn expect_news(tab: BrowserTab, messages: List<Text>) {
+  expect news(tab) == messages
+  if not messages.is_empty() { tab.click(css(".toast[data-kind=warning] button")) }
 }
 
 fn settle_and_compare(tab: BrowserTab, model: Model) {

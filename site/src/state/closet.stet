@@ -20,8 +20,16 @@ pub const max_undo_steps = 100
 
 var history = History<Saved>.new(max_steps: max_undo_steps)
 
+// Whether she's to be told what the latest change did to the garments that have blown away.
+pub var is_news = false
+
+live store = storage.slot(storage_key, sample(), on.outside_change: hear_other_tab())
+
 // The history is dropped when another tab saves, since Undo would erase that tab's work.
-live store = storage.slot(storage_key, sample(), on.outside_change: @history.clear())
+fn hear_other_tab() {
+  @history.clear()
+  @is_news = true
+}
 
 pub live saved = @store.value
 pub live wardrobe = @saved.wardrobe
@@ -56,7 +64,7 @@ pub fn titles(ids: [Id]) -> Text { locale.list(ids.map(id => title(id))) }
 pub data NotSaved {}
 
 // A new garment suits any closet, so this needn't be the one that she saw.
-pub fn add(garment: Garment) -> Id { await change(it => it.wardrobe.add(garment)) }
+pub fn add(garment: Garment) -> Id { await change(it => it.wardrobe.add(garment), is_quiet: true) }
 
 pub fn describe(id: Id, garment: Garment) {
   await change_as_seen(copy @saved, it => it.wardrobe.describe(id, garment))
@@ -68,7 +76,7 @@ pub fn log(day: Date, worn: [Id]) {
 
 // Here and in `delete`, `seen` is the closet that she was asked about.
 pub fn replace_with(other: Saved, seen: Saved) {
-  await change_as_seen(seen, (edit it) => it = other)
+  await change_as_seen(seen, (edit it) => it = other, is_quiet: true)
 }
 
 // These two are actions, since the card or the editor that calls them has closed.
@@ -91,11 +99,12 @@ data Outdated {}
 
 // Another tab may have saved during a question, or without this one hearing. An id may then be
 // another garment's, and a day or the whole closet may hold work that she didn't mean to replace.
-fn change_as_seen<E>(seen: Saved, make_change: pure fn(edit Saved) fails E) fails E | NotSaved {
+fn change_as_seen<E>(seen: Saved, make_change: pure fn(edit Saved) fails E, is_quiet: Bool = false)
+    fails E | NotSaved {
   await change(it => {
     if it != seen { fail Outdated {} }
     make_change(edit it)
-  }) catch Outdated(_) {
+  }, is_quiet: is_quiet) catch Outdated(_) {
     toasts.show(
       "The closet has just changed, perhaps in another tab, so nothing was saved. Have a look, and try again.",
       kind: :warning,
@@ -106,11 +115,16 @@ fn change_as_seen<E>(seen: Saved, make_change: pure fn(edit Saved) fails E) fail
   }
 }
 
-fn change<R: Owned, E>(make_change: pure fn(edit Saved) -> R fails E) -> R fails E | NotSaved {
+fn change<R: Owned, E>(make_change: pure fn(edit Saved) -> R fails E, is_quiet: Bool = false) -> R
+    fails E | NotSaved {
   if not await may_save() { fail NotSaved {} }
   before = copy @saved
   answer = @store.change(it => make_change(edit it))
-  if @saved != before { @history.record(before) }
+  if @saved != before {
+    @history.record(before)
+    @is_news = not is_quiet
+  }
+
   answer
 }
 
@@ -142,11 +156,16 @@ pub fn is_damaged() -> Bool {
 pub fn undo() {
   if is_damaged() { return }
   var restored = copy @saved
-  if @history.undo(edit restored) { @store.set(restored) }
+  if @history.undo(edit restored) { restore(restored) }
 }
 
 pub fn redo() {
   if is_damaged() { return }
   var restored = copy @saved
-  if @history.redo(edit restored) { @store.set(restored) }
+  if @history.redo(edit restored) { restore(restored) }
+}
+
+fn restore(restored: Saved) {
+  @store.set(restored)
+  @is_news = false
 }

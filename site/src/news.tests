@@ -1,0 +1,109 @@
+// The message that says what a change did to the garments that have blown away.
+import test_tabs { BrowserTab, css, open_tab, role, wait }
+import ./fixtures { day_cell, figures, four_garments, news, open_with, set_wind }
+
+with test_tabs
+
+const dress_for_hat = "The wind took Green dress. Yellow hat came back."
+const hat_for_dress = "The wind took Yellow hat. Green dress came back."
+
+fn open_at(strength: Int) -> BrowserTab {
+  tab = open_with(four_garments())
+  set_wind(tab, strength)
+  tab
+}
+
+fn from_card(tab: BrowserTab, name: Str, presses: [Str]) {
+  tab.click(css(".entry", showing: name))
+  for label in presses { tab.click(label) }
+}
+
+fn add_hat(tab: BrowserTab, days_ago: Int, button: Str) {
+  tab.click(day_cell(days_ago))
+  tab.click(role(:checkbox, "Yellow hat"))
+  tab.click(button)
+}
+
+fn covers(tab: BrowserTab, days: Int) -> Bool {
+  figures(tab)[1].ends_with(" {days} of 7 days covered")
+}
+
+test "a pin or an unpin says what it did, unless the same garments are gone" {
+  tab = open_at(1)
+  expect news(tab).is_empty() and covers(tab, 6)
+  from_card(tab, "Yellow hat", ["Pin to the line"])
+  expect news(tab) == [dress_for_hat] and covers(tab, 4)
+  tab.click("Dismiss")
+  from_card(tab, "Yellow hat", ["Unpin"])
+  expect news(tab) == [hat_for_dress] and covers(tab, 6)
+  tab.click("Dismiss")
+  from_card(tab, "Blue jeans", ["Pin to the line"])
+  expect news(tab).is_empty()
+}
+
+test "a saved day says what it did, unless the same garments are gone" {
+  tab = open_at(1)
+  add_hat(tab, 1, "Save")
+  expect news(tab).is_empty() and covers(tab, 5)
+  add_hat(tab, 2, "Save")
+  expect news(tab) == [dress_for_hat] and covers(tab, 4)
+}
+
+test "a deleted garment isn't said to have come back" {
+  tab = open_at(1)
+  from_card(tab, "Yellow hat", ["Edit", "Delete", "Delete it"])
+  expect news(tab) == ["The wind took Green dress."] and covers(tab, 4)
+  set_wind(tab, 0)
+  expect tab.name_of(day_cell(7)) == "February 22, 2027: covered, in Green dress"
+}
+
+test "a pin in the strongest wind only brings a garment back" {
+  tab = open_at(4)
+  from_card(tab, "Red tee", ["Pin to the line"])
+  expect news(tab) == ["Red tee came back."]
+}
+
+test "a pin in mid-move speaks of the wind as it is then" {
+  tab = open_at(0)
+  tab.type("Wind", "3")
+  from_card(tab, "Yellow hat", ["Pin to the line"])
+  wait(3s)
+  expect news(tab) == [dress_for_hat] and covers(tab, 0)
+}
+
+test "the message is announced, and stays to be read while she goes on logging" {
+  tab = open_at(1)
+  add_hat(tab, 1, "Save")
+  add_hat(tab, 2, "Save and go back a day")
+  for _ in 0..4 { tab.click("Save and go back a day") }
+  wait(10s)
+  expect tab.texts(css("[aria-live], [role=status], [role=alert]")).has("{dress_for_hat} ×")
+  wait(10s)
+  expect news(tab).is_empty()
+}
+
+test "the message leaves the wind's bar in sight" {
+  tab = open_tab("/")
+  tab.resize(each(390, 800, 1280), 800)
+  set_wind(tab, 1)
+  from_card(tab, "Half-price coat", ["Pin to the line"])
+  expect not tab.bounding_box(css(".toast")).overlaps(tab.bounding_box(css(".wind-bar")))
+}
+
+test "what she did in another tab is told when she comes back" {
+  tab = open_at(1)
+  tab.hide()
+  other = open_tab("/")
+  for name in ["Yellow hat", "Green dress"] { from_card(other, name, ["Pin to the line"]) }
+  expect news(other).is_empty()
+  wait(1m)
+  tab.show()
+  expect news(tab) == ["The wind took Red tee. Yellow hat came back."]
+}
+
+test "another closet's garments aren't mistaken for hers" {
+  tab = open_at(2)
+  other = open_tab("/")
+  for label in ["Load the sample", "Replace"] { other.click(label) }
+  expect figures(tab)[0] == "31 of 33 garments left" and news(tab).is_empty()
+}
