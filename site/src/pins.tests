@@ -1,6 +1,7 @@
 import test_tabs { css, wait }
 import ./fixtures {
-  blown, covered_days, figures, hanging, on_line, open_with, packed, set_wind, small_wardrobe,
+  blown, covered_days, figures, four_garments, hanging, on_line, open_with, packed, set_wind,
+  small_wardrobe,
 }
 
 with test_tabs
@@ -37,6 +38,14 @@ test "the lists name what's packed, and what each gust took" {
   ]
   tab.click("Copy the list")
   expect tab.copied() == "White tee\nBlue jeans"
+}
+
+test "what's gone is copied in gust order, once there's any" {
+  tab = open_with(four_garments())
+  expect tab.is_disabled("Copy the list of what's gone")
+  set_wind(tab, 2)
+  tab.click("Copy the list of what's gone")
+  expect tab.copied() == "Yellow hat\nGreen dress"
 }
 
 test "a pinned garment outlasts the strongest wind, and a reload" {

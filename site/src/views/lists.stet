@@ -19,13 +19,7 @@ view PackingList() {
   <section class="packing-list" aria-labelledby="packing-title">
     <header>
       <h2 id="packing-title">"In the suitcase"</h2>
-      <button
-        class="ghost small"
-        disabled={weather.survivors.is_empty()}
-        on.click={copy_packing_list()}
-      >
-        <Icon name={icons.clipboard_list}/>"Copy the list"
-      </button>
+      <CopyButton ids={weather.survivors} label="Copy the list" done="The packing list is copied."/>
     </header>
     if weather.survivors.is_empty() { <p>"There's nothing to pack."</p> }
     <ul tabindex="-1">
@@ -43,7 +37,10 @@ view PackingList() {
 
 view BlownList() {
   <section class="blown-list" aria-labelledby="blown-title">
-    <header><h2 id="blown-title">"Gone with the wind"</h2></header>
+    <header>
+      <h2 id="blown-title">"Gone with the wind"</h2>
+      <CopyButton ids={weather.now.blown} label="Copy the list of what's gone" done="The list of what's gone is copied."/>
+    </header>
     if weather.now.blown.is_empty() {
       <p>
         "Nothing yet. Whatever blows away lands here, in order, and you can pin it to get it back."
@@ -66,12 +63,19 @@ view Entry(id: Id, note: Str) {
   </li>
 }
 
-action copy_packing_list() {
-  skip if running
+// `label` lets a screen reader tell the two buttons apart.
+view CopyButton(ids: [Id], label: Str, done: Str) {
+  action copy_names() {
+    skip if running
 
-  if await Clipboard.write(weather.survivors.map(id => closet.title(id)).join("\n")) {
-    toasts.show("The packing list is copied.", kind: :success)
-  } else {
-    toasts.show("This browser wouldn't copy the list.", kind: :error)
+    if await Clipboard.write(ids.map(id => closet.title(id)).join("\n")) {
+      toasts.show(done, kind: :success)
+    } else {
+      toasts.show("This browser wouldn't copy the list.", kind: :error)
+    }
   }
+
+  <button class="ghost small" aria-label={label} disabled={ids.is_empty()} on.click={copy_names()}>
+    <Icon name={icons.clipboard_list}/>"Copy the list"
+  </button>
 }
