@@ -28,10 +28,8 @@ ul, ol {
   display: grid;
   grid-template-columns: repeat(auto-fill, minmax(9.5rem, 1fr));
   gap: 0.15rem;
-  max-height: 28rem;
   margin: 0;
   padding: 3px;
-  overflow-y: auto;
   list-style: none;
 }
 

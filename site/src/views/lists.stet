@@ -39,7 +39,11 @@ view BlownList() {
   <section class="blown-list" aria-labelledby="blown-title">
     <header>
       <h2 id="blown-title">"Gone with the wind"</h2>
-      <CopyButton ids={weather.now.blown} label="Copy the list of what's gone" done="The list of what's gone is copied."/>
+      <CopyButton
+        ids={weather.now.blown}
+        label="Copy the list of what's gone"
+        done="The list of what's gone is copied."
+      />
     </header>
     if weather.now.blown.is_empty() {
       <p>
