@@ -6,7 +6,7 @@
 }
 
 .note { grid-area: note }
-.lines { grid-area: lines; align-self: end }
+.lines { grid-area: lines; align-self: end; z-index: 1 }
 .luggage { grid-area: luggage; align-self: end; width: min(100%, 19rem); margin-inline: auto }
 
 /* In a short window the yard narrows, so that it fits above the wind's bar. */
@@ -15,6 +15,13 @@
     grid-template: "lines note" auto "lines luggage" 1fr / minmax(0, 3.15fr) minmax(0, 1fr);
     max-width: max(58rem, (100vh - 13rem) * 2.35);
   }
+
+  /* Beside tall lines, the suitcase stays above the wind's bar until the lawn is scrolled up to it. */
+  .luggage { position: sticky; bottom: 11.75rem }
+}
+
+@media (width >= 66rem) {
+  .luggage { bottom: 8.25rem }
 }
 
 .afterword {

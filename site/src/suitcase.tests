@@ -1,5 +1,5 @@
-import test_tabs { css, wait }
-import ./fixtures { open_with, set_wind, small_wardrobe }
+import test_tabs { css, open_tab, wait }
+import ./fixtures { crowded_closet, open_with, set_wind, small_wardrobe }
 
 with test_tabs
 
@@ -26,4 +26,16 @@ test "the survivors fold once the wind has stopped changing" {
   expect tab.count(css(".suitcase.settled")) == 0
   wait(1s)
   expect tab.count(css(".suitcase.settled")) == 1
+}
+
+test "the suitcase and its tag are on the first screen, clear of the wind's bar, in any closet" {
+  set_time_limit(4m)
+  size = each(0, 33, 55, 90, 200, 400)
+  tab = if size == 33 { open_tab("/") } else { open_with(crowded_closet(size, days: min(size, 9))) }
+  tab.resize(1280, 800)
+  bar = tab.bounding_box(css(".wind-bar"))
+  for part in tab.bounding_boxes(css(".suitcase, .suitcase .tag")) {
+    expect part.y >= 0.0 and part.y + part.height <= min(bar.y, 800.0)
+    expect part.x >= 0.0 and part.x + part.width <= 1280.0
+  }
 }
