@@ -41,6 +41,9 @@ dialog.editor {
   background: var(--sheet);
 }
 
+/* If it were centered, the search box would jump about as its tiles came and went. */
+dialog.editor:has([type="search"]) { margin-top: 0.5rem }
+
 .editor h2 { margin: 0 0 0.6rem }
 .editor form { display: block; max-width: none }
 

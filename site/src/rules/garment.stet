@@ -77,6 +77,12 @@ fn as_shown(name: Str) -> Text {
 
 pub fn Garment.is_named_like(self, other: Garment) -> Bool { @name_key() == other.name_key() }
 
+// Whether its name contains this, either as it was written or as a page shows it.
+pub fn Garment.is_found_by(self, search: Str) -> Bool {
+  wanted = unicode.name_key(unicode.trim(search))
+  unicode.name_key(@title()).contains(wanted) or @name_key().contains(wanted)
+}
+
 pub fn capitalized(words: Str) -> Text {
   first = words.first_bytes(1)
   "{first.upper_ascii()}{words[first.size..]}"
@@ -105,4 +111,13 @@ test "spacing and characters that don't show make no difference to a name" {
 
   expect not tee.is_named_like(Garment { ..tee, nickname: "Red{unseen}tee" })
   expect Garment { ..tee, nickname: "{unseen}{gap}" }.title() == "Red tee"
+}
+
+test "a search finds any part of a name, whatever its case and outer spaces" {
+  dress = Garment { shape: :dress, color: :red, nickname: "Robe  d'été" }
+  for search in ["", " ", "ÉTÉ", "\u{a0}obe ", "robe d", "robe  d"] {
+    expect dress.is_found_by(search)
+  }
+
+  for search in ["red", "dress", "robed", "été robe"] { expect not dress.is_found_by(search) }
 }

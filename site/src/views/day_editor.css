@@ -1,21 +1,11 @@
 .choices { display: grid; gap: 0.7rem }
-.picker { --tile: 4.4rem }
+.picker { --tile: 4.4rem; gap: 0 }
 .favorites { --tile: 2.5rem; grid-template-columns: repeat(7, minmax(0, 4rem)) }
 .favorites button { padding: 0 0.3rem 0.3rem; border-radius: 0.6rem; background: var(--tile-paper) }
-.favorites button:hover, .new:hover { box-shadow: 0 0 0 2px var(--border) }
+.favorites button:hover { box-shadow: 0 0 0 2px var(--border) }
 
-.new {
-  display: grid;
-  place-content: center;
-  justify-items: center;
-  gap: 0.3rem;
-  min-height: 4.6rem;
-  border: 2px dashed var(--border);
-  border-radius: 0.6rem;
-  font-size: 0.72rem;
-  line-height: 1.15;
-  text-align: center;
-  white-space: normal;
-}
+.finder { display: grid; grid-template-columns: minmax(0, 1fr) auto; gap: 0.5rem }
+.no-match { margin: 0.8rem 0 0; color: var(--muted-foreground); overflow-wrap: anywhere }
+h3 { margin: 0.6rem 0 0.2rem; font-size: 0.8rem; color: var(--muted-foreground) }
 
 figcaption small { display: block; margin-top: 0.5rem; font: 0.8rem/1.3 var(--font-sans) }

@@ -2,10 +2,12 @@
 import icons { Icon }
 import locale
 import time { Date }
+import unicode
 import widgets/toasts
 import ../art/drawing { Picture }
 import ../art/figure { Figure, Worn }
 import ../rules/companions { favorite_outfits }
+import ../rules/garment { Kind }
 import ../rules/packing { packing_list }
 import ../rules/revision { Revision }
 import ../rules/wardrobe { Id, Outfit }
@@ -128,24 +130,58 @@ view Favorites(on.pick: Outfit) {
   }
 }
 
+table heading(kind: Kind) -> Str {
+  :top    => "Tops"
+  :layer  => "Layers"
+  :dress  => "Dresses"
+  :bottom => "Bottoms"
+  :shoes  => "Shoes"
+  :extra  => "Extras"
+}
+
 view Picker(ticked: Set<Id>, on.tick: Id, on.untick: Id, on.new_garment) {
   live everything = packing_list(closet.wardrobe, Set.of(closet.wardrobe.garments.keys()))
+  var search = ""
+  live found = @everything.filter(id => closet.wardrobe.garments[id].is_found_by(@search))
 
-  <fieldset class="tiles picker">
+  <fieldset class="picker">
     <legend>"What you wore"</legend>
-    for id in @everything {
-      <label class="tile">
-        <input
-          type="checkbox"
-          checked={ticked.has(id)}
-          on.change={if checked { on.tick(id) } else { on.untick(id) }}
-        />
-        <Picture garment={closet.wardrobe.garments[id]}/>
-        {closet.title(id)}
-      </label>
+    <div class="finder">
+      // Enter would save the day, with or without Shift.
+      <input
+        type="search"
+        aria-label="Search your clothes"
+        placeholder="Search"
+        autocomplete="off"
+        value={edit @search}
+        on.keydown={if event.key == "Enter" { event.prevent_default() }}
+      />
+      <button type="button" on.click={on.new_garment()}>
+        <Icon name={icons.plus}/>"Something new"
+      </button>
+    </div>
+    <div role="status">
+      if @found.is_empty() and not unicode.trim(@search).is_empty() {
+        <p class="no-match">"Nothing matches “{unicode.trim(@search)}”."</p>
+      }
+    </div>
+    for kind in Kind.all {
+      ids = @found.filter(id => closet.wardrobe.garments[id].shape.kind == kind)
+      if ids.is_empty() { continue }
+      <h3>{heading(kind)}</h3>
+      <div class="tiles" role="group" aria-label={heading(kind)}>
+        for id in ids {
+          <label class="tile">
+            <input
+              type="checkbox"
+              checked={ticked.has(id)}
+              on.change={if checked { on.tick(id) } else { on.untick(id) }}
+            />
+            <Picture garment={closet.wardrobe.garments[id]}/>
+            {closet.title(id)}
+          </label>
+        }
+      </div>
     }
-    <button type="button" class="plain new" on.click={on.new_garment()}>
-      <Icon name={icons.plus}/>"Something new"
-    </button>
   </fieldset>
 }
