@@ -45,6 +45,8 @@
   transition: transform 0.35s var(--turn);
 }
 
+.crammed:not(.settled) g { transition: none }
+
 @media (prefers-reduced-motion: reduce) {
   .suitcase g { transition: none !important }
 }

@@ -11,6 +11,9 @@ import ../state/weather
 const lid = Compartment { x: 32.0, y: 28.0, width: 236.0, height: 116.0 }
 const base = Compartment { x: 20.0, y: 184.0, width: 260.0, height: 232.0 }
 
+// With no GPU, sliding more garments than this about at every gust would hold up the wind.
+const most_that_slide = 100
+
 // What shows of a folded garment is the middle of its top half.
 const folded_outline = "M31 0H69Q74 0 74 5V47Q74 52 69 52H31Q26 52 26 47V5Q26 0 31 0Z"
 
@@ -41,6 +44,7 @@ pub view Suitcase() {
   <svg
     class="suitcase"
     class.settled={@is_settled}
+    class.crammed={@count > most_that_slide}
     viewBox="0 0 300 486"
     role="img"
     aria-label="A suitcase with {@count.with_noun("garment", "garments")}"
