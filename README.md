@@ -107,6 +107,25 @@ Indexes and sums keep Stet's usual guards.
 
 The animations have no tests.
 
+## How long the wind takes
+
+These are seconds from the press until the last gust is drawn, with a year of diary, in a 1280 by
+800 window of Chromium on four cores and no GPU. The last garments take another second to fly out
+of sight.
+
+| Garments | Calm to 50% | And back | Calm to the strongest | And back |
+|-:|-:|-:|-:|-:|
+| 40 | 1.7 | 1.7 | 2.2 | 2.2 |
+| 100 | 2.1 | 2.2 | 2.1 | 2.1 |
+| 150 | 2.1 | 2.2 | 2.2 | 2.1 |
+| 400 | 2.5 | 2.3 | 2.2 | 2.5 |
+
+With 400 garments, two cores took up to 2.7 seconds, and a single core took 5 to 10. To keep up, a
+suitcase of more than 100 garments doesn't slide them about while the wind moves.
+
+A busy machine would fail a test of these times, so the gate has none. After changing what's drawn,
+run `stet build` and then `SITE=site/tmp/site slow/wind_times.mjs`.
+
 ## Where the brief was silent
 
 - The wind takes the cheapest garment each time, as the brief asks. That doesn't always find the

@@ -1,8 +1,8 @@
 #!/usr/bin/env node
 // Times the wind on the built site, in Chromium with no GPU. A page test can't, since its clock
-// stands still while the page is drawn. To try other sizes of closet, after `stet build`:
+// stands still while the page is drawn. Run it on a quiet machine, after `stet build`:
 //
-//     SITE=site/tmp/site test/wind_times.mjs 40 150 400
+//     SITE=site/tmp/site slow/wind_times.mjs
 import { spawn } from "node:child_process";
 import { once } from "node:events";
 import fs from "node:fs";
@@ -13,7 +13,7 @@ import { setTimeout as sleep } from "node:timers/promises";
 
 // A move should take "about three seconds".
 const limitSeconds = 3.5;
-const sizes = process.argv.length > 2 ? process.argv.slice(2).map(Number) : [400];
+const sizes = [40, 100, 150, 400];
 
 const shapes = `tee tank shirt blouse sweater hoodie cardigan blazer coat dress sundress jeans
   trousers shorts skirt sneakers boots heels scarf hat bag`.split(/\s+/);
