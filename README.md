@@ -60,7 +60,7 @@ These hold for every closet and diary. The files are in site/src/rules.
 | Each step down brings back the garment that went last, and no other. | outcome.stet |
 | Turning the wind down never costs a day, and with no wind every logged day is covered. | outcome.stet |
 | Each picture of a move is nearer to the wind's setting, and never past it. With up to 40 garments it's one gust nearer. With more, any picture that's begun after two seconds is the last. | pace.stet |
-| Across a change, a garment that's in both closets is listed as taken just when it left the suitcase, and as come back just when it returned. A deleted one isn't listed. There's a message just when something is listed. | turnover.stet |
+| Across a change, a garment that's described alike in both closets is listed as taken just when it left the suitcase, and as come back just when it returned. A deleted one isn't listed. There's a message just when something is listed. | turnover.stet |
 | The number behind each bar is the days that its wind leaves covered. A gust's cost is the days that it loses, and is never negative. | coverage.stet |
 | A goal's wind covers at least that share of the logged days, and no stronger wind does. | coverage.stet |
 | A percentage rounds down, but not below 1%. It's 0% only for no days, and 100% only for every day. | coverage.stet |
@@ -73,7 +73,7 @@ These hold for every closet and diary. The files are in site/src/rules.
 
 These proofs say nothing of a call that panics or never ends, and they stop at the functions'
 answers. That the page passes them the right values, and draws what they return, is only tested. So
-are how a garment's name is worded, which names count as the same, and reading and writing JSON.
+are how a name or a message is worded, which names count as the same, and reading and writing JSON.
 
 ### Proved of every handler
 
@@ -100,10 +100,14 @@ Indexes and sums keep Stet's usual guards.
   (model.tests, read_back.tests and sessions.tests). That covers the line, the threads, the
   suitcase, both lists, the cards, the calendar, the figures, the bars and the goals. It's done on
   12 drawn closets at every strength, and through 12 drawn visits of 28 steps, which mix pins,
-  edits, deletions, logging, undo, reloads, a second tab and turns of the wind. Those closets are
-  small, and have no patterns or nicknames. Raise `seed_count` for a longer search.
+  edits, deletions, logging, undo, reloads, a second tab and turns of the wind. The model also says
+  what message each step gives. Those closets are small, and have no patterns or nicknames. Raise
+  `seed_count` for a longer search.
+- **Each picture of a move** is compared with the wind's order, and its figures with the diary, in
+  closets of 33, 40, 41 and 110 garments (large.tests).
 - **Examples** cover where garments hang, saving, backups, two tabs, a damaged closet, midnight,
-  days after today, the limit on Undo, and a closet of 150 garments.
+  days after today, the limit on Undo, the search, the lists, where the suitcase is, and closets of
+  up to 400 garments. The message about a change is in a live region, but no screen reader was tried.
 
 The animations have no tests.
 
@@ -165,6 +169,6 @@ leaves out these parts:
 
 - **extra/data_table:** the calendar and the two lists are pictures in a fixed order, with nothing
   to sort or filter.
-- **widgets/combobox:** an outfit is picked by sight from tiles, and not by typing names.
+- **widgets/combobox:** an outfit is picked by sight from tiles, which the search box only thins out.
 - **widgets/list_keys:** it moves along one axis, and the calendar's arrows move by days and weeks.
 - **extra/zoomable:** the lines are laid out again to fit the window.
