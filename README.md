@@ -19,9 +19,12 @@ The first visit shows a sample closet. **Start my own** empties it.
   worn with, and red threads join it to the three most usual.
 - **Log today**, or choose any earlier day in the calendar, and tick what you wore. The tiles are
   under headings by kind, and a search box keeps those whose names contain what you type. A hidden
-  tile keeps its tick.
+  tile keeps its tick. A day can have an occasion too: Work, Leisure, Going out or Sport.
 - **Turn up the wind** with the slider. The bars over it show how many days each strength would
   leave covered, and the buttons beside it find the strongest wind that keeps 90%, 75% or 50%.
+- **Packing for,** in the wind's bar, has ticks for the months, the days of the week and the
+  occasions. "Only" picks just one of a group, and **Tick everything** goes back to the whole diary.
+  The same panel gives one occasion to all the days that count and have none.
 - **Choose a garment** to pin, edit or delete it. Pinning one that has blown away brings it back.
 
 The calendar shows the days that you could still dress for, and the survivors fold themselves into
@@ -30,7 +33,7 @@ lists name what's packed and what's gone. Each is shown whole, and can be copied
 
 The closet is saved in the browser alone, and you can download a backup of it. The last 100 changes
 can be undone until the page is reloaded, or another tab changes the closet. Saving a day with the
-garments that it already has isn't a change, and leaves Undo and Redo as they were.
+garments and the occasion that it already has isn't a change, and leaves Undo and Redo as they were.
 
 ## The rules
 
@@ -45,7 +48,24 @@ garments that it already has isn't a change, and leaves Undo and Redo as they we
   did.** No pin, unpin, saved day or deletion blows a garment away without telling her. The message
   names those that the wind newly took, and separately those that came back, with up to five names
   each and then "and N more". A deleted garment is in neither. There's no message if the same
-  garments are gone as before, or for turning the wind.
+  garments are gone as before, or for turning the wind. Changing only a day's occasion is a saved
+  day, and so is labeling many.
+- **A logged day has one occasion or none.** It's saved, backed up, undone and shared like the
+  outfit, and goes when the day becomes unlogged. An old favorite leaves it alone. Older closets
+  and backups open with none.
+- **A logged day counts when its month, weekday and occasion are all ticked.** The wind's order, the
+  suitcase and the figures are exactly what they'd be if the diary held only those days. Pins hold
+  under every choice, and the lines and threads follow the whole diary. If no day counts, the page
+  says so in place of the percentage, and disables the goals.
+- **Choosing what to pack for never changes the closet or the diary.** It calms the wind at once,
+  with no message. It isn't saved or undone, and reloading or replacing the closet resets it.
+- **While anything is unticked,** the wind's bar names the choice, and so does the first line of a
+  copied list. Both lists and the cards give a garment's wear on the days that count, and separately
+  on the others, so that summer can't talk her out of her winter coat.
+- **A day that doesn't count is neither covered nor lost,** and can still be edited. On opening, and
+  when the choice changes, a calendar that shows no day that counts moves to the latest that does.
+- **Labeling many days** asks first, saying how many, and is one Undo step. It never changes an
+  outfit, a day that doesn't count, or an occasion that was already set.
 
 ### Proved of the plain functions
 
@@ -143,12 +163,19 @@ run `stet build` and then `SITE=site/tmp/site slow/wind_times.mjs`.
   were in the closet both before and after. This tab's Undo, Redo and replacing of the closet don't.
 - The wind isn't saved, and it drops to calm when a garment is added, or it would take the new one
   at once.
+- Each tab has its own choice of what to pack for. Undo, Redo and another tab's changes leave it
+  alone, even if they bring in a different closet. A press that changes no tick leaves the wind alone.
+- An empty diary has no day that counts, so it shows no percentage either.
+- Opening a backup or the sample moves the calendar as opening the page does.
+- A card's usual companions, the old favorites and the question before a deletion go by the whole
+  diary, whatever is ticked.
 - A day that isn't logged counts for nothing, and days after today can't be logged.
 - The editor won't give two garments one name, so the second needs a nickname. Case, extra spaces
   and characters that don't show make no difference to a name.
 - A saved closet or a backup is mended if it holds what the editors never make. A garment that's in
-  a day twice counts once, a second "Red tee" becomes "Red tee 2", and ids that are about to run
-  out start again from 1. The mended closet is saved at the next change.
+  a day twice counts once, a second "Red tee" becomes "Red tee 2", an unlogged day's occasion is
+  dropped, and ids that are about to run out start again from 1. The mended closet is saved at the
+  next change.
 - If the saved closet is damaged, the sample is shown in its place, and either download button
   gives what was saved. Any change asks before it replaces that, and a no leaves both as they were.
 - If another tab changes the closet while a question is open, or without this tab hearing, the
