@@ -51,7 +51,7 @@ pub fn crowded_closet(size: Int, days: Int = 365) -> Wardrobe {
   var wardrobe = Wardrobe(), rng = random.new(1)
   for i in 0..size {
     wardrobe.add(Garment {
-      shape: Shape.all[i % 21],
+      shape: Shape.all[i % Shape.all.size],
       color: Color.all[i % 19],
       pattern: Pattern.all[i % 5],
     })

@@ -1,6 +1,7 @@
 // The headings and the search box in a day's editor.
 import test_tabs { BrowserTab, css, open_tab, role }
 import ./fixtures { day_cell, four_garments, open_with }
+import ./rules/wardrobe { Wardrobe }
 
 with test_tabs
 
@@ -57,4 +58,15 @@ test "the search box stays where it is as she types" {
   top = tab.bounding_box(search).y
   tab.type(search, "hat")
   expect tab.bounding_box(search).y == top
+}
+
+test "sandals and flats are shoes and a jacket is a layer" {
+  tab = open_with(Wardrobe())
+  for (color, shape) in [("Red", "Sandals"), ("Black", "Flats"), ("Blue", "Jacket")] {
+    for label in ["Add a garment", shape, color, "Hang it up"] { tab.click(label) }
+  }
+
+  tab.reload()
+  tab.click("Log today")
+  expect shown(tab) == ["Layers", "Blue jacket", "Shoes", "Black flats", "Red sandals"]
 }

@@ -23,6 +23,7 @@ pub table cut_of(shape: Shape) -> Cut {
   :hoodie   => hoodie
   :cardigan => cardigan
   :blazer   => blazer
+  :jacket   => jacket
   :coat     => coat
   :dress    => dress
   :sundress => sundress
@@ -33,6 +34,8 @@ pub table cut_of(shape: Shape) -> Cut {
   :sneakers => sneakers
   :boots    => boots
   :heels    => heels
+  :flats    => flats
+  :sandals  => sandals
   :scarf    => scarf
   :hat      => hat
   :bag      => bag
@@ -89,6 +92,13 @@ const blazer = Cut {
   seams: "M40 2 32 16 38 20 33 24 50 52 67 24 62 20 68 16 60 2M50 52V74M30 64H41M59 64H70M26 34 24 9M74 34 76 9",
   shade: "M40 2H60L50 46Z",
   buttons: "M54 56h0M54 65h0",
+}
+
+const jacket = Cut {
+  cloth: "M39 2H61L78 8Q88 18 92 64L91 72 80 73 74 34 74 62 73 70H27L26 62 26 34 20 73 9 72 8 64Q12 18 22 8Z",
+  seams: "M39 2 31 13 42 20 50 13 58 20 69 13 61 2M47 16V70M53 16V70M26 25H47M53 25H74M31 30H43V39L37 42 31 39ZM57 30H69V39L63 42 57 39ZM37 42 38 62M63 42 62 62M8 64 21 66M92 64 79 66M26 34 24 9M74 34 76 9",
+  shade: "M39 2H61L50 13ZM26 62H74L73 70H27Z",
+  buttons: "M50 23h0M50 37h0M50 51h0M50 66h0M37 34h0M63 34h0",
 }
 
 const coat = Cut {
@@ -162,6 +172,23 @@ const heels = Cut {
   peg_reach: 0,
 }
 
+const flats = Cut {
+  cloth: "M23 18Q42 31 64 26Q80 27 87 35Q89 41 79 41H26Q18 34 23 18ZM13 46Q32 59 54 54Q70 55 77 63Q79 69 69 69H16Q8 62 13 46Z",
+  seams: "M50 1Q30 6 23 18M50 1Q10 8 13 46",
+  shade: "M24 38H87Q86 41 79 41H26ZM14 66H77Q76 69 69 69H16Z",
+  trim: "M66 26 59 21V29ZM66 26 74 22 72 31ZM56 54 49 49V57ZM56 54 64 50 62 59Z",
+  peg_reach: 0,
+}
+
+// These are seen from above, with straps across each sole.
+const sandals = Cut {
+  cloth: "M33 4Q44 4 44 20Q43 32 46 46Q50 76 36 78Q19 77 19 54Q23 34 23 20Q22 4 33 4ZM67 4Q56 4 56 20Q57 32 54 46Q50 76 64 78Q81 77 81 54Q77 34 77 20Q78 4 67 4Z",
+  seams: "",
+  trim: "M33 7Q41 7 41 19H26Q25 7 33 7ZM26 27H31V46L23 48ZM36 27H41L43 48 36 46ZM22 57Q33 52 44 57Q45 74 36 75Q23 74 22 57ZM67 7Q59 7 59 19H74Q75 7 67 7ZM74 27H69V46L77 48ZM64 27H59L57 48 64 46ZM78 57Q67 52 56 57Q55 74 64 75Q77 74 78 57Z",
+  buttons: "M26 23h0M74 23h0",
+  peg_reach: 17,
+}
+
 const scarf = Cut {
   cloth: "M38 2H62Q68 30 72 72L53 74 51 30Q50 60 48 88L28 86Q31 40 38 2Z",
   seams: "M51 30Q52 14 58 2M31 87V95M36 87V96M41 88V96M46 88V96M56 74V82M61 74V82M66 73V81M70 73V80",
@@ -182,4 +209,8 @@ const bag = Cut {
   trim: "M46 50H54V59H46Z",
   buttons: "M34.5 37h0M65.5 37h0",
   peg_reach: 0,
+}
+
+test "every shape has an outline of its own" {
+  expect Set.of(Shape.all.map(shape => "{cut_of(shape).cloth}")).size == Shape.all.size
 }

@@ -13,7 +13,7 @@
 .buttons { stroke: #d9b45f; stroke-width: 3.6 }
 
 /* Laces and fringes reach past the cloth, where a pale stitch would vanish against the sky. */
-.drawing:is([data-shape="sneakers"], [data-shape="heels"], [data-shape="scarf"]) {
+.drawing:is([data-shape="sneakers"], [data-shape="heels"], [data-shape="flats"], [data-shape="scarf"]) {
   --stitch: var(--outline);
 }
 

@@ -16,6 +16,7 @@ pub table Shape | noun: Str  | kind: Kind {
   hoodie        | "hoodie"   | :top
   cardigan      | "cardigan" | :layer
   blazer        | "blazer"   | :layer
+  jacket        | "jacket"   | :layer
   coat          | "coat"     | :layer
   dress         | "dress"    | :dress
   sundress      | "sundress" | :dress
@@ -26,6 +27,8 @@ pub table Shape | noun: Str  | kind: Kind {
   sneakers      | "sneakers" | :shoes
   boots         | "boots"    | :shoes
   heels         | "heels"    | :shoes
+  flats         | "flats"    | :shoes
+  sandals       | "sandals"  | :shoes
   scarf         | "scarf"    | :extra
   hat           | "hat"      | :extra
   bag           | "bag"      | :extra
