@@ -1,5 +1,6 @@
 // The message that says what a change did to the garments that have blown away.
 import test_tabs { BrowserTab, css, open_tab, role, wait }
+import time { Date }
 import ./fixtures { day_cell, figures, four_garments, news, open_with, set_wind }
 
 with test_tabs
@@ -106,4 +107,29 @@ test "another closet's garments aren't mistaken for hers" {
   other = open_tab("/")
   for label in ["Load the sample", "Replace"] { other.click(label) }
   expect figures(tab)[0] == "31 of 33 garments left" and news(tab).is_empty()
+}
+
+test "no message covers the date of the day that she has gone back to" {
+  set_time_limit(2m)
+  var wardrobe = four_garments()
+
+  // These have the longest dates there are.
+  for day in [Date { year: 2026, month: 9, day: 30 }, Date { year: 2026, month: 10, day: 1 }] {
+    wardrobe.log(day, [1, 2])
+  }
+
+  tab = open_with(wardrobe)
+  tab.resize(each(340, 390, 1280), 800)
+  set_wind(tab, 1)
+  add_hat(tab, 1, "Save")
+  for target in ["Earlier months", css("#day-2026-10-01"), role(:checkbox, "Yellow hat")] {
+    tab.press_in(target, "space")
+  }
+
+  tab.click("Save and go back a day")
+  expect tab.texts(css(".editor h2")) == ["Wednesday, September 30, 2026"]
+  expect news(tab) == [dress_for_hat] and tab.count(css(".toast")) == 3
+  for part in tab.bounding_boxes(css(".editor h2, .editor footer")) {
+    expect not tab.bounding_boxes(css(".toast")).any(toast => toast.overlaps(part))
+  }
 }
