@@ -1,11 +1,12 @@
 // Small wardrobes for the rules' tests.
 import time { Date }
 import ./garment { Color, Garment }
+import ./occasion { Occasion }
 import ./wardrobe { Outfit, Wardrobe }
 
 // With so few garments, outfits often overlap and tie.
 pub type SmallId = Int where 1 <= it <= 7
-pub data Plan { days: List<List<SmallId>>, pinned: List<SmallId> }
+pub data Plan { days: List<List<SmallId>>, occasions: List<Occasion?>, pinned: List<SmallId> }
 
 pub fn day(number: Int) -> Date {
   Date { year: 2026, month: 1, day: 1 }.plus_days(number) else panic("the day is too far off")
@@ -21,6 +22,7 @@ pub fn with_days(garment_count: Int, outfits: List<Outfit>) -> Wardrobe {
 
 pub fn made_from(plan: Plan) -> Wardrobe {
   var wardrobe = with_days(7, plan.days.map(ids => ids.map(id => Int(id))))
+  for number, occasion in plan.occasions { wardrobe.set_occasion(day(number), occasion) }
   for id in plan.pinned { wardrobe.set_pinned(id, true) }
   wardrobe
 }

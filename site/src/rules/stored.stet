@@ -3,6 +3,7 @@
 import json { Json }
 import time { Date }
 import ./garment { Garment }
+import ./occasion { Occasion }
 import ./wardrobe { Id, Outfit, have_own_names }
 
 // No visit adds a billion garments, so a wardrobe that's read with this `next_id` won't run out.
@@ -12,10 +13,11 @@ pub data Stored {
   garments: Map<Id, Garment>,
   pinned: Set<Id>,
   diary: Map<Date, Outfit>,
+  occasions: Map<Date, Occasion> = Map(),
   next_id: Id,
 }
 
-pub Stored is Json
+pub Stored is Json { omits_defaults = true }
 
 // One that isn't sound has been damaged, and there's no telling what it was meant to say.
 pub fn Stored.is_sound(self) -> Bool {
@@ -34,6 +36,7 @@ pub fn Stored.renumbered(self) -> Stored {
   claim every id, _ in @garments { result.pinned.has(@rank(id)) == @pinned.has(id) }
   claim every day: Date { result.diary.has(day) == @diary.has(day) }
   claim every day, outfit in @diary { result.diary[day] == outfit.map(id => @rank(id)) }
+  claim identical(result.occasions, @occasions)
 
   // No two garments get one id, so none is lost.
   prove every first, _ in @garments {
@@ -56,7 +59,7 @@ pub fn Stored.renumbered(self) -> Stored {
     every id in outfit { garments.has(id) }
   }
 
-  Stored { garments, pinned, diary, next_id: @garments.size + 1 }
+  Stored { garments, pinned, diary, occasions: @occasions, next_id: @garments.size + 1 }
 }
 
 fn Stored.renumbered_diary(self) -> Map<Date, Outfit> {

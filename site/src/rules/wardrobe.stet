@@ -1,7 +1,9 @@
-// Everything that a person tells the page: her garments, which are pinned, and what she wore.
+// Everything that a person tells the page: her garments, which are pinned, and what she wore
+// on each day and for what occasion.
 import json { Json }
 import time { Date }
 import ./garment { Garment }
+import ./occasion { Occasion }
 import ./stored {
   Stored, highest_next_id, is_renamed_at_most, once_each, with_own_names, without_repeats,
 }
@@ -17,6 +19,7 @@ pub type Wardrobe {
   pub readonly garments: Map<Id, Garment>,
   pub readonly pinned: Set<Id>,
   pub readonly diary: Map<Date, Outfit>,
+  pub readonly occasions: Map<Date, Occasion>,
   next_id: Id,
 }
   // An empty outfit would count as covered in any wind, and so would flatter the figures.
@@ -25,6 +28,7 @@ pub type Wardrobe {
     every id in outfit { @garments.has(id) }
   }
   claim every _, outfit in @diary { outfit.all_distinct(id => id) }
+  claim every day, _ in @occasions { @diary.has(day) }
   claim every id in @pinned { @garments.has(id) }
   claim every id, _ in @garments { id < @next_id }
   claim have_own_names(@garments)
@@ -39,7 +43,13 @@ pub Wardrobe is Json
 
 pub Wardrobe is StandIn {
   fn stand_in(self) -> Stored {
-    Stored { garments: @garments, pinned: @pinned, diary: @diary, next_id: @next_id }
+    Stored {
+      garments: @garments,
+      pinned: @pinned,
+      diary: @diary,
+      occasions: @occasions,
+      next_id: @next_id,
+    }
   }
 
   fn from_stand_in(take stored: Stored) -> Wardrobe? {
@@ -60,7 +70,7 @@ pub Wardrobe is StandIn {
   }
 }
 
-// The wardrobe has the stored garments, pins and days, and no others.
+// The wardrobe has the stored garments, pins, days and those days' occasions, and no others.
 spec fn is_mended_from(wardrobe: Wardrobe, stored: Stored) -> Bool {
   (every id: Id { wardrobe.garments.has(id) == stored.garments.has(id) })
     and (every id, garment in wardrobe.garments {
@@ -68,6 +78,10 @@ spec fn is_mended_from(wardrobe: Wardrobe, stored: Stored) -> Bool {
     })
     and wardrobe.pinned == stored.pinned
     and wardrobe.next_id == stored.next_id
+    and (every day: Date {
+      wardrobe.occasions.get(day)
+        == if stored.diary.has(day) { stored.occasions.get(day) } else { none }
+    })
     and every day: Date {
       every id: Id {
         wardrobe.was_worn(id, day) == (stored.diary.get(day) is some(outfit) and outfit.has(id))
@@ -84,12 +98,20 @@ fn mended(stored: Stored) -> Wardrobe {
     garments: with_own_names(stored.garments),
     pinned: stored.pinned,
     diary: without_repeats(stored.diary),
+    occasions: occasions_within(stored.diary, stored.occasions),
     next_id: stored.next_id,
   }
 }
 
+fn occasions_within(
+  diary: Map<Date, Outfit>,
+  occasions: Map<Date, Occasion>,
+) -> Map<Date, Occasion> {
+  occasions.filter((day, _) => diary.has(day))
+}
+
 pub fn Wardrobe.new() -> Wardrobe {
-  Wardrobe { garments: Map(), pinned: Set(), diary: Map(), next_id: 1 }
+  Wardrobe { garments: Map(), pinned: Set(), diary: Map(), occasions: Map(), next_id: 1 }
 }
 
 pub fn Wardrobe.add(edit self, garment: Garment) -> ignorable Id {
@@ -103,6 +125,7 @@ pub fn Wardrobe.add(edit self, garment: Garment) -> ignorable Id {
 
   claim every id, other in old @garments { @garments.get(id) == other }
   claim identical(@diary, old @diary) and identical(@pinned, old @pinned)
+  claim identical(@occasions, old @occasions)
 
   if @garments.any((_, other) => other.is_named_like(garment)) { fail NameTaken {} }
   id = @next_id
@@ -130,6 +153,7 @@ pub fn Wardrobe.describe(edit self, id: Id, garment: Garment) {
   }
 
   claim identical(@diary, old @diary) and identical(@pinned, old @pinned)
+  claim identical(@occasions, old @occasions)
 
   if not @garments.has(id) { return }
   if @garments.any((other_id, other) => other_id != id and other.is_named_like(garment)) {
@@ -146,15 +170,17 @@ pub fn Wardrobe.set_pinned(edit self, id: Id, is_pinned: Bool) {
   }
 
   claim identical(@diary, old @diary) and identical(@garments, old @garments)
+  claim identical(@occasions, old @occasions)
 
   if is_pinned and @garments.has(id) { @pinned.add(id) } else { @pinned.swap_remove(id) }
 }
 
-// Replaces what the diary says of a day. With no garments, the day is left blank.
+// Replaces a day's outfit. With no garments, the day is left blank.
 pub fn Wardrobe.log(edit self, day: Date, worn: [Id]) {
   claim every id: Id { @was_worn(id, day) == (worn.has(id) and @garments.has(id)) }
   claim every other: Date { other == day or @diary.get(other) == (old @diary).get(other) }
   claim identical(@garments, old @garments) and identical(@pinned, old @pinned)
+  claim keeps_occasions(self, old self)
 
   // Undo takes any difference for a change, so there's none unless she could see it.
   claim if every id: Id { @was_worn(id, day) == (old self).was_worn(id, day) } {
@@ -163,7 +189,31 @@ pub fn Wardrobe.log(edit self, day: Date, worn: [Id]) {
 
   outfit = once_each(worn.filter(id => @garments.has(id)))
   if @diary.get(day) is some(logged) and Set.of(logged) == Set.of(outfit) { return }
-  if outfit.is_empty() { @diary.swap_remove(day) } else { @diary[day] = outfit }
+  if outfit.is_empty() {
+    @diary.swap_remove(day)
+    @occasions.swap_remove(day)
+  } else {
+    @diary[day] = outfit
+  }
+}
+
+// Each day that's logged has the occasion that it had before.
+spec fn keeps_occasions(after: Wardrobe, before: Wardrobe) -> Bool {
+  every day, _ in after.diary { after.occasions.get(day) == before.occasions.get(day) }
+}
+
+// A day that isn't logged can't have one.
+pub fn Wardrobe.set_occasion(edit self, day: Date, occasion: Occasion?) {
+  claim @occasions.get(day) == if @diary.has(day) { occasion } else { none }
+  claim every other: Date {
+    other == day or @occasions.get(other) == (old @occasions).get(other)
+  }
+
+  claim identical(self, Wardrobe { ..old self, occasions: @occasions })
+  claim if (old @occasions).get(day) == occasion { identical(self, old self) }
+
+  if not @diary.has(day) or @occasions.get(day) == occasion { return }
+  if occasion is some(given) { @occasions[day] = given } else { @occasions.swap_remove(day) }
 }
 
 // Takes a garment out of the closet, and out of every day that it was worn.
@@ -183,7 +233,10 @@ pub fn Wardrobe.delete(edit self, id: Id) {
     }
   }
 
+  claim keeps_occasions(self, old self)
+
   @diary = diary_without(@diary, id)
+  @occasions = occasions_within(@diary, @occasions)
   @pinned.swap_remove(id)
   @garments.swap_remove(id)
 }

@@ -32,6 +32,7 @@ test "saying again what a wardrobe already says leaves it just as it was" (plan:
     var worn = outfit + outfit
     rng.shuffle(edit worn)
     wardrobe.log(day, worn)
+    wardrobe.set_occasion(day, before.occasions.get(day))
   }
 
   for id, garment in before.garments {
@@ -94,6 +95,7 @@ test "a saved wardrobe is renumbered only if its ids are about to run out" {
   wardrobe.delete(wardrobe.add(Garment { shape: :hat, color: :red }))
   wardrobe.set_pinned(wardrobe.add(Garment { shape: :bag, color: :red }), true)
   wardrobe.log(tuesday, [4, 1])
+  wardrobe.set_occasion(tuesday, :work)
   for (next_id, bag, added) in [
     (highest_next_id, 4, highest_next_id),
     (highest_next_id + 1, 3, 4),
@@ -102,7 +104,7 @@ test "a saved wardrobe is renumbered only if its ids are about to run out" {
     var found =
       json.decode<Wardrobe>(json.encode(wardrobe).replace(`"next_id":5`, "\"next_id\":{next_id}"))
     expect found.garments.keys() == [1, 2, bag] and found.pinned.keys() == [1, bag]
-    expect found.diary.values() == [[1, 2], [bag, 1]]
+    expect found.diary.values() == [[1, 2], [bag, 1]] and found.occasions == wardrobe.occasions
     expect found.add(Garment { shape: :hat, color: :red }) == added
   }
 }
@@ -117,4 +119,27 @@ test "whatever the editors make reads back unchanged" (
   _ = wardrobe.add(garment) catch NameTaken(_) { 0 }
   saved = json.encode(wardrobe)
   expect json.encode(json.decode<Wardrobe>(saved)) == saved
+}
+
+test "an occasion outlasts a change of outfit, and goes when its day becomes unlogged" {
+  var wardrobe = two_days()
+  wardrobe.set_occasion(monday, :work)
+  wardrobe.set_occasion(tuesday, :sport)
+  wardrobe.log(monday, [2])
+  expect wardrobe.occasions.values() == [:work, :sport]
+  wardrobe.delete(1)
+  expect wardrobe.occasions.keys() == [monday]
+  wardrobe.log(monday, [])
+  wardrobe.set_occasion(monday, :leisure)
+  wardrobe.log(monday, [2])
+  expect wardrobe.occasions.is_empty()
+}
+
+test "an occasion is saved by its name, and one for an unlogged day is dropped as it's read" {
+  var wardrobe = two_days()
+  wardrobe.set_occasion(monday, :going_out)
+  (saved, entry) = (json.encode(wardrobe), `"2026-03-02":"going_out"`)
+  expect saved.contains("\"occasions\":\{{entry}}") and json.try_decode<Wardrobe>(saved) == wardrobe
+  expect json.try_decode<Wardrobe>(saved.replace(entry, entry + `,"2026-03-09":"work"`)) == wardrobe
+  expect json.try_decode<Wardrobe>(saved.replace("going_out", "gardening")) is none
 }
