@@ -1,10 +1,12 @@
 // What the page's tests share.
 import json
 import random
-import test_tabs { BrowserTab, css, open_blank_tab, wait }
+import test_tabs { BrowserTab, css, open_blank_tab, role, wait }
 import time { Date }
 import ./rules/garment { Color, Garment, Pattern, Shape }
+import ./rules/occasion { Occasion, occasion_name, occasions_or_none }
 import ./rules/wardrobe { Outfit, Wardrobe }
+import ./state/closet { Saved }
 
 pub fn days_ago(count: Int) -> Date {
   time.date(Clock.now()).plus_days(-count) else panic("the day is too far off")
@@ -45,6 +47,37 @@ pub fn four_garments() -> Wardrobe {
   for i, outfit in outfits { wardrobe.log(days_ago(i + 1), outfit) }
   wardrobe
 }
+
+// Five days in July and five in January.
+pub fn two_seasons() -> Wardrobe {
+  var wardrobe = Wardrobe()
+  tee = wardrobe.add(Garment { shape: :tee, color: :white })
+  shorts = wardrobe.add(Garment { shape: :shorts, color: :blue })
+  coat = wardrobe.add(Garment { shape: :coat, color: :camel })
+  sweater = wardrobe.add(Garment { shape: :sweater, color: :gray })
+  jeans = wardrobe.add(Garment { shape: :jeans, color: :blue })
+  dress = wardrobe.add(Garment { shape: :dress, color: :black })
+  days: List<(Text, Outfit, Occasion?)> = [
+    ("2025-07-12", [tee, shorts], none),
+    ("2026-07-06", [tee, jeans], :work),
+    ("2026-07-07", [tee, shorts], none),
+    ("2026-07-11", [tee, shorts], :leisure),
+    ("2026-07-18", [dress], :going_out),
+    ("2027-01-11", [sweater, jeans, coat], :work),
+    ("2027-01-12", [sweater, jeans, coat], :work),
+    ("2027-01-13", [sweater, jeans, coat], none),
+    ("2027-01-14", [sweater, jeans, coat], none),
+    ("2027-01-16", [dress, coat], :going_out),
+  ]
+  for (day, outfit, occasion) in days {
+    wardrobe.log(date(day), outfit)
+    wardrobe.set_occasion(date(day), occasion)
+  }
+
+  wardrobe
+}
+
+pub fn date(text: Str) -> Date { Date.parse(text) else panic("that isn't a date") }
 
 // Low numbers are worn most, as favorites are.
 pub fn crowded_closet(size: Int, days: Int = 365) -> Wardrobe {
@@ -92,6 +125,32 @@ pub fn hanging(tab: BrowserTab) -> List<Text> {
 pub fn figures(tab: BrowserTab) -> List<Text> { tab.texts(css(".figures p")) }
 
 pub fn day_cell(count: Int) -> Text { css("#day-{days_ago(count)}") }
+
+// Turns the calendar until it shows a day, such as "2026-07-18", and returns that day's cell.
+pub fn turn_to_day(tab: BrowserTab, day: Str) -> Text {
+  while tab.count(css("#day-{day}")) == 0 {
+    first = tab.attribute(css(".month:first-child .day:first-of-type"), "id") else ""
+    tab.click(if "day-{day}" < first { "Earlier months" } else { "Later months" })
+  }
+
+  css("#day-{day}")
+}
+
+// The occasion that's picked in the open editor.
+pub fn picked_occasion(tab: BrowserTab) -> Text {
+  occasions_or_none.map(occasion_name).filter(name => tab.is_checked(role(:radio, name))).join(", ")
+}
+
+pub fn occasion_on(tab: BrowserTab, day: Str) -> Text {
+  tab.click(turn_to_day(tab, day))
+  picked = picked_occasion(tab)
+  tab.click("Cancel")
+  picked
+}
+
+pub fn stored_wardrobe(tab: BrowserTab) -> Wardrobe {
+  json.decode<Saved>(tab.stored(:local, "wardrobe") else "").wardrobe
+}
 
 // How many days ago each covered day was, looking back a fortnight.
 pub fn covered_days(tab: BrowserTab) -> List<Int> {

@@ -1,9 +1,9 @@
 // What one tab saves while another is changing the closet.
 import json
 import random
-import test_tabs { BrowserTab, css, open_tab, role, wait }
+import test_tabs { css, open_tab, role, wait }
 import ./changes { Change, attempt }
-import ./fixtures { day_cell, days_ago, on_line, open_with, small_wardrobe }
+import ./fixtures { day_cell, days_ago, on_line, open_with, small_wardrobe, stored_wardrobe }
 import ./rules/garment { Garment }
 import ./rules/wardrobe { Wardrobe }
 import ./state/closet { Saved }
@@ -58,10 +58,6 @@ fn closet_of(garments: [Garment]) -> Wardrobe {
   for garment in garments { wardrobe.add(garment) }
   wardrobe.log(days_ago(1), [1, 3])
   wardrobe
-}
-
-fn stored_wardrobe(tab: BrowserTab) -> Wardrobe {
-  json.decode<Saved>(tab.stored(:local, "wardrobe") else "").wardrobe
 }
 
 test "saving a day changes the garments that she ticked or unticked, and nothing else" {

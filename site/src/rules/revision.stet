@@ -1,14 +1,21 @@
-// What she has changed of a day's outfit, and hasn't saved yet. Another tab may change that day
-// meanwhile, or open a closet in which the ids are other garments'. So this holds just her own
-// changes, and knows a garment by its description.
+// What she has changed of a day, and hasn't saved yet. Another tab may change that day meanwhile,
+// or open a closet in which the ids are other garments'. So this holds just her own changes, and
+// knows a garment by its description.
 import time { Date }
 import ./garment { Garment }
+import ./occasion { Occasion }
 import ./wardrobe { Id, Wardrobe }
 
-pub data Revision { put_on: List<Garment> = [], taken_off: List<Garment> = [] }
+pub type OccasionChange = untouched | to(Occasion?)
 
-// The revision that makes `worn` the day's outfit. It leaves out any garment that's as it was.
-pub fn Revision.to_wear(worn: Set<Id>, wardrobe: Wardrobe, day: Date) -> Revision {
+pub data Revision {
+  put_on: List<Garment> = [],
+  taken_off: List<Garment> = [],
+  occasion_change: OccasionChange = :untouched,
+}
+
+// The revision that gives the day this outfit and occasion. It leaves out whatever is as it was.
+pub fn Revision.to_wear(worn: Set<Id>, occasion: Occasion?, wardrobe: Wardrobe, day: Date) -> Revision {
   // A description stands for just one garment because their names differ.
   claim every id, garment in wardrobe.garments {
     if garment.name_key() returns _ {
@@ -17,10 +24,14 @@ pub fn Revision.to_wear(worn: Set<Id>, wardrobe: Wardrobe, day: Date) -> Revisio
     }
   }
 
+  claim result.occasion(wardrobe, day) == occasion
+  claim (result.occasion_change is :untouched) == (occasion == wardrobe.occasions.get(day))
+
   changed = wardrobe.garments.filter((id, _) => worn.has(id) != wardrobe.was_worn(id, day))
   Revision {
     put_on: changed.filter((id, _) => worn.has(id)).values(),
     taken_off: changed.filter((id, _) => not worn.has(id)).values(),
+    occasion_change: if occasion == wardrobe.occasions.get(day) { :untouched } else { :to(occasion) },
   }
 }
 
@@ -46,4 +57,12 @@ pub fn Revision.outfit(self, wardrobe: Wardrobe, day: Date) -> Set<Id> {
   )
 
   Set.of(worn.keys())
+}
+
+// Whatever occasion another tab has given the day stays, unless she picked one herself.
+pub fn Revision.occasion(self, wardrobe: Wardrobe, day: Date) -> Occasion? {
+  match @occasion_change {
+    :untouched => wardrobe.occasions.get(day)
+    :to(picked) => picked
+  }
 }

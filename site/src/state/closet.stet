@@ -7,6 +7,7 @@ import extra/undo { History }
 import widgets/dialog
 import widgets/toasts
 import ../rules/garment { Garment }
+import ../rules/occasion { Occasion }
 import ../rules/sample { sample_wardrobe }
 import ../rules/wardrobe { Id, Wardrobe }
 import ./today
@@ -70,8 +71,11 @@ pub fn describe(id: Id, garment: Garment) {
   await change_as_seen(copy @saved, it => it.wardrobe.describe(id, garment))
 }
 
-pub fn log(day: Date, worn: [Id]) {
-  await change_as_seen(copy @saved, it => it.wardrobe.log(day, worn))
+pub fn log(day: Date, worn: [Id], occasion: Occasion?) {
+  await change_as_seen(copy @saved, it => {
+    it.wardrobe.log(day, worn)
+    it.wardrobe.set_occasion(day, occasion)
+  })
 }
 
 // Here and in `delete`, `seen` is the closet that she was asked about.

@@ -4,6 +4,9 @@
 .favorites button { padding: 0 0.3rem 0.3rem; border-radius: 0.6rem; background: var(--tile-paper) }
 .favorites button:hover { box-shadow: 0 0 0 2px var(--border) }
 
+.occasions { display: flex; flex-flow: row wrap; gap: 0.25rem }
+.occasions label { padding: 0.4rem 0.7rem; border-radius: 0.6rem; background: var(--tile-paper) }
+
 .finder { display: grid; grid-template-columns: minmax(0, 1fr) auto; gap: 0.5rem }
 .no-match { margin: 0.8rem 0 0; color: var(--muted-foreground); overflow-wrap: anywhere }
 h3 { margin: 0.6rem 0 0.2rem; font-size: 0.8rem; color: var(--muted-foreground) }

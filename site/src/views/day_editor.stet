@@ -1,4 +1,4 @@
-// The form that says what was worn on a day.
+// The form that says what was worn on a day, and for what occasion.
 import icons { Icon }
 import locale
 import time { Date }
@@ -8,6 +8,7 @@ import ../art/drawing { Picture }
 import ../art/figure { Figure, Worn }
 import ../rules/companions { favorite_outfits }
 import ../rules/garment { Kind }
+import ../rules/occasion { Occasion, occasion_name, occasions_or_none }
 import ../rules/packing { packing_list }
 import ../rules/revision { Revision }
 import ../rules/wardrobe { Id, Outfit }
@@ -24,9 +25,14 @@ pub view DayEditor(day: Date, on.go_to: Date, on.close) {
   live can_go_back = day.plus_days(-1) is some(before) and can_open(before)
   live ticked = @revision.outfit(closet.wardrobe, day)
   live outfit = packing_list(closet.wardrobe, @ticked)
+  live occasion = @revision.occasion(closet.wardrobe, day)
 
   fn wear(worn: [Id]) {
-    @revision = Revision.to_wear(Set.of(worn), closet.wardrobe, day)
+    @revision = Revision.to_wear(Set.of(worn), @occasion, closet.wardrobe, day)
+  }
+
+  fn wear_for(picked: Occasion?) {
+    @revision = Revision.to_wear(@ticked, picked, closet.wardrobe, day)
   }
 
   fn put_on(id: Id) { wear(@outfit + [id]) }
@@ -34,7 +40,7 @@ pub view DayEditor(day: Date, on.go_to: Date, on.close) {
 
   // Returns false if nothing was saved.
   fn save(worn: [Id]) -> Bool {
-    await closet.log(day, worn) catch NotSaved(_) { return false }
+    await closet.log(day, worn, @occasion) catch NotSaved(_) { return false }
     toasts.show(
       "{locale.date(day, :long)} is {if worn.is_empty() { "cleared" } else { "logged" }}."
     )
@@ -52,7 +58,7 @@ pub view DayEditor(day: Date, on.go_to: Date, on.close) {
 
   <FormDialog
     title={locale.date(day, :full)}
-    has_changes={@ticked != Set.of(@logged)}
+    has_changes={@ticked != Set.of(@logged) or @occasion != closet.wardrobe.occasions.get(day)}
     on.close={on.close()}
   >
     <form on.submit={await save_and_close(@outfit)}>
@@ -60,6 +66,7 @@ pub view DayEditor(day: Date, on.go_to: Date, on.close) {
         <Preview outfit={@outfit}/>
         <div class="choices">
           <Favorites on.pick={wear(value)}/>
+          <Occasions picked={@occasion} on.pick={wear_for(value)}/>
           <Picker
             ticked={@ticked}
             on.tick={put_on(value)}
@@ -128,6 +135,18 @@ view Favorites(on.pick: Outfit) {
       }
     </fieldset>
   }
+}
+
+view Occasions(picked: Occasion?, on.pick: Occasion?) {
+  <fieldset class="occasions">
+    <legend>"Occasion"</legend>
+    for i, occasion in occasions_or_none key i {
+      <label>
+        <input type="radio" name="occasion" checked={occasion == picked} on.change={on.pick(occasion)}/>
+        {occasion_name(occasion)}
+      </label>
+    }
+  </fieldset>
 }
 
 table heading(kind: Kind) -> Str {

@@ -1,0 +1,95 @@
+// A day's occasion, in its editor and wherever the closet goes.
+import test_tabs { BrowserTab, css, open_tab, role, wait }
+import ./fixtures {
+  date, day_cell, figures, occasion_on, on_line, open_with, picked_occasion, stored_wardrobe,
+  turn_to_day, two_seasons,
+}
+
+with test_tabs
+
+test "an occasion is saved with the outfit as one step, and an old favorite leaves it alone" {
+  tab = open_with(two_seasons())
+  tab.click("Log today")
+  expect picked_occasion(tab) == "No occasion"
+  tab.click("Sport")
+  expect tab.is_disabled("Save")
+  tab.click("Wear Black dress")
+  tab.click("Save and go back a day")
+  expect picked_occasion(tab) == "No occasion"
+  tab.click("Cancel")
+  tab.click(role(:button, "Undo"))
+  expect stored_wardrobe(tab) == two_seasons() and tab.is_disabled(role(:button, "Undo"))
+  tab.click(role(:button, "Redo"))
+  tab.reload()
+  expect occasion_on(tab, "2027-03-01") == "Sport"
+}
+
+test "an occasion can be taken off, and goes when its day is cleared" {
+  tab = open_with(two_seasons())
+  for target in [css("#day-2027-01-11"), "No occasion", "Save"] { tab.click(target) }
+  for target in [css("#day-2027-01-12"), "Clear this day"] { tab.click(target) }
+  expect figures(tab)[1] == "100% 9 of 9 days covered"
+  for day in ["2027-01-11", "2027-01-12"] { expect occasion_on(tab, day) == "No occasion" }
+}
+
+test "a new occasion isn't lost without asking, and one that's put back isn't a change" {
+  tab = open_with(two_seasons())
+  for target in [css("#day-2027-01-11"), "Sport"] { tab.click(target) }
+  tab.press("escape")
+  for label in ["Keep editing", "Work"] { tab.click(label) }
+  tab.press("escape")
+  expect not tab.is_visible(role(:dialog))
+}
+
+test "two tabs that change one day's occasion and its outfit keep each other's work" {
+  is_occasion_first = each(true, false)
+  (labeling, dressing) = (open_with(two_seasons()), open_tab("/"))
+  for tab in [labeling, dressing] { tab.click(css("#day-2027-01-11")) }
+  labeling.click("Leisure")
+  dressing.click(role(:checkbox, "Camel coat"))
+  for tab in if is_occasion_first { [labeling, dressing] } else { [dressing, labeling] } {
+    tab.click("Save")
+    wait(1s)
+  }
+
+  for tab in [labeling, dressing] {
+    expect occasion_on(tab, "2027-01-11") == "Leisure"
+    expect tab.name_of(css("#day-2027-01-11")).ends_with("in Gray sweater and Blue jeans")
+  }
+}
+
+test "a deletion takes the occasion of just the day that it empties, and Undo brings that back" {
+  tab = open_with(two_seasons())
+  for target in [on_line("Black dress"), "Edit", "Delete", "Delete it"] { tab.click(target) }
+  expect occasion_on(tab, "2027-01-16") == "Going out"
+  expect tab.name_of(css("#day-2027-01-16")).ends_with(": covered, in Camel coat")
+  expect tab.name_of(turn_to_day(tab, "2026-07-18")).ends_with(": not logged")
+  expect occasion_on(tab, "2026-07-18") == "No occasion"
+  tab.click(role(:button, "Undo"))
+  expect occasion_on(tab, "2026-07-18") == "Going out"
+}
+
+fn empty_and_open(tab: BrowserTab, backup: [u8]) {
+  for label in ["Empty the closet", "Replace"] { tab.click(label) }
+  expect stored_wardrobe(tab).occasions.is_empty()
+  tab.add_file("backup.json", "application/json", backup)
+  tab.type(css("input[type=file]"), "backup.json")
+  wait(1s)
+}
+
+test "a backup brings every occasion back" {
+  tab = open_with(two_seasons())
+  tab.click("Download a backup")
+  empty_and_open(tab, tab.downloads()[0].body)
+  expect stored_wardrobe(tab) == two_seasons() and occasion_on(tab, "2027-01-16") == "Going out"
+}
+
+test "a backup from before there were occasions opens with all its days, and none" {
+  older = `{"wardrobe":{"garments":[[1,{"shape":"tee","color":"white","pattern":"plain",`
+    + `"nickname":""}]],"pinned":[],"diary":{"2026-07-06":[1],"2027-01-11":[1]},"next_id":2},`
+    + `"is_sample":false}`
+  tab = open_with(two_seasons())
+  empty_and_open(tab, older)
+  expect figures(tab)[1] == "100% 2 of 2 days covered"
+  for day in ["2026-07-06", "2027-01-11"] { expect occasion_on(tab, day) == "No occasion" }
+}
