@@ -1,5 +1,6 @@
 // Small wardrobes for the rules' tests.
 import time { Date }
+import ./choice { Choice }
 import ./garment { Color, Garment }
 import ./occasion { Occasion }
 import ./wardrobe { Outfit, Wardrobe }
@@ -25,4 +26,18 @@ pub fn made_from(plan: Plan) -> Wardrobe {
   for number, occasion in plan.occasions { wardrobe.set_occasion(day(number), occasion) }
   for id in plan.pinned { wardrobe.set_pinned(id, true) }
   wardrobe
+}
+
+// What's unticked, which is little enough that some days count.
+pub data Ticks { month_off: time.Month?, weekdays_off: [SmallId; 3], occasion_off: Occasion?? }
+
+pub fn choice_from(ticks: Ticks) -> Choice {
+  var choice = Choice.everything()
+  if ticks.month_off is some(month) { choice.months.swap_remove(month) }
+  for weekday in ticks.weekdays_off {
+    choice.weekdays.swap_remove(weekday)
+  }
+
+  if ticks.occasion_off is some(occasion) { choice.occasions.swap_remove(occasion) }
+  choice
 }

@@ -2,6 +2,7 @@
 // on each day and for what occasion.
 import json { Json }
 import time { Date }
+import ./choice { Choice }
 import ./garment { Garment }
 import ./occasion { Occasion }
 import ./stored {
@@ -261,6 +262,27 @@ fn diary_without(diary: Map<Date, Outfit>, id: Id) -> Map<Date, Outfit> {
 fn outfit_without(outfit: read Outfit?, id: Id) -> Outfit? {
   rest = (try outfit).filter(other => other != id)
   if rest.is_empty() { none } else { rest }
+}
+
+// Whether a day is logged, and its month, its weekday and its occasion are all ticked.
+pub spec fn counts(wardrobe: Wardrobe, choice: Choice, day: Date) -> Bool {
+  wardrobe.diary.has(day)
+    and choice.months.has(day.month)
+    and choice.weekdays.has(day.weekday())
+    and choice.occasions.has(wardrobe.occasions.get(day))
+}
+
+// The same closet, as if its diary held only the days that count. This is what the wind is given.
+pub fn Wardrobe.narrowed_to(self, choice: Choice) -> Wardrobe {
+  claim every day: Date {
+    result.diary.get(day) == if counts(self, choice, day) { @diary.get(day) } else { none }
+  }
+
+  claim identical(result.garments, @garments) and identical(result.pinned, @pinned)
+  claim keeps_occasions(result, self)
+
+  diary = @diary.filter((day, _) => choice.counts(day, @occasions.get(day)))
+  Wardrobe { ..self, occasions: occasions_within(diary, @occasions), diary }
 }
 
 pub fn Wardrobe.was_worn(self, id: Id, day: Date) -> Bool {
