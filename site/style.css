@@ -150,7 +150,7 @@ label.tile:has(:focus-visible) { outline: 2px solid var(--ring); outline-offset:
 .toast { white-space: pre-line }
 
 /* News of what the wind took stays a while, so it mustn't hide the figures that have just changed. */
-.toasts:has([data-kind="warning"]):not(dialog *) { --toasts-inset: 11rem auto auto 1rem }
+.toasts:has([data-kind="warning"]):not(dialog *) { --toasts-inset: 14rem auto auto 1rem }
 
 /* Over a day's editor they start below its date, which can take two lines on a small phone. */
 :root:has(.editor [type="search"]) .toasts { --toasts-inset: 4rem auto auto 1rem }
@@ -160,4 +160,4 @@ label.tile:has(:focus-visible) { outline: 2px solid var(--ring); outline-offset:
 }
 
 /* Whatever takes the focus scrolls clear of the wind's bar. */
-.garment, .day, .entry { scroll-margin-block: 10rem }
+.garment, .day, .entry { scroll-margin-block: 13rem }

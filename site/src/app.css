@@ -13,15 +13,15 @@
 @media (width >= 48rem) {
   .yard {
     grid-template: "lines note" auto "lines luggage" 1fr / minmax(0, 3.15fr) minmax(0, 1fr);
-    max-width: max(58rem, (100vh - 13rem) * 2.35);
+    max-width: max(58rem, (100vh - 15rem) * 2.35);
   }
 
   /* Beside tall lines, the suitcase stays above the wind's bar until the lawn is scrolled up to it. */
-  .luggage { position: sticky; bottom: 11.75rem }
+  .luggage { position: sticky; bottom: 15rem }
 }
 
 @media (width >= 66rem) {
-  .luggage { bottom: 8.25rem }
+  .luggage { bottom: 10.5rem }
 }
 
 .afterword {

@@ -65,6 +65,7 @@ view Rules() {
       </li>
       <li>"Pinned clothes never blow away. Choose any garment to pin it."</li>
       <li>"Turn the wind down, and they come back in exactly the reverse order."</li>
+      <li>"Choose what you're packing for, and the wind counts only those days."</li>
       <li>"Change a pin or the diary, and the same number of gusts blows again from calm."</li>
     </ul>
   </section>

@@ -1,7 +1,10 @@
 import json
 import test_tabs { BrowserTab, css, open_tab, wait }
-import ./fixtures { blown, figures, open_with, packed, small_wardrobe }
-import ./model { Closet, Piece }
+import ./fixtures {
+  blown, choose, figures, long_choice, open_with, packed, packing_for, small_wardrobe,
+}
+import ./model { Closet, Piece, counts }
+import ./read_back { unticked_in }
 import ./rules/garment { Garment }
 import ./state/closet { Saved }
 
@@ -31,6 +34,22 @@ test "the page and its editors fit a small phone" {
   }
 }
 
+test "a long choice can be made on a small phone, and is named in full" {
+  tab = open_tab("/")
+  tab.resize(340, 640)
+  choose(tab, long_choice)
+  tab.click(css("#packing-for"))
+  expect not tab.overflows_horizontally(
+    css("html, .wind-bar, #packing-for, .choice-panel, .option")
+  )
+  for box in tab.bounding_boxes(css(".wind-bar, .choice-panel")) {
+    expect box.x >= 0.0
+      and box.x + box.width <= 340.0
+      and box.y >= 0.0
+      and box.y + box.height <= 640.0
+  }
+}
+
 test "the wind's controls are on the first screen, and stay in sight over the calendar" {
   tab = open_tab("/")
   tab.resize(1280, 640)
@@ -54,7 +73,8 @@ test "clicking about at random breaks nothing, and the page still shows what's s
   }
 }
 
-// Whatever the clicks have saved, the page shows what the model's wind would leave of it.
+// Whatever the clicks have saved and chosen, the page shows what the model's wind would leave of
+// it.
 fn expect_page_follows_saved(tab: BrowserTab) {
   wardrobe = json.decode<Saved>(tab.stored(:local, "wardrobe") else "").wardrobe
   var saved = Closet {}
@@ -63,7 +83,12 @@ fn expect_page_follows_saved(tab: BrowserTab) {
     saved.pieces.push(Piece { id, shape, color, is_pinned: wardrobe.pinned.has(id) })
   }
 
-  for number, outfit in wardrobe.diary.values() { saved.log(number, outfit) }
+  unticked = unticked_in(packing_for(tab))
+  counted = wardrobe.diary.filter(
+    (day, _) => counts(day, wardrobe.occasions.get(day)?.label else "No occasion", unticked)
+  )
+
+  for number, outfit in counted.values() { saved.log(number, outfit) }
   wind = tab.value(css(".dial input")).to_int() else panic("the slider has no number")
   gone = saved.taken_by(wind)
   for i, id in wardrobe.garments.keys() {
@@ -73,9 +98,20 @@ fn expect_page_follows_saved(tab: BrowserTab) {
   }
 
   for day, outfit in wardrobe.diary {
-    wrong = if outfit.any(id => gone.has(id)) { ":not(.lost)" } else { ":not(.covered)" }
+    wrong = if not counted.has(day) {
+      ":not(.uncounted)"
+    } else if outfit.any(id => gone.has(id)) {
+      ":not(.lost)"
+    } else {
+      ":not(.covered)"
+    }
+
     expect tab.count(css("#day-{day}{wrong}")) == 0
   }
 
-  expect figures(tab)[1].contains("% {saved.days_covered(gone)} of {saved.days.size} day")
+  if counted.is_empty() {
+    expect figures(tab)[1] == "No logged day counts"
+  } else {
+    expect figures(tab)[1].contains("% {saved.days_covered(gone)} of {saved.days.size} day")
+  }
 }

@@ -114,6 +114,18 @@ pub fn set_wind(tab: BrowserTab, strength: Int) {
   wait(3s)
 }
 
+// Opens "Packing for", makes these presses in it, and closes it.
+pub fn choose(tab: BrowserTab, presses: [Str]) {
+  tab.click(css("#packing-for"))
+  for label in presses { tab.click(label) }
+  tab.press("escape")
+}
+
+// These presses leave no three in a row ticked, so the choice's name is about as long as one gets.
+pub const long_choice: List<Str> = ["March", "June", "July", "October", "Monday", "Thursday", "Friday", "Work"]
+
+pub fn packing_for(tab: BrowserTab) -> Text { tab.texts(css("#packing-for strong")).join("") }
+
 // The names of the garments on the line, in the order that they were added.
 pub fn hanging(tab: BrowserTab) -> List<Text> {
   List

@@ -1,6 +1,31 @@
 // A slow, plain account of what the page should show, written from the README. It calls nothing in
 // rules/, so that a slip there can't be in both.
+import time { Date }
 import ./rules/garment { Color, Shape }
+
+const months: List<Text> = [
+  "January", "February", "March", "April", "May", "June", "July", "August", "September", "October",
+  "November", "December",
+]
+
+const weekdays: List<Text> = [
+  "Monday", "Tuesday", "Wednesday", "Thursday", "Friday", "Saturday", "Sunday",
+]
+
+pub const occasions: List<Text> = ["Work", "Leisure", "Going out", "Sport", "No occasion"]
+
+pub const groups: List<(Text, List<Text>)> = [
+  ("months", months),
+  ("days of the week", weekdays),
+  ("occasions", occasions),
+]
+
+// A choice goes by the names of what's unticked, and an occasion by its name too.
+pub fn counts(day: Date, occasion: Str, unticked: Set<Text>) -> Bool {
+  not (unticked.has(months[day.month - 1])
+    or unticked.has(weekdays[day.weekday() - 1])
+    or unticked.has(occasion))
+}
 
 pub data Piece { id: Int, shape: Shape, color: Color, is_pinned: Bool = false }
 

@@ -2,7 +2,7 @@
 import json
 import test_tabs { BrowserTab, css, role }
 import ./fixtures { blown, days_ago, figures, open_with_text, packed }
-import ./model { Closet, Model, Piece }
+import ./model { Closet, Model, Piece, groups }
 
 // A model's diary is within this many days, of which one is in March and the rest are in February.
 pub const diary_span = 9
@@ -38,6 +38,24 @@ pub fn expect_page_shows(tab: BrowserTab, model: Model) {
   expect_forecast(tab, closet, model.wind)
   expect (tab.is_enabled(role(:button, "Undo")), tab.is_enabled(role(:button, "Redo")))
     == (not model.past.is_empty(), not model.future.is_empty())
+}
+
+// What a reader would take to be unticked, from a name such as "June to August · Work".
+pub fn unticked_in(title: Str) -> Set<Text> {
+  var unticked = Set<Text>()
+  for (group, names) in groups {
+    if not title.contains("none of the {group}") and not names.any(name => title.contains(name)) {
+      continue
+    }
+
+    for at, name in names {
+      is_in_run =
+        names[..at].any(first => names[at..].any(last => title.contains("{first} to {last}")))
+      if not is_in_run and not title.contains(name) { unticked.add(name) }
+    }
+  }
+
+  unticked
 }
 
 // `whole` matches one element for each of the selectors, and no others. The selector is on both
@@ -142,7 +160,11 @@ fn expect_figures(tab: BrowserTab, closet: Closet, wind: Int) {
   (count, covered) = (closet.pieces.size, closet.covered_at(wind))
   expect figures(tab) == [
     "{count - wind} of {count.with_noun("garment", "garments")} left",
-    "{percent(closet, wind)}% {covered} of {days_text(closet.days.size)} covered",
+    if closet.days.is_empty() {
+      "No logged day counts"
+    } else {
+      "{percent(closet, wind)}% {covered} of {days_text(closet.days.size)} covered"
+    },
   ]
   expect tab.value("Wind") == "{wind}"
     and tab.attribute("Wind", "max") == "{closet.strongest_wind()}"

@@ -1,5 +1,5 @@
-import test_tabs { css, open_tab, wait }
-import ./fixtures { crowded_closet, open_with, set_wind, small_wardrobe }
+import test_tabs { BrowserTab, css, open_tab, wait }
+import ./fixtures { choose, crowded_closet, long_choice, open_with, set_wind, small_wardrobe }
 
 with test_tabs
 
@@ -33,6 +33,12 @@ test "the suitcase and its tag are on the first screen, clear of the wind's bar,
   size = each(0, 33, 55, 90, 200, 400)
   tab = if size == 33 { open_tab("/") } else { open_with(crowded_closet(size, days: min(size, 9))) }
   tab.resize(1280, 800)
+  expect_suitcase_in_sight(tab)
+  choose(tab, long_choice)
+  expect_suitcase_in_sight(tab)
+}
+
+fn expect_suitcase_in_sight(tab: BrowserTab) {
   bar = tab.bounding_box(css(".wind-bar"))
   for part in tab.bounding_boxes(css(".suitcase, .suitcase .tag")) {
     expect part.y >= 0.0 and part.y + part.height <= min(bar.y, 800.0)

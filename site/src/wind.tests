@@ -90,5 +90,5 @@ test "the sample's dozen favorites and its pinned scarf cover most of its days" 
 test "an empty closet has no wind" {
   tab = open_with(Wardrobe())
   expect tab.is_disabled("Wind") and tab.is_disabled("Cover 75% of my days")
-  expect figures(tab) == ["0 of 0 garments left", "0% 0 of 0 days covered"]
+  expect figures(tab) == ["0 of 0 garments left", "No logged day counts"]
 }

@@ -34,9 +34,7 @@ pub data Ticks { month_off: time.Month?, weekdays_off: [SmallId; 3], occasion_of
 pub fn choice_from(ticks: Ticks) -> Choice {
   var choice = Choice.everything()
   if ticks.month_off is some(month) { choice.months.swap_remove(month) }
-  for weekday in ticks.weekdays_off {
-    choice.weekdays.swap_remove(weekday)
-  }
+  for weekday in ticks.weekdays_off { choice.weekdays.swap_remove(weekday) }
 
   if ticks.occasion_off is some(occasion) { choice.occasions.swap_remove(occasion) }
   choice

@@ -15,7 +15,12 @@ pub data Revision {
 }
 
 // The revision that gives the day this outfit and occasion. It leaves out whatever is as it was.
-pub fn Revision.to_wear(worn: Set<Id>, occasion: Occasion?, wardrobe: Wardrobe, day: Date) -> Revision {
+pub fn Revision.to_wear(
+  worn: Set<Id>,
+  occasion: Occasion?,
+  wardrobe: Wardrobe,
+  day: Date,
+) -> Revision {
   // A description stands for just one garment because their names differ.
   claim every id, garment in wardrobe.garments {
     if garment.name_key() returns _ {
@@ -31,7 +36,11 @@ pub fn Revision.to_wear(worn: Set<Id>, occasion: Occasion?, wardrobe: Wardrobe, 
   Revision {
     put_on: changed.filter((id, _) => worn.has(id)).values(),
     taken_off: changed.filter((id, _) => not worn.has(id)).values(),
-    occasion_change: if occasion == wardrobe.occasions.get(day) { :untouched } else { :to(occasion) },
+    occasion_change: if occasion == wardrobe.occasions.get(day) {
+      :untouched
+    } else {
+      :to(occasion)
+    },
   }
 }
 

@@ -1,7 +1,8 @@
-// How hard the wind is blowing, and what that leaves. Only the strength is stored. The rest is
-// worked out from it and the wardrobe, so it's always what that many gusts would do from a calm
-// start.
+// How hard the wind is blowing, which days it counts, and what that leaves. Only the strength and
+// the choice of days are stored. The rest is worked out from them and the wardrobe, so it's always
+// what that many gusts would do from a calm start.
 import widgets/toasts
+import ../rules/choice { Choice }
 import ../rules/coverage { coverage_of, days_lost_to }
 import ../rules/force { Force }
 import ../rules/outcome { Outcome }
@@ -14,31 +15,37 @@ import ./closet
 
 var wanted: Size = 0
 var gusts: Size = 0
+pub var choice = Choice.everything()
 
-// The closet as she last saw it, and its order.
+// What was counted when she last looked, and its order.
 var seen_wardrobe = Wardrobe()
 var seen_order = List<Id>()
 
-pub live order = blow_order(closet.wardrobe)
-pub live coverage = coverage_of(closet.wardrobe, @order)
+pub live is_narrowed = not @choice.is_everything()
+
+// Everything below goes by this, and so never sees a day that doesn't count.
+pub live counted = closet.wardrobe.narrowed_to(@choice)
+
+pub live order = blow_order(@counted)
+pub live coverage = coverage_of(@counted, @order)
 
 // Pins can leave fewer garments to take than there were when the wind was set.
 pub live dial: Size = min(@wanted, @order.size)
 pub live strength: Size = min(@gusts, @order.size)
 
-pub live now = Outcome(closet.wardrobe, @order, @strength)
-pub live survivors = packing_list(closet.wardrobe, @now.remaining)
+pub live now = Outcome(@counted, @order, @strength)
+pub live survivors = packing_list(@counted, @now.remaining)
 pub live next_to_go = @order.get(@strength)
 
 pub live force = Force.at(@strength, @order.size)
 
 task follow_closet {
-  restart on closet.wardrobe
+  restart on closet.wardrobe, @choice
 
   // In a hidden tab, a message would come and go unread.
   while not Window.is_visible() { await Window.wait_for(["visibilitychange"]) }
   if closet.is_news { tell_of_turnover() }
-  (@seen_wardrobe, @seen_order) = (closet.wardrobe, @order)
+  (@seen_wardrobe, @seen_order) = (@counted, @order)
 
   // The wind stays as low as pins have left it, or it would rise again by itself when one came out.
   (@wanted, @gusts) = (@dial, @strength)
@@ -47,11 +54,20 @@ task follow_closet {
 // Both closets get the same number of gusts, so that turning the wind is never news.
 fn tell_of_turnover() {
   was = Outcome(@seen_wardrobe, @seen_order, @gusts)
-  turnover = Turnover(@seen_wardrobe, was, closet.wardrobe, @now)
-  message = turnover.message(closet.wardrobe) else return
+  turnover = Turnover(@seen_wardrobe, was, @counted, @now)
+  message = turnover.message(@counted) else return
 
   // Later toasts never push a warning out.
   toasts.show(message, kind: :warning, duration: 10s + message.char_count() * 60ms)
+}
+
+// The wind is calm at once, so there's no turnover to tell of.
+pub fn pack_for(chosen: Choice) {
+  claim never uses Storage
+
+  if chosen == @choice { return }
+  turn_to.stop()
+  (@choice, @wanted, @gusts) = (chosen, 0, 0)
 }
 
 // The wind gets there by steps, so that garments are seen to leave and return in order.
@@ -60,7 +76,7 @@ pub action turn_to(setting: Int) {
 
   @wanted = setting.clamp(0, @order.size)
   @gusts = @strength
-  pace = Pace { distance: (@wanted - @gusts).abs(), garment_count: closet.wardrobe.garments.size }
+  pace = Pace { distance: (@wanted - @gusts).abs(), garment_count: @counted.garments.size }
   start = Clock.monotonic()
   while @gusts != @wanted {
     @gusts = pace.next_strength(@gusts, @wanted, Clock.monotonic() - start)

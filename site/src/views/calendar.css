@@ -6,7 +6,8 @@ header p { margin: 0.3rem auto 0 0; color: var(--muted-foreground) }
 
 .legend {
   display: flex;
-  gap: 1rem;
+  flex-wrap: wrap;
+  gap: 0.2rem 1rem;
   margin: 0 1rem 0 0;
   padding: 0;
   list-style: none;
@@ -57,6 +58,8 @@ h3 small { font: 700 0.8rem var(--font-sans); color: var(--covered) }
 }
 
 .lost :global(.figure) { filter: grayscale(1); opacity: 0.65 }
+.uncounted { background-color: light-dark(#e3e4ee, #34374d) }
+.uncounted :global(.figure) { scale: 0.62; opacity: 0.75 }
 .lit { border-color: var(--thread); box-shadow: 0 0 0 1px var(--thread) }
 button.day { width: 100%; min-width: 0; min-height: 0 }
 button.day:enabled:hover { box-shadow: 0 0 0 2px var(--foreground) }

@@ -12,7 +12,7 @@ import ../state/weather
 
 const months_shown = 4
 
-type Standing = covered | lost | blank
+type Standing = covered | lost | uncounted | blank
 
 // How many times the calendar has been turned forward, which is negative for the past.
 var turns = 0
@@ -70,6 +70,7 @@ pub view Calendar() {
       <ul class="legend">
         <li><span class="day covered"></span>"Covered"</li>
         <li><span class="day lost"></span>"Something blew away"</li>
+        <li><span class="day uncounted"></span>"Doesn't count"</li>
         <li><span class="day blank"></span>"Not logged"</li>
       </ul>
       <button class="icon ghost" aria-label="Earlier months" on.click={@turns -= 1}>
@@ -92,13 +93,13 @@ pub view Calendar() {
 
 view Month(month: YearMonth) {
   live days = days_of(month)
-  live logged = @days.count(day => closet.wardrobe.diary.has(day))
+  live counted = @days.count(day => weather.counted.diary.has(day))
   live covered = @days.count(day => weather.now.covered.has(day))
 
   <div class="month">
     <h3>
       {locale.date(month.first_day(), :month_and_year)}
-      if @logged > 0 { " " <small>"{@covered} of {@logged}"</small> }
+      if @counted > 0 { " " <small>"{@covered} of {@counted}"</small> }
     </h3>
     <div class="days">
       for column in 0..7 {
@@ -116,20 +117,24 @@ view Month(month: YearMonth) {
 
 view Day(day: Date) {
   live outfit: List<Id> = closet.wardrobe.diary.get(day) else []
-  live missing = @outfit.filter(id => not weather.now.remaining.has(id))
+  live counts = weather.counted.diary.has(day)
+  live missing = @outfit.filter(id => @counts and not weather.now.remaining.has(id))
   live worn =
     @outfit.map(id => Worn { garment: closet.wardrobe.garments[id], is_missing: @missing.has(id) })
   live standing: Standing = if weather.now.covered.has(day) {
     :covered
   } else if @outfit.is_empty() {
     :blank
-  } else {
+  } else if @counts {
     :lost
+  } else {
+    :uncounted
   }
 
   live summary = match @standing {
     :covered => "covered, in {closet.titles(@outfit)}"
     :lost => "lost, without {closet.titles(@missing)}"
+    :uncounted => "doesn't count, in {closet.titles(@outfit)}"
     :blank => "not logged"
   }
 

@@ -5,7 +5,14 @@
 .favorites button:hover { box-shadow: 0 0 0 2px var(--border) }
 
 .occasions { display: flex; flex-flow: row wrap; gap: 0.25rem }
-.occasions label { padding: 0.4rem 0.7rem; border-radius: 0.6rem; background: var(--tile-paper) }
+
+.occasions label {
+  gap: 0.35rem;
+  padding: 0.4rem 0.55rem;
+  border-radius: 0.6rem;
+  background: var(--tile-paper);
+  font-size: 0.85rem;
+}
 
 .finder { display: grid; grid-template-columns: minmax(0, 1fr) auto; gap: 0.5rem }
 .no-match { margin: 0.8rem 0 0; color: var(--muted-foreground); overflow-wrap: anywhere }

@@ -142,7 +142,12 @@ view Occasions(picked: Occasion?, on.pick: Occasion?) {
     <legend>"Occasion"</legend>
     for i, occasion in occasions_or_none key i {
       <label>
-        <input type="radio" name="occasion" checked={occasion == picked} on.change={on.pick(occasion)}/>
+        <input
+          type="radio"
+          name="occasion"
+          checked={occasion == picked}
+          on.change={on.pick(occasion)}
+        />
         {occasion_name(occasion)}
       </label>
     }

@@ -4,6 +4,7 @@ import json
 import uploads { FileButton }
 import widgets/dialog
 import widgets/toasts
+import ../rules/choice { Choice }
 import ../rules/wardrobe { Wardrobe }
 import ../state/closet { NotSaved, Saved }
 import ../state/today
@@ -84,6 +85,7 @@ action swap_for(other: Saved, question: Text) {
   seen = closet.look_again()
   if closet.has_work_to_lose(seen) and not await confirm_loss(question, seen) { return }
   await closet.replace_with(other, seen) catch NotSaved(_) { return }
+  weather.pack_for(Choice.everything())
   weather.turn_to(0)
   Window.scroll_into_view("masthead")
 }

@@ -6,9 +6,9 @@
   display: grid;
   grid-template-columns: auto minmax(0, 1fr) auto;
   align-items: center;
-  gap: 0.4rem 2rem;
+  gap: 0.15rem 2rem;
   margin-top: -1.5rem;
-  padding: 0.7rem 1.25rem;
+  padding: 0.5rem 1.25rem 0.7rem;
   border: 1px solid var(--border);
   border-radius: 1.1rem;
   background: var(--sheet);
@@ -34,6 +34,7 @@ p { margin: 0 }
 }
 
 .figures .covered strong { color: var(--covered) }
+.figures .no-days { align-self: center; font-weight: 700; color: var(--foreground) }
 
 .dial {
   display: grid;
@@ -140,7 +141,7 @@ input::-moz-range-thumb {
     padding: 0.5rem 0.75rem;
   }
 
-  .dial { grid-column: 1 / -1; grid-row: 2 }
+  .dial { grid-column: 1 / -1; grid-row: 3 }
   .figures strong { font-size: 1.7rem }
 }
 
@@ -148,7 +149,7 @@ input::-moz-range-thumb {
 @media (width < 40rem) {
   .wind-bar { width: calc(100% - 1rem) }
   .figures { display: grid; gap: 0; font-size: 0.75rem }
-  .figures p { min-width: 0; white-space: nowrap }
+  .figures p { min-width: 0 }
   .figures strong { display: inline; margin-inline-end: 0.2rem; font-size: 1.25rem }
   .goals { gap: 0.1rem 0.25rem }
   .goals p { font-size: 0.68rem }

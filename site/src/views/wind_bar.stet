@@ -3,13 +3,15 @@ import icons { Icon }
 import ../rules/coverage { percent_of, strongest_covering }
 import ../state/closet
 import ../state/weather
+import ./packing_for { PackingFor }
 
 const goals = [90, 75, 50]
 
-live day_count = closet.wardrobe.diary.size
+live day_count = weather.counted.diary.size
 
 pub view WindBar() {
   <section class="wind-bar page-width" aria-label="The wind">
+    <PackingFor/>
     <Figures/>
     <Dial/>
     <Goals/>
@@ -24,10 +26,14 @@ view Figures() {
       <strong>{@left}</strong>
       " of {closet.wardrobe.garments.size.with_noun("garment", "garments")} left"
     </p>
-    <p class="covered">
-      <strong>"{percent_of(@covered, @day_count)}%"</strong>
-      " {@covered} of {@day_count.with_noun("day", "days")} covered"
-    </p>
+    if @day_count == 0 {
+      <p class="no-days">"No logged day counts"</p>
+    } else {
+      <p class="covered">
+        <strong>"{percent_of(@covered, @day_count)}%"</strong>
+        " {@covered} of {@day_count.with_noun("day", "days")} covered"
+      </p>
+    }
   </div>
 }
 
@@ -105,7 +111,8 @@ view Goals() {
 fn forecast() -> Text {
   if closet.wardrobe.garments.is_empty() { return "There's nothing on the line yet." }
   if weather.now.remaining.is_empty() { return "Everything has blown away." }
-  if @day_count == 0 { return "Log a day, so the wind knows what you wear." }
+  if closet.wardrobe.diary.is_empty() { return "Log a day, so the wind knows what you wear." }
+  if @day_count == 0 { return "Tick more days, or log one that counts." }
   id = weather.next_to_go else return "Only pinned clothes are left."
   "Next to go: {closet.title(id)}, losing {weather.cost_of(weather.strength)}"
 }
