@@ -1,5 +1,10 @@
-import test_tabs { css, open_blank_tab, open_tab, role, wait }
-import ./fixtures { covered_days, day_cell, days_ago, open_with, set_wind, small_wardrobe }
+import json
+import test_tabs { BrowserTab, css, open_blank_tab, open_tab, role, wait }
+import ./fixtures {
+  choose, covered_days, date, day_cell, days_ago, open_with, set_wind, small_wardrobe, turn_to_day,
+  two_seasons,
+}
+import ./state/closet { Saved }
 
 with test_tabs
 
@@ -97,4 +102,45 @@ test "a day that's logged in the future can still be reached" {
   tab.click("Later months")
   expect tab.is_enabled(day_cell(-40)) and tab.is_disabled(day_cell(-39))
   expect tab.is_disabled("Later months")
+}
+
+fn shows(tab: BrowserTab, heading: Str) -> Bool { tab.texts(css(".month h3")).has(heading) }
+
+test "a new choice moves the calendar to the latest day that counts, if none is in view" {
+  tab = open_with(two_seasons())
+  choose(tab, ["Only July"])
+  expect shows(tab, "July 2026 4 of 4")
+  expect tab.name_of(turn_to_day(tab, "2027-01-11")).contains(": doesn't count, in ")
+  expect shows(tab, "January 2027")
+
+  // It stays while no day counts, and while one that does is in view, even if that's not the
+  // latest.
+  choose(tab, ["July"])
+  expect shows(tab, "January 2027")
+  _ = turn_to_day(tab, "2025-07-12")
+  tab.click("Tick everything")
+  expect shows(tab, "July 2025 1 of 1")
+  choose(tab, ["Only Work"])
+  expect shows(tab, "January 2027 2 of 2")
+}
+
+test "clearing the last day in view that counts doesn't move the calendar" {
+  tab = open_with(two_seasons())
+  choose(tab, ["Only Going out"])
+  for target in [css("#day-2027-01-16"), "Clear this day"] { tab.click(target) }
+  expect shows(tab, "January 2027")
+}
+
+test "a closet whose days are all out of view opens at the latest, from a backup too" {
+  (day, heading) = each(("2026-07-18", "July 2026 1 of 1"), ("2031-05-31", "May 2031 1 of 1"))
+  var wardrobe = small_wardrobe()
+  for logged in wardrobe.diary.keys() { wardrobe.log(logged, []) }
+  for logged in [day, "2025-07-12"] { wardrobe.log(date(logged), [1]) }
+  expect shows(open_with(wardrobe), heading)
+
+  tab = open_tab("/", browser: "phone")
+  tab.add_file("backup.json", "application/json", json.encode(Saved { wardrobe }).bytes)
+  tab.type(css("input[type=file]"), "backup.json")
+  wait(1s)
+  expect shows(tab, heading)
 }

@@ -33,6 +33,21 @@ live tab_stop = if @months.has(@last_focused.year_month()) and can_open(@last_fo
   @months.flat_map(days_of).first_where(day => can_open(day))
 }
 
+task follow_choice {
+  restart on weather.choice
+
+  show_a_day_that_counts()
+}
+
+pub fn show_a_day_that_counts() {
+  days = weather.counted.diary.keys()
+  if not days.any(day => @months.has(day.year_month())) { turn_to(days.max() else return) }
+}
+
+fn turn_to(day: Date) {
+  @turns = today.date.year_month().months_until(day.year_month()).ceil_div(months_shown)
+}
+
 fn days_of(month: YearMonth) -> List<Date> { month.first_day().through(month.last_day()) }
 
 table days_to_step(key: Str) -> Int? {
@@ -47,7 +62,7 @@ fn step_from(day: Date, press: KeyEvent) {
   step = days_to_step(press.key) else return
   press.prevent_default()
   next = nearest_open(day.plus_days(step) else return, is_forward: step > 0) else return
-  @turns = today.date.year_month().months_until(next.year_month()).ceil_div(months_shown)
+  turn_to(next)
   Window.focus("day-{next}")
 }
 

@@ -9,6 +9,7 @@ import ../rules/wardrobe { Wardrobe }
 import ../state/closet { NotSaved, Saved }
 import ../state/today
 import ../state/weather
+import ./calendar { show_a_day_that_counts }
 
 pub view Keeping() {
   <section aria-labelledby="keeping-title">
@@ -87,6 +88,7 @@ action swap_for(other: Saved, question: Text) {
   await closet.replace_with(other, seen) catch NotSaved(_) { return }
   weather.pack_for(Choice.everything())
   weather.turn_to(0)
+  show_a_day_that_counts()
   Window.scroll_into_view("masthead")
 }
 
