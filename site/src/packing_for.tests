@@ -2,8 +2,8 @@
 import test_tabs { BrowserTab, css, open_tab, role, wait }
 import ./changes { Change, attempt }
 import ./fixtures {
-  blown, choose, figures, hanging, news, occasion_on, on_line, open_with, packing_for, set_wind,
-  turn_to_day, two_seasons,
+  blown, choose, figures, hanging, news, occasion_on, on_line, open_with, packed, packing_for,
+  set_wind, turn_to_day, two_seasons,
 }
 
 with test_tabs
@@ -60,6 +60,38 @@ test "months, days of the week and occasions narrow it together" {
   tab.click("Tick everything")
   expect gone(tab).is_empty() and covered(tab) == "100% 10 of 10 days covered"
   expect tab.is_focused(css("#packing-for"))
+}
+
+test "under a choice, both lists and the cards give the wear on the other days too" {
+  tab = open_with(two_seasons())
+  choose(tab, ["Only July"])
+  set_wind(tab, 2)
+  expect blown(tab) == [
+    "Camel coat Gust 1, lost no days Worn on no days that count and on 5 others",
+    "Gray sweater Gust 2, lost no days Worn on no days that count and on 4 others",
+  ]
+  expect packed(tab) == [
+    "White tee Worn on 4 days that count and on no others",
+    "Black dress Worn on 1 day that counts and on 1 other",
+    "Blue jeans Worn on 1 day that counts and on 4 others",
+    "Blue shorts Worn on 3 days that count and on no others",
+  ]
+  tab.click(css(".entry", showing: "Camel coat"))
+  expect tab.texts(css(".facts"))
+    == ["Worn on no days that count and on 5 others. Blew away in gust 1."]
+}
+
+test "under a choice, a copied list begins with a line that names it" {
+  tab = open_with(two_seasons())
+  choose(tab, ["Only July"])
+  set_wind(tab, 2)
+  tab.click("Copy the list of what's gone")
+  expect tab.copied() == "Packing for July\nCamel coat\nGray sweater"
+  tab.click("Copy the list")
+  expect tab.copied() == "Packing for July\nWhite tee\nBlack dress\nBlue jeans\nBlue shorts"
+  wait(10s)
+  for label in ["Tick everything", "More wind", "Copy the list of what's gone"] { tab.click(label) }
+  expect tab.copied() == "Black dress"
 }
 
 test "a pin holds under a choice, and says what it did on the days that count" {

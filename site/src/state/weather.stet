@@ -85,7 +85,19 @@ pub action turn_to(setting: Int) {
 }
 
 // How many days were covered before this gust and aren't after it. The first gust is number 0.
-pub fn cost_of(gust: Size) -> Text {
-  days = days_lost_to(gust, @coverage)
-  if days == 0 { "no days" } else { days.with_noun("day", "days") }
+pub fn cost_of(gust: Size) -> Text { amount(days_lost_to(gust, @coverage), "day", "days") }
+
+// The other days are given too, so that a coat that summer has no use for doesn't look unworn.
+pub fn wear_of(id: Id) -> Text {
+  days = @counted.days_worn(id)
+  if not @is_narrowed {
+    return if days == 0 { "never worn" } else { "worn on {days.with_noun("day", "days")}" }
+  }
+
+  others = closet.wardrobe.days_worn(id) - days
+  "worn on {amount(days, "day that counts", "days that count")} and on {amount(others, "other", "others")}"
+}
+
+fn amount(count: Int, one: Str, many: Str) -> Text {
+  if count == 0 { "no {many}" } else { count.with_noun(one, many) }
 }

@@ -4,6 +4,7 @@ import widgets/floating { Placement }
 import widgets/menus
 import ../art/drawing { Picture }
 import ../rules/companions { usual_companions }
+import ../rules/garment { capitalized }
 import ../rules/wardrobe { Id }
 import ../state/closet
 import ../state/editing
@@ -32,7 +33,6 @@ pub view GarmentButton(id: Id, children: view(), ...button) {
 view Card(id: Id) {
   var was_hanging = weather.now.remaining.has(id)
   live is_pinned = closet.wardrobe.pinned.has(id)
-  live days_worn = closet.wardrobe.days_worn(id)
   live companions = usual_companions(closet.wardrobe, id)
 
   // Otherwise the card would fly off with its garment.
@@ -54,14 +54,7 @@ view Card(id: Id) {
 
   <div class="about">
     <h3>{closet.title(id)}</h3>
-    <p class="facts">
-      if @days_worn == 0 {
-        "Never worn. "
-      } else {
-        "Worn on {@days_worn.with_noun("day", "days")}. "
-      }
-      {fate(id)}
-    </p>
+    <p class="facts">"{capitalized(weather.wear_of(id))}. {fate(id)}"</p>
     if not @companions.is_empty() {
       <h4>"Usually worn with"</h4>
       <ul class="companions">

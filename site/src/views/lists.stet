@@ -24,8 +24,7 @@ view PackingList() {
     if weather.survivors.is_empty() { <p>"There's nothing to pack."</p> }
     <ul tabindex="-1">
       for id in weather.survivors {
-        days = closet.wardrobe.days_worn(id)
-        worn = if days == 0 { "never worn" } else { "worn on {days.with_noun("day", "days")}" }
+        worn = weather.wear_of(id)
         <Entry
           id={id}
           note={if closet.wardrobe.pinned.has(id) { "Pinned, {worn}" } else { capitalized(worn) }}
@@ -52,17 +51,19 @@ view BlownList() {
     }
     <ol tabindex="-1">
       for gust, id in weather.now.blown key id {
-        <Entry id={id} note="Gust {gust + 1}, lost {weather.cost_of(gust)}"/>
+        <Entry id={id} note="Gust {gust + 1}, lost {weather.cost_of(gust)}">
+          if weather.is_narrowed { " " <small>{capitalized(weather.wear_of(id))}</small> }
+        </Entry>
       }
     </ol>
   </section>
 }
 
-view Entry(id: Id, note: Str) {
+view Entry(id: Id, note: Str, children: view()) {
   <li>
     <GarmentButton id={id} class="entry plain">
       <Picture garment={closet.wardrobe.garments[id]}/>
-      <span>"{closet.title(id)} " <small>{note}</small></span>
+      <span>"{closet.title(id)} " <small>{note}</small>children()</span>
     </GarmentButton>
   </li>
 }
@@ -72,7 +73,9 @@ view CopyButton(ids: [Id], label: Str, done: Str) {
   action copy_names() {
     skip if running
 
-    if await Clipboard.write(ids.map(id => closet.title(id)).join("\n")) {
+    var lines = ids.map(id => closet.title(id))
+    if weather.is_narrowed { lines.insert(0, "Packing for {weather.choice.title()}") }
+    if await Clipboard.write(lines.join("\n")) {
       toasts.show(done, kind: :success)
     } else {
       toasts.show("This browser wouldn't copy the list.", kind: :error)
