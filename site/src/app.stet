@@ -13,6 +13,7 @@ import ./views/garment_editor { GarmentEditor, confirm_deletion }
 import ./views/keeping { Keeping, SampleNote, confirm_loss }
 import ./views/lists { Lists }
 import ./views/masthead { Masthead }
+import ./views/packing_for { confirm_labeling }
 import ./views/suitcase { Suitcase }
 import ./views/wind_bar { WindBar }
 
@@ -31,6 +32,9 @@ claim before closet.delete(deleted, shown) { confirm_deletion(deleted, shown) re
 claim before closet.replace_with(_, shown) {
   closet.has_work_to_lose(shown) returned false or confirm_loss(seen: shown) returned true
 }
+
+// Many days are labeled only after a yes about those days and that occasion, in that closet.
+claim before closet.label(chosen, given, shown) { confirm_labeling(chosen, given, shown) returned true }
 
 view Page() {
   <main>

@@ -285,6 +285,26 @@ pub fn Wardrobe.narrowed_to(self, choice: Choice) -> Wardrobe {
   Wardrobe { ..self, occasions: occasions_within(diary, @occasions), diary }
 }
 
+// The days that count and have no occasion.
+pub fn Wardrobe.unlabeled_days(self, choice: Choice) -> Set<Date> {
+  claim every day: Date { result.has(day) == (counts(self, choice, day) and not @occasions.has(day)) }
+
+  Set.of(@diary.keys().filter(day => not @occasions.has(day) and choice.counts(day, none)))
+}
+
+pub fn Wardrobe.label(edit self, choice: Choice, occasion: Occasion) {
+  claim every day in (old self).unlabeled_days(choice) { @occasions.get(day) == occasion }
+
+  // It never changes an outfit, an occasion that she had set, or a day that doesn't count.
+  claim identical(self, Wardrobe { ..old self, occasions: @occasions })
+  claim every day, set in old @occasions { @occasions.get(day) == set }
+  claim every day: Date {
+    counts(old self, choice, day) or @occasions.get(day) == (old @occasions).get(day)
+  }
+
+  for day in @unlabeled_days(choice) { @occasions[day] = occasion }
+}
+
 pub fn Wardrobe.was_worn(self, id: Id, day: Date) -> Bool {
   @diary.get(day) is some(outfit) and outfit.has(id)
 }

@@ -6,6 +6,7 @@ import time { Date }
 import extra/undo { History }
 import widgets/dialog
 import widgets/toasts
+import ../rules/choice { Choice }
 import ../rules/garment { Garment }
 import ../rules/occasion { Occasion }
 import ../rules/sample { sample_wardrobe }
@@ -78,9 +79,13 @@ pub fn log(day: Date, worn: [Id], occasion: Occasion?) {
   })
 }
 
-// Here and in `delete`, `seen` is the closet that she was asked about.
+// Here and below, `seen` is the closet that she was asked about.
 pub fn replace_with(other: Saved, seen: Saved) {
   await change_as_seen(seen, (edit it) => it = other, is_quiet: true)
+}
+
+pub fn label(choice: Choice, occasion: Occasion, seen: Saved) {
+  await change_as_seen(seen, it => it.wardrobe.label(choice, occasion))
 }
 
 // These two are actions, since the card or the editor that calls them has closed.

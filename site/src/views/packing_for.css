@@ -32,7 +32,17 @@ h3 { margin: 0; font-size: 0.9rem }
 .option label { flex: 1; margin: 0; padding: 0.3rem 0 0.3rem 0.5rem; white-space: nowrap }
 .group button { padding-inline: 0.45rem; color: var(--covered) }
 
-.tally { margin: 0.3rem 0 0; color: var(--muted-foreground) }
+.labeling {
+  display: flex;
+  flex-wrap: wrap;
+  align-items: center;
+  gap: 0.3rem;
+  margin-top: 0.4rem;
+  padding-top: 0.6rem;
+  border-top: 1px solid var(--border);
+}
+
+.labeling p { margin: 0 0.2rem 0 0 }
 
 @media (width < 40rem) {
   .packing-for > :global(#packing-for) { padding-inline: 0.5rem; font-size: 0.75rem }

@@ -1,11 +1,12 @@
 // The part of the wind's bar that names what she's packing for, and opens the ticks that choose it.
 import icons { Icon }
 import locale
+import widgets/dialog
 import widgets/floating { Placement }
 import widgets/menus
 import ../rules/choice { Choice, all_months, all_weekdays }
-import ../rules/occasion { occasion_name, occasions_or_none }
-import ../state/closet
+import ../rules/occasion { Occasion, occasion_name, occasions_or_none }
+import ../state/closet { NotSaved, Saved }
 import ../state/weather
 
 pub view PackingFor() {
@@ -37,8 +38,6 @@ pub view PackingFor() {
 }
 
 view Panel() {
-  live (counted, logged) = (weather.counted.diary.size, closet.wardrobe.diary.size)
-
   <div class="groups">
     <Group
       title="Months"
@@ -58,7 +57,7 @@ view Panel() {
       ticked={weather.choice.occasions}
       on.change={weather.pack_for(Choice { ..weather.choice, occasions: value })}
     />
-    <p class="tally">"Days that count: {@counted} of {@logged}"</p>
+    <Labeling/>
   </div>
 }
 
@@ -102,4 +101,44 @@ view Group<T: Key + Copy + Owned>(
       </div>
     }
   </div>
+}
+
+view Labeling() {
+  live count = closet.wardrobe.unlabeled_days(weather.choice).size
+
+  <div class="labeling" role="group" aria-labelledby="labeling-title">
+    <p id="labeling-title">"Label the days that count and have no occasion ({@count}) as"</p>
+    for occasion in Occasion.all {
+      <button
+        class="small"
+        aria-label="Label them as {occasion.label}"
+        disabled={@count == 0}
+        on.click={ask_to_label(occasion)}
+      >
+        {occasion.label}
+      </button>
+    }
+  </div>
+}
+
+// This is outside the panel, which closes for the question.
+action ask_to_label(occasion: Occasion) {
+  skip if running
+
+  menus.close_popover()
+  (chosen, seen) = (copy weather.choice, copy closet.saved)
+  if await confirm_labeling(chosen, occasion, seen) {
+    await closet.label(chosen, occasion, seen) catch NotSaved(_) {}
+  }
+}
+
+pub fn confirm_labeling(chosen: Choice, occasion: Occasion, seen: Saved) -> Bool {
+  claim if result { dialog.confirm returned true }
+
+  days = seen.wardrobe.unlabeled_days(chosen).size.with_noun("day", "days")
+  await dialog.confirm(
+    "Label {days} as {occasion.label}?",
+    detail: "You're packing for {chosen.title()}. Only the days that count and have no occasion will change, and one Undo takes it all back.",
+    accept: "Label",
+  )
 }

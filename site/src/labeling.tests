@@ -1,0 +1,86 @@
+// Giving one occasion to all the days that count and have none.
+import json
+import test_tabs { BrowserTab, css, role }
+import ./fixtures {
+  choose, date, figures, news, occasion_on, open_with, set_wind, stored_wardrobe, two_seasons,
+}
+import ./rules/occasion { Occasion }
+import ./rules/wardrobe { Wardrobe }
+import ./state/closet { Saved }
+
+with test_tabs
+
+// Returns the question.
+fn ask(tab: BrowserTab, occasion: Str) -> List<Text> {
+  for target in [css("#packing-for"), "Label them as {occasion}"] { tab.click(target) }
+  tab.texts(css("dialog.confirm h2"))
+}
+
+fn can_label(tab: BrowserTab) -> Bool {
+  tab.click(css("#packing-for"))
+  enabled = tab.count(css(".labeling button:enabled"))
+  tab.press("escape")
+  expect enabled is 0 | 4
+  enabled > 0
+}
+
+fn two_seasons_with(days: [Str], occasion: Occasion) -> Wardrobe {
+  var wardrobe = two_seasons()
+  for day in days { wardrobe.set_occasion(date(day), occasion) }
+  wardrobe
+}
+
+test "weekdays are labeled after a yes, as one step, and no other day changes" {
+  tab = open_with(two_seasons())
+  choose(tab, ["Saturday", "Sunday"])
+  expect figures(tab)[1] == "100% 6 of 6 days covered" and can_label(tab)
+  expect ask(tab, "Work") == ["Label 3 days as Work?"]
+  tab.click("Cancel")
+  expect stored_wardrobe(tab) == two_seasons() and tab.is_disabled("Undo")
+  expect tab.is_focused(css("#packing-for"))
+
+  _ = ask(tab, "Work")
+  tab.click("Label")
+  expect stored_wardrobe(tab) == two_seasons_with(["2026-07-07", "2027-01-13", "2027-01-14"], :work)
+  expect occasion_on(tab, "2027-01-13") == "Work" and not can_label(tab)
+  tab.click(role(:button, "Undo"))
+  expect stored_wardrobe(tab) == two_seasons() and tab.is_disabled(role(:button, "Undo"))
+
+  tab.click("Tick everything")
+  expect ask(tab, "Sport") == ["Label 4 days as Sport?"]
+  tab.click("Label")
+  expect stored_wardrobe(tab)
+    == two_seasons_with(["2025-07-12", "2026-07-07", "2027-01-13", "2027-01-14"], :sport)
+  expect occasion_on(tab, "2026-07-11") == "Leisure"
+}
+
+test "there's nothing to label while No occasion is unticked" {
+  tab = open_with(two_seasons())
+  choose(tab, ["No occasion"])
+  expect not can_label(tab)
+}
+
+test "labeling days so that they stop counting blows the same gusts again, and says so" {
+  tab = open_with(two_seasons())
+  choose(tab, ["Only No occasion", "Leisure"])
+  set_wind(tab, 2)
+  _ = ask(tab, "Work")
+  tab.click("Label")
+  expect news(tab) == ["The wind took Gray sweater. Black dress came back."]
+  expect figures(tab) == ["4 of 6 garments left", "100% 1 of 1 day covered"]
+}
+
+test "a yes about four days doesn't label a fifth that another tab has logged meanwhile" {
+  tab = open_with(two_seasons())
+  _ = ask(tab, "Work")
+  var theirs = two_seasons()
+  theirs.log(date("2027-02-01"), [1])
+  tab.store(
+    :local,
+    "wardrobe",
+    json.encode(Saved { wardrobe: theirs }),
+    is_heard: each(true, false),
+  )
+  tab.click("Label")
+  expect stored_wardrobe(tab) == theirs and tab.has_text(css(".toasts"), "nothing was saved")
+}
