@@ -34,7 +34,9 @@ claim before closet.replace_with(_, shown) {
 }
 
 // Many days are labeled only after a yes about those days and that occasion, in that closet.
-claim before closet.label(chosen, given, shown) { confirm_labeling(chosen, given, shown) returned true }
+claim before closet.label(chosen, given, shown) {
+  confirm_labeling(chosen, given, shown) returned true
+}
 
 view Page() {
   <main>

@@ -1,6 +1,7 @@
 // A slow, plain account of what the page should show, written from the README. It calls nothing in
 // rules/, so that a slip there can't be in both.
 import time { Date }
+import ./fixtures { days_ago }
 import ./rules/garment { Color, Shape }
 
 const months: List<Text> = [
@@ -34,7 +35,12 @@ pub fn Piece.name(self) -> Text {
 }
 
 // The pieces are in the order that they were added, and a day goes by how many days ago it was.
-pub data Closet { pieces: List<Piece> = [], days: Map<Int, List<Int>> = Map(), next_id: Int = 1 }
+pub data Closet {
+  pieces: List<Piece> = [],
+  days: Map<Int, List<Int>> = Map(),
+  labels: Map<Int, Text> = Map(),
+  next_id: Int = 1,
+}
 
 pub fn Closet.piece(self, id: Int) -> Piece {
   @pieces.first_where(piece => piece.id == id) else panic("the model has no such piece")
@@ -84,14 +90,30 @@ pub fn Closet.companions(self, id: Int) -> List<Int> {
   shared.map(((other, _)) => other)
 }
 
-pub fn Closet.log(edit self, days_ago: Int, outfit: [Int]) {
-  if @days.get(days_ago) is some(logged) and logged.sorted() == outfit.sorted() { return }
-  if outfit.is_empty() { @days.swap_remove(days_ago) } else { @days[days_ago] = outfit }
+pub fn Closet.log(edit self, day: Int, outfit: [Int]) {
+  if @days.get(day) is some(logged) and logged.sorted() == outfit.sorted() { return }
+  if outfit.is_empty() { @days.swap_remove(day) } else { @days[day] = outfit }
+  @label(day, @occasion(day))
+}
+
+pub fn Closet.occasion(self, day: Int) -> Text { @labels.get(day) else "No occasion" }
+
+pub fn Closet.label(edit self, day: Int, occasion: Str) {
+  if @days.has(day) and occasion != "No occasion" {
+    @labels[day] = occasion
+  } else {
+    @labels.swap_remove(day)
+  }
+}
+
+// The closet that she'd have if her diary held only the days that count.
+pub fn Closet.counted(self, unticked: Set<Text>) -> Closet {
+  Closet { ..self, days: @days.filter((day, _) => counts(days_ago(day), @occasion(day), unticked)) }
 }
 
 pub fn Closet.delete(edit self, id: Int) {
   @pieces.retain(piece => piece.id != id)
-  for days_ago, outfit in copy @days { @log(days_ago, outfit.filter(other => other != id)) }
+  for day, outfit in copy @days { @log(day, outfit.filter(other => other != id)) }
 }
 
 // What she's told of a change from `before`, in this wind. A drawn closet is too small for "and N
@@ -118,7 +140,19 @@ fn Closet.phrase(self, ids: [Int]) -> Text {
 }
 
 // `past` and `future` are what Undo and Redo would bring back, with the nearest last.
-pub data Model { closet: Closet, wind: Int = 0, past: List<Closet> = [], future: List<Closet> = [] }
+pub data Model {
+  closet: Closet,
+  wind: Int = 0,
+  unticked: Set<Text> = Set(),
+  past: List<Closet> = [],
+  future: List<Closet> = [],
+}
+
+pub fn Model.counted(self) -> Closet { @closet.counted(@unticked) }
+
+pub fn Model.choose(edit self, unticked: Set<Text>) {
+  if unticked != @unticked { (@unticked, @wind) = (unticked, 0) }
+}
 
 pub fn Model.change(edit self, make_change: fn(edit Closet)) {
   before = copy @closet

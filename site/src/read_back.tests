@@ -1,7 +1,7 @@
 // Compares each part of the page with the model.
 import json
 import test_tabs { BrowserTab, css, role }
-import ./fixtures { blown, days_ago, figures, open_with_text, packed }
+import ./fixtures { blown, days_ago, figures, open_with_text, packed, packing_for }
 import ./model { Closet, Model, Piece, groups }
 
 // A model's diary is within this many days, of which one is in March and the rest are in February.
@@ -19,23 +19,30 @@ pub fn open_closet(closet: Closet) -> BrowserTab {
   pinned = closet.pieces.filter(piece => piece.is_pinned).map(piece => piece.id)
   var diary = Map<Text, List<Int>>()
   for count, outfit in closet.days { diary["{days_ago(count)}"] = outfit }
+  var occasions = Map<Text, Text>()
+  for count, name in closet.labels {
+    occasions["{days_ago(count)}"] = name.lower_ascii().replace(" ", "_")
+  }
+
   open_with_text(
     "\{\"wardrobe\":\{\"garments\":[{garments.join(",")}],\"pinned\":{json.encode(pinned)},"
-      + "\"diary\":{json.encode(diary)},\"next_id\":{closet.next_id}}}"
+      + "\"diary\":{json.encode(diary)},\"occasions\":{json.encode(occasions)},"
+      + "\"next_id\":{closet.next_id}}}"
   )
 }
 
 pub fn expect_page_shows(tab: BrowserTab, model: Model) {
-  closet = model.closet
-  gone = closet.taken_by(model.wind)
+  (closet, counted) = (model.closet, model.counted())
+  gone = counted.taken_by(model.wind)
   left = closet.pieces.filter(piece => not gone.has(piece.id))
   expect_line(tab, closet, gone)
   expect_threads(tab, closet, gone)
   expect_suitcase(tab, left)
-  expect_lists(tab, closet, gone, left)
-  expect_calendar(tab, closet, gone)
-  expect_figures(tab, closet, model.wind)
-  expect_forecast(tab, closet, model.wind)
+  expect_lists(tab, model, gone, left)
+  expect_calendar(tab, closet, counted, gone)
+  expect_figures(tab, counted, model.wind)
+  expect_forecast(tab, counted, model.wind, has_diary: not closet.days.is_empty())
+  expect unticked_in(packing_for(tab)) == model.unticked
   expect (tab.is_enabled(role(:button, "Undo")), tab.is_enabled(role(:button, "Redo")))
     == (not model.past.is_empty(), not model.future.is_empty())
 }
@@ -101,39 +108,52 @@ fn expect_suitcase(tab: BrowserTab, left: [Piece]) {
     == [if left.is_empty() { "empty" } else { "{left.size} packed" }]
 }
 
-fn expect_lists(tab: BrowserTab, closet: Closet, gone: [Int], left: [Piece]) {
+fn expect_lists(tab: BrowserTab, model: Model, gone: [Int], left: [Piece]) {
   expect packed(tab) == left.sorted_by(piece => Int(piece.shape)).map(piece => {
-    days = closet.days_worn(piece.id)
-    note = match (piece.is_pinned, days) {
-      (true, 0) => "Pinned, never worn"
-      (true, _) => "Pinned, worn on {days_text(days)}"
-      (false, 0) => "Never worn"
-      (false, _) => "Worn on {days_text(days)}"
-    }
-
-    "{piece.name()} {note}"
+    wear = wear_of(model, piece.id)
+    "{piece.name()} {if piece.is_pinned { "Pinned, {wear.lower_ascii()}" } else { wear }}"
   })
 
-  expect blown(tab) == List.filled_by(
-    gone.size,
-    i => "{closet.piece(gone[i]).name()} Gust {i + 1}, lost {cost_of(closet, i + 1)}",
-  )
+  expect blown(tab) == List.filled_by(gone.size, i => {
+    entry =
+      "{model.closet.piece(gone[i]).name()} Gust {i + 1}, lost {cost_of(model.counted(), i + 1)}"
+    if model.unticked.is_empty() { entry } else { "{entry} {wear_of(model, gone[i])}" }
+  })
 }
 
-fn expect_calendar(tab: BrowserTab, closet: Closet, gone: [Int]) {
+fn wear_of(model: Model, id: Int) -> Text {
+  counted = model.counted()
+  days = counted.days_worn(id)
+  if model.unticked.is_empty() {
+    return if days == 0 { "Never worn" } else { "Worn on {days_text(days)}" }
+  }
+
+  others = model.closet.days.count((day, outfit) => outfit.has(id) and not counted.days.has(day))
+  first: Text = match days {
+    0 => "no days that count"
+    1 => "1 day that counts"
+    else => "{days} days that count"
+  }
+
+  "Worn on {first} and on {if others == 0 { "no others" } else { others.with_noun("other", "others") }}"
+}
+
+fn expect_calendar(tab: BrowserTab, closet: Closet, counted: Closet, gone: [Int]) {
   var cells = List<Text>(), drawings = List<Text>()
   for count, outfit in closet.days {
     missing = outfit.filter(id => gone.has(id))
-    (standing, summary) = if missing.is_empty() {
+    (standing, summary) = if not counted.days.has(count) {
+      ("uncounted", "doesn't count, in {names_of(closet, outfit)}")
+    } else if missing.is_empty() {
       ("covered", "covered, in {names_of(closet, outfit)}")
     } else {
       ("lost", "lost, without {names_of(closet, missing)}")
     }
 
     cell = "#day-{days_ago(count)}"
-    cells.push("{cell}.{standing}[aria-label$=': {summary}']")
+    cells.push("{cell}.{standing}[aria-label$=\": {summary}\"]")
     for id in outfit {
-      state = if gone.has(id) { ".missing" } else { ":not(.missing)" }
+      state = if gone.has(id) and standing == "lost" { ".missing" } else { ":not(.missing)" }
       drawings.push("{cell} .figure > g{state} {drawing_of(closet.piece(id))}")
     }
   }
@@ -143,8 +163,8 @@ fn expect_calendar(tab: BrowserTab, closet: Closet, gone: [Int]) {
   expect tab.texts(css(".month h3")) == [
     "December 2026",
     "January 2027",
-    heading("February 2027", closet.days.filter((count, _) => count > 0), gone),
-    heading("March 2027", closet.days.filter((count, _) => count == 0), gone),
+    heading("February 2027", counted.days.filter((count, _) => count > 0), gone),
+    heading("March 2027", counted.days.filter((count, _) => count == 0), gone),
   ]
 }
 
@@ -179,7 +199,7 @@ fn expect_figures(tab: BrowserTab, closet: Closet, wind: Int) {
       .map(goal => "{goal}%")
 }
 
-fn expect_forecast(tab: BrowserTab, closet: Closet, wind: Int) {
+fn expect_forecast(tab: BrowserTab, closet: Closet, wind: Int, has_diary: Bool) {
   next = if wind < closet.strongest_wind() {
     some(closet.piece(closet.taken_by(wind + 1)[wind]))
   } else {
@@ -190,8 +210,10 @@ fn expect_forecast(tab: BrowserTab, closet: Closet, wind: Int) {
     "There's nothing on the line yet."
   } else if wind == closet.pieces.size {
     "Everything has blown away."
-  } else if closet.days.is_empty() {
+  } else if not has_diary {
     "Log a day, so the wind knows what you wear."
+  } else if closet.days.is_empty() {
+    "Tick more days, or log one that counts."
   } else if next is some(piece) {
     "Next to go: {piece.name()}, losing {cost_of(closet, wind + 1)}"
   } else {
@@ -209,11 +231,11 @@ fn expect_forecast(tab: BrowserTab, closet: Closet, wind: Int) {
 }
 
 // The card's gust is the same whether or not the wind has got there.
-pub fn expect_card(tab: BrowserTab, closet: Closet, piece: Piece) {
-  days = closet.days_worn(piece.id)
+pub fn expect_card(tab: BrowserTab, model: Model, piece: Piece) {
+  closet = model.closet
   facts = tab.texts(css(".facts")).join("")
-  expect facts.starts_with(if days == 0 { "Never worn." } else { "Worn on {days_text(days)}." })
-  gust = closet.taken_by(closet.strongest_wind()).find(piece.id)
+  expect facts.starts_with("{wear_of(model, piece.id)}.")
+  gust = model.counted().taken_by(closet.strongest_wind()).find(piece.id)
   expect facts.ends_with(if gust is some(at) { " gust {at + 1}." } else { "never blows away." })
   expect tab.texts(css(".companions li")) == closet.companions(piece.id).map(id => {
     shared = closet.days.count((_, outfit) => outfit.has(id) and outfit.has(piece.id))

@@ -1,8 +1,8 @@
 // Closets and visits that are drawn at random, with the whole page compared with the model.
 import random
 import test_tabs { BrowserTab, css, open_tab, role, wait }
-import ./fixtures { day_cell, news, set_wind }
-import ./model { Closet, Model, Piece }
+import ./fixtures { choose, day_cell, news, picked_occasion, set_wind }
+import ./model { Closet, Model, Piece, groups, occasions }
 import ./read_back { diary_span, expect_card, expect_page_shows, open_closet }
 import ./rules/garment { Color, Shape, capitalized }
 
@@ -29,16 +29,18 @@ fn drawn_closet(edit rng: random.Rng) -> Closet {
     var ids = closet.pieces.map(piece => piece.id)
     rng.shuffle(edit ids)
     closet.log(count, ids[..rng.below(4)])
+    if rng.below(3) > 0 { closet.label(count, one_of(occasions, edit rng)) }
   }
 
   closet
 }
 
-test "a drawn closet is shown rightly at every strength, up and down" {
+test "a drawn closet is shown rightly at every strength, up and down, with a choice or none" {
   set_time_limit(4m)
   var rng = random.new(u64(each(0..seed_count)))
   var model = Model { closet: drawn_closet(edit rng) }
   tab = open_closet(model.closet)
+  if each(false, true) { make_choice(tab, edit model, edit rng) }
   strongest = model.closet.strongest_wind()
   expect_page_shows(tab, model)
   for step in 1..=2 * strongest {
@@ -60,6 +62,9 @@ table Step         | times: Int {
   restyle          | 2
   delete           | 1
   log              | 3
+  choose           | 3
+  tick_everything  | 1
+  label            | 1
   undo             | 4
   undo_and_redo    | 1
   redo             | 1
@@ -75,10 +80,10 @@ test "the page agrees with the model after every step of a visit" {
   rng.shuffle(edit steps)
   tab = open_closet(model.closet)
   for step in steps {
-    (before, gusts) = (copy model.closet, tab.count(css(".garment.blown")))
+    (before, gusts) = (model.counted(), tab.count(css(".garment.blown")))
     take_step(tab, edit model, step, edit rng)
-    is_told = step is :pin | :pin_in_other_tab | :delete | :log
-    expect_news(tab, if is_told { model.closet.news_since(before, gusts) } else { [] })
+    is_told = step is :pin | :pin_in_other_tab | :delete | :log | :label
+    expect_news(tab, if is_told { model.counted().news_since(before, gusts) } else { [] })
 
     // After this one, the next step comes while the wind is still on its way.
     if step != :slide_and_hurry { settle_and_compare(tab, model) }
@@ -123,15 +128,16 @@ fn take_step(tab: BrowserTab, edit model: Model, step: Step, edit rng: random.Rn
     }
     :goal => {
       goal = one_of([90, 75, 50], edit rng)
-      click_if(tab, "Cover {goal}% of my days", not model.closet.days.is_empty())
-      if not model.closet.days.is_empty() { model.turn_to(model.closet.wind_for(goal)) }
+      click_if(tab, "Cover {goal}% of my days", not model.counted().days.is_empty())
+      if not model.counted().days.is_empty() { model.turn_to(model.counted().wind_for(goal)) }
     }
     :pin => toggle_pin(tab, edit model, piece)
     :pin_in_other_tab => {
       other = open_tab("/")
+      unticked = replace(edit model.unticked, Set())
       toggle_pin(other, edit model, piece)
       other.close()
-      (model.past, model.future) = ([], [])
+      (model.unticked, model.past, model.future) = (unticked, [], [])
     }
     :add => add(tab, edit model, Piece { id: model.closet.next_id, shape, color })
     :restyle => restyle(tab, edit model, piece, Piece { ..piece, shape, color })
@@ -142,8 +148,15 @@ fn take_step(tab: BrowserTab, edit model: Model, step: Step, edit rng: random.Rn
     }
     :log => {
       worn = model.closet.pieces.filter(_ => rng.below(3) == 0)
-      log(tab, edit model, rng.below(diary_span), worn)
+      log(tab, edit model, rng.below(diary_span), worn, one_of(occasions, edit rng))
     }
+    :choose => make_choice(tab, edit model, edit rng)
+    :tick_everything => {
+      expect tab.is_visible("Tick everything") == not model.unticked.is_empty()
+      if not model.unticked.is_empty() { tab.click("Tick everything") }
+      model.choose(Set())
+    }
+    :label => label_days(tab, edit model, one_of(occasions[..4], edit rng))
     :undo => undo(tab, edit model)
     :redo => redo(tab, edit model)
     :undo_and_redo => {
@@ -153,6 +166,7 @@ fn take_step(tab: BrowserTab, edit model: Model, step: Step, edit rng: random.Rn
     :empty_and_undo => {
       for label in ["Empty the closet", "Replace"] { tab.click(label) }
       model.change((edit closet) => closet = Closet {})
+      model.choose(Set())
       settle_and_compare(tab, model)
       undo(tab, edit model)
     }
@@ -180,7 +194,7 @@ fn redo(tab: BrowserTab, edit model: Model) {
 
 fn open_card(tab: BrowserTab, model: Model, piece: Piece) {
   tab.click(css(".entry", showing: piece.name()))
-  expect_card(tab, model.closet, piece)
+  expect_card(tab, model, piece)
 }
 
 fn toggle_pin(tab: BrowserTab, edit model: Model, piece: Piece) {
@@ -216,9 +230,11 @@ fn describe(tab: BrowserTab, closet: Closet, piece: Piece, button: Str) -> Bool 
   not is_taken
 }
 
-fn log(tab: BrowserTab, edit model: Model, days_ago: Int, worn: [Piece]) {
+fn log(tab: BrowserTab, edit model: Model, days_ago: Int, worn: [Piece], occasion: Str) {
   logged: List<Int> = model.closet.days.get(days_ago) else []
   tab.click(day_cell(days_ago))
+  expect picked_occasion(tab) == model.closet.occasion(days_ago)
+  tab.click(role(:radio, occasion))
   for piece in model.closet.pieces {
     if worn.has(piece) != logged.has(piece.id) { tab.click(role(:checkbox, piece.name())) }
   }
@@ -233,5 +249,49 @@ fn log(tab: BrowserTab, edit model: Model, days_ago: Int, worn: [Piece]) {
     }
   )
   outfit = worn.sorted_by(piece => Int(piece.shape)).map(piece => piece.id)
-  model.change(closet => closet.log(days_ago, outfit))
+  model.change(closet => {
+    closet.log(days_ago, outfit)
+    closet.label(days_ago, occasion)
+  })
+}
+
+// A few presses, most of which leave some of the diary's nine days counting.
+fn make_choice(tab: BrowserTab, edit model: Model, edit rng: random.Rng) {
+  var presses = List<Text>()
+  for _ in 0..=rng.below(3) {
+    (group, names) = one_of(groups, edit rng)
+    name = one_of(if group == "months" { names[..3] } else { names }, edit rng)
+    var unticked = copy model.unticked
+    match rng.below(8) {
+      0 => {
+        presses.push("All {group}")
+        unticked.remove_all(Set.of(names))
+      }
+      1 => {
+        presses.push("Only {name}")
+        unticked.extend(names)
+        unticked.swap_remove(name)
+      }
+      else => {
+        presses.push(role(:checkbox, name))
+        if not unticked.swap_remove(name) { unticked.add(name) }
+      }
+    }
+
+    model.choose(unticked)
+  }
+
+  choose(tab, presses.map(press => press[..]))
+}
+
+fn label_days(tab: BrowserTab, edit model: Model, occasion: Str) {
+  days = model.counted().days.keys().filter(day => model.closet.occasion(day) == "No occasion")
+  tab.click(css("#packing-for"))
+  click_if(tab, "Label them as {occasion}", not days.is_empty())
+  if days.is_empty() { return tab.press("escape") }
+  expect tab.is_visible("Label {days.size.with_noun("day", "days")} as {occasion}?")
+  tab.click("Label")
+  model.change(closet => {
+    for day in days { closet.label(day, occasion) }
+  })
 }

@@ -287,7 +287,9 @@ pub fn Wardrobe.narrowed_to(self, choice: Choice) -> Wardrobe {
 
 // The days that count and have no occasion.
 pub fn Wardrobe.unlabeled_days(self, choice: Choice) -> Set<Date> {
-  claim every day: Date { result.has(day) == (counts(self, choice, day) and not @occasions.has(day)) }
+  claim every day: Date {
+    result.has(day) == (counts(self, choice, day) and not @occasions.has(day))
+  }
 
   Set.of(@diary.keys().filter(day => not @occasions.has(day) and choice.counts(day, none)))
 }
