@@ -37,13 +37,18 @@ function savedCloset(size) {
   return JSON.stringify({ wardrobe: { garments, pinned: [], diary, next_id: size + 1 } });
 }
 
-// This runs in the page. It presses a goal or sets the slider, and stops the clock once a frame
-// with that many garments gone has been drawn.
+// This runs in the page. It presses a goal, sets the slider or unticks March, and stops the clock
+// once a frame with that many garments gone has been drawn.
 async function timeMove(setting) {
   const slider = document.querySelector(".dial input");
   const blown = () => document.querySelectorAll(".garment.blown").length;
   const [from, start] = [blown(), performance.now()];
-  if (typeof setting === "string") {
+  if (setting === "March") {
+    document.querySelector("#packing-for").click();
+    await new Promise(requestAnimationFrame);
+    document.querySelectorAll(".choice-panel input")[2].click();
+    document.querySelector("#packing-for").click();
+  } else if (typeof setting === "string") {
     document.querySelector(`[aria-label="Cover ${setting} of my days"]`).click();
   } else {
     slider.value = setting;
@@ -122,12 +127,13 @@ for (const size of sizes) {
   do await sleep(500);
   while ((await inPage(() => document.querySelectorAll(".garment").length)) !== size);
 
-  for (const setting of ["50%", 0, size, 0]) {
+  for (const setting of ["50%", 0, size, 0, "50%", "March", "50%", 0, size, 0]) {
     await sleep(4000); // The suitcase is folding.
     const { from, to, seconds } = await inPage(timeMove, setting);
     const hasFailed = from === to || seconds > limitSeconds;
     const verdict = hasFailed ? " FAILED" : "";
-    console.log(`${size} garments, wind ${from} to ${to}: ${seconds.toFixed(1)} s${verdict}`);
+    const choice = await inPage(() => document.querySelector("#packing-for strong").textContent);
+    console.log(`${size} garments, ${choice}, wind ${from} to ${to}: ${seconds.toFixed(1)} s${verdict}`);
     if (hasFailed) failures++;
   }
 }
