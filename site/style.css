@@ -153,10 +153,10 @@ label.tile:has(:focus-visible) { outline: 2px solid var(--ring); outline-offset:
 .toasts:has([data-kind="warning"]):not(dialog *) { --toasts-inset: 14rem auto auto 1rem }
 
 /* Over a day's editor they start below its date, which can take two lines on a small phone. */
-:root:has(.editor [type="search"]) .toasts { --toasts-inset: 4rem auto auto 1rem }
+.editor:has([type="search"]) .toasts { --toasts-inset: 4rem auto auto 1rem }
 
 @media (width < 24rem) {
-  :root:has(.editor [type="search"]) .toasts { --toasts-inset: 5.75rem auto auto 1rem }
+  .editor:has([type="search"]) .toasts { --toasts-inset: 5.75rem auto auto 1rem }
 }
 
 /* Whatever takes the focus scrolls clear of the wind's bar. */
