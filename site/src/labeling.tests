@@ -34,6 +34,9 @@ test "weekdays are labeled after a yes, as one step, and no other day changes" {
   tab = open_with(two_seasons())
   choose(tab, ["Saturday", "Sunday"])
   expect figures(tab)[1] == "100% 6 of 6 days covered" and can_label(tab)
+  tab.click(css("#packing-for"))
+  expect tab.is_visible("Days that count: 6. Label the 3 with no occasion as")
+  tab.press("escape")
   expect ask(tab, "Work") == ["Label 3 days as Work?"]
   tab.click("Cancel")
   expect stored_wardrobe(tab) == two_seasons() and tab.is_disabled("Undo")

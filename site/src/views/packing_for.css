@@ -14,9 +14,10 @@
 
 .narrowed > :global(#packing-for) { background: color-mix(in srgb, var(--covered) 22%, var(--sheet)) }
 
+:global(.choice-panel) { --popover-width: min(42rem, 100vw - 1rem) }
+
 /* A shadow shows at its foot for as long as there's more to scroll to. */
-:global(.choice-panel) {
-  --popover-width: min(42rem, 100vw - 1rem);
+:global(.choice-panel > *) {
   background:
     linear-gradient(transparent, var(--sheet) 30%) bottom / 100% 3rem no-repeat local,
     linear-gradient(transparent, rgb(0 0 0 / 0.3)) bottom / 100% 1.25rem no-repeat,

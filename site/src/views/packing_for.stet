@@ -107,7 +107,9 @@ view Labeling() {
   live count = closet.wardrobe.unlabeled_days(weather.choice).size
 
   <div class="labeling" role="group" aria-labelledby="labeling-title">
-    <p id="labeling-title">"Label the days that count and have no occasion ({@count}) as"</p>
+    <p id="labeling-title">
+      "Days that count: {weather.counted.diary.size}. Label the {@count} with no occasion as"
+    </p>
     for occasion in Occasion.all {
       <button
         class="small"
