@@ -1,7 +1,8 @@
 // What's left in a wind of a given strength, which is the number of gusts that have blown.
 import time { Date }
-import ./wardrobe { Id, Outfit, Wardrobe }
-import ./wind { blow_order, days_covered }
+import ./choice { Choice }
+import ./wardrobe { Id, Outfit, Wardrobe, counts }
+import ./wind { alike_closets_have_one_order, blow_order, days_covered, days_covered_agree }
 
 pub data Outcome { blown: List<Id>, remaining: Set<Id>, covered: Set<Date> }
 
@@ -85,4 +86,31 @@ pub proof fn less_wind_never_costs_a_day(
   }
 
   claim every day, _ in wardrobe.diary { Outcome(wardrobe, order, 0).covered.has(day) }
+}
+
+// `trimmed` is any closet with her garments and pins, whose diary holds only the days that count.
+pub proof fn only_the_days_that_count_matter(
+  wardrobe: Wardrobe,
+  choice: Choice,
+  trimmed: Wardrobe,
+  strength: Size,
+) {
+  require trimmed.garments == wardrobe.garments and trimmed.pinned == wardrobe.pinned
+  require every day: Date {
+    trimmed.diary.get(day)
+      == if counts(wardrobe, choice, day) { wardrobe.diary.get(day) } else { none }
+  }
+
+  spec counted = wardrobe.narrowed_to(choice)
+  spec shown = Outcome(counted, blow_order(counted), strength)
+  spec wanted = Outcome(trimmed, blow_order(trimmed), strength)
+  claim blow_order(counted) == blow_order(trimmed) and counted.diary.size == trimmed.diary.size
+  claim shown.blown == wanted.blown
+  claim shown.covered.size == wanted.covered.size
+  claim every id: Id { shown.remaining.has(id) == wanted.remaining.has(id) }
+  claim every day: Date { shown.covered.has(day) == wanted.covered.has(day) }
+  claim every id in wardrobe.pinned { shown.remaining.has(id) }
+
+  alike_closets_have_one_order(counted, trimmed)
+  days_covered_agree(counted, trimmed, shown.blown, wanted.blown)
 }

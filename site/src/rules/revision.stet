@@ -70,6 +70,8 @@ pub fn Revision.outfit(self, wardrobe: Wardrobe, day: Date) -> Set<Id> {
 
 // Whatever occasion another tab has given the day stays, unless she picked one herself.
 pub fn Revision.occasion(self, wardrobe: Wardrobe, day: Date) -> Occasion? {
+  claim if @occasion_change is :untouched { result == wardrobe.occasions.get(day) }
+
   match @occasion_change {
     :untouched => wardrobe.occasions.get(day)
     :to(picked) => picked

@@ -108,6 +108,10 @@ fn occasions_within(
   diary: Map<Date, Outfit>,
   occasions: Map<Date, Occasion>,
 ) -> Map<Date, Occasion> {
+  claim every day: Date {
+    result.get(day) == if diary.has(day) { occasions.get(day) } else { none }
+  }
+
   occasions.filter((day, _) => diary.has(day))
 }
 

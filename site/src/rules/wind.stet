@@ -122,3 +122,60 @@ proof fn only_its_own_days_are_lost(outfits: [Outfit], order: [Id], gone: Set<Id
     only_its_own_days_are_lost(outfits[..outfits.size - 1], order, gone, id)
   }
 }
+
+// The two may have logged their days in different orders, and for different occasions.
+pub spec fn are_alike_to_the_wind(a: Wardrobe, b: Wardrobe) -> Bool {
+  a.garments == b.garments and a.pinned == b.pinned and a.diary == b.diary
+}
+
+pub proof fn alike_closets_have_one_order(a: Wardrobe, b: Wardrobe) {
+  require are_alike_to_the_wind(a, b)
+  claim blow_order(a) == blow_order(b)
+
+  first_gusts_agree(a, b, blow_order(a).size)
+  first_gusts_agree(b, a, blow_order(b).size)
+}
+
+proof fn first_gusts_agree(a: Wardrobe, b: Wardrobe, gusts: Size) {
+  require are_alike_to_the_wind(a, b) and gusts <= blow_order(a).size
+  claim gusts <= blow_order(b).size and blow_order(a)[..gusts] == blow_order(b)[..gusts]
+
+  if gusts > 0 {
+    (last, order, other_order) = (gusts - 1, blow_order(a), blow_order(b))
+    first_gusts_agree(a, b, last)
+
+    // The garment that this gust takes from one closet is still there to take from the other.
+    prove order.has(order[last])
+    prove other_order.has(order[last]) and not other_order[..last].has(order[last])
+    prove last < other_order.size
+    prove other_order.has(other_order[last])
+    next_gust_agrees(a, b, order[..last], order[last], other_order[last])
+  }
+}
+
+proof fn next_gust_agrees(a: Wardrobe, b: Wardrobe, gone: [Id], from_a: Id, from_b: Id) {
+  require are_alike_to_the_wind(a, b)
+  require can_blow_away(a, from_a) and not gone.has(from_a)
+  require can_blow_away(b, from_b) and not gone.has(from_b)
+  require loses_fewest(a, gone, from_a) and settles_ties(a, gone, from_a)
+  require loses_fewest(b, gone, from_b) and settles_ties(b, gone, from_b)
+  claim from_a == from_b
+
+  counts_agree(a, b, gone, from_a)
+  counts_agree(a, b, gone, from_b)
+}
+
+proof fn counts_agree(a: Wardrobe, b: Wardrobe, gone: [Id], id: Id) {
+  require a.diary == b.diary
+  claim days_lost(a.diary.values(), gone, id) == days_lost(b.diary.values(), gone, id)
+  claim times_worn(a, id) == times_worn(b, id)
+
+  permutation_of_equal_maps(a.diary, b.diary)
+}
+
+pub proof fn days_covered_agree(a: Wardrobe, b: Wardrobe, gone_from_a: [Id], gone_from_b: [Id]) {
+  require a.diary == b.diary and gone_from_a == gone_from_b
+  claim days_covered(a.diary.values(), gone_from_a) == days_covered(b.diary.values(), gone_from_b)
+
+  permutation_of_equal_maps(a.diary, b.diary)
+}
