@@ -147,8 +147,6 @@ proof fn first_gusts_agree(a: Wardrobe, b: Wardrobe, gusts: Size) {
     // The garment that this gust takes from one closet is still there to take from the other.
     prove order.has(order[last])
     prove other_order.has(order[last]) and not other_order[..last].has(order[last])
-    prove last < other_order.size
-    prove other_order.has(other_order[last])
     next_gust_agrees(a, b, order[..last], order[last], other_order[last])
   }
 }
