@@ -1,6 +1,9 @@
 import random
 import test_tabs { BrowserTab, css, open_tab, wait }
-import ./fixtures { blown, crowded_closet, days_ago, figures, hanging, open_with, set_wind }
+import ./fixtures {
+  blown, choose, crowded_closet, days_ago, figures, hanging, open_with, set_wind, stored_wardrobe,
+}
+import ./rules/occasion { Occasion }
 import ./rules/sample { sample_wardrobe }
 import ./rules/wardrobe { Wardrobe }
 import ./rules/wind { blow_order }
@@ -18,6 +21,26 @@ test "a crowded closet with two years of diary adds up" {
   expect left.size == 138 and covered < 730
   expect figures(tab)
     == ["138 of 150 garments left", "{covered * 100 / 730}% {covered} of 730 days covered"]
+}
+
+test "two summers of a crowded closet move as they would alone, and are labeled at once" {
+  set_time_limit(6m)
+  wardrobe = crowded_closet(150, days: 730)
+  var summers = copy wardrobe
+  for day, _ in wardrobe.diary {
+    if day.month is not 6..=8 { summers.log(day, []) }
+  }
+
+  tab = open_with(wardrobe)
+  choose(tab, ["Only June", "July", "August"])
+  tab.click("Cover 75% of my days")
+  expect watch_move(tab, summers).size > 10
+  for target in [css("#packing-for"), "Label them as Leisure"] { tab.click(target) }
+  expect tab.is_visible("Label 184 days as Leisure?")
+  tab.click("Label")
+  labeled = stored_wardrobe(tab)
+  expect labeled.diary == wardrobe.diary
+  expect labeled.occasions == Map.of(summers.diary.keys(), day => (day, Occasion.leisure))
 }
 
 // The strength in each picture of a move that has just begun. Each must have lost the first so many
