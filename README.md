@@ -69,7 +69,8 @@ garments and the occasion that it already has isn't a change, and leaves Undo an
 
 ### Proved of the plain functions
 
-These hold for every closet and diary. The files are in site/src/rules.
+These hold for every closet and diary. The files are in site/src/rules. The wind's functions are
+given the closet with only the days that count, so in their rows "logged" means those days.
 
 | Rule | Where |
 |-|-|
@@ -84,16 +85,21 @@ These hold for every closet and diary. The files are in site/src/rules.
 | The number behind each bar is the days that its wind leaves covered. A gust's cost is the days that it loses, and is never negative. | coverage.stet |
 | A goal's wind covers at least that share of the logged days, and no stronger wind does. | coverage.stet |
 | A percentage rounds down, but not below 1%. It's 0% only for no days, and 100% only for every day. | coverage.stet |
+| A day is kept for the wind just when it's logged and its month, weekday and occasion are all ticked. With everything ticked, every day counts. | wardrobe.stet, choice.stet |
+| With any choice, the wind's order is that of any closet with the same garments and pins whose diary holds only the days that count. So are the garments and days that are left at each strength. Pinned clothes stay. | outcome.stet, wind.stet |
+| Labeling gives the occasion to every day that counts and has none. It changes no outfit, no day that doesn't count, and no occasion that was set. | wardrobe.stet |
+| Only a logged day has an occasion. It keeps it through any change of garments, pins or outfits that leaves it logged. Setting one changes no other day, and no outfit. | wardrobe.stet |
 | The packing list has each garment that remains, once. | packing.stet |
 | No logged day is empty, names a garment twice, or names one that isn't in the closet. Logging a day changes no other day, and deleting a garment leaves the others' descriptions, pins and days alone. | wardrobe.stet |
-| Logging a day with the garments that it already has, in any order, leaves the closet just as it was. | wardrobe.stet |
-| A day's editor holds just the garments that she ticked or unticked. The rest of the day is as it's saved now, whatever another tab has done. | revision.stet |
+| Logging a day with the garments that it already has, in any order, leaves the closet just as it was. So does giving it the occasion that it has. | wardrobe.stet |
+| A day's editor holds just the garments that she ticked or unticked, and an occasion only if she picked another. The rest of the day is as it's saved now, whatever another tab has done. | revision.stet |
 | No two garments have one name. Adding or editing a garment is refused just when another has its name, and then changes nothing. | wardrobe.stet |
-| Reading a saved closet, and mending it, keeps its garments, their looks, its pins and its days, renames only a garment that shared its name, and leaves ids for a billion more. Renumbering keeps the order that garments were added in. | stored.stet, wardrobe.stet |
+| Reading a saved closet, and mending it, keeps its garments, their looks, its pins, its days and their occasions, renames only a garment that shared its name, and leaves ids for a billion more. Renumbering keeps the order that garments were added in. | stored.stet, wardrobe.stet |
 
 These proofs say nothing of a call that panics or never ends, and they stop at the functions'
 answers. That the page passes them the right values, and draws what they return, is only tested. So
-are how a name or a message is worded, which names count as the same, and reading and writing JSON.
+are how a name, a choice or a message is worded, which names count as the same, and reading and
+writing JSON.
 
 ### Proved of every handler
 
@@ -104,6 +110,10 @@ These are in site/src/app.stet, and rest on Stet's experimental model of a page.
 - `closet.delete` is called only after a yes about that garment, in the closet that it's given.
 - `closet.replace_with`, which empties the closet or loads a backup or the sample, is called only
   after a yes about the closet that it's given, unless no work was found in that one.
+- `closet.label` is called only after a yes about that choice and occasion, in the closet that it's
+  given.
+- `weather.pack_for`, which changes the choice, never touches the browser's storage. That claim is
+  in state/weather.stet. That the ticks call nothing else is only tested.
 
 Telling that a closet is damaged, has work in it or has changed since she saw it is only tested, as
 are the questions' words.
@@ -119,15 +129,16 @@ Indexes and sums keep Stet's usual guards.
 - **What the page shows** is compared with a plain model that shares no logic with the rules
   (model.tests, read_back.tests and sessions.tests). That covers the line, the threads, the
   suitcase, both lists, the cards, the calendar, the figures, the bars and the goals. It's done on
-  12 drawn closets at every strength, and through 12 drawn visits of 28 steps, which mix pins,
-  edits, deletions, logging, undo, reloads, a second tab and turns of the wind. The model also says
-  what message each step gives. Those closets are small, and have no patterns or nicknames. Raise
-  `seed_count` for a longer search.
+  12 drawn closets at every strength, with a choice and without, and through 12 drawn visits of 33
+  steps, which mix pins, edits, deletions, logging, choices, labeling, undo, reloads, a second tab
+  and turns of the wind. The model also says what message each step gives. Those closets are small,
+  span nine days, and have no patterns or nicknames. Raise `seed_count` for a longer search.
 - **Each picture of a move** is compared with the wind's order, and its figures with the diary, in
-  closets of 33, 40, 41 and 110 garments (large.tests).
+  closets of 33, 40, 41 and 110 garments, and in two summers of one of 150 (large.tests).
 - **Examples** cover where garments hang, saving, backups, two tabs, a damaged closet, midnight,
-  days after today, the limit on Undo, the search, the lists, where the suitcase is, and closets of
-  up to 400 garments. The message about a change is in a live region, but no screen reader was tried.
+  days after today, the limit on Undo, the search, the lists, where the suitcase and the messages
+  are, when the calendar moves, a phone's width, and closets of up to 400 garments. The message
+  about a change is in a live region, but no screen reader was tried.
 
 The animations have no tests.
 
@@ -143,6 +154,9 @@ of sight.
 | 100 | 2.1 | 2.2 | 2.1 | 2.1 |
 | 150 | 2.1 | 2.2 | 2.2 | 2.1 |
 | 400 | 2.5 | 2.3 | 2.2 | 2.5 |
+
+With a month unticked the times are much the same, and at most 2.8 seconds. A new choice calms the
+wind in a single picture, which took 0.2 seconds with 100 garments, and 0.7 to 1.5 with 400.
 
 With 400 garments, two cores took up to 2.7 seconds, and a single core took 5 to 10. To keep up, a
 suitcase of more than 100 garments doesn't slide them about while the wind moves.
@@ -184,6 +198,8 @@ run `stet build` and then `SITE=site/tmp/site slow/wind_times.mjs`.
   unsaved tick on it in a day's editor is dropped.
 - A browser has no lock on its storage, so if two tabs save within a few milliseconds, one change
   may be lost. One that's killed can lose its last minute of saves.
+- A tab that's still running the page from before occasions drops them all if it saves, and takes a
+  closet with sandals, flats or a jacket for a damaged one. Reload any old tabs.
 - Percentages round down, so 100% means every day. A covered day is never shown as 0%, though.
 
 ## The code
@@ -197,5 +213,6 @@ leaves out these parts:
 - **extra/data_table:** the calendar and the two lists are pictures in a fixed order, with nothing
   to sort or filter.
 - **widgets/combobox:** an outfit is picked by sight from tiles, which the search box only thins out.
+  Its MultiSelect would start "Packing for" with 24 chips, and has no way to pick one alone.
 - **widgets/list_keys:** it moves along one axis, and the calendar's arrows move by days and weeks.
 - **extra/zoomable:** the lines are laid out again to fit the window.
