@@ -155,8 +155,9 @@ of sight.
 | 150 | 2.1 | 2.2 | 2.2 | 2.1 |
 | 400 | 2.5 | 2.3 | 2.2 | 2.5 |
 
-With a month unticked the times are much the same, and at most 2.8 seconds. A new choice calms the
-wind in a single picture, which took 0.2 seconds with 100 garments, and 0.7 to 1.5 with 400.
+With a month unticked, 400 garments took 2.2 to 2.5 seconds, and up to 3.3 on a busier machine. A
+new choice calms the wind in a single picture, which took 0.2 to 0.3 seconds with 100 garments, and
+0.7 to 1.5 with 400.
 
 With 400 garments, two cores took up to 2.7 seconds, and a single core took 5 to 10. To keep up, a
 suitcase of more than 100 garments doesn't slide them about while the wind moves.
@@ -178,7 +179,8 @@ run `stet build` and then `SITE=site/tmp/site slow/wind_times.mjs`.
 - The wind isn't saved, and it drops to calm when a garment is added, or it would take the new one
   at once.
 - Each tab has its own choice of what to pack for. Undo, Redo and another tab's changes leave it
-  alone, even if they bring in a different closet. A press that changes no tick leaves the wind alone.
+  alone, even if they bring in a different closet. A press that changes no tick leaves the wind
+  alone.
 - An empty diary has no day that counts, so it shows no percentage either.
 - Opening a backup or the sample moves the calendar as opening the page does.
 - A card's usual companions, the old favorites and the question before a deletion go by the whole
