@@ -26,6 +26,7 @@ The first visit shows a sample closet. **Start my own** empties it.
   occasions. "Only" picks just one of a group, and **Tick everything** goes back to the whole diary.
   The same panel gives one occasion to all the days that count and have none.
 - **Choose a garment** to pin, edit or delete it. Pinning one that has blown away brings it back.
+  If you added it twice, **Merge into…** gives its days to the other.
 
 The calendar shows the days that you could still dress for, and the survivors fold themselves into
 the suitcase, which is on the first screen of a 1280 by 800 window however large the closet. Two
@@ -41,15 +42,22 @@ garments and the occasion that it already has isn't a change, and leaves Undo an
 
 - **Delete is for a garment that was added by mistake.** It takes the garment out of the diary too,
   and a day with nothing left becomes unlogged.
+- **Merge is for two garments that are really one.** A garment, hanging or blown away, can be merged
+  into any other under the same heading of the day's editor. The first goes, and its name is free.
+  Every day that had it has the second in its place, whatever is ticked. The second keeps its name,
+  its look and its place in the order that garments were added.
+- **Merging asks first,** naming both, and saying which stays and how many logged days will change.
+  It never unlogs a day or changes an occasion, and leaves every other garment and its days alone.
+  One Undo puts everything back.
 - **The wind may take several garments at once,** in a closet of more than 40. Each gust keeps its
   own number and cost. In every picture, moving or still, the garments that are gone are exactly
   the first so many of the wind's order, and the figures agree with them.
 - **After a change, the same number of gusts blows again from calm, and the page says what that
-  did.** No pin, unpin, saved day or deletion blows a garment away without telling her. The message
-  names those that the wind newly took, and separately those that came back, with up to five names
-  each and then "and N more". A deleted garment is in neither. There's no message if the same
-  garments are gone as before, or for turning the wind. Changing only a day's occasion is a saved
-  day, and so is labeling many.
+  did.** No pin, unpin, saved day, deletion or merge blows a garment away without telling her. The
+  message names those that the wind newly took, and separately those that came back, with up to five
+  names each and then "and N more". A garment that was deleted or merged away is in neither. There's
+  no message if the same garments are gone as before, or for turning the wind. Changing only a day's
+  occasion is a saved day, and so is labeling many.
 - **A logged day has one occasion or none.** It's saved, backed up, undone and shared like the
   outfit, and goes when the day becomes unlogged. An old favorite leaves it alone. Older closets
   and backups open with none.
@@ -61,7 +69,9 @@ garments and the occasion that it already has isn't a change, and leaves Undo an
   with no message. It isn't saved or undone, and reloading or replacing the closet resets it.
 - **While anything is unticked,** the wind's bar names the choice, and so does the first line of a
   copied list. Both lists and the cards give a garment's wear on the days that count, and separately
-  on the others, so that summer can't talk her out of her winter coat.
+  on the others, so that summer can't talk her out of her winter coat. One with no wear on either is
+  "Never worn".
+- **A run of three or more months can cross the new year,** as in "November to March".
 - **A day that doesn't count is neither covered nor lost,** and can still be edited. On opening, and
   when the choice changes, a calendar that shows no day that counts moves to the latest that does.
 - **Labeling many days** asks first, saying how many, and is one Undo step. It never changes an
@@ -167,6 +177,11 @@ run `stet build` and then `SITE=site/tmp/site slow/wind_times.mjs`.
 
 ## Where the brief was silent
 
+- **For the owner to confirm:** after a merge, the garment that stays is pinned if either was, since
+  they're one garment and pinned clothes never blow away. The question says so if it gains a pin.
+- A day that had both merged garments has the second once, and is among the days that will change.
+- Months are named in the order that their runs begin, as in "July and November to March". A run of
+  weekdays doesn't cross from Sunday to Monday.
 - The wind takes the cheapest garment each time, as the brief asks. That doesn't always find the
   smallest possible wardrobe for a share of days.
 - In a tie the least worn garment goes, and then the one that was added first.
@@ -196,8 +211,8 @@ run `stet build` and then `SITE=site/tmp/site slow/wind_times.mjs`.
   gives what was saved. Any change asks before it replaces that, and a no leaves both as they were.
 - If another tab changes the closet while a question is open, or without this tab hearing, the
   change isn't made, and she's asked to look and try again. Adding a garment still goes ahead.
-- If another tab deletes a garment or changes its description, that garment's editor closes, and an
-  unsaved tick on it in a day's editor is dropped.
+- If another tab deletes a garment, merges it away or changes its description, that garment's editor
+  closes, and an unsaved tick on it in a day's editor is dropped.
 - A browser has no lock on its storage, so if two tabs save within a few milliseconds, one change
   may be lost. One that's killed can lose its last minute of saves.
 - A tab that's still running the page from before occasions drops them all if it saves, and takes a
