@@ -123,7 +123,7 @@ pub fn choose(tab: BrowserTab, presses: [Str]) {
 
 // These presses leave no three in a row ticked, so the choice's name is about as long as one gets.
 pub const long_choice: List<Str> = [
-  "March", "June", "July", "October", "Monday", "Thursday", "Friday", "Work",
+  "January", "April", "July", "October", "Monday", "Thursday", "Friday", "Work",
 ]
 
 pub fn packing_for(tab: BrowserTab) -> Text { tab.texts(css("#packing-for strong")).join("") }

@@ -1,10 +1,14 @@
 // Choosing the days that count, and what the wind then does.
+import locale
+import messages
 import test_tabs { BrowserTab, css, open_tab, role, wait }
 import ./changes { Change, attempt }
 import ./fixtures {
   blown, choose, figures, hanging, news, occasion_on, on_line, open_with, packed, packing_for,
   set_wind, turn_to_day, two_seasons,
 }
+import ./read_back { unticked_in }
+import ./rules/choice { Choice, all_months }
 
 with test_tabs
 
@@ -92,6 +96,23 @@ test "under a choice, a copied list begins with a line that names it" {
   wait(10s)
   for label in ["Tick everything", "More wind", "Copy the list of what's gone"] { tab.click(label) }
   expect tab.copied() == "Black dress"
+}
+
+test "winter is named across the new year, in the wind's bar and in a copied list" {
+  tab = open_with(two_seasons())
+  choose(tab, ["Only November", "December", "January", "February", "March"])
+  expect tab.texts(css("#packing-for")) == ["Packing for November to March"]
+  tab.click("Copy the list")
+  expect tab.copied()?.lines().first() == "Packing for November to March"
+}
+
+test "any months can be told from their name" with Intl = messages.English {} {
+  for bits in 0..4096 {
+    ticked = all_months.filter(month => (bits >> (month - 1)) & 1 == 1)
+    unticked = all_months.filter(month => not ticked.has(month))
+    title = Choice { ..Choice.everything(), months: Set.of(ticked) }.title()
+    expect unticked_in(title) == Set.of(unticked.map(month => locale.month_name(month)))
+  }
 }
 
 test "a pin holds under a choice, and says what it did on the days that count" {

@@ -55,11 +55,16 @@ pub fn unticked_in(title: Str) -> Set<Text> {
       continue
     }
 
-    for at, name in names {
-      is_in_run =
-        names[..at].any(first => names[at..].any(last => title.contains("{first} to {last}")))
-      if not is_in_run and not title.contains(name) { unticked.add(name) }
+    // After December, a reader goes on to January.
+    onward = if group == "months" { names + names } else { names }
+    var ticked = names.filter(name => title.contains(name))
+    for first in 0..names.size {
+      for last in first + 1..min(first + names.size, onward.size) {
+        if title.contains("{onward[first]} to {onward[last]}") { ticked.extend(onward[first..last]) }
+      }
     }
+
+    unticked.extend(names.filter(name => not ticked.has(name)))
   }
 
   unticked

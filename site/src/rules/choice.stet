@@ -32,11 +32,13 @@ pub fn Choice.counts(self, day: Date, occasion: Occasion?) -> Bool {
 pub fn Choice.title(self) -> Text {
   var groups = List<Text>()
   if @months.size < all_months.size {
-    groups.push(phrase(runs_of(@months, month => locale.month_name(month)), "months"))
+    runs = across_new_year(runs_of(@months))
+    groups.push(phrase(names_of(runs, month => locale.month_name(month)), "months"))
   }
 
   if @weekdays.size < all_weekdays.size {
-    groups.push(phrase(runs_of(@weekdays, day => locale.weekday_name(day)), "days of the week"))
+    runs = runs_of(@weekdays)
+    groups.push(phrase(names_of(runs, day => locale.weekday_name(day)), "days of the week"))
   }
 
   if @occasions.size < occasions_or_none.size {
@@ -51,17 +53,39 @@ fn phrase(names: [Text], group: Str) -> Text {
   if names.is_empty() { "none of the {group}" } else { locale.list(names) }
 }
 
-// Three or more in a row are named by the first and the last.
-fn runs_of(ticked: Set<Int>, name: fn(Int) -> Text) -> List<Text> {
+// Months or weekdays that follow one another.
+type Run = List<Int>
+
+// A run of this many or more is named by its first and its last.
+const long_run = 3
+
+fn runs_of(ticked: Set<Int>) -> List<Run> {
+  var runs = List<Run>()
+  for number in ticked.keys().sorted() {
+    if ticked.has(number - 1) { runs[runs.size - 1].push(number) } else { runs.push([number]) }
+  }
+
+  runs
+}
+
+// Joins December's run to January's, if together they make a long one.
+fn across_new_year(runs: [Run]) -> List<Run> {
+  if runs.size < 2 { return runs }
+  winter = runs[runs.size - 1] + runs[0]
+  if winter.has(12) and winter.has(1) and winter.size >= long_run {
+    runs[1..runs.size - 1] + [winter]
+  } else {
+    runs
+  }
+}
+
+fn names_of(runs: [Run], name: fn(Int) -> Text) -> List<Text> {
   var names = List<Text>()
-  for first in ticked.keys().sorted() {
-    if ticked.has(first - 1) { continue }
-    var last = first
-    while ticked.has(last + 1) { last += 1 }
-    if last - first >= 2 {
-      names.push("{name(first)} to {name(last)}")
+  for run in runs {
+    if run.size >= long_run {
+      names.push("{name(run[0])} to {name(run[run.size - 1])}")
     } else {
-      for number in first..=last { names.push(name(number)) }
+      for number in run { names.push(name(number)) }
     }
   }
 

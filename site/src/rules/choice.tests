@@ -52,3 +52,25 @@ test "a choice is named by what's ticked, in the groups where something isn't"
   expect Choice { ..all, months: Set(), occasions: Set() }.title()
     == "none of the months · none of the occasions"
 }
+
+test "a run of three or more months can cross the new year, and weekdays don't cross the week's end"
+    with Intl = messages.English {} {
+  all = Choice.everything()
+  cases: List<(List<Int>, Text)> = [
+    ([11, 12, 1, 2, 3], "November to March"),
+    ([12, 1, 2], "December to February"),
+    ([11, 12, 1], "November to January"),
+    ([12, 1], "January and December"),
+    ([6, 7, 8], "June to August"),
+    ([11, 12, 1, 2, 3, 7], "July and November to March"),
+    ([1, 2, 3, 11], "January to March and November"),
+    ([2, 3, 11, 12], "February, March, November, and December"),
+    (all_months.filter(month => month != 6), "July to May"),
+    (all_months.filter(month => month != 1), "February to December"),
+  ]
+  for (months, title) in cases {
+    expect Choice { ..all, months: Set.of(months) }.title() == title
+  }
+
+  expect Choice { ..all, weekdays: Set.of([6, 7, 1]) }.title() == "Monday, Saturday, and Sunday"
+}
