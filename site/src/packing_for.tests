@@ -85,6 +85,19 @@ test "under a choice, both lists and the cards give the wear on the other days t
     == ["Worn on no days that count and on 5 others. Blew away in gust 1."]
 }
 
+test "under a choice, a garment with no wear on any day was never worn" {
+  tab = open_with(two_seasons())
+  for label in ["Add a garment", "Hoodie", "Gray", "Hang it up"] { tab.click(label) }
+  choose(tab, ["Only July"])
+  expect packed(tab).has("Gray hoodie Never worn")
+  set_wind(tab, 3)
+  expect blown(tab)[2] == "Gray hoodie Gust 3, lost no days Never worn"
+  tab.click(css(".entry", showing: "Gray hoodie"))
+  expect tab.texts(css(".facts")) == ["Never worn. Blew away in gust 3."]
+  tab.click("Pin to the line")
+  expect packed(tab).has("Gray hoodie Pinned, never worn")
+}
+
 test "under a choice, a copied list begins with a line that names it" {
   tab = open_with(two_seasons())
   choose(tab, ["Only July"])

@@ -129,10 +129,8 @@ fn expect_lists(tab: BrowserTab, model: Model, gone: [Int], left: [Piece]) {
 fn wear_of(model: Model, id: Int) -> Text {
   counted = model.counted()
   days = counted.days_worn(id)
-  if model.unticked.is_empty() {
-    return if days == 0 { "Never worn" } else { "Worn on {days_text(days)}" }
-  }
-
+  if model.closet.days_worn(id) == 0 { return "Never worn" }
+  if model.unticked.is_empty() { return "Worn on {days_text(days)}" }
   others = model.closet.days.count((day, outfit) => outfit.has(id) and not counted.days.has(day))
   first: Text = match days {
     0 => "no days that count"

@@ -90,11 +90,9 @@ pub fn cost_of(gust: Size) -> Text { amount(days_lost_to(gust, @coverage), "day"
 // The other days are given too, so that a coat that summer has no use for doesn't look unworn.
 pub fn wear_of(id: Id) -> Text {
   days = @counted.days_worn(id)
-  if not @is_narrowed {
-    return if days == 0 { "never worn" } else { "worn on {days.with_noun("day", "days")}" }
-  }
-
-  others = closet.wardrobe.days_worn(id) - days
+  others = if @is_narrowed { closet.wardrobe.days_worn(id) - days } else { 0 }
+  if days + others == 0 { return "never worn" }
+  if not @is_narrowed { return "worn on {days.with_noun("day", "days")}" }
   "worn on {amount(days, "day that counts", "days that count")} and on {amount(others, "other", "others")}"
 }
 
