@@ -268,6 +268,56 @@ fn outfit_without(outfit: read Outfit?, id: Id) -> Outfit? {
   if rest.is_empty() { none } else { rest }
 }
 
+// A kind is a heading in the day's editor.
+pub fn Wardrobe.can_merge(self, gone: Id, kept: Id) -> Bool {
+  gone != kept
+    and @garments.get(gone) is some(first)
+    and @garments.get(kept) is some(second)
+    and first.shape.kind == second.shape.kind
+}
+
+// Gives one garment's days and its pin to another, and takes it out of the closet.
+pub fn Wardrobe.merge(edit self, gone: Id, kept: Id) {
+  claim if (old self).can_merge(gone, kept) {
+    is_merged_from(self, old self, gone, kept)
+  } else {
+    identical(self, old self)
+  }
+
+  // It never unlogs a day, changes an occasion, or touches any other garment or its days.
+  claim every day: Date { @diary.has(day) == (old @diary).has(day) }
+  claim identical(@occasions, old @occasions)
+  claim every id: Id { id == gone or @garments.get(id) == (old @garments).get(id) }
+  claim every id: Id {
+    if id != gone and id != kept {
+      @pinned.has(id) == (old @pinned).has(id)
+        and every day: Date { @was_worn(id, day) == (old self).was_worn(id, day) }
+    }
+  }
+
+  if not @can_merge(gone, kept) { return }
+  @diary = without_repeats(diary_replacing(@diary, gone, kept))
+  if @pinned.swap_remove(gone) { @pinned.add(kept) }
+  @garments.retain((id, _) => id != gone)
+}
+
+spec fn is_merged_from(after: Wardrobe, before: Wardrobe, gone: Id, kept: Id) -> Bool {
+  after.garments.keys() == before.garments.keys().filter(id => id != gone)
+    and after.pinned.has(kept) == (before.pinned.has(kept) or before.pinned.has(gone))
+    and every day: Date {
+      after.was_worn(kept, day) == (before.was_worn(kept, day) or before.was_worn(gone, day))
+    }
+}
+
+fn diary_replacing(diary: Map<Date, Outfit>, gone: Id, kept: Id) -> Map<Date, Outfit> {
+  var replaced = copy diary
+  for _, edit outfit in replaced {
+    outfit = outfit.map(id => if id == gone { kept } else { id })
+  }
+
+  replaced
+}
+
 // Whether a day is logged, and its month, its weekday and its occasion are all ticked.
 pub spec fn counts(wardrobe: Wardrobe, choice: Choice, day: Date) -> Bool {
   wardrobe.diary.has(day)

@@ -1,6 +1,6 @@
 import json
 import random
-import ./examples { Plan, SmallId, made_from }
+import ./examples { Plan, SmallId, made_from, with_days }
 
 const tee = Garment { shape: :tee, color: :white }
 const jeans = Garment { shape: :jeans, color: :blue }
@@ -142,4 +142,34 @@ test "an occasion is saved by its name, and one for an unlogged day is dropped a
   expect saved.contains("\"occasions\":\{{entry}}") and json.try_decode<Wardrobe>(saved) == wardrobe
   expect json.try_decode<Wardrobe>(saved.replace(entry, entry + `,"2026-03-09":"work"`)) == wardrobe
   expect json.try_decode<Wardrobe>(saved.replace("going_out", "gardening")) is none
+}
+
+test "a merged garment's place in each outfit goes to the other, which is worn once a day at most" {
+  var wardrobe = with_days(4, [[3, 1, 4], [2, 3], [1, 3, 2], [1], [4]])
+  wardrobe.merge(1, 2)
+  expect wardrobe.diary.values() == [[3, 2, 4], [2, 3], [2, 3], [2], [4]]
+  expect wardrobe.garments.keys() == [2, 3, 4] and wardrobe.add(tee) == 5
+}
+
+test "a garment isn't merged with itself, with another kind, or with one that's unknown" {
+  var wardrobe = two_days()
+  for (gone, kept) in [(1, 1), (1, 2), (1, 99), (99, 1)] { wardrobe.merge(gone, kept) }
+  expect wardrobe == two_days()
+}
+
+test "merging does what she could do by hand, a day at a time" (
+  plan: Plan,
+  gone: SmallId,
+  kept: SmallId,
+) {
+  before = made_from(plan)
+  var merged = copy before, by_hand = copy before
+  merged.merge(gone, kept)
+  for day, outfit in before.diary {
+    by_hand.log(day, outfit.map(id => if id == gone { Int(kept) } else { id }))
+  }
+
+  if before.pinned.has(gone) { by_hand.set_pinned(kept, true) }
+  if gone != kept { by_hand.delete(gone) }
+  expect merged == by_hand and json.try_decode<Wardrobe>(json.encode(merged)) == merged
 }
