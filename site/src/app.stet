@@ -13,6 +13,7 @@ import ./views/garment_editor { GarmentEditor, confirm_deletion }
 import ./views/keeping { Keeping, SampleNote, confirm_loss }
 import ./views/lists { Lists }
 import ./views/masthead { Masthead }
+import ./views/merge_menu { confirm_merging }
 import ./views/packing_for { confirm_labeling }
 import ./views/suitcase { Suitcase }
 import ./views/wind_bar { WindBar }
@@ -36,6 +37,11 @@ claim before closet.replace_with(_, shown) {
 // Many days are labeled only after a yes about those days and that occasion, in that closet.
 claim before closet.label(chosen, given, shown) {
   confirm_labeling(chosen, given, shown) returned true
+}
+
+// Nothing is merged without a yes about those two garments, that way round, in that closet.
+claim before closet.merge(first, second, shown) {
+  confirm_merging(first, second, shown) returned true
 }
 
 view Page() {

@@ -88,6 +88,10 @@ pub fn label(choice: Choice, occasion: Occasion, seen: Saved) {
   await change_as_seen(seen, it => it.wardrobe.label(choice, occasion))
 }
 
+pub fn merge(gone: Id, kept: Id, seen: Saved) {
+  await change_as_seen(seen, it => it.wardrobe.merge(gone, kept))
+}
+
 // These two are actions, since the card or the editor that calls them has closed.
 pub action delete(id: Id, seen: Saved) {
   queue if running

@@ -14,3 +14,4 @@ h4 { margin-top: 0.4rem; font-size: 0.8rem }
 }
 
 footer { display: grid; grid-template-columns: 1fr auto; gap: 0.5rem; margin-top: 0.5rem }
+.merge { display: grid; grid-column: 1 / -1 }

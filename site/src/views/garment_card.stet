@@ -10,6 +10,7 @@ import ../state/closet
 import ../state/editing
 import ../state/spotlight
 import ../state/weather
+import ./merge_menu { MergeMenu }
 
 pub view GarmentButton(id: Id, children: view(), ...button) {
   <div
@@ -73,6 +74,7 @@ view Card(id: Id) {
         if @is_pinned { "Unpin" } else { "Pin to the line" }
       </button>
       <button on.click={open_editor()}><Icon name={icons.pencil}/>"Edit"</button>
+      <div class="merge"><MergeMenu id={id}/></div>
     </footer>
   </div>
 }

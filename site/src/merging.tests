@@ -1,0 +1,159 @@
+// Merging two garments that are really one.
+import test_tabs { BrowserTab, css, role, wait }
+import ./fixtures {
+  blown, choose, date, figures, hanging, news, occasion_on, on_line, open_with, packed, packing_for,
+  stored_wardrobe,
+}
+import ./rules/garment { Garment }
+import ./rules/occasion { Occasion }
+import ./rules/wardrobe { Outfit, Wardrobe }
+
+with test_tabs
+
+fn jeans_twice() -> Wardrobe {
+  var wardrobe = Wardrobe()
+  tee = wardrobe.add(Garment { shape: :tee, color: :white })
+  blue = wardrobe.add(Garment { shape: :jeans, color: :blue })
+  dress = wardrobe.add(Garment { shape: :dress, color: :black })
+  navy = wardrobe.add(Garment { shape: :jeans, color: :navy })
+  skirt = wardrobe.add(Garment { shape: :skirt, color: :red })
+  rows: List<(List<Text>, Outfit, Occasion?)> = [
+    (["2026-07-06", "2027-02-01"], [tee, blue], :work),
+    (["2027-02-03", "2027-02-04"], [tee, navy], none),
+    (["2027-02-05", "2027-02-06", "2027-02-07"], [dress], :going_out),
+    (["2027-02-08", "2027-02-09", "2027-02-10"], [tee, skirt], none),
+  ]
+  for (days, outfit, occasion) in rows {
+    for day in days {
+      wardrobe.log(date(day), outfit)
+      wardrobe.set_occasion(date(day), occasion)
+    }
+  }
+
+  wardrobe
+}
+
+fn entry(name: Str) -> Text { css(".entry", showing: name) }
+
+// Returns the question, and what it goes on to say.
+fn ask(tab: BrowserTab, gone: Str, kept: Str) -> ignorable List<Text> {
+  for target in [entry(gone), "Merge into…", role(:menuitem, kept)] { tab.click(target) }
+  tab.texts(css("dialog.confirm :is(h2, p)"))
+}
+
+fn merge(tab: BrowserTab, gone: Str, kept: Str) {
+  ask(tab, gone, kept)
+  tab.click("Merge")
+}
+
+// A card's facts, and then its companions.
+fn card(tab: BrowserTab, name: Str) -> List<Text> {
+  tab.click(entry(name))
+  lines = tab.texts(css(".facts, .companions li"))
+  tab.press("escape")
+  lines
+}
+
+test "a garment can be merged only into another under its heading, picked by picture and name" {
+  tab = open_with(jeans_twice())
+  for name in ["White tee", "Black dress"] {
+    tab.click(on_line(name))
+    expect tab.is_disabled("Merge into…")
+    tab.press("escape")
+  }
+
+  for target in [on_line("Blue jeans"), "Merge into…"] { tab.click(target) }
+  expect tab.texts(role(:menuitem)) == ["Navy jeans", "Red skirt"]
+  expect tab.attribute(css("[role=menuitem] [data-shape=jeans] .cloth"), "fill") == "#2c3f6b"
+}
+
+test "merging asks first, and a no changes nothing" {
+  tab = open_with(jeans_twice())
+  expect ask(tab, "Blue jeans", "Navy jeans") == [
+    "Merge “Blue jeans” into “Navy jeans”?",
+    "“Navy jeans” stays, and “Blue jeans” goes. In the diary, 2 days will change to “Navy jeans”.",
+  ]
+  if each(true, false) { tab.click("Cancel") } else { tab.press("escape") }
+  expect stored_wardrobe(tab) == jeans_twice() and tab.is_disabled("Undo")
+}
+
+test "after a yes, the whole page follows the new diary, and the first garment's name is free" {
+  tab = open_with(jeans_twice())
+  merge(tab, "Blue jeans", "Navy jeans")
+  if each(false, true) { tab.reload() }
+  expect figures(tab) == ["4 of 4 garments left", "100% 10 of 10 days covered"]
+  expect hanging(tab) == ["White tee", "Black dress", "Navy jeans", "Red skirt"]
+  expect card(tab, "Navy jeans") == ["Worn on 4 days. Holds on until gust 3.", "White tee 4 days"]
+  expect tab.name_of(css("#day-2027-02-01"))
+    == "February 1, 2027: covered, in White tee and Navy jeans"
+  expect occasion_on(tab, "2027-02-01") == "Work" and tab.count(css(".thread")) == 2
+
+  tab.click("Log today")
+  expect tab.name_of(css(".favorites button:first-of-type")) == "Wear White tee and Navy jeans"
+  expect tab.count(css(".favorites button")) == 3
+  for label in ["Cancel", "Add a garment", "Jeans", "Blue", "Hang it up"] { tab.click(label) }
+  expect packed(tab).has("Blue jeans Never worn")
+}
+
+test "merging what blew away blows the same gusts again, and is one step" {
+  tab = open_with(jeans_twice())
+  tab.click("Cover 50% of my days")
+  wait(3s)
+  both_gone: List<Text> = ["Blue jeans Gust 1, lost 2 days", "Navy jeans Gust 2, lost 2 days"]
+  expect blown(tab) == both_gone and figures(tab)[1] == "60% 6 of 10 days covered"
+
+  merge(tab, "Blue jeans", "Navy jeans")
+  merged = stored_wardrobe(tab)
+  expect tab.value("Wind") == "2"
+  expect news(tab) == ["The wind took Black dress and Red skirt. Navy jeans came back."]
+  expect figures(tab) == ["2 of 4 garments left", "40% 4 of 10 days covered"]
+
+  tab.click(role(:button, "Undo"))
+  expect stored_wardrobe(tab) == jeans_twice() and tab.is_disabled(role(:button, "Undo"))
+  expect blown(tab) == both_gone and figures(tab)[1] == "60% 6 of 10 days covered"
+  for name in ["Blue jeans", "Navy jeans"] {
+    expect card(tab, name)[0].starts_with("Worn on 2 days.")
+  }
+
+  tab.click(role(:button, "Redo"))
+  expect stored_wardrobe(tab) == merged and hanging(tab) == ["White tee", "Navy jeans"]
+}
+
+test "under a choice, the days that don't count are merged too, and the choice stays" {
+  tab = open_with(jeans_twice())
+  choose(tab, ["Only July"])
+  expect ask(tab, "Blue jeans", "Navy jeans")[1].contains(", 2 days will change")
+  tab.click("Merge")
+  expect packing_for(tab) == "July" and figures(tab)[1] == "100% 1 of 1 day covered"
+  expect packed(tab).has("Navy jeans Worn on 1 day that counts and on 3 others")
+}
+
+test "a garment that was never worn can be merged away, or can take over another's days" {
+  tab = open_with(jeans_twice())
+  for label in ["Add a garment", "Hoodie", "Gray", "Hang it up"] { tab.click(label) }
+  choose(tab, ["Only July"])
+  expect packed(tab).has("Gray hoodie Never worn")
+  expect card(tab, "Gray hoodie")[0].starts_with("Never worn.")
+  expect ask(tab, "Gray hoodie", "White tee")[1].ends_with("no days will change.")
+  tab.click("Merge")
+  expect stored_wardrobe(tab).diary == jeans_twice().diary and hanging(tab).size == 5
+
+  tab.click(role(:button, "Undo"))
+  expect ask(tab, "White tee", "Gray hoodie")[1].contains(", 7 days will change")
+  tab.click("Merge")
+  expect packed(tab).has("Gray hoodie Worn on 1 day that counts and on 6 others")
+}
+
+test "the garment that stays is pinned if either was, and she's told if it gains the pin" {
+  (is_blue_pinned, is_navy_pinned) = (each(false, true), each(false, true))
+  var wardrobe = jeans_twice()
+  wardrobe.set_pinned(2, is_blue_pinned)
+  wardrobe.set_pinned(4, is_navy_pinned)
+  tab = open_with(wardrobe)
+  expect ask(tab, "Blue jeans", "Navy jeans")[1].ends_with("“Navy jeans” will get the pin.")
+    == (is_blue_pinned and not is_navy_pinned)
+  tab.click("Merge")
+  expect hanging(tab).has("Navy jeans, pinned") == (is_blue_pinned or is_navy_pinned)
+  tab.click("Undo")
+  expect stored_wardrobe(tab) == wardrobe
+}
