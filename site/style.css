@@ -145,6 +145,9 @@ label.tile:has(:focus-visible) { outline: 2px solid var(--ring); outline-offset:
   }
 }
 
+/* A question may quote a nickname that's one long word. */
+dialog.confirm { overflow-wrap: anywhere }
+
 /* In any other corner, a toast would cover Undo, an editor's buttons or the wind's. */
 .toasts { --toasts-inset: 1rem auto auto 1rem }
 .toast { white-space: pre-line }

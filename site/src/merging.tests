@@ -1,12 +1,14 @@
 // Merging two garments that are really one.
-import test_tabs { BrowserTab, css, role, wait }
+import json
+import test_tabs { BrowserTab, css, open_blank_tab, open_tab, role, wait }
 import ./fixtures {
-  blown, choose, date, figures, hanging, news, occasion_on, on_line, open_with, packed, packing_for,
-  stored_wardrobe,
+  blown, choose, crowded_closet, date, figures, hanging, news, occasion_on, on_line, open_with,
+  packed, packing_for, set_wind, stored_wardrobe,
 }
-import ./rules/garment { Garment }
+import ./rules/garment { Garment, max_nickname_size }
 import ./rules/occasion { Occasion }
 import ./rules/wardrobe { Outfit, Wardrobe }
+import ./state/closet { Saved }
 
 with test_tabs
 
@@ -156,4 +158,74 @@ test "the garment that stays is pinned if either was, and she's told if it gains
   expect hanging(tab).has("Navy jeans, pinned") == (is_blue_pinned or is_navy_pinned)
   tab.click("Undo")
   expect stored_wardrobe(tab) == wardrobe
+}
+
+test "it works by keyboard, and the focus stays where the garment was" {
+  (button, around) = each(
+    (on_line("Blue jeans"), css(".clothesline")),
+    (entry("Blue jeans"), css(".packing-list ul")),
+  )
+  tab = open_with(jeans_twice())
+  tab.focus(button)
+  for is_yes in [false, true] {
+    for key in ["enter", "tab", "tab", "tab", "enter", "down", "enter"] { tab.press(key) }
+    expect tab.is_visible("Merge “Blue jeans” into “Red skirt”?") and tab.is_focused("Cancel")
+    if is_yes { tab.press("tab") }
+    tab.press("enter")
+    expect tab.is_focused(if is_yes { around } else { button })
+  }
+
+  expect packed(tab).has("Red skirt Worn on 5 days")
+}
+
+test "on a small phone, a long menu and a question with long names both fit, and can be tapped" {
+  set_time_limit(2m)
+  var wardrobe = crowded_closet(60, days: 30)
+  (gone, kept) = ("W".repeat(max_nickname_size), "M".repeat(max_nickname_size))
+  wardrobe.describe(1, Garment { shape: :tee, color: :red, nickname: gone })
+  wardrobe.add(Garment { shape: :hoodie, color: :red, nickname: kept })
+  tab = open_blank_tab()
+  tab.add_touch_screen()
+  tab.resize(340, 640)
+  tab.store(:local, "wardrobe", json.encode(Saved { wardrobe }))
+  tab.visit("/")
+  for (target, opened) in [
+    (entry(gone), ".garment-card"),
+    (role(:button, "Merge into…"), "[role=menu]"),
+    (role(:menuitem, kept), "dialog.confirm"),
+  ] {
+    tab.tap(target)
+    box = tab.bounding_box(css(opened))
+    expect box.x >= 0.0 and box.x + box.width <= 340.0
+    expect box.y >= 0.0 and box.y + box.height <= 640.0
+    expect (opened, tab.overflows_horizontally(css(opened))) == (opened, false)
+  }
+
+  tab.tap("Merge")
+  expect figures(tab)[0] == "60 of 60 garments left"
+}
+
+test "a garment that Undo brings back isn't still lit from before" {
+  tab = open_with(jeans_twice())
+  set_wind(tab, 5)
+  merge(tab, "Blue jeans", "Navy jeans")
+  tab.click(role(:button, "Undo"))
+  expect tab.count(css(".lit")) == 0
+}
+
+test "a double click on the second garment isn't a yes, even where the question opens under it" {
+  set_time_limit(2m)
+  tab = open_tab("/")
+  tab.resize(390, 800)
+  for target in [on_line("Blue jeans"), "Merge into…", role(:menuitem, "Black trousers")] {
+    tab.click(target)
+  }
+
+  yes = tab.bounding_box(role(:button, "Merge"))
+  for target in ["Cancel", on_line("Blue jeans"), "Merge into…"] { tab.click(target) }
+  item = tab.bounding_box(role(:menuitem, "Black trousers"))
+  expect item.overlaps(yes)
+  tab.point_at(role(:menuitem, "Black trousers"), yes.x - item.x + 20.0, yes.y - item.y + 10.0)
+  tab.double_click(role(:menuitem, "Black trousers"))
+  expect tab.is_visible("Merge “Blue jeans” into “Black trousers”?") and hanging(tab).size == 33
 }

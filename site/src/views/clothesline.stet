@@ -36,7 +36,7 @@ pub view Clothesline() {
   live threads = companions.threads(closet.wardrobe)
   live pegs = arrange(@ids, @threads, @lines.pegs)
 
-  <section class="clothesline" aria-label="Clotheslines">
+  <section class="clothesline" aria-label="Clotheslines" tabindex="-1">
     <svg viewBox="0 0 {@lines.width} {@lines.height}" aria-hidden="true">
       <Rigging lines={@lines}/>
       for thread in @threads key (thread.from, thread.to) {
