@@ -5,7 +5,7 @@ import test_tabs { BrowserTab, css, role, wait }
 import ./fixtures { day_cell, on_line, small_wardrobe }
 import ./state/closet { Saved }
 
-pub type Change = pin | add | edit_garment | delete | log | clear_day | empty | sample | backup
+pub type Change = pin | add | edit_garment | delete | merge | log | clear_day | empty | sample | backup
 
 pub fn attempt(tab: BrowserTab, change: Change) {
   presses: List<Text> = match change {
@@ -13,6 +13,7 @@ pub fn attempt(tab: BrowserTab, change: Change) {
     :add => ["Add a garment", "Hang it up"]
     :edit_garment => [on_line("White tee"), "Edit", "Pink", "Save"]
     :delete => [on_line("White tee"), "Edit", "Delete", "Delete it"]
+    :merge => [on_line("Blue jeans"), "Merge into…", css("[role=menuitem]:first-child"), "Merge"]
     :log => ["Log today", role(:checkbox, "White tee"), "Save and go back a day"]
     :clear_day => [day_cell(1), "Clear this day"]
     :empty => ["Empty the closet"]

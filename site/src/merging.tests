@@ -229,3 +229,42 @@ test "a double click on the second garment isn't a yes, even where the question 
   tab.double_click(role(:menuitem, "Black trousers"))
   expect tab.is_visible("Merge “Blue jeans” into “Black trousers”?") and hanging(tab).size == 33
 }
+
+test "another tab shows the merge, says what it did, and closes the first garment's card" {
+  tab = open_with(jeans_twice())
+  set_wind(tab, 2)
+  for target in [entry("Blue jeans"), "Merge into…"] { tab.click(target) }
+  merge(open_tab("/"), "Blue jeans", "Navy jeans")
+  wait(1s)
+  expect news(tab) == ["The wind took Black dress and Red skirt. Navy jeans came back."]
+  expect packed(tab) == ["White tee Worn on 7 days", "Navy jeans Worn on 4 days"]
+  expect tab.count(css(".garment-card")) == 0
+}
+
+test "two tabs that merge a pair in opposite directions keep one garment, with all its days" {
+  first = open_with(jeans_twice())
+  second = open_tab("/")
+  ask(first, "Blue jeans", "Navy jeans")
+  ask(second, "Navy jeans", "Blue jeans")
+  for tab in [first, second] { tab.click("Merge") }
+  expect second.has_text(css(".toasts"), "nothing was saved")
+  for tab in [first, second] {
+    expect packed(tab).has("Navy jeans Worn on 4 days") and packed(tab).size == 4
+  }
+}
+
+test "a yes doesn't cover a day that's logged meanwhile, or another garment with the same id" {
+  tab = open_with(jeans_twice())
+  ask(tab, "Blue jeans", "Navy jeans")
+  var theirs = jeans_twice()
+  if each(true, false) {
+    theirs.log(date("2027-02-20"), [1, 2])
+  } else {
+    theirs.describe(4, Garment { shape: :shorts, color: :pink })
+  }
+
+  saved = json.encode(Saved { wardrobe: theirs })
+  tab.store(:local, "wardrobe", saved, is_heard: each(true, false))
+  tab.click("Merge")
+  expect stored_wardrobe(tab) == theirs and tab.has_text(css(".toasts"), "nothing was saved")
+}
