@@ -180,6 +180,8 @@ run `stet build` and then `SITE=site/tmp/site slow/wind_times.mjs`.
 - **For the owner to confirm:** after a merge, the garment that stays is pinned if either was, since
   they're one garment and pinned clothes never blow away. The question says so if it gains a pin.
 - A day that had both merged garments has the second once, and is among the days that will change.
+- A merge in the strongest wind can leave one gust fewer to blow. Undo puts that gust back too,
+  unless the wind has been turned or calmed since.
 - Months are named in the order that their runs begin, as in "July and November to March". A run of
   weekdays doesn't cross from Sunday to Monday.
 - The wind takes the cheapest garment each time, as the brief asks. That doesn't always find the

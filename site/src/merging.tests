@@ -121,6 +121,30 @@ test "merging what blew away blows the same gusts again, and is one step" {
   expect stored_wardrobe(tab) == merged and hanging(tab) == ["White tee", "Navy jeans"]
 }
 
+test "a merge in the strongest wind leaves a gust fewer, and Undo puts that back too" {
+  tab = open_with(jeans_twice())
+  set_wind(tab, 5)
+  all_five = blown(tab)
+  merge(tab, "Blue jeans", "Navy jeans")
+  merge(tab, "Navy jeans", "Red skirt")
+  expect tab.value("Wind") == "3"
+  for (press, wind) in [("Undo", "4"), ("Undo", "5"), ("Redo", "4"), ("Undo", "5")] {
+    tab.click(role(:button, press))
+    expect tab.value("Wind") == wind and hanging(tab).is_empty()
+  }
+
+  expect blown(tab) == all_five and news(tab).is_empty()
+}
+
+test "Undo leaves the wind alone if she has turned or calmed it since the merge" {
+  tab = open_with(jeans_twice())
+  set_wind(tab, 5)
+  merge(tab, "Blue jeans", "Navy jeans")
+  if each(true, false) { set_wind(tab, 0) } else { choose(tab, ["Only July"]) }
+  tab.click(role(:button, "Undo"))
+  expect tab.value("Wind") == "0" and hanging(tab).size == 5
+}
+
 test "under a choice, the days that don't count are merged too, and the choice stays" {
   tab = open_with(jeans_twice())
   choose(tab, ["Only July"])

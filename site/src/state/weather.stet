@@ -21,6 +21,10 @@ pub var choice = Choice.everything()
 var seen_wardrobe = Wardrobe()
 var seen_order = List<Id>()
 
+// For each garment whose merging lowered the wind, what the wind was. Undo puts that back, unless
+// she has set the wind since.
+var winds_before_merges = Map<Id, Size>()
+
 pub live is_narrowed = not @choice.is_everything()
 
 // Everything below goes by this, and so never sees a day that doesn't count.
@@ -44,7 +48,15 @@ task follow_closet {
 
   // In a hidden tab, a message would come and go unread.
   while not Window.is_visible() { await Window.wait_for(["visibilitychange"]) }
-  if closet.is_news { tell_of_turnover() }
+  if closet.is_news {
+    tell_of_turnover()
+
+    // After a new change, a merge that was undone can't be redone.
+    @winds_before_merges.retain((id, _) => not @counted.garments.has(id))
+  } else {
+    follow_undone_merge()
+  }
+
   (@seen_wardrobe, @seen_order) = (@counted, @order)
 
   // The wind stays as low as pins have left it, or it would rise again by itself when one came out.
@@ -61,12 +73,25 @@ fn tell_of_turnover() {
   toasts.show(message, kind: :warning, duration: 10s + message.char_count() * 60ms)
 }
 
+// A merge can leave too few garments for the wind that was blowing before it.
+pub fn note_merge(gone: Id, wind_before: Size) {
+  if wind_before > @dial { @winds_before_merges[gone] = wind_before }
+}
+
+fn follow_undone_merge() {
+  for id, wind in @winds_before_merges {
+    is_back = @counted.garments.has(id) and not @seen_wardrobe.garments.has(id)
+    if is_back { (@wanted, @gusts) = (wind, wind) }
+  }
+}
+
 // The wind is calm at once, so there's no turnover to tell of.
 pub fn pack_for(chosen: Choice) {
   claim never uses Storage
 
   if chosen == @choice { return }
   turn_to.stop()
+  @winds_before_merges.clear()
   (@choice, @wanted, @gusts) = (chosen, 0, 0)
 }
 
@@ -74,6 +99,7 @@ pub fn pack_for(chosen: Choice) {
 pub action turn_to(setting: Int) {
   restart if running
 
+  @winds_before_merges.clear()
   @wanted = setting.clamp(0, @order.size)
   @gusts = @strength
   pace = Pace { distance: (@wanted - @gusts).abs(), garment_count: @counted.garments.size }

@@ -6,6 +6,7 @@ import ../art/drawing { Picture }
 import ../rules/packing { packing_list }
 import ../rules/wardrobe { Id }
 import ../state/closet { NotSaved, Saved }
+import ../state/weather
 
 pub view MergeMenu(id: Id) {
   live others = closet.wardrobe.garments.keys().filter(other => closet.wardrobe.can_merge(id, other))
@@ -29,9 +30,10 @@ action ask_to_merge(gone: Id, kept: Id) {
 
   menus.close_popover()
   seen = copy closet.saved
-  if await confirm_merging(gone, kept, seen) {
-    await closet.merge(gone, kept, seen) catch NotSaved(_) {}
-  }
+  if not await confirm_merging(gone, kept, seen) { return }
+  wind = weather.dial
+  await closet.merge(gone, kept, seen) catch NotSaved(_) { return }
+  weather.note_merge(gone, wind)
 }
 
 pub fn confirm_merging(gone: Id, kept: Id, seen: Saved) -> Bool {
