@@ -1,7 +1,8 @@
 import random
-import test_tabs { BrowserTab, css, open_tab, wait }
+import test_tabs { BrowserTab, css, open_tab, role, wait }
 import ./fixtures {
-  blown, choose, crowded_closet, days_ago, figures, hanging, open_with, set_wind, stored_wardrobe,
+  blown, choose, crowded_closet, days_ago, figures, hanging, on_line, open_with, set_wind,
+  stored_wardrobe,
 }
 import ./rules/occasion { Occasion }
 import ./rules/sample { sample_wardrobe }
@@ -144,4 +145,21 @@ test "each list is shown whole" {
     expect entries.size == count
     expect entries.all(entry => entry.y + entry.height <= card.y + card.height)
   }
+}
+
+test "with 400 garments, the most worn is merged into the last of a long menu, and back" {
+  set_time_limit(10m)
+  wardrobe = crowded_closet(400, days: 730)
+  tops = wardrobe.garments.filter((_, garment) => garment.shape.kind == :top)
+  kept = tops.keys().last() else panic("a crowded closet has tops")
+  tab = open_with(wardrobe)
+  for target in [on_line("White tee"), "Merge into…"] { tab.click(target) }
+  expect tab.count(role(:menuitem)) == tops.size - 1
+  for target in [role(:menuitem, tops[kept].title()), "Merge"] { tab.click(target) }
+  merged = stored_wardrobe(tab)
+  expect figures(tab) == ["399 of 399 garments left", "100% 730 of 730 days covered"]
+  expect merged.days_worn(kept)
+    == wardrobe.diary.count((_, outfit) => outfit.has(1) or outfit.has(kept))
+  tab.click("Undo")
+  expect stored_wardrobe(tab) == wardrobe
 }

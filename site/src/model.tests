@@ -116,6 +116,28 @@ pub fn Closet.delete(edit self, id: Int) {
   for day, outfit in copy @days { @log(day, outfit.filter(other => other != id)) }
 }
 
+// In the order of the day's editor.
+pub fn Closet.under_same_heading(self, piece: Piece) -> List<Piece> {
+  @pieces
+    .filter(other => other.id != piece.id and other.shape.kind == piece.shape.kind)
+    .sorted_by(other => Int(other.shape))
+}
+
+pub fn Closet.merge(edit self, first: Piece, second: Piece) {
+  for day, outfit in copy @days {
+    var merged = List<Int>()
+    for id in outfit {
+      worn = if id == first.id { second.id } else { id }
+      if not merged.has(worn) { merged.push(worn) }
+    }
+
+    @days[day] = merged
+  }
+
+  @put(Piece { ..second, is_pinned: first.is_pinned or second.is_pinned })
+  @pieces.retain(piece => piece.id != first.id)
+}
+
 // What she's told of a change from `before`, in this wind. A drawn closet is too small for "and N
 // more".
 pub fn Closet.news_since(self, before: Closet, gusts: Int) -> List<Text> {
@@ -146,33 +168,51 @@ pub data Model {
   unticked: Set<Text> = Set(),
   past: List<Closet> = [],
   future: List<Closet> = [],
+
+  // For a merge that lowered the wind, its place in `past` and the wind before it.
+  lowered: Map<Int, Int> = Map(),
 }
 
 pub fn Model.counted(self) -> Closet { @closet.counted(@unticked) }
 
 pub fn Model.choose(edit self, unticked: Set<Text>) {
-  if unticked != @unticked { (@unticked, @wind) = (unticked, 0) }
+  if unticked != @unticked { @turn_to(0) }
+  @unticked = unticked
 }
 
 pub fn Model.change(edit self, make_change: fn(edit Closet)) {
   before = copy @closet
   make_change(edit @closet)
   if @closet != before {
+    @lowered.retain((place, _) => place < @past.size)
     @past.push(before)
     @future.clear()
   }
 
-  @turn_to(@wind)
+  @limit_wind()
+}
+
+pub fn Model.merge(edit self, first: Piece, second: Piece) {
+  (place, wind) = (@past.size, @wind)
+  @change(closet => closet.merge(first, second))
+  if @wind < wind { @lowered[place] = wind }
 }
 
 pub fn Model.undo(edit self) {
   @future.push(replace(edit @closet, @past.pop() else return))
-  @turn_to(@wind)
+  @wind = @lowered.get(@past.size) else @wind
+  @limit_wind()
 }
 
 pub fn Model.redo(edit self) {
   @past.push(replace(edit @closet, @future.pop() else return))
-  @turn_to(@wind)
+  @limit_wind()
 }
 
-pub fn Model.turn_to(edit self, gusts: Int) { @wind = gusts.clamp(0, @closet.strongest_wind()) }
+pub fn Model.turn_to(edit self, gusts: Int) {
+  @wind = gusts
+  @lowered.clear()
+  @limit_wind()
+}
+
+fn Model.limit_wind(edit self) { @wind = @wind.clamp(0, @closet.strongest_wind()) }

@@ -61,6 +61,8 @@ table Step         | times: Int {
   add              | 1
   restyle          | 2
   delete           | 1
+  merge            | 2
+  merge_and_undo   | 1
   log              | 3
   choose           | 3
   tick_everything  | 1
@@ -82,7 +84,7 @@ test "the page agrees with the model after every step of a visit" {
   for step in steps {
     (before, gusts) = (model.counted(), tab.count(css(".garment.blown")))
     take_step(tab, edit model, step, edit rng)
-    is_told = step is :pin | :pin_in_other_tab | :delete | :log | :label
+    is_told = step is :pin | :pin_in_other_tab | :delete | :merge | :log | :label
     expect_news(tab, if is_told { model.counted().news_since(before, gusts) } else { [] })
 
     // After this one, the next step comes while the wind is still on its way.
@@ -121,10 +123,10 @@ fn take_step(tab: BrowserTab, edit model: Model, step: Step, edit rng: random.Rn
     }
     :nudge => if rng.below(2) == 0 {
       click_if(tab, "Less wind", model.wind > 0)
-      model.turn_to(model.wind - 1)
+      if model.wind > 0 { model.turn_to(model.wind - 1) }
     } else {
       click_if(tab, "More wind", model.wind < model.closet.strongest_wind())
-      model.turn_to(model.wind + 1)
+      if model.wind < model.closet.strongest_wind() { model.turn_to(model.wind + 1) }
     }
     :goal => {
       goal = one_of([90, 75, 50], edit rng)
@@ -145,6 +147,14 @@ fn take_step(tab: BrowserTab, edit model: Model, step: Step, edit rng: random.Rn
       open_card(tab, model, piece)
       for label in ["Edit", "Delete", "Delete it"] { tab.click(label) }
       model.change(closet => closet.delete(piece.id))
+    }
+    :merge => merge(tab, edit model, piece, edit rng)
+    :merge_and_undo => {
+      (before, gusts) = (model.counted(), tab.count(css(".garment.blown")))
+      merge(tab, edit model, piece, edit rng)
+      expect_news(tab, model.counted().news_since(before, gusts))
+      settle_and_compare(tab, model)
+      undo(tab, edit model)
     }
     :log => {
       worn = model.closet.pieces.filter(_ => rng.below(3) == 0)
@@ -201,6 +211,20 @@ fn toggle_pin(tab: BrowserTab, edit model: Model, piece: Piece) {
   open_card(tab, model, piece)
   tab.click(if piece.is_pinned { "Unpin" } else { "Pin to the line" })
   model.change(closet => closet.put(Piece { ..piece, is_pinned: not piece.is_pinned }))
+}
+
+fn merge(tab: BrowserTab, edit model: Model, first: Piece, edit rng: random.Rng) {
+  others = model.closet.under_same_heading(first)
+  open_card(tab, model, first)
+  click_if(tab, "Merge into…", not others.is_empty())
+  if others.is_empty() { return tab.press("escape") }
+  expect tab.texts(role(:menuitem)) == others.map(other => other.name())
+  second = one_of(others, edit rng)
+  tab.click(role(:menuitem, second.name()))
+  days = model.closet.days_worn(first.id)
+  expect tab.has_text(css("dialog.confirm"), if days == 0 { ", no days" } else { ", {days} day" })
+  tab.click("Merge")
+  model.merge(first, second)
 }
 
 fn add(tab: BrowserTab, edit model: Model, piece: Piece) {
