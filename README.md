@@ -91,7 +91,7 @@ given the closet with only the days that count, so in their rows "logged" means 
 | Each step down brings back the garment that went last, and no other. | outcome.stet |
 | Turning the wind down never costs a day, and with no wind every logged day is covered. | outcome.stet |
 | Each picture of a move is nearer to the wind's setting, and never past it. With up to 40 garments it's one gust nearer. With more, any picture that's begun after two seconds is the last. | pace.stet |
-| Across a change, a garment that's described alike in both closets is listed as taken just when it left the suitcase, and as come back just when it returned. A deleted one isn't listed. There's a message just when something is listed. | turnover.stet |
+| Across a change, a garment that's described alike in both closets is listed as taken just when it left the suitcase, and as come back just when it returned. One that was deleted or merged away isn't listed. There's a message just when something is listed. | turnover.stet |
 | The number behind each bar is the days that its wind leaves covered. A gust's cost is the days that it loses, and is never negative. | coverage.stet |
 | A goal's wind covers at least that share of the logged days, and no stronger wind does. | coverage.stet |
 | A percentage rounds down, but not below 1%. It's 0% only for no days, and 100% only for every day. | coverage.stet |
@@ -101,6 +101,8 @@ given the closet with only the days that count, so in their rows "logged" means 
 | Only a logged day has an occasion. It keeps it through any change of garments, pins or outfits that leaves it logged. Setting one changes no other day, and no outfit. | wardrobe.stet |
 | The packing list has each garment that remains, once. | packing.stet |
 | No logged day is empty, names a garment twice, or names one that isn't in the closet. Logging a day changes no other day, and deleting a garment leaves the others' descriptions, pins and days alone. | wardrobe.stet |
+| Merging never logs or unlogs a day, changes an occasion, or touches a third garment, its pin or its days. | wardrobe.stet |
+| If two garments can be merged, the first goes, and the rest keep their descriptions and their order. The second is then worn on just the days that either was, and pinned just if either was. Any other pair changes nothing. Telling which pairs can be merged is only tested. | wardrobe.stet |
 | Logging a day with the garments that it already has, in any order, leaves the closet just as it was. So does giving it the occasion that it has. | wardrobe.stet |
 | A day's editor holds just the garments that she ticked or unticked, and an occasion only if she picked another. The rest of the day is as it's saved now, whatever another tab has done. | revision.stet |
 | No two garments have one name. Adding or editing a garment is refused just when another has its name, and then changes nothing. | wardrobe.stet |
@@ -122,11 +124,13 @@ These are in site/src/app.stet, and rest on Stet's experimental model of a page.
   after a yes about the closet that it's given, unless no work was found in that one.
 - `closet.label` is called only after a yes about that choice and occasion, in the closet that it's
   given.
+- `closet.merge` is called only after a yes about those two garments, that way round, in the closet
+  that it's given.
 - `weather.pack_for`, which changes the choice, never touches the browser's storage. That claim is
   in state/weather.stet. That the ticks call nothing else is only tested.
 
 Telling that a closet is damaged, has work in it or has changed since she saw it is only tested, as
-are the questions' words.
+are the questions' words and counts, and that one Undo puts everything back.
 
 ### Checked as the page runs
 
@@ -139,16 +143,18 @@ Indexes and sums keep Stet's usual guards.
 - **What the page shows** is compared with a plain model that shares no logic with the rules
   (model.tests, read_back.tests and sessions.tests). That covers the line, the threads, the
   suitcase, both lists, the cards, the calendar, the figures, the bars and the goals. It's done on
-  12 drawn closets at every strength, with a choice and without, and through 12 drawn visits of 33
-  steps, which mix pins, edits, deletions, logging, choices, labeling, undo, reloads, a second tab
-  and turns of the wind. The model also says what message each step gives. Those closets are small,
-  span nine days, and have no patterns or nicknames. Raise `seed_count` for a longer search.
+  12 drawn closets at every strength, with a choice and without, and through 12 drawn visits of 36
+  steps, which mix pins, edits, deletions, merges, logging, choices, labeling, undo, reloads, a
+  second tab and turns of the wind. The model also says what message each step gives. Those closets
+  are small, span nine days, and have no patterns or nicknames. Raise `seed_count` for a longer
+  search.
+- **Every set of months** is read back from its name.
 - **Each picture of a move** is compared with the wind's order, and its figures with the diary, in
   closets of 33, 40, 41 and 110 garments, and in two summers of one of 150 (large.tests).
 - **Examples** cover where garments hang, saving, backups, two tabs, a damaged closet, midnight,
   days after today, the limit on Undo, the search, the lists, where the suitcase and the messages
-  are, when the calendar moves, a phone's width, and closets of up to 400 garments. The message
-  about a change is in a live region, but no screen reader was tried.
+  are, when the calendar moves, a phone's width, merging by keyboard and by touch, and closets of up
+  to 400 garments. The message about a change is in a live region, but no screen reader was tried.
 
 The animations have no tests.
 
@@ -167,7 +173,7 @@ of sight.
 
 With a month unticked, 400 garments took 2.2 to 2.5 seconds, and up to 3.3 on a busier machine. A
 new choice calms the wind in a single picture, which took 0.2 to 0.3 seconds with 100 garments, and
-0.7 to 1.5 with 400.
+0.7 to 1.5 with 400. A merge took 0.3 and 0.9 seconds, about as long as a deletion.
 
 With 400 garments, two cores took up to 2.7 seconds, and a single core took 5 to 10. To keep up, a
 suitcase of more than 100 garments doesn't slide them about while the wind moves.
@@ -226,12 +232,13 @@ run `stet build` and then `SITE=site/tmp/site slow/wind_times.mjs`.
 In site/src, rules/ has the plain functions, state/ has the vars, art/ draws garments, and views/
 has the rest of the page. The page's tests are at the top, and the rules' tests are beside them.
 
-The page uses Stet's look, icons, dialogs, toasts, popovers, tooltips, file button and undo. It
-leaves out these parts:
+The page uses Stet's look, icons, dialogs, toasts, popovers, menus, tooltips, file button and undo.
+It leaves out these parts:
 
 - **extra/data_table:** the calendar and the two lists are pictures in a fixed order, with nothing
   to sort or filter.
 - **widgets/combobox:** an outfit is picked by sight from tiles, which the search box only thins out.
-  Its MultiSelect would start "Packing for" with 24 chips, and has no way to pick one alone.
+  Its MultiSelect would start "Packing for" with 24 chips, and has no way to pick one alone. The
+  garment to merge into is picked by sight too, from a menu in which typing finds a name.
 - **widgets/list_keys:** it moves along one axis, and the calendar's arrows move by days and weeks.
 - **extra/zoomable:** the lines are laid out again to fit the window.

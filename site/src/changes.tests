@@ -5,7 +5,17 @@ import test_tabs { BrowserTab, css, role, wait }
 import ./fixtures { day_cell, on_line, small_wardrobe }
 import ./state/closet { Saved }
 
-pub type Change = pin | add | edit_garment | delete | merge | log | clear_day | empty | sample | backup
+pub type Change =
+  | pin
+  | add
+  | edit_garment
+  | delete
+  | merge
+  | log
+  | clear_day
+  | empty
+  | sample
+  | backup
 
 pub fn attempt(tab: BrowserTab, change: Change) {
   presses: List<Text> = match change {

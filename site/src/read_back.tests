@@ -60,7 +60,9 @@ pub fn unticked_in(title: Str) -> Set<Text> {
     var ticked = names.filter(name => title.contains(name))
     for first in 0..names.size {
       for last in first + 1..min(first + names.size, onward.size) {
-        if title.contains("{onward[first]} to {onward[last]}") { ticked.extend(onward[first..last]) }
+        if title.contains("{onward[first]} to {onward[last]}") {
+          ticked.extend(onward[first..last])
+        }
       }
     }
 

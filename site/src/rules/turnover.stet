@@ -20,7 +20,8 @@ fn is_in_both(before: Wardrobe, after: Wardrobe, id: Id) -> Bool {
   before.garments.get(id) == after.garments.get(id)
 }
 
-// A garment is listed just when it has left the suitcase or returned to it, unless it was deleted.
+// A garment is listed just when it has left the suitcase or returned to it, unless it was deleted
+// or merged away.
 pub proof fn nothing_goes_unlisted(before: Wardrobe, after: Wardrobe, strength: Size) {
   spec was = Outcome(before, blow_order(before), strength)
   spec now = Outcome(after, blow_order(after), strength)

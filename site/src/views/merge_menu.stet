@@ -9,7 +9,8 @@ import ../state/closet { NotSaved, Saved }
 import ../state/weather
 
 pub view MergeMenu(id: Id) {
-  live others = closet.wardrobe.garments.keys().filter(other => closet.wardrobe.can_merge(id, other))
+  live others =
+    closet.wardrobe.garments.keys().filter(other => closet.wardrobe.can_merge(id, other))
 
   <menus.Menu popup_label="Merge {closet.title(id)} into" disabled={@others.is_empty()}>
     view label() { <Icon name={icons.merge}/>"Merge into…" }
