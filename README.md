@@ -77,60 +77,64 @@ garments and the occasion that it already has isn't a change, and leaves Undo an
 - **Labeling many days** asks first, saying how many, and is one Undo step. It never changes an
   outfit, a day that doesn't count, or an occasion that was already set.
 
-### Proved of the plain functions
+### Proved of the calculations
 
-These hold for every closet and diary. The files are in site/src/rules. The wind's functions are
-given the closet with only the days that count, so in their rows "logged" means those days.
+These hold for every closet and diary. The files are in site/src/rules.
 
-| Rule | Where |
+The proofs cover the answers that are worked out, and don't rule out a crash or a hang. That the
+page asks for the right answers, and shows and saves them, is only tested. So are the wording of
+names, choices and messages, and the reading and writing of JSON.
+
+| The wind, which goes by the days that count | Where |
 |-|-|
-| A day is covered exactly when it was logged and every garment worn that day remains. | outcome.stet |
-| Pinned clothes never blow away. In a strong enough wind, everything else does. | outcome.stet, wind.stet |
+| A day counts just when it's logged and its month, weekday and occasion are all ticked. With everything ticked, every logged day counts. | wardrobe.stet, choice.stet |
+| Under any choice, the wind does just what it would if the diary held only the days that count. The same garments go in the same order, and the same days are covered. | outcome.stet, wind.stet |
+| A day that counts is covered exactly when every garment worn that day remains. | outcome.stet |
+| Pinned clothes never blow away, under any choice. In a strong enough wind, everything else does. | outcome.stet, wind.stet |
 | Each gust takes one garment, and no other unpinned one would lose fewer of the days that are still covered. | wind.stet |
 | In a tie the least worn garment goes, and then the one that was added first. | wind.stet, wardrobe.stet |
 | Each step down brings back the garment that went last, and no other. | outcome.stet |
-| Turning the wind down never costs a day, and with no wind every logged day is covered. | outcome.stet |
-| Each picture of a move is nearer to the wind's setting, and never past it. With up to 40 garments it's one gust nearer. With more, any picture that's begun after two seconds is the last. | pace.stet |
-| Across a change, a garment that's described alike in both closets is listed as taken just when it left the suitcase, and as come back just when it returned. One that was deleted or merged away isn't listed. There's a message just when something is listed. | turnover.stet |
+| Turning the wind down never costs a day, and with no wind every day that counts is covered. | outcome.stet |
+| Each time a moving wind is drawn, it's nearer to its setting, and never past it. With up to 40 garments it moves one gust at a time. With more, it jumps to its setting once two seconds have passed. | pace.stet |
+| After a change, there's a message just when a garment has left the suitcase or come back. It counts just those garments, and none that was deleted or merged away. This leaves out a garment whose name or look has changed too, which can blow away unmentioned (see REVIEWS.md). | turnover.stet |
 | The number behind each bar is the days that its wind leaves covered. A gust's cost is the days that it loses, and is never negative. | coverage.stet |
-| A goal's wind covers at least that share of the logged days, and no stronger wind does. | coverage.stet |
+| The wind for 90%, 75% or 50% covers at least that share of the days that count, and no stronger wind does. | coverage.stet |
 | A percentage rounds down, but not below 1%. It's 0% only for no days, and 100% only for every day. | coverage.stet |
-| A day is kept for the wind just when it's logged and its month, weekday and occasion are all ticked. With everything ticked, every day counts. | wardrobe.stet, choice.stet |
-| With any choice, the wind's order is that of any closet with the same garments and pins whose diary holds only the days that count. So are the garments and days that are left at each strength. Pinned clothes stay. | outcome.stet, wind.stet |
-| Labeling gives the occasion to every day that counts and has none. It changes no outfit, no day that doesn't count, and no occasion that was set. | wardrobe.stet |
-| Only a logged day has an occasion. It keeps it through any change of garments, pins or outfits that leaves it logged. Setting one changes no other day, and no outfit. | wardrobe.stet |
 | The packing list has each garment that remains, once. | packing.stet |
-| No logged day is empty, names a garment twice, or names one that isn't in the closet. Logging a day changes no other day, and deleting a garment leaves the others' descriptions, pins and days alone. | wardrobe.stet |
-| Merging never logs or unlogs a day, changes an occasion, or touches a third garment, its pin or its days. | wardrobe.stet |
-| If two garments can be merged, the first goes, and the rest keep their descriptions and their order. The second is then worn on just the days that either was, and pinned just if either was. Any other pair changes nothing. Telling which pairs can be merged is only tested. | wardrobe.stet |
+
+| The closet and the diary | Where |
+|-|-|
+| No logged day is empty, names a garment twice, or names one that isn't in the closet. | wardrobe.stet |
+| Logging a day changes no other day. Deleting a garment leaves the others' names, looks, pins and days alone. | wardrobe.stet |
 | Logging a day with the garments that it already has, in any order, leaves the closet just as it was. So does giving it the occasion that it has. | wardrobe.stet |
-| A day's editor holds just the garments that she ticked or unticked, and an occasion only if she picked another. The rest of the day is as it's saved now, whatever another tab has done. | revision.stet |
-| No two garments have one name. Adding or editing a garment is refused just when another has its name, and then changes nothing. | wardrobe.stet |
-| Reading a saved closet, and mending it, keeps its garments, their looks, its pins, its days and their occasions, renames only a garment that shared its name, and leaves ids for a billion more. Renumbering keeps the order that garments were added in. | stored.stet, wardrobe.stet |
+| Only a logged day has an occasion, and it keeps it through any change of garments, pins or outfits that leaves it logged. Setting an occasion changes no other day, and no outfit. | wardrobe.stet |
+| Labeling gives the occasion to every day that counts and has none. It changes no outfit, no day that doesn't count, and no occasion that was set. | wardrobe.stet |
+| Merging never logs or unlogs a day, changes an occasion, or touches a third garment, its pin or its days. | wardrobe.stet |
+| A merge removes the first garment, and the rest keep their names, looks and order. The second is then worn on just the days that either was, and pinned just if either was. A pair that can't be merged changes nothing. Telling which pairs can be is only tested. | wardrobe.stet |
+| A day's editor changes only the garments that she ticked or unticked, and the occasion only if she picked another. The rest is as it's saved now, even by another tab. Her own unsaved ticks aren't proved to last: another tab's change to that garment or that day can drop one. | revision.stet |
+| No two garments have one name. Adding or editing a garment is refused just when another has its name, and then changes nothing. Telling which names count as the same is only tested. | wardrobe.stet |
+| Opening a saved closet that isn't damaged keeps its garments, their looks and order, its pins, its days and their occasions. A garment is renamed only if it shared its name. There are always ids left for a billion more. | stored.stet, wardrobe.stet |
 
-These proofs say nothing of a call that panics or never ends, and they stop at the functions'
-answers. That the page passes them the right values, and draws what they return, is only tested. So
-are how a name, a choice or a message is worded, which names count as the same, and reading and
-writing JSON.
+### Proved of everything she can press
 
-### Proved of every handler
+These are in site/src/app.stet, but for the last, which is in state/weather.stet. They rest on
+Stet's experimental model of a page.
 
-These are in site/src/app.stet, and rest on Stet's experimental model of a page.
+- Nothing is saved over a damaged closet unless she agrees to replace it.
+- Every save is an Undo, a Redo, or goes through the one function that records changes for Undo.
+- Deleting a garment waits for a yes about that garment.
+- Merging waits for a yes about those two garments, that way round.
+- Labeling many days waits for a yes about that choice and that occasion.
+- Emptying the closet, or opening a backup or the sample, waits for a yes, unless the closet has no
+  work in it.
+- Changing what she's packing for never touches what's saved. That the ticks do nothing else is only
+  tested.
 
-- Nothing is saved unless the same press found the saved closet readable, or she agreed to replace
-  it. Only the closet's `change`, `undo` and `redo` save at all.
-- `closet.delete` is called only after a yes about that garment, in the closet that it's given.
-- `closet.replace_with`, which empties the closet or loads a backup or the sample, is called only
-  after a yes about the closet that it's given, unless no work was found in that one.
-- `closet.label` is called only after a yes about that choice and occasion, in the closet that it's
-  given.
-- `closet.merge` is called only after a yes about those two garments, that way round, in the closet
-  that it's given.
-- `weather.pack_for`, which changes the choice, never touches the browser's storage. That claim is
-  in state/weather.stet. That the ticks call nothing else is only tested.
+Undo and Redo don't ask. The proofs show that the question comes first, and these are only tested:
 
-Telling that a closet is damaged, has work in it or has changed since she saw it is only tested, as
-are the questions' words and counts, and that one Undo puts everything back.
+- that its words and counts are right, and that the change that follows is the one it described
+- telling that a closet is damaged, has work in it, or has changed since she was asked
+- that one Undo puts everything back
 
 ### Checked as the page runs
 
