@@ -77,6 +77,28 @@ pub fn two_seasons() -> Wardrobe {
   wardrobe
 }
 
+// The first ten days of February. The wind takes Blue jeans first, and White tee last.
+pub fn ten_days() -> Wardrobe {
+  var wardrobe = Wardrobe()
+  tee = wardrobe.add(Garment { shape: :tee, color: :white })
+  blue = wardrobe.add(Garment { shape: :jeans, color: :blue })
+  dress = wardrobe.add(Garment { shape: :dress, color: :black })
+  navy = wardrobe.add(Garment { shape: :jeans, color: :navy })
+  skirt = wardrobe.add(Garment { shape: :skirt, color: :red })
+  for day in 1..=10 {
+    outfit: Outfit = match day {
+      1..=2 => [tee, blue]
+      3..=4 => [tee, navy]
+      5..=7 => [dress]
+      else => [tee, skirt]
+    }
+
+    wardrobe.log(date("2027-02-{day.zero_pad(2)}"), outfit)
+  }
+
+  wardrobe
+}
+
 pub fn date(text: Str) -> Date { Date.parse(text) else panic("that isn't a date") }
 
 // Low numbers are worn most, as favorites are.
