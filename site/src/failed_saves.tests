@@ -1,23 +1,28 @@
 // What follows a save that fails, as it does when the browser's storage is full.
 import json
+import random
 import test_tabs { BrowserTab, css, open_tab, role, wait }
-import ./fixtures { covered_days, day_cell, figures, open_with, stored_wardrobe, ten_days }
+import ./changes { Change, attempt }
+import ./fixtures {
+  covered_days, day_cell, days_ago, figures, open_with, stored_wardrobe, ten_days,
+}
 import ./rules/wardrobe { Wardrobe }
 import ./state/closet { Saved }
 
 with test_tabs
 
-fn log_dress(tab: BrowserTab, days_ago: Int) {
-  for target in [day_cell(days_ago), role(:checkbox, "Black dress"), "Save"] { tab.click(target) }
+fn log_dress(tab: BrowserTab, count: Int) {
+  for target in [day_cell(count), role(:checkbox, "Black dress"), "Save"] { tab.click(target) }
 }
 
 fn is_warned(tab: BrowserTab) -> Bool {
   tab.screen().contains("Your changes couldn't be saved on this device.")
 }
 
-fn dismiss_warning(tab: BrowserTab) {
-  // The message that the day is logged goes first.
+// Dismisses the messages that don't go by themselves.
+fn dismiss(tab: BrowserTab, count: Int = 1) {
   wait(6s)
+  for _ in 1..count { tab.click(css(".toast:first-child [aria-label=Dismiss]")) }
   tab.click("Dismiss")
 }
 
@@ -41,7 +46,7 @@ test "after a failed save, another tab's days win, and Undo doesn't erase them" 
   expect is_warned(first)
   first.set_storage_full(false)
   second = open_tab("/")
-  for days_ago in [2, 1] { log_dress(second, days_ago) }
+  for count in [2, 1] { log_dress(second, count) }
   wait(1s)
   expect shows_days(first, 12) and covered_days(first) == [1, 2]
   expect is_told_of_drop(first) and not is_warned(first)
@@ -61,7 +66,7 @@ test "each failed save warns, and the next one that works keeps every change" {
   tab = open_with(ten_days())
   tab.set_storage_full(true)
   log_dress(tab, 0)
-  dismiss_warning(tab)
+  dismiss(tab)
   expect not is_warned(tab)
   log_dress(tab, 1)
   expect is_warned(tab) and shows_days(tab, 12)
@@ -72,4 +77,167 @@ test "each failed save warns, and the next one that works keeps every change" {
   expect not is_warned(tab)
   tab.reload()
   expect shows_days(tab, 13)
+}
+
+test "every kind of change warns if it isn't saved, and so do Undo and Redo" {
+  set_time_limit(4m)
+  change = each(Change.all)
+  tab = open_with(ten_days())
+  log_dress(tab, 1)
+  saved = stored_wardrobe(tab)
+  tab.set_storage_full(true)
+  log_dress(tab, 2)
+  dismiss(tab)
+  attempt(tab, change)
+  if change is :empty | :sample | :backup { tab.click("Replace") }
+  if change == :log { tab.click("Cancel") }
+  for press in ["Undo", "Redo"] {
+    expect is_warned(tab)
+    dismiss(tab)
+    expect not is_warned(tab)
+    tab.click(role(:button, press))
+  }
+
+  expect is_warned(tab) and stored_wardrobe(tab) == saved
+}
+
+// A plain account of one tab. A diary is the days that it has in the last fortnight, by how many
+// days ago they were.
+data Visit {
+  tab: BrowserTab,
+  diary: Set<Int> = Set(),
+  past: List<Set<Int>> = [],
+  future: List<Set<Int>> = [],
+  is_warned: Bool = false,
+  is_told_of_drop: Bool = false,
+}
+
+data Device { visits: List<Visit>, saved: Set<Int> = Set(), is_full: Bool = false }
+
+fn Device.save_from(edit self, at: Int) {
+  diary = copy @visits[at].diary
+  @visits[at].is_warned = @is_full and diary != @saved
+  if @is_full or diary == @saved { return }
+  for other, edit visit in @visits {
+    if other != at { visit.give_way(from: @saved, to: diary) }
+  }
+
+  @saved = diary
+}
+
+fn Visit.give_way(edit self, from: Set<Int>, to: Set<Int>) {
+  self = Visit { tab: @tab, diary: to, is_told_of_drop: @is_told_of_drop or @diary != from }
+}
+
+fn with_days(counts: Set<Int>) -> Wardrobe {
+  var wardrobe = ten_days()
+  for count in counts { wardrobe.log(days_ago(count), [3]) }
+  wardrobe
+}
+
+// Every visit takes each kind of step this many times, in an order of its own.
+table Step     | times: Int {
+  log_or_clear | 10
+  save_as_is   | 2
+  undo         | 5
+  redo         | 3
+  fill_or_free | 7
+  dismiss      | 3
+  unheard_save | 2
+  reload       | 1
+}
+
+test "in two tabs whose storage comes and goes, no save is erased, and no loss is untold" {
+  set_time_limit(6m)
+  var rng = random.new(u64(each(0..8)))
+  var steps = Step.all.flat_map(step => List.filled(step.times, step))
+  rng.shuffle(edit steps)
+  var device = Device {
+    visits: [Visit { tab: open_with(ten_days()) }, Visit { tab: open_tab("/") }],
+  }
+
+  var at = 0
+  for step in steps {
+    // She tends to stay in one tab, so that it has something to undo.
+    if rng.below(4) == 0 { at = 1 - at }
+    take_step(edit device, at, step, edit rng)
+    wait(1s)
+    expect stored_wardrobe(device.visits[0].tab) == with_days(device.saved)
+    for visit in device.visits {
+      tab = visit.tab
+      expect covered_days(tab) == visit.diary.keys().sorted()
+      expect backup_from(tab) == with_days(visit.diary)
+      expect (is_warned(tab), is_told_of_drop(tab)) == (visit.is_warned, visit.is_told_of_drop)
+      expect (tab.is_disabled("Undo"), tab.is_disabled("Redo"))
+        == (visit.past.is_empty(), visit.future.is_empty())
+    }
+  }
+}
+
+fn take_step(edit device: Device, at: Int, step: Step, edit rng: random.Rng) {
+  edit visit = device.visits[at]
+  tab = copy visit.tab
+  count = rng.below(14)
+  match step {
+    :log_or_clear => {
+      visit.past.push(copy visit.diary)
+      visit.future.clear()
+      if visit.diary.swap_remove(count) {
+        for target in [day_cell(count), "Clear this day"] { tab.click(target) }
+      } else {
+        log_dress(tab, count)
+        visit.diary.add(count)
+      }
+
+      device.save_from(at)
+    }
+    :save_as_is => {
+      for target in [css("#day-2027-02-05"), "Save"] { tab.click(target) }
+      device.save_from(at)
+    }
+    :undo => {
+      visit.future.push(replace(edit visit.diary, visit.past.pop() else return))
+      tab.click("Undo")
+      device.save_from(at)
+    }
+    :redo => {
+      visit.past.push(replace(edit visit.diary, visit.future.pop() else return))
+      tab.click("Redo")
+      device.save_from(at)
+    }
+    :fill_or_free => {
+      device.is_full = not device.is_full
+      for each_visit in device.visits { each_visit.tab.set_storage_full(device.is_full) }
+    }
+    :dismiss => {
+      showing = [visit.is_warned, visit.is_told_of_drop].count(shows => shows)
+      if showing > 0 { dismiss(tab, count: showing) }
+      (visit.is_warned, visit.is_told_of_drop) = (false, false)
+    }
+    :unheard_save => save_unheard(edit device, count)
+    :reload => {
+      tab.reload()
+      visit = Visit { tab, diary: device.saved }
+    }
+  }
+}
+
+// A third tab saves while these two sleep, and she then presses their Undo and Redo.
+fn save_unheard(edit device: Device, count: Int) {
+  var theirs = copy device.saved
+  if not theirs.swap_remove(count) { theirs.add(count) }
+  text = json.encode(Saved { wardrobe: with_days(theirs) })
+  device.visits[0].tab.store(:local, "wardrobe", text, is_heard: false)
+  for edit visit in device.visits {
+    presses = if count % 2 == 0 { ["Undo", "Redo"] } else { ["Redo", "Undo"] }
+    for press in presses {
+      if visit.tab.is_enabled(press) { visit.tab.click(press) }
+    }
+
+    // A tab that had neither looks again when it makes a backup.
+    _ = backup_from(visit.tab)
+    visit.give_way(from: device.saved, to: theirs)
+  }
+
+  device.saved = theirs
 }
