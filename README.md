@@ -76,6 +76,11 @@ garments and the occasion that it already has isn't a change, and leaves Undo an
   when the choice changes, a calendar that shows no day that counts moves to the latest that does.
 - **Labeling many days** asks first, saying how many, and is one Undo step. It never changes an
   outfit, a day that doesn't count, or an occasion that was already set.
+- **A change that can't be saved stays in its tab,** and in a backup made there. The next save that
+  works keeps it. Each failed save warns her, even if she dismissed the last warning.
+- **If another tab saves first, its closet wins.** This tab shows it, says that her unsaved changes
+  were dropped, ends Undo and Redo, and can save again. Undo and Redo never erase what another tab
+  has saved.
 
 ### Proved of the calculations
 
@@ -122,6 +127,7 @@ Stet's experimental model of a page.
 
 - Nothing is saved over a damaged closet unless she agrees to replace it.
 - Every save is an Undo, a Redo, or goes through the one function that records changes for Undo.
+- Every save goes through the one function that warns of a failure. That it does warn is only tested.
 - Deleting a garment waits for a yes about that garment.
 - Merging waits for a yes about those two garments, that way round.
 - Labeling many days waits for a yes about that choice and that occasion.
@@ -152,6 +158,9 @@ Indexes and sums keep Stet's usual guards.
   second tab and turns of the wind. The model also says what message each step gives. Those closets
   are small, span nine days, and have no patterns or nicknames. Raise `seed_count` for a longer
   search.
+- **Failed saves** are compared with a plain account of two tabs, through 8 drawn visits of 33 steps
+  in which the storage fills and empties (failed_saves.tests). Every kind of change is tried with
+  the storage full.
 - **Every set of months** is read back from its name.
 - **Each picture of a move** is compared with the wind's order, and its figures with the diary, in
   closets of 33, 40, 41 and 110 garments, and in two summers of one of 150 (large.tests).
@@ -221,6 +230,10 @@ run `stet build` and then `SITE=site/tmp/site slow/wind_times.mjs`.
   next change.
 - If the saved closet is damaged, the sample is shown in its place, and either download button
   gives what was saved. Any change asks before it replaces that, and a no leaves both as they were.
+- The warning about a failed save stays until it's dismissed, or nothing is unsaved any more. Going
+  back to the closet that's saved needs no save, so it gives no warning. The message about dropped
+  changes stays until it's dismissed.
+- Clearing the browser's storage isn't a save, so a tab with unsaved changes keeps its closet.
 - If another tab changes the closet while a question is open, or without this tab hearing, the
   change isn't made, and she's asked to look and try again. Adding a garment still goes ahead.
 - If another tab deletes a garment, merges it away or changes its description, that garment's editor

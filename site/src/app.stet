@@ -4,6 +4,7 @@ import widgets/tooltips { Tooltips }
 import ./art/drawing { Prints }
 import ./state/closet
 import ./state/editing
+import ./state/saving
 import ./state/weather
 import ./views/calendar { Calendar }
 import ./views/clothesline { Clothesline }
@@ -25,6 +26,9 @@ claim before Storage.set(_, _, _) {
 
 // No handler goes round the closet, and its history, to save.
 claim never uses Storage.set except [closet.change, closet.undo, closet.redo]
+
+// Nor round the one function that warns her when a save fails.
+claim never uses Storage.set except [saving.save_or_warn]
 
 // A garment is deleted only after a yes about that garment in that closet, and her work is replaced
 // only after a yes about that work.

@@ -4,7 +4,8 @@ import random
 import test_tabs { BrowserTab, css, open_tab, role, wait }
 import ./changes { Change, attempt }
 import ./fixtures {
-  covered_days, day_cell, days_ago, figures, open_with, stored_wardrobe, ten_days,
+  covered_days, day_cell, days_ago, figures, open_with, open_with_text, small_wardrobe,
+  stored_wardrobe, ten_days,
 }
 import ./rules/wardrobe { Wardrobe }
 import ./state/closet { Saved }
@@ -99,6 +100,39 @@ test "every kind of change warns if it isn't saved, and so do Undo and Redo" {
   }
 
   expect is_warned(tab) and stored_wardrobe(tab) == saved
+}
+
+test "making room by clearing the site's storage doesn't drop what's unsaved" {
+  tab = open_with(ten_days())
+  tab.set_storage_full(true)
+  log_dress(tab, 0)
+  tab.store(:local, "wardrobe", none, is_heard: each(true, false))
+  tab.set_storage_full(false)
+  log_dress(tab, 1)
+  expect stored_wardrobe(tab).diary.size == 12 and not is_told_of_drop(tab)
+}
+
+test "a change that she agreed to save over a damaged closet is held like any other" {
+  tab = open_with_text("damaged")
+  tab.set_storage_full(true)
+  attempt(tab, :backup)
+  tab.click("Replace it")
+  expect is_warned(tab) and backup_from(tab) == small_wardrobe()
+  expect tab.stored(:local, "wardrobe") == "damaged"
+  tab.set_storage_full(false)
+  attempt(tab, :clear_day)
+  expect stored_wardrobe(tab).diary.size == 7
+  expect tab.stored(:local, "wardrobe.unread") == "damaged"
+}
+
+test "what another tab saves isn't replaced without asking, even if it can't be read" {
+  tab = open_with(ten_days())
+  tab.set_storage_full(true)
+  log_dress(tab, 0)
+  tab.set_storage_full(false)
+  tab.store(:local, "wardrobe", "damaged", is_heard: false)
+  tab.click("Undo")
+  expect tab.stored(:local, "wardrobe") == "damaged" and is_told_of_drop(tab)
 }
 
 // A plain account of one tab. A diary is the days that it has in the last fortnight, by how many

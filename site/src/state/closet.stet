@@ -1,7 +1,6 @@
 // The wardrobe, which is saved in the browser. Every change to it is made here, and can be undone.
 import json { Json }
 import locale
-import storage
 import time { Date }
 import extra/undo { History }
 import widgets/dialog
@@ -11,13 +10,13 @@ import ../rules/garment { Garment }
 import ../rules/occasion { Occasion }
 import ../rules/sample { sample_wardrobe }
 import ../rules/wardrobe { Id, Wardrobe }
+import ./saving
 import ./today
 
 // A backup file holds the same.
 pub data Saved { wardrobe: Wardrobe, is_sample: Bool = false }
 pub Saved is Json
 
-const storage_key = "wardrobe"
 pub const max_undo_steps = 100
 
 var history = History<Saved>.new(max_steps: max_undo_steps)
@@ -25,17 +24,14 @@ var history = History<Saved>.new(max_steps: max_undo_steps)
 // Whether she's to be told what the latest change did to the garments that have blown away.
 pub var is_news = false
 
-live store = storage.slot(storage_key, sample(), on.outside_change: hear_other_tab())
-
 // The history is dropped when another tab saves, since Undo would erase that tab's work.
-fn hear_other_tab() {
+pub fn hear_other_tab() {
   @history.clear()
   @is_news = true
 }
 
-pub live saved = @store.value
+pub live saved = saving.latest else sample()
 pub live wardrobe = @saved.wardrobe
-pub live is_unreadable = @store.is_unreadable
 pub live can_undo = @history.can_undo()
 pub live can_redo = @history.can_redo()
 
@@ -43,12 +39,9 @@ pub fn sample() -> Saved {
   Saved { wardrobe: sample_wardrobe(today.date), is_sample: true }
 }
 
-// What's in the browser's storage, whether or not it can be read.
-pub fn saved_text() -> Text? { Storage.get(:local, storage_key) }
-
 // What's saved now. A tab that was asleep may have missed another's work.
 pub fn look_again() -> Saved {
-  @store.read_again()
+  saving.read_again()
   @saved
 }
 
@@ -132,8 +125,10 @@ fn change<R: Owned, E>(make_change: pure fn(edit Saved) -> R fails E, is_quiet: 
     fails E | NotSaved {
   if not await may_save() { fail NotSaved {} }
   before = copy @saved
-  answer = @store.change(it => make_change(edit it))
-  if @saved != before {
+  var changed = copy before
+  answer = make_change(edit changed)
+  saving.save_or_warn(changed)
+  if changed != before {
     @history.record(before)
     @is_news = not is_quiet
   }
@@ -162,8 +157,8 @@ pub fn confirm_replacement() -> Bool {
 }
 
 pub fn is_damaged() -> Bool {
-  @store.read_again()
-  @store.is_unreadable
+  saving.read_again()
+  saving.is_unreadable
 }
 
 pub fn undo() {
@@ -179,6 +174,6 @@ pub fn redo() {
 }
 
 fn restore(restored: Saved) {
-  @store.set(restored)
+  saving.save_or_warn(restored)
   @is_news = false
 }

@@ -7,6 +7,7 @@ import widgets/toasts
 import ../rules/choice { Choice }
 import ../rules/wardrobe { Wardrobe }
 import ../state/closet { NotSaved, Saved }
+import ../state/saving
 import ../state/today
 import ../state/weather
 import ./calendar { show_a_day_that_counts }
@@ -36,7 +37,7 @@ pub view Keeping() {
 
 // This says whose clothes are on the line, if they aren't the person's own.
 pub view SampleNote() {
-  if closet.is_unreadable {
+  if saving.is_unreadable {
     <p class="alert danger damaged" role="alert">
       <span>"Your saved closet couldn't be read, so this is the sample."</span>
       <button class="small" on.click={download_damaged()}>"Download what was saved"</button>
@@ -66,7 +67,7 @@ fn download_backup() {
 }
 
 fn download_damaged() {
-  text = closet.saved_text() else return
+  text = saving.saved_text() else return
   Files.download(File([text], "clothesline-damaged-{today.date}.json"))
 }
 
