@@ -26,7 +26,9 @@ test "a garment is drawn as it was described, and is still there after a reload"
 test "several can be added in a row, but not two of one name" {
   tab = open_with(Wardrobe())
   tab.click("Add a garment")
-  tab.double_click("Hang it and add another")
+  tab.click("Hang it and add another")
+  wait(2s)
+  tab.click("Hang it and add another")
   expect tab.is_visible("You already have “Sky tee”. Give this one a nickname of its own.")
   tab.type("Nickname (optional)", "  Sleep shirt ")
   expect not tab.is_visible(css(".editor .alert"))
