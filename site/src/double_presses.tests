@@ -1,6 +1,6 @@
 // A double click or tap makes one change.
 import test_tabs { BrowserTab, css, role, wait }
-import ./fixtures { hanging, open_with, ten_days }
+import ./fixtures { hanging, on_line, open_with, stored_wardrobe, ten_days }
 
 with test_tabs
 
@@ -44,4 +44,45 @@ test "from a day's editor, a double press hangs and ticks one garment" {
   tab.click("Close")
   expect hanging(tab)[5..] == ["Gym top"] and tab.texts(css("figcaption")) == ["Gym top"]
   expect tab.is_checked(role(:checkbox, "Gym top"))
+}
+
+// Each place where a button changes the closet, by the presses that lead there.
+const places: List<List<Text>> = [
+  ["Add a garment"],
+  [on_line("Blue jeans")],
+  [on_line("Blue jeans"), "Edit", "Pink"],
+  [on_line("Blue jeans"), "Edit", "Delete"],
+  [on_line("Blue jeans"), "Merge into…", role(:menuitem, "Navy jeans")],
+  [css("#day-2027-02-04"), role(:checkbox, "Black dress")],
+  [css("#packing-for"), "Label them as Work"],
+  ["Empty the closet"],
+]
+
+fn go_to(place: [Text]) -> BrowserTab {
+  tab = open_with(ten_days())
+  for target in place { tab.click(target) }
+  wait(1s)
+  tab
+}
+
+test "in every editor, card and question, a double click saves and says what one click does" {
+  set_time_limit(4m)
+  place = each(places)
+  first = go_to(place)
+  holder = if first.is_visible(css(".confirm")) { ".confirm" } else { "footer:not(.afterword)" }
+  buttons = first.texts(css("{holder} button"))
+  first.close()
+  expect buttons.size >= 2
+  for label in buttons {
+    outcomes = [false, true].map(is_double => {
+      tab = go_to(place)
+      button = css("{holder} button", text: label)
+      if is_double { tab.double_click(button) } else { tab.click(button) }
+      outcome = (label, stored_wardrobe(tab), messages(tab))
+      tab.close()
+      outcome
+    })
+
+    expect outcomes[0] == outcomes[1]
+  }
 }
