@@ -81,6 +81,8 @@ garments and the occasion that it already has isn't a change, and leaves Undo an
 - **If another tab saves first, its closet wins.** This tab shows it, says that her unsaved changes
   were dropped, ends Undo and Redo, and can save again. Undo and Redo never erase what another tab
   has saved.
+- **A double click or tap on "Hang it and add another" hangs one garment,** with one message. A
+  later, separate press hangs the next.
 
 ### Proved of the calculations
 
@@ -161,6 +163,8 @@ Indexes and sums keep Stet's usual guards.
 - **Failed saves** are compared with a plain account of two tabs, through 8 drawn visits of 33 steps
   in which the storage fills and empties (failed_saves.tests). Every kind of change is tried with
   the storage full.
+- **A double click** is compared with a single one on each button at the foot of an editor, a card
+  or a question (double_presses.tests).
 - **Every set of months** is read back from its name.
 - **Each picture of a move** is compared with the wind's order, and its figures with the diary, in
   closets of 33, 40, 41 and 110 garments, and in two summers of one of 150 (large.tests).
@@ -224,6 +228,8 @@ run `stet build` and then `SITE=site/tmp/site slow/wind_times.mjs`.
 - A day that isn't logged counts for nothing, and days after today can't be logged.
 - The editor won't give two garments one name, so the second needs a nickname. Case, extra spaces
   and characters that don't show make no difference to a name.
+- A press on "Hang it and add another" is the rest of a double press if nothing has been described
+  since the last, and it comes within half a second or the browser counts it as one.
 - A saved closet or a backup is mended if it holds what the editors never make. A garment that's in
   a day twice counts once, a second "Red tee" becomes "Red tee 2", an unlogged day's occasion is
   dropped, and ids that are about to run out start again from 1. The mended closet is saved at the

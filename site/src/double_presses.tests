@@ -6,12 +6,17 @@ with test_tabs
 
 const add_another = "Hang it and add another"
 
-type Doubling = double_click | quick_clicks | slow_clicks | taps
+type Doubling = double_click | quick_clicks | slow_clicks | taps | enter
 
 fn press_twice(tab: BrowserTab, target: Str, doubling: Doubling) {
   if doubling == :double_click { return tab.double_click(target) }
   for _ in 0..2 {
-    if doubling == :taps { tab.tap(target) } else { tab.click(target) }
+    match doubling {
+      :taps => tab.tap(target)
+      :enter => tab.press_in(target, "enter")
+      else => tab.click(target)
+    }
+
     wait(if doubling == :slow_clicks { 300ms } else { 100ms })
   }
 }
@@ -34,6 +39,12 @@ test "with no nickname, a double press doesn't complain of the name" {
   tab.click("Add a garment")
   press_twice(tab, add_another, each(Doubling.all))
   expect hanging(tab)[5..] == ["Sky tee"] and messages(tab) == ["“Sky tee” is on the line."]
+}
+
+test "a quick press still hangs a garment that she has described meanwhile" {
+  tab = open_with(ten_days())
+  for label in ["Add a garment", add_another, "Boots", add_another] { tab.click(label) }
+  expect hanging(tab)[5..] == ["Sky tee", "Sky boots"]
 }
 
 test "from a day's editor, a double press hangs and ticks one garment" {

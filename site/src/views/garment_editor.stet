@@ -10,6 +10,7 @@ import ../state/weather
 import ./form_dialog { FormDialog }
 
 const first_suggestion = Garment { shape: :tee, color: :sky }
+const double_press_ms = 500.0
 
 // With no `id`, this adds a garment.
 pub view GarmentEditor(id: Id?, on.add: Id, on.close) {
@@ -21,7 +22,9 @@ pub view GarmentEditor(id: Id?, on.add: Id, on.close) {
 
   var draft = @last_saved
   var refused: Garment? = none
-  var has_added = false
+
+  // The time stamp of the press that last hung a garment and left this open.
+  var added_at: F64? = none
 
   // Trimming a nickname from a backup would be a change that she neither made nor could see.
   live garment = if @draft == @last_saved {
@@ -46,11 +49,16 @@ pub view GarmentEditor(id: Id?, on.add: Id, on.close) {
     true
   }
 
-  fn save_and_go_on() {
+  fn save_and_go_on(press: PointerEvent) {
+    // The rest of a double press would hang the next garment before she had described it.
+    if @added_at is some(at) and @garment == @last_saved {
+      if press.click_count > 1 or press.time_stamp - at < double_press_ms { return }
+    }
+
     if not await save() { return }
     @draft.nickname = ""
     @last_saved = @draft
-    @has_added = true
+    @added_at = press.time_stamp
   }
 
   action delete(known: Id) {
@@ -88,10 +96,12 @@ pub view GarmentEditor(id: Id?, on.add: Id, on.close) {
           </button>
         }
         <button type="button" class="ghost" on.click={on.close()}>
-          if @has_added { "Close" } else { "Cancel" }
+          if @added_at is none { "Cancel" } else { "Close" }
         </button>
         if id is none {
-          <button type="button" on.click={await save_and_go_on()}>"Hang it and add another"</button>
+          <button type="button" on.click={await save_and_go_on(event)}>
+            "Hang it and add another"
+          </button>
         }
         <button class="primary">
           if id is none { "Hang it up" } else { "Save" }
