@@ -60,9 +60,19 @@ async function press(...names) {
   await inPage(() => document.activeElement.blur());
 }
 
+function wholeBox(element) {
+  return element.getBoundingClientRect().toJSON();
+}
+
+function textBox(element) {
+  const range = new Range();
+  range.selectNode(element.firstChild);
+  return range.getBoundingClientRect().toJSON();
+}
+
 // The red, green and blue of each pixel of an element, and of a margin round it.
-async function picture(name, margin = 0) {
-  const box = await withElement(name, (element) => element.getBoundingClientRect().toJSON());
+async function picture(name, margin = 0, measure = wholeBox) {
+  const box = await withElement(name, measure);
   const [x, y] = [Math.round(box.x - margin), Math.round(box.y - margin)];
   const [width, height] = [Math.round(box.width + 2 * margin), Math.round(box.height + 2 * margin)];
   const { data } = await send("Page.captureScreenshot", { clip: { x, y, width, height, scale: 1 } });
@@ -88,17 +98,24 @@ function contrast(first, second) {
   return Math.max(a / b, b / a);
 }
 
-function plainlyDiffer(first, second, needed = 3) {
-  return first.pixels.filter((pixel, i) => contrast(pixel, second.pixels[i]) >= needed).length >= 3;
+function plainlyDiffer(first, second) {
+  return first.pixels.filter((pixel, i) => contrast(pixel, second.pixels[i]) >= 3).length >= 3;
 }
 
 // Whether `change` plainly alters how an element looks. Doing it a second time has to take it back.
-async function shows(name, change, { margin = 6, needed = 3 } = {}) {
-  const before = await picture(name, margin);
+async function shows(name, change) {
+  const before = await picture(name, 6);
   await withElement(name, change);
-  const after = await picture(name, margin);
+  const after = await picture(name, 6);
   await withElement(name, change);
-  return plainlyDiffer(before, after, needed);
+  return plainlyDiffer(before, after);
+}
+
+// Its background is taken to be the commonest color.
+async function isReadable(name) {
+  const { pixels } = await picture(name, 0, textBox);
+  const [background] = [...Map.groupBy(pixels, String).values()].sort((a, b) => b.length - a.length)[0];
+  return pixels.filter((pixel) => contrast(pixel, background) >= 4.5).length >= 3;
 }
 
 function toggleTick(element) {
@@ -110,9 +127,61 @@ function toggleVisible(element) {
   element.style.visibility = element.style.visibility ? "" : "hidden";
 }
 
-function toggleText(element) {
-  const text = element.firstChild;
-  [text.data, text.other] = [text.other ?? "\u2007", text.data];
+function toggleState(element) {
+  for (const name of ["aria-pressed", "aria-current"]) {
+    const [value, other] = [element.getAttribute(name), element.getAttribute(`was-${name}`)];
+    element.removeAttribute(value ? name : `was-${name}`);
+    if (value ?? other) element.setAttribute(value ? `was-${name}` : name, value ?? other);
+  }
+}
+
+// Marks one of each kind of tick, state, text and empty box that's showing inside `holder`, and
+// returns what each is, with a selector for it.
+function markEachKind(holder) {
+  const kinds = new Map();
+  for (const element of holder.querySelectorAll(":not(svg, svg *, :disabled, :disabled *)")) {
+    const { width, height } = element.getBoundingClientRect();
+    if (width < 2 || height < 2 || element.closest("[inert]")) continue;
+    const { backgroundColor, backgroundImage } = getComputedStyle(element);
+    const isClear = backgroundColor === "rgba(0, 0, 0, 0)" && backgroundImage === "none";
+    const aspects = {
+      tick: element.matches("[type=radio], [type=checkbox]"),
+      state: element.matches("[aria-pressed=true], [aria-current]"),
+      text: element.firstChild?.data?.trim(),
+      box: element.matches("span:empty, div:empty") && !isClear,
+    };
+    for (const aspect of Object.keys(aspects).filter((aspect) => aspects[aspect])) {
+      const path = [element.parentElement, element].map((part) =>
+        [part.localName, ...part.classList, part.ariaCurrent, part.ariaPressed].filter(Boolean).join("."),
+      );
+      const kind = `${aspect} of ${path.join(" > ")}`;
+      if (kinds.has(kind)) continue;
+      element.dataset.probe ??= `${Math.random()}`;
+      kinds.set(kind, [kind, aspect, `[data-probe="${element.dataset.probe}"]`]);
+    }
+  }
+  return [...kinds.values()];
+}
+
+async function forceColors(isForced) {
+  const features = [
+    { name: "forced-colors", value: isForced ? "active" : "none" },
+    { name: "prefers-color-scheme", value: scheme },
+  ];
+  await send("Emulation.setEmulatedMedia", { features });
+}
+
+// Whatever the ordinary look shows in this part of the page has to show plainly here too.
+async function checkEverythingIn(holder) {
+  await forceColors(false);
+  const kinds = await withElement(holder, markEachKind);
+  await forceColors(true);
+  check(kinds.length >= 4, `there's too little to look at in ${holder}`);
+  const changes = { tick: toggleTick, state: toggleState, box: toggleVisible };
+  for (const [kind, aspect, selector] of kinds) {
+    const isPlain = aspect === "text" ? isReadable(selector) : shows(selector, changes[aspect]);
+    check(await isPlain, `the ${kind} doesn't show`);
+  }
 }
 
 function boxStyle(element) {
@@ -156,11 +225,10 @@ async function checkWindAndCalendar() {
       check(isDistinct, `${kind} and ${other} days look alike`);
     }
   }
-  const isRead = await shows("[aria-current] .date", toggleText, { needed: 4.5 });
-  check(isRead, "today's date can't be read");
+  check(await isReadable("[aria-current] .date"), "today's date can't be read");
 }
 
-const screen = { width: 1280, height: 1400, deviceScaleFactor: 1, mobile: false };
+const screen = { width: 1280, height: 1800, deviceScaleFactor: 1, mobile: false };
 await send("Emulation.setDeviceMetricsOverride", screen);
 await send("Page.enable");
 await send("Page.addScriptToEvaluateOnNewDocument", {
@@ -171,14 +239,21 @@ await send("Page.addScriptToEvaluateOnNewDocument", {
 });
 
 for (scheme of ["light", "dark"]) {
-  const features = [
-    { name: "forced-colors", value: "active" },
-    { name: "prefers-color-scheme", value: scheme },
-  ];
-  await send("Emulation.setEmulatedMedia", { features });
+  await forceColors(true);
   await openCloset();
   await checkEditors();
   await checkWindAndCalendar();
+  await checkEverythingIn("main");
+  for (const [opener, holder, closer] of [
+    ["Add a garment", ".editor", "Cancel"],
+    ["#day-2027-02-01", ".editor", "Cancel"],
+    ["#packing-for", ".choice-panel", "#packing-for"],
+    [".garment", ".garment-card", ".garment"],
+  ]) {
+    await press(opener);
+    await checkEverythingIn(holder);
+    await press(closer);
+  }
 }
 
 if (failures === 0) process.exitCode = 0;
