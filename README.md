@@ -7,7 +7,7 @@ It's a web page written in Stet. Stet's pages are experimental, and this one has
 Chromium. Running it needs Node 22.15 or later.
 
     stet run --watch    # serves it at http://127.0.0.1:8080
-    stet test
+    stet test --scripts
     stet prove
     stet release        # writes the site to site/dist
 
@@ -83,6 +83,8 @@ garments and the occasion that it already has isn't a change, and leaves Undo an
   has saved.
 - **A double click or tap on "Hang it and add another" hangs one garment,** with one message. A
   later, separate press hangs the next.
+- **In high contrast** she can see each color, what's picked or ticked, the slider's track and bars,
+  and today's date. The four kinds of day differ, and match the key.
 
 ### Proved of the calculations
 
@@ -165,6 +167,8 @@ Indexes and sums keep Stet's usual guards.
   the storage full.
 - **A double click** is compared with a single one on each button at the foot of an editor, a card
   or a question (double_presses.tests).
+- **High contrast** is judged from the built site's pixels, in Chromium's emulation of it, light and
+  dark (site/test/high_contrast.mjs). A real contrast theme wasn't tried.
 - **Every set of months** is read back from its name.
 - **Each picture of a move** is compared with the wind's order, and its figures with the diary, in
   closets of 33, 40, 41 and 110 garments, and in two summers of one of 150 (large.tests).
@@ -254,6 +258,7 @@ run `stet build` and then `SITE=site/tmp/site slow/wind_times.mjs`.
 
 In site/src, rules/ has the plain functions, state/ has the vars, art/ draws garments, and views/
 has the rest of the page. The page's tests are at the top, and the rules' tests are beside them.
+site/test has a script for what a page test can't see.
 
 The page uses Stet's look, icons, dialogs, toasts, popovers, menus, tooltips, file button and undo.
 It leaves out these parts:

@@ -133,6 +133,13 @@ label.tile:has(:checked) {
 
 label.tile:has(:focus-visible) { outline: 2px solid var(--ring); outline-offset: 1px }
 
+/* A contrast theme drops the tint of a picked tile, so each shows its own tick. */
+@media (forced-colors: active) {
+  .tile input { inset: 2px auto auto 2px; width: 0.9rem; height: 0.9rem; opacity: 1 }
+  label.tile:not(:hover) { border-color: Canvas }
+  label.tile:has(input:checked) { border-color: Highlight }
+}
+
 @media (width < 40rem) {
   .editor-body { grid-template-columns: minmax(0, 1fr); gap: 0.75rem }
 

@@ -74,3 +74,27 @@ button.day:disabled { border-color: transparent; opacity: 0.55 }
   .months { grid-template-columns: minmax(0, 1fr) }
   .legend { order: 1; width: 100%; margin: 0 }
 }
+
+/* A contrast theme has few colors, so the kinds of day differ by their edges and their fills. */
+@media (forced-colors: active) {
+  .day {
+    forced-color-adjust: none;
+    --foreground: CanvasText;
+    --muted-foreground: CanvasText;
+    --thread: LinkText;
+    --edge: 1px solid CanvasText;
+    background: Canvas;
+    outline-color: Highlight;
+  }
+
+  .covered { --edge: 3px solid Highlight }
+  .lost { background: repeating-linear-gradient(135deg, Canvas 0 6px, CanvasText 6px 7px) }
+  .lost :global(.figure) { opacity: 1 }
+  .uncounted { background: color-mix(in srgb, CanvasText 45%, Canvas) }
+  .blank { --edge: 1px dashed CanvasText }
+  .day, .day[aria-current] { border: var(--edge) }
+  .lit { box-shadow: 0 0 0 3px var(--thread) }
+
+  .date { z-index: 1; top: 1px; left: 1px; padding: 1px 2px; border-radius: 3px; background: Canvas }
+  .day[aria-current] .date { background: CanvasText; color: Canvas; font-weight: 700 }
+}

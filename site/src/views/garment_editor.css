@@ -14,3 +14,10 @@
 
 .swatches input:checked { box-shadow: 0 0 0 2px var(--sheet), 0 0 0 4px var(--primary) }
 .swatches input:focus-visible { outline-offset: 5px }
+
+@media (forced-colors: active) {
+  .swatches { gap: 0.6rem }
+  .swatches input { forced-color-adjust: none; border-color: CanvasText; outline-color: CanvasText }
+  .swatches input:checked { box-shadow: 0 0 0 2px Canvas, 0 0 0 5px Highlight }
+  .swatches input:focus-visible { outline-offset: 6px }
+}

@@ -164,3 +164,10 @@ input::-moz-range-thumb {
 @media (height < 30rem), print {
   .wind-bar { position: relative; inset: auto }
 }
+
+@media (forced-colors: active) {
+  .track { forced-color-adjust: none; --rope: CanvasText; --pin: Highlight; --covered: Highlight }
+  .bars span { background: CanvasText }
+  .bars .passed { background: GrayText }
+  input { outline-color: Highlight }
+}
