@@ -85,6 +85,8 @@ garments and the occasion that it already has isn't a change, and leaves Undo an
   later, separate press hangs the next.
 - **In high contrast** she can see each color, what's picked or ticked, the slider's track and bars,
   and today's date. The four kinds of day differ, and match the key.
+- **Every message can be read whole and dismissed,** even in a window of 427 by 217 or 844 by 300.
+  Messages that don't fit can be scrolled.
 
 ### Proved of the calculations
 
@@ -169,6 +171,8 @@ Indexes and sums keep Stet's usual guards.
   or a question (double_presses.tests).
 - **High contrast** is judged from the built site's pixels, in Chromium's emulation of it, light and
   dark (site/test/high_contrast.mjs). A real contrast theme wasn't tried.
+- **The longest messages** are scrolled through in windows from 217 to 800 pixels high
+  (short_windows.tests).
 - **Every set of months** is read back from its name.
 - **Each picture of a move** is compared with the wind's order, and its figures with the diary, in
   closets of 33, 40, 41 and 110 garments, and in two summers of one of 150 (large.tests).

@@ -69,7 +69,7 @@ dialog.editor:has([type="search"]) { margin-top: 0.5rem }
   background: var(--sheet);
 }
 
-.editor footer .alert { width: 100%; margin: 0 }
+.editor footer .alert { flex: 0 0 100%; margin: 0; overflow-wrap: anywhere }
 .editor footer .aside { margin-inline-end: auto }
 
 .preview {
@@ -156,17 +156,30 @@ label.tile:has(:focus-visible) { outline: 2px solid var(--ring); outline-offset:
 dialog.confirm { overflow-wrap: anywhere }
 
 /* In any other corner, a toast would cover Undo, an editor's buttons or the wind's. */
-.toasts { --toasts-inset: 1rem auto auto 1rem }
-.toast { white-space: pre-line }
+.toasts { --top: 1rem; --toasts-inset: var(--top) auto auto 1rem }
+
+/* What doesn't fit in the window scrolls. That would clip a toast's shadow, so the list casts it. */
+.toasts {
+  max-height: calc(100dvh - var(--top) - 0.5rem) !important;
+  overflow-y: auto;
+  filter: drop-shadow(0 5px 7px rgb(0 0 0 / 0.11));
+}
+
+.toast { box-shadow: none; white-space: pre-line; overflow-wrap: anywhere }
+
+/* Scrolling stops at a whole pixel, which could shave the last one's edge. */
+.toast:last-child { margin-bottom: 1px }
 
 /* News of what the wind took stays a while, so it mustn't hide the figures that have just changed. */
-.toasts:has([data-kind="warning"]):not(dialog *) { --toasts-inset: 14rem auto auto 1rem }
+@media (height >= 30rem) {
+  .toasts:has([data-kind="warning"]):not(dialog *) { --top: 14rem }
+}
 
 /* Over a day's editor they start below its date, which can take two lines on a small phone. */
-.editor:has([type="search"]) .toasts { --toasts-inset: 4rem auto auto 1rem }
+.editor:has([type="search"]) .toasts { --top: 4rem }
 
 @media (width < 24rem) {
-  .editor:has([type="search"]) .toasts { --toasts-inset: 5.75rem auto auto 1rem }
+  .editor:has([type="search"]) .toasts { --top: 5.75rem }
 }
 
 /* Whatever takes the focus scrolls clear of the wind's bar. */

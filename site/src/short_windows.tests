@@ -70,8 +70,8 @@ fn long_names() -> Wardrobe {
   wardrobe
 }
 
-// The last two are just under and over the height at which the wind's bar starts to stay in sight.
-const more_windows: List<(Int, Int)> = windows + [(320, 256), (667, 479), (390, 480)]
+// The wind's bar stays in sight from a height of 480, and the messages then start below it.
+const more_windows: List<(Int, Int)> = windows + [(320, 256), (667, 479), (390, 480), (1280, 800)]
 
 test "the longest messages can be read and dismissed together, over the page or an editor" {
   set_time_limit(4m)
