@@ -1,0 +1,68 @@
+// Undo puts back the gusts that a pin, a deletion or a merge took from the wind.
+import test_tabs { BrowserTab, css, role }
+import ./fixtures { figures, hanging, open_with, set_wind, ten_days }
+
+with test_tabs
+
+fn open_at(strength: Int) -> BrowserTab {
+  tab = open_with(ten_days())
+  set_wind(tab, strength)
+  tab
+}
+
+fn from_card(tab: BrowserTab, name: Str, presses: [Text]) {
+  tab.click(css(".entry", showing: name))
+  for target in presses { tab.click(target) }
+}
+
+fn pin(tab: BrowserTab, name: Str) { from_card(tab, name, ["Pin to the line"]) }
+fn undo(tab: BrowserTab) { tab.click(role(:button, "Undo")) }
+fn redo(tab: BrowserTab) { tab.click(role(:button, "Redo")) }
+
+fn is_strongest(tab: BrowserTab) -> Bool {
+  tab.value("Wind") == "5" and figures(tab)[0] == "0 of 5 garments left"
+}
+
+test "each Undo of a pin puts its gust back" {
+  tab = open_at(5)
+  for name in ["Blue jeans", "Navy jeans"] { pin(tab, name) }
+  expect tab.value("Wind") == "3"
+  undo(tab)
+  expect tab.value("Wind") == "4" and hanging(tab) == ["Blue jeans, pinned"]
+  undo(tab)
+  expect is_strongest(tab)
+}
+
+test "so does Undo of a deletion" {
+  tab = open_at(5)
+  from_card(tab, "Blue jeans", ["Edit", "Delete", "Delete it"])
+  expect tab.value("Wind") == "4"
+  undo(tab)
+  expect is_strongest(tab)
+}
+
+test "so does Undo of a merge that was redone" {
+  tab = open_at(0)
+  from_card(tab, "Blue jeans", ["Merge into…", role(:menuitem, "Navy jeans"), "Merge"])
+  undo(tab)
+  set_wind(tab, 5)
+  redo(tab)
+  expect tab.value("Wind") == "4"
+  undo(tab)
+  expect is_strongest(tab)
+}
+
+test "unpinning doesn't put the gust back" {
+  tab = open_at(5)
+  pin(tab, "Blue jeans")
+  from_card(tab, "Blue jeans", ["Unpin"])
+  expect tab.value("Wind") == "4" and hanging(tab) == ["White tee"]
+}
+
+test "nor does Undo, once she has turned the wind" {
+  tab = open_at(5)
+  pin(tab, "Blue jeans")
+  set_wind(tab, 2)
+  undo(tab)
+  expect tab.value("Wind") == "2" and figures(tab)[1] == "60% 6 of 10 days covered"
+}
