@@ -169,8 +169,9 @@ pub data Model {
   past: List<Closet> = [],
   future: List<Closet> = [],
 
-  // For a merge that lowered the wind, its place in `past` and the wind before it.
-  lowered: Map<Int, Int> = Map(),
+  // For each pin, deletion and merge, its place in `past` and the wind before it was made or
+  // redone. That's 0 once she has turned or calmed the wind.
+  winds_before: Map<Int, Int> = Map(),
 }
 
 pub fn Model.counted(self) -> Closet { @closet.counted(@unticked) }
@@ -180,11 +181,12 @@ pub fn Model.choose(edit self, unticked: Set<Text>) {
   @unticked = unticked
 }
 
-pub fn Model.change(edit self, make_change: fn(edit Closet)) {
+pub fn Model.change(edit self, make_change: fn(edit Closet), can_take_gusts: Bool = false) {
   before = copy @closet
   make_change(edit @closet)
   if @closet != before {
-    @lowered.retain((place, _) => place < @past.size)
+    @winds_before.retain((place, _) => place < @past.size)
+    if can_take_gusts { @winds_before[@past.size] = @wind }
     @past.push(before)
     @future.clear()
   }
@@ -192,26 +194,22 @@ pub fn Model.change(edit self, make_change: fn(edit Closet)) {
   @limit_wind()
 }
 
-pub fn Model.merge(edit self, first: Piece, second: Piece) {
-  (place, wind) = (@past.size, @wind)
-  @change(closet => closet.merge(first, second))
-  if @wind < wind { @lowered[place] = wind }
-}
-
 pub fn Model.undo(edit self) {
   @future.push(replace(edit @closet, @past.pop() else return))
-  @wind = @lowered.get(@past.size) else @wind
+  @wind = max(@wind, @winds_before.get(@past.size) else 0)
   @limit_wind()
 }
 
 pub fn Model.redo(edit self) {
-  @past.push(replace(edit @closet, @future.pop() else return))
+  redone = @future.pop() else return
+  if @winds_before.has(@past.size) { @winds_before[@past.size] = @wind }
+  @past.push(replace(edit @closet, redone))
   @limit_wind()
 }
 
 pub fn Model.turn_to(edit self, gusts: Int) {
   @wind = gusts
-  @lowered.clear()
+  for _, edit wind in @winds_before { wind = 0 }
   @limit_wind()
 }
 

@@ -1,7 +1,7 @@
 // Closets and visits that are drawn at random, with the whole page compared with the model.
 import random
 import test_tabs { BrowserTab, css, open_tab, role, wait }
-import ./fixtures { choose, day_cell, news, picked_occasion, set_wind }
+import ./fixtures { choose, day_cell, news, packed, picked_occasion, set_wind }
 import ./model { Closet, Model, Piece, groups, occasions }
 import ./read_back { diary_span, expect_card, expect_page_shows, open_closet }
 import ./rules/garment { Color, Shape, capitalized }
@@ -94,6 +94,59 @@ test "the page agrees with the model after every step of a visit" {
   settle_and_compare(tab, model)
 }
 
+// Only the strongest winds lose gusts, and the visits above seldom stay there.
+const steps_in_a_gale: List<Step> = [
+  :pin, :pin, :pin, :pin, :delete, :merge, :merge, :log, :undo, :undo, :undo, :undo, :undo, :undo,
+  :redo, :redo, :redo, :undo_and_redo, :nudge, :empty_and_undo,
+]
+
+test "the page agrees with the model when changes are undone and redone in the strongest wind" {
+  set_time_limit(6m)
+  var rng = random.new(u64(200 + each(0..seed_count)))
+  var model = Model { closet: drawn_closet(edit rng) }
+  var steps = steps_in_a_gale
+  rng.shuffle(edit steps)
+  tab = open_closet(model.closet)
+  for count, step in steps {
+    if count % 7 == 0 { turn_to_strongest(tab, edit model) }
+    take_step(tab, edit model, step, edit rng)
+
+    // This is long enough for any news to go.
+    wait(30s)
+    expect_page_shows(tab, model)
+  }
+}
+
+test "with the wind left alone, each Undo brings back the wind and the suitcase that she had" {
+  set_time_limit(6m)
+  var rng = random.new(u64(300 + each(0..seed_count / 2)))
+  var model = Model { closet: drawn_closet(edit rng) }
+  var views = List<(Text, List<Text>)>()
+  tab = open_closet(model.closet)
+  turn_to_strongest(tab, edit model)
+  while model.past.size < 4 and model.closet.pieces.size > 1 {
+    seen = (tab.value("Wind"), packed(tab))
+    take_step(tab, edit model, one_of([:pin, :delete, :merge], edit rng), edit rng)
+    if model.past.size > views.size { views.push(seen) }
+    wait(30s)
+  }
+
+  for _ in 0..2 {
+    for seen in reverse views {
+      tab.click(role(:button, "Undo"))
+      expect (tab.value("Wind"), packed(tab)) == seen
+    }
+
+    for _ in views { tab.click(role(:button, "Redo")) }
+  }
+}
+
+fn turn_to_strongest(tab: BrowserTab, edit model: Model) {
+  if model.wind == model.closet.strongest_wind() { return }
+  model.turn_to(model.closet.strongest_wind())
+  set_wind(tab, model.wind)
+}
+
 fn expect_news(tab: BrowserTab, messages: List<Text>) {
   expect news(tab) == messages
   if not messages.is_empty() { tab.click(css(".toast[data-kind=warning] button")) }
@@ -146,7 +199,7 @@ fn take_step(tab: BrowserTab, edit model: Model, step: Step, edit rng: random.Rn
     :delete => {
       open_card(tab, model, piece)
       for label in ["Edit", "Delete", "Delete it"] { tab.click(label) }
-      model.change(closet => closet.delete(piece.id))
+      model.change(closet => closet.delete(piece.id), can_take_gusts: true)
     }
     :merge => merge(tab, edit model, piece, edit rng)
     :merge_and_undo => {
@@ -177,6 +230,7 @@ fn take_step(tab: BrowserTab, edit model: Model, step: Step, edit rng: random.Rn
       for label in ["Empty the closet", "Replace"] { tab.click(label) }
       model.change((edit closet) => closet = Closet {})
       model.choose(Set())
+      model.turn_to(0)
       settle_and_compare(tab, model)
       undo(tab, edit model)
     }
@@ -210,7 +264,10 @@ fn open_card(tab: BrowserTab, model: Model, piece: Piece) {
 fn toggle_pin(tab: BrowserTab, edit model: Model, piece: Piece) {
   open_card(tab, model, piece)
   tab.click(if piece.is_pinned { "Unpin" } else { "Pin to the line" })
-  model.change(closet => closet.put(Piece { ..piece, is_pinned: not piece.is_pinned }))
+  model.change(
+    closet => closet.put(Piece { ..piece, is_pinned: not piece.is_pinned }),
+    can_take_gusts: not piece.is_pinned,
+  )
 }
 
 fn merge(tab: BrowserTab, edit model: Model, first: Piece, edit rng: random.Rng) {
@@ -224,7 +281,7 @@ fn merge(tab: BrowserTab, edit model: Model, first: Piece, edit rng: random.Rng)
   days = model.closet.days_worn(first.id)
   expect tab.has_text(css("dialog.confirm"), if days == 0 { ", no days" } else { ", {days} day" })
   tab.click("Merge")
-  model.merge(first, second)
+  model.change(closet => closet.merge(first, second), can_take_gusts: true)
 }
 
 fn add(tab: BrowserTab, edit model: Model, piece: Piece) {
