@@ -45,10 +45,12 @@ garments and the occasion that it already has isn't a change, and leaves Undo an
 - **Merge is for two garments that are really one.** A garment, hanging or blown away, can be merged
   into any other under the same heading of the day's editor. The first goes, and its name is free.
   Every day that had it has the second in its place, whatever is ticked. The second keeps its name,
-  its look and its place in the order that garments were added.
+  its look and its place in the order that garments were added. It's pinned if either was.
 - **Merging asks first,** naming both, and saying which stays and how many logged days will change.
   It never unlogs a day or changes an occasion, and leaves every other garment and its days alone.
   One Undo puts everything back.
+- **Undo puts back the gusts that a pin, deletion or merge took,** unless she has turned or calmed
+  the wind since that change was made or redone. Unpinning never raises the wind.
 - **The wind may take several garments at once,** in a closet of more than 40. Each gust keeps its
   own number and cost. In every picture, moving or still, the garments that are gone are exactly
   the first so many of the wind's order, and the figures agree with them.
@@ -164,6 +166,9 @@ Indexes and sums keep Stet's usual guards.
   second tab and turns of the wind. The model also says what message each step gives. Those closets
   are small, span nine days, and have no patterns or nicknames. Raise `seed_count` for a longer
   search.
+- **The gusts that Undo puts back** are compared with that model through 12 more visits, which keep
+  going back to the strongest wind. Six others expect each Undo to bring back the wind and the
+  suitcase that the page showed before.
 - **Failed saves** are compared with a plain account of two tabs, through 8 drawn visits of 33 steps
   in which the storage fills and empties (failed_saves.tests). Every kind of change is tried with
   the storage full.
@@ -208,11 +213,8 @@ run `stet build` and then `SITE=site/tmp/site slow/wind_times.mjs`.
 
 ## Where the brief was silent
 
-- **For the owner to confirm:** after a merge, the garment that stays is pinned if either was, since
-  they're one garment and pinned clothes never blow away. The question says so if it gains a pin.
+- The question before a merge says so if the garment that stays gains a pin.
 - A day that had both merged garments has the second once, and is among the days that will change.
-- A merge in the strongest wind can leave one gust fewer to blow. Undo puts that gust back too,
-  unless the wind has been turned or calmed since.
 - Months are named in the order that their runs begin, as in "July and November to March". A run of
   weekdays doesn't cross from Sunday to Monday.
 - The wind takes the cheapest garment each time, as the brief asks. That doesn't always find the

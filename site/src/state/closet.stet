@@ -12,6 +12,7 @@ import ../rules/sample { sample_wardrobe }
 import ../rules/wardrobe { Id, Wardrobe }
 import ./saving
 import ./today
+import ./weather
 
 // A backup file holds the same.
 pub data Saved { wardrobe: Wardrobe, is_sample: Bool = false }
@@ -19,7 +20,14 @@ pub Saved is Json
 
 pub const max_undo_steps = 100
 
-var history = History<Saved>.new(max_steps: max_undo_steps)
+// A closet that Undo or Redo can bring back, with the `wind_before` that it had.
+data Version { saved: Saved, wind_before: weather.Reading? }
+
+var history = History<Version>.new(max_steps: max_undo_steps)
+
+// If a pin, a deletion or a merge led to this closet, the wind just before it was made or redone.
+// They leave fewer garments to take, and so can lower the wind.
+var wind_before: weather.Reading? = none
 
 // Whether she's to be told what the latest change did to the garments that have blown away.
 pub var is_news = false
@@ -82,14 +90,18 @@ pub fn label(choice: Choice, occasion: Occasion, seen: Saved) {
 }
 
 pub fn merge(gone: Id, kept: Id, seen: Saved) {
-  await change_as_seen(seen, it => it.wardrobe.merge(gone, kept))
+  await change_as_seen(seen, it => it.wardrobe.merge(gone, kept), can_take_gusts: true)
 }
 
 // These two are actions, since the card or the editor that calls them has closed.
 pub action delete(id: Id, seen: Saved) {
   queue if running
 
-  await change_as_seen(seen, it => it.wardrobe.delete(id)) catch NotSaved(_) {}
+  await change_as_seen(
+    seen,
+    it => it.wardrobe.delete(id),
+    can_take_gusts: true,
+  ) catch NotSaved(_) {}
 }
 
 pub action set_pinned(id: Id, is_pinned: Bool) {
@@ -98,6 +110,7 @@ pub action set_pinned(id: Id, is_pinned: Bool) {
   await change_as_seen(
     copy @saved,
     it => it.wardrobe.set_pinned(id, is_pinned),
+    can_take_gusts: is_pinned,
   ) catch NotSaved(_) {}
 }
 
@@ -105,12 +118,20 @@ data Outdated {}
 
 // Another tab may have saved during a question, or without this one hearing. An id may then be
 // another garment's, and a day or the whole closet may hold work that she didn't mean to replace.
-fn change_as_seen<E>(seen: Saved, make_change: pure fn(edit Saved) fails E, is_quiet: Bool = false)
-    fails E | NotSaved {
-  await change(it => {
-    if it != seen { fail Outdated {} }
-    make_change(edit it)
-  }, is_quiet: is_quiet) catch Outdated(_) {
+fn change_as_seen<E>(
+  seen: Saved,
+  make_change: pure fn(edit Saved) fails E,
+  is_quiet: Bool = false,
+  can_take_gusts: Bool = false,
+) fails E | NotSaved {
+  await change(
+    it => {
+      if it != seen { fail Outdated {} }
+      make_change(edit it)
+    },
+    is_quiet: is_quiet,
+    can_take_gusts: can_take_gusts,
+  ) catch Outdated(_) {
     toasts.show(
       "The closet has just changed, perhaps in another tab, so nothing was saved. Have a look, and try again.",
       kind: :warning,
@@ -121,18 +142,21 @@ fn change_as_seen<E>(seen: Saved, make_change: pure fn(edit Saved) fails E, is_q
   }
 }
 
-fn change<R: Owned, E>(make_change: pure fn(edit Saved) -> R fails E, is_quiet: Bool = false) -> R
-    fails E | NotSaved {
+fn change<R: Owned, E>(
+  make_change: pure fn(edit Saved) -> R fails E,
+  is_quiet: Bool = false,
+  can_take_gusts: Bool = false,
+) -> R fails E | NotSaved {
   if not await may_save() { fail NotSaved {} }
-  before = copy @saved
-  var changed = copy before
+  var changed = copy @saved
   answer = make_change(edit changed)
-  saving.save_or_warn(changed)
-  if changed != before {
-    @history.record(before)
+  if changed != @saved {
+    @history.record(this_version())
+    @wind_before = if can_take_gusts { weather.reading() } else { none }
     @is_news = not is_quiet
   }
 
+  saving.save_or_warn(changed)
   answer
 }
 
@@ -163,17 +187,24 @@ pub fn is_damaged() -> Bool {
 
 pub fn undo() {
   if is_damaged() { return }
-  var restored = copy @saved
-  if @history.undo(edit restored) { restore(restored) }
+  var version = this_version()
+  if not @history.undo(edit version) { return }
+  if @wind_before is some(wind) { weather.go_back_to(wind) }
+  restore(version)
 }
 
 pub fn redo() {
   if is_damaged() { return }
-  var restored = copy @saved
-  if @history.redo(edit restored) { restore(restored) }
+  var version = this_version()
+  if not @history.redo(edit version) { return }
+  if version.wind_before is not none { version.wind_before = weather.reading() }
+  restore(version)
 }
 
-fn restore(restored: Saved) {
-  saving.save_or_warn(restored)
+fn this_version() -> Version { Version { saved: @saved, wind_before: @wind_before } }
+
+fn restore(version: Version) {
+  saving.save_or_warn(version.saved)
+  @wind_before = version.wind_before
   @is_news = false
 }

@@ -21,9 +21,8 @@ pub var choice = Choice.everything()
 var seen_wardrobe = Wardrobe()
 var seen_order = List<Id>()
 
-// For each garment whose merging lowered the wind, what the wind was. Undo puts that back, unless
-// she has set the wind since.
-var winds_before_merges = Map<Id, Size>()
+// How many times she has turned or calmed the wind.
+var turn_count = 0
 
 pub live is_narrowed = not @choice.is_everything()
 
@@ -48,15 +47,7 @@ task follow_closet {
 
   // In a hidden tab, a message would come and go unread.
   while not Window.is_visible() { await Window.wait_for(["visibilitychange"]) }
-  if closet.is_news {
-    tell_of_turnover()
-
-    // After a new change, a merge that was undone can't be redone.
-    @winds_before_merges.retain((id, _) => not @counted.garments.has(id))
-  } else {
-    follow_undone_merge()
-  }
-
+  if closet.is_news { tell_of_turnover() }
   (@seen_wardrobe, @seen_order) = (@counted, @order)
 
   // The wind stays as low as pins have left it, or it would rise again by itself when one came out.
@@ -73,15 +64,15 @@ fn tell_of_turnover() {
   toasts.show(message, kind: :warning, duration: 10s + message.char_count() * 60ms)
 }
 
-// A merge can leave too few garments for the wind that was blowing before it.
-pub fn note_merge(gone: Id, wind_before: Size) {
-  if wind_before > @dial { @winds_before_merges[gone] = wind_before }
-}
+// The wind at one time, for Undo to go back to.
+pub type Reading { dial: Size, turn_count: Int }
 
-fn follow_undone_merge() {
-  for id, wind in @winds_before_merges {
-    is_back = @counted.garments.has(id) and not @seen_wardrobe.garments.has(id)
-    if is_back { (@wanted, @gusts) = (wind, wind) }
+pub fn reading() -> Reading { Reading { dial: @dial, turn_count: @turn_count } }
+
+// Puts back the gusts that have been taken since, unless she has set the wind herself.
+pub fn go_back_to(earlier: Reading) {
+  if earlier.turn_count == @turn_count and earlier.dial > @wanted {
+    (@wanted, @gusts) = (earlier.dial, earlier.dial)
   }
 }
 
@@ -91,7 +82,7 @@ pub fn pack_for(chosen: Choice) {
 
   if chosen == @choice { return }
   turn_to.stop()
-  @winds_before_merges.clear()
+  @turn_count += 1
   (@choice, @wanted, @gusts) = (chosen, 0, 0)
 }
 
@@ -99,7 +90,7 @@ pub fn pack_for(chosen: Choice) {
 pub action turn_to(setting: Int) {
   restart if running
 
-  @winds_before_merges.clear()
+  @turn_count += 1
   @wanted = setting.clamp(0, @order.size)
   @gusts = @strength
   pace = Pace { distance: (@wanted - @gusts).abs(), garment_count: @counted.garments.size }

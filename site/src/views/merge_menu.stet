@@ -6,7 +6,6 @@ import ../art/drawing { Picture }
 import ../rules/packing { packing_list }
 import ../rules/wardrobe { Id }
 import ../state/closet { NotSaved, Saved }
-import ../state/weather
 
 pub view MergeMenu(id: Id) {
   live others =
@@ -32,9 +31,7 @@ action ask_to_merge(gone: Id, kept: Id) {
   menus.close_popover()
   seen = copy closet.saved
   if not await confirm_merging(gone, kept, seen) { return }
-  wind = weather.dial
-  await closet.merge(gone, kept, seen) catch NotSaved(_) { return }
-  weather.note_merge(gone, wind)
+  await closet.merge(gone, kept, seen) catch NotSaved(_) {}
 }
 
 pub fn confirm_merging(gone: Id, kept: Id, seen: Saved) -> Bool {
