@@ -258,6 +258,7 @@ run `stet build` and then `SITE=site/tmp/site slow/wind_times.mjs`.
   may be lost. One that's killed can lose its last minute of saves.
 - A tab that's still running the page from before occasions drops them all if it saves, and takes a
   closet with sandals, flats or a jacket for a damaged one. Reload any old tabs.
+- Every count of a thousand or more has a comma. A gust's number has none.
 - Percentages round down, so 100% means every day. A covered day is never shown as 0%, though.
 
 ## The code

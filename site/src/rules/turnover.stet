@@ -51,7 +51,7 @@ pub fn Turnover.message(self, wardrobe: Wardrobe) -> Text? {
 
 fn names_of(ids: [Id], wardrobe: Wardrobe) -> Text {
   var names = ids[..min(ids.size, most_names)].map(id => wardrobe.garments[id].title())
-  if ids.size > most_names { names.push("{ids.size - most_names} more") }
+  if ids.size > most_names { names.push("{(ids.size - most_names).with_commas()} more") }
   last = names.pop() else panic("an empty group is left out")
   if names.is_empty() { last } else { "{names.join(", ")} and {last}" }
 }

@@ -17,3 +17,7 @@ test "each group gives five names, and counts the rest" {
     == "The wind took White tee, Cream tee, Gray tee, Black tee, Navy tee and 1 more.\n\n"
       + "Sky tee, Teal tee, Green tee, Olive tee, Mustard tee and 2 more came back."
 }
+
+test "a count of a thousand more has its comma" {
+  expect message_for(List.filled(1005, 1), [])?.ends_with(" and 1,000 more.") == true
+}

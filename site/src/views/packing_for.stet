@@ -108,7 +108,7 @@ view Labeling() {
 
   <div class="labeling" role="group" aria-labelledby="labeling-title">
     <p id="labeling-title">
-      "Days that count: {weather.counted.diary.size}. Label the {@count} with no occasion as"
+      "Days that count: {weather.counted.diary.size.with_commas()}. Label the {@count.with_commas()} with no occasion as"
     </p>
     for occasion in Occasion.all {
       <button

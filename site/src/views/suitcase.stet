@@ -56,7 +56,7 @@ pub view Suitcase() {
       <path class="string" d="M-26 6Q-12 22 6 13"/>
       <path d="M10 0H86V26H10L0 13Z"/>
       <text x="47" y="18">
-        if @count == 0 { "empty" } else { "{@count} packed" }
+        if @count == 0 { "empty" } else { "{@count.with_commas()} packed" }
       </text>
     </g>
   </svg>

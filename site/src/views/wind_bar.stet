@@ -23,7 +23,7 @@ view Figures() {
 
   <div class="figures" role="status" aria-busy={weather.turn_to.running}>
     <p>
-      <strong>{@left}</strong>
+      <strong>{@left.with_commas()}</strong>
       " of {closet.wardrobe.garments.size.with_noun("garment", "garments")} left"
     </p>
     if @day_count == 0 {
@@ -31,7 +31,7 @@ view Figures() {
     } else {
       <p class="covered">
         <strong>"{percent_of(@covered, @day_count)}%"</strong>
-        " {@covered} of {@day_count.with_noun("day", "days")} covered"
+        " {@covered.with_commas()} of {@day_count.with_noun("day", "days")} covered"
       </p>
     }
   </div>
