@@ -102,6 +102,21 @@ test "every kind of change warns if it isn't saved, and so do Undo and Redo" {
   expect is_warned(tab) and stored_wardrobe(tab) == saved
 }
 
+test "going back by hand to the closet that this tab last saved is still a save" {
+  tab = open_with(ten_days())
+  log_dress(tab, 5)
+  hers = stored_wardrobe(tab)
+  tab.set_storage_full(each(true, false))
+  log_dress(tab, 0)
+  if each(true, false) { tab.click("Undo") }
+  tab.set_storage_full(false)
+  theirs = json.encode(Saved { wardrobe: with_days(Set.of([5, 1])) })
+  tab.store(:local, "wardrobe", theirs, is_heard: each(true, false))
+  expect backup_from(tab).diary.has(days_ago(1))
+  attempt(tab, :clear_day)
+  expect stored_wardrobe(tab) == hers and not is_warned(tab)
+}
+
 test "making room by clearing the site's storage doesn't drop what's unsaved" {
   tab = open_with(ten_days())
   tab.set_storage_full(true)
