@@ -4,9 +4,10 @@ import random
 import test_tabs { BrowserTab, css, open_tab, role, wait }
 import ./changes { Change, attempt }
 import ./fixtures {
-  covered_days, day_cell, days_ago, figures, open_with, open_with_text, small_wardrobe,
-  stored_wardrobe, ten_days,
+  choose, hanging, news, on_line, packing_for, set_wind, covered_days, day_cell, days_ago, figures,
+  open_with, open_with_text, small_wardrobe, stored_wardrobe, ten_days,
 }
+import ./rules/occasion { Occasion }
 import ./rules/wardrobe { Wardrobe }
 import ./state/closet { Saved }
 
@@ -78,6 +79,51 @@ test "each failed save warns, and the next one that works keeps every change" {
   expect not is_warned(tab)
   tab.reload()
   expect shows_days(tab, 13)
+}
+
+test "labels that couldn't be saved are in a backup, and are saved with the next change" {
+  tab = open_with(ten_days())
+  all_work = List.filled(10, Occasion.work)
+  tab.set_storage_full(true)
+  for target in [css("#packing-for"), "Label them as Work", "Label"] { tab.click(target) }
+  expect is_warned(tab) and backup_from(tab).occasions.values() == all_work
+  expect stored_wardrobe(tab).occasions.is_empty()
+  tab.click("OK")
+  expect not is_warned(tab)
+
+  tab.set_storage_full(false)
+  attempt(tab, :pin)
+  tab.reload()
+  expect hanging(tab).has("White tee, pinned") and backup_from(tab).occasions.values() == all_work
+}
+
+test "Undo of a pin that couldn't be saved puts its gust back, and ends the warning" {
+  tab = open_with(ten_days())
+  set_wind(tab, 5)
+  tab.set_storage_full(true)
+  for target in [css(".entry", showing: "Blue jeans"), "Pin to the line"] { tab.click(target) }
+  expect tab.value("Wind") == "4" and news(tab) == ["Blue jeans came back."] and is_warned(tab)
+  tab.click(role(:button, "Undo"))
+  expect tab.value("Wind") == "5" and figures(tab)[0] == "0 of 5 garments left"
+  expect not is_warned(tab)
+}
+
+test "she's told what the wind did about an unsaved day, and again when that day is dropped" {
+  tab = open_with(ten_days())
+  choose(tab, ["Only Monday"])
+  set_wind(tab, 1)
+  expect not hanging(tab).has("Black dress")
+  tab.set_storage_full(true)
+  log_dress(tab, 0)
+  took_jeans = "The wind took Navy jeans. Black dress came back."
+  expect is_warned(tab) and news(tab) == [took_jeans]
+
+  tab.set_storage_full(false)
+  log_dress(open_tab("/"), 1)
+  wait(1s)
+  expect is_told_of_drop(tab)
+  expect news(tab) == ["The wind took Black dress. Navy jeans came back.", took_jeans]
+  expect packing_for(tab) == "Monday" and tab.value("Wind") == "1" and shows_days(tab, 2)
 }
 
 test "every kind of change warns if it isn't saved, and so do Undo and Redo" {

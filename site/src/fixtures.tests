@@ -199,7 +199,7 @@ pub fn on_line(name: Str) -> Text { css(".garment[aria-label=\"{name}\"]") }
 pub fn packed(tab: BrowserTab) -> List<Text> { tab.texts(css(".packing-list .entry")) }
 pub fn blown(tab: BrowserTab) -> List<Text> { tab.texts(css(".blown-list .entry")) }
 
-// The messages about what the wind took and what came back, oldest first.
+// The messages about what the wind took and what came back, newest first.
 pub fn news(tab: BrowserTab) -> List<Text> {
   tab.texts(css(".toast > :not(button)"))
     .filter(text => text.contains("wind took") or text.contains("came back"))

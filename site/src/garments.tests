@@ -1,6 +1,7 @@
 import test_tabs { BrowserTab, css, open_tab, role, wait }
 import ./fixtures {
-  covered_days, figures, hanging, on_line, open_with, packed, set_wind, small_wardrobe,
+  blown, ten_days, covered_days, figures, hanging, on_line, open_with, packed, set_wind,
+  small_wardrobe,
 }
 import ./rules/wardrobe { Wardrobe }
 
@@ -67,6 +68,18 @@ test "an edited garment keeps its days" {
   expect packed(tab).has("Pink skirt Worn on 2 days") and packed(tab).size == 6
 }
 
+test "a garment that's edited into another kind keeps its gust, and changes its heading" {
+  tab = open_with(ten_days())
+  set_wind(tab, 1)
+  for target in [css(".entry", showing: "Blue jeans"), "Edit", "Coat", "Save"] { tab.click(target) }
+  expect tab.count(css(".toast")) == 0 and blown(tab) == ["Blue coat Gust 1, lost 2 days"]
+  for target in [on_line("Navy jeans"), "Merge into…"] { tab.click(target) }
+  expect tab.texts(role(:menuitem)) == ["Red skirt"]
+  for _ in 0..2 { tab.press("escape") }
+  tab.click("Log today")
+  expect tab.texts(css(".picker [aria-label=Layers] .tile")) == ["Blue coat"]
+}
+
 test "Escape asks before it loses a change, and Cancel changes nothing" {
   tab = open_with(small_wardrobe())
   open_editor(tab, "Green skirt")
@@ -79,6 +92,20 @@ test "Escape asks before it loses a change, and Cancel changes nothing" {
   expect tab.is_checked("Green")
   tab.press("escape")
   expect not tab.is_visible(role(:dialog))
+}
+
+test "after one garment is hung, Escape asks only if she has begun to describe the next" {
+  tab = open_with(ten_days())
+  tab.click("Add a garment")
+  expect tab.is_visible("Cancel") and not tab.is_visible("Close")
+  tab.click("Hang it and add another")
+  expect tab.is_visible("Close") and not tab.is_visible("Cancel")
+  tab.click("Boots")
+  tab.press("escape")
+  expect tab.is_visible("Discard your changes?")
+  for label in ["Keep editing", "Tee"] { tab.click(label) }
+  tab.press("escape")
+  expect not tab.is_visible(role(:dialog)) and figures(tab)[0] == "6 of 6 garments left"
 }
 
 test "deleting a garment asks first, and takes it out of the diary" {

@@ -1,7 +1,8 @@
 import json
 import test_tabs { css, open_blank_tab, open_tab, role, wait }
 import ./fixtures {
-  covered_days, day_cell, figures, hanging, on_line, open_with, packed, set_wind, small_wardrobe,
+  choose, packing_for, ten_days, covered_days, day_cell, figures, hanging, on_line, open_with,
+  packed, set_wind, small_wardrobe,
 }
 import ./state/closet { Saved }
 
@@ -119,6 +120,31 @@ test "a backup carries the closet, its pins and its diary to another browser" {
   away.type(css("input[type=file]"), backup.name)
   wait(1s)
   expect packed(away) == packed(home) and covered_days(away) == covered_days(home)
+}
+
+test "opening a backup calms the wind and ticks everything, but only after a yes, and for good" {
+  tab = open_with(ten_days())
+  tab.click("Download a backup")
+  tab.add_file("backup.json", "application/json", tab.downloads()[0].body)
+  for target in ["Log today", role(:checkbox, "Black dress"), "Save"] { tab.click(target) }
+  choose(tab, ["Only Monday"])
+  set_wind(tab, 2)
+  for (answer, choice, wind, covered) in [
+    ("Cancel", "Monday", "2", "66% 2 of 3 days covered"),
+    ("Replace", "every day", "0", "100% 10 of 10 days covered"),
+  ] {
+    tab.type(css("input[type=file]"), "backup.json")
+    wait(3s)
+    expect tab.is_visible("Open this backup?")
+    expect tab.has_text(css("dialog"), "the 5 garments and 11 days")
+    tab.click(answer)
+    expect packing_for(tab) == choice and tab.value("Wind") == wind and figures(tab)[1] == covered
+    expect tab.count(css(".toast")) == 0
+  }
+
+  tab.click("Undo")
+  expect packing_for(tab) == "every day" and tab.value("Wind") == "0"
+  expect figures(tab)[1] == "100% 11 of 11 days covered"
 }
 
 type Keeping = saved | unsaved | unheard_change | damaged | unheard_damage

@@ -1,5 +1,5 @@
 // Undo puts back the gusts that a pin, a deletion or a merge took from the wind.
-import test_tabs { BrowserTab, css, role }
+import test_tabs { BrowserTab, css, role, wait }
 import ./fixtures { figures, hanging, open_with, set_wind, ten_days }
 
 with test_tabs
@@ -65,4 +65,23 @@ test "nor does Undo, once she has turned the wind" {
   set_wind(tab, 2)
   undo(tab)
   expect tab.value("Wind") == "2" and figures(tab)[1] == "60% 6 of 10 days covered"
+}
+
+test "a pin's gust comes back with the Undo of that pin, and not of a day that was logged later" {
+  tab = open_at(5)
+  pin(tab, "Blue jeans")
+  for target in ["Log today", role(:checkbox, "Black dress"), "Save"] { tab.click(target) }
+  undo(tab)
+  expect tab.value("Wind") == "4"
+  undo(tab)
+  expect is_strongest(tab)
+}
+
+test "Undo leaves the wind calm if a new garment has calmed it since the pin" {
+  tab = open_at(5)
+  pin(tab, "Blue jeans")
+  for label in ["Add a garment", "Hang it up"] { tab.click(label) }
+  for _ in 0..2 { undo(tab) }
+  wait(3s)
+  expect tab.value("Wind") == "0" and figures(tab)[0] == "5 of 5 garments left"
 }

@@ -1,5 +1,5 @@
 import test_tabs { css, open_tab, wait }
-import ./fixtures { figures, hanging, open_with, set_wind, small_wardrobe }
+import ./fixtures { figures, hanging, open_with, set_wind, small_wardrobe, ten_days }
 import ./rules/wardrobe { Wardrobe }
 
 with test_tabs
@@ -25,6 +25,15 @@ test "each gust does what was forecast, and the figures follow" {
 
   expect tab.is_disabled("More wind") and tab.is_visible("Everything has blown away.")
   expect tab.is_visible("Hurricane")
+}
+
+test "each strength has its name, and the strongest leaves nothing to pack" {
+  tab = open_with(ten_days())
+  for strength, name in ["Calm", "Gentle breeze", "Stiff breeze", "Gale", "Storm", "Hurricane"] {
+    set_wind(tab, strength)
+    expect tab.texts(css(".wind-name")) == [name]
+    expect tab.has_text(css(".packing-list"), "There's nothing to pack.") == (strength == 5)
+  }
 }
 
 test "after a jump of the slider, garments come back one at a time, in reverse" {
