@@ -6,7 +6,7 @@ import ./fixtures {
 import ./model { Closet, Piece, counts }
 import ./read_back { unticked_in }
 import ./rules/garment { Garment }
-import ./state/closet { Saved }
+import ./rules/snapshot { Snapshot }
 
 with test_tabs
 
@@ -76,7 +76,7 @@ test "clicking about at random breaks nothing, and the page still shows what's s
 // Whatever the clicks have saved and chosen, the page shows what the model's wind would leave of
 // it.
 fn expect_page_follows_saved(tab: BrowserTab) {
-  wardrobe = json.decode<Saved>(tab.stored(:local, "wardrobe") else "").wardrobe
+  wardrobe = json.decode<Snapshot>(tab.stored(:local, "wardrobe") else "").wardrobe
   var saved = Closet {}
   for id in wardrobe.garments.keys().sorted() {
     Garment { shape, color, .. } = wardrobe.garments[id]

@@ -4,7 +4,7 @@ import ./fixtures {
   choose, covered_days, date, day_cell, days_ago, open_with, set_wind, small_wardrobe, turn_to_day,
   two_seasons,
 }
-import ./state/closet { Saved }
+import ./rules/snapshot { Snapshot }
 
 with test_tabs
 
@@ -139,7 +139,7 @@ test "a closet whose days are all out of view opens at the latest, from a backup
   expect shows(open_with(wardrobe), heading)
 
   tab = open_tab("/", browser: "phone")
-  tab.add_file("backup.json", "application/json", json.encode(Saved { wardrobe }).bytes)
+  tab.add_file("backup.json", "application/json", json.encode(Snapshot { wardrobe }).bytes)
   tab.type(css("input[type=file]"), "backup.json")
   wait(1s)
   expect shows(tab, heading)

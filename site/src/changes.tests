@@ -3,7 +3,7 @@
 import json
 import test_tabs { BrowserTab, css, role, wait }
 import ./fixtures { day_cell, on_line, small_wardrobe }
-import ./state/closet { Saved }
+import ./rules/snapshot { Snapshot }
 
 pub type Change =
   | pin
@@ -39,4 +39,4 @@ pub fn attempt(tab: BrowserTab, change: Change) {
   }
 }
 
-pub fn good_closet() -> Text { json.encode(Saved { wardrobe: small_wardrobe() }) }
+pub fn good_closet() -> Text { json.encode(Snapshot { wardrobe: small_wardrobe() }) }

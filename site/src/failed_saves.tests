@@ -4,12 +4,12 @@ import random
 import test_tabs { BrowserTab, css, open_tab, role, wait }
 import ./changes { Change, attempt }
 import ./fixtures {
-  choose, hanging, news, on_line, packing_for, set_wind, covered_days, day_cell, days_ago, figures,
-  open_with, open_with_text, small_wardrobe, stored_wardrobe, ten_days,
+  choose, covered_days, day_cell, days_ago, figures, hanging, news, on_line, open_with,
+  open_with_text, packing_for, set_wind, small_wardrobe, stored_wardrobe, ten_days,
 }
 import ./rules/occasion { Occasion }
+import ./rules/snapshot { Snapshot }
 import ./rules/wardrobe { Wardrobe }
-import ./state/closet { Saved }
 
 with test_tabs
 
@@ -38,7 +38,7 @@ fn shows_days(tab: BrowserTab, count: Int) -> Bool {
 
 fn backup_from(tab: BrowserTab) -> Wardrobe {
   tab.click("Download a backup")
-  json.decode<Saved>(tab.downloads().last()?.text() else "").wardrobe
+  json.decode<Snapshot>(tab.downloads().last()?.text() else "").wardrobe
 }
 
 test "after a failed save, another tab's days win, and Undo doesn't erase them" {
@@ -156,7 +156,7 @@ test "going back by hand to the closet that this tab last saved is still a save"
   log_dress(tab, 0)
   if each(true, false) { tab.click("Undo") }
   tab.set_storage_full(false)
-  theirs = json.encode(Saved { wardrobe: with_days(Set.of([5, 1])) })
+  theirs = json.encode(Snapshot { wardrobe: with_days(Set.of([5, 1])) })
   tab.store(:local, "wardrobe", theirs, is_heard: each(true, false))
   expect backup_from(tab).diary.has(days_ago(1))
   attempt(tab, :clear_day)
@@ -321,7 +321,7 @@ fn take_step(edit device: Device, at: Int, step: Step, edit rng: random.Rng) {
 fn save_unheard(edit device: Device, count: Int) {
   var theirs = copy device.saved
   if not theirs.swap_remove(count) { theirs.add(count) }
-  text = json.encode(Saved { wardrobe: with_days(theirs) })
+  text = json.encode(Snapshot { wardrobe: with_days(theirs) })
   device.visits[0].tab.store(:local, "wardrobe", text, is_heard: false)
   for edit visit in device.visits {
     presses = if count % 2 == 0 { ["Undo", "Redo"] } else { ["Redo", "Undo"] }

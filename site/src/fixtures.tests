@@ -5,8 +5,8 @@ import test_tabs { BrowserTab, css, open_blank_tab, role, wait }
 import time { Date }
 import ./rules/garment { Color, Garment, Pattern, Shape }
 import ./rules/occasion { Occasion, occasion_name, occasions_or_none }
+import ./rules/snapshot { Snapshot }
 import ./rules/wardrobe { Outfit, Wardrobe }
-import ./state/closet { Saved }
 
 pub fn days_ago(count: Int) -> Date {
   time.date(Clock.now()).plus_days(-count) else panic("the day is too far off")
@@ -185,7 +185,7 @@ pub fn occasion_on(tab: BrowserTab, day: Str) -> Text {
 }
 
 pub fn stored_wardrobe(tab: BrowserTab) -> Wardrobe {
-  json.decode<Saved>(tab.stored(:local, "wardrobe") else "").wardrobe
+  json.decode<Snapshot>(tab.stored(:local, "wardrobe") else "").wardrobe
 }
 
 // How many days ago each covered day was, looking back a fortnight.

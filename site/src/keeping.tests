@@ -1,10 +1,10 @@
 import json
 import test_tabs { css, open_blank_tab, open_tab, role, wait }
 import ./fixtures {
-  choose, packing_for, ten_days, covered_days, day_cell, figures, hanging, on_line, open_with,
-  packed, set_wind, small_wardrobe,
+  choose, covered_days, day_cell, figures, hanging, on_line, open_with, packed, packing_for,
+  set_wind, small_wardrobe, ten_days,
 }
-import ./state/closet { Saved }
+import ./rules/snapshot { Snapshot }
 
 with test_tabs
 
@@ -32,7 +32,12 @@ test "work isn't replaced without asking, even if it was added to the sample" {
 
 test "nor is work that another tab saved while this one was asleep" {
   tab = open_tab("/")
-  tab.store(:local, "wardrobe", json.encode(Saved { wardrobe: small_wardrobe() }), is_heard: false)
+  tab.store(
+    :local,
+    "wardrobe",
+    json.encode(Snapshot { wardrobe: small_wardrobe() }),
+    is_heard: false,
+  )
   tab.click("Start my own")
   expect tab.has_text(css("dialog"), "the 6 garments and 8 days")
   tab.click("Cancel")
@@ -156,7 +161,7 @@ test "a backup holds her latest closet, and is named as damaged if that can't be
   var wardrobe = small_wardrobe()
   tab = open_with(wardrobe)
   wardrobe.set_pinned(6, true)
-  latest: Text = if is_damaged { "damaged" } else { json.encode(Saved { wardrobe }) }
+  latest: Text = if is_damaged { "damaged" } else { json.encode(Snapshot { wardrobe }) }
   if keeping is :saved | :unsaved {
     tab.set_storage_full(keeping == :unsaved)
     for target in [on_line("Yellow hat"), "Pin to the line"] { tab.click(target) }

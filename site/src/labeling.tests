@@ -5,8 +5,8 @@ import ./fixtures {
   choose, date, figures, news, occasion_on, open_with, set_wind, stored_wardrobe, two_seasons,
 }
 import ./rules/occasion { Occasion }
+import ./rules/snapshot { Snapshot }
 import ./rules/wardrobe { Wardrobe }
-import ./state/closet { Saved }
 
 with test_tabs
 
@@ -81,7 +81,7 @@ test "a yes about four days doesn't label a fifth that another tab has logged me
   tab.store(
     :local,
     "wardrobe",
-    json.encode(Saved { wardrobe: theirs }),
+    json.encode(Snapshot { wardrobe: theirs }),
     is_heard: each(true, false),
   )
   tab.click("Label")

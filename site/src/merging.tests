@@ -7,8 +7,8 @@ import ./fixtures {
 }
 import ./rules/garment { Garment, max_nickname_size }
 import ./rules/occasion { Occasion }
+import ./rules/snapshot { Snapshot }
 import ./rules/wardrobe { Outfit, Wardrobe }
-import ./state/closet { Saved }
 
 with test_tabs
 
@@ -211,7 +211,7 @@ test "on a small phone, a long menu and a question with long names both fit, and
   tab = open_blank_tab()
   tab.add_touch_screen()
   tab.resize(340, 640)
-  tab.store(:local, "wardrobe", json.encode(Saved { wardrobe }))
+  tab.store(:local, "wardrobe", json.encode(Snapshot { wardrobe }))
   tab.visit("/")
   for (target, opened) in [
     (entry(gone), ".garment-card"),
@@ -287,7 +287,7 @@ test "a yes doesn't cover a day that's logged meanwhile, or another garment with
     theirs.describe(4, Garment { shape: :shorts, color: :pink })
   }
 
-  saved = json.encode(Saved { wardrobe: theirs })
+  saved = json.encode(Snapshot { wardrobe: theirs })
   tab.store(:local, "wardrobe", saved, is_heard: each(true, false))
   tab.click("Merge")
   expect stored_wardrobe(tab) == theirs and tab.has_text(css(".toasts"), "nothing was saved")

@@ -5,8 +5,8 @@ import test_tabs { css, open_tab, role, wait }
 import ./changes { Change, attempt }
 import ./fixtures { day_cell, days_ago, on_line, open_with, small_wardrobe, stored_wardrobe }
 import ./rules/garment { Garment }
+import ./rules/snapshot { Snapshot }
 import ./rules/wardrobe { Wardrobe }
-import ./state/closet { Saved }
 
 with test_tabs
 
@@ -74,7 +74,7 @@ test "saving a day changes the garments that she ticked or unticked, and nothing
   }
 
   var expected = saved_by(rival)
-  tab.store(:local, "wardrobe", json.encode(Saved { wardrobe: expected }))
+  tab.store(:local, "wardrobe", json.encode(Snapshot { wardrobe: expected }))
   wait(1s)
   worn = expected.garments.keys().filter(
     id => her_choices.get(expected.garments[id].title()) else expected.was_worn(id, days_ago(1))
@@ -99,7 +99,7 @@ test "a yes to deleting a garment that was never worn doesn't take a day that's 
 test "a tab that missed a change of closet doesn't delete whichever garment now has the id" {
   tab = open_with(small_wardrobe())
   theirs = saved_by(:other_ids)
-  tab.store(:local, "wardrobe", json.encode(Saved { wardrobe: theirs }), is_heard: false)
+  tab.store(:local, "wardrobe", json.encode(Snapshot { wardrobe: theirs }), is_heard: false)
   for target in [on_line("Red dress"), "Edit", "Delete", "Delete it"] { tab.click(target) }
   expect stored_wardrobe(tab).garments.values().map(garment => garment.title()).has("Green skirt")
 }
@@ -113,7 +113,7 @@ test "no kind of change is made to a closet that she hasn't seen, though a garme
   // These look at what's saved before they ask, so the other tab saves during the question.
   is_replacement = change is :empty | :sample | :backup
   if is_replacement { attempt(tab, change) }
-  tab.store(:local, "wardrobe", json.encode(Saved { wardrobe: expected }), is_heard: false)
+  tab.store(:local, "wardrobe", json.encode(Snapshot { wardrobe: expected }), is_heard: false)
   if is_replacement { tab.click("Replace") } else { attempt(tab, change) }
 
   if change == :add { expected.add(Garment { shape: :tee, color: :sky }) }

@@ -1,5 +1,4 @@
-// The wardrobe, which is saved in the browser. Every change to it is made here, and can be undone.
-import json { Json }
+// The closet that this tab shows. Every change to it is made here, and can be undone.
 import locale
 import time { Date }
 import extra/undo { History }
@@ -9,19 +8,16 @@ import ../rules/choice { Choice }
 import ../rules/garment { Garment }
 import ../rules/occasion { Occasion }
 import ../rules/sample { sample_wardrobe }
+import ../rules/snapshot { Snapshot }
 import ../rules/wardrobe { Id, Wardrobe }
 import ./saving
 import ./today
 import ./weather
 
-// A backup file holds the same.
-pub data Saved { wardrobe: Wardrobe, is_sample: Bool = false }
-pub Saved is Json
-
 pub const max_undo_steps = 100
 
 // A closet that Undo or Redo can bring back, with the `wind_before` that it had.
-data Version { saved: Saved, wind_before: weather.Reading? }
+data Version { snapshot: Snapshot, wind_before: weather.Reading? }
 
 var history = History<Version>.new(max_steps: max_undo_steps)
 
@@ -38,22 +34,23 @@ pub fn hear_other_tab() {
   @is_news = true
 }
 
-pub live saved = saving.latest else sample()
-pub live wardrobe = @saved.wardrobe
+// After a failed save, this is ahead of what's saved.
+pub live current = saving.latest else sample()
+pub live wardrobe = @current.wardrobe
 pub live can_undo = @history.can_undo()
 pub live can_redo = @history.can_redo()
 
-pub fn sample() -> Saved {
-  Saved { wardrobe: sample_wardrobe(today.date), is_sample: true }
+pub fn sample() -> Snapshot {
+  Snapshot { wardrobe: sample_wardrobe(today.date), is_sample: true }
 }
 
 // What's saved now. A tab that was asleep may have missed another's work.
-pub fn look_again() -> Saved {
+pub fn look_again() -> Snapshot {
   saving.read_again()
-  @saved
+  @current
 }
 
-pub fn has_work_to_lose(seen: Saved) -> Bool {
+pub fn has_work_to_lose(seen: Snapshot) -> Bool {
   not seen.wardrobe.garments.is_empty() and seen != sample()
 }
 
@@ -63,55 +60,52 @@ pub fn title(id: Id) -> Text { @wardrobe.garments[id].title() }
 pub fn titles(ids: [Id]) -> Text { locale.list(ids.map(id => title(id))) }
 
 // A change fails with this if it wasn't made, and she knows why. Either she'd rather keep a saved
-// closet that couldn't be read, or the closet is no longer the one that she saw.
-pub data NotSaved {}
+// closet that couldn't be read, or the closet is no longer the one that she saw. A change
+// that's made but can't be saved isn't refused. It stays in this tab, and she's warned.
+pub data Refused {}
 
 // A new garment suits any closet, so this needn't be the one that she saw.
 pub fn add(garment: Garment) -> Id { await change(it => it.wardrobe.add(garment), is_quiet: true) }
 
 pub fn describe(id: Id, garment: Garment) {
-  await change_as_seen(copy @saved, it => it.wardrobe.describe(id, garment))
+  await change_as_seen(copy @current, it => it.wardrobe.describe(id, garment))
 }
 
 pub fn log(day: Date, worn: [Id], occasion: Occasion?) {
-  await change_as_seen(copy @saved, it => {
+  await change_as_seen(copy @current, it => {
     it.wardrobe.log(day, worn)
     it.wardrobe.set_occasion(day, occasion)
   })
 }
 
 // Here and below, `seen` is the closet that she was asked about.
-pub fn replace_with(other: Saved, seen: Saved) {
+pub fn replace_with(other: Snapshot, seen: Snapshot) {
   await change_as_seen(seen, (edit it) => it = other, is_quiet: true)
 }
 
-pub fn label(choice: Choice, occasion: Occasion, seen: Saved) {
+pub fn label(choice: Choice, occasion: Occasion, seen: Snapshot) {
   await change_as_seen(seen, it => it.wardrobe.label(choice, occasion))
 }
 
-pub fn merge(gone: Id, kept: Id, seen: Saved) {
+pub fn merge(gone: Id, kept: Id, seen: Snapshot) {
   await change_as_seen(seen, it => it.wardrobe.merge(gone, kept), can_take_gusts: true)
 }
 
 // These two are actions, since the card or the editor that calls them has closed.
-pub action delete(id: Id, seen: Saved) {
+pub action delete(id: Id, seen: Snapshot) {
   queue if running
 
-  await change_as_seen(
-    seen,
-    it => it.wardrobe.delete(id),
-    can_take_gusts: true,
-  ) catch NotSaved(_) {}
+  await change_as_seen(seen, it => it.wardrobe.delete(id), can_take_gusts: true) catch Refused(_) {}
 }
 
 pub action set_pinned(id: Id, is_pinned: Bool) {
   queue if running
 
   await change_as_seen(
-    copy @saved,
+    copy @current,
     it => it.wardrobe.set_pinned(id, is_pinned),
     can_take_gusts: is_pinned,
-  ) catch NotSaved(_) {}
+  ) catch Refused(_) {}
 }
 
 data Outdated {}
@@ -119,11 +113,11 @@ data Outdated {}
 // Another tab may have saved during a question, or without this one hearing. An id may then be
 // another garment's, and a day or the whole closet may hold work that she didn't mean to replace.
 fn change_as_seen<E>(
-  seen: Saved,
-  make_change: pure fn(edit Saved) fails E,
+  seen: Snapshot,
+  make_change: pure fn(edit Snapshot) fails E,
   is_quiet: Bool = false,
   can_take_gusts: Bool = false,
-) fails E | NotSaved {
+) fails E | Refused {
   await change(
     it => {
       if it != seen { fail Outdated {} }
@@ -138,19 +132,19 @@ fn change_as_seen<E>(
       duration: 10s,
     )
 
-    fail NotSaved {}
+    fail Refused {}
   }
 }
 
 fn change<R: Owned, E>(
-  make_change: pure fn(edit Saved) -> R fails E,
+  make_change: pure fn(edit Snapshot) -> R fails E,
   is_quiet: Bool = false,
   can_take_gusts: Bool = false,
-) -> R fails E | NotSaved {
-  if not await may_save() { fail NotSaved {} }
-  var changed = copy @saved
+) -> R fails E | Refused {
+  if not await may_save() { fail Refused {} }
+  var changed = copy @current
   answer = make_change(edit changed)
-  if changed != @saved {
+  if changed != @current {
     @history.record(this_version())
     @wind_before = if can_take_gusts { weather.reading() } else { none }
     @is_news = not is_quiet
@@ -201,10 +195,10 @@ pub fn redo() {
   restore(version)
 }
 
-fn this_version() -> Version { Version { saved: @saved, wind_before: @wind_before } }
+fn this_version() -> Version { Version { snapshot: @current, wind_before: @wind_before } }
 
 fn restore(version: Version) {
-  saving.save_or_warn(version.saved)
+  saving.save_or_warn(version.snapshot)
   @wind_before = version.wind_before
   @is_news = false
 }

@@ -2,8 +2,9 @@
 import json
 import storage
 import widgets/toasts
+import ../rules/snapshot { Snapshot }
 import ../rules/wardrobe { Wardrobe }
-import ./closet { Saved, hear_other_tab }
+import ./closet { hear_other_tab }
 
 const storage_key = "wardrobe"
 
@@ -11,11 +12,12 @@ const storage_key = "wardrobe"
 var text = saved_text()
 var stored = decoded(@text)
 
-var unsaved: Saved? = none
+var unsaved: Snapshot? = none
 
 // A slot stops following other tabs once a save has failed, so this one only writes. It keeps a
 // copy of any text that it replaces and couldn't read in full.
-live slot = storage.slot(storage_key, Saved { wardrobe: Wardrobe() }, shows_notice: false)
+live slot = storage.slot(storage_key, Snapshot { wardrobe: Wardrobe() }, shows_notice: false)
+
 live other_tabs = storage.watch(storage_key, on.outside_change: read_again())
 
 pub live latest = if @unsaved is none { @stored } else { @unsaved }
@@ -24,7 +26,7 @@ pub live is_unreadable = @text is not none and @latest is none
 // What's in the browser's storage, whether or not it can be read.
 pub fn saved_text() -> Text? { Storage.get(:local, storage_key) }
 
-fn decoded(text: Text?) -> Saved? { json.try_decode<Saved>(try text) }
+fn decoded(text: Text?) -> Snapshot? { json.try_decode<Snapshot>(try text) }
 
 // Whatever another tab has saved takes the place of this one's closet.
 pub fn read_again() {
@@ -46,7 +48,7 @@ pub fn read_again() {
 }
 
 // This replaces whatever is saved, so call `read_again` first.
-pub fn save_or_warn(closet: Saved) {
+pub fn save_or_warn(closet: Snapshot) {
   if @stored != closet {
     @slot.set(closet)
     if @slot.has_failed {

@@ -12,7 +12,7 @@ import ../rules/occasion { Occasion, occasion_name, occasions_or_none }
 import ../rules/packing { packing_list }
 import ../rules/revision { Revision }
 import ../rules/wardrobe { Id, Outfit }
-import ../state/closet { NotSaved }
+import ../state/closet { Refused }
 import ../state/editing { can_open }
 import ../state/weather
 import ./form_dialog { FormDialog }
@@ -38,9 +38,9 @@ pub view DayEditor(day: Date, on.go_to: Date, on.close) {
   fn put_on(id: Id) { wear(@outfit + [id]) }
   fn take_off(id: Id) { wear(@outfit.filter(other => other != id)) }
 
-  // Returns false if nothing was saved.
+  // Returns false if the change was refused, in which case the editor stays open with her work.
   fn save(worn: [Id]) -> Bool {
-    await closet.log(day, worn, @occasion) catch NotSaved(_) { return false }
+    await closet.log(day, worn, @occasion) catch Refused(_) { return false }
     toasts.show(
       "{locale.date(day, :long)} is {if worn.is_empty() { "cleared" } else { "logged" }}."
     )

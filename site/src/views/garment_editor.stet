@@ -4,8 +4,9 @@ import widgets/dialog
 import widgets/toasts
 import ../art/drawing { Picture }
 import ../rules/garment { Color, Garment, Pattern, Shape, capitalized, max_nickname_size }
+import ../rules/snapshot { Snapshot }
 import ../rules/wardrobe { Id, NameTaken }
-import ../state/closet { Saved }
+import ../state/closet
 import ../state/weather
 import ./form_dialog { FormDialog }
 
@@ -33,7 +34,7 @@ pub view GarmentEditor(id: Id?, on.add: Id, on.close) {
     Garment { ..@draft, nickname: unicode.trim(@draft.nickname) }
   }
 
-  // Returns false if nothing was saved.
+  // Returns false if the name or the change was refused, in which case the editor stays open.
   fn save() -> Bool {
     {
       if id is some(known) {
@@ -64,7 +65,7 @@ pub view GarmentEditor(id: Id?, on.add: Id, on.close) {
   action delete(known: Id) {
     skip if running
 
-    seen = copy closet.saved
+    seen = copy closet.current
     if await confirm_deletion(known, seen) {
       await on.close()
       closet.delete(known, seen)
@@ -171,7 +172,7 @@ fn hang_up(garment: Garment) -> Id {
   id
 }
 
-pub fn confirm_deletion(id: Id, seen: Saved) -> Bool {
+pub fn confirm_deletion(id: Id, seen: Snapshot) -> Bool {
   claim if result { dialog.confirm returned true }
 
   days = seen.wardrobe.days_worn(id)

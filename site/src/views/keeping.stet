@@ -5,8 +5,9 @@ import uploads { FileButton }
 import widgets/dialog
 import widgets/toasts
 import ../rules/choice { Choice }
+import ../rules/snapshot { Snapshot }
 import ../rules/wardrobe { Wardrobe }
-import ../state/closet { NotSaved, Saved }
+import ../state/closet { Refused }
 import ../state/saving
 import ../state/today
 import ../state/weather
@@ -42,7 +43,7 @@ pub view SampleNote() {
       <span>"Your saved closet couldn't be read, so this is the sample."</span>
       <button class="small" on.click={download_damaged()}>"Download what was saved"</button>
     </p>
-  } else if closet.saved.is_sample {
+  } else if closet.current.is_sample {
     <p class="sample-note">
       "A sample closet."
       <button class="small" on.click={start_empty()}>"Start my own"</button>
@@ -51,7 +52,7 @@ pub view SampleNote() {
 }
 
 fn start_empty() {
-  swap_for(Saved { wardrobe: Wardrobe() }, "Start with an empty closet?")
+  swap_for(Snapshot { wardrobe: Wardrobe() }, "Start with an empty closet?")
 }
 
 fn download_backup() {
@@ -74,26 +75,26 @@ fn download_damaged() {
 action open_backup(file: File) {
   skip if running
 
-  if json.try_decode<Saved>(await Files.read_text(file) else "") is some(backup) {
+  if json.try_decode<Snapshot>(await Files.read_text(file) else "") is some(backup) {
     swap_for(backup, "Open this backup?")
   } else {
     toasts.show("That file isn't a backup from this page, so nothing has changed.", kind: :error)
   }
 }
 
-action swap_for(other: Saved, question: Text) {
+action swap_for(other: Snapshot, question: Text) {
   skip if running
 
   seen = closet.look_again()
   if closet.has_work_to_lose(seen) and not await confirm_loss(question, seen) { return }
-  await closet.replace_with(other, seen) catch NotSaved(_) { return }
+  await closet.replace_with(other, seen) catch Refused(_) { return }
   weather.pack_for(Choice.everything())
   weather.turn_to(0)
   show_a_day_that_counts()
   Window.scroll_into_view("masthead")
 }
 
-pub fn confirm_loss(question: Str, seen: Saved) -> Bool {
+pub fn confirm_loss(question: Str, seen: Snapshot) -> Bool {
   claim if result { dialog.confirm returned true }
 
   garments = seen.wardrobe.garments.size.with_noun("garment", "garments")

@@ -4,8 +4,9 @@ import widgets/dialog
 import widgets/menus
 import ../art/drawing { Picture }
 import ../rules/packing { packing_list }
+import ../rules/snapshot { Snapshot }
 import ../rules/wardrobe { Id }
-import ../state/closet { NotSaved, Saved }
+import ../state/closet { Refused }
 
 pub view MergeMenu(id: Id) {
   live others =
@@ -29,12 +30,12 @@ action ask_to_merge(gone: Id, kept: Id) {
   skip if running
 
   menus.close_popover()
-  seen = copy closet.saved
+  seen = copy closet.current
   if not await confirm_merging(gone, kept, seen) { return }
-  await closet.merge(gone, kept, seen) catch NotSaved(_) {}
+  await closet.merge(gone, kept, seen) catch Refused(_) {}
 }
 
-pub fn confirm_merging(gone: Id, kept: Id, seen: Saved) -> Bool {
+pub fn confirm_merging(gone: Id, kept: Id, seen: Snapshot) -> Bool {
   claim if result { dialog.confirm returned true }
 
   wardrobe = seen.wardrobe

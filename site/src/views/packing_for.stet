@@ -6,7 +6,8 @@ import widgets/floating { Placement }
 import widgets/menus
 import ../rules/choice { Choice, all_months, all_weekdays }
 import ../rules/occasion { Occasion, occasion_name, occasions_or_none }
-import ../state/closet { NotSaved, Saved }
+import ../rules/snapshot { Snapshot }
+import ../state/closet { Refused }
 import ../state/weather
 
 pub view PackingFor() {
@@ -128,13 +129,13 @@ action ask_to_label(occasion: Occasion) {
   skip if running
 
   menus.close_popover()
-  (chosen, seen) = (copy weather.choice, copy closet.saved)
+  (chosen, seen) = (copy weather.choice, copy closet.current)
   if await confirm_labeling(chosen, occasion, seen) {
-    await closet.label(chosen, occasion, seen) catch NotSaved(_) {}
+    await closet.label(chosen, occasion, seen) catch Refused(_) {}
   }
 }
 
-pub fn confirm_labeling(chosen: Choice, occasion: Occasion, seen: Saved) -> Bool {
+pub fn confirm_labeling(chosen: Choice, occasion: Occasion, seen: Snapshot) -> Bool {
   claim if result { dialog.confirm returned true }
 
   days = seen.wardrobe.unlabeled_days(chosen).size.with_noun("day", "days")
