@@ -21,7 +21,7 @@ import ./views/wind_bar { WindBar }
 
 // Nothing is saved unless the saved closet was found readable, or she has agreed to replace it.
 claim before Storage.set(_, _, _) {
-  closet.is_damaged returned false or closet.confirm_replacement returned true
+  closet.sync_with_storage returned :readable or closet.confirm_replacement returned true
 }
 
 // No handler goes round the closet, and its history, to save.
@@ -29,6 +29,9 @@ claim never uses Storage.set except [closet.change, closet.undo, closet.redo]
 
 // Nor round the one function that warns her when a save fails.
 claim never uses Storage.set except [saving.save_or_warn]
+
+// Another tab's closet is taken in only by the function that also ends Undo and Redo.
+claim never uses saving.adopt_outside_save except [closet.sync_with_storage]
 
 // A garment is deleted only after a yes about that garment in that closet, and her work is replaced
 // only after a yes about that work.

@@ -1,5 +1,6 @@
 // The closet that this tab shows. Every change to it is made here, and can be undone.
 import locale
+import storage
 import time { Date }
 import extra/undo { History }
 import widgets/dialog
@@ -28,12 +29,6 @@ var wind_before: weather.Reading? = none
 // Whether she's to be told what the latest change did to the garments that have blown away.
 pub var is_news = false
 
-// The history is dropped when another tab saves, since Undo would erase that tab's work.
-pub fn hear_other_tab() {
-  @history.clear()
-  @is_news = true
-}
-
 // After a failed save, this is ahead of what's saved.
 pub live current = saving.latest else sample()
 pub live wardrobe = @current.wardrobe
@@ -44,11 +39,20 @@ pub fn sample() -> Snapshot {
   Snapshot { wardrobe: sample_wardrobe(today.date), is_sample: true }
 }
 
-// What's saved now. A tab that was asleep may have missed another's work.
-pub fn look_again() -> Snapshot {
-  saving.read_again()
-  @current
+pub type Found = readable | unreadable
+
+// Reads the storage again, since a tab that was asleep may have missed another's save. Such a save
+// wins: it drops any unsaved changes here, and ends Undo and Redo, which would erase it.
+pub fn sync_with_storage() -> ignorable Found {
+  if saving.adopt_outside_save() {
+    @history.clear()
+    @is_news = true
+  }
+
+  if saving.is_unreadable { :unreadable } else { :readable }
 }
+
+live other_tabs = storage.watch(saving.storage_key, on.outside_change: sync_with_storage())
 
 pub fn has_work_to_lose(seen: Snapshot) -> Bool {
   not seen.wardrobe.garments.is_empty() and seen != sample()
@@ -156,10 +160,10 @@ fn change<R: Owned, E>(
 
 // While the saved closet can't be read, the sample stands in for it, and any save would replace it.
 fn may_save() -> Bool {
-  if not is_damaged() { return true }
+  if sync_with_storage() == :readable { return true }
 
   // During the question, another tab may save a good closet, which this change wasn't meant for.
-  await confirm_replacement() and is_damaged()
+  await confirm_replacement() and sync_with_storage() == :unreadable
 }
 
 pub fn confirm_replacement() -> Bool {
@@ -174,13 +178,10 @@ pub fn confirm_replacement() -> Bool {
   )
 }
 
-pub fn is_damaged() -> Bool {
-  saving.read_again()
-  saving.is_unreadable
-}
-
+// Undo and Redo sync first. If another tab has saved, that leaves no step to take, and so its days
+// are spared.
 pub fn undo() {
-  if is_damaged() { return }
+  if sync_with_storage() == :unreadable { return }
   var version = this_version()
   if not @history.undo(edit version) { return }
   if @wind_before is some(wind) { weather.go_back_to(wind) }
@@ -188,7 +189,7 @@ pub fn undo() {
 }
 
 pub fn redo() {
-  if is_damaged() { return }
+  if sync_with_storage() == :unreadable { return }
   var version = this_version()
   if not @history.redo(edit version) { return }
   if version.wind_before is not none { version.wind_before = weather.reading() }

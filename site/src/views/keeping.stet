@@ -56,14 +56,14 @@ fn start_empty() {
 }
 
 fn download_backup() {
-  if closet.is_damaged() {
+  if closet.sync_with_storage() == :unreadable {
     download_damaged()
     toasts.show(
       "Your saved closet couldn't be read, so this download is what was saved, damage and all.",
       kind: :warning,
     )
   } else {
-    Files.download(File([json.encode(closet.look_again())], "clothesline-{today.date}.json"))
+    Files.download(File([json.encode(closet.current)], "clothesline-{today.date}.json"))
   }
 }
 
@@ -85,7 +85,8 @@ action open_backup(file: File) {
 action swap_for(other: Snapshot, question: Text) {
   skip if running
 
-  seen = closet.look_again()
+  closet.sync_with_storage()
+  seen = copy closet.current
   if closet.has_work_to_lose(seen) and not await confirm_loss(question, seen) { return }
   await closet.replace_with(other, seen) catch Refused(_) { return }
   weather.pack_for(Choice.everything())
