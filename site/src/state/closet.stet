@@ -11,6 +11,7 @@ import ../rules/occasion { Occasion }
 import ../rules/sample { sample_wardrobe }
 import ../rules/snapshot { Snapshot }
 import ../rules/wardrobe { Id, Wardrobe }
+import ./news
 import ./saving
 import ./today
 import ./weather
@@ -27,7 +28,17 @@ var history = History<Version>.new(max_steps: max_undo_steps)
 var wind_before: weather.Reading? = none
 
 // Whether she's to be told what the latest change did to the garments that have blown away.
-pub var is_news = false
+var is_news = false
+
+task follow_closet {
+  restart on @wardrobe, weather.choice
+
+  // In a hidden tab, a message would come and go unread.
+  while not Window.is_visible() { await Window.wait_for(["visibilitychange"]) }
+  if @is_news { news.tell() }
+  news.mark_as_seen()
+  weather.drop_spare_gusts()
+}
 
 // After a failed save, this is ahead of what's saved.
 pub live current = saving.latest else sample()

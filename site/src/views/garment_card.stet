@@ -11,6 +11,7 @@ import ../state/editing
 import ../state/spotlight
 import ../state/weather
 import ./merge_menu { MergeMenu }
+import ./wording { wear_of }
 
 pub view GarmentButton(id: Id, children: view(), ...button) {
   <div
@@ -55,7 +56,7 @@ view Card(id: Id) {
 
   <div class="about">
     <h3>{closet.title(id)}</h3>
-    <p class="facts">"{capitalized(weather.wear_of(id))}. {fate(id)}"</p>
+    <p class="facts">"{capitalized(wear_of(id))}. {fate(id)}"</p>
     if not @companions.is_empty() {
       <h4>"Usually worn with"</h4>
       <ul class="companions">

@@ -7,6 +7,7 @@ import ../rules/wardrobe { Id }
 import ../state/closet
 import ../state/weather
 import ./garment_card { GarmentButton }
+import ./wording { cost_of, wear_of }
 
 pub view Lists() {
   <div class="lists page-width">
@@ -24,7 +25,7 @@ view PackingList() {
     if weather.survivors.is_empty() { <p>"There's nothing to pack."</p> }
     <ul tabindex="-1">
       for id in weather.survivors {
-        worn = weather.wear_of(id)
+        worn = wear_of(id)
         <Entry
           id={id}
           note={if closet.wardrobe.pinned.has(id) { "Pinned, {worn}" } else { capitalized(worn) }}
@@ -51,8 +52,8 @@ view BlownList() {
     }
     <ol tabindex="-1">
       for gust, id in weather.now.blown key id {
-        <Entry id={id} note="Gust {gust + 1}, lost {weather.cost_of(gust)}">
-          if weather.is_narrowed { " " <small>{capitalized(weather.wear_of(id))}</small> }
+        <Entry id={id} note="Gust {gust + 1}, lost {cost_of(gust)}">
+          if weather.is_narrowed { " " <small>{capitalized(wear_of(id))}</small> }
         </Entry>
       }
     </ol>

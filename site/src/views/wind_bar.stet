@@ -4,6 +4,7 @@ import ../rules/coverage { percent_of, strongest_covering }
 import ../state/closet
 import ../state/weather
 import ./packing_for { PackingFor }
+import ./wording { cost_of }
 
 const goals = [90, 75, 50]
 
@@ -46,8 +47,8 @@ view Dial() {
     <button
       class="icon"
       aria-label="Less wind"
-      disabled={weather.dial == 0}
-      on.click={weather.turn_to(weather.dial - 1)}
+      disabled={weather.setting == 0}
+      on.click={weather.turn_to(weather.setting - 1)}
     >
       <Icon name={icons.minus}/>
     </button>
@@ -56,19 +57,19 @@ view Dial() {
       <input
         type="range"
         aria-label="Wind"
-        aria-valuetext="{weather.dial.with_noun("garment", "garments")} blown away"
+        aria-valuetext="{weather.setting.with_noun("garment", "garments")} blown away"
         min="0"
         max={@most}
         disabled={@most == 0}
-        value={weather.dial}
+        value={weather.setting}
         on.input={weather.turn_to(value)}
       />
     </div>
     <button
       class="icon"
       aria-label="More wind"
-      disabled={weather.dial == @most}
-      on.click={weather.turn_to(weather.dial + 1)}
+      disabled={weather.setting == @most}
+      on.click={weather.turn_to(weather.setting + 1)}
     >
       <Icon name={icons.plus}/>
     </button>
@@ -97,7 +98,7 @@ view Goals() {
     for goal in goals {
       strength = strongest_covering(weather.coverage, goal)
       <button
-        aria-pressed={weather.dial > 0 and weather.dial == strength}
+        aria-pressed={weather.setting > 0 and weather.setting == strength}
         aria-label="Cover {goal}% of my days"
         disabled={@day_count == 0}
         on.click={weather.turn_to(strength)}
@@ -114,5 +115,5 @@ fn forecast() -> Text {
   if closet.wardrobe.diary.is_empty() { return "Log a day, so the wind knows what you wear." }
   if @day_count == 0 { return "Tick more days, or log one that counts." }
   id = weather.next_to_go else return "Only pinned clothes are left."
-  "Next to go: {closet.title(id)}, losing {weather.cost_of(weather.strength)}"
+  "Next to go: {closet.title(id)}, losing {cost_of(weather.strength)}"
 }
