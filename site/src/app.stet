@@ -2,6 +2,7 @@ import widgets/dialog { ConfirmDialog }
 import widgets/toasts { ToastList }
 import widgets/tooltips { Tooltips }
 import ./art/drawing { Prints }
+import ./state/changes
 import ./state/closet
 import ./state/editing
 import ./state/saving
@@ -21,33 +22,33 @@ import ./views/wind_bar { WindBar }
 
 // Nothing is saved unless the saved closet was found readable, or she has agreed to replace it.
 claim before Storage.set(_, _, _) {
-  closet.sync_with_storage returned :readable or closet.confirm_replacement returned true
+  changes.sync_with_storage returned :readable or changes.confirm_replacement returned true
 }
 
-// No handler goes round the closet, and its history, to save.
-claim never uses Storage.set except [closet.change, closet.undo, closet.redo]
+// No handler goes round changes.stet, and its history, to save.
+claim never uses Storage.set except [changes.make, changes.undo, changes.redo]
 
 // Nor round the one function that warns her when a save fails.
 claim never uses Storage.set except [saving.save_or_warn]
 
 // Another tab's closet is taken in only by the function that also ends Undo and Redo.
-claim never uses saving.adopt_outside_save except [closet.sync_with_storage]
+claim never uses saving.adopt_outside_save except [changes.sync_with_storage]
 
 // A garment is deleted only after a yes about that garment in that closet, and her work is replaced
 // only after a yes about that work.
-claim before closet.delete(deleted, shown) { confirm_deletion(deleted, shown) returned true }
+claim before changes.delete(deleted, shown) { confirm_deletion(deleted, shown) returned true }
 
-claim before closet.replace_with(_, shown) {
+claim before changes.replace_with(_, shown) {
   closet.has_work_to_lose(shown) returned false or confirm_loss(seen: shown) returned true
 }
 
 // Many days are labeled only after a yes about those days and that occasion, in that closet.
-claim before closet.label(chosen, given, shown) {
+claim before changes.label(chosen, given, shown) {
   confirm_labeling(chosen, given, shown) returned true
 }
 
 // Nothing is merged without a yes about those two garments, that way round, in that closet.
-claim before closet.merge(first, second, shown) {
+claim before changes.merge(first, second, shown) {
   confirm_merging(first, second, shown) returned true
 }
 

@@ -29,7 +29,7 @@ pub fn saved_text() -> Text? { Storage.get(:local, storage_key) }
 fn decoded(text: Text?) -> Snapshot? { json.try_decode<Snapshot>(try text) }
 
 // Whatever another tab has saved takes the place of this one's closet, and this returns whether
-// anything did. Undo has to end then, so call `closet.sync_with_storage`, which does both.
+// anything did. Undo has to end then, so call `changes.sync_with_storage`, which does both.
 pub fn adopt_outside_save() -> Bool {
   found = saved_text()
   if found == @text { return false }
@@ -48,7 +48,7 @@ pub fn adopt_outside_save() -> Bool {
   true
 }
 
-// This replaces whatever is saved, so call `closet.sync_with_storage` first.
+// This replaces whatever is saved, so call `changes.sync_with_storage` first.
 pub fn save_or_warn(closet: Snapshot) {
   if @stored != closet {
     @slot.set(closet)

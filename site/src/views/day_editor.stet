@@ -12,7 +12,8 @@ import ../rules/occasion { Occasion, occasion_name, occasions_or_none }
 import ../rules/packing { packing_list }
 import ../rules/revision { Revision }
 import ../rules/wardrobe { Id, Outfit }
-import ../state/closet { Refused }
+import ../state/changes { Refused }
+import ../state/closet
 import ../state/editing { can_open }
 import ../state/weather
 import ./form_dialog { FormDialog }
@@ -40,7 +41,7 @@ pub view DayEditor(day: Date, on.go_to: Date, on.close) {
 
   // Returns false if the change was refused, in which case the editor stays open with her work.
   fn save(worn: [Id]) -> Bool {
-    await closet.log(day, worn, @occasion) catch Refused(_) { return false }
+    await changes.log(day, worn, @occasion) catch Refused(_) { return false }
     toasts.show(
       "{locale.date(day, :long)} is {if worn.is_empty() { "cleared" } else { "logged" }}."
     )

@@ -6,6 +6,7 @@ import ../art/drawing { Picture }
 import ../rules/companions { usual_companions }
 import ../rules/garment { capitalized }
 import ../rules/wardrobe { Id }
+import ../state/changes
 import ../state/closet
 import ../state/editing
 import ../state/spotlight
@@ -46,7 +47,7 @@ view Card(id: Id) {
 
   fn toggle_pin() {
     menus.close_popover()
-    closet.set_pinned(id, not @is_pinned)
+    changes.set_pinned(id, not @is_pinned)
   }
 
   fn open_editor() {

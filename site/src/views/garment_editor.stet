@@ -6,8 +6,8 @@ import ../art/drawing { Picture }
 import ../rules/garment { Color, Garment, Pattern, Shape, capitalized, max_nickname_size }
 import ../rules/snapshot { Snapshot }
 import ../rules/wardrobe { Id, NameTaken }
+import ../state/changes
 import ../state/closet
-import ../state/weather
 import ./form_dialog { FormDialog }
 
 const first_suggestion = Garment { shape: :tee, color: :sky }
@@ -38,7 +38,7 @@ pub view GarmentEditor(id: Id?, on.add: Id, on.close) {
   fn save() -> Bool {
     {
       if id is some(known) {
-        await closet.describe(known, @garment)
+        await changes.describe(known, @garment)
       } else {
         await on.add(await hang_up(@garment))
       }
@@ -68,7 +68,7 @@ pub view GarmentEditor(id: Id?, on.add: Id, on.close) {
     seen = copy closet.current
     if await confirm_deletion(known, seen) {
       await on.close()
-      closet.delete(known, seen)
+      changes.delete(known, seen)
     }
   }
 
@@ -164,10 +164,8 @@ view Choices(edit garment: Garment) {
   </div>
 }
 
-// A new garment has never been worn, so any wind at all would take it before it was seen.
 fn hang_up(garment: Garment) -> Id {
-  id = await closet.add(garment)
-  weather.turn_to(0)
+  id = await changes.add(garment)
   toasts.show("“{garment.title()}” is on the line.", kind: :success)
   id
 }

@@ -4,13 +4,12 @@ import json
 import uploads { FileButton }
 import widgets/dialog
 import widgets/toasts
-import ../rules/choice { Choice }
 import ../rules/snapshot { Snapshot }
 import ../rules/wardrobe { Wardrobe }
-import ../state/closet { Refused }
+import ../state/changes { Refused }
+import ../state/closet
 import ../state/saving
 import ../state/today
-import ../state/weather
 import ./calendar { show_a_day_that_counts }
 
 pub view Keeping() {
@@ -56,7 +55,7 @@ fn start_empty() {
 }
 
 fn download_backup() {
-  if closet.sync_with_storage() == :unreadable {
+  if changes.sync_with_storage() == :unreadable {
     download_damaged()
     toasts.show(
       "Your saved closet couldn't be read, so this download is what was saved, damage and all.",
@@ -85,12 +84,10 @@ action open_backup(file: File) {
 action swap_for(other: Snapshot, question: Text) {
   skip if running
 
-  closet.sync_with_storage()
+  changes.sync_with_storage()
   seen = copy closet.current
   if closet.has_work_to_lose(seen) and not await confirm_loss(question, seen) { return }
-  await closet.replace_with(other, seen) catch Refused(_) { return }
-  weather.pack_for(Choice.everything())
-  weather.turn_to(0)
+  await changes.replace_with(other, seen) catch Refused(_) { return }
   show_a_day_that_counts()
   Window.scroll_into_view("masthead")
 }
@@ -101,6 +98,6 @@ pub fn confirm_loss(question: Str, seen: Snapshot) -> Bool {
   garments = seen.wardrobe.garments.size.with_noun("garment", "garments")
   days = seen.wardrobe.diary.size.with_noun("day", "days")
   detail = "This replaces the {garments} and {days} that are here now. "
-    + "You can undo it until you leave or reload the page, change the closet in another tab, or make {closet.max_undo_steps} more changes."
+    + "You can undo it until you leave or reload the page, change the closet in another tab, or make {changes.max_undo_steps} more changes."
   await dialog.confirm(question, detail: detail, accept: "Replace", is_destructive: true)
 }

@@ -1,5 +1,6 @@
 // The page's title, and the buttons that change the wardrobe.
 import icons { Icon }
+import ../state/changes
 import ../state/closet
 import ../state/editing
 import ../state/today
@@ -15,8 +16,8 @@ pub view Masthead() {
         class="icon ghost"
         aria-label="Undo"
         data-tip="Undo"
-        disabled={not closet.can_undo}
-        on.click={closet.undo()}
+        disabled={not changes.can_undo}
+        on.click={changes.undo()}
       >
         <Icon name={icons.undo_2}/>
       </button>
@@ -24,8 +25,8 @@ pub view Masthead() {
         class="icon ghost"
         aria-label="Redo"
         data-tip="Redo"
-        disabled={not closet.can_redo}
-        on.click={closet.redo()}
+        disabled={not changes.can_redo}
+        on.click={changes.redo()}
       >
         <Icon name={icons.redo_2}/>
       </button>

@@ -6,7 +6,8 @@ import ../art/drawing { Picture }
 import ../rules/packing { packing_list }
 import ../rules/snapshot { Snapshot }
 import ../rules/wardrobe { Id }
-import ../state/closet { Refused }
+import ../state/changes { Refused }
+import ../state/closet
 
 pub view MergeMenu(id: Id) {
   live others =
@@ -32,7 +33,7 @@ action ask_to_merge(gone: Id, kept: Id) {
   menus.close_popover()
   seen = copy closet.current
   if not await confirm_merging(gone, kept, seen) { return }
-  await closet.merge(gone, kept, seen) catch Refused(_) {}
+  await changes.merge(gone, kept, seen) catch Refused(_) {}
 }
 
 pub fn confirm_merging(gone: Id, kept: Id, seen: Snapshot) -> Bool {

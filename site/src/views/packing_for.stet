@@ -7,7 +7,8 @@ import widgets/menus
 import ../rules/choice { Choice, all_months, all_weekdays }
 import ../rules/occasion { Occasion, occasion_name, occasions_or_none }
 import ../rules/snapshot { Snapshot }
-import ../state/closet { Refused }
+import ../state/changes { Refused }
+import ../state/closet
 import ../state/weather
 
 pub view PackingFor() {
@@ -131,7 +132,7 @@ action ask_to_label(occasion: Occasion) {
   menus.close_popover()
   (chosen, seen) = (copy weather.choice, copy closet.current)
   if await confirm_labeling(chosen, occasion, seen) {
-    await closet.label(chosen, occasion, seen) catch Refused(_) {}
+    await changes.label(chosen, occasion, seen) catch Refused(_) {}
   }
 }
 
