@@ -1,8 +1,8 @@
 import json
 import test_tabs { BrowserTab, css, open_tab, wait }
-import ./fixtures {
-  blown, choose, figures, long_choice, open_with, packed, packing_for, small_wardrobe,
-}
+import ./helpers/closets { small_wardrobe }
+import ./helpers/driving { choose, long_choice, open_with }
+import ./helpers/reading { blown, figures, packed, packing_for }
 import ./model { Closet, Piece, counts }
 import ./read_back { unticked_in }
 import ./rules/garment { Garment }

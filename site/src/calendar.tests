@@ -1,9 +1,8 @@
 import json
 import test_tabs { BrowserTab, css, open_blank_tab, open_tab, role, wait }
-import ./fixtures {
-  choose, covered_days, date, day_cell, days_ago, open_with, set_wind, small_wardrobe, turn_to_day,
-  two_seasons,
-}
+import ./helpers/closets { date, days_ago, small_wardrobe, two_seasons }
+import ./helpers/driving { choose, day_cell, open_with, set_wind, turn_to_day }
+import ./helpers/reading { covered_days }
 import ./rules/snapshot { Snapshot }
 
 with test_tabs

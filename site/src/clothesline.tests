@@ -1,5 +1,6 @@
-import test_tabs { BoundingBox, BrowserTab, css }
-import ./fixtures { days_ago, open_with }
+import test_tabs { BrowserTab, css }
+import ./helpers/closets { days_ago }
+import ./helpers/driving { open_with }
 import ./rules/garment { Color, Garment }
 import ./rules/wardrobe { Wardrobe }
 

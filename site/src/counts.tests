@@ -1,7 +1,9 @@
 // A count of a thousand or more has a comma.
 import test_tabs { BrowserTab, css }
 import unicode
-import ./fixtures { crowded_closet, figures, open_with }
+import ./helpers/closets { crowded_closet }
+import ./helpers/driving { open_with }
+import ./helpers/reading { figures }
 
 with test_tabs
 

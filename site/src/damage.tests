@@ -1,7 +1,9 @@
 // A saved closet that can't be read, in whose place the sample is shown.
 import test_tabs { css }
-import ./changes { Change, attempt, good_closet }
-import ./fixtures { hanging, on_line, open_with, open_with_text, small_wardrobe }
+import ./helpers/changes { Change, attempt, good_closet }
+import ./helpers/closets { small_wardrobe }
+import ./helpers/driving { on_line, open_with, open_with_text }
+import ./helpers/reading { hanging }
 
 with test_tabs
 

@@ -1,8 +1,8 @@
 import random
-import test_tabs { css, open_tab, role, wait }
-import ./fixtures {
-  covered_days, day_cell, days_ago, figures, on_line, open_with, packed, set_wind, small_wardrobe,
-}
+import test_tabs { css, open_tab, role }
+import ./helpers/closets { days_ago, small_wardrobe }
+import ./helpers/driving { day_cell, on_line, open_with, set_wind }
+import ./helpers/reading { covered_days, figures, packed }
 import ./rules/garment { Garment }
 import ./rules/wardrobe { Wardrobe }
 

@@ -1,6 +1,8 @@
 // A double click or tap makes one change.
 import test_tabs { BrowserTab, css, role, wait }
-import ./fixtures { hanging, on_line, open_with, stored_wardrobe, ten_days }
+import ./helpers/closets { ten_days }
+import ./helpers/driving { on_line, open_with }
+import ./helpers/reading { hanging, stored_wardrobe }
 
 with test_tabs
 

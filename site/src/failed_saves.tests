@@ -2,11 +2,10 @@
 import json
 import random
 import test_tabs { BrowserTab, css, open_tab, role, wait }
-import ./changes { Change, attempt }
-import ./fixtures {
-  choose, covered_days, day_cell, days_ago, figures, hanging, news, on_line, open_with,
-  open_with_text, packing_for, set_wind, small_wardrobe, stored_wardrobe, ten_days,
-}
+import ./helpers/changes { Change, attempt }
+import ./helpers/closets { days_ago, small_wardrobe, ten_days }
+import ./helpers/driving { choose, day_cell, open_with, open_with_text, set_wind }
+import ./helpers/reading { covered_days, figures, hanging, news, packing_for, stored_wardrobe }
 import ./rules/occasion { Occasion }
 import ./rules/snapshot { Snapshot }
 import ./rules/wardrobe { Wardrobe }

@@ -1,8 +1,7 @@
 import test_tabs { BrowserTab, css, open_tab, role, wait }
-import ./fixtures {
-  blown, ten_days, covered_days, figures, hanging, on_line, open_with, packed, set_wind,
-  small_wardrobe,
-}
+import ./helpers/closets { small_wardrobe, ten_days }
+import ./helpers/driving { on_line, open_with, set_wind }
+import ./helpers/reading { blown, covered_days, figures, hanging, packed }
 import ./rules/wardrobe { Wardrobe }
 
 with test_tabs

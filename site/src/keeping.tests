@@ -1,9 +1,8 @@
 import json
 import test_tabs { css, open_blank_tab, open_tab, role, wait }
-import ./fixtures {
-  choose, covered_days, day_cell, figures, hanging, on_line, open_with, packed, packing_for,
-  set_wind, small_wardrobe, ten_days,
-}
+import ./helpers/closets { small_wardrobe, ten_days }
+import ./helpers/driving { choose, day_cell, on_line, open_with, set_wind }
+import ./helpers/reading { covered_days, figures, hanging, packed, packing_for }
 import ./rules/snapshot { Snapshot }
 
 with test_tabs

@@ -1,9 +1,9 @@
 // Giving one occasion to all the days that count and have none.
 import json
 import test_tabs { BrowserTab, css, role }
-import ./fixtures {
-  choose, date, figures, news, occasion_on, open_with, set_wind, stored_wardrobe, two_seasons,
-}
+import ./helpers/closets { date, two_seasons }
+import ./helpers/driving { choose, open_with, set_wind }
+import ./helpers/reading { figures, news, occasion_on, stored_wardrobe }
 import ./rules/occasion { Occasion }
 import ./rules/snapshot { Snapshot }
 import ./rules/wardrobe { Wardrobe }

@@ -1,9 +1,8 @@
 import random
 import test_tabs { BrowserTab, css, open_tab, role, wait }
-import ./fixtures {
-  blown, choose, crowded_closet, days_ago, figures, hanging, on_line, open_with, set_wind,
-  stored_wardrobe,
-}
+import ./helpers/closets { crowded_closet, days_ago }
+import ./helpers/driving { choose, on_line, open_with, set_wind }
+import ./helpers/reading { blown, figures, hanging, stored_wardrobe }
 import ./rules/occasion { Occasion }
 import ./rules/sample { sample_wardrobe }
 import ./rules/wardrobe { Wardrobe }

@@ -1,6 +1,7 @@
 // Saved closets that hold what the editors never make.
 import test_tabs { css }
-import ./fixtures { day_cell, hanging, on_line, open_with_text }
+import ./helpers/driving { day_cell, on_line, open_with_text }
+import ./helpers/reading { hanging }
 import ./rules/stored { highest_next_id }
 
 with test_tabs

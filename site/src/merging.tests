@@ -1,9 +1,10 @@
 // Merging two garments that are really one.
 import json
 import test_tabs { BrowserTab, css, open_blank_tab, open_tab, role, wait }
-import ./fixtures {
-  blown, choose, crowded_closet, date, figures, hanging, news, occasion_on, on_line, open_with,
-  packed, packing_for, set_wind, stored_wardrobe,
+import ./helpers/closets { crowded_closet, date }
+import ./helpers/driving { choose, on_line, open_with, set_wind }
+import ./helpers/reading {
+  blown, figures, hanging, news, occasion_on, packed, packing_for, stored_wardrobe,
 }
 import ./rules/garment { Garment, max_nickname_size }
 import ./rules/occasion { Occasion }

@@ -1,7 +1,7 @@
 // A slow, plain account of what the page should show, written from the README. It calls nothing in
 // rules/, so that a slip there can't be in both.
 import time { Date }
-import ./fixtures { days_ago }
+import ./helpers/closets { days_ago }
 import ./rules/garment { Color, Shape }
 
 const months: List<Text> = [

@@ -1,7 +1,9 @@
 // The message that says what a change did to the garments that have blown away.
 import test_tabs { BrowserTab, css, open_tab, role, wait }
 import time { Date }
-import ./fixtures { day_cell, figures, four_garments, news, open_with, set_wind }
+import ./helpers/closets { four_garments }
+import ./helpers/driving { day_cell, open_with, set_wind }
+import ./helpers/reading { figures, news }
 
 with test_tabs
 

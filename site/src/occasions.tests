@@ -1,9 +1,8 @@
 // A day's occasion, in its editor and wherever the closet goes.
 import test_tabs { BrowserTab, css, open_tab, role, wait }
-import ./fixtures {
-  date, day_cell, figures, occasion_on, on_line, open_with, picked_occasion, stored_wardrobe,
-  turn_to_day, two_seasons,
-}
+import ./helpers/closets { two_seasons }
+import ./helpers/driving { on_line, open_with, turn_to_day }
+import ./helpers/reading { figures, occasion_on, picked_occasion, stored_wardrobe }
 
 with test_tabs
 

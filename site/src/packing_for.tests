@@ -2,11 +2,10 @@
 import locale
 import messages
 import test_tabs { BrowserTab, css, open_tab, role, wait }
-import ./changes { Change, attempt }
-import ./fixtures {
-  blown, choose, figures, hanging, news, occasion_on, on_line, open_with, packed, packing_for,
-  set_wind, turn_to_day, two_seasons,
-}
+import ./helpers/changes { Change, attempt }
+import ./helpers/closets { two_seasons }
+import ./helpers/driving { choose, on_line, open_with, set_wind, turn_to_day }
+import ./helpers/reading { blown, figures, hanging, news, occasion_on, packed, packing_for }
 import ./read_back { unticked_in }
 import ./rules/choice { Choice, all_months }
 

@@ -1,6 +1,7 @@
 // The headings and the search box in a day's editor.
 import test_tabs { BrowserTab, css, open_tab, role }
-import ./fixtures { day_cell, four_garments, open_with }
+import ./helpers/closets { four_garments }
+import ./helpers/driving { day_cell, open_with }
 import ./rules/wardrobe { Wardrobe }
 
 with test_tabs

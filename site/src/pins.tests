@@ -1,8 +1,7 @@
 import test_tabs { css, wait }
-import ./fixtures {
-  blown, covered_days, figures, four_garments, hanging, on_line, open_with, packed, set_wind,
-  small_wardrobe,
-}
+import ./helpers/closets { four_garments, small_wardrobe }
+import ./helpers/driving { on_line, open_with, set_wind }
+import ./helpers/reading { blown, covered_days, hanging, packed }
 
 with test_tabs
 

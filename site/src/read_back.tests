@@ -1,7 +1,9 @@
 // Compares each part of the page with the model.
 import json
 import test_tabs { BrowserTab, css, role }
-import ./fixtures { blown, days_ago, figures, open_with_text, packed, packing_for }
+import ./helpers/closets { days_ago }
+import ./helpers/driving { open_with_text }
+import ./helpers/reading { blown, figures, packed, packing_for }
 import ./model { Closet, Model, Piece, groups }
 
 // A model's diary is within this many days, of which one is in March and the rest are in February.

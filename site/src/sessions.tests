@@ -1,7 +1,8 @@
 // Closets and visits that are drawn at random, with the whole page compared with the model.
 import random
 import test_tabs { BrowserTab, css, open_tab, role, wait }
-import ./fixtures { choose, day_cell, news, packed, picked_occasion, set_wind }
+import ./helpers/driving { choose, day_cell, set_wind }
+import ./helpers/reading { news, packed, picked_occasion }
 import ./model { Closet, Model, Piece, groups, occasions }
 import ./read_back { diary_span, expect_card, expect_page_shows, open_closet }
 import ./rules/garment { Color, Shape, capitalized }

@@ -1,6 +1,8 @@
 // Messages in a laptop's window that's zoomed to 300%, and on a phone that's held sideways.
 import test_tabs { BoundingBox, BrowserTab, css, role, wait }
-import ./fixtures { day_cell, days_ago, news, open_with, set_wind, ten_days }
+import ./helpers/closets { days_ago, ten_days }
+import ./helpers/driving { day_cell, open_with, set_wind }
+import ./helpers/reading { news }
 import ./rules/garment { Garment, max_nickname_size }
 import ./rules/wardrobe { Wardrobe }
 

@@ -1,5 +1,6 @@
 import test_tabs { BrowserTab, css, open_tab, wait }
-import ./fixtures { choose, crowded_closet, long_choice, open_with, set_wind, small_wardrobe }
+import ./helpers/closets { crowded_closet, small_wardrobe }
+import ./helpers/driving { choose, long_choice, open_with, set_wind }
 
 with test_tabs
 

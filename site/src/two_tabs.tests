@@ -2,8 +2,10 @@
 import json
 import random
 import test_tabs { css, open_tab, role, wait }
-import ./changes { Change, attempt }
-import ./fixtures { day_cell, days_ago, on_line, open_with, small_wardrobe, stored_wardrobe }
+import ./helpers/changes { Change, attempt }
+import ./helpers/closets { days_ago, small_wardrobe }
+import ./helpers/driving { day_cell, on_line, open_with }
+import ./helpers/reading { stored_wardrobe }
 import ./rules/garment { Garment }
 import ./rules/snapshot { Snapshot }
 import ./rules/wardrobe { Wardrobe }

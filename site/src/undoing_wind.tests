@@ -1,6 +1,8 @@
 // Undo puts back the gusts that a pin, a deletion or a merge took from the wind.
 import test_tabs { BrowserTab, css, role, wait }
-import ./fixtures { figures, hanging, open_with, set_wind, ten_days }
+import ./helpers/closets { ten_days }
+import ./helpers/driving { open_with, set_wind }
+import ./helpers/reading { figures, hanging }
 
 with test_tabs
 

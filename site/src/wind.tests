@@ -1,5 +1,7 @@
 import test_tabs { css, open_tab, wait }
-import ./fixtures { figures, hanging, open_with, set_wind, small_wardrobe, ten_days }
+import ./helpers/closets { small_wardrobe, ten_days }
+import ./helpers/driving { open_with, set_wind }
+import ./helpers/reading { figures, hanging }
 import ./rules/wardrobe { Wardrobe }
 
 with test_tabs

@@ -1,12 +1,11 @@
-// What the page's tests share.
-import json
+// The closets that the page's tests start from. A test's clock starts on Monday, March 1, 2027.
 import random
-import test_tabs { BrowserTab, css, open_blank_tab, role, wait }
 import time { Date }
-import ./rules/garment { Color, Garment, Pattern, Shape }
-import ./rules/occasion { Occasion, occasion_name, occasions_or_none }
-import ./rules/snapshot { Snapshot }
-import ./rules/wardrobe { Outfit, Wardrobe }
+import ../rules/garment { Color, Garment, Pattern, Shape }
+import ../rules/occasion { Occasion }
+import ../rules/wardrobe { Outfit, Wardrobe }
+
+pub fn date(text: Str) -> Date { Date.parse(text) else panic("that isn't a date") }
 
 pub fn days_ago(count: Int) -> Date {
   time.date(Clock.now()).plus_days(-count) else panic("the day is too far off")
@@ -99,8 +98,6 @@ pub fn ten_days() -> Wardrobe {
   wardrobe
 }
 
-pub fn date(text: Str) -> Date { Date.parse(text) else panic("that isn't a date") }
-
 // Low numbers are worn most, as favorites are.
 pub fn crowded_closet(size: Int, days: Int = 365) -> Wardrobe {
   var wardrobe = Wardrobe(), rng = random.new(1)
@@ -117,90 +114,4 @@ pub fn crowded_closet(size: Int, days: Int = 365) -> Wardrobe {
   }
 
   wardrobe
-}
-
-pub fn open_with(wardrobe: Wardrobe) -> BrowserTab {
-  open_with_text("\{\"wardrobe\":{json.encode(wardrobe)}}")
-}
-
-// Opens the page with this text saved in place of a closet.
-pub fn open_with_text(saved: Str) -> BrowserTab {
-  tab = open_blank_tab()
-  tab.store(:local, "wardrobe", saved)
-  tab.visit("/")
-  tab
-}
-
-pub fn set_wind(tab: BrowserTab, strength: Int) {
-  tab.type("Wind", "{strength}")
-  wait(3s)
-}
-
-// Opens "Packing for", makes these presses in it, and closes it.
-pub fn choose(tab: BrowserTab, presses: [Str]) {
-  tab.click(css("#packing-for"))
-  for label in presses { tab.click(label) }
-  tab.press("escape")
-}
-
-// These presses leave no three in a row ticked, so the choice's name is about as long as one gets.
-pub const long_choice: List<Str> = [
-  "January", "April", "July", "October", "Monday", "Thursday", "Friday", "Work",
-]
-
-pub fn packing_for(tab: BrowserTab) -> Text { tab.texts(css("#packing-for strong")).join("") }
-
-// The names of the garments on the line, in the order that they were added.
-pub fn hanging(tab: BrowserTab) -> List<Text> {
-  List
-    .filled_by(tab.count(css(".place")), i => ".place:nth-of-type({i + 1}) .garment:not(.blown)")
-    .filter(selector => tab.count(css(selector)) == 1)
-    .map(selector => tab.name_of(css(selector)))
-}
-
-pub fn figures(tab: BrowserTab) -> List<Text> { tab.texts(css(".figures p")) }
-
-pub fn day_cell(count: Int) -> Text { css("#day-{days_ago(count)}") }
-
-// Turns the calendar until it shows a day, such as "2026-07-18", and returns that day's cell.
-pub fn turn_to_day(tab: BrowserTab, day: Str) -> Text {
-  while tab.count(css("#day-{day}")) == 0 {
-    first = tab.attribute(css(".month:first-child .day:first-of-type"), "id") else ""
-    tab.click(if "day-{day}" < first { "Earlier months" } else { "Later months" })
-  }
-
-  css("#day-{day}")
-}
-
-// The occasion that's picked in the open editor.
-pub fn picked_occasion(tab: BrowserTab) -> Text {
-  occasions_or_none.map(occasion_name).filter(name => tab.is_checked(role(:radio, name))).join(", ")
-}
-
-pub fn occasion_on(tab: BrowserTab, day: Str) -> Text {
-  tab.click(turn_to_day(tab, day))
-  picked = picked_occasion(tab)
-  tab.click("Cancel")
-  picked
-}
-
-pub fn stored_wardrobe(tab: BrowserTab) -> Wardrobe {
-  json.decode<Snapshot>(tab.stored(:local, "wardrobe") else "").wardrobe
-}
-
-// How many days ago each covered day was, looking back a fortnight.
-pub fn covered_days(tab: BrowserTab) -> List<Int> {
-  List
-    .filled_by(14, count => count)
-    .filter(count => tab.count(css("#day-{days_ago(count)}.covered")) == 1)
-}
-
-pub fn on_line(name: Str) -> Text { css(".garment[aria-label=\"{name}\"]") }
-pub fn packed(tab: BrowserTab) -> List<Text> { tab.texts(css(".packing-list .entry")) }
-pub fn blown(tab: BrowserTab) -> List<Text> { tab.texts(css(".blown-list .entry")) }
-
-// The messages about what the wind took and what came back, newest first.
-pub fn news(tab: BrowserTab) -> List<Text> {
-  tab.texts(css(".toast > :not(button)"))
-    .filter(text => text.contains("wind took") or text.contains("came back"))
 }

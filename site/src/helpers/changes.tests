@@ -2,8 +2,9 @@
 // small wardrobe too.
 import json
 import test_tabs { BrowserTab, css, role, wait }
-import ./fixtures { day_cell, on_line, small_wardrobe }
-import ./rules/snapshot { Snapshot }
+import ../rules/snapshot { Snapshot }
+import ./closets { small_wardrobe }
+import ./driving { day_cell, on_line }
 
 pub type Change =
   | pin
