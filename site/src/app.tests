@@ -1,12 +1,10 @@
-import json
 import test_tabs { BrowserTab, css, open_tab, wait }
 import ./helpers/closets { small_wardrobe }
 import ./helpers/driving { choose, long_choice, open_with }
-import ./helpers/reading { blown, figures, packed, packing_for }
+import ./helpers/reading { blown, figures, packed, packing_for, stored_wardrobe }
 import ./model { Closet, Piece, counts }
 import ./read_back { unticked_in }
 import ./rules/garment { Garment }
-import ./rules/snapshot { Snapshot }
 
 with test_tabs
 
@@ -76,7 +74,7 @@ test "clicking about at random breaks nothing, and the page still shows what's s
 // Whatever the clicks have saved and chosen, the page shows what the model's wind would leave of
 // it.
 fn expect_page_follows_saved(tab: BrowserTab) {
-  wardrobe = json.decode<Snapshot>(tab.stored(:local, "wardrobe") else "").wardrobe
+  wardrobe = stored_wardrobe(tab)
   var saved = Closet {}
   for id in wardrobe.garments.keys().sorted() {
     Garment { shape, color, .. } = wardrobe.garments[id]

@@ -1,9 +1,9 @@
-import json
 import test_tabs { BrowserTab, css, open_blank_tab, open_tab, role, wait }
-import ./helpers/closets { date, days_ago, small_wardrobe, two_seasons }
-import ./helpers/driving { choose, day_cell, open_with, set_wind, turn_to_day }
+import ./helpers/closets { backup_of, date, days_ago, small_wardrobe, two_seasons }
+import ./helpers/driving {
+  choose, day_cell, open_at, open_backup, open_with, set_wind, turn_to_day,
+}
 import ./helpers/reading { covered_days }
-import ./rules/snapshot { Snapshot }
 
 with test_tabs
 
@@ -19,8 +19,7 @@ test "a day is covered only while all of its garments remain" {
 }
 
 test "a day draws its outfit, and fades what's missing" {
-  tab = open_with(small_wardrobe())
-  set_wind(tab, 3)
+  tab = open_at(small_wardrobe(), 3)
   expect tab.count(css("#day-{days_ago(5)} .drawing")) == 3
   expect tab.attribute(css("#day-{days_ago(5)} .missing .drawing"), "data-shape") == "heels"
 }
@@ -138,8 +137,6 @@ test "a closet whose days are all out of view opens at the latest, from a backup
   expect shows(open_with(wardrobe), heading)
 
   tab = open_tab("/", browser: "phone")
-  tab.add_file("backup.json", "application/json", json.encode(Snapshot { wardrobe }).bytes)
-  tab.type(css("input[type=file]"), "backup.json")
-  wait(1s)
+  open_backup(tab, backup_of(wardrobe))
   expect shows(tab, heading)
 }

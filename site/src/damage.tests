@@ -1,9 +1,9 @@
 // A saved closet that can't be read, in whose place the sample is shown.
 import test_tabs { css }
-import ./helpers/changes { Change, attempt, good_closet }
-import ./helpers/closets { small_wardrobe }
-import ./helpers/driving { on_line, open_with, open_with_text }
-import ./helpers/reading { hanging }
+import ./helpers/changes { Change, attempt }
+import ./helpers/closets { backup_of, small_wardrobe }
+import ./helpers/driving { on_line, open_with, open_with_text, save_elsewhere, store_text }
+import ./helpers/reading { hanging, stored_text }
 
 with test_tabs
 
@@ -16,14 +16,14 @@ test "every kind of change asks first, and the damaged closet stays if she says 
   tab = open_with_text(damaged)
   for change in Change.all {
     attempt(tab, change)
-    expect tab.is_visible(question) and tab.stored(:local, "wardrobe") == damaged
+    expect tab.is_visible(question) and stored_text(tab) == damaged
     tab.click("Keep it")
 
     // An editor stays open with her work in it, and nothing says that it was saved.
     expect tab.is_visible(css(".editor")) == (change is :add | :edit_garment | :log | :clear_day)
     expect tab.texts(css(".toasts")).all(text => text.is_empty())
     if tab.is_visible(css(".editor")) { tab.click("Cancel") }
-    expect tab.stored(:local, "wardrobe") == damaged
+    expect stored_text(tab) == damaged
     expect tab.is_visible(warning) and tab.is_disabled("Undo")
   }
 }
@@ -45,25 +45,25 @@ test "the damaged closet can be downloaded as it is, and a backup opened in its 
   expect tab.downloads().map(file => file.text()) == [damaged]
   attempt(tab, :backup)
   tab.click("Replace it")
-  expect tab.stored(:local, "wardrobe") == good_closet() and hanging(tab).size == 6
+  expect stored_text(tab) == backup_of(small_wardrobe()) and hanging(tab).size == 6
 }
 
 test "damage that the tab hasn't heard of isn't saved over, by a change or by Undo" {
   is_undo = each(false, true)
   tab = open_with(small_wardrobe())
   attempt(tab, :clear_day)
-  tab.store(:local, "wardrobe", damaged, is_heard: false)
+  store_text(tab, damaged, is_heard: false)
   if is_undo { tab.click("Undo") } else { attempt(tab, :pin) }
   expect tab.is_visible(question) == not is_undo
-  expect tab.stored(:local, "wardrobe") == damaged
+  expect stored_text(tab) == damaged
 }
 
 test "a yes doesn't replace a good closet that another tab saved meanwhile" {
   tab = open_with_text(damaged)
   attempt(tab, :empty)
-  tab.store(:local, "wardrobe", good_closet(), is_heard: false)
+  save_elsewhere(tab, small_wardrobe(), is_heard: false)
   tab.click("Replace it")
-  expect tab.stored(:local, "wardrobe") == good_closet() and hanging(tab).size == 6
+  expect stored_text(tab) == backup_of(small_wardrobe()) and hanging(tab).size == 6
 }
 
 test "a backup that's asked for while the closet is damaged isn't the sample" {

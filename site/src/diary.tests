@@ -1,7 +1,7 @@
 import random
 import test_tabs { css, open_tab, role }
 import ./helpers/closets { days_ago, small_wardrobe }
-import ./helpers/driving { day_cell, on_line, open_with, set_wind }
+import ./helpers/driving { day_cell, on_line, open_at, open_with }
 import ./helpers/reading { covered_days, figures, packed }
 import ./rules/garment { Garment }
 import ./rules/wardrobe { Wardrobe }
@@ -72,8 +72,7 @@ test "past days are filled in one after another, from the favorites" {
 }
 
 test "a lost day says what the wind has taken" {
-  tab = open_with(small_wardrobe())
-  set_wind(tab, 3)
+  tab = open_at(small_wardrobe(), 3)
   tab.click(day_cell(5))
   expect tab.texts(css("figcaption small")) == ["The wind has taken Black heels."]
 }

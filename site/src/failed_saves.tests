@@ -4,17 +4,18 @@ import random
 import test_tabs { BrowserTab, css, open_tab, role, wait }
 import ./helpers/changes { Change, attempt }
 import ./helpers/closets { days_ago, small_wardrobe, ten_days }
-import ./helpers/driving { choose, day_cell, open_with, open_with_text, set_wind }
-import ./helpers/reading { covered_days, figures, hanging, news, packing_for, stored_wardrobe }
+import ./helpers/driving {
+  choose, day_cell, log_dress, open_at, open_with, open_with_text, pin, save_elsewhere, set_wind,
+  store_text, undo,
+}
+import ./helpers/reading {
+  covered_days, figures, hanging, news, packing_for, stored_text, stored_wardrobe,
+}
 import ./rules/occasion { Occasion }
 import ./rules/snapshot { Snapshot }
 import ./rules/wardrobe { Wardrobe }
 
 with test_tabs
-
-fn log_dress(tab: BrowserTab, count: Int) {
-  for target in [day_cell(count), role(:checkbox, "Black dress"), "Save"] { tab.click(target) }
-}
 
 fn is_warned(tab: BrowserTab) -> Bool {
   tab.screen().contains("Your changes couldn't be saved on this device.")
@@ -97,12 +98,11 @@ test "labels that couldn't be saved are in a backup, and are saved with the next
 }
 
 test "Undo of a pin that couldn't be saved puts its gust back, and ends the warning" {
-  tab = open_with(ten_days())
-  set_wind(tab, 5)
+  tab = open_at(ten_days(), 5)
   tab.set_storage_full(true)
-  for target in [css(".entry", showing: "Blue jeans"), "Pin to the line"] { tab.click(target) }
+  pin(tab, "Blue jeans")
   expect tab.value("Wind") == "4" and news(tab) == ["Blue jeans came back."] and is_warned(tab)
-  tab.click(role(:button, "Undo"))
+  undo(tab)
   expect tab.value("Wind") == "5" and figures(tab)[0] == "0 of 5 garments left"
   expect not is_warned(tab)
 }
@@ -155,8 +155,7 @@ test "going back by hand to the closet that this tab last saved is still a save"
   log_dress(tab, 0)
   if each(true, false) { tab.click("Undo") }
   tab.set_storage_full(false)
-  theirs = json.encode(Snapshot { wardrobe: with_days(Set.of([5, 1])) })
-  tab.store(:local, "wardrobe", theirs, is_heard: each(true, false))
+  save_elsewhere(tab, with_days(Set.of([5, 1])), is_heard: each(true, false))
   expect backup_from(tab).diary.has(days_ago(1))
   attempt(tab, :clear_day)
   expect stored_wardrobe(tab) == hers and not is_warned(tab)
@@ -166,7 +165,7 @@ test "making room by clearing the site's storage doesn't drop what's unsaved" {
   tab = open_with(ten_days())
   tab.set_storage_full(true)
   log_dress(tab, 0)
-  tab.store(:local, "wardrobe", none, is_heard: each(true, false))
+  store_text(tab, none, is_heard: each(true, false))
   tab.set_storage_full(false)
   log_dress(tab, 1)
   expect stored_wardrobe(tab).diary.size == 12 and not is_told_of_drop(tab)
@@ -178,7 +177,7 @@ test "a change that she agreed to save over a damaged closet is held like any ot
   attempt(tab, :backup)
   tab.click("Replace it")
   expect is_warned(tab) and backup_from(tab) == small_wardrobe()
-  expect tab.stored(:local, "wardrobe") == "damaged"
+  expect stored_text(tab) == "damaged"
   tab.set_storage_full(false)
   attempt(tab, :clear_day)
   expect stored_wardrobe(tab).diary.size == 7
@@ -190,9 +189,9 @@ test "what another tab saves isn't replaced without asking, even if it can't be 
   tab.set_storage_full(true)
   log_dress(tab, 0)
   tab.set_storage_full(false)
-  tab.store(:local, "wardrobe", "damaged", is_heard: false)
+  store_text(tab, "damaged", is_heard: false)
   tab.click("Undo")
-  expect tab.stored(:local, "wardrobe") == "damaged" and is_told_of_drop(tab)
+  expect stored_text(tab) == "damaged" and is_told_of_drop(tab)
 }
 
 // A plain account of one tab. A diary is the days that it has in the last fortnight, by how many
@@ -320,8 +319,7 @@ fn take_step(edit device: Device, at: Int, step: Step, edit rng: random.Rng) {
 fn save_unheard(edit device: Device, count: Int) {
   var theirs = copy device.saved
   if not theirs.swap_remove(count) { theirs.add(count) }
-  text = json.encode(Snapshot { wardrobe: with_days(theirs) })
-  device.visits[0].tab.store(:local, "wardrobe", text, is_heard: false)
+  save_elsewhere(device.visits[0].tab, with_days(theirs), is_heard: false)
   for edit visit in device.visits {
     presses = if count % 2 == 0 { ["Undo", "Redo"] } else { ["Redo", "Undo"] }
     for press in presses {

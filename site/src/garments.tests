@@ -1,6 +1,6 @@
 import test_tabs { BrowserTab, css, open_tab, role, wait }
 import ./helpers/closets { small_wardrobe, ten_days }
-import ./helpers/driving { on_line, open_with, set_wind }
+import ./helpers/driving { from_card, load_sample_in_other_tab, on_line, open_at, open_with }
 import ./helpers/reading { blown, covered_days, figures, hanging, packed }
 import ./rules/wardrobe { Wardrobe }
 
@@ -48,8 +48,7 @@ test "a second space doesn't make a name new" {
 }
 
 test "the wind drops for a new garment" {
-  tab = open_with(small_wardrobe())
-  set_wind(tab, 4)
+  tab = open_at(small_wardrobe(), 4)
   tab.click("Add a garment")
   tab.click("Hang it up")
   wait(3s)
@@ -68,9 +67,8 @@ test "an edited garment keeps its days" {
 }
 
 test "a garment that's edited into another kind keeps its gust, and changes its heading" {
-  tab = open_with(ten_days())
-  set_wind(tab, 1)
-  for target in [css(".entry", showing: "Blue jeans"), "Edit", "Coat", "Save"] { tab.click(target) }
+  tab = open_at(ten_days(), 1)
+  from_card(tab, "Blue jeans", ["Edit", "Coat", "Save"])
   expect tab.count(css(".toast")) == 0 and blown(tab) == ["Blue coat Gust 1, lost 2 days"]
   for target in [on_line("Navy jeans"), "Merge into…"] { tab.click(target) }
   expect tab.texts(role(:menuitem)) == ["Red skirt"]
@@ -150,9 +148,7 @@ test "an editor doesn't touch another garment that another tab's closet gives it
   open_editor(editor, "Red dress")
   editor.click("Delete")
   expect editor.is_visible("Delete “Red dress”?")
-  other = open_tab("/")
-  other.click("Load the sample")
-  other.click("Replace")
+  load_sample_in_other_tab()
   wait(1s)
   expect editor.count(css(".editor")) == 0
   editor.click("Delete it")

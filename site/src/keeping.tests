@@ -1,9 +1,10 @@
-import json
-import test_tabs { css, open_blank_tab, open_tab, role, wait }
-import ./helpers/closets { small_wardrobe, ten_days }
-import ./helpers/driving { choose, day_cell, on_line, open_with, set_wind }
-import ./helpers/reading { covered_days, figures, hanging, packed, packing_for }
-import ./rules/snapshot { Snapshot }
+import test_tabs { css, open_tab, role, wait }
+import ./helpers/closets { backup_of, small_wardrobe, ten_days }
+import ./helpers/driving {
+  choose, day_cell, log_dress, on_line, open_backup, open_with, open_with_text, save_elsewhere,
+  set_wind, store_text,
+}
+import ./helpers/reading { covered_days, figures, hanging, packed, packing_for, stored_text }
 
 with test_tabs
 
@@ -31,12 +32,7 @@ test "work isn't replaced without asking, even if it was added to the sample" {
 
 test "nor is work that another tab saved while this one was asleep" {
   tab = open_tab("/")
-  tab.store(
-    :local,
-    "wardrobe",
-    json.encode(Snapshot { wardrobe: small_wardrobe() }),
-    is_heard: false,
-  )
+  save_elsewhere(tab, small_wardrobe(), is_heard: false)
   tab.click("Start my own")
   expect tab.has_text(css("dialog"), "the 6 garments and 8 days")
   tab.click("Cancel")
@@ -120,25 +116,25 @@ test "a backup carries the closet, its pins and its diary to another browser" {
   expect backup.name == "clothesline-2027-03-01.json"
 
   away = open_tab("/", browser: "phone")
-  away.add_file(backup.name, "application/json", backup.body)
-  away.type(css("input[type=file]"), backup.name)
-  wait(1s)
+  open_backup(away, backup.body, name: backup.name)
   expect packed(away) == packed(home) and covered_days(away) == covered_days(home)
 }
 
 test "opening a backup calms the wind and ticks everything, but only after a yes, and for good" {
   tab = open_with(ten_days())
   tab.click("Download a backup")
-  tab.add_file("backup.json", "application/json", tab.downloads()[0].body)
-  for target in ["Log today", role(:checkbox, "Black dress"), "Save"] { tab.click(target) }
+  backup = copy tab.downloads()[0]
+  log_dress(tab, 0)
   choose(tab, ["Only Monday"])
   set_wind(tab, 2)
+
+  // The message that today is logged has gone by then.
+  wait(5s)
   for (answer, choice, wind, covered) in [
     ("Cancel", "Monday", "2", "66% 2 of 3 days covered"),
     ("Replace", "every day", "0", "100% 10 of 10 days covered"),
   ] {
-    tab.type(css("input[type=file]"), "backup.json")
-    wait(3s)
+    open_backup(tab, backup.body)
     expect tab.is_visible("Open this backup?")
     expect tab.has_text(css("dialog"), "the 5 garments and 11 days")
     tab.click(answer)
@@ -160,12 +156,12 @@ test "a backup holds her latest closet, and is named as damaged if that can't be
   var wardrobe = small_wardrobe()
   tab = open_with(wardrobe)
   wardrobe.set_pinned(6, true)
-  latest: Text = if is_damaged { "damaged" } else { json.encode(Snapshot { wardrobe }) }
+  latest: Text = if is_damaged { "damaged" } else { backup_of(wardrobe) }
   if keeping is :saved | :unsaved {
     tab.set_storage_full(keeping == :unsaved)
     for target in [on_line("Yellow hat"), "Pin to the line"] { tab.click(target) }
   } else {
-    tab.store(:local, "wardrobe", latest, is_heard: keeping == :damaged)
+    store_text(tab, latest, is_heard: keeping == :damaged)
   }
 
   tab.click("Download a backup")
@@ -177,20 +173,16 @@ test "a backup holds her latest closet, and is named as damaged if that can't be
 test "a file that isn't a backup changes nothing" {
   tab = open_with(small_wardrobe())
   for i, text in ["", "hello", "\{}", `{"wardrobe":{}}`] {
-    tab.add_file("{i}.json", "application/json", text.bytes)
-    tab.type(css("input[type=file]"), "{i}.json")
-    wait(1s)
+    open_backup(tab, text, name: "{i}.json")
     expect tab.has_text(css(".toasts"), "That file isn't a backup") and hanging(tab).size == 6
     wait(10s)
   }
 }
 
 test "the page says so if the saved closet is damaged, and loading leaves it there" {
-  tab = open_blank_tab()
-  tab.store(:local, "wardrobe", "damaged")
-  tab.visit("/")
+  tab = open_with_text("damaged")
   expect tab.is_visible("Your saved closet couldn't be read, so this is the sample.")
-  expect tab.stored(:local, "wardrobe") == "damaged"
+  expect stored_text(tab) == "damaged"
 }
 
 test "the page says so if it can't save, and holds the changes meanwhile" {
@@ -209,12 +201,8 @@ test "a backup with huge ids is still drawn" {
   id = 9_000_000_000_000_000_000
   garments =
     "[[1,\{\"shape\":\"hat\",\"color\":\"red\"}],[{id},\{\"shape\":\"tee\",\"color\":\"red\"}]]"
-  tab = open_blank_tab()
-  tab.store(
-    :local,
-    "wardrobe",
-    "\{\"wardrobe\":\{\"garments\":{garments},\"pinned\":[],\"diary\":\{\"2027-02-01\":[1,{id}]},\"next_id\":{id + 1}}}",
+  tab = open_with_text(
+    "\{\"wardrobe\":\{\"garments\":{garments},\"pinned\":[],\"diary\":\{\"2027-02-01\":[1,{id}]},\"next_id\":{id + 1}}}"
   )
-  tab.visit("/")
   expect hanging(tab) == ["Red hat", "Red tee"] and tab.count(css(".thread, .packed")) == 3
 }

@@ -1,11 +1,9 @@
 // Giving one occasion to all the days that count and have none.
-import json
 import test_tabs { BrowserTab, css, role }
 import ./helpers/closets { date, two_seasons }
-import ./helpers/driving { choose, open_with, set_wind }
+import ./helpers/driving { choose, open_with, save_elsewhere, set_wind, undo }
 import ./helpers/reading { figures, news, occasion_on, stored_wardrobe }
 import ./rules/occasion { Occasion }
-import ./rules/snapshot { Snapshot }
 import ./rules/wardrobe { Wardrobe }
 
 with test_tabs
@@ -46,7 +44,7 @@ test "weekdays are labeled after a yes, as one step, and no other day changes" {
   tab.click("Label")
   expect stored_wardrobe(tab) == two_seasons_with(["2026-07-07", "2027-01-13", "2027-01-14"], :work)
   expect occasion_on(tab, "2027-01-13") == "Work" and not can_label(tab)
-  tab.click(role(:button, "Undo"))
+  undo(tab)
   expect stored_wardrobe(tab) == two_seasons() and tab.is_disabled(role(:button, "Undo"))
 
   tab.click("Tick everything")
@@ -78,12 +76,7 @@ test "a yes about four days doesn't label a fifth that another tab has logged me
   _ = ask(tab, "Work")
   var theirs = two_seasons()
   theirs.log(date("2027-02-01"), [1])
-  tab.store(
-    :local,
-    "wardrobe",
-    json.encode(Snapshot { wardrobe: theirs }),
-    is_heard: each(true, false),
-  )
+  save_elsewhere(tab, theirs, is_heard: each(true, false))
   tab.click("Label")
   expect stored_wardrobe(tab) == theirs and tab.has_text(css(".toasts"), "nothing was saved")
 }

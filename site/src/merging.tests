@@ -1,14 +1,15 @@
 // Merging two garments that are really one.
-import json
 import test_tabs { BrowserTab, css, open_blank_tab, open_tab, role, wait }
-import ./helpers/closets { crowded_closet, date }
-import ./helpers/driving { choose, on_line, open_with, set_wind }
+import ./helpers/closets { backup_of, crowded_closet, date }
+import ./helpers/driving {
+  choose, entry, from_card, on_line, open_at, open_with, redo, save_elsewhere, set_wind, store_text,
+  undo,
+}
 import ./helpers/reading {
   blown, figures, hanging, news, occasion_on, packed, packing_for, stored_wardrobe,
 }
 import ./rules/garment { Garment, max_nickname_size }
 import ./rules/occasion { Occasion }
-import ./rules/snapshot { Snapshot }
 import ./rules/wardrobe { Outfit, Wardrobe }
 
 with test_tabs
@@ -35,8 +36,6 @@ fn jeans_twice() -> Wardrobe {
 
   wardrobe
 }
-
-fn entry(name: Str) -> Text { css(".entry", showing: name) }
 
 // Returns the question, and what it goes on to say.
 fn ask(tab: BrowserTab, gone: Str, kept: Str) -> ignorable List<Text> {
@@ -111,20 +110,19 @@ test "merging what blew away blows the same gusts again, and is one step" {
   expect news(tab) == ["The wind took Black dress and Red skirt. Navy jeans came back."]
   expect figures(tab) == ["2 of 4 garments left", "40% 4 of 10 days covered"]
 
-  tab.click(role(:button, "Undo"))
+  undo(tab)
   expect stored_wardrobe(tab) == jeans_twice() and tab.is_disabled(role(:button, "Undo"))
   expect blown(tab) == both_gone and figures(tab)[1] == "60% 6 of 10 days covered"
   for name in ["Blue jeans", "Navy jeans"] {
     expect card(tab, name)[0].starts_with("Worn on 2 days.")
   }
 
-  tab.click(role(:button, "Redo"))
+  redo(tab)
   expect stored_wardrobe(tab) == merged and hanging(tab) == ["White tee", "Navy jeans"]
 }
 
 test "a merge in the strongest wind leaves a gust fewer, and Undo puts that back too" {
-  tab = open_with(jeans_twice())
-  set_wind(tab, 5)
+  tab = open_at(jeans_twice(), 5)
   all_five = blown(tab)
   merge(tab, "Blue jeans", "Navy jeans")
   merge(tab, "Navy jeans", "Red skirt")
@@ -138,11 +136,10 @@ test "a merge in the strongest wind leaves a gust fewer, and Undo puts that back
 }
 
 test "Undo leaves the wind alone if she has turned or calmed it since the merge" {
-  tab = open_with(jeans_twice())
-  set_wind(tab, 5)
+  tab = open_at(jeans_twice(), 5)
   merge(tab, "Blue jeans", "Navy jeans")
   if each(true, false) { set_wind(tab, 0) } else { choose(tab, ["Only July"]) }
-  tab.click(role(:button, "Undo"))
+  undo(tab)
   expect tab.value("Wind") == "0" and hanging(tab).size == 5
 }
 
@@ -165,7 +162,7 @@ test "a garment that was never worn can be merged away, or can take over another
   tab.click("Merge")
   expect stored_wardrobe(tab).diary == jeans_twice().diary and hanging(tab).size == 5
 
-  tab.click(role(:button, "Undo"))
+  undo(tab)
   expect ask(tab, "White tee", "Gray hoodie")[1].contains(", 7 days will change")
   tab.click("Merge")
   expect packed(tab).has("Gray hoodie Worn on 1 day that counts and on 6 others")
@@ -212,7 +209,7 @@ test "on a small phone, a long menu and a question with long names both fit, and
   tab = open_blank_tab()
   tab.add_touch_screen()
   tab.resize(340, 640)
-  tab.store(:local, "wardrobe", json.encode(Snapshot { wardrobe }))
+  store_text(tab, backup_of(wardrobe))
   tab.visit("/")
   for (target, opened) in [
     (entry(gone), ".garment-card"),
@@ -231,10 +228,9 @@ test "on a small phone, a long menu and a question with long names both fit, and
 }
 
 test "a garment that Undo brings back isn't still lit from before" {
-  tab = open_with(jeans_twice())
-  set_wind(tab, 5)
+  tab = open_at(jeans_twice(), 5)
   merge(tab, "Blue jeans", "Navy jeans")
-  tab.click(role(:button, "Undo"))
+  undo(tab)
   expect tab.count(css(".lit")) == 0
 }
 
@@ -256,9 +252,8 @@ test "a double click on the second garment isn't a yes, even where the question 
 }
 
 test "another tab shows the merge, says what it did, and closes the first garment's card" {
-  tab = open_with(jeans_twice())
-  set_wind(tab, 2)
-  for target in [entry("Blue jeans"), "Merge into…"] { tab.click(target) }
+  tab = open_at(jeans_twice(), 2)
+  from_card(tab, "Blue jeans", ["Merge into…"])
   merge(open_tab("/"), "Blue jeans", "Navy jeans")
   wait(1s)
   expect news(tab) == ["The wind took Black dress and Red skirt. Navy jeans came back."]
@@ -288,8 +283,7 @@ test "a yes doesn't cover a day that's logged meanwhile, or another garment with
     theirs.describe(4, Garment { shape: :shorts, color: :pink })
   }
 
-  saved = json.encode(Snapshot { wardrobe: theirs })
-  tab.store(:local, "wardrobe", saved, is_heard: each(true, false))
+  save_elsewhere(tab, theirs, is_heard: each(true, false))
   tab.click("Merge")
   expect stored_wardrobe(tab) == theirs and tab.has_text(css(".toasts"), "nothing was saved")
 }

@@ -2,24 +2,15 @@
 import test_tabs { BrowserTab, css, open_tab, role, wait }
 import time { Date }
 import ./helpers/closets { four_garments }
-import ./helpers/driving { day_cell, open_with, set_wind }
+import ./helpers/driving {
+  day_cell, from_card, load_sample_in_other_tab, open_at, open_with, pin, set_wind,
+}
 import ./helpers/reading { figures, news }
 
 with test_tabs
 
 const dress_for_hat = "The wind took Green dress. Yellow hat came back."
 const hat_for_dress = "The wind took Yellow hat. Green dress came back."
-
-fn open_at(strength: Int) -> BrowserTab {
-  tab = open_with(four_garments())
-  set_wind(tab, strength)
-  tab
-}
-
-fn from_card(tab: BrowserTab, name: Str, presses: [Str]) {
-  tab.click(css(".entry", showing: name))
-  for label in presses { tab.click(label) }
-}
 
 fn add_hat(tab: BrowserTab, days_ago: Int, button: Str) {
   tab.click(day_cell(days_ago))
@@ -32,20 +23,20 @@ fn covers(tab: BrowserTab, days: Int) -> Bool {
 }
 
 test "a pin or an unpin says what it did, unless the same garments are gone" {
-  tab = open_at(1)
+  tab = open_at(four_garments(), 1)
   expect news(tab).is_empty() and covers(tab, 6)
-  from_card(tab, "Yellow hat", ["Pin to the line"])
+  pin(tab, "Yellow hat")
   expect news(tab) == [dress_for_hat] and covers(tab, 4)
   tab.click("Dismiss")
   from_card(tab, "Yellow hat", ["Unpin"])
   expect news(tab) == [hat_for_dress] and covers(tab, 6)
   tab.click("Dismiss")
-  from_card(tab, "Blue jeans", ["Pin to the line"])
+  pin(tab, "Blue jeans")
   expect news(tab).is_empty()
 }
 
 test "a saved day says what it did, unless the same garments are gone" {
-  tab = open_at(1)
+  tab = open_at(four_garments(), 1)
   add_hat(tab, 1, "Save")
   expect news(tab).is_empty() and covers(tab, 5)
   add_hat(tab, 2, "Save")
@@ -53,7 +44,7 @@ test "a saved day says what it did, unless the same garments are gone" {
 }
 
 test "a deleted garment isn't said to have come back" {
-  tab = open_at(1)
+  tab = open_at(four_garments(), 1)
   from_card(tab, "Yellow hat", ["Edit", "Delete", "Delete it"])
   expect news(tab) == ["The wind took Green dress."] and covers(tab, 4)
   set_wind(tab, 0)
@@ -61,21 +52,21 @@ test "a deleted garment isn't said to have come back" {
 }
 
 test "a pin in the strongest wind only brings a garment back" {
-  tab = open_at(4)
-  from_card(tab, "Red tee", ["Pin to the line"])
+  tab = open_at(four_garments(), 4)
+  pin(tab, "Red tee")
   expect news(tab) == ["Red tee came back."]
 }
 
 test "a pin in mid-move speaks of the wind as it is then" {
-  tab = open_at(0)
+  tab = open_at(four_garments(), 0)
   tab.type("Wind", "3")
-  from_card(tab, "Yellow hat", ["Pin to the line"])
+  pin(tab, "Yellow hat")
   wait(3s)
   expect news(tab) == [dress_for_hat] and covers(tab, 0)
 }
 
 test "the message is announced, and stays to be read while she goes on logging" {
-  tab = open_at(1)
+  tab = open_at(four_garments(), 1)
   add_hat(tab, 1, "Save")
   add_hat(tab, 2, "Save and go back a day")
   for _ in 0..4 { tab.click("Save and go back a day") }
@@ -89,15 +80,15 @@ test "the message leaves the wind's bar in sight" {
   tab = open_tab("/")
   tab.resize(each(390, 800, 1280), 800)
   set_wind(tab, 1)
-  from_card(tab, "Half-price coat", ["Pin to the line"])
+  pin(tab, "Half-price coat")
   expect not tab.bounding_box(css(".toast")).overlaps(tab.bounding_box(css(".wind-bar")))
 }
 
 test "what she did in another tab is told when she comes back" {
-  tab = open_at(1)
+  tab = open_at(four_garments(), 1)
   tab.hide()
   other = open_tab("/")
-  for name in ["Yellow hat", "Green dress"] { from_card(other, name, ["Pin to the line"]) }
+  for name in ["Yellow hat", "Green dress"] { pin(other, name) }
   expect news(other).is_empty()
   wait(1m)
   tab.show()
@@ -105,9 +96,8 @@ test "what she did in another tab is told when she comes back" {
 }
 
 test "another closet's garments aren't mistaken for hers" {
-  tab = open_at(2)
-  other = open_tab("/")
-  for label in ["Load the sample", "Replace"] { other.click(label) }
+  tab = open_at(four_garments(), 2)
+  load_sample_in_other_tab()
   expect figures(tab)[0] == "31 of 33 garments left" and news(tab).is_empty()
 }
 

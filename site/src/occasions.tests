@@ -1,7 +1,7 @@
 // A day's occasion, in its editor and wherever the closet goes.
 import test_tabs { BrowserTab, css, open_tab, role, wait }
 import ./helpers/closets { two_seasons }
-import ./helpers/driving { on_line, open_with, turn_to_day }
+import ./helpers/driving { on_line, open_backup, open_with, redo, turn_to_day, undo }
 import ./helpers/reading { figures, occasion_on, picked_occasion, stored_wardrobe }
 
 with test_tabs
@@ -16,9 +16,9 @@ test "an occasion is saved with the outfit as one step, and an old favorite leav
   tab.click("Save and go back a day")
   expect picked_occasion(tab) == "No occasion"
   tab.click("Cancel")
-  tab.click(role(:button, "Undo"))
+  undo(tab)
   expect stored_wardrobe(tab) == two_seasons() and tab.is_disabled(role(:button, "Undo"))
-  tab.click(role(:button, "Redo"))
+  redo(tab)
   tab.reload()
   expect occasion_on(tab, "2027-03-01") == "Sport"
 }
@@ -64,16 +64,14 @@ test "a deletion takes the occasion of just the day that it empties, and Undo br
   expect tab.name_of(css("#day-2027-01-16")).ends_with(": covered, in Camel coat")
   expect tab.name_of(turn_to_day(tab, "2026-07-18")).ends_with(": not logged")
   expect occasion_on(tab, "2026-07-18") == "No occasion"
-  tab.click(role(:button, "Undo"))
+  undo(tab)
   expect occasion_on(tab, "2026-07-18") == "Going out"
 }
 
 fn empty_and_open(tab: BrowserTab, backup: [u8]) {
   for label in ["Empty the closet", "Replace"] { tab.click(label) }
   expect stored_wardrobe(tab).occasions.is_empty()
-  tab.add_file("backup.json", "application/json", backup)
-  tab.type(css("input[type=file]"), "backup.json")
-  wait(1s)
+  open_backup(tab, backup)
 }
 
 test "a backup brings every occasion back" {

@@ -4,8 +4,10 @@ import messages
 import test_tabs { BrowserTab, css, open_tab, role, wait }
 import ./helpers/changes { Change, attempt }
 import ./helpers/closets { two_seasons }
-import ./helpers/driving { choose, on_line, open_with, set_wind, turn_to_day }
-import ./helpers/reading { blown, figures, hanging, news, occasion_on, packed, packing_for }
+import ./helpers/driving { choose, entry, on_line, open_with, pin, set_wind, turn_to_day }
+import ./helpers/reading {
+  blown, figures, hanging, news, occasion_on, packed, packing_for, stored_text,
+}
 import ./read_back { unticked_in }
 import ./rules/choice { Choice, all_months }
 
@@ -23,14 +25,14 @@ fn covered(tab: BrowserTab) -> Text { figures(tab)[1] }
 
 test "July alone has a capsule of its own, until the page is reloaded" {
   tab = open_with(two_seasons())
-  saved = tab.stored(:local, "wardrobe")
+  saved = stored_text(tab)
   cover(tab, 50)
   expect gone(tab) == ["Black dress", "Blue shorts"] and covered(tab) == "50% 5 of 10 days covered"
 
   choose(tab, ["Only July"])
   expect tab.value("Wind") == "0" and gone(tab).is_empty() and tab.count(css(".toast")) == 0
   expect covered(tab) == "100% 5 of 5 days covered" and packing_for(tab) == "July"
-  expect tab.is_disabled("Undo") and tab.stored(:local, "wardrobe") == saved
+  expect tab.is_disabled("Undo") and stored_text(tab) == saved
 
   cover(tab, 50)
   expect gone(tab) == ["Camel coat", "Gray sweater", "Blue jeans", "Black dress"]
@@ -79,7 +81,7 @@ test "under a choice, both lists and the cards give the wear on the other days t
     "Blue jeans Worn on 1 day that counts and on 4 others",
     "Blue shorts Worn on 3 days that count and on no others",
   ]
-  tab.click(css(".entry", showing: "Camel coat"))
+  tab.click(entry("Camel coat"))
   expect tab.texts(css(".facts"))
     == ["Worn on no days that count and on 5 others. Blew away in gust 1."]
 }
@@ -91,7 +93,7 @@ test "under a choice, a garment with no wear on any day was never worn" {
   expect packed(tab).has("Gray hoodie Never worn")
   set_wind(tab, 3)
   expect blown(tab)[2] == "Gray hoodie Gust 3, lost no days Never worn"
-  tab.click(css(".entry", showing: "Gray hoodie"))
+  tab.click(entry("Gray hoodie"))
   expect tab.texts(css(".facts")) == ["Never worn. Blew away in gust 3."]
   tab.click("Pin to the line")
   expect packed(tab).has("Gray hoodie Pinned, never worn")
@@ -131,7 +133,7 @@ test "a pin holds under a choice, and says what it did on the days that count" {
   tab = open_with(two_seasons())
   choose(tab, ["Only July"])
   set_wind(tab, 2)
-  for target in [css(".entry", showing: "Camel coat"), "Pin to the line"] { tab.click(target) }
+  pin(tab, "Camel coat")
   expect news(tab) == ["The wind took Blue jeans. Camel coat came back."]
   expect covered(tab) == "80% 4 of 5 days covered"
   choose(tab, ["Only Sport"])

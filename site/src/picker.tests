@@ -2,6 +2,7 @@
 import test_tabs { BrowserTab, css, open_tab, role }
 import ./helpers/closets { four_garments }
 import ./helpers/driving { day_cell, open_with }
+import ./helpers/reading { stored_text }
 import ./rules/wardrobe { Wardrobe }
 
 with test_tabs
@@ -30,7 +31,7 @@ test "a search keeps the tiles that match, and a hidden one keeps its tick" {
   tab.type(search, "zzz")
   for key in ["enter", "shift+enter"] { tab.press_in(search, key) }
   expect shown(tab).is_empty() and tab.texts(css(".no-match")) == ["Nothing matches “zzz”."]
-  expect tab.stored(:local, "wardrobe") is none
+  expect stored_text(tab) is none
   tab.type(search, "tee")
   tab.click(role(:checkbox, "White tee"))
   tab.click("Save")

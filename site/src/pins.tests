@@ -1,6 +1,6 @@
 import test_tabs { css, wait }
 import ./helpers/closets { four_garments, small_wardrobe }
-import ./helpers/driving { on_line, open_with, set_wind }
+import ./helpers/driving { entry, on_line, open_at, open_with, pin, set_wind }
 import ./helpers/reading { blown, covered_days, hanging, packed }
 
 with test_tabs
@@ -26,8 +26,7 @@ test "pointing at a garment lights its threads and its days" {
 }
 
 test "the lists name what's packed, and what each gust took" {
-  tab = open_with(small_wardrobe())
-  set_wind(tab, 4)
+  tab = open_at(small_wardrobe(), 4)
   expect packed(tab) == ["White tee Worn on 7 days", "Blue jeans Worn on 5 days"]
   expect blown(tab) == [
     "Yellow hat Gust 1, lost no days",
@@ -58,9 +57,8 @@ test "a pinned garment outlasts the strongest wind, and a reload" {
 }
 
 test "pinning what blew away brings it back, and the wind takes the next best instead" {
-  tab = open_with(small_wardrobe())
-  set_wind(tab, 2)
-  tab.click(css(".entry", showing: "Red dress"))
+  tab = open_at(small_wardrobe(), 2)
+  tab.click(entry("Red dress"))
   expect tab.texts(css(".facts")) == ["Worn on 1 day. Blew away in gust 2."]
   tab.click("Pin to the line")
   expect blown(tab) == ["Yellow hat Gust 1, lost no days", "Green skirt Gust 2, lost 2 days"]
@@ -72,10 +70,8 @@ test "pinning what blew away brings it back, and the wind takes the next best in
 }
 
 test "a pin in the strongest wind leaves one gust fewer to turn down" {
-  tab = open_with(small_wardrobe())
-  set_wind(tab, 6)
-  tab.click(css(".entry", showing: "Yellow hat"))
-  tab.click("Pin to the line")
+  tab = open_at(small_wardrobe(), 6)
+  pin(tab, "Yellow hat")
   expect tab.value("Wind") == "5"
   tab.click("Less wind")
   expect hanging(tab) == ["White tee", "Yellow hat, pinned"]
@@ -91,12 +87,8 @@ test "a garment's card closes if the wind takes it meanwhile" {
 }
 
 test "a wind that pins have calmed doesn't come back by itself" {
-  tab = open_with(small_wardrobe())
-  set_wind(tab, 6)
-  for name in ["Yellow hat", "Red dress"] {
-    tab.click(css(".entry", showing: name))
-    tab.click("Pin to the line")
-  }
+  tab = open_at(small_wardrobe(), 6)
+  for name in ["Yellow hat", "Red dress"] { pin(tab, name) }
 
   expect tab.value("Wind") == "4"
   tab.click(on_line("Red dress, pinned"))
@@ -105,9 +97,8 @@ test "a wind that pins have calmed doesn't come back by itself" {
 }
 
 test "a garment's days don't stay lit after its entry has moved to the other list" {
-  tab = open_with(small_wardrobe())
-  set_wind(tab, 2)
-  tab.click(css(".entry", showing: "Red dress"))
+  tab = open_at(small_wardrobe(), 2)
+  tab.click(entry("Red dress"))
   expect tab.count(css(".day.lit")) == 1
   tab.click("Pin to the line")
   tab.click(css("h1"))

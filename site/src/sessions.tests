@@ -1,7 +1,7 @@
 // Closets and visits that are drawn at random, with the whole page compared with the model.
 import random
 import test_tabs { BrowserTab, css, open_tab, role, wait }
-import ./helpers/driving { choose, day_cell, set_wind }
+import ./helpers/driving { choose, day_cell, entry, set_wind }
 import ./helpers/reading { news, packed, picked_occasion }
 import ./model { Closet, Model, Piece, groups, occasions }
 import ./read_back { diary_span, expect_card, expect_page_shows, open_closet }
@@ -258,7 +258,7 @@ fn redo(tab: BrowserTab, edit model: Model) {
 }
 
 fn open_card(tab: BrowserTab, model: Model, piece: Piece) {
-  tab.click(css(".entry", showing: piece.name()))
+  tab.click(entry(piece.name()))
   expect_card(tab, model, piece)
 }
 

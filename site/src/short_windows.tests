@@ -1,7 +1,7 @@
 // Messages in a laptop's window that's zoomed to 300%, and on a phone that's held sideways.
 import test_tabs { BoundingBox, BrowserTab, css, role, wait }
 import ./helpers/closets { days_ago, ten_days }
-import ./helpers/driving { day_cell, open_with, set_wind }
+import ./helpers/driving { day_cell, entry, from_card, open_with, pin, set_wind }
 import ./helpers/reading { news }
 import ./rules/garment { Garment, max_nickname_size }
 import ./rules/wardrobe { Wardrobe }
@@ -20,10 +20,6 @@ fn is_inside(inner: BoundingBox, outer: BoundingBox) -> Bool {
     and inner.x + inner.width <= outer.x + outer.width
     and outer.y <= inner.y
     and inner.y + inner.height <= outer.y + outer.height
-}
-
-fn pin(tab: BrowserTab, name: Str) {
-  for target in [css(".entry", showing: name), "Pin to the line"] { tab.click(target) }
 }
 
 test "what the wind took is inside a short window, and so is the button that dismisses it" {
@@ -97,12 +93,12 @@ test "a refused name, and a question about long names, can be read and answered"
   set_time_limit(4m)
   tab = open_with(long_names())
   window = window_of(tab, each(more_windows))
-  for target in [css(".entry", showing: long_name(3)), "Edit"] { tab.click(target) }
+  from_card(tab, long_name(3), ["Edit"])
   tab.type("Nickname (optional)", long_name(4))
   tab.click("Save")
   expect is_inside(tab.bounding_box(css(".editor .alert")), window)
   expect not tab.overflows_horizontally(css(".editor, .editor .alert"))
-  for label in ["Cancel", css(".entry", showing: long_name(3)), "Merge into…"] { tab.click(label) }
+  for label in ["Cancel", entry(long_name(3)), "Merge into…"] { tab.click(label) }
   tab.click(role(:menuitem, long_name(4)))
   for part in ["h2", "p"] {
     expect can_be_read(tab, ".confirm {part}", ".confirm", window)

@@ -1,13 +1,11 @@
 // What one tab saves while another is changing the closet.
-import json
 import random
 import test_tabs { css, open_tab, role, wait }
 import ./helpers/changes { Change, attempt }
 import ./helpers/closets { days_ago, small_wardrobe }
-import ./helpers/driving { day_cell, on_line, open_with }
+import ./helpers/driving { day_cell, load_sample_in_other_tab, on_line, open_with, save_elsewhere }
 import ./helpers/reading { stored_wardrobe }
 import ./rules/garment { Garment }
-import ./rules/snapshot { Snapshot }
 import ./rules/wardrobe { Wardrobe }
 
 with test_tabs
@@ -29,8 +27,7 @@ test "a tick doesn't pass to the garment that another tab's closet gives its id 
   tab = open_with(small_wardrobe())
   tab.click("Log today")
   tab.click(role(:checkbox, "Red dress"))
-  other = open_tab("/")
-  for label in ["Load the sample", "Replace"] { other.click(label) }
+  load_sample_in_other_tab()
   wait(1s)
   expect tab.texts(css("figcaption")) == ["Pick what you wore."]
 }
@@ -76,7 +73,7 @@ test "saving a day changes the garments that she ticked or unticked, and nothing
   }
 
   var expected = saved_by(rival)
-  tab.store(:local, "wardrobe", json.encode(Snapshot { wardrobe: expected }))
+  save_elsewhere(tab, expected)
   wait(1s)
   worn = expected.garments.keys().filter(
     id => her_choices.get(expected.garments[id].title()) else expected.was_worn(id, days_ago(1))
@@ -101,7 +98,7 @@ test "a yes to deleting a garment that was never worn doesn't take a day that's 
 test "a tab that missed a change of closet doesn't delete whichever garment now has the id" {
   tab = open_with(small_wardrobe())
   theirs = saved_by(:other_ids)
-  tab.store(:local, "wardrobe", json.encode(Snapshot { wardrobe: theirs }), is_heard: false)
+  save_elsewhere(tab, theirs, is_heard: false)
   for target in [on_line("Red dress"), "Edit", "Delete", "Delete it"] { tab.click(target) }
   expect stored_wardrobe(tab).garments.values().map(garment => garment.title()).has("Green skirt")
 }
@@ -115,7 +112,7 @@ test "no kind of change is made to a closet that she hasn't seen, though a garme
   // These look at what's saved before they ask, so the other tab saves during the question.
   is_replacement = change is :empty | :sample | :backup
   if is_replacement { attempt(tab, change) }
-  tab.store(:local, "wardrobe", json.encode(Snapshot { wardrobe: expected }), is_heard: false)
+  save_elsewhere(tab, expected, is_heard: false)
   if is_replacement { tab.click("Replace") } else { attempt(tab, change) }
 
   if change == :add { expected.add(Garment { shape: :tee, color: :sky }) }

@@ -1,32 +1,17 @@
 // Undo puts back the gusts that a pin, a deletion or a merge took from the wind.
-import test_tabs { BrowserTab, css, role, wait }
+import test_tabs { BrowserTab, role, wait }
 import ./helpers/closets { ten_days }
-import ./helpers/driving { open_with, set_wind }
+import ./helpers/driving { from_card, log_dress, open_at, pin, redo, set_wind, undo }
 import ./helpers/reading { figures, hanging }
 
 with test_tabs
-
-fn open_at(strength: Int) -> BrowserTab {
-  tab = open_with(ten_days())
-  set_wind(tab, strength)
-  tab
-}
-
-fn from_card(tab: BrowserTab, name: Str, presses: [Text]) {
-  tab.click(css(".entry", showing: name))
-  for target in presses { tab.click(target) }
-}
-
-fn pin(tab: BrowserTab, name: Str) { from_card(tab, name, ["Pin to the line"]) }
-fn undo(tab: BrowserTab) { tab.click(role(:button, "Undo")) }
-fn redo(tab: BrowserTab) { tab.click(role(:button, "Redo")) }
 
 fn is_strongest(tab: BrowserTab) -> Bool {
   tab.value("Wind") == "5" and figures(tab)[0] == "0 of 5 garments left"
 }
 
 test "each Undo of a pin puts its gust back" {
-  tab = open_at(5)
+  tab = open_at(ten_days(), 5)
   for name in ["Blue jeans", "Navy jeans"] { pin(tab, name) }
   expect tab.value("Wind") == "3"
   undo(tab)
@@ -36,7 +21,7 @@ test "each Undo of a pin puts its gust back" {
 }
 
 test "so does Undo of a deletion" {
-  tab = open_at(5)
+  tab = open_at(ten_days(), 5)
   from_card(tab, "Blue jeans", ["Edit", "Delete", "Delete it"])
   expect tab.value("Wind") == "4"
   undo(tab)
@@ -44,7 +29,7 @@ test "so does Undo of a deletion" {
 }
 
 test "so does Undo of a merge that was redone" {
-  tab = open_at(0)
+  tab = open_at(ten_days(), 0)
   from_card(tab, "Blue jeans", ["Merge into…", role(:menuitem, "Navy jeans"), "Merge"])
   undo(tab)
   set_wind(tab, 5)
@@ -55,14 +40,14 @@ test "so does Undo of a merge that was redone" {
 }
 
 test "unpinning doesn't put the gust back" {
-  tab = open_at(5)
+  tab = open_at(ten_days(), 5)
   pin(tab, "Blue jeans")
   from_card(tab, "Blue jeans", ["Unpin"])
   expect tab.value("Wind") == "4" and hanging(tab) == ["White tee"]
 }
 
 test "nor does Undo, once she has turned the wind" {
-  tab = open_at(5)
+  tab = open_at(ten_days(), 5)
   pin(tab, "Blue jeans")
   set_wind(tab, 2)
   undo(tab)
@@ -70,9 +55,9 @@ test "nor does Undo, once she has turned the wind" {
 }
 
 test "a pin's gust comes back with the Undo of that pin, and not of a day that was logged later" {
-  tab = open_at(5)
+  tab = open_at(ten_days(), 5)
   pin(tab, "Blue jeans")
-  for target in ["Log today", role(:checkbox, "Black dress"), "Save"] { tab.click(target) }
+  log_dress(tab, 0)
   undo(tab)
   expect tab.value("Wind") == "4"
   undo(tab)
@@ -80,7 +65,7 @@ test "a pin's gust comes back with the Undo of that pin, and not of a day that w
 }
 
 test "Undo leaves the wind calm if a new garment has calmed it since the pin" {
-  tab = open_at(5)
+  tab = open_at(ten_days(), 5)
   pin(tab, "Blue jeans")
   for label in ["Add a garment", "Hang it up"] { tab.click(label) }
   for _ in 0..2 { undo(tab) }

@@ -1,6 +1,6 @@
 import test_tabs { css, open_tab, wait }
 import ./helpers/closets { small_wardrobe, ten_days }
-import ./helpers/driving { open_with, set_wind }
+import ./helpers/driving { open_at, open_with, set_wind }
 import ./helpers/reading { figures, hanging }
 import ./rules/wardrobe { Wardrobe }
 
@@ -39,8 +39,7 @@ test "each strength has its name, and the strongest leaves nothing to pack" {
 }
 
 test "after a jump of the slider, garments come back one at a time, in reverse" {
-  tab = open_with(small_wardrobe())
-  set_wind(tab, 6)
+  tab = open_at(small_wardrobe(), 6)
   tab.type("Wind", "0")
   var returned = List<Text>()
   for _ in 0..20 {
@@ -72,8 +71,7 @@ test "a goal sets the strongest wind that meets it" {
 }
 
 test "the bars show the share of days at each strength" {
-  tab = open_with(small_wardrobe())
-  set_wind(tab, 2)
+  tab = open_at(small_wardrobe(), 2)
   for i, height in [100, 100, 87, 75, 50, 0, 0] {
     style = tab.attribute(css(".bars span:nth-child({i + 1})"), "style") else ""
     expect style.replace(" ", "").contains("height:{height}%")

@@ -1,10 +1,8 @@
 // Each way to change the closet, for the tests that try them all. They suit the sample, and the
 // small wardrobe too.
-import json
-import test_tabs { BrowserTab, css, role, wait }
-import ../rules/snapshot { Snapshot }
-import ./closets { small_wardrobe }
-import ./driving { day_cell, on_line }
+import test_tabs { BrowserTab, css, role }
+import ./closets { backup_of, small_wardrobe }
+import ./driving { day_cell, on_line, open_backup }
 
 pub type Change =
   | pin
@@ -33,11 +31,5 @@ pub fn attempt(tab: BrowserTab, change: Change) {
   }
 
   for target in presses { tab.click(target) }
-  if change == :backup {
-    tab.add_file("backup.json", "application/json", good_closet().bytes)
-    tab.type(css("input[type=file]"), "backup.json")
-    wait(1s)
-  }
+  if change == :backup { open_backup(tab, backup_of(small_wardrobe())) }
 }
-
-pub fn good_closet() -> Text { json.encode(Snapshot { wardrobe: small_wardrobe() }) }

@@ -1,8 +1,10 @@
 // The closets that the page's tests start from. A test's clock starts on Monday, March 1, 2027.
+import json
 import random
 import time { Date }
 import ../rules/garment { Color, Garment, Pattern, Shape }
 import ../rules/occasion { Occasion }
+import ../rules/snapshot { Snapshot }
 import ../rules/wardrobe { Outfit, Wardrobe }
 
 pub fn date(text: Str) -> Date { Date.parse(text) else panic("that isn't a date") }
@@ -115,3 +117,6 @@ pub fn crowded_closet(size: Int, days: Int = 365) -> Wardrobe {
 
   wardrobe
 }
+
+// The text of a backup, which is also what the page saves.
+pub fn backup_of(wardrobe: Wardrobe) -> Text { json.encode(Snapshot { wardrobe }) }

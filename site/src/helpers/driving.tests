@@ -1,8 +1,8 @@
 // Ways to open the page, to name what's on it, and to work it.
 import json
-import test_tabs { BrowserTab, css, open_blank_tab, wait }
+import test_tabs { BrowserTab, css, open_blank_tab, open_tab, role, wait }
 import ../rules/wardrobe { Wardrobe }
-import ./closets { days_ago }
+import ./closets { backup_of, days_ago }
 
 pub fn open_with(wardrobe: Wardrobe) -> BrowserTab {
   open_with_text("\{\"wardrobe\":{json.encode(wardrobe)}}")
@@ -11,12 +11,21 @@ pub fn open_with(wardrobe: Wardrobe) -> BrowserTab {
 // Opens the page with this text saved in place of a closet.
 pub fn open_with_text(saved: Str) -> BrowserTab {
   tab = open_blank_tab()
-  tab.store(:local, "wardrobe", saved)
+  store_text(tab, saved)
   tab.visit("/")
   tab
 }
 
+pub fn open_at(wardrobe: Wardrobe, strength: Int) -> BrowserTab {
+  tab = open_with(wardrobe)
+  set_wind(tab, strength)
+  tab
+}
+
 pub fn on_line(name: Str) -> Text { css(".garment[aria-label=\"{name}\"]") }
+
+// A garment in either list, so this finds one that has blown away too.
+pub fn entry(name: Str) -> Text { css(".entry", showing: name) }
 
 pub fn day_cell(count: Int) -> Text { css("#day-{days_ago(count)}") }
 
@@ -46,3 +55,42 @@ pub fn choose(tab: BrowserTab, presses: [Str]) {
 pub const long_choice: List<Str> = [
   "January", "April", "July", "October", "Monday", "Thursday", "Friday", "Work",
 ]
+
+// Opens a garment's card, and makes these presses.
+pub fn from_card(tab: BrowserTab, name: Str, presses: [Text]) {
+  tab.click(entry(name))
+  for target in presses { tab.click(target) }
+}
+
+pub fn pin(tab: BrowserTab, name: Str) { from_card(tab, name, ["Pin to the line"]) }
+
+// Once the pointer has rested on these buttons, a tooltip has their words too.
+pub fn undo(tab: BrowserTab) { tab.click(role(:button, "Undo")) }
+pub fn redo(tab: BrowserTab) { tab.click(role(:button, "Redo")) }
+
+// Logs Black dress, this many days ago.
+pub fn log_dress(tab: BrowserTab, count: Int) {
+  for target in [day_cell(count), role(:checkbox, "Black dress"), "Save"] { tab.click(target) }
+}
+
+// This leaves any question unanswered.
+pub fn open_backup(tab: BrowserTab, contents: [u8], name: Str = "backup.json") {
+  tab.add_file(name, "application/json", contents)
+  tab.type(css("input[type=file]"), name)
+  wait(1s)
+}
+
+// Plays another tab's save. A tab that's asleep wouldn't hear of it.
+pub fn save_elsewhere(tab: BrowserTab, wardrobe: Wardrobe, is_heard: Bool = true) {
+  store_text(tab, backup_of(wardrobe), is_heard: is_heard)
+}
+
+// The same for any text, or for clearing the storage.
+pub fn store_text(tab: BrowserTab, text: Str?, is_heard: Bool = true) {
+  tab.store(:local, "wardrobe", text, is_heard: is_heard)
+}
+
+pub fn load_sample_in_other_tab() {
+  other = open_tab("/")
+  for label in ["Load the sample", "Replace"] { other.click(label) }
+}

@@ -47,6 +47,8 @@ pub fn news(tab: BrowserTab) -> List<Text> {
     .filter(text => text.contains("wind took") or text.contains("came back"))
 }
 
+pub fn stored_text(tab: BrowserTab) -> Text? { tab.stored(:local, "wardrobe") }
+
 pub fn stored_wardrobe(tab: BrowserTab) -> Wardrobe {
-  json.decode<Snapshot>(tab.stored(:local, "wardrobe") else "").wardrobe
+  json.decode<Snapshot>(stored_text(tab) else "").wardrobe
 }
