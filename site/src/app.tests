@@ -1,6 +1,7 @@
 import test_tabs { BrowserTab, css, open_tab, wait }
 import ./helpers/closets { small_wardrobe }
 import ./helpers/driving { choose, long_choice, open_with }
+import ./helpers/layout { is_inside, resize_to }
 import ./helpers/reading { blown, figures, packed, packing_for, stored_wardrobe }
 import ./model { Closet, Piece, counts }
 import ./read_back { unticked_in }
@@ -34,27 +35,21 @@ test "the page and its editors fit a small phone" {
 
 test "a long choice can be made on a small phone, and is named in full" {
   tab = open_tab("/")
-  tab.resize(340, 640)
+  window = resize_to(tab, (340, 640))
   choose(tab, long_choice)
   tab.click(css("#packing-for"))
   expect not tab.overflows_horizontally(
     css("html, .wind-bar, #packing-for, .choice-panel, .option")
   )
-  for box in tab.bounding_boxes(css(".wind-bar, .choice-panel")) {
-    expect box.x >= 0.0
-      and box.x + box.width <= 340.0
-      and box.y >= 0.0
-      and box.y + box.height <= 640.0
-  }
+  for box in tab.bounding_boxes(css(".wind-bar, .choice-panel")) { expect is_inside(box, window) }
 }
 
 test "the wind's controls are on the first screen, and stay in sight over the calendar" {
   tab = open_tab("/")
-  tab.resize(1280, 640)
+  window = resize_to(tab, (1280, 640))
   for distance in [0.0, 800.0] {
     tab.scroll_by(css("html"), 0.0, distance)
-    bar = tab.bounding_box(css(".wind-bar"))
-    expect bar.y >= 0.0 and bar.y + bar.height <= 640.0
+    expect is_inside(tab.bounding_box(css(".wind-bar")), window)
   }
 }
 

@@ -1,41 +1,17 @@
 // Merging two garments that are really one.
 import test_tabs { BrowserTab, css, open_blank_tab, open_tab, role, wait }
-import ./helpers/closets { backup_of, crowded_closet, date }
+import ./helpers/closets { backup_of, crowded_closet, date, ten_days_with_july }
 import ./helpers/driving {
   choose, entry, from_card, on_line, open_at, open_with, redo, save_elsewhere, set_wind, store_text,
   undo,
 }
+import ./helpers/layout { is_inside, resize_to }
 import ./helpers/reading {
   blown, figures, hanging, news, occasion_on, packed, packing_for, stored_wardrobe,
 }
 import ./rules/garment { Garment, max_nickname_size }
-import ./rules/occasion { Occasion }
-import ./rules/wardrobe { Outfit, Wardrobe }
 
 with test_tabs
-
-fn jeans_twice() -> Wardrobe {
-  var wardrobe = Wardrobe()
-  tee = wardrobe.add(Garment { shape: :tee, color: :white })
-  blue = wardrobe.add(Garment { shape: :jeans, color: :blue })
-  dress = wardrobe.add(Garment { shape: :dress, color: :black })
-  navy = wardrobe.add(Garment { shape: :jeans, color: :navy })
-  skirt = wardrobe.add(Garment { shape: :skirt, color: :red })
-  rows: List<(List<Text>, Outfit, Occasion?)> = [
-    (["2026-07-06", "2027-02-01"], [tee, blue], :work),
-    (["2027-02-03", "2027-02-04"], [tee, navy], none),
-    (["2027-02-05", "2027-02-06", "2027-02-07"], [dress], :going_out),
-    (["2027-02-08", "2027-02-09", "2027-02-10"], [tee, skirt], none),
-  ]
-  for (days, outfit, occasion) in rows {
-    for day in days {
-      wardrobe.log(date(day), outfit)
-      wardrobe.set_occasion(date(day), occasion)
-    }
-  }
-
-  wardrobe
-}
 
 // Returns the question, and what it goes on to say.
 fn ask(tab: BrowserTab, gone: Str, kept: Str) -> ignorable List<Text> {
@@ -57,7 +33,7 @@ fn card(tab: BrowserTab, name: Str) -> List<Text> {
 }
 
 test "a garment can be merged only into another under its heading, picked by picture and name" {
-  tab = open_with(jeans_twice())
+  tab = open_with(ten_days_with_july())
   for name in ["White tee", "Black dress"] {
     tab.click(on_line(name))
     expect tab.is_disabled("Merge into…")
@@ -70,17 +46,17 @@ test "a garment can be merged only into another under its heading, picked by pic
 }
 
 test "merging asks first, and a no changes nothing" {
-  tab = open_with(jeans_twice())
+  tab = open_with(ten_days_with_july())
   expect ask(tab, "Blue jeans", "Navy jeans") == [
     "Merge “Blue jeans” into “Navy jeans”?",
     "“Navy jeans” stays, and “Blue jeans” goes. In the diary, 2 days will change to “Navy jeans”.",
   ]
   if each(true, false) { tab.click("Cancel") } else { tab.press("escape") }
-  expect stored_wardrobe(tab) == jeans_twice() and tab.is_disabled("Undo")
+  expect stored_wardrobe(tab) == ten_days_with_july() and tab.is_disabled("Undo")
 }
 
 test "after a yes, the whole page follows the new diary, and the first garment's name is free" {
-  tab = open_with(jeans_twice())
+  tab = open_with(ten_days_with_july())
   merge(tab, "Blue jeans", "Navy jeans")
   if each(false, true) { tab.reload() }
   expect figures(tab) == ["4 of 4 garments left", "100% 10 of 10 days covered"]
@@ -98,7 +74,7 @@ test "after a yes, the whole page follows the new diary, and the first garment's
 }
 
 test "merging what blew away blows the same gusts again, and is one step" {
-  tab = open_with(jeans_twice())
+  tab = open_with(ten_days_with_july())
   tab.click("Cover 50% of my days")
   wait(3s)
   both_gone: List<Text> = ["Blue jeans Gust 1, lost 2 days", "Navy jeans Gust 2, lost 2 days"]
@@ -111,7 +87,7 @@ test "merging what blew away blows the same gusts again, and is one step" {
   expect figures(tab) == ["2 of 4 garments left", "40% 4 of 10 days covered"]
 
   undo(tab)
-  expect stored_wardrobe(tab) == jeans_twice() and tab.is_disabled(role(:button, "Undo"))
+  expect stored_wardrobe(tab) == ten_days_with_july() and tab.is_disabled(role(:button, "Undo"))
   expect blown(tab) == both_gone and figures(tab)[1] == "60% 6 of 10 days covered"
   for name in ["Blue jeans", "Navy jeans"] {
     expect card(tab, name)[0].starts_with("Worn on 2 days.")
@@ -122,7 +98,7 @@ test "merging what blew away blows the same gusts again, and is one step" {
 }
 
 test "a merge in the strongest wind leaves a gust fewer, and Undo puts that back too" {
-  tab = open_at(jeans_twice(), 5)
+  tab = open_at(ten_days_with_july(), 5)
   all_five = blown(tab)
   merge(tab, "Blue jeans", "Navy jeans")
   merge(tab, "Navy jeans", "Red skirt")
@@ -136,7 +112,7 @@ test "a merge in the strongest wind leaves a gust fewer, and Undo puts that back
 }
 
 test "Undo leaves the wind alone if she has turned or calmed it since the merge" {
-  tab = open_at(jeans_twice(), 5)
+  tab = open_at(ten_days_with_july(), 5)
   merge(tab, "Blue jeans", "Navy jeans")
   if each(true, false) { set_wind(tab, 0) } else { choose(tab, ["Only July"]) }
   undo(tab)
@@ -144,7 +120,7 @@ test "Undo leaves the wind alone if she has turned or calmed it since the merge"
 }
 
 test "under a choice, the days that don't count are merged too, and the choice stays" {
-  tab = open_with(jeans_twice())
+  tab = open_with(ten_days_with_july())
   choose(tab, ["Only July"])
   expect ask(tab, "Blue jeans", "Navy jeans")[1].contains(", 2 days will change")
   tab.click("Merge")
@@ -153,14 +129,14 @@ test "under a choice, the days that don't count are merged too, and the choice s
 }
 
 test "a garment that was never worn can be merged away, or can take over another's days" {
-  tab = open_with(jeans_twice())
+  tab = open_with(ten_days_with_july())
   for label in ["Add a garment", "Hoodie", "Gray", "Hang it up"] { tab.click(label) }
   choose(tab, ["Only July"])
   expect packed(tab).has("Gray hoodie Never worn")
   expect card(tab, "Gray hoodie")[0].starts_with("Never worn.")
   expect ask(tab, "Gray hoodie", "White tee")[1].ends_with("no days will change.")
   tab.click("Merge")
-  expect stored_wardrobe(tab).diary == jeans_twice().diary and hanging(tab).size == 5
+  expect stored_wardrobe(tab).diary == ten_days_with_july().diary and hanging(tab).size == 5
 
   undo(tab)
   expect ask(tab, "White tee", "Gray hoodie")[1].contains(", 7 days will change")
@@ -170,7 +146,7 @@ test "a garment that was never worn can be merged away, or can take over another
 
 test "the garment that stays is pinned if either was, and she's told if it gains the pin" {
   (is_blue_pinned, is_navy_pinned) = (each(false, true), each(false, true))
-  var wardrobe = jeans_twice()
+  var wardrobe = ten_days_with_july()
   wardrobe.set_pinned(2, is_blue_pinned)
   wardrobe.set_pinned(4, is_navy_pinned)
   tab = open_with(wardrobe)
@@ -187,7 +163,7 @@ test "it works by keyboard, and the focus stays where the garment was" {
     (on_line("Blue jeans"), css(".clothesline")),
     (entry("Blue jeans"), css(".packing-list ul")),
   )
-  tab = open_with(jeans_twice())
+  tab = open_with(ten_days_with_july())
   tab.focus(button)
   for is_yes in [false, true] {
     for key in ["enter", "tab", "tab", "tab", "enter", "down", "enter"] { tab.press(key) }
@@ -208,7 +184,7 @@ test "on a small phone, a long menu and a question with long names both fit, and
   wardrobe.add(Garment { shape: :hoodie, color: :red, nickname: kept })
   tab = open_blank_tab()
   tab.add_touch_screen()
-  tab.resize(340, 640)
+  window = resize_to(tab, (340, 640))
   store_text(tab, backup_of(wardrobe))
   tab.visit("/")
   for (target, opened) in [
@@ -217,9 +193,7 @@ test "on a small phone, a long menu and a question with long names both fit, and
     (role(:menuitem, kept), "dialog.confirm"),
   ] {
     tab.tap(target)
-    box = tab.bounding_box(css(opened))
-    expect box.x >= 0.0 and box.x + box.width <= 340.0
-    expect box.y >= 0.0 and box.y + box.height <= 640.0
+    expect is_inside(tab.bounding_box(css(opened)), window)
     expect (opened, tab.overflows_horizontally(css(opened))) == (opened, false)
   }
 
@@ -228,7 +202,7 @@ test "on a small phone, a long menu and a question with long names both fit, and
 }
 
 test "a garment that Undo brings back isn't still lit from before" {
-  tab = open_at(jeans_twice(), 5)
+  tab = open_at(ten_days_with_july(), 5)
   merge(tab, "Blue jeans", "Navy jeans")
   undo(tab)
   expect tab.count(css(".lit")) == 0
@@ -252,7 +226,7 @@ test "a double click on the second garment isn't a yes, even where the question 
 }
 
 test "another tab shows the merge, says what it did, and closes the first garment's card" {
-  tab = open_at(jeans_twice(), 2)
+  tab = open_at(ten_days_with_july(), 2)
   from_card(tab, "Blue jeans", ["Merge into…"])
   merge(open_tab("/"), "Blue jeans", "Navy jeans")
   wait(1s)
@@ -262,7 +236,7 @@ test "another tab shows the merge, says what it did, and closes the first garmen
 }
 
 test "two tabs that merge a pair in opposite directions keep one garment, with all its days" {
-  first = open_with(jeans_twice())
+  first = open_with(ten_days_with_july())
   second = open_tab("/")
   ask(first, "Blue jeans", "Navy jeans")
   ask(second, "Navy jeans", "Blue jeans")
@@ -274,9 +248,9 @@ test "two tabs that merge a pair in opposite directions keep one garment, with a
 }
 
 test "a yes doesn't cover a day that's logged meanwhile, or another garment with the same id" {
-  tab = open_with(jeans_twice())
+  tab = open_with(ten_days_with_july())
   ask(tab, "Blue jeans", "Navy jeans")
-  var theirs = jeans_twice()
+  var theirs = ten_days_with_july()
   if each(true, false) {
     theirs.log(date("2027-02-20"), [1, 2])
   } else {

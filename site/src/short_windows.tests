@@ -2,6 +2,7 @@
 import test_tabs { BoundingBox, BrowserTab, css, role, wait }
 import ./helpers/closets { days_ago, ten_days }
 import ./helpers/driving { day_cell, entry, from_card, open_with, pin, set_wind }
+import ./helpers/layout { is_inside, resize_to }
 import ./helpers/reading { news }
 import ./rules/garment { Garment, max_nickname_size }
 import ./rules/wardrobe { Wardrobe }
@@ -10,21 +11,9 @@ with test_tabs
 
 const windows: List<(Int, Int)> = [(427, 217), (844, 300)]
 
-fn window_of(tab: BrowserTab, size: (Int, Int)) -> BoundingBox {
-  tab.resize(size.0, size.1)
-  BoundingBox { x: 0.0, y: 0.0, width: F64(size.0), height: F64(size.1) }
-}
-
-fn is_inside(inner: BoundingBox, outer: BoundingBox) -> Bool {
-  outer.x <= inner.x
-    and inner.x + inner.width <= outer.x + outer.width
-    and outer.y <= inner.y
-    and inner.y + inner.height <= outer.y + outer.height
-}
-
 test "what the wind took is inside a short window, and so is the button that dismisses it" {
   tab = open_with(ten_days())
-  window = window_of(tab, each(windows))
+  window = resize_to(tab, each(windows))
   set_wind(tab, 1)
   pin(tab, "Blue jeans")
   wait(1s)
@@ -74,7 +63,7 @@ const more_windows: List<(Int, Int)> = windows + [(320, 256), (667, 479), (390, 
 test "the longest messages can be read and dismissed together, over the page or an editor" {
   set_time_limit(4m)
   tab = open_with(long_names())
-  window = window_of(tab, each(more_windows))
+  window = resize_to(tab, each(more_windows))
   set_wind(tab, 6)
   tab.set_storage_full(true)
   save = each("Save", "Save and go back a day")
@@ -92,7 +81,7 @@ test "the longest messages can be read and dismissed together, over the page or 
 test "a refused name, and a question about long names, can be read and answered" {
   set_time_limit(4m)
   tab = open_with(long_names())
-  window = window_of(tab, each(more_windows))
+  window = resize_to(tab, each(more_windows))
   from_card(tab, long_name(3), ["Edit"])
   tab.type("Nickname (optional)", long_name(4))
   tab.click("Save")

@@ -1,6 +1,7 @@
-import test_tabs { BrowserTab, css, open_tab, wait }
+import test_tabs { BoundingBox, BrowserTab, css, open_tab, wait }
 import ./helpers/closets { crowded_closet, small_wardrobe }
 import ./helpers/driving { choose, long_choice, open_with, set_wind }
+import ./helpers/layout { is_inside, resize_to }
 
 with test_tabs
 
@@ -33,16 +34,15 @@ test "the suitcase and its tag are on the first screen, clear of the wind's bar,
   set_time_limit(4m)
   size = each(0, 33, 55, 90, 200, 400)
   tab = if size == 33 { open_tab("/") } else { open_with(crowded_closet(size, days: min(size, 9))) }
-  tab.resize(1280, 800)
-  expect_suitcase_in_sight(tab)
+  window = resize_to(tab, (1280, 800))
+  expect_suitcase_in_sight(tab, window)
   choose(tab, long_choice)
-  expect_suitcase_in_sight(tab)
+  expect_suitcase_in_sight(tab, window)
 }
 
-fn expect_suitcase_in_sight(tab: BrowserTab) {
+fn expect_suitcase_in_sight(tab: BrowserTab, window: BoundingBox) {
   bar = tab.bounding_box(css(".wind-bar"))
   for part in tab.bounding_boxes(css(".suitcase, .suitcase .tag")) {
-    expect part.y >= 0.0 and part.y + part.height <= min(bar.y, 800.0)
-    expect part.x >= 0.0 and part.x + part.width <= 1280.0
+    expect is_inside(part, window) and part.y + part.height <= bar.y
   }
 }

@@ -100,6 +100,16 @@ pub fn ten_days() -> Wardrobe {
   wardrobe
 }
 
+// The same, but with one of Blue jeans' two days moved to July, and with some occasions.
+pub fn ten_days_with_july() -> Wardrobe {
+  var wardrobe = ten_days()
+  wardrobe.log(date("2026-07-06"), [1, 2])
+  wardrobe.log(date("2027-02-02"), [])
+  for day in ["2026-07-06", "2027-02-01"] { wardrobe.set_occasion(date(day), :work) }
+  for day in 5..=7 { wardrobe.set_occasion(date("2027-02-0{day}"), :going_out) }
+  wardrobe
+}
+
 // Low numbers are worn most, as favorites are.
 pub fn crowded_closet(size: Int, days: Int = 365) -> Wardrobe {
   var wardrobe = Wardrobe(), rng = random.new(1)
