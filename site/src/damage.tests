@@ -3,7 +3,7 @@ import test_tabs { css }
 import ./helpers/changes { Change, attempt }
 import ./helpers/closets { backup_of, small_wardrobe }
 import ./helpers/driving { on_line, open_with, open_with_text, save_elsewhere, store_text }
-import ./helpers/reading { hanging, stored_text }
+import ./helpers/reading { can_label, hanging, stored_text }
 
 with test_tabs
 
@@ -15,6 +15,12 @@ test "every kind of change asks first, and the damaged closet stays if she says 
   set_time_limit(4m)
   tab = open_with_text(damaged)
   for change in Change.all {
+    // The sample has no day to label, so the test of unheard damage tries that.
+    if change == :label {
+      expect not can_label(tab)
+      continue
+    }
+
     attempt(tab, change)
     expect tab.is_visible(question) and stored_text(tab) == damaged
     tab.click("Keep it")
@@ -49,11 +55,11 @@ test "the damaged closet can be downloaded as it is, and a backup opened in its 
 }
 
 test "damage that the tab hasn't heard of isn't saved over, by a change or by Undo" {
-  is_undo = each(false, true)
+  (change, is_undo) = each((Change.pin, false), (Change.label, false), (Change.pin, true))
   tab = open_with(small_wardrobe())
   attempt(tab, :clear_day)
   store_text(tab, damaged, is_heard: false)
-  if is_undo { tab.click("Undo") } else { attempt(tab, :pin) }
+  if is_undo { tab.click("Undo") } else { attempt(tab, change) }
   expect tab.is_visible(question) == not is_undo
   expect stored_text(tab) == damaged
 }

@@ -85,7 +85,7 @@ test "labels that couldn't be saved are in a backup, and are saved with the next
   tab = open_with(ten_days())
   all_work = List.filled(10, Occasion.work)
   tab.set_storage_full(true)
-  for target in [css("#packing-for"), "Label them as Work", "Label"] { tab.click(target) }
+  attempt(tab, :label)
   expect is_warned(tab) and backup_from(tab).occasions.values() == all_work
   expect stored_wardrobe(tab).occasions.is_empty()
   tab.click("OK")

@@ -2,7 +2,7 @@
 import test_tabs { BrowserTab, css, role }
 import ./helpers/closets { date, two_seasons }
 import ./helpers/driving { choose, open_with, save_elsewhere, set_wind, undo }
-import ./helpers/reading { figures, news, occasion_on, stored_wardrobe }
+import ./helpers/reading { can_label, figures, news, occasion_on, stored_wardrobe }
 import ./rules/occasion { Occasion }
 import ./rules/wardrobe { Wardrobe }
 
@@ -12,14 +12,6 @@ with test_tabs
 fn ask(tab: BrowserTab, occasion: Str) -> List<Text> {
   for target in [css("#packing-for"), "Label them as {occasion}"] { tab.click(target) }
   tab.texts(css("dialog.confirm h2"))
-}
-
-fn can_label(tab: BrowserTab) -> Bool {
-  tab.click(css("#packing-for"))
-  enabled = tab.count(css(".labeling button:enabled"))
-  tab.press("escape")
-  expect enabled is 0 | 4
-  enabled > 0
 }
 
 fn two_seasons_with(days: [Str], occasion: Occasion) -> Wardrobe {

@@ -3,7 +3,7 @@ import locale
 import messages
 import test_tabs { BrowserTab, css, open_tab, role, wait }
 import ./helpers/changes { Change, attempt }
-import ./helpers/closets { two_seasons }
+import ./helpers/closets { small_wardrobe, two_seasons }
 import ./helpers/driving { choose, entry, on_line, open_with, pin, set_wind, turn_to_day }
 import ./helpers/reading {
   blown, figures, hanging, news, occasion_on, packed, packing_for, stored_text,
@@ -198,7 +198,7 @@ test "the lines and threads follow the whole diary" {
 test "replacing the closet ticks everything, and no other change does" {
   set_time_limit(2m)
   change = each(Change.all)
-  tab = open_tab("/")
+  tab = if change == :label { open_with(small_wardrobe()) } else { open_tab("/") }
   choose(tab, ["Only February"])
   attempt(tab, change)
   expect packing_for(tab)

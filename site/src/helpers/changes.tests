@@ -1,5 +1,5 @@
-// Each way to change the closet, for the tests that try them all. They suit the sample, and the
-// small wardrobe too.
+// Each way to change the closet, for the tests that try them all. They suit the small wardrobe
+// and the ten days. All but labeling suit the sample too, in which every day has its occasion.
 import test_tabs { BrowserTab, css, role }
 import ./closets { backup_of, small_wardrobe }
 import ./driving { day_cell, on_line, open_backup }
@@ -12,6 +12,7 @@ pub type Change =
   | merge
   | log
   | clear_day
+  | label
   | empty
   | sample
   | backup
@@ -25,6 +26,7 @@ pub fn attempt(tab: BrowserTab, change: Change) {
     :merge => [on_line("Blue jeans"), "Merge into…", css("[role=menuitem]:first-child"), "Merge"]
     :log => ["Log today", role(:checkbox, "White tee"), "Save and go back a day"]
     :clear_day => [day_cell(1), "Clear this day"]
+    :label => [css("#packing-for"), "Label them as Work", "Label"]
     :empty => ["Empty the closet"]
     :sample => ["Load the sample"]
     :backup => []

@@ -52,3 +52,11 @@ pub fn stored_text(tab: BrowserTab) -> Text? { tab.stored(:local, "wardrobe") }
 pub fn stored_wardrobe(tab: BrowserTab) -> Wardrobe {
   json.decode<Snapshot>(stored_text(tab) else "").wardrobe
 }
+
+pub fn can_label(tab: BrowserTab) -> Bool {
+  tab.click(css("#packing-for"))
+  enabled = tab.count(css(".labeling button:enabled"))
+  tab.press("escape")
+  expect enabled is 0 | 4
+  enabled > 0
+}
