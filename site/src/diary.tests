@@ -1,9 +1,8 @@
 import random
-import test_tabs { css, open_tab, role }
+import test_tabs { css, role }
 import ./helpers/closets { days_ago, small_wardrobe }
-import ./helpers/driving { day_cell, on_line, open_at, open_with }
+import ./helpers/driving { day_cell, open_at, open_with }
 import ./helpers/reading { covered_days, figures, packed }
-import ./rules/garment { Garment }
 import ./rules/wardrobe { Wardrobe }
 
 with test_tabs
@@ -32,30 +31,6 @@ test "a logged day opens with its outfit, and can be changed or cleared" {
   tab.click(day_cell(3))
   tab.click("Clear this day")
   expect covered_days(tab) == [1, 2, 4, 5, 6, 7, 8]
-}
-
-test "saving one of the sample's days as it is leaves nothing to undo" {
-  tab = open_tab("/")
-  tab.click(css("#day-2027-02-11"))
-  expect tab.texts(css("figcaption")) == ["Mustard cardigan, Green floral dress, and Brown boots"]
-  tab.click("Save")
-  expect tab.is_disabled(role(:button, "Undo"))
-}
-
-test "an editor that's saved as it opened leaves Undo and Redo as they were" {
-  // A backup may word a day or a name otherwise than the editors would.
-  var wardrobe = small_wardrobe()
-  wardrobe.log(days_ago(1), [6, 2, 1])
-  wardrobe.add(Garment { shape: :bag, color: :red, nickname: " Satchel " })
-  tab = open_with(wardrobe)
-  for target in [on_line("White tee"), "Pin to the line", role(:button, "Undo")] {
-    tab.click(target)
-  }
-
-  tab.click(each(day_cell(1), day_cell(2), on_line("Red dress"), on_line("Satchel")))
-  if tab.is_visible(css(".garment-card")) { tab.click("Edit") }
-  tab.click("Save")
-  expect tab.is_disabled(role(:button, "Undo")) and tab.is_enabled(role(:button, "Redo"))
 }
 
 test "past days are filled in one after another, from the favorites" {

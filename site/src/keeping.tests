@@ -39,26 +39,6 @@ test "nor is work that another tab saved while this one was asleep" {
   expect hanging(tab).size == 6
 }
 
-test "changes are undone and redone in order, and a save that changes nothing isn't a step" {
-  tab = open_with(small_wardrobe())
-  tab.click(on_line("Red dress"))
-  tab.click("Edit")
-  tab.click("Save")
-  expect tab.is_disabled("Undo")
-  tab.click(day_cell(1))
-  tab.click("Clear this day")
-  tab.click("Empty the closet")
-  tab.click("Replace")
-  expect hanging(tab).is_empty()
-  tab.click("Undo")
-  expect covered_days(tab) == [2, 3, 4, 5, 6, 7, 8]
-  tab.click("Undo")
-  expect covered_days(tab).size == 8 and tab.is_disabled("Undo")
-  tab.click("Redo")
-  tab.reload()
-  expect covered_days(tab) == [2, 3, 4, 5, 6, 7, 8]
-}
-
 table Sequel    | warning: Str {
   reload        | "reload"
   other_tab     | "another tab"

@@ -2,8 +2,8 @@
 import test_tabs { BrowserTab, css, open_blank_tab, open_tab, role, wait }
 import ./helpers/closets { backup_of, crowded_closet, date, ten_days_with_july }
 import ./helpers/driving {
-  choose, entry, from_card, on_line, open_at, open_with, redo, save_elsewhere, set_wind, store_text,
-  undo,
+  ask_to_merge, choose, entry, from_card, merge, on_line, open_at, open_with, redo, save_elsewhere,
+  store_text, undo,
 }
 import ./helpers/layout { is_inside, resize_to }
 import ./helpers/reading {
@@ -12,17 +12,6 @@ import ./helpers/reading {
 import ./rules/garment { Garment, max_nickname_size }
 
 with test_tabs
-
-// Returns the question, and what it goes on to say.
-fn ask(tab: BrowserTab, gone: Str, kept: Str) -> ignorable List<Text> {
-  for target in [entry(gone), "Merge into…", role(:menuitem, kept)] { tab.click(target) }
-  tab.texts(css("dialog.confirm :is(h2, p)"))
-}
-
-fn merge(tab: BrowserTab, gone: Str, kept: Str) {
-  ask(tab, gone, kept)
-  tab.click("Merge")
-}
 
 // A card's facts, and then its companions.
 fn card(tab: BrowserTab, name: Str) -> List<Text> {
@@ -47,7 +36,7 @@ test "a garment can be merged only into another under its heading, picked by pic
 
 test "merging asks first, and a no changes nothing" {
   tab = open_with(ten_days_with_july())
-  expect ask(tab, "Blue jeans", "Navy jeans") == [
+  expect ask_to_merge(tab, "Blue jeans", "Navy jeans") == [
     "Merge “Blue jeans” into “Navy jeans”?",
     "“Navy jeans” stays, and “Blue jeans” goes. In the diary, 2 days will change to “Navy jeans”.",
   ]
@@ -97,32 +86,10 @@ test "merging what blew away blows the same gusts again, and is one step" {
   expect stored_wardrobe(tab) == merged and hanging(tab) == ["White tee", "Navy jeans"]
 }
 
-test "a merge in the strongest wind leaves a gust fewer, and Undo puts that back too" {
-  tab = open_at(ten_days_with_july(), 5)
-  all_five = blown(tab)
-  merge(tab, "Blue jeans", "Navy jeans")
-  merge(tab, "Navy jeans", "Red skirt")
-  expect tab.value("Wind") == "3"
-  for (press, wind) in [("Undo", "4"), ("Undo", "5"), ("Redo", "4"), ("Undo", "5")] {
-    tab.click(role(:button, press))
-    expect tab.value("Wind") == wind and hanging(tab).is_empty()
-  }
-
-  expect blown(tab) == all_five and news(tab).is_empty()
-}
-
-test "Undo leaves the wind alone if she has turned or calmed it since the merge" {
-  tab = open_at(ten_days_with_july(), 5)
-  merge(tab, "Blue jeans", "Navy jeans")
-  if each(true, false) { set_wind(tab, 0) } else { choose(tab, ["Only July"]) }
-  undo(tab)
-  expect tab.value("Wind") == "0" and hanging(tab).size == 5
-}
-
 test "under a choice, the days that don't count are merged too, and the choice stays" {
   tab = open_with(ten_days_with_july())
   choose(tab, ["Only July"])
-  expect ask(tab, "Blue jeans", "Navy jeans")[1].contains(", 2 days will change")
+  expect ask_to_merge(tab, "Blue jeans", "Navy jeans")[1].contains(", 2 days will change")
   tab.click("Merge")
   expect packing_for(tab) == "July" and figures(tab)[1] == "100% 1 of 1 day covered"
   expect packed(tab).has("Navy jeans Worn on 1 day that counts and on 3 others")
@@ -134,12 +101,12 @@ test "a garment that was never worn can be merged away, or can take over another
   choose(tab, ["Only July"])
   expect packed(tab).has("Gray hoodie Never worn")
   expect card(tab, "Gray hoodie")[0].starts_with("Never worn.")
-  expect ask(tab, "Gray hoodie", "White tee")[1].ends_with("no days will change.")
+  expect ask_to_merge(tab, "Gray hoodie", "White tee")[1].ends_with("no days will change.")
   tab.click("Merge")
   expect stored_wardrobe(tab).diary == ten_days_with_july().diary and hanging(tab).size == 5
 
   undo(tab)
-  expect ask(tab, "White tee", "Gray hoodie")[1].contains(", 7 days will change")
+  expect ask_to_merge(tab, "White tee", "Gray hoodie")[1].contains(", 7 days will change")
   tab.click("Merge")
   expect packed(tab).has("Gray hoodie Worn on 1 day that counts and on 6 others")
 }
@@ -150,7 +117,8 @@ test "the garment that stays is pinned if either was, and she's told if it gains
   wardrobe.set_pinned(2, is_blue_pinned)
   wardrobe.set_pinned(4, is_navy_pinned)
   tab = open_with(wardrobe)
-  expect ask(tab, "Blue jeans", "Navy jeans")[1].ends_with("“Navy jeans” will get the pin.")
+  expect ask_to_merge(tab, "Blue jeans", "Navy jeans")[1]
+      .ends_with("“Navy jeans” will get the pin.")
     == (is_blue_pinned and not is_navy_pinned)
   tab.click("Merge")
   expect hanging(tab).has("Navy jeans, pinned") == (is_blue_pinned or is_navy_pinned)
@@ -238,8 +206,8 @@ test "another tab shows the merge, says what it did, and closes the first garmen
 test "two tabs that merge a pair in opposite directions keep one garment, with all its days" {
   first = open_with(ten_days_with_july())
   second = open_tab("/")
-  ask(first, "Blue jeans", "Navy jeans")
-  ask(second, "Navy jeans", "Blue jeans")
+  ask_to_merge(first, "Blue jeans", "Navy jeans")
+  ask_to_merge(second, "Navy jeans", "Blue jeans")
   for tab in [first, second] { tab.click("Merge") }
   expect second.has_text(css(".toasts"), "nothing was saved")
   for tab in [first, second] {
@@ -249,7 +217,7 @@ test "two tabs that merge a pair in opposite directions keep one garment, with a
 
 test "a yes doesn't cover a day that's logged meanwhile, or another garment with the same id" {
   tab = open_with(ten_days_with_july())
-  ask(tab, "Blue jeans", "Navy jeans")
+  ask_to_merge(tab, "Blue jeans", "Navy jeans")
   var theirs = ten_days_with_july()
   if each(true, false) {
     theirs.log(date("2027-02-20"), [1, 2])

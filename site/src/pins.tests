@@ -1,6 +1,6 @@
 import test_tabs { css, wait }
-import ./helpers/closets { four_garments, small_wardrobe }
-import ./helpers/driving { entry, on_line, open_at, open_with, pin, set_wind }
+import ./helpers/closets { four_garments, small_wardrobe, ten_days }
+import ./helpers/driving { entry, from_card, on_line, open_at, open_with, pin, set_wind }
 import ./helpers/reading { blown, covered_days, hanging, packed }
 
 with test_tabs
@@ -84,6 +84,13 @@ test "a garment's card closes if the wind takes it meanwhile" {
   expect tab.is_visible("Pin to the line")
   wait(2s)
   expect not tab.is_visible("Pin to the line")
+}
+
+test "unpinning doesn't put back the gust that the pin took" {
+  tab = open_at(ten_days(), 5)
+  pin(tab, "Blue jeans")
+  from_card(tab, "Blue jeans", ["Unpin"])
+  expect tab.value("Wind") == "4" and hanging(tab) == ["White tee"]
 }
 
 test "a wind that pins have calmed doesn't come back by itself" {

@@ -1,8 +1,8 @@
 // Undo puts back the gusts that a pin, a deletion or a merge took from the wind.
 import test_tabs { BrowserTab, role, wait }
-import ./helpers/closets { ten_days }
-import ./helpers/driving { from_card, log_dress, open_at, pin, redo, set_wind, undo }
-import ./helpers/reading { figures, hanging }
+import ./helpers/closets { ten_days, ten_days_with_july }
+import ./helpers/driving { choose, from_card, log_dress, merge, open_at, pin, redo, set_wind, undo }
+import ./helpers/reading { blown, figures, hanging, news }
 
 with test_tabs
 
@@ -20,7 +20,7 @@ test "each Undo of a pin puts its gust back" {
   expect is_strongest(tab)
 }
 
-test "so does Undo of a deletion" {
+test "Undo of a deletion puts its gust back" {
   tab = open_at(ten_days(), 5)
   from_card(tab, "Blue jeans", ["Edit", "Delete", "Delete it"])
   expect tab.value("Wind") == "4"
@@ -28,9 +28,23 @@ test "so does Undo of a deletion" {
   expect is_strongest(tab)
 }
 
-test "so does Undo of a merge that was redone" {
+test "a merge in the strongest wind leaves a gust fewer, and Undo puts that back too" {
+  tab = open_at(ten_days_with_july(), 5)
+  all_five = blown(tab)
+  merge(tab, "Blue jeans", "Navy jeans")
+  merge(tab, "Navy jeans", "Red skirt")
+  expect tab.value("Wind") == "3"
+  for (press, wind) in [("Undo", "4"), ("Undo", "5"), ("Redo", "4"), ("Undo", "5")] {
+    tab.click(role(:button, press))
+    expect tab.value("Wind") == wind and hanging(tab).is_empty()
+  }
+
+  expect blown(tab) == all_five and news(tab).is_empty()
+}
+
+test "Undo of a merge that was redone puts back the gust that Redo took" {
   tab = open_at(ten_days(), 0)
-  from_card(tab, "Blue jeans", ["Merge into…", role(:menuitem, "Navy jeans"), "Merge"])
+  merge(tab, "Blue jeans", "Navy jeans")
   undo(tab)
   set_wind(tab, 5)
   redo(tab)
@@ -39,19 +53,20 @@ test "so does Undo of a merge that was redone" {
   expect is_strongest(tab)
 }
 
-test "unpinning doesn't put the gust back" {
-  tab = open_at(ten_days(), 5)
-  pin(tab, "Blue jeans")
-  from_card(tab, "Blue jeans", ["Unpin"])
-  expect tab.value("Wind") == "4" and hanging(tab) == ["White tee"]
-}
-
-test "nor does Undo, once she has turned the wind" {
+test "Undo leaves the wind alone if she has turned it since the pin" {
   tab = open_at(ten_days(), 5)
   pin(tab, "Blue jeans")
   set_wind(tab, 2)
   undo(tab)
   expect tab.value("Wind") == "2" and figures(tab)[1] == "60% 6 of 10 days covered"
+}
+
+test "Undo leaves the wind alone if she has turned or calmed it since the merge" {
+  tab = open_at(ten_days_with_july(), 5)
+  merge(tab, "Blue jeans", "Navy jeans")
+  if each(true, false) { set_wind(tab, 0) } else { choose(tab, ["Only July"]) }
+  undo(tab)
+  expect tab.value("Wind") == "0" and hanging(tab).size == 5
 }
 
 test "a pin's gust comes back with the Undo of that pin, and not of a day that was logged later" {

@@ -64,6 +64,17 @@ pub fn from_card(tab: BrowserTab, name: Str, presses: [Text]) {
 
 pub fn pin(tab: BrowserTab, name: Str) { from_card(tab, name, ["Pin to the line"]) }
 
+// Returns the question, and what it goes on to say.
+pub fn ask_to_merge(tab: BrowserTab, gone: Str, kept: Str) -> ignorable List<Text> {
+  from_card(tab, gone, ["Merge into…", role(:menuitem, kept)])
+  tab.texts(css("dialog.confirm :is(h2, p)"))
+}
+
+pub fn merge(tab: BrowserTab, gone: Str, kept: Str) {
+  ask_to_merge(tab, gone, kept)
+  tab.click("Merge")
+}
+
 // Once the pointer has rested on these buttons, a tooltip has their words too.
 pub fn undo(tab: BrowserTab) { tab.click(role(:button, "Undo")) }
 pub fn redo(tab: BrowserTab) { tab.click(role(:button, "Redo")) }
