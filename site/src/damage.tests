@@ -11,6 +11,12 @@ const damaged = `{"wardrobe":{"garments":[[1,{"shape":"tee","col`
 const warning = "Your saved closet couldn't be read, so this is the sample."
 const question = "Replace your saved closet?"
 
+test "the page says so if the saved closet is damaged, and loading leaves it there" {
+  tab = open_with_text("damaged")
+  expect tab.is_visible("Your saved closet couldn't be read, so this is the sample.")
+  expect stored_text(tab) == "damaged"
+}
+
 test "every kind of change asks first, and the damaged closet stays if she says no" {
   set_time_limit(4m)
   tab = open_with_text(damaged)

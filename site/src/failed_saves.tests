@@ -41,6 +41,18 @@ fn backup_from(tab: BrowserTab) -> Wardrobe {
   json.decode<Snapshot>(tab.downloads().last()?.text() else "").wardrobe
 }
 
+test "the page says so if it can't save, and holds the changes meanwhile" {
+  tab = open_with(small_wardrobe())
+  tab.set_storage_full(true)
+  for count in [1, 2] {
+    tab.click(day_cell(count))
+    tab.click("Clear this day")
+  }
+
+  expect tab.screen().contains("Your changes couldn't be saved on this device.")
+  expect covered_days(tab) == [3, 4, 5, 6, 7, 8]
+}
+
 test "after a failed save, another tab's days win, and Undo doesn't erase them" {
   first = open_with(ten_days())
   first.set_storage_full(true)

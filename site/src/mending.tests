@@ -65,3 +65,13 @@ test "garments can be added to a closet that's saved with few ids left, or none"
   expect hanging(tab) == ["Red tee", "Red hat", "Sky coat, pinned", "Sky bag, pinned"]
   expect tab.name_of(day_cell(1)) == "February 28, 2027: covered, in Red hat"
 }
+
+test "a closet that's saved with huge ids is still drawn" {
+  id = 9_000_000_000_000_000_000
+  garments =
+    "[[1,\{\"shape\":\"hat\",\"color\":\"red\"}],[{id},\{\"shape\":\"tee\",\"color\":\"red\"}]]"
+  tab = open_with_text(
+    "\{\"wardrobe\":\{\"garments\":{garments},\"pinned\":[],\"diary\":\{\"2027-02-01\":[1,{id}]},\"next_id\":{id + 1}}}"
+  )
+  expect hanging(tab) == ["Red hat", "Red tee"] and tab.count(css(".thread, .packed")) == 3
+}

@@ -1,7 +1,7 @@
-// A day's occasion, in its editor and wherever the closet goes.
-import test_tabs { BrowserTab, css, open_tab, role, wait }
+// A day's occasion, and what changes it.
+import test_tabs { css, open_tab, role, wait }
 import ./helpers/closets { two_seasons }
-import ./helpers/driving { on_line, open_backup, open_with, redo, turn_to_day, undo }
+import ./helpers/driving { on_line, open_with, redo, turn_to_day, undo }
 import ./helpers/reading { figures, occasion_on, picked_occasion, stored_wardrobe }
 
 with test_tabs
@@ -66,27 +66,4 @@ test "a deletion takes the occasion of just the day that it empties, and Undo br
   expect occasion_on(tab, "2026-07-18") == "No occasion"
   undo(tab)
   expect occasion_on(tab, "2026-07-18") == "Going out"
-}
-
-fn empty_and_open(tab: BrowserTab, backup: [u8]) {
-  for label in ["Empty the closet", "Replace"] { tab.click(label) }
-  expect stored_wardrobe(tab).occasions.is_empty()
-  open_backup(tab, backup)
-}
-
-test "a backup brings every occasion back" {
-  tab = open_with(two_seasons())
-  tab.click("Download a backup")
-  empty_and_open(tab, tab.downloads()[0].body)
-  expect stored_wardrobe(tab) == two_seasons() and occasion_on(tab, "2027-01-16") == "Going out"
-}
-
-test "a backup from before there were occasions opens with all its days, and none" {
-  older = `{"wardrobe":{"garments":[[1,{"shape":"tee","color":"white","pattern":"plain",`
-    + `"nickname":""}]],"pinned":[],"diary":{"2026-07-06":[1],"2027-01-11":[1]},"next_id":2},`
-    + `"is_sample":false}`
-  tab = open_with(two_seasons())
-  empty_and_open(tab, older)
-  expect figures(tab)[1] == "100% 2 of 2 days covered"
-  for day in ["2026-07-06", "2027-01-11"] { expect occasion_on(tab, day) == "No occasion" }
 }

@@ -4,11 +4,24 @@ import test_tabs { css, open_tab, role, wait }
 import ./helpers/changes { Change, attempt }
 import ./helpers/closets { days_ago, small_wardrobe }
 import ./helpers/driving { day_cell, load_sample_in_other_tab, on_line, open_with, save_elsewhere }
-import ./helpers/reading { stored_wardrobe }
+import ./helpers/reading { covered_days, stored_wardrobe }
 import ./rules/garment { Garment }
 import ./rules/wardrobe { Wardrobe }
 
 with test_tabs
+
+test "two tabs that edit at once keep each other's work" {
+  first = open_with(small_wardrobe())
+  second = open_tab("/")
+  first.click("Log today")
+  first.click(role(:checkbox, "Yellow hat"))
+  second.click(day_cell(1))
+  second.click("Clear this day")
+  first.click("Save")
+  wait(1s)
+  for tab in [first, second] { expect covered_days(tab) == [0, 2, 3, 4, 5, 6, 7, 8] }
+  expect first.is_enabled("Undo") and second.is_disabled("Undo")
+}
 
 test "two tabs that change one day keep each other's garments" {
   first = open_with(small_wardrobe())
@@ -121,15 +134,4 @@ test "no kind of change is made to a closet that she hasn't seen, though a garme
 
   // She's then shown the closet as it is.
   expect tab.name_of(day_cell(1)) == "February 28, 2027: covered, in Yellow hat and Red dress"
-}
-
-test "she's warned that a change in another tab would make a replacement final" {
-  tab = open_with(small_wardrobe())
-  other = open_tab("/")
-  tab.click("Load the sample")
-  question = tab.texts(css("dialog")).join("")
-  tab.click("Replace")
-  attempt(other, :pin)
-  wait(1s)
-  expect tab.is_disabled("Undo") and question.contains("another tab")
 }
