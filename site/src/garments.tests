@@ -1,15 +1,10 @@
-import test_tabs { BrowserTab, css, open_tab, role, wait }
+import test_tabs { css, role, wait }
 import ./helpers/closets { small_wardrobe, ten_days }
-import ./helpers/driving { from_card, load_sample_in_other_tab, on_line, open_at, open_with }
+import ./helpers/driving { from_card, on_line, open_at, open_editor, open_with }
 import ./helpers/reading { blown, covered_days, figures, hanging, packed }
 import ./rules/wardrobe { Wardrobe }
 
 with test_tabs
-
-fn open_editor(tab: BrowserTab, name: Str) {
-  tab.click(on_line(name))
-  tab.click("Edit")
-}
 
 test "a garment is drawn as it was described, and is still there after a reload" {
   tab = open_with(Wardrobe())
@@ -119,21 +114,6 @@ test "deleting a garment asks first, and takes it out of the diary" {
   expect covered_days(tab) == [1, 3, 4, 5, 6, 7, 8]
 }
 
-test "a garment's editor and card go if another tab deletes it" {
-  editor = open_with(small_wardrobe())
-  open_editor(editor, "Red dress")
-  viewer = open_tab("/")
-  viewer.click(on_line("Red dress"))
-  other = open_tab("/")
-  open_editor(other, "Red dress")
-  other.click("Delete")
-  other.click("Delete it")
-  wait(1s)
-  for tab in [editor, viewer] {
-    expect not tab.is_visible(role(:dialog)) and hanging(tab).size == 5
-  }
-}
-
 test "a garment stays if she doesn't agree to delete it" {
   tab = open_with(small_wardrobe())
   open_editor(tab, "Red dress")
@@ -141,16 +121,4 @@ test "a garment stays if she doesn't agree to delete it" {
   tab.press("escape")
   tab.click("Cancel")
   expect figures(tab) == ["6 of 6 garments left", "100% 8 of 8 days covered"]
-}
-
-test "an editor doesn't touch another garment that another tab's closet gives its id to" {
-  editor = open_with(small_wardrobe())
-  open_editor(editor, "Red dress")
-  editor.click("Delete")
-  expect editor.is_visible("Delete “Red dress”?")
-  load_sample_in_other_tab()
-  wait(1s)
-  expect editor.count(css(".editor")) == 0
-  editor.click("Delete it")
-  expect not editor.is_visible(css("dialog")) and editor.count(css(".garment")) == 33
 }

@@ -1,18 +1,12 @@
 // Giving one occasion to all the days that count and have none.
-import test_tabs { BrowserTab, css, role }
+import test_tabs { css, role }
 import ./helpers/closets { date, two_seasons }
-import ./helpers/driving { choose, open_with, save_elsewhere, set_wind, undo }
+import ./helpers/driving { ask_to_label, choose, open_with, set_wind, undo }
 import ./helpers/reading { can_label, figures, news, occasion_on, stored_wardrobe }
 import ./rules/occasion { Occasion }
 import ./rules/wardrobe { Wardrobe }
 
 with test_tabs
-
-// Returns the question.
-fn ask(tab: BrowserTab, occasion: Str) -> List<Text> {
-  for target in [css("#packing-for"), "Label them as {occasion}"] { tab.click(target) }
-  tab.texts(css("dialog.confirm h2"))
-}
 
 fn two_seasons_with(days: [Str], occasion: Occasion) -> Wardrobe {
   var wardrobe = two_seasons()
@@ -27,12 +21,12 @@ test "weekdays are labeled after a yes, as one step, and no other day changes" {
   tab.click(css("#packing-for"))
   expect tab.is_visible("Days that count: 6. Label the 3 with no occasion as")
   tab.press("escape")
-  expect ask(tab, "Work") == ["Label 3 days as Work?"]
+  expect ask_to_label(tab, "Work") == ["Label 3 days as Work?"]
   tab.click("Cancel")
   expect stored_wardrobe(tab) == two_seasons() and tab.is_disabled("Undo")
   expect tab.is_focused(css("#packing-for"))
 
-  _ = ask(tab, "Work")
+  _ = ask_to_label(tab, "Work")
   tab.click("Label")
   expect stored_wardrobe(tab) == two_seasons_with(["2026-07-07", "2027-01-13", "2027-01-14"], :work)
   expect occasion_on(tab, "2027-01-13") == "Work" and not can_label(tab)
@@ -40,7 +34,7 @@ test "weekdays are labeled after a yes, as one step, and no other day changes" {
   expect stored_wardrobe(tab) == two_seasons() and tab.is_disabled(role(:button, "Undo"))
 
   tab.click("Tick everything")
-  expect ask(tab, "Sport") == ["Label 4 days as Sport?"]
+  expect ask_to_label(tab, "Sport") == ["Label 4 days as Sport?"]
   tab.click("Label")
   expect stored_wardrobe(tab)
     == two_seasons_with(["2025-07-12", "2026-07-07", "2027-01-13", "2027-01-14"], :sport)
@@ -57,18 +51,8 @@ test "labeling days so that they stop counting blows the same gusts again, and s
   tab = open_with(two_seasons())
   choose(tab, ["Only No occasion", "Leisure"])
   set_wind(tab, 2)
-  _ = ask(tab, "Work")
+  _ = ask_to_label(tab, "Work")
   tab.click("Label")
   expect news(tab) == ["The wind took Gray sweater. Black dress came back."]
   expect figures(tab) == ["4 of 6 garments left", "100% 1 of 1 day covered"]
-}
-
-test "a yes about four days doesn't label a fifth that another tab has logged meanwhile" {
-  tab = open_with(two_seasons())
-  _ = ask(tab, "Work")
-  var theirs = two_seasons()
-  theirs.log(date("2027-02-01"), [1])
-  save_elsewhere(tab, theirs, is_heard: each(true, false))
-  tab.click("Label")
-  expect stored_wardrobe(tab) == theirs and tab.has_text(css(".toasts"), "nothing was saved")
 }

@@ -1,6 +1,6 @@
 // Saved closets that hold what the editors never make.
 import test_tabs { css }
-import ./helpers/driving { day_cell, on_line, open_with_text, store_text }
+import ./helpers/driving { day_cell, on_line, open_with_text }
 import ./helpers/reading { hanging }
 import ./rules/stored { highest_next_id }
 
@@ -37,17 +37,6 @@ test "a closet that was saved with two names that only look alike still opens" {
   twin = `{"shape":"hat","color":"red","nickname":"Red  tee"}`
   tab = open_with_text(saved("[[1,{tee}],[2,{twin}]]", "[2]", 3))
   expect hanging(tab) == ["Red tee", "Red tee 2"]
-}
-
-test "a tab that hasn't heard of a garment can't add another of its name" {
-  tab = open_with_text(saved("[[1,{hat}]]", "[1]", 2))
-  tab.click("Add a garment")
-  tab.click("Red")
-  store_text(tab, saved("[[1,{hat}],[2,{tee}]]", "[1]", 3), is_heard: false)
-  tab.click("Hang it up")
-  expect tab.is_visible("You already have “Red tee”. Give this one a nickname of its own.")
-  tab.click("Cancel")
-  expect hanging(tab) == ["Red hat", "Red tee"]
 }
 
 test "garments can be added to a closet that's saved with few ids left, or none" {

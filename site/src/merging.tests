@@ -1,9 +1,8 @@
 // Merging two garments that are really one.
 import test_tabs { BrowserTab, css, open_blank_tab, open_tab, role, wait }
-import ./helpers/closets { backup_of, crowded_closet, date, ten_days_with_july }
+import ./helpers/closets { backup_of, crowded_closet, ten_days_with_july }
 import ./helpers/driving {
-  ask_to_merge, choose, entry, from_card, merge, on_line, open_at, open_with, redo, save_elsewhere,
-  store_text, undo,
+  ask_to_merge, choose, entry, merge, on_line, open_at, open_with, redo, store_text, undo,
 }
 import ./helpers/layout { is_inside, resize_to }
 import ./helpers/reading {
@@ -191,41 +190,4 @@ test "a double click on the second garment isn't a yes, even where the question 
   tab.point_at(role(:menuitem, "Black trousers"), yes.x - item.x + 20.0, yes.y - item.y + 10.0)
   tab.double_click(role(:menuitem, "Black trousers"))
   expect tab.is_visible("Merge “Blue jeans” into “Black trousers”?") and hanging(tab).size == 33
-}
-
-test "another tab shows the merge, says what it did, and closes the first garment's card" {
-  tab = open_at(ten_days_with_july(), 2)
-  from_card(tab, "Blue jeans", ["Merge into…"])
-  merge(open_tab("/"), "Blue jeans", "Navy jeans")
-  wait(1s)
-  expect news(tab) == ["The wind took Black dress and Red skirt. Navy jeans came back."]
-  expect packed(tab) == ["White tee Worn on 7 days", "Navy jeans Worn on 4 days"]
-  expect tab.count(css(".garment-card")) == 0
-}
-
-test "two tabs that merge a pair in opposite directions keep one garment, with all its days" {
-  first = open_with(ten_days_with_july())
-  second = open_tab("/")
-  ask_to_merge(first, "Blue jeans", "Navy jeans")
-  ask_to_merge(second, "Navy jeans", "Blue jeans")
-  for tab in [first, second] { tab.click("Merge") }
-  expect second.has_text(css(".toasts"), "nothing was saved")
-  for tab in [first, second] {
-    expect packed(tab).has("Navy jeans Worn on 4 days") and packed(tab).size == 4
-  }
-}
-
-test "a yes doesn't cover a day that's logged meanwhile, or another garment with the same id" {
-  tab = open_with(ten_days_with_july())
-  ask_to_merge(tab, "Blue jeans", "Navy jeans")
-  var theirs = ten_days_with_july()
-  if each(true, false) {
-    theirs.log(date("2027-02-20"), [1, 2])
-  } else {
-    theirs.describe(4, Garment { shape: :shorts, color: :pink })
-  }
-
-  save_elsewhere(tab, theirs, is_heard: each(true, false))
-  tab.click("Merge")
-  expect stored_wardrobe(tab) == theirs and tab.has_text(css(".toasts"), "nothing was saved")
 }

@@ -1,5 +1,5 @@
 // A day's occasion, and what changes it.
-import test_tabs { css, open_tab, role, wait }
+import test_tabs { css, role }
 import ./helpers/closets { two_seasons }
 import ./helpers/driving { on_line, open_with, redo, turn_to_day, undo }
 import ./helpers/reading { figures, occasion_on, picked_occasion, stored_wardrobe }
@@ -38,23 +38,6 @@ test "a new occasion isn't lost without asking, and one that's put back isn't a 
   for label in ["Keep editing", "Work"] { tab.click(label) }
   tab.press("escape")
   expect not tab.is_visible(role(:dialog))
-}
-
-test "two tabs that change one day's occasion and its outfit keep each other's work" {
-  is_occasion_first = each(true, false)
-  (labeling, dressing) = (open_with(two_seasons()), open_tab("/"))
-  for tab in [labeling, dressing] { tab.click(css("#day-2027-01-11")) }
-  labeling.click("Leisure")
-  dressing.click(role(:checkbox, "Camel coat"))
-  for tab in if is_occasion_first { [labeling, dressing] } else { [dressing, labeling] } {
-    tab.click("Save")
-    wait(1s)
-  }
-
-  for tab in [labeling, dressing] {
-    expect occasion_on(tab, "2027-01-11") == "Leisure"
-    expect tab.name_of(css("#day-2027-01-11")).ends_with("in Gray sweater and Blue jeans")
-  }
 }
 
 test "a deletion takes the occasion of just the day that it empties, and Undo brings that back" {

@@ -2,9 +2,12 @@
 import random
 import test_tabs { css, open_tab, role, wait }
 import ./helpers/changes { Change, attempt }
-import ./helpers/closets { days_ago, small_wardrobe }
-import ./helpers/driving { day_cell, load_sample_in_other_tab, on_line, open_with, save_elsewhere }
-import ./helpers/reading { covered_days, stored_wardrobe }
+import ./helpers/closets { date, days_ago, small_wardrobe, ten_days_with_july, two_seasons }
+import ./helpers/driving {
+  ask_to_label, ask_to_merge, day_cell, from_card, load_sample_in_other_tab, merge, on_line,
+  open_at, open_editor, open_with, save_elsewhere,
+}
+import ./helpers/reading { covered_days, hanging, news, occasion_on, packed, stored_wardrobe }
 import ./rules/garment { Garment }
 import ./rules/wardrobe { Wardrobe }
 
@@ -34,6 +37,23 @@ test "two tabs that change one day keep each other's garments" {
   first.click("Save")
   expect first.name_of(day_cell(1))
     == "February 28, 2027: covered, in White tee, Blue jeans, Black heels, and Yellow hat"
+}
+
+test "two tabs that change one day's occasion and its outfit keep each other's work" {
+  is_occasion_first = each(true, false)
+  (labeling, dressing) = (open_with(two_seasons()), open_tab("/"))
+  for tab in [labeling, dressing] { tab.click(css("#day-2027-01-11")) }
+  labeling.click("Leisure")
+  dressing.click(role(:checkbox, "Camel coat"))
+  for tab in if is_occasion_first { [labeling, dressing] } else { [dressing, labeling] } {
+    tab.click("Save")
+    wait(1s)
+  }
+
+  for tab in [labeling, dressing] {
+    expect occasion_on(tab, "2027-01-11") == "Leisure"
+    expect tab.name_of(css("#day-2027-01-11")).ends_with("in Gray sweater and Blue jeans")
+  }
 }
 
 test "a tick doesn't pass to the garment that another tab's closet gives its id to" {
@@ -97,6 +117,33 @@ test "saving a day changes the garments that she ticked or unticked, and nothing
   expect stored_wardrobe(tab) == expected
 }
 
+test "a garment's editor and card go if another tab deletes it" {
+  editor = open_with(small_wardrobe())
+  open_editor(editor, "Red dress")
+  viewer = open_tab("/")
+  viewer.click(on_line("Red dress"))
+  other = open_tab("/")
+  open_editor(other, "Red dress")
+  other.click("Delete")
+  other.click("Delete it")
+  wait(1s)
+  for tab in [editor, viewer] {
+    expect not tab.is_visible(role(:dialog)) and hanging(tab).size == 5
+  }
+}
+
+test "an editor doesn't touch another garment that another tab's closet gives its id to" {
+  editor = open_with(small_wardrobe())
+  open_editor(editor, "Red dress")
+  editor.click("Delete")
+  expect editor.is_visible("Delete “Red dress”?")
+  load_sample_in_other_tab()
+  wait(1s)
+  expect editor.count(css(".editor")) == 0
+  editor.click("Delete it")
+  expect not editor.is_visible(css("dialog")) and editor.count(css(".garment")) == 33
+}
+
 test "a yes to deleting a garment that was never worn doesn't take a day that's logged meanwhile" {
   tab = open_with(small_wardrobe())
   for target in [on_line("Yellow hat"), "Edit", "Delete"] { tab.click(target) }
@@ -114,6 +161,53 @@ test "a tab that missed a change of closet doesn't delete whichever garment now 
   save_elsewhere(tab, theirs, is_heard: false)
   for target in [on_line("Red dress"), "Edit", "Delete", "Delete it"] { tab.click(target) }
   expect stored_wardrobe(tab).garments.values().map(garment => garment.title()).has("Green skirt")
+}
+
+test "another tab shows the merge, says what it did, and closes the first garment's card" {
+  tab = open_at(ten_days_with_july(), 2)
+  from_card(tab, "Blue jeans", ["Merge into…"])
+  merge(open_tab("/"), "Blue jeans", "Navy jeans")
+  wait(1s)
+  expect news(tab) == ["The wind took Black dress and Red skirt. Navy jeans came back."]
+  expect packed(tab) == ["White tee Worn on 7 days", "Navy jeans Worn on 4 days"]
+  expect tab.count(css(".garment-card")) == 0
+}
+
+test "two tabs that merge a pair in opposite directions keep one garment, with all its days" {
+  first = open_with(ten_days_with_july())
+  second = open_tab("/")
+  ask_to_merge(first, "Blue jeans", "Navy jeans")
+  ask_to_merge(second, "Navy jeans", "Blue jeans")
+  for tab in [first, second] { tab.click("Merge") }
+  expect second.has_text(css(".toasts"), "nothing was saved")
+  for tab in [first, second] {
+    expect packed(tab).has("Navy jeans Worn on 4 days") and packed(tab).size == 4
+  }
+}
+
+test "a yes to merging doesn't cover a day that's logged meanwhile, or a garment that takes an id" {
+  tab = open_with(ten_days_with_july())
+  ask_to_merge(tab, "Blue jeans", "Navy jeans")
+  var theirs = ten_days_with_july()
+  if each(true, false) {
+    theirs.log(date("2027-02-20"), [1, 2])
+  } else {
+    theirs.describe(4, Garment { shape: :shorts, color: :pink })
+  }
+
+  save_elsewhere(tab, theirs, is_heard: each(true, false))
+  tab.click("Merge")
+  expect stored_wardrobe(tab) == theirs and tab.has_text(css(".toasts"), "nothing was saved")
+}
+
+test "a yes about four days doesn't label a fifth that another tab has logged meanwhile" {
+  tab = open_with(two_seasons())
+  _ = ask_to_label(tab, "Work")
+  var theirs = two_seasons()
+  theirs.log(date("2027-02-01"), [1])
+  save_elsewhere(tab, theirs, is_heard: each(true, false))
+  tab.click("Label")
+  expect stored_wardrobe(tab) == theirs and tab.has_text(css(".toasts"), "nothing was saved")
 }
 
 test "no kind of change is made to a closet that she hasn't seen, though a garment can be added" {
@@ -134,4 +228,19 @@ test "no kind of change is made to a closet that she hasn't seen, though a garme
 
   // She's then shown the closet as it is.
   expect tab.name_of(day_cell(1)) == "February 28, 2027: covered, in Yellow hat and Red dress"
+}
+
+test "a tab that hasn't heard of a garment can't add another of its name" {
+  var wardrobe = Wardrobe()
+  hat = wardrobe.add(Garment { shape: :hat, color: :red })
+  wardrobe.log(days_ago(1), [hat])
+  tab = open_with(wardrobe)
+  tab.click("Add a garment")
+  tab.click("Red")
+  wardrobe.add(Garment { shape: :tee, color: :red })
+  save_elsewhere(tab, wardrobe, is_heard: false)
+  tab.click("Hang it up")
+  expect tab.is_visible("You already have “Red tee”. Give this one a nickname of its own.")
+  tab.click("Cancel")
+  expect hanging(tab) == ["Red hat", "Red tee"]
 }

@@ -62,6 +62,11 @@ pub fn from_card(tab: BrowserTab, name: Str, presses: [Text]) {
   for target in presses { tab.click(target) }
 }
 
+pub fn open_editor(tab: BrowserTab, name: Str) {
+  tab.click(on_line(name))
+  tab.click("Edit")
+}
+
 pub fn pin(tab: BrowserTab, name: Str) { from_card(tab, name, ["Pin to the line"]) }
 
 // Returns the question, and what it goes on to say.
@@ -73,6 +78,12 @@ pub fn ask_to_merge(tab: BrowserTab, gone: Str, kept: Str) -> ignorable List<Tex
 pub fn merge(tab: BrowserTab, gone: Str, kept: Str) {
   ask_to_merge(tab, gone, kept)
   tab.click("Merge")
+}
+
+// Returns the question.
+pub fn ask_to_label(tab: BrowserTab, occasion: Str) -> List<Text> {
+  for target in [css("#packing-for"), "Label them as {occasion}"] { tab.click(target) }
+  tab.texts(css("dialog.confirm h2"))
 }
 
 // Once the pointer has rested on these buttons, a tooltip has their words too.
