@@ -1,3 +1,4 @@
+// The page as a whole.
 import test_tabs { BrowserTab, css, open_tab, wait }
 import ./helpers/closets { small_wardrobe }
 import ./helpers/driving { choose, long_choice, open_with }
@@ -12,13 +13,6 @@ with test_tabs
 test "a first visit hangs out the sample" {
   tab = open_tab("/")
   expect tab.count(css(".garment")) == 33 and tab.count(css(".pin")) == 1
-}
-
-test "a dark garment is drawn in its color, with a pale pattern" {
-  tab = open_tab("/")
-  tee = "[aria-label='Navy striped tee'] [data-shape=tee]"
-  expect tab.attribute(css("{tee} .cloth"), "fill") == "#2c3f6b"
-  expect tab.attribute(css("{tee} .print"), "fill") == "url(#striped-pale)"
 }
 
 test "the page and its editors fit a small phone" {

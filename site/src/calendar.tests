@@ -1,3 +1,5 @@
+// What the calendar shows, and the ways to move through it.
+import random
 import test_tabs { BrowserTab, css, open_blank_tab, open_tab, role, wait }
 import ./helpers/closets { backup_of, date, days_ago, small_wardrobe, two_seasons }
 import ./helpers/driving {
@@ -24,7 +26,6 @@ test "a day draws its outfit, and fades what's missing" {
   expect tab.attribute(css("#day-{days_ago(5)} .missing .drawing"), "data-shape") == "heels"
 }
 
-// A test's clock starts on Monday, March 1, 2027.
 test "each month counts its own days, and earlier months can be reached" {
   var wardrobe = small_wardrobe()
   wardrobe.log(days_ago(29), [1])
@@ -100,6 +101,54 @@ test "a day that's logged in the future can still be reached" {
   tab.click("Later months")
   expect tab.is_enabled(day_cell(-40)) and tab.is_disabled(day_cell(-39))
   expect tab.is_disabled("Later months")
+}
+
+test "the arrow keys walk through the days, and turn the calendar" {
+  tab = open_with(small_wardrobe())
+  tab.press_in(day_cell(0), "down")
+  expect tab.is_focused(day_cell(0))
+  for _ in 0..13 { tab.press("up") }
+  expect tab.is_focused(css("#day-2026-11-30"))
+  tab.press("right")
+  expect tab.is_focused(css("#day-2026-12-01")) and tab.count(css(".day[tabindex='0']")) == 1
+}
+
+test "the keyboard reaches a day that's logged a little after today" {
+  var wardrobe = small_wardrobe()
+  wardrobe.log(days_ago(-3), [6])
+  tab = open_with(wardrobe)
+  tab.press_in(day_cell(0), "right")
+  expect tab.is_focused(day_cell(-3))
+}
+
+test "the arrow keys pass through every day that can be opened, however far apart they are" {
+  set_time_limit(2m)
+  var rng = random.new(u64(each(0..3))), wardrobe = small_wardrobe(), counts: List<Int> = [1, 0]
+  for widest_gap in [2, 6, 30, 200, 900] {
+    count = counts[counts.size - 1] - 1 - rng.below(widest_gap)
+    wardrobe.log(days_ago(count), [6])
+    counts.push(count)
+  }
+
+  tab = open_with(wardrobe)
+  tab.focus(day_cell(1))
+  for (key, path) in [("right", counts), ("left", counts.reversed())] {
+    for count in path[1..] {
+      tab.press(key)
+      expect tab.is_focused(day_cell(count))
+    }
+  }
+}
+
+test "a day that doesn't count is neither covered nor lost, and isn't in its month's tally" {
+  tab = open_with(two_seasons())
+  choose(tab, ["Only Work"])
+  set_wind(tab, 5)
+  expect tab.name_of(css("#day-2027-01-16.uncounted"))
+    == "January 16, 2027: doesn't count, in Black dress and Camel coat"
+  expect tab.count(css(".uncounted .missing")) == 0 and tab.count(css(".days .lost")) == 2
+  expect tab.texts(css(".month h3")).has("January 2027 0 of 2")
+  expect tab.texts(css(".legend li:has(.uncounted)")) == ["Doesn't count"]
 }
 
 fn shows(tab: BrowserTab, heading: Str) -> Bool { tab.texts(css(".month h3")).has(heading) }

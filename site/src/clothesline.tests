@@ -1,10 +1,18 @@
-import test_tabs { BrowserTab, css }
-import ./helpers/closets { days_ago }
-import ./helpers/driving { open_with }
+// How garments are drawn and hung, and the threads between them.
+import test_tabs { BrowserTab, css, open_tab }
+import ./helpers/closets { days_ago, small_wardrobe }
+import ./helpers/driving { open_with, set_wind }
 import ./rules/garment { Color, Garment }
 import ./rules/wardrobe { Wardrobe }
 
 with test_tabs
+
+test "a dark garment is drawn in its color, with a pale pattern" {
+  tab = open_tab("/")
+  tee = "[aria-label='Navy striped tee'] [data-shape=tee]"
+  expect tab.attribute(css("{tee} .cloth"), "fill") == "#2c3f6b"
+  expect tab.attribute(css("{tee} .print"), "fill") == "url(#striped-pale)"
+}
 
 // In the order that they were added, each of these would hang two pegs from its only companion.
 fn two_pairs() -> Wardrobe {
@@ -31,4 +39,13 @@ test "companions hang side by side, and their thread runs from one to the other"
       tab.bounding_box(css(".thread[data-between='{min(id, companion)} {max(id, companion)}']"))
     expect thread.x.is_near(ends[0], 10.0) and (thread.x + thread.width).is_near(ends[1], 10.0)
   }
+}
+
+test "a thread joins each pair of companions, until either blows away" {
+  tab = open_with(small_wardrobe())
+  expect tab.count(css(".thread")) == 5
+  set_wind(tab, 2)
+  expect tab.attribute(css(".thread.snapped"), "data-between") == "4 5"
+  set_wind(tab, 4)
+  expect tab.attribute(css(".thread:not(.snapped)"), "data-between") == "1 2"
 }

@@ -40,7 +40,7 @@ test "every kind of change asks first, and the damaged closet stays if she says 
   }
 }
 
-test "if she agrees, the change is saved, and she isn't asked again" {
+test "if she agrees to replace a damaged closet, the change is saved, and she isn't asked again" {
   set_time_limit(2m)
   tab = open_with_text(damaged)
   attempt(tab, :pin)

@@ -1,4 +1,4 @@
-import random
+// Logging a day in its editor.
 import test_tabs { css, role }
 import ./helpers/closets { days_ago, small_wardrobe }
 import ./helpers/driving { day_cell, open_at, open_with }
@@ -79,16 +79,6 @@ test "tomorrow can't be logged" {
   expect tab.is_disabled(day_cell(-1)) and tab.is_enabled(day_cell(0))
 }
 
-test "the arrow keys walk through the days, and turn the calendar" {
-  tab = open_with(small_wardrobe())
-  tab.press_in(day_cell(0), "down")
-  expect tab.is_focused(day_cell(0))
-  for _ in 0..13 { tab.press("up") }
-  expect tab.is_focused(css("#day-2026-11-30"))
-  tab.press("right")
-  expect tab.is_focused(css("#day-2026-12-01")) and tab.count(css(".day[tabindex='0']")) == 1
-}
-
 test "going back from a day that was saved in the future doesn't log a new one there" {
   var wardrobe = small_wardrobe()
   for count in [-3, -4] { wardrobe.log(days_ago(count), [6]) }
@@ -97,31 +87,4 @@ test "going back from a day that was saved in the future doesn't log a new one t
   tab.click("Save and go back a day")
   expect tab.is_visible("Thursday, March 4, 2027") and tab.is_enabled("Save")
   expect tab.is_disabled("Save and go back a day")
-}
-
-test "the keyboard reaches a day that's logged a little after today" {
-  var wardrobe = small_wardrobe()
-  wardrobe.log(days_ago(-3), [6])
-  tab = open_with(wardrobe)
-  tab.press_in(day_cell(0), "right")
-  expect tab.is_focused(day_cell(-3))
-}
-
-test "the arrow keys pass through every day that can be opened, however far apart they are" {
-  set_time_limit(2m)
-  var rng = random.new(u64(each(0..3))), wardrobe = small_wardrobe(), counts: List<Int> = [1, 0]
-  for widest_gap in [2, 6, 30, 200, 900] {
-    count = counts[counts.size - 1] - 1 - rng.below(widest_gap)
-    wardrobe.log(days_ago(count), [6])
-    counts.push(count)
-  }
-
-  tab = open_with(wardrobe)
-  tab.focus(day_cell(1))
-  for (key, path) in [("right", counts), ("left", counts.reversed())] {
-    for count in path[1..] {
-      tab.press(key)
-      expect tab.is_focused(day_cell(count))
-    }
-  }
 }

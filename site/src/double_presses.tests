@@ -1,5 +1,5 @@
 // A double click or tap makes one change.
-import test_tabs { BrowserTab, css, role, wait }
+import test_tabs { BrowserTab, css, open_tab, role, wait }
 import ./helpers/closets { ten_days }
 import ./helpers/driving { on_line, open_with }
 import ./helpers/reading { hanging, stored_wardrobe }
@@ -57,6 +57,23 @@ test "from a day's editor, a double press hangs and ticks one garment" {
   tab.click("Close")
   expect hanging(tab)[5..] == ["Gym top"] and tab.texts(css("figcaption")) == ["Gym top"]
   expect tab.is_checked(role(:checkbox, "Gym top"))
+}
+
+test "a double click in the merge menu isn't a yes, even where the question opens under it" {
+  set_time_limit(2m)
+  tab = open_tab("/")
+  tab.resize(390, 800)
+  for target in [on_line("Blue jeans"), "Merge into…", role(:menuitem, "Black trousers")] {
+    tab.click(target)
+  }
+
+  yes = tab.bounding_box(role(:button, "Merge"))
+  for target in ["Cancel", on_line("Blue jeans"), "Merge into…"] { tab.click(target) }
+  item = tab.bounding_box(role(:menuitem, "Black trousers"))
+  expect item.overlaps(yes)
+  tab.point_at(role(:menuitem, "Black trousers"), yes.x - item.x + 20.0, yes.y - item.y + 10.0)
+  tab.double_click(role(:menuitem, "Black trousers"))
+  expect tab.is_visible("Merge “Blue jeans” into “Black trousers”?") and hanging(tab).size == 33
 }
 
 // Each place where a button changes the closet, by the presses that lead there.

@@ -1,3 +1,4 @@
+// Adding, editing and deleting a garment.
 import test_tabs { css, role, wait }
 import ./helpers/closets { small_wardrobe, ten_days }
 import ./helpers/driving { from_card, on_line, open_at, open_editor, open_with }

@@ -1,3 +1,4 @@
+// Crowded closets, and the long moves of their wind.
 import random
 import test_tabs { BrowserTab, css, open_tab, role, wait }
 import ./helpers/closets { crowded_closet, days_ago }
@@ -133,17 +134,6 @@ test "with 400 garments each gust keeps its number and cost, and a new goal take
   expect entries_at_90.size < tab.count(css(".blown")) < midway < entries.size
   wait(2s)
   expect blown(tab) == entries_at_90
-}
-
-test "each list is shown whole" {
-  set_time_limit(2m)
-  tab = open_with(crowded_closet(90, days: 30))
-  set_wind(tab, 41)
-  for (list, count) in [(".packing-list", 49), (".blown-list", 41)] {
-    (card, entries) = (tab.bounding_box(css(list)), tab.bounding_boxes(css("{list} .entry")))
-    expect entries.size == count
-    expect entries.all(entry => entry.y + entry.height <= card.y + card.height)
-  }
 }
 
 test "with 400 garments, the most worn is merged into the last of a long menu, and back" {

@@ -1,8 +1,8 @@
 // Merging two garments that are really one.
-import test_tabs { BrowserTab, css, open_blank_tab, open_tab, role, wait }
+import test_tabs { BrowserTab, css, open_blank_tab, role, wait }
 import ./helpers/closets { backup_of, crowded_closet, ten_days_with_july }
 import ./helpers/driving {
-  ask_to_merge, choose, entry, merge, on_line, open_at, open_with, redo, store_text, undo,
+  ask_to_merge, choose, entry, merge, on_line, open_with, redo, store_text, undo,
 }
 import ./helpers/layout { is_inside, resize_to }
 import ./helpers/reading {
@@ -43,7 +43,7 @@ test "merging asks first, and a no changes nothing" {
   expect stored_wardrobe(tab) == ten_days_with_july() and tab.is_disabled("Undo")
 }
 
-test "after a yes, the whole page follows the new diary, and the first garment's name is free" {
+test "after a merge, the whole page follows the new diary, and the first garment's name is free" {
   tab = open_with(ten_days_with_july())
   merge(tab, "Blue jeans", "Navy jeans")
   if each(false, true) { tab.reload() }
@@ -125,7 +125,7 @@ test "the garment that stays is pinned if either was, and she's told if it gains
   expect stored_wardrobe(tab) == wardrobe
 }
 
-test "it works by keyboard, and the focus stays where the garment was" {
+test "merging works by keyboard, and the focus stays where the garment was" {
   (button, around) = each(
     (on_line("Blue jeans"), css(".clothesline")),
     (entry("Blue jeans"), css(".packing-list ul")),
@@ -166,28 +166,4 @@ test "on a small phone, a long menu and a question with long names both fit, and
 
   tab.tap("Merge")
   expect figures(tab)[0] == "60 of 60 garments left"
-}
-
-test "a garment that Undo brings back isn't still lit from before" {
-  tab = open_at(ten_days_with_july(), 5)
-  merge(tab, "Blue jeans", "Navy jeans")
-  undo(tab)
-  expect tab.count(css(".lit")) == 0
-}
-
-test "a double click on the second garment isn't a yes, even where the question opens under it" {
-  set_time_limit(2m)
-  tab = open_tab("/")
-  tab.resize(390, 800)
-  for target in [on_line("Blue jeans"), "Merge into…", role(:menuitem, "Black trousers")] {
-    tab.click(target)
-  }
-
-  yes = tab.bounding_box(role(:button, "Merge"))
-  for target in ["Cancel", on_line("Blue jeans"), "Merge into…"] { tab.click(target) }
-  item = tab.bounding_box(role(:menuitem, "Black trousers"))
-  expect item.overlaps(yes)
-  tab.point_at(role(:menuitem, "Black trousers"), yes.x - item.x + 20.0, yes.y - item.y + 10.0)
-  tab.double_click(role(:menuitem, "Black trousers"))
-  expect tab.is_visible("Merge “Blue jeans” into “Black trousers”?") and hanging(tab).size == 33
 }

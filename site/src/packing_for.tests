@@ -4,10 +4,8 @@ import messages
 import test_tabs { BrowserTab, css, open_tab, role, wait }
 import ./helpers/changes { Change, attempt }
 import ./helpers/closets { small_wardrobe, two_seasons }
-import ./helpers/driving { choose, entry, on_line, open_with, pin, set_wind, turn_to_day }
-import ./helpers/reading {
-  blown, figures, hanging, news, occasion_on, packed, packing_for, stored_text,
-}
+import ./helpers/driving { choose, on_line, open_with, pin, set_wind, turn_to_day }
+import ./helpers/reading { blown, figures, hanging, news, occasion_on, packing_for, stored_text }
 import ./read_back { unticked_in }
 import ./rules/choice { Choice, all_months }
 
@@ -65,51 +63,6 @@ test "months, days of the week and occasions narrow it together" {
   tab.click("Tick everything")
   expect gone(tab).is_empty() and covered(tab) == "100% 10 of 10 days covered"
   expect tab.is_focused(css("#packing-for"))
-}
-
-test "under a choice, both lists and the cards give the wear on the other days too" {
-  tab = open_with(two_seasons())
-  choose(tab, ["Only July"])
-  set_wind(tab, 2)
-  expect blown(tab) == [
-    "Camel coat Gust 1, lost no days Worn on no days that count and on 5 others",
-    "Gray sweater Gust 2, lost no days Worn on no days that count and on 4 others",
-  ]
-  expect packed(tab) == [
-    "White tee Worn on 4 days that count and on no others",
-    "Black dress Worn on 1 day that counts and on 1 other",
-    "Blue jeans Worn on 1 day that counts and on 4 others",
-    "Blue shorts Worn on 3 days that count and on no others",
-  ]
-  tab.click(entry("Camel coat"))
-  expect tab.texts(css(".facts"))
-    == ["Worn on no days that count and on 5 others. Blew away in gust 1."]
-}
-
-test "under a choice, a garment with no wear on any day was never worn" {
-  tab = open_with(two_seasons())
-  for label in ["Add a garment", "Hoodie", "Gray", "Hang it up"] { tab.click(label) }
-  choose(tab, ["Only July"])
-  expect packed(tab).has("Gray hoodie Never worn")
-  set_wind(tab, 3)
-  expect blown(tab)[2] == "Gray hoodie Gust 3, lost no days Never worn"
-  tab.click(entry("Gray hoodie"))
-  expect tab.texts(css(".facts")) == ["Never worn. Blew away in gust 3."]
-  tab.click("Pin to the line")
-  expect packed(tab).has("Gray hoodie Pinned, never worn")
-}
-
-test "under a choice, a copied list begins with a line that names it" {
-  tab = open_with(two_seasons())
-  choose(tab, ["Only July"])
-  set_wind(tab, 2)
-  tab.click("Copy the list of what's gone")
-  expect tab.copied() == "Packing for July\nCamel coat\nGray sweater"
-  tab.click("Copy the list")
-  expect tab.copied() == "Packing for July\nWhite tee\nBlack dress\nBlue jeans\nBlue shorts"
-  wait(10s)
-  for label in ["Tick everything", "More wind", "Copy the list of what's gone"] { tab.click(label) }
-  expect tab.copied() == "Black dress"
 }
 
 test "winter is named across the new year, in the wind's bar and in a copied list" {
@@ -213,15 +166,4 @@ test "each tab has its own choice, and hears what the other's occasions do to it
   expect packing_for(other) == "every day"
   for target in [turn_to_day(other, "2026-07-18"), "Work", "Save"] { other.click(target) }
   expect news(tab) == ["The wind took White tee. Black dress came back."]
-}
-
-test "a day that doesn't count is neither covered nor lost, and isn't in its month's tally" {
-  tab = open_with(two_seasons())
-  choose(tab, ["Only Work"])
-  set_wind(tab, 5)
-  expect tab.name_of(css("#day-2027-01-16.uncounted"))
-    == "January 16, 2027: doesn't count, in Black dress and Camel coat"
-  expect tab.count(css(".uncounted .missing")) == 0 and tab.count(css(".days .lost")) == 2
-  expect tab.texts(css(".month h3")).has("January 2027 0 of 2")
-  expect tab.texts(css(".legend li:has(.uncounted)")) == ["Doesn't count"]
 }

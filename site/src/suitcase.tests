@@ -1,3 +1,4 @@
+// What's in the suitcase, and where it stands.
 import test_tabs { BoundingBox, BrowserTab, css, open_tab, wait }
 import ./helpers/closets { crowded_closet, small_wardrobe }
 import ./helpers/driving { choose, long_choice, open_with, set_wind }

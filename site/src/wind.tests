@@ -1,3 +1,4 @@
+// The wind's controls, and the figures that follow them.
 import test_tabs { css, open_tab, wait }
 import ./helpers/closets { small_wardrobe, ten_days }
 import ./helpers/driving { open_at, open_with, set_wind }
@@ -78,15 +79,6 @@ test "the bars show the share of days at each strength" {
   }
 
   expect tab.count(css(".bars .current:nth-child(3)")) == 1
-}
-
-test "a thread joins each pair of companions, until either blows away" {
-  tab = open_with(small_wardrobe())
-  expect tab.count(css(".thread")) == 5
-  set_wind(tab, 2)
-  expect tab.attribute(css(".thread.snapped"), "data-between") == "4 5"
-  set_wind(tab, 4)
-  expect tab.attribute(css(".thread:not(.snapped)"), "data-between") == "1 2"
 }
 
 test "the sample's dozen favorites and its pinned scarf cover most of its days" {
