@@ -39,3 +39,19 @@ pub fn choice_from(ticks: Ticks) -> Choice {
   if ticks.occasion_off is some(occasion) { choice.occasions.swap_remove(occasion) }
   choice
 }
+
+pub const tee = Garment { shape: :tee, color: :white }
+pub const jeans = Garment { shape: :jeans, color: :blue }
+pub const monday = Date { year: 2026, month: 3, day: 2 }
+pub const tuesday = Date { year: 2026, month: 3, day: 3 }
+
+// The tee is 1, and the jeans are 2.
+pub fn two_days() -> Wardrobe {
+  var wardrobe = Wardrobe()
+  wardrobe.add(tee)
+  wardrobe.add(jeans)
+  wardrobe.log(monday, [1, 2])
+  wardrobe.log(tuesday, [1])
+  wardrobe.set_pinned(1, true)
+  wardrobe
+}

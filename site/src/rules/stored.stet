@@ -4,7 +4,7 @@ import json { Json }
 import time { Date }
 import ./garment { Garment }
 import ./occasion { Occasion }
-import ./wardrobe { Id, Outfit, have_own_names }
+import ./wardrobe { Id, Outfit, have_own_names, occasions_within, without_repeats }
 
 // No visit adds a billion garments, so a wardrobe that's read with this `next_id` won't run out.
 pub const highest_next_id = Int.max_value() - 1_000_000_000
@@ -26,8 +26,63 @@ pub fn Stored.is_sound(self) -> Bool {
     and @garments.all((id, _) => id < @next_id)
 }
 
+pub fn Stored.mended(self) -> Stored {
+  proved require @is_sound()
+
+  claim result.is_ready() and result.next_id <= highest_next_id
+  claim if @next_id <= highest_next_id {
+    is_mended_from(result, self)
+  } else {
+    is_mended_from(result, @renumbered())
+  }
+
+  // Ids are kept if they can be, since another tab may have an editor open on one.
+  if @next_id <= highest_next_id { @tidied() } else { @renumbered().tidied() }
+}
+
+// It keeps every rule of a Wardrobe, and so can be made into one.
+spec fn Stored.is_ready(self) -> Bool {
+  @is_sound()
+    and have_own_names(@garments)
+    and (every _, outfit in @diary { outfit.all_distinct(id => id) })
+    and every day, _ in @occasions { @diary.has(day) }
+}
+
+// The mended one has the stored garments, pins, days and those days' occasions, and no others.
+spec fn is_mended_from(mended: Stored, stored: Stored) -> Bool {
+  (every id: Id { mended.garments.has(id) == stored.garments.has(id) })
+    and (every id, garment in mended.garments { is_renamed_at_most(stored.garments, id, garment) })
+    and mended.pinned == stored.pinned
+    and mended.next_id == stored.next_id
+    and (every day: Date {
+      mended.occasions.get(day)
+        == if stored.diary.has(day) { stored.occasions.get(day) } else { none }
+    })
+    and every day: Date {
+      every id: Id {
+        (mended.diary.get(day) is some(kept) and kept.has(id))
+          == (stored.diary.get(day) is some(outfit) and outfit.has(id))
+      }
+    }
+}
+
+// Mends all but the ids.
+fn Stored.tidied(self) -> Stored {
+  proved require @is_sound()
+
+  claim result.is_ready() and is_mended_from(result, self)
+
+  Stored {
+    garments: with_own_names(@garments),
+    pinned: @pinned,
+    diary: without_repeats(@diary),
+    occasions: occasions_within(@diary, @occasions),
+    next_id: @next_id,
+  }
+}
+
 // The same wardrobe, with its garments numbered from 1 in the order that they were added.
-pub fn Stored.renumbered(self) -> Stored {
+fn Stored.renumbered(self) -> Stored {
   proved require @is_sound()
 
   claim result.is_sound() and result.next_id <= highest_next_id
@@ -89,28 +144,8 @@ pub proof fn ranks_keep_their_order(stored: Stored, first: Id, second: Id) {
   }
 }
 
-// The same days with the same garments, but with each garment just once in a day.
-pub fn without_repeats(diary: Map<Date, Outfit>) -> Map<Date, Outfit> {
-  claim every day: Date { result.has(day) == diary.has(day) }
-  claim every day, outfit in result { outfit.is_empty() == diary[day].is_empty() }
-  claim every day, outfit in result {
-    outfit.all_distinct(id => id) and every id: Id { outfit.has(id) == diary[day].has(id) }
-  }
-
-  var mended = copy diary
-  for _, edit outfit in mended { outfit = once_each(outfit) }
-  mended
-}
-
-pub fn once_each(ids: [Id]) -> Outfit {
-  claim result.all_distinct(id => id) and result.is_empty() == ids.is_empty()
-  claim every id: Id { result.has(id) == ids.has(id) }
-
-  Set.of(ids).keys()
-}
-
 // The first garment of each name keeps it, and the others are numbered, as in "Red tee 2".
-pub fn with_own_names(garments: Map<Id, Garment>) -> Map<Id, Garment> {
+fn with_own_names(garments: Map<Id, Garment>) -> Map<Id, Garment> {
   claim have_own_names(result)
   claim every id: Id { result.has(id) == garments.has(id) }
   claim every id, garment in result { is_renamed_at_most(garments, id, garment) }
@@ -149,7 +184,7 @@ pub fn with_own_names(garments: Map<Id, Garment>) -> Map<Id, Garment> {
 }
 
 // The garment looks as it did, and has its old name too unless another shared that.
-pub spec fn is_renamed_at_most(saved: Map<Id, Garment>, id: Id, garment: Garment) -> Bool {
+spec fn is_renamed_at_most(saved: Map<Id, Garment>, id: Id, garment: Garment) -> Bool {
   saved.get(id) is some(was)
     and looks_like(garment, was)
     and (garment == was

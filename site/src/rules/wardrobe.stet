@@ -5,9 +5,7 @@ import time { Date }
 import ./choice { Choice }
 import ./garment { Garment }
 import ./occasion { Occasion }
-import ./stored {
-  Stored, highest_next_id, is_renamed_at_most, once_each, with_own_names, without_repeats,
-}
+import ./stored { Stored }
 
 pub type Id = Int
 
@@ -55,64 +53,12 @@ pub Wardrobe is StandIn {
 
   fn from_stand_in(take stored: Stored) -> Wardrobe? {
     claim (result is not none) == stored.is_sound()
-    claim if result is some(wardrobe) { wardrobe.next_id <= highest_next_id }
-    claim if result is some(wardrobe) {
-      if stored.next_id <= highest_next_id {
-        is_mended_from(wardrobe, stored)
-      } else {
-        is_mended_from(wardrobe, stored.renumbered())
-      }
-    }
+    claim if result is some(wardrobe) { identical(wardrobe.stand_in(), stored.mended()) }
 
     if not stored.is_sound() { return none }
-
-    // Ids are kept if they can be, since another tab may have an editor open on one.
-    mended(if stored.next_id <= highest_next_id { stored } else { stored.renumbered() })
+    Stored { garments, pinned, diary, occasions, next_id } = stored.mended()
+    Wardrobe { garments, pinned, diary, occasions, next_id }
   }
-}
-
-// The wardrobe has the stored garments, pins, days and those days' occasions, and no others.
-spec fn is_mended_from(wardrobe: Wardrobe, stored: Stored) -> Bool {
-  (every id: Id { wardrobe.garments.has(id) == stored.garments.has(id) })
-    and (every id, garment in wardrobe.garments {
-      is_renamed_at_most(stored.garments, id, garment)
-    })
-    and wardrobe.pinned == stored.pinned
-    and wardrobe.next_id == stored.next_id
-    and (every day: Date {
-      wardrobe.occasions.get(day)
-        == if stored.diary.has(day) { stored.occasions.get(day) } else { none }
-    })
-    and every day: Date {
-      every id: Id {
-        wardrobe.was_worn(id, day) == (stored.diary.get(day) is some(outfit) and outfit.has(id))
-      }
-    }
-}
-
-fn mended(stored: Stored) -> Wardrobe {
-  proved require stored.is_sound()
-
-  claim is_mended_from(result, stored)
-
-  Wardrobe {
-    garments: with_own_names(stored.garments),
-    pinned: stored.pinned,
-    diary: without_repeats(stored.diary),
-    occasions: occasions_within(stored.diary, stored.occasions),
-    next_id: stored.next_id,
-  }
-}
-
-fn occasions_within(
-  diary: Map<Date, Outfit>,
-  occasions: Map<Date, Occasion>,
-) -> Map<Date, Occasion> {
-  claim every day: Date {
-    result.get(day) == if diary.has(day) { occasions.get(day) } else { none }
-  }
-
-  occasions.filter((day, _) => diary.has(day))
 }
 
 pub fn Wardrobe.new() -> Wardrobe {
@@ -202,6 +148,13 @@ pub fn Wardrobe.log(edit self, day: Date, worn: [Id]) {
   }
 }
 
+fn once_each(ids: [Id]) -> Outfit {
+  claim result.all_distinct(id => id) and result.is_empty() == ids.is_empty()
+  claim every id: Id { result.has(id) == ids.has(id) }
+
+  Set.of(ids).keys()
+}
+
 // Each day that's logged has the occasion that it had before.
 spec fn keeps_occasions(after: Wardrobe, before: Wardrobe) -> Bool {
   every day, _ in after.diary { after.occasions.get(day) == before.occasions.get(day) }
@@ -268,6 +221,18 @@ fn outfit_without(outfit: read Outfit?, id: Id) -> Outfit? {
   if rest.is_empty() { none } else { rest }
 }
 
+// The occasions of just those days that are in the diary.
+pub fn occasions_within(
+  diary: Map<Date, Outfit>,
+  occasions: Map<Date, Occasion>,
+) -> Map<Date, Occasion> {
+  claim every day: Date {
+    result.get(day) == if diary.has(day) { occasions.get(day) } else { none }
+  }
+
+  occasions.filter((day, _) => diary.has(day))
+}
+
 // A kind is a heading in the day's editor.
 pub fn Wardrobe.can_merge(self, gone: Id, kept: Id) -> Bool {
   gone != kept
@@ -316,6 +281,19 @@ fn diary_replacing(diary: Map<Date, Outfit>, gone: Id, kept: Id) -> Map<Date, Ou
   }
 
   replaced
+}
+
+// The same days with the same garments, but with each garment just once in a day.
+pub fn without_repeats(diary: Map<Date, Outfit>) -> Map<Date, Outfit> {
+  claim every day: Date { result.has(day) == diary.has(day) }
+  claim every day, outfit in result { outfit.is_empty() == diary[day].is_empty() }
+  claim every day, outfit in result {
+    outfit.all_distinct(id => id) and every id: Id { outfit.has(id) == diary[day].has(id) }
+  }
+
+  var cleaned = copy diary
+  for _, edit outfit in cleaned { outfit = once_each(outfit) }
+  cleaned
 }
 
 // Whether a day is logged, and its month, its weekday and its occasion are all ticked.

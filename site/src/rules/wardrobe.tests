@@ -1,22 +1,6 @@
 import json
 import random
-import ./examples { Plan, SmallId, made_from, with_days }
-
-const tee = Garment { shape: :tee, color: :white }
-const jeans = Garment { shape: :jeans, color: :blue }
-const monday = Date { year: 2026, month: 3, day: 2 }
-const tuesday = Date { year: 2026, month: 3, day: 3 }
-
-// The tee is 1, and the jeans are 2.
-fn two_days() -> Wardrobe {
-  var wardrobe = Wardrobe()
-  wardrobe.add(tee)
-  wardrobe.add(jeans)
-  wardrobe.log(monday, [1, 2])
-  wardrobe.log(tuesday, [1])
-  wardrobe.set_pinned(1, true)
-  wardrobe
-}
+import ./examples { Plan, SmallId, jeans, made_from, monday, tee, tuesday, two_days, with_days }
 
 test "a day that's logged again is replaced, and one with nothing on is left blank" {
   var wardrobe = two_days()
@@ -53,32 +37,11 @@ test "a deleted garment leaves the diary, and its id isn't used again" {
   expect wardrobe.add(tee) == 3
 }
 
-test "a wardrobe reads back from JSON, unless it breaks a rule" {
-  saved = json.encode(two_days())
-  expect json.try_decode<Wardrobe>(saved) == two_days()
-  for (good, bad) in [
-    ("[1,2]", "[1,7]"),
-    ("[1,2]", "[]"),
-    (`"pinned":[1]`, `"pinned":[7]`),
-    (`"next_id":3`, `"next_id":2`),
-    ("[[1,", `[[2,{"shape":"hat","color":"red"}],[1,`),
-  ] {
-    expect json.try_decode<Wardrobe>(saved.replace(good, bad)) is none
-  }
-}
-
 test "a garment is in a day just once, however often it's logged or saved there" {
   var wardrobe = two_days()
   wardrobe.log(tuesday, [2, 1, 2, 1])
   expect wardrobe.diary[tuesday] == [2, 1]
   expect json.try_decode<Wardrobe>(json.encode(wardrobe).replace("[2,1]", "[2,2,1,2]")) == wardrobe
-}
-
-test "a wardrobe is still saved just as the first version saved it" {
-  saved = `{"garments":[[1,{"shape":"tee","color":"white","pattern":"plain","nickname":""}],`
-    + `[2,{"shape":"jeans","color":"blue","pattern":"plain","nickname":""}]],"pinned":[1],`
-    + `"diary":{"2026-03-02":[1,2],"2026-03-03":[1]},"next_id":3}`
-  expect json.encode(two_days()) == saved and json.try_decode<Wardrobe>(saved) == two_days()
 }
 
 test "a name that's taken is refused, except to the garment that has it" {
@@ -88,37 +51,6 @@ test "a name that's taken is refused, except to the garment that has it" {
   expect wardrobe == two_days()
   wardrobe.describe(1, Garment { ..tee, nickname: "white tee" })
   expect wardrobe.garments[1].title() == "white tee"
-}
-
-test "a saved wardrobe is renumbered only if its ids are about to run out" {
-  var wardrobe = two_days()
-  wardrobe.delete(wardrobe.add(Garment { shape: :hat, color: :red }))
-  wardrobe.set_pinned(wardrobe.add(Garment { shape: :bag, color: :red }), true)
-  wardrobe.log(tuesday, [4, 1])
-  wardrobe.set_occasion(tuesday, :work)
-  for (next_id, bag, added) in [
-    (highest_next_id, 4, highest_next_id),
-    (highest_next_id + 1, 3, 4),
-    (Int.max_value(), 3, 4),
-  ] {
-    var found =
-      json.decode<Wardrobe>(json.encode(wardrobe).replace(`"next_id":5`, "\"next_id\":{next_id}"))
-    expect found.garments.keys() == [1, 2, bag] and found.pinned.keys() == [1, bag]
-    expect found.diary.values() == [[1, 2], [bag, 1]] and found.occasions == wardrobe.occasions
-    expect found.add(Garment { shape: :hat, color: :red }) == added
-  }
-}
-
-test "whatever the editors make reads back unchanged" (
-  plan: Plan,
-  deleted: SmallId,
-  garment: Garment,
-) {
-  var wardrobe = made_from(plan)
-  wardrobe.delete(deleted)
-  _ = wardrobe.add(garment) catch NameTaken(_) { 0 }
-  saved = json.encode(wardrobe)
-  expect json.encode(json.decode<Wardrobe>(saved)) == saved
 }
 
 test "an occasion outlasts a change of outfit, and goes when its day becomes unlogged" {
@@ -133,15 +65,6 @@ test "an occasion outlasts a change of outfit, and goes when its day becomes unl
   wardrobe.set_occasion(monday, :leisure)
   wardrobe.log(monday, [2])
   expect wardrobe.occasions.is_empty()
-}
-
-test "an occasion is saved by its name, and one for an unlogged day is dropped as it's read" {
-  var wardrobe = two_days()
-  wardrobe.set_occasion(monday, :going_out)
-  (saved, entry) = (json.encode(wardrobe), `"2026-03-02":"going_out"`)
-  expect saved.contains("\"occasions\":\{{entry}}") and json.try_decode<Wardrobe>(saved) == wardrobe
-  expect json.try_decode<Wardrobe>(saved.replace(entry, entry + `,"2026-03-09":"work"`)) == wardrobe
-  expect json.try_decode<Wardrobe>(saved.replace("going_out", "gardening")) is none
 }
 
 test "a merged garment's place in each outfit goes to the other, which is worn once a day at most" {
