@@ -1,6 +1,5 @@
 // Lays garments out in a compartment of the suitcase.
 import ./lines { Point }
-import ./wardrobe { Id, Wardrobe }
 
 // A single garment shouldn't fill the whole case.
 const largest_cell = 84.0
@@ -9,15 +8,6 @@ pub data Compartment { x: F64, y: F64, width: F64, height: F64 }
 
 // Each garment gets a square of this size round its center.
 pub data Packing { cell: F64, centers: List<Point> }
-
-// The garments that remain, with those of one kind together.
-pub fn packing_list(wardrobe: Wardrobe, remaining: Set<Id>) -> List<Id> {
-  claim is_permutation(result, wardrobe.garments.keys().filter(id => remaining.has(id)))
-
-  var ids = wardrobe.garments.keys().filter(id => remaining.has(id))
-  ids.sort_by(id => (Int(wardrobe.garments[id].shape), id))
-  ids
-}
 
 // This uses the grid that makes the garments largest, and centers each of its rows.
 pub fn pack(count: Size, space: Compartment) -> Packing {

@@ -344,3 +344,12 @@ pub fn Wardrobe.was_worn(self, id: Id, day: Date) -> Bool {
 }
 
 pub fn Wardrobe.days_worn(self, id: Id) -> Int { @diary.count((_, outfit) => outfit.has(id)) }
+
+// These garments in the order that the page lists them: by shape, and then as they were added.
+pub fn Wardrobe.in_order(self, wanted: Set<Id>) -> List<Id> {
+  claim is_permutation(result, @garments.keys().filter(id => wanted.has(id)))
+
+  var ids = @garments.keys().filter(id => wanted.has(id))
+  ids.sort_by(id => (Int(@garments[id].shape), id))
+  ids
+}

@@ -6,7 +6,6 @@ import ../rules/coverage { coverage_of }
 import ../rules/force { Force }
 import ../rules/outcome { Outcome }
 import ../rules/pace { Pace }
-import ../rules/packing { packing_list }
 import ../rules/wind { blow_order }
 import ./closet
 
@@ -33,7 +32,7 @@ pub var uncapped_strength: Size = 0
 var turn_count = 0
 
 pub live now = Outcome(@counted, @order, @strength)
-pub live survivors = packing_list(@counted, @now.remaining)
+pub live survivors = @counted.in_order(@now.remaining)
 pub live next_to_go = @order.get(@strength)
 
 pub live force = Force.at(@strength, @order.size)

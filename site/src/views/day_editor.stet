@@ -9,7 +9,6 @@ import ../art/figure { Figure, Worn }
 import ../rules/companions { favorite_outfits }
 import ../rules/garment { Kind }
 import ../rules/occasion { Occasion, occasion_name, occasions_or_none }
-import ../rules/packing { packing_list }
 import ../rules/revision { Revision }
 import ../rules/wardrobe { Id, Outfit }
 import ../state/changes { Refused }
@@ -25,7 +24,7 @@ pub view DayEditor(day: Date, on.go_to: Date, on.close) {
   var is_adding_garment = false
   live can_go_back = day.plus_days(-1) is some(before) and can_open(before)
   live ticked = @revision.outfit(closet.wardrobe, day)
-  live outfit = packing_list(closet.wardrobe, @ticked)
+  live outfit = closet.wardrobe.in_order(@ticked)
   live occasion = @revision.occasion(closet.wardrobe, day)
 
   fn wear(worn: [Id]) {
@@ -165,7 +164,7 @@ table heading(kind: Kind) -> Str {
 }
 
 view Picker(ticked: Set<Id>, on.tick: Id, on.untick: Id, on.new_garment) {
-  live everything = packing_list(closet.wardrobe, Set.of(closet.wardrobe.garments.keys()))
+  live everything = closet.wardrobe.in_order(Set.of(closet.wardrobe.garments.keys()))
   var search = ""
   live found = @everything.filter(id => closet.wardrobe.garments[id].is_found_by(@search))
 

@@ -3,7 +3,6 @@ import icons { Icon }
 import widgets/dialog
 import widgets/menus
 import ../art/drawing { Picture }
-import ../rules/packing { packing_list }
 import ../rules/snapshot { Snapshot }
 import ../rules/wardrobe { Id }
 import ../state/changes { Refused }
@@ -15,7 +14,7 @@ pub view MergeMenu(id: Id) {
 
   <menus.Menu popup_label="Merge {closet.title(id)} into" disabled={@others.is_empty()}>
     view label() { <Icon name={icons.merge}/>"Merge into…" }
-    for other in packing_list(closet.wardrobe, Set.of(@others)) {
+    for other in closet.wardrobe.in_order(Set.of(@others)) {
       <menus.MenuItem on.click={ask_to_merge(id, other)}>
         <span class="candidate">
           <Picture garment={closet.wardrobe.garments[other]}/>
