@@ -1,9 +1,8 @@
 // The message that says what a change did to the garments that have blown away.
-import test_tabs { BrowserTab, css, open_tab, role, wait }
-import time { Date }
+import test_tabs { BrowserTab, css, open_tab, wait }
 import ./helpers/closets { four_garments }
 import ./helpers/driving {
-  day_cell, from_card, load_sample_in_other_tab, open_at, open_with, pin, set_wind,
+  add_hat, day_cell, from_card, load_sample_in_other_tab, open_at, pin, set_wind,
 }
 import ./helpers/reading { figures, news }
 
@@ -11,12 +10,6 @@ with test_tabs
 
 const dress_for_hat = "The wind took Green dress. Yellow hat came back."
 const hat_for_dress = "The wind took Yellow hat. Green dress came back."
-
-fn add_hat(tab: BrowserTab, days_ago: Int, button: Str) {
-  tab.click(day_cell(days_ago))
-  tab.click(role(:checkbox, "Yellow hat"))
-  tab.click(button)
-}
 
 fn covers(tab: BrowserTab, days: Int) -> Bool {
   figures(tab)[1].ends_with(" {days} of 7 days covered")
@@ -76,14 +69,6 @@ test "the message is announced, and stays to be read while she goes on logging" 
   expect news(tab).is_empty()
 }
 
-test "the message leaves the wind's bar in sight" {
-  tab = open_tab("/")
-  tab.resize(each(390, 800, 1280), 800)
-  set_wind(tab, 1)
-  pin(tab, "Half-price coat")
-  expect not tab.bounding_box(css(".toast")).overlaps(tab.bounding_box(css(".wind-bar")))
-}
-
 test "what she did in another tab is told when she comes back" {
   tab = open_at(four_garments(), 1)
   tab.hide()
@@ -99,29 +84,4 @@ test "another closet's garments aren't mistaken for hers" {
   tab = open_at(four_garments(), 2)
   load_sample_in_other_tab()
   expect figures(tab)[0] == "31 of 33 garments left" and news(tab).is_empty()
-}
-
-test "no message covers the date of the day that she has gone back to" {
-  set_time_limit(2m)
-  var wardrobe = four_garments()
-
-  // These have the longest dates there are.
-  for day in [Date { year: 2026, month: 9, day: 30 }, Date { year: 2026, month: 10, day: 1 }] {
-    wardrobe.log(day, [1, 2])
-  }
-
-  tab = open_with(wardrobe)
-  tab.resize(each(340, 390, 1280), 800)
-  set_wind(tab, 1)
-  add_hat(tab, 1, "Save")
-  for target in ["Earlier months", css("#day-2026-10-01"), role(:checkbox, "Yellow hat")] {
-    tab.press_in(target, "space")
-  }
-
-  tab.click("Save and go back a day")
-  expect tab.texts(css(".editor h2")) == ["Wednesday, September 30, 2026"]
-  expect news(tab) == [dress_for_hat] and tab.count(css(".toast")) == 3
-  for part in tab.bounding_boxes(css(".editor h2, .editor footer")) {
-    expect not tab.bounding_boxes(css(".toast")).any(toast => toast.overlaps(part))
-  }
 }

@@ -95,6 +95,13 @@ pub fn log_dress(tab: BrowserTab, count: Int) {
   for target in [day_cell(count), role(:checkbox, "Black dress"), "Save"] { tab.click(target) }
 }
 
+// Ticks Yellow hat for a day, and presses one of the editor's buttons.
+pub fn add_hat(tab: BrowserTab, count: Int, button: Str) {
+  tab.click(day_cell(count))
+  tab.click(role(:checkbox, "Yellow hat"))
+  tab.click(button)
+}
+
 // This leaves any question unanswered.
 pub fn open_backup(tab: BrowserTab, contents: [u8], name: Str = "backup.json") {
   tab.add_file(name, "application/json", contents)
