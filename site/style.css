@@ -41,9 +41,6 @@ dialog.editor {
   background: var(--sheet);
 }
 
-/* If it were centered, the search box would jump about as its tiles came and went. */
-dialog.editor:has([type="search"]) { margin-top: 0.5rem }
-
 .editor h2 { margin: 0 0 0.6rem }
 .editor form { display: block; max-width: none }
 
@@ -154,33 +151,6 @@ label.tile:has(:focus-visible) { outline: 2px solid var(--ring); outline-offset:
 
 /* A question may quote a nickname that's one long word. */
 dialog.confirm { overflow-wrap: anywhere }
-
-/* In any other corner, a toast would cover Undo, an editor's buttons or the wind's. */
-.toasts { --top: 1rem; --toasts-inset: var(--top) auto auto 1rem }
-
-/* What doesn't fit in the window scrolls. That would clip a toast's shadow, so the list casts it. */
-.toasts {
-  max-height: calc(100dvh - var(--top) - 0.5rem) !important;
-  overflow-y: auto;
-  filter: drop-shadow(0 5px 7px rgb(0 0 0 / 0.11));
-}
-
-.toast { box-shadow: none; white-space: pre-line; overflow-wrap: anywhere }
-
-/* Scrolling stops at a whole pixel, which could shave the last one's edge. */
-.toast:last-child { margin-bottom: 1px }
-
-/* News of what the wind took stays a while, so it mustn't hide the figures that have just changed. */
-@media (height >= 30rem) {
-  .toasts:has([data-kind="warning"]):not(dialog *) { --top: 14rem }
-}
-
-/* Over a day's editor they start below its date, which can take two lines on a small phone. */
-.editor:has([type="search"]) .toasts { --top: 4rem }
-
-@media (width < 24rem) {
-  .editor:has([type="search"]) .toasts { --top: 5.75rem }
-}
 
 /* Whatever takes the focus scrolls clear of the wind's bar. */
 .garment, .day, .entry { scroll-margin-block: 13rem }

@@ -1,5 +1,4 @@
 import widgets/dialog { ConfirmDialog }
-import widgets/toasts { ToastList }
 import widgets/tooltips { Tooltips }
 import ./art/drawing { Prints }
 import ./state/changes
@@ -16,6 +15,7 @@ import ./views/keeping { Keeping, SampleNote, confirm_loss }
 import ./views/lists { Lists }
 import ./views/masthead { Masthead }
 import ./views/merge_menu { confirm_merging }
+import ./views/message_list { MessageList }
 import ./views/packing_for { confirm_labeling }
 import ./views/suitcase { Suitcase }
 import ./views/wind_bar { WindBar }
@@ -70,7 +70,7 @@ view Page() {
     <Editor/>
     <ConfirmDialog/>
     <Tooltips/>
-    <ToastList/>
+    <MessageList/>
   </main>
 }
 

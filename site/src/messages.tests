@@ -1,5 +1,5 @@
 // Where the messages are. Those that don't fit are in short_windows.tests.
-import test_tabs { BrowserTab, css, open_tab, role }
+import test_tabs { BrowserTab, css, open_tab, role, wait }
 import time { Date }
 import ./helpers/closets { four_garments, ten_days, ten_days_with_july }
 import ./helpers/driving { add_hat, open_at, open_with, pin, save_elsewhere, set_wind, store_text }
@@ -34,6 +34,23 @@ test "the warnings about a closet that has changed or is damaged start below the
   }
 
   expect tab.count(css(".toast")) == 1 and top_of_messages(tab) == 224.0
+}
+
+test "news that comes with another message stays below the figures once that one has gone" {
+  tab = open_at(four_garments(), 1)
+  tab.resize(1280, 800)
+  if each(true, false) {
+    for count in [1, 2] { add_hat(tab, count, "Save") }
+  } else {
+    var theirs = four_garments()
+    theirs.set_pinned(4, true)
+    save_elsewhere(tab, theirs, is_heard: false)
+    pin(tab, "Red tee")
+  }
+
+  expect tab.count(css(".toast")) > 1
+  wait(11s)
+  expect tab.count(css(".toast")) == 1 and news(tab).size == 1 and top_of_messages(tab) == 224.0
 }
 
 test "messages start below the date in a day's editor, and at the top in a garment's" {

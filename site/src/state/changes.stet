@@ -3,13 +3,13 @@ import storage
 import time { Date }
 import extra/undo { History }
 import widgets/dialog
-import widgets/toasts
 import ../rules/choice { Choice }
 import ../rules/garment { Garment }
 import ../rules/occasion { Occasion }
 import ../rules/snapshot { Snapshot }
 import ../rules/wardrobe { Id }
 import ./closet
+import ./messages
 import ./news
 import ./saving
 import ./weather
@@ -159,9 +159,8 @@ fn make_as_seen<E>(change: Change, seen: Snapshot, apply: pure fn(edit Snapshot)
     if it != seen { fail Outdated {} }
     apply(edit it)
   }) catch Outdated(_) {
-    toasts.show(
+    messages.warn_below_figures(
       "The closet has just changed, perhaps in another tab, so nothing was saved. Have a look, and try again.",
-      kind: :warning,
       duration: 10s,
     )
 

@@ -1,8 +1,8 @@
 // Tells her which garments the wind has newly taken, and which have come back.
-import widgets/toasts
 import ../rules/outcome { Outcome }
 import ../rules/turnover { Turnover }
 import ../rules/wardrobe { Id, Wardrobe }
+import ./messages
 import ./weather
 
 // What was counted when she last looked, and its order.
@@ -18,7 +18,5 @@ pub fn tell() {
   was = Outcome(@seen_wardrobe, @seen_order, weather.uncapped_strength)
   turnover = Turnover(@seen_wardrobe, was, weather.counted, weather.now)
   message = turnover.message(weather.counted) else return
-
-  // Later toasts never push a warning out.
-  toasts.show(message, kind: :warning, duration: 10s + message.char_count() * 60ms)
+  messages.warn_below_figures(message, duration: 10s + message.char_count() * 60ms)
 }

@@ -1,3 +1,15 @@
+.day-editor {
+  /* If it were centered, the search box would jump about as its tiles came and went. */
+  margin-top: 0.5rem;
+
+  /* Messages start below the date, which can take two lines on a small phone. */
+  --messages-top: 4rem;
+}
+
+@media (width < 24rem) {
+  .day-editor { --messages-top: 5.75rem }
+}
+
 .choices { display: grid; gap: 0.7rem }
 .picker { --tile: 4.4rem; gap: 0 }
 .favorites { --tile: 2.5rem; grid-template-columns: repeat(7, minmax(0, 4rem)) }

@@ -57,6 +57,7 @@ pub view DayEditor(day: Date, on.go_to: Date, on.close) {
   }
 
   <FormDialog
+    class="day-editor"
     title={locale.date(day, :full)}
     has_changes={@ticked != Set.of(@logged) or @occasion != closet.wardrobe.occasions.get(day)}
     on.close={on.close()}

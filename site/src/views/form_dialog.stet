@@ -2,7 +2,7 @@
 import widgets/dialog
 
 // Escape or a stray click outside asks first, if it would lose a change.
-pub view FormDialog(title: Str, has_changes: Bool, on.close, children: view()) {
+pub view FormDialog(title: Str, has_changes: Bool, on.close, children: view(), ...dialog) {
   action dismiss() {
     skip if running
 
@@ -16,7 +16,7 @@ pub view FormDialog(title: Str, has_changes: Bool, on.close, children: view()) {
     }
   }
 
-  <dialog.Dialog class="editor" aria-label={title} on.close={dismiss()}>
+  <dialog.Dialog class="editor" aria-label={title} on.close={dismiss()} ...>
     <h2>{title}</h2>
     children()
   </dialog.Dialog>

@@ -8,6 +8,7 @@ import ../rules/snapshot { Snapshot }
 import ../rules/wardrobe { Wardrobe }
 import ../state/changes { Refused }
 import ../state/closet
+import ../state/messages
 import ../state/saving
 import ../state/today
 import ./calendar { show_a_day_that_counts }
@@ -57,9 +58,8 @@ fn start_empty() {
 fn download_backup() {
   if changes.sync_with_storage() == :unreadable {
     download_damaged()
-    toasts.show(
-      "Your saved closet couldn't be read, so this download is what was saved, damage and all.",
-      kind: :warning,
+    messages.warn_below_figures(
+      "Your saved closet couldn't be read, so this download is what was saved, damage and all."
     )
   } else {
     Files.download(File([json.encode(closet.current)], "clothesline-{today.date}.json"))
