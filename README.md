@@ -1,279 +1,239 @@
 # The Clothesline of Outfits
 
-A diary of outfits, hung on tangled clotheslines. Turn up the wind, and garments blow away in turn,
-until you can see the small wardrobe that covers most of your days.
+This page helps you find the few clothes that you really wear. You describe your garments and log
+what you wore each day, and it hangs them on clotheslines. As you turn up the wind, they blow away
+in turn, and those that are left fold into a suitcase that still covers most of your days.
 
-It's a web page written in Stet. Stet's pages are experimental, and this one has been tried only in
-Chromium. Running it needs Node 22.15 or later.
+## Running it
 
-    stet run --watch    # serves it at http://127.0.0.1:8080
-    stet test --scripts
+The page is written in Stet, whose pages are experimental, and needs Node 22.15 or later. It has no
+server, and your closet never leaves the browser.
+
+    stet run --watch       # serves it at http://127.0.0.1:8080
     stet prove
-    stet release        # writes the site to site/dist
+    stet test --scripts    # needs Chromium, and takes about 12 minutes
+    stet release           # writes the site to site/dist
 
-## Using it
+## Finding a suitcase
 
-The first visit shows a sample closet. **Start my own** empties it.
+A first visit shows a sample closet, with 33 garments and 84 logged days.
 
-- **Add a garment** by its shape, color and pattern. It hangs near the clothes that it's usually
-  worn with, and red threads join it to the three most usual.
-- **Log today**, or choose any earlier day in the calendar, and tick what you wore. The tiles are
-  under headings by kind, and a search box keeps those whose names contain what you type. A hidden
-  tile keeps its tick. A day can have an occasion too: Work, Leisure, Going out or Sport.
-- **Turn up the wind** with the slider. The bars over it show how many days each strength would
-  leave covered, and the buttons beside it find the strongest wind that keeps 90%, 75% or 50%.
-- **Packing for,** in the wind's bar, has ticks for the months, the days of the week and the
-  occasions. "Only" picks just one of a group, and **Tick everything** goes back to the whole diary.
-  The same panel gives one occasion to all the days that count and have none.
-- **Choose a garment** to pin, edit or delete it. Pinning one that has blown away brings it back.
-  If you added it twice, **Merge into…** gives its days to the other.
+1. Press **75%** in the wind's bar. Twenty garments blow away, and the bar says "13 of 33 garments
+   left" and "79% 67 of 84 days covered".
+2. Scroll down. The calendar shows the days that you could still dress for. "In the suitcase" names
+   the 13, from White tee to Grandma's scarf, and **Copy the list** copies them.
+3. Under "Gone with the wind", choose Half-price coat and press **Pin to the line**. The page says
+   "The wind took Sky shirt. Half-price coat came back.", and 59 days are now covered.
+4. Press **Undo**, at the top, and it's 67 again.
 
-The calendar shows the days that you could still dress for, and the survivors fold themselves into
-the suitcase, which is on the first screen of a 1280 by 800 window however large the closet. Two
-lists name what's packed and what's gone. Each is shown whole, and can be copied.
-
-The closet is saved in the browser alone, and you can download a backup of it. The last 100 changes
-can be undone until the page is reloaded, or another tab changes the closet. Saving a day with the
-garments and the occasion that it already has isn't a change, and leaves Undo and Redo as they were.
+To use your own clothes, press **Start my own**. Then use **Add a garment** for each one, and **Log
+today** or the calendar for each day. To pack for a season or for work, open **Packing for**, and
+untick what doesn't apply or press **only** beside what does. **Tick everything** takes that back.
 
 ## The rules
 
-### Settled by the owner
+### Garments
 
-- **Delete is for a garment that was added by mistake.** It takes the garment out of the diary too,
-  and a day with nothing left becomes unlogged.
-- **Merge is for two garments that are really one.** A garment, hanging or blown away, can be merged
-  into any other under the same heading of the day's editor. The first goes, and its name is free.
-  Every day that had it has the second in its place, whatever is ticked. The second keeps its name,
-  its look and its place in the order that garments were added. It's pinned if either was.
-- **Merging asks first,** naming both, and saying which stays and how many logged days will change.
-  It never unlogs a day or changes an occasion, and leaves every other garment and its days alone.
-  One Undo puts everything back.
-- **Undo puts back the gusts that a pin, deletion or merge took,** unless she has turned or calmed
-  the wind since that change was made or redone. Unpinning never raises the wind.
-- **The wind may take several garments at once,** in a closet of more than 40. Each gust keeps its
-  own number and cost. In every picture, moving or still, the garments that are gone are exactly
-  the first so many of the wind's order, and the figures agree with them.
-- **After a change, the same number of gusts blows again from calm, and the page says what that
-  did.** No pin, unpin, saved day, deletion or merge blows a garment away without telling her. The
-  message names those that the wind newly took, and separately those that came back, with up to five
-  names each and then "and N more". A garment that was deleted or merged away is in neither. There's
-  no message if the same garments are gone as before, or for turning the wind. Changing only a day's
-  occasion is a saved day, and so is labeling many.
-- **A logged day has one occasion or none.** It's saved, backed up, undone and shared like the
-  outfit, and goes when the day becomes unlogged. An old favorite leaves it alone. Older closets
-  and backups open with none.
-- **A logged day counts when its month, weekday and occasion are all ticked.** The wind's order, the
-  suitcase and the figures are exactly what they'd be if the diary held only those days. Pins hold
-  under every choice, and the lines and threads follow the whole diary. If no day counts, the page
-  says so in place of the percentage, and disables the goals.
-- **Choosing what to pack for never changes the closet or the diary.** It calms the wind at once,
-  with no message. It isn't saved or undone, and reloading or replacing the closet resets it.
-- **While anything is unticked,** the wind's bar names the choice, and so does the first line of a
-  copied list. Both lists and the cards give a garment's wear on the days that count, and separately
-  on the others, so that summer can't talk her out of her winter coat. One with no wear on either is
-  "Never worn".
-- **A run of three or more months can cross the new year,** as in "November to March".
-- **A day that doesn't count is neither covered nor lost,** and can still be edited. On opening, and
-  when the choice changes, a calendar that shows no day that counts moves to the latest that does.
-- **Labeling many days** asks first, saying how many, and is one Undo step. It never changes an
-  outfit, a day that doesn't count, or an occasion that was already set.
-- **A change that can't be saved stays in its tab,** and in a backup made there. The next save that
-  works keeps it. Each failed save warns her, even if she dismissed the last warning.
-- **If another tab saves first, its closet wins.** This tab shows it, says that her unsaved changes
-  were dropped, ends Undo and Redo, and can save again. Undo and Redo never erase what another tab
-  has saved.
-- **A double click or tap on "Hang it and add another" hangs one garment,** with one message. A
-  later, separate press hangs the next.
-- **In high contrast** she can see each color, what's picked or ticked, the slider's track and bars,
-  and today's date. The four kinds of day differ, and match the key.
-- **Every message can be read whole and dismissed,** even in a window of 427 by 217 or 844 by 300.
-  Messages that don't fit can be scrolled.
+- A garment has a shape, a color, a pattern and perhaps a nickname. Choosing it opens a card, from
+  which you can pin, edit or merge it.
+- It hangs near the clothes that it's usually worn with, and red threads join it to the three most
+  usual.
+- No two garments can have one name, so the second needs a nickname. Case, extra spaces and
+  characters that don't show make no difference to a name.
+- A double press on "Hang it and add another" hangs one garment. A press counts as the second half
+  of one if you've described nothing new, and it comes within half a second or the browser says so.
+- Delete, in a garment's editor, is for one that was added by mistake. It asks first, and takes the
+  garment out of the diary too. A day with nothing left becomes unlogged.
+- Merge is for two garments that are really one, and that are under the same heading in a day's
+  editor. The first goes, and every day that had it has the second in its place, once. The second
+  keeps its name, its look and its place in the order of adding, and is pinned if either was.
+- Merging asks first. It says which garment stays, how many days will change, and whether that
+  garment gains a pin.
 
-### Proved of the calculations
+### The diary
 
-These hold for every closet and diary. The files are in site/src/rules.
+- You can log today or any earlier day, by ticking garments or picking an old favorite. The search
+  box keeps the tiles whose names contain what you type, and a hidden tile keeps its tick.
+- A logged day has one occasion or none: Work, Leisure, Going out or Sport. An old favorite sets
+  only the outfit. The occasion goes when the day becomes unlogged. Closets and backups from before
+  there were occasions open with none.
+- Labeling, under "Packing for", gives one occasion to all the days that count and have none. It
+  asks first, saying how many there are.
 
-The proofs cover the answers that are worked out, and don't rule out a crash or a hang. That the
-page asks for the right answers, and shows and saves them, is only tested. So are the wording of
-names, choices and messages, and the reading and writing of JSON.
+### What you're packing for
 
-| The wind, which goes by the days that count | Where |
-|-|-|
-| A day counts just when it's logged and its month, weekday and occasion are all ticked. With everything ticked, every logged day counts. | wardrobe.stet, choice.stet |
-| Under any choice, the wind does just what it would if the diary held only the days that count. The same garments go in the same order, and the same days are covered. | outcome.stet, wind.stet |
-| A day that counts is covered exactly when every garment worn that day remains. | outcome.stet |
-| Pinned clothes never blow away, under any choice. In a strong enough wind, everything else does. | outcome.stet, wind.stet |
-| Each gust takes one garment, and no other unpinned one would lose fewer of the days that are still covered. | wind.stet |
-| In a tie the least worn garment goes, and then the one that was added first. | wind.stet, wardrobe.stet |
-| Each step down brings back the garment that went last, and no other. | outcome.stet |
-| Turning the wind down never costs a day, and with no wind every day that counts is covered. | outcome.stet |
-| Each time a moving wind is drawn, it's nearer to its setting, and never past it. With up to 40 garments it moves one gust at a time. With more, it jumps to its setting once two seconds have passed. | pace.stet |
-| After a change, there's a message just when a garment has left the suitcase or come back. It counts just those garments, and none that was deleted or merged away. This leaves out a garment whose name or look has changed too, which can blow away unmentioned (see REVIEWS.md). | turnover.stet |
-| The number behind each bar is the days that its wind leaves covered. A gust's cost is the days that it loses, and is never negative. | coverage.stet |
-| The wind for 90%, 75% or 50% covers at least that share of the days that count, and no stronger wind does. | coverage.stet |
-| A percentage rounds down, but not below 1%. It's 0% only for no days, and 100% only for every day. | coverage.stet |
-| The packing list has each garment that remains, once. | packing.stet |
+- A logged day counts when its month, its weekday and its occasion are all ticked. Any other day is
+  neither covered nor lost.
+- The wind, the suitcase and the figures go by the days that count. The lines, the threads, a card's
+  companions, the old favorites, deleting and merging all go by the whole diary.
+- If no day counts, the page says so in place of the percentage, and disables the goals.
+- Each tab has its own choice, which isn't saved or undone. Reloading ticks everything again, and so
+  does replacing the closet in that tab.
+- While anything is unticked, the wind's bar and the first line of a copied list name the choice.
+  Three or more months in a row are named as a run, in the order that the runs begin, as in "July
+  and November to March". A run of weekdays doesn't cross from Sunday to Monday.
+- Under a choice, the lists and the cards give a garment's wear on the days that count and on the
+  others, so that summer can't talk you out of a winter coat. With neither, it's "Never worn".
+- If the calendar shows no day that counts, it moves to the latest that does when you open the page,
+  replace the closet or change the choice.
 
-| The closet and the diary | Where |
-|-|-|
-| No logged day is empty, names a garment twice, or names one that isn't in the closet. | wardrobe.stet |
-| Logging a day changes no other day. Deleting a garment leaves the others' names, looks, pins and days alone. | wardrobe.stet |
-| Logging a day with the garments that it already has, in any order, leaves the closet just as it was. So does giving it the occasion that it has. | wardrobe.stet |
-| Only a logged day has an occasion, and it keeps it through any change of garments, pins or outfits that leaves it logged. Setting an occasion changes no other day, and no outfit. | wardrobe.stet |
-| Labeling gives the occasion to every day that counts and has none. It changes no outfit, no day that doesn't count, and no occasion that was set. | wardrobe.stet |
-| Merging never logs or unlogs a day, changes an occasion, or touches a third garment, its pin or its days. | wardrobe.stet |
-| A merge removes the first garment, and the rest keep their names, looks and order. The second is then worn on just the days that either was, and pinned just if either was. A pair that can't be merged changes nothing. Telling which pairs can be is only tested. | wardrobe.stet |
-| A day's editor changes only the garments that she ticked or unticked, and the occasion only if she picked another. The rest is as it's saved now, even by another tab. Her own unsaved ticks aren't proved to last: another tab's change to that garment or that day can drop one. | revision.stet |
-| No two garments have one name. Adding or editing a garment is refused just when another has its name, and then changes nothing. Telling which names count as the same is only tested. | wardrobe.stet |
-| Opening a saved closet that isn't damaged keeps its garments, their looks and order, its pins, its days and their occasions. A garment is renamed only if it shared its name. There are always ids left for a billion more. | stored.stet, wardrobe.stet |
+### The wind
 
-### Proved of everything she can press
+- A day is covered only while every garment worn that day remains.
+- Each gust takes the unpinned garment that loses the fewest covered days. In a tie the least worn
+  goes, and then the one that was added first. Pinning a garment that has gone brings it back.
+- Turning the wind down brings garments back in exactly the reverse order.
+- The bars over the slider show what each strength would leave covered. The goals set the strongest
+  wind that covers 90%, 75% or 50% of the days.
+- Garments leave and return one at a time. In a closet of more than 40, several may go at once, but
+  each gust keeps its own number and cost, and the figures agree with every picture.
+- The wind isn't saved. It calms when you add a garment, replace the closet, or change what you're
+  packing for. After any other change, the same number of gusts blows again from calm.
+- A pin, a deletion or a merge can leave fewer garments than gusts, and the wind then drops to fit.
+  Unpinning doesn't raise it again.
+- When a pin, an unpin, a saved day, labeling, a deletion or a merge changes what's gone, a message
+  names what the wind took and what came back. It gives up to five names of each, and none that was
+  deleted or merged away. In mid-move, it speaks of the gusts that have blown so far.
+- That message stays for ten seconds and 60 ms a character, or until it's dismissed, so two can show
+  at once. Undo and Redo don't give one.
 
-These are in site/src/app.stet, but for the last, which is in state/weather.stet. They rest on
-Stet's experimental model of a page.
+### Undo
 
-- Nothing is saved over a damaged closet unless she agrees to replace it.
-- Every save is an Undo, a Redo, or goes through the one function that records changes for Undo.
-- Every save goes through the one function that warns of a failure. That it does warn is only tested.
-- Deleting a garment waits for a yes about that garment.
-- Merging waits for a yes about those two garments, that way round.
-- Labeling many days waits for a yes about that choice and that occasion.
-- Emptying the closet, or opening a backup or the sample, waits for a yes, unless the closet has no
-  work in it.
-- Changing what she's packing for never touches what's saved. That the ticks do nothing else is only
+- Each change is one step, and the last 100 can be undone until the page is reloaded. Saving a day
+  or a garment as it already was isn't a step.
+- Undo puts back the gusts that a pin, a deletion or a merge took, unless the wind has been turned
+  or calmed since that change was made or redone.
+
+### Saving, backups and other tabs
+
+- Every change is saved in the browser, and you can download the closet as a backup.
+- Emptying the closet, or opening a backup or the sample, asks first if there's work to lose.
+- A change that can't be saved stays in its tab, and in a backup made there, and the next save that
+  works keeps it. Each failed save warns you, until you dismiss that or nothing is unsaved.
+- When another tab saves, its closet wins. This tab shows it, ends Undo and Redo, and says what the
+  wind did once it's in view. Any unsaved changes are dropped, with a message that stays until it's
+  dismissed. Clearing the browser's storage doesn't drop them.
+- If another tab saves during a question, or without this one hearing, your change is refused and
+  you're asked to look again. Adding a garment still goes ahead.
+- A day's editor saves only the ticks and the occasion that you changed, and so keeps another tab's.
+  A garment's editor closes if another tab deletes, merges away or edits that garment.
+- A saved closet or a backup is mended if it holds what the editors never make, and is saved that
+  way at the next change. A garment that's in a day twice counts once, a second "Red tee" becomes
+  "Red tee 2", an unlogged day's occasion is dropped, and ids that are running out start again.
+- It's damaged if it isn't a closet's JSON, has an empty day, pins or logs an unknown garment, or
+  has an id that isn't below `next_id`. Such a backup is refused. Such a saved closet is kept, with
+  the sample shown in its place, and either download button gives it as it is. Any change asks
+  before it replaces that.
+
+### What you see
+
+- Percentages round down, so 100% means every day, but a covered day is never shown as 0%.
+- A count of a thousand or more has a comma. A gust's number has none.
+- The suitcase is on the first screen of a 1280 by 800 window, and both lists are shown whole,
+  however large the closet.
+- Every message can be read whole and dismissed, by scrolling if need be, even in a window of 427 by
+  217 or 844 by 300.
+- In high contrast you can see each color, what's picked or ticked, the slider's track and bars, and
+  today's date. The four kinds of day differ, and match the key.
+
+## What's proved
+
+The claims in site/src/rules hold for every closet and diary. They cover the answers that are worked
+out, and don't rule out a crash or a hang.
+
+- **The wind takes the right garments.** Each gust takes the cheapest, with ties settled as above.
+  Pinned clothes never go, and in a strong enough wind all the rest do. Each step down brings back
+  just the last to go, and never costs a day (wind.stet, outcome.stet).
+- **The right days count,** and under any choice the wind does just what it would if the diary held
+  only those (choice.stet, wardrobe.stet, outcome.stet).
+- **The figures are right.** That covers which days are covered, the days behind each bar, each
+  gust's cost, the wind for each goal and the rounding (outcome.stet, coverage.stet). The suitcase's
+  list has each remaining garment once (wardrobe.stet).
+- **A moving wind gets nearer to its setting in each picture,** and never passes it. It goes one
+  gust at a time with up to 40 garments, and with more it arrives in the first picture after two
+  seconds (pace.stet).
+- **The wind's message counts just the garments that left the suitcase or came back,** of those
+  whose name and look haven't changed (turnover.stet). Its wording is only tested.
+- **The closet stays in order.** No logged day is empty, repeats a garment or has an unknown one,
+  only a logged day has an occasion, and no two garments share a name (wardrobe.stet). Telling which
+  names are the same is only tested.
+- **Each change does its job, and leaves the other garments, pins and days alone.** That covers
+  adding, editing, pinning, logging, setting an occasion, labeling, deleting and merging
+  (wardrobe.stet), and the outfit that a day's editor works out (revision.stet). Telling which pairs
+  can be merged is only tested.
+- **Mending loses nothing but an unlogged day's occasion.** It keeps the garments, their looks and
+  order, the pins and the days, and renames a garment only if it shared its name (stored.stet).
+
+The claims in site/src/app.stet, and one in state/weather.stet, hold for everything that you can
+press. They rest on Stet's experimental model of a page.
+
+- **Nothing is saved over a damaged closet without a yes.** Telling that it's damaged is only
   tested.
+- **Deleting, merging and labeling each wait for a yes about those garments or days,** and so does
+  replacing a closet that has work in it. That a question describes the change rightly is only
+  tested, and so is telling that a closet has work in it or has changed since the question.
+- **Every save is an Undo, a Redo, or goes through the function that records a step,** and each goes
+  through the function that warns of a failure. Another tab's closet comes in only through the one
+  that ends Undo. That those three functions do those jobs is only tested.
+- **Changing what you're packing for never touches what's saved.** That the ticks do nothing else is
+  only tested.
 
-Undo and Redo don't ask. The proofs show that the question comes first, and these are only tested:
+## What's only tested
 
-- that its words and counts are right, and that the change that follows is the one it described
-- telling that a closet is damaged, has work in it, or has changed since she was asked
-- that one Undo puts everything back
+Everything else is only tested, including that the page asks for the right answers and shows them,
+and the reading and writing of JSON. The animations have no tests.
 
-### Checked as the page runs
+- The whole page is compared with a plain model that shares no logic with the rules (model.tests and
+  read_back.tests). sessions.tests does that for 12 drawn closets at every strength, and through
+  drawn visits that mix changes, Undo, choices, reloads and a second tab. Those closets are small,
+  span nine days, and have no patterns or nicknames. Raise `seed_count` for a longer search.
+- Two tabs whose storage fills and empties are compared with a plain account (failed_saves.tests).
+- Each picture of a move is compared with the wind's order in closets of up to 150 garments, and
+  some examples have 400 (large.tests).
+- High contrast is judged from the built site's pixels (site/test/high_contrast.mjs).
+- The other rules have examples, in a file for each subject.
 
-Each saved closet and backup is checked as it's read. It counts as damaged if it isn't a closet's
-JSON, has an empty day, pins or logs an unknown garment, or has an id that isn't below `next_id`.
-Indexes and sums keep Stet's usual guards.
+## Known limits
 
-### Only tested
-
-- **What the page shows** is compared with a plain model that shares no logic with the rules
-  (model.tests, read_back.tests and sessions.tests). That covers the line, the threads, the
-  suitcase, both lists, the cards, the calendar, the figures, the bars and the goals. It's done on
-  12 drawn closets at every strength, with a choice and without, and through 12 drawn visits of 36
-  steps, which mix pins, edits, deletions, merges, logging, choices, labeling, undo, reloads, a
-  second tab and turns of the wind. The model also says what message each step gives. Those closets
-  are small, span nine days, and have no patterns or nicknames. Raise `seed_count` for a longer
-  search.
-- **The gusts that Undo puts back** are compared with that model through 12 more visits, which keep
-  going back to the strongest wind. Six others expect each Undo to bring back the wind and the
-  suitcase that the page showed before.
-- **Failed saves** are compared with a plain account of two tabs, through 8 drawn visits of 33 steps
-  in which the storage fills and empties (failed_saves.tests). Every kind of change is tried with
-  the storage full.
-- **A double click** is compared with a single one on each button at the foot of an editor, a card
-  or a question (double_presses.tests).
-- **High contrast** is judged from the built site's pixels, in Chromium's emulation of it, light and
-  dark (site/test/high_contrast.mjs). A real contrast theme wasn't tried.
-- **The longest messages** are scrolled through in windows from 217 to 800 pixels high
-  (short_windows.tests).
-- **Every set of months** is read back from its name.
-- **Each picture of a move** is compared with the wind's order, and its figures with the diary, in
-  closets of 33, 40, 41 and 110 garments, and in two summers of one of 150 (large.tests).
-- **Examples** cover where garments hang, saving, backups, two tabs, a damaged closet, midnight,
-  days after today, the limit on Undo, the search, the lists, where the suitcase and the messages
-  are, when the calendar moves, a phone's width, merging by keyboard and by touch, and closets of up
-  to 400 garments. The message about a change is in a live region, but no screen reader was tried.
-
-The animations have no tests.
-
-## How long the wind takes
-
-These are seconds from the press until the last gust is drawn, with a year of diary, in a 1280 by
-800 window of Chromium on four cores and no GPU. The last garments take another second to fly out
-of sight.
-
-| Garments | Calm to 50% | And back | Calm to the strongest | And back |
-|-:|-:|-:|-:|-:|
-| 40 | 1.7 | 1.7 | 2.2 | 2.2 |
-| 100 | 2.1 | 2.2 | 2.1 | 2.1 |
-| 150 | 2.1 | 2.2 | 2.2 | 2.1 |
-| 400 | 2.5 | 2.3 | 2.2 | 2.5 |
-
-With a month unticked, 400 garments took 2.2 to 2.5 seconds, and up to 3.3 on a busier machine. A
-new choice calms the wind in a single picture, which took 0.2 to 0.3 seconds with 100 garments, and
-0.7 to 1.5 with 400. A merge took 0.3 and 0.9 seconds, about as long as a deletion.
-
-With 400 garments, two cores took up to 2.7 seconds, and a single core took 5 to 10. To keep up, a
-suitcase of more than 100 garments doesn't slide them about while the wind moves.
-
-A busy machine would fail a test of these times, so the gate has none. After changing what's drawn,
-run `stet build` and then `SITE=site/tmp/site slow/wind_times.mjs`.
-
-## Where the brief was silent
-
-- The question before a merge says so if the garment that stays gains a pin.
-- A day that had both merged garments has the second once, and is among the days that will change.
-- Months are named in the order that their runs begin, as in "July and November to March". A run of
-  weekdays doesn't cross from Sunday to Monday.
-- The wind takes the cheapest garment each time, as the brief asks. That doesn't always find the
-  smallest possible wardrobe for a share of days.
-- In a tie the least worn garment goes, and then the one that was added first.
-- The wind's strength is a number of gusts, and its order always fits the closet as it is now.
-- The message about a change stays for ten seconds and 60 ms a character, or until it's dismissed.
-  Later changes don't remove it, so two can show at once. In mid-move, it speaks of the gusts that
-  have blown so far.
-- Another tab's change gives that message too, once this tab is in view, about the garments that
-  were in the closet both before and after. This tab's Undo, Redo and replacing of the closet don't.
-- The wind isn't saved, and it drops to calm when a garment is added, or it would take the new one
-  at once.
-- Each tab has its own choice of what to pack for. Undo, Redo and another tab's changes leave it
-  alone, even if they bring in a different closet. A press that changes no tick leaves the wind
-  alone.
-- An empty diary has no day that counts, so it shows no percentage either.
-- Opening a backup or the sample moves the calendar as opening the page does.
-- A card's usual companions, the old favorites and the question before a deletion go by the whole
-  diary, whatever is ticked.
-- A day that isn't logged counts for nothing, and days after today can't be logged.
-- The editor won't give two garments one name, so the second needs a nickname. Case, extra spaces
-  and characters that don't show make no difference to a name.
-- A press on "Hang it and add another" is the rest of a double press if nothing has been described
-  since the last, and it comes within half a second or the browser counts it as one.
-- A saved closet or a backup is mended if it holds what the editors never make. A garment that's in
-  a day twice counts once, a second "Red tee" becomes "Red tee 2", an unlogged day's occasion is
-  dropped, and ids that are about to run out start again from 1. The mended closet is saved at the
-  next change.
-- If the saved closet is damaged, the sample is shown in its place, and either download button
-  gives what was saved. Any change asks before it replaces that, and a no leaves both as they were.
-- The warning about a failed save stays until it's dismissed, or nothing is unsaved any more. Going
-  back to the closet that's saved needs no save, so it gives no warning. The message about dropped
-  changes stays until it's dismissed.
-- Clearing the browser's storage isn't a save, so a tab with unsaved changes keeps its closet.
-- If another tab changes the closet while a question is open, or without this tab hearing, the
-  change isn't made, and she's asked to look and try again. Adding a garment still goes ahead.
-- If another tab deletes a garment, merges it away or changes its description, that garment's editor
-  closes, and an unsaved tick on it in a day's editor is dropped.
-- A browser has no lock on its storage, so if two tabs save within a few milliseconds, one change
-  may be lost. One that's killed can lose its last minute of saves.
+- The page has been tried only in Chromium, with touch and high contrast emulated, and never with a
+  screen reader.
+- Taking the cheapest garment each time doesn't always leave the best suitcase of its size, and the
+  page doesn't say so. The sample's last six cover 13 days, where another six would cover 21.
+- If another tab renames or edits a garment, and also changes what the wind takes, before this tab
+  is next in view, that garment can blow away unmentioned.
+- An unsaved tick in a day's editor can be lost without a word if another tab changes that garment
+  or that day. If the garment is merged away, its tick doesn't pass to the one that stays.
+- The question before a merge doesn't say that a reload or another tab's change makes it final.
+- If two tabs save within a few milliseconds, one change may be lost, though both seem to be saved.
+- A browser that's killed can lose its last minute of saves.
 - A tab that's still running the page from before occasions drops them all if it saves, and takes a
   closet with sandals, flats or a jacket for a damaged one. Reload any old tabs.
-- Every count of a thousand or more has a comma. A gust's number has none.
-- Percentages round down, so 100% means every day. A covered day is never shown as 0%, though.
+- On a phone, a second tap on a calendar day can land on "Clear this day", which doesn't ask.
+- From the third press on, Escape doesn't close "Discard your changes?". Its buttons still work.
+- A search with a curly apostrophe, which some phones type, doesn't find "Grandma's scarf".
+- Nicknames that differ only in the flag of England or of Scotland count as one name.
+- Large closets are slower. On four cores with no GPU, a long move of the wind takes about two
+  seconds with 40 garments, and up to three with 400, or five to ten on a single core. A merge took
+  2.3 seconds with 400 garments and ten years of diary, and 6.7 with 1,000 and five years.
 
 ## The code
 
 In site/src, rules/ has the plain functions, state/ has the vars, art/ draws garments, and views/
-has the rest of the page. The page's tests are at the top, and the rules' tests are beside them.
-site/test has a script for what a page test can't see.
+has the rest of the page. Start with state/changes.stet, where every change is made, and whose table
+says what each does to the wind and the news.
+
+The page's tests are at the top of site/src, and share what's in helpers/. The rules' tests are
+beside the rules. Keep the model, the other plain accounts and the spec functions apart from the
+code that they check, however alike they look, or one slip would change both.
+
+A busy machine would fail a test of the wind's speed, so that one is run by hand. After changing
+what's drawn, run `stet build` and then `SITE=site/tmp/site slow/wind_times.mjs`.
 
 The page uses Stet's look, icons, dialogs, toasts, popovers, menus, tooltips, file button and undo.
 It leaves out these parts:
 
-- **extra/data_table:** the calendar and the two lists are pictures in a fixed order, with nothing
-  to sort or filter.
-- **widgets/combobox:** an outfit is picked by sight from tiles, which the search box only thins out.
-  Its MultiSelect would start "Packing for" with 24 chips, and has no way to pick one alone. The
-  garment to merge into is picked by sight too, from a menu in which typing finds a name.
-- **widgets/list_keys:** it moves along one axis, and the calendar's arrows move by days and weeks.
-- **extra/zoomable:** the lines are laid out again to fit the window.
+- It doesn't use extra/data_table, since the calendar and the lists are pictures in a fixed order.
+- It doesn't use widgets/combobox, since garments are picked by sight. Its MultiSelect would start
+  "Packing for" with 24 chips, and has no way to pick one alone.
+- It doesn't use widgets/list_keys, since the calendar's arrows move by both days and weeks.
+- It doesn't use extra/zoomable, since the lines are laid out again to fit the window.

@@ -1,9 +1,9 @@
 // The page as a whole.
 import test_tabs { BrowserTab, css, open_tab, wait }
 import ./helpers/closets { small_wardrobe }
-import ./helpers/driving { choose, long_choice, open_with }
+import ./helpers/driving { choose, long_choice, open_with, pin, undo }
 import ./helpers/layout { is_inside, resize_to }
-import ./helpers/reading { blown, figures, packed, packing_for, stored_wardrobe }
+import ./helpers/reading { blown, figures, news, packed, packing_for, stored_wardrobe }
 import ./model { Closet, Piece, counts }
 import ./read_back { unticked_in }
 import ./rules/garment { Garment }
@@ -13,6 +13,23 @@ with test_tabs
 test "a first visit hangs out the sample" {
   tab = open_tab("/")
   expect tab.count(css(".garment")) == 33 and tab.count(css(".pin")) == 1
+}
+
+test "the README's example works as shown, on any day of the week" {
+  set_time_limit(2m)
+  wait(each(0..7) * 24h)
+  tab = open_tab("/")
+  tab.click("Cover 75% of my days")
+  wait(3s)
+  expect figures(tab) == ["13 of 33 garments left", "79% 67 of 84 days covered"]
+  tab.click("Copy the list")
+  names = (tab.copied() else "").lines().map(name => "{name}")
+  expect names.size == 13 and names[0] == "White tee" and names[12] == "Grandma's scarf"
+  pin(tab, "Half-price coat")
+  expect news(tab) == ["The wind took Sky shirt. Half-price coat came back."]
+  expect figures(tab)[1] == "70% 59 of 84 days covered"
+  undo(tab)
+  expect figures(tab)[1] == "79% 67 of 84 days covered"
 }
 
 test "the page and its editors fit a small phone" {

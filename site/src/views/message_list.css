@@ -13,7 +13,8 @@
   filter: drop-shadow(0 5px 7px rgb(0 0 0 / 0.11));
 }
 
-/* A short window has no room below the figures, and a dialog covers them anyway. */
+/* Over the calendar and the lists, the wind's bar sticks to the top of the window. A short window
+   has no room below it, and a dialog covers it anyway. */
 @media (height >= 30rem) {
   .message-list:has(.below-figures):not(:global(dialog) *) { --top: 14rem }
 }
